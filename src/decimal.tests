@@ -1,0 +1,49 @@
+test "each way to write a number" {
+  expect parse("0") == 0
+  expect parse("-0.0") == 0
+  expect parse("+12") == 12_000_000_000
+  expect parse("12.") == 12_000_000_000
+  expect parse("-.5") == -500_000_000
+  expect parse("5412345.678") == 5_412_345_678_000_000
+  expect parse("000000000000000000000007") == 7_000_000_000
+  expect parse("1.25e+03") == 1_250_000_000_000
+  expect parse("125E-2") == 1_250_000_000
+  expect parse("5.412345678000000305e+06") == 5_412_345_678_000_000
+}
+
+test "digits past the ninth place are rounded" {
+  expect parse("0.30000000000000004") == 300_000_000
+  expect parse("0.29999999999999999") == 300_000_000
+  expect parse("0.00000000049") == 0
+  expect parse("0.0000000005") == 1
+  expect parse("-5e-10") == -1
+  expect parse("9e-11") == 0
+}
+
+test "the ends of the range" {
+  expect parse("4000000000") == limit
+  expect parse("-4e9") == -limit
+  expect parse("0e2000000000") == 0
+  expect parse("1e-2000000000") == 0
+  expect parse(
+    each("4000000000.000000001", "4000000000.0000000005", "-1e10", "1e2000000000")
+  ) fails :too_large
+}
+
+test "what isn't a number" {
+  expect parse(
+    each("", "-", ".", "+.", "e5", "1e", "1e+", "--1", "1.2.3", "0x10", "nan", "inf")
+  ) fails :not_a_number
+}
+
+test "a number ends where its characters do" { expect read("a 1.5,2", 2) == (1_500_000_000, 5) }
+
+test "the shortest form" {
+  expect [0, 1, 250_000_000, 100 * one].map(n => format(n)) == ["0", "0.000000001", "0.25", "100"]
+}
+
+test "a number reads back the same, with or without an exponent" (number: Magnitude) {
+  expect parse(format(number)) == number
+  expect parse("-{number}e-9") == -number
+  expect parse("0.{number.zero_pad(19)}e10") == number
+}
