@@ -1,0 +1,153 @@
+// A set of points that can quickly say whether any of them crowds another point. Only the cells
+// that hold a point take any room, so its size doesn't depend on how far the site extends.
+import ./geometry { Cell, Cells, Grid, Point, Spacing, crowds }
+
+// Five points and two counters fill two cache lines.
+const bucket_capacity = 5
+const first_slot_count = 16
+
+// The hash of a cell. Cells with the same tag share their buckets, which is harmless, since each
+// answer comes from comparing the points themselves.
+type Tag = u32
+
+// The position of a bucket, counting from 1.
+type Link = u32
+
+const no_bucket: Link = 0
+
+// An entry of the table, which leads to a cell's newest bucket.
+data Slot { tag: Tag = 0, newest: Link = no_bucket }
+
+// The places from `count` on repeat the first point, so that a search can test all of them without
+// a branch. Only a cell's newest bucket has such places.
+data Bucket { points: [Point; bucket_capacity], count: BucketCount, older: Link }
+
+type BucketCount = u32 where 1 <= it <= bucket_capacity
+
+// `slots` is a table with linear probing, which is never more than half full.
+pub type SpatialHash {
+  pub readonly grid: Grid,
+  pub readonly size: Size = 0,
+  slots: List<Slot>,
+  used_slots: Size = 0,
+  buckets: List<Bucket> = [],
+}
+  tested claim @slots.size.is_power_of_two()
+    and @slots.size >= max(first_slot_count, @used_slots * 2)
+  tested claim @used_slots == @slots.count(slot => slot.newest != no_bucket)
+  tested claim @size == @points().size
+  tested claim every slot in @slots { slot.newest <= @buckets.size }
+  tested claim every at, bucket in @buckets {
+    bucket.older <= at
+      and every point in bucket.points[bucket.count..] { point == bucket.points[0] }
+  }
+  // Every point can be reached from its cell's slot.
+  tested claim every point in @points() {
+    @find_in_cell(tag_of(@grid.cell_of(point)), point) is not none
+  }
+
+pub fn SpatialHash.new(spacing: Spacing) -> SpatialHash {
+  SpatialHash { grid: Grid.new(spacing), slots: List.filled(first_slot_count, Slot {}) }
+}
+
+spec fn SpatialHash.points(self) -> [Point] {
+  @buckets.flat_map(bucket => bucket.points[..bucket.count])
+}
+
+// Returns one of the points that are closer to this one than the spacing, if there are any.
+pub fn SpatialHash.find_crowding(self, point: Point) -> Point? {
+  tested claim match result {
+    some(found) => @points().has(found) and crowds(found, point, @grid.spacing)
+    none => every held in @points() { not crowds(held, point, @grid.spacing) }
+  }
+
+  // The point's own cell is much the likeliest to have one.
+  home = tag_of(@grid.cell_of(point))
+  if @find_in_cell(home, point) is some(found) { return found }
+
+  Cells { low, high } = @grid.cells_near(point)
+  for z in low.z..=high.z {
+    for y in low.y..=high.y {
+      for x in low.x..=high.x {
+        tag = tag_of(Cell { x, y, z })
+        if tag != home and @find_in_cell(tag, point) is some(found) { return found }
+      }
+    }
+  }
+
+  none
+}
+
+// Adds a point, even if it crowds others.
+pub fn SpatialHash.add(edit self, point: Point) {
+  tested claim is_permutation(@points(), (old self).points() + [point])
+
+  @size += 1
+  tag = tag_of(@grid.cell_of(point))
+  at = slot_for(@slots, tag)
+  newest = @slots[at].newest
+  if newest == no_bucket {
+    @used_slots += 1
+  } else if @buckets[newest - 1].count < bucket_capacity {
+    edit bucket = @buckets[newest - 1]
+    bucket.points[bucket.count] = point
+    bucket.count += 1
+    return
+  }
+
+  @buckets.push(Bucket { points: [point; bucket_capacity], count: 1, older: newest })
+  @slots[at] = Slot { tag, newest: Link(@buckets.size) }
+  if @used_slots * 2 > @slots.size { @slots = doubled(@slots) }
+}
+
+// Returns the same points, hashed for another spacing.
+pub fn SpatialHash.with_spacing(self, spacing: Spacing) -> SpatialHash {
+  tested claim is_permutation(result.points(), @points())
+
+  var rehashed = SpatialHash.new(spacing)
+  for bucket in @buckets {
+    for point in bucket.points[..bucket.count] { rehashed.add(point) }
+  }
+
+  rehashed
+}
+
+inline fn SpatialHash.find_in_cell(self, tag: Tag, point: Point) -> Point? {
+  var link = @slots[slot_for(@slots, tag)].newest
+  while link != no_bucket {
+    bucket = @buckets[link - 1]
+    var crowding = 0
+    for place in 0..bucket_capacity {
+      crowding |= Int(crowds(bucket.points[place], point, @grid.spacing)) << place
+    }
+
+    if crowding != 0 { return bucket.points[u32(crowding).trailing_zeros()] }
+    link = bucket.older
+  }
+
+  none
+}
+
+// Returns the position of the slot that has this tag, or else of the free one where it belongs.
+inline fn slot_for(slots: [Slot], tag: Tag) -> Int {
+  mask = slots.size - 1
+  var at = Int(tag) & mask
+  while slots[at].newest != no_bucket and slots[at].tag != tag { at = (at + 1) & mask }
+  at
+}
+
+fn doubled(slots: [Slot]) -> List<Slot> {
+  var larger = List.filled(slots.size * 2, Slot {})
+  for slot in slots {
+    if slot.newest != no_bucket { larger[slot_for(larger, slot.tag)] = slot }
+  }
+
+  larger
+}
+
+inline fn tag_of(cell: Cell) -> Tag {
+  sum = u64.wrap(cell.x) *% 0x9e37_79b9_7f4a_7c15
+    +% u64.wrap(cell.y) *% 0xc2b2_ae3d_27d4_eb4f
+    +% u64.wrap(cell.z) *% 0x1656_67b1_9e37_79f9
+  Tag(((sum ^ (sum >> 32)) *% 0xd6e8_feb8_6659_fd93) >> 32)
+}
