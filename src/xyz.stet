@@ -1,0 +1,117 @@
+// The XYZ text format, which has a point on each line. Its first three columns are the coordinates,
+// and any others are carried along unread.
+must only panic explicitly
+
+import ./decimal { Billionths }
+import ./geometry { Point }
+
+// A point, and where its line is in the block's text. `end` comes before the line's ending.
+pub data Row { point: Point, start: Size, end: Size }
+
+// Some whole lines of a file. Blank lines, comments and headings have no row.
+pub type Block {
+  pub readonly text: List<u8>,
+  pub readonly rows: List<Row>,
+  pub readonly line_count: Size,
+}
+
+pub table Problem  | message: Str {
+  not_a_number     | "expected a number for each of x, y and z"
+  too_large        | "a coordinate is more than 4,000,000,000 from zero"
+  too_few_columns  | "expected three columns: x, y and z"
+  mixed_separators | "the columns have different separators (write 1.5, and not 1,5)"
+  carriage_return  | "lines have to end with LF or CR LF, and not with CR alone"
+}
+
+// `number` counts from 1, at the start of the block.
+pub data BadLine { number: Size, problem: Problem }
+
+// What follows a column.
+type Separator = blanks | comma | semicolon | end_of_line
+
+const blank = ascii_set(" \t")
+const line_ending = ascii_set("\r\n")
+const between_names = ascii_set(" \t,;\"")
+const byte_order_mark: [u8] = [0xef, 0xbb, 0xbf]
+
+// Only these make a heading. One such as "id,x,y,z" has to be refused, or ids would be taken for x.
+const axis_names: List<Text> = ["x", "y", "z", "easting", "northing", "elevation", "height"]
+
+pub fn parse(take text: List<u8>) -> Block {
+  var rows = List<Row>(), line_count: Size = 0, at: Size = 0
+  while at < text.size {
+    line_count += 1
+    at = read_line(text, at, edit rows) catch problem {
+      fail BadLine { number: line_count, problem }
+    }
+  }
+
+  Block { text, rows, line_count }
+}
+
+// Returns a row's line just as it was read, without its ending.
+pub inline fn Block.line(self, row: Row) -> [u8] {
+  @text.slice(row.start, row.end) else panic("the row is from this block")
+}
+
+// Adds the line's row if it has one, and returns where the next line starts.
+inline fn read_line(text: [u8], at: Size, edit rows: List<Row>) -> Size {
+  // Files that were joined together can have a mark or a heading on any line.
+  start = if text[at..].starts_with(byte_order_mark) { at + byte_order_mark.size } else { at }
+  end = start + text[start..].find_in_or_end(line_ending)
+  next = skip_line_ending(text, end)
+  point = read_point(text, start) catch Problem(problem) {
+    if is_remark(text[start..end]) { return next }
+    fail problem
+  }
+
+  rows.push(Row { point, start, end })
+  next
+}
+
+inline fn skip_line_ending(text: [u8], end: Size) -> Size {
+  at = if text.get(end) == '\r' { end + 1 } else { end }
+  byte = text.get(at) else return at
+  if byte != '\n' { fail Problem.carriage_return }
+  at + 1
+}
+
+// Says whether a line is blank, a comment, or a heading that names the coordinates' columns.
+pub fn is_remark(line: [u8]) -> Bool {
+  content = line.trim()
+  if content.is_empty() or content.starts_with("#") or content.starts_with("//") { return true }
+
+  names = content.split_in(between_names).filter(name => not name.is_empty())
+  names.size >= 3
+    and names[..3].all(name => axis_names.any(axis => name.equals_no_case_ascii(axis)))
+}
+
+inline fn read_point(text: [u8], start: Size) -> Point {
+  (x, after_x, y_start) = read_column(text, text.skip(start, blank))
+  if after_x is :end_of_line { fail Problem.too_few_columns }
+
+  // Without these tests, "1,5 2,5 3,5" would be read as the point (1, 5, 2).
+  (y, after_y, z_start) = read_column(text, y_start)
+  if after_y is :end_of_line { fail Problem.too_few_columns }
+  if after_y != after_x { fail Problem.mixed_separators }
+
+  (z, after_z, _) = read_column(text, z_start)
+  if after_z != after_x and after_z is not :end_of_line { fail Problem.mixed_separators }
+
+  Point { x, y, z }
+}
+
+// Returns a coordinate, the separator that follows it, and where the next column starts.
+inline fn read_column(text: [u8], at: Size) -> (Billionths, Separator, Size) {
+  (coordinate, end) = decimal.read(text, at) catch problem {
+    fail if problem is :too_large { Problem.too_large } else { Problem.not_a_number }
+  }
+
+  next = text.skip(end, blank)
+  match text.get(next) {
+    some(',') => (coordinate, :comma, text.skip(next + 1, blank))
+    some(';') => (coordinate, :semicolon, text.skip(next + 1, blank))
+    some('\r' | '\n') | none => (coordinate, :end_of_line, next)
+    else => if next > end { (coordinate, :blanks, next) } else { fail Problem.not_a_number }
+  }
+}

@@ -1,0 +1,73 @@
+const one_two_three = Point { x: 1_000_000_000, y: 2_000_000_000, z: 3_000_000_000 }
+
+fn block_of(text: Str) -> Block { parse(copy text.bytes) }
+
+fn lines_of(text: Str) -> List<Text> {
+  block = block_of(text)
+  block.rows.map(row => block.line(row).utf8_lossy())
+}
+
+test "each way to write a point, whose line is kept as it is" {
+  line = each(
+    "1 2 3",
+    "\t 1.0 \t2.00  +3e0 ",
+    "1,2,3",
+    "1 , 2 , 3 ,",
+    "1;2;3;1,5",
+    "1 2 3 255 0 0 kerb, north side",
+  )
+  text = line + each("", "\n", "\r\n")
+  expect block_of(text).rows.map(row => row.point) == [one_two_three]
+  expect lines_of(text) == [line]
+}
+
+test "blank lines, comments and headings have no point, but count as lines" {
+  remark = each("", " \t", "# 4 5 6", " //X,Y,Z", "x y z", `"Easting","Northing","Elevation",code`)
+  text = "{remark}\n1 2 3\n{remark}\r\n"
+  expect lines_of(text) == ["1 2 3"]
+  expect block_of(text).line_count == 3
+}
+
+test "a byte-order mark isn't part of a line" {
+  expect lines_of("\u{feff}x,y,z\n\u{feff}1,2,3\n") == ["1,2,3"]
+}
+
+test "a bad line is refused, with its number" {
+  (line, problem) = each(
+    ("1", Problem.too_few_columns),
+    ("1 2 ", Problem.too_few_columns),
+    ("1,2,", Problem.not_a_number),
+    ("1,,2,3", Problem.not_a_number),
+    ("1 2 3m", Problem.not_a_number),
+    ("1 2-3", Problem.not_a_number),
+    ("nan nan nan", Problem.not_a_number),
+    ("id,x,y,z", Problem.not_a_number),
+    ("1 5e9 3", Problem.too_large),
+    ("1,5 2,5 3,5", Problem.mixed_separators),
+    ("1,5;2,5;3,5", Problem.mixed_separators),
+    ("1 2 3,5", Problem.mixed_separators),
+    ("1 2 3 red\r4 5 6 blue", Problem.carriage_return),
+    ("# comment\r4 5 6", Problem.carriage_return),
+  )
+  _ = block_of("0 0 0\n\n{line}\n7 8 9\n") catch bad {
+    expect bad == BadLine { number: 3, problem }
+    return
+  }
+
+  expect false
+}
+
+test "any point reads back the same" (points: List<Point>) {
+  text = points.map(point => "{point.x}e-9 {point.y}e-9 {point.z}e-9\n").join("")
+  expect block_of(text).rows.map(row => row.point) == points
+}
+
+test "damaged text is refused, or else has each line accounted for" (position: u8, byte: u8) {
+  var text = copy "x,y,z\r\n1.5,-2,3e1,a\n# note\n4 5 6\n".bytes
+  text[Int(position) % text.size] = byte
+  block = parse(text) catch _ { return }
+  expect block.rows.map(row => block.line(row))
+    == text.lines()
+      .map(line => line.strip_suffix("\r") else line)
+      .filter(line => not is_remark(line))
+}
