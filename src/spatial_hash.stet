@@ -32,21 +32,10 @@ pub type SpatialHash {
   used_slots: Size = 0,
   buckets: List<Bucket> = [],
 }
-  tested claim @slots.size.is_power_of_two()
-    and @slots.size >= max(first_slot_count, @used_slots * 2)
-  tested claim @used_slots == @slots.count(slot => slot.newest != no_bucket)
-  tested claim @size == @points().size
-  tested claim every slot in @slots { slot.newest <= @buckets.size }
-  tested claim every at, bucket in @buckets {
-    bucket.older <= at
-      and every point in bucket.points[bucket.count..] { point == bucket.points[0] }
-  }
-  // Every point can be reached from its cell's slot.
-  tested claim every point in @points() {
-    @find_in_cell(tag_of(@grid.cell_of(point)), point) is not none
-  }
 
 pub fn SpatialHash.new(spacing: Spacing) -> SpatialHash {
+  tested claim result.is_sound() and result.points().is_empty()
+
   SpatialHash { grid: Grid.new(spacing), slots: List.filled(first_slot_count, Slot {}) }
 }
 
@@ -54,9 +43,23 @@ spec fn SpatialHash.points(self) -> [Point] {
   @buckets.flat_map(bucket => bucket.points[..bucket.count])
 }
 
+// True of every hash that's made by the functions below.
+spec fn SpatialHash.is_sound(self) -> Bool {
+  @slots.size.is_power_of_two()
+    and @slots.size >= max(first_slot_count, @used_slots * 2)
+    and @used_slots == @slots.count(slot => slot.newest != no_bucket)
+    and @size == @points().size
+    and @slots.all(slot => slot.newest <= @buckets.size)
+    and (every at, bucket in @buckets { bucket.older <= at })
+    and @buckets.all(
+      bucket => bucket.points[bucket.count..].all(spare => spare == bucket.points[0])
+    )
+    and @points().all(point => @find_in_cell(tag_of(@grid.cell_of(point)), point) is not none)
+}
+
 // Returns one of the points that are closer to this one than the spacing, if there are any.
 pub fn SpatialHash.find_crowding(self, point: Point) -> Point? {
-  tested claim match result {
+  tested claim not @is_sound() or match result {
     some(found) => @points().has(found) and crowds(found, point, @grid.spacing)
     none => every held in @points() { not crowds(held, point, @grid.spacing) }
   }
@@ -80,7 +83,9 @@ pub fn SpatialHash.find_crowding(self, point: Point) -> Point? {
 
 // Adds a point, even if it crowds others.
 pub fn SpatialHash.add(edit self, point: Point) {
-  tested claim is_permutation(@points(), (old self).points() + [point])
+  tested claim if (old self).is_sound() {
+    @is_sound() and is_permutation(@points(), (old self).points() + [point])
+  }
 
   @size += 1
   tag = tag_of(@grid.cell_of(point))
@@ -102,7 +107,7 @@ pub fn SpatialHash.add(edit self, point: Point) {
 
 // Returns the same points, hashed for another spacing.
 pub fn SpatialHash.with_spacing(self, spacing: Spacing) -> SpatialHash {
-  tested claim is_permutation(result.points(), @points())
+  tested claim result.is_sound() and is_permutation(result.points(), @points())
 
   var rehashed = SpatialHash.new(spacing)
   for bucket in @buckets {

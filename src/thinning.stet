@@ -1,0 +1,55 @@
+// Chooses the points of each set. Give it the markers, offer it the whole scan in priority order,
+// and the coarsest set is complete. For each finer one, refine and then offer the whole scan again.
+//
+// One pass can't make all the sets: a point that's accepted for a fine set could then crowd a later
+// one that a coarse set needs.
+import ./geometry { Point, Spacing, crowds }
+import ./spatial_hash { SpatialHash }
+import ./xyz { Block, Row }
+
+// `lines` is the set's text. It's only ever added to, so a finer set begins with the coarser one.
+pub type Thinner { pub readonly lines: List<u8> = [], accepted: SpatialHash }
+
+pub fn Thinner.new(spacing: Spacing) -> Thinner { Thinner { accepted: SpatialHash.new(spacing) } }
+
+pub fn Thinner.point_count(self) -> Size { @accepted.size }
+
+// Accepts all of these points, however crowded they are.
+pub fn Thinner.mark(edit self, markers: Block) {
+  claim (old @lines).is_prefix_of(@lines)
+
+  for row in markers.rows { @accept(markers, row) }
+}
+
+// Accepts each of these points in turn, unless one that's been accepted crowds it.
+pub fn Thinner.offer(edit self, block: Block) {
+  claim (old @lines).is_prefix_of(@lines)
+
+  // A scanner sweeps the ground, so whatever crowded one point usually crowds the next as well.
+  var nearby: Point? = none
+  spacing = @accepted.grid.spacing
+  for row in block.rows {
+    if nearby is some(point) and crowds(point, row.point, spacing) { continue }
+    nearby = @accepted.find_crowding(row.point)
+    if nearby is none {
+      @accept(block, row)
+      nearby = row.point
+    }
+  }
+}
+
+// Starts a finer set, which has all the points of the last one.
+pub fn Thinner.refine(edit self, spacing: Spacing) {
+  require spacing <= @accepted.grid.spacing
+  claim @lines == old @lines
+
+  @accepted = @accepted.with_spacing(spacing)
+}
+
+fn Thinner.accept(edit self, block: Block, row: Row) {
+  claim @lines == old @lines + block.line(row) + ['\n']
+
+  @accepted.add(row.point)
+  @lines.extend(block.line(row))
+  @lines.push('\n')
+}

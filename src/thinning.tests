@@ -1,0 +1,63 @@
+import ./model { Entry, Gap, Sample }
+
+const tenth = 100_000_000
+
+fn block_of(text: Str) -> Block { xyz.parse(copy text.bytes) }
+
+// Returns the text of each set. The spacings are in tenths.
+fn thin(markers: Str, scan: Str, gaps: [Gap]) -> List<Text> {
+  var thinner = Thinner.new(12 * tenth), sets = List<Text>()
+  thinner.mark(block_of(markers))
+  for gap in gaps {
+    thinner.refine(gap * tenth)
+    thinner.offer(block_of(scan))
+    sets.push(thinner.lines.utf8_lossy())
+    expect thinner.point_count() == thinner.lines.count(byte => byte == '\n')
+  }
+
+  sets
+}
+
+test "points that are written one spacing apart all stay" {
+  scan = "0.1 0 0\n0.2 0 0\n0.3 0 0\n5412345.6 0 0\n5412345.7 0 0\n"
+  expect thin("", scan, [1]) == [scan]
+}
+
+test "a point that was dropped doesn't crowd out another" {
+  expect thin("", "0 0 0\n0.6 0 0\n1.2 0 0\n", [10]) == ["0 0 0\n1.2 0 0\n"]
+}
+
+test "a coarse set's point beats an earlier one that only a finer set has room for" {
+  expect thin("", "0 0 0\n0.9 0 0\n1 0 0\n0.5 0 0\n", [10, 5])
+    == ["0 0 0\n1 0 0\n", "0 0 0\n1 0 0\n0.5 0 0\n"]
+}
+
+test "crowded markers all stay, and the scan gives way to them" {
+  markers = "0 0 0 a\n0 0 0 b\n0.1 0 0 c\n"
+  expect thin(markers, "1 0 0\n0 0 0\n1.1 0 0\n", [10]) == [markers + "1.1 0 0\n"]
+}
+
+test "the sets are the model's" (marked: List<Sample>, scanned: List<Sample>, any_gaps: List<Gap>) {
+  (markers, scan) = (model.entries(marked, "m"), model.entries(scanned, "s"))
+  gaps = model.coarsest_first(any_gaps)
+  expect thin(model.text_of(markers), model.text_of(scan), gaps)
+    == model.sets(markers, scan, gaps).map(set => model.text_of(set))
+}
+
+// This looks only at the sets, and not at how they ought to be chosen.
+test "the spec's promises hold" (marked: List<Sample>, scanned: List<Sample>, any_gaps: List<Gap>) {
+  (markers, scan) = (model.entries(marked, "m"), model.entries(scanned, "s"))
+  gaps = model.coarsest_first(any_gaps)
+  var coarser = List<Entry>()
+  for level, text in thin(model.text_of(markers), model.text_of(scan), gaps) {
+    kept = (markers + scan).filter(entry => text.lines().has(model.text_of([entry]).trim()))
+    expect kept.size == text.lines().size
+    expect (markers + coarser).all(entry => kept.has(entry))
+    for entry in scan {
+      is_crowded = kept.any(other => other != entry and model.is_within(entry, other, gaps[level]))
+      expect kept.has(entry) == not is_crowded
+    }
+
+    coarser = kept
+  }
+}
