@@ -1,0 +1,105 @@
+// Reads a file of points a piece at a time, on all cores, as often as it's needed.
+import cores
+import io
+import ./xyz { BadLine, Block }
+
+// A piece and its rows should fit in a core's cache.
+pub const usual_piece_bytes = 256 * 1024
+
+// How much is read at once, when looking for the end of a line.
+const probe_bytes = 1024
+
+// `name` is what the user calls the file.
+pub type PointFile { pub readonly name: Text, file: io.File, opened_as: io.Stat }
+
+pub data BadInput { name: Text, line: BadLine }
+
+BadInput is Shown {
+  fn text(self) -> Text { "{@name}:{@line.number}: {@line.problem.message}" }
+}
+
+// The bytes of some whole lines.
+data Piece { start: Size, end: Size }
+
+// A bad line waits for its turn, since its number depends on all the pieces before it.
+type Outcome<R> = prepared(R, line_count: Size) | refused(BadLine)
+
+type Progress<S> { state: S, line_count: Size }
+
+pub fn PointFile.of(take file: io.File, name: Str) -> PointFile {
+  PointFile { name, opened_as: file.stat(), file }
+}
+
+// Parses each piece and prepares it, on any core, and adds the results to the state in the file's
+// order. Only a few pieces for each core are in memory at once.
+pub fn PointFile.fold<S: Owned, R: Copy + Owned>(
+  self,
+  piece_bytes: Size,
+  take initial: S,
+  prepare: concurrent fn(take Block) -> R fails BadLine,
+  add: concurrent fn(edit S, take R) fails io.Error,
+) -> S {
+  (progress, _) = cores.fold_stream(
+    Size(0),
+    (edit at) => @next_piece(edit at, piece_bytes),
+    :in_order,
+    Progress { state: initial, line_count: 0 },
+    piece => @prepare_piece(piece, prepare),
+    (edit progress, take outcome) => match take outcome {
+      :prepared(prepared, line_count) => {
+        progress.line_count += line_count
+        add(edit progress.state, prepared)
+      }
+      :refused(line) => fail BadInput {
+        name: @name,
+        line: BadLine { ..line, number: progress.line_count + line.number },
+      }
+    },
+  )
+
+  // Sets that were made from different versions of a file wouldn't keep their promises.
+  now = @file.stat()
+  if (now.size, now.modified) != (@opened_as.size, @opened_as.modified) {
+    fail @file.error(:changed)
+  }
+
+  take progress.state
+}
+
+fn PointFile.prepare_piece<R>(
+  self,
+  piece: Piece,
+  prepare: fn(take Block) -> R fails BadLine,
+) -> Outcome<R> {
+  text = @read(piece)
+  {
+    block = xyz.parse(text)
+    line_count = block.line_count
+    Outcome.prepared(prepare(block), line_count)
+  } catch line {
+    Outcome.refused(line)
+  }
+}
+
+// Returns the piece that starts at `at`, and moves `at` past it.
+fn PointFile.next_piece(self, edit at: Size, piece_bytes: Size) -> Piece? {
+  if at >= @opened_as.size { return none }
+
+  piece = Piece { start: at, end: @next_line_start(at + piece_bytes) }
+  at = piece.end
+  piece
+}
+
+// Returns the offset after the first newline from `from` on, or else the end of the file.
+fn PointFile.next_line_start(self, from: Size) -> Size {
+  for start in from..@opened_as.size by probe_bytes {
+    probe = @read(Piece { start, end: min(start + probe_bytes, @opened_as.size) })
+    if probe.find('\n') is some(at) { return start + at + 1 }
+  }
+
+  @opened_as.size
+}
+
+fn PointFile.read(self, piece: Piece) -> List<u8> {
+  @file.read_exact(piece.start, piece.end - piece.start) else fail @file.error(:changed)
+}
