@@ -16,10 +16,12 @@ pub fn entries(samples: [Sample], prefix: Str) -> List<Entry> {
 
 // The site is far from the origin, as it is on a national grid.
 pub fn text_of(entries: [Entry]) -> Text {
-  entries.map(entry => {
-    Sample { x, y, z } = entry.sample
-    "{5_000_000 + x}e-1 {54_000_000 + y}e-1 {z}e-1 {entry.name}\n"
-  }).join("")
+  entries
+    .map(entry => {
+      Sample { x, y, z } = entry.sample
+      "{5_000_000 + x}e-1 {54_000_000 + y}e-1 {z}e-1 {entry.name}\n"
+    })
+    .join("")
 }
 
 pub fn is_within(a: Entry, b: Entry, gap: Gap) -> Bool {

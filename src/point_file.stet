@@ -30,6 +30,21 @@ pub fn PointFile.of(take file: io.File, name: Str) -> PointFile {
   PointFile { name, opened_as: file.stat(), file }
 }
 
+pub fn open(path: Path, name: Str) -> PointFile {
+  file = io.open(path)
+  if file.stat().kind is not :file { fail file.error(:not_file) }
+  PointFile.of(file, name)
+}
+
+pub fn PointFile.read_all(self) -> List<Block> {
+  @fold(
+    usual_piece_bytes,
+    List<Block>(),
+    (take block) => block,
+    (edit blocks, take block) => blocks.push(block),
+  )
+}
+
 // Parses each piece and prepares it, on any core, and adds the results to the state in the file's
 // order. Only a few pieces for each core are in memory at once.
 pub fn PointFile.fold<S: Owned, R: Copy + Owned>(
