@@ -5,8 +5,10 @@ import io
 import system
 import ./decimal
 import ./geometry { Spacing }
-import ./point_file { BadInput }
+import ./point_file { BadInput, PointFile }
+import ./priority { Priority }
 import ./sets { Spacings }
+import ./xyz { Column }
 
 // Thins a scan into nested, evenly spaced sets of points, one for each spacing.
 data Options {
@@ -14,12 +16,20 @@ data Options {
   spacings: Words,     // the least distance between a set's points, in the scan's unit
   out: cli.File,       // the new folder to save the sets in
   markers: cli.File?,  // points that every set has to keep, written like the scan's
-}
+  // favor the points with the highest number in this column, counting from 1
+  highest_first: Column?,
+  lowest_first: Column?,  // or those with the lowest. With neither, earlier lines are favored
+} where highest_first is none or lowest_first is none, "choose --highest-first or --lowest-first"
 
 type Words = List<Text> where it.size > 0
 
 Options is cli.Cli {
-  scan as "SCAN", spacings as "SPACING", out as "-o --out FOLDER", markers as "-m --markers FILE"
+  scan as "SCAN",
+  spacings as "SPACING",
+  out as "-o --out FOLDER",
+  markers as "-m --markers FILE",
+  highest_first as "--highest-first COLUMN",
+  lowest_first as "--lowest-first COLUMN"
 }
 
 // Returns the spacings coarsest first and without repeats, or none if one of them is invalid.
@@ -33,6 +43,17 @@ fn parse_spacings(words: Words) -> Spacings? {
   spacings.keys().sorted().reversed()
 }
 
+fn Options.priority(self) -> Priority? {
+  if @highest_first is some(column) { return Priority { column, direction: :highest_first } }
+  Priority { column: try @lowest_first, direction: :lowest_first }
+}
+
+fn open_scan_in_priority_order(options: Options) -> PointFile {
+  scan = point_file.open(options.scan.path(), options.scan.text())
+  order = options.priority() else return scan
+  priority.sort(scan, order, io.temp_folder(), priority.usual_run_bytes)
+}
+
 fn run(options: Options, spacings: Spacings) {
   markers = if options.markers is some(file) {
     point_file.open(file.path(), file.text()).read_all()
@@ -40,8 +61,9 @@ fn run(options: Options, spacings: Spacings) {
     []
   }
 
-  scan = point_file.open(options.scan.path(), options.scan.text())
-  for set in sets.save(options.out.path(), scan, markers, spacings) {
+  saved =
+    sets.save(options.out.path(), markers, spacings, () => open_scan_in_priority_order(options))
+  for set in saved {
     Console.print("{sets.file_name(set.spacing)}: {set.point_count.with_noun("point", "points")}")
   }
 }

@@ -24,6 +24,17 @@ test "there's a set for each spacing, however they're ordered or written" with s
   })
 }
 
+test "a column can set the priority" with scenarios {
+  with_tool(() => {
+    write_file("scan", "0 0 0 5\n1 0 0 20\n2 0 0 20\n3 0 0 -1\n")
+    expect run_command("scan 2 1 --highest-first 4 -o high").exit_code == 0
+    expect read_file("high/spacing-2.xyz") == "1 0 0 20\n3 0 0 -1\n"
+    expect read_file("high/spacing-1.xyz") == "1 0 0 20\n3 0 0 -1\n2 0 0 20\n0 0 0 5\n"
+    expect run_command("scan 2 --lowest-first 4 -o low").exit_code == 0
+    expect read_file("low/spacing-2.xyz") == "3 0 0 -1\n0 0 0 5\n"
+  })
+}
+
 test "an empty scan gives empty sets" with scenarios {
   with_tool(() => {
     write_file("scan", "")
@@ -56,6 +67,8 @@ test "bad input is reported, and nothing is saved" with scenarios {
     expect run_command("bad 1 -o sets") == failure("bad:2: expected three columns: x, y and z")
     expect run_command("scan 1 -m bad -o sets")
       == failure("bad:2: expected three columns: x, y and z")
+    expect run_command("scan 1 --highest-first 4 -o sets")
+      == failure("scan:1: expected a number in the priority's column")
     expect run_command("missing 1 -o sets") == failure("missing: no such file or folder")
     expect read_file("sets/spacing-1.xyz") is none
   })
@@ -79,6 +92,8 @@ test "a wrong command line exits with 2" with scenarios {
     }
 
     expect run_command("scan -o sets").exit_code == 2
+    expect run_command("scan 1 -o sets --lowest-first 0").exit_code == 2
+    expect run_command("scan 1 -o sets --lowest-first 3 --highest-first 3").exit_code == 2
     expect run_command("scan 1").exit_code == 2
     expect run_command("scan 1 -m a -m b -o sets").exit_code == 2
   })

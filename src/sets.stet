@@ -16,7 +16,14 @@ pub fn file_name(spacing: Spacing) -> Text { "spacing-{decimal.format(spacing)}.
 
 // The folder appears whole or not at all, and never replaces anything. Otherwise it could end up
 // with sets from two runs, which wouldn't be nested.
-pub fn save(folder: Path, scan: PointFile, markers: [Block], spacings: Spacings) -> List<SavedSet> {
+//
+// `prepare_scan` can take minutes, so it isn't called until the folder's name is known to be free.
+pub fn save<E>(
+  folder: Path,
+  markers: [Block],
+  spacings: Spacings,
+  prepare_scan: fn() -> PointFile fails E,
+) -> List<SavedSet> {
   options = system.TreeOptions {
     max_total_bytes: Size.largest(),
     mode: 0o666,
@@ -25,6 +32,7 @@ pub fn save(folder: Path, scan: PointFile, markers: [Block], spacings: Spacings)
 
   var saved = List<SavedSet>()
   file_trees.save_tree_with(folder, options, (edit tree) => {
+    scan = prepare_scan()
     var thinner = Thinner.new(spacings[0])
     for block in markers { thinner.mark(block) }
     for spacing in spacings {

@@ -21,15 +21,20 @@ pub table Problem  | message: Str {
   too_few_columns  | "expected three columns: x, y and z"
   mixed_separators | "the columns have different separators (write 1.5, and not 1,5)"
   carriage_return  | "lines have to end with LF or CR LF, and not with CR alone"
+  no_priority      | "expected a number in the priority's column"
 }
 
 // `number` counts from 1, at the start of the block.
 pub data BadLine { number: Size, problem: Problem }
 
+// Columns count from 1.
+pub type Column = Int where it >= 1
+
 // What follows a column.
 type Separator = blanks | comma | semicolon | end_of_line
 
 const blank = ascii_set(" \t")
+const in_number = ascii_set("0123456789+-.eE")
 const line_ending = ascii_set("\r\n")
 const between_names = ascii_set(" \t,;\"")
 const byte_order_mark: [u8] = [0xef, 0xbb, 0xbf]
@@ -52,6 +57,24 @@ pub fn parse(take text: List<u8>) -> Block {
 // Returns a row's line just as it was read, without its ending.
 pub inline fn Block.line(self, row: Row) -> [u8] {
   @text.slice(row.start, row.end) else panic("the row is from this block")
+}
+
+// Returns the number in one of a row's columns.
+pub fn Block.number_in(self, row: Row, column: Column) -> F64 {
+  cell(@line(row), column)?.to_float() else fail BadLine {
+    number: @text.first_items(row.start).count(byte => byte == '\n') + 1,
+    problem: :no_priority,
+  }
+}
+
+// All of a line's columns are separated as its coordinates are, so x tells how.
+fn cell(line: [u8], column: Column) -> [u8]? {
+  after_x = line.skip(line.skip(line.skip(0, blank), in_number), blank)
+  match line.get(after_x) {
+    some(',') => line.split(',').get(column - 1)?.trim()
+    some(';') => line.split(';').get(column - 1)?.trim()
+    else => line.words().get(column - 1)
+  }
 }
 
 // Adds the line's row if it has one, and returns where the next line starts.

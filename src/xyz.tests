@@ -71,3 +71,14 @@ test "damaged text is refused, or else has each line accounted for" (position: u
       .map(line => line.strip_suffix("\r") else line)
       .filter(line => not is_remark(line))
 }
+
+test "a column's number is found, whatever separates the columns" {
+  block = block_of(each(" 1e0  2\t3 a,b -4.5 c", "1 ,2,3,, -4.5 ,c", "1;2;3;a, b;-4.5"))
+  expect block.number_in(block.rows[0], 1) == 1.0
+  expect block.number_in(block.rows[0], 5) == -4.5
+}
+
+test "a column that has no number is refused" {
+  block = block_of("# note\n1,2,3" + each("", ",", ",high", ",nan", ",inf", ",1e999", ",4 5"))
+  expect block.number_in(block.rows[0], 4) fails BadLine { number: 2, problem: :no_priority }
+}

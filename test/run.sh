@@ -14,3 +14,14 @@ code=0
 [ "$code" = 1 ]
 grep -q '^thin: scan:4: ' errors
 [ "$(ls -A | tr '\n' ' ')" = 'errors scan sets ' ]
+
+# Sorting leaves no temporary files, and says so if it has nowhere to put them.
+mkdir temp
+printf '0 0 0\n0 0 1\n' > stacked
+TMPDIR=$PWD/temp "$PROGRAM" stacked 2 --highest-first 3 --out sorted > /dev/null
+echo '0 0 1' | cmp - sorted/spacing-2.xyz
+rmdir temp
+code=0
+TMPDIR=$PWD/temp "$PROGRAM" stacked 2 --highest-first 3 --out unsorted 2> errors || code=$?
+[ "$code" = 1 ]
+grep -q 'temp: no such file or folder' errors

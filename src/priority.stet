@@ -1,0 +1,48 @@
+// Puts a scan's points in the order of one of its columns.
+import ./point_file { PointFile }
+import ./runs { Runs }
+import ./xyz { Block, Column }
+
+pub type Direction = highest_first | lowest_first
+pub data Priority { column: Column, direction: Direction }
+
+// How much of the scan each core sorts in memory at a time.
+pub const usual_run_bytes = 4 * 1024 * 1024
+
+data Ranked { key: Int, row: Size }
+
+// Returns a sorted copy of the scan, in a temporary file in `folder`. Ties keep the scan's order.
+pub fn sort(scan: PointFile, priority: Priority, folder: Path, run_bytes: Size) -> PointFile {
+  unmerged = scan.fold(
+    run_bytes,
+    Runs.new(folder),
+    block => sorted_run(block, priority),
+    (edit all, take run) => all.add(run),
+  )
+
+  PointFile.of(unmerged.into_sorted_lines(runs.Limits {}), scan.name)
+}
+
+fn sorted_run(block: Block, priority: Priority) -> List<u8> {
+  var ranked = List<Ranked>()
+  for at, row in block.rows {
+    key = key_of(block.number_in(row, priority.column), priority.direction)
+    ranked.push(Ranked { key, row: at })
+  }
+
+  ranked.sort_by_int(each => each.key)
+
+  var run = List<u8>()
+  for each in ranked {
+    runs.add_record(edit run, each.key, block.line(block.rows[each.row]))
+  }
+
+  run
+}
+
+// Returns a key that's lower for the values that come first. A float's bits rise with its size, and
+// leaving out its sign bit makes 0 and -0 tie.
+fn key_of(value: F64, direction: Direction) -> Int {
+  size = Int(value.bits() & 0x7fff_ffff_ffff_ffff)
+  if (value < 0.0) == (direction is :lowest_first) { -size } else { size }
+}

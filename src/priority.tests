@@ -1,0 +1,41 @@
+import io
+import system { FakeDisk }
+
+with Fs, Disk, FileInfo, FileControl = FakeDisk.new()
+
+type RunBytes = Int where 0 <= it <= 60
+
+// Values that are written differently can tie.
+table Value  | text: Str          | rank: Int {
+  very_low   | "-1e300"           | 0
+  negative   | "-2.5"             | 1
+  minus_zero | "-0.0"             | 2
+  zero       | "0"                | 2
+  nine       | "9"                | 3
+  ten        | "10"               | 4
+  ten_again  | "+1.0e1"           | 4
+  timestamp  | "1799478106123456" | 5
+  just_after | "1799478106123457" | 6
+}
+
+test "points are ordered by the column's value, and then as they were in the scan" (
+  values: List<Value>,
+  direction: Direction,
+  run_bytes: RunBytes,
+) {
+  lines = List.filled_by(values.size, n => (values[n].rank, "{n} 0 0 {values[n].text}\n"))
+  io.save("scan", lines.map(line => line.1).join(""))
+  scan = point_file.open("scan", "scan")
+
+  sorted = sort(scan, Priority { column: 4, direction }, ".", run_bytes)
+  expected = lines.sorted_by(line => if direction is :lowest_first { line.0 } else { -line.0 })
+  expect sorted.read_all().flat_map(block => block.text).utf8()
+    == expected.map(line => line.1).join("")
+}
+
+test "keys are in the order of their values" (a: F64, b: F64) {
+  if a.is_nan() or b.is_nan() { return }  // A scan's "nan" is refused.
+
+  expect (key_of(a, :lowest_first) < key_of(b, :lowest_first)) == (a < b)
+  expect (key_of(a, :highest_first) < key_of(b, :highest_first)) == (a > b)
+}
