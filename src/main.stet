@@ -12,10 +12,10 @@ import ./xyz { Column }
 
 // Thins a scan into nested, evenly spaced sets of points, one for each spacing.
 data Options {
-  scan: cli.File,      // a text file with a point on each line, as x y z
-  spacings: Words,     // the least distance between a set's points, in the scan's unit
-  out: cli.File,       // the new folder to save the sets in
-  markers: cli.File?,  // points that every set has to keep, written like the scan's
+  scan: cli.FileOrDash,  // a text file with a point on each line, as x y z, or - for standard input
+  spacings: Words,       // the least distance between a set's points, in the scan's unit
+  out: cli.File,         // the new folder to save the sets in
+  markers: cli.File?,    // points that every set has to keep, written like the scan's
   // favor the points with the highest number in this column, counting from 1
   highest_first: Column?,
   lowest_first: Column?,  // or those with the lowest. With neither, earlier lines are favored
@@ -49,7 +49,11 @@ fn Options.priority(self) -> Priority? {
 }
 
 fn open_scan_in_priority_order(options: Options) -> PointFile {
-  scan = point_file.open(options.scan.path(), options.scan.text())
+  scan = match options.scan.path() {
+    some(path) => point_file.open(path, options.scan.text())
+    none => point_file.open_stdin()
+  }
+
   order = options.priority() else return scan
   priority.sort(scan, order, io.temp_folder(), priority.usual_run_bytes)
 }

@@ -35,6 +35,15 @@ test "a column can set the priority" with scenarios {
   })
 }
 
+test "the scan can come from standard input" with scenarios {
+  with_tool(() => {
+    expect run_command("- 4 2 -o sets", input: row_of_five).exit_code == 0
+    expect read_file("sets/spacing-2.xyz") == "0 0 0 a\n4 0 0 e\n2 0 0 c\n"
+    expect run_command("- 1 -o other", input: "1 2")
+      == failure("standard input:1: expected three columns: x, y and z")
+  })
+}
+
 test "an empty scan gives empty sets" with scenarios {
   with_tool(() => {
     write_file("scan", "")

@@ -1,5 +1,6 @@
 // Reads a file of points a piece at a time, on all cores, as often as it's needed.
 import cores
+import file_changes
 import io
 import ./xyz { BadLine, Block }
 
@@ -32,8 +33,18 @@ pub fn PointFile.of(take file: io.File, name: Str) -> PointFile {
 
 pub fn open(path: Path, name: Str) -> PointFile {
   file = io.open(path)
-  if file.stat().kind is not :file { fail file.error(:not_file) }
-  PointFile.of(file, name)
+  PointFile.of(if file.stat().kind is :file { file } else { copy_of(file.into_reader()) }, name)
+}
+
+pub fn open_stdin() -> PointFile {
+  PointFile.of(io.open_stdin() else copy_of(io.stdin()), "standard input")
+}
+
+// A pipe can only be read once, so this saves what comes from it in a temporary file.
+fn copy_of(take pipe: io.Reader) -> io.File {
+  file = file_changes.create_unnamed(io.temp_folder())
+  for chunk in take pipe { file.add(chunk) }
+  file
 }
 
 pub fn PointFile.read_all(self) -> List<Block> {

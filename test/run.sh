@@ -25,3 +25,13 @@ code=0
 TMPDIR=$PWD/temp "$PROGRAM" stacked 2 --highest-first 3 --out unsorted 2> errors || code=$?
 [ "$code" = 1 ]
 grep -q 'temp: no such file or folder' errors
+
+# A scan can come from a pipe, a named pipe, or a file on standard input.
+printf '0 0 0\n1 0 0\n2 0 0\n' > scan
+mkfifo fifo
+timeout 60 sh -c 'cat scan > fifo' &
+"$PROGRAM" fifo 2 1 --out named > /dev/null
+wait
+cat scan | "$PROGRAM" - 2 1 --out piped > /dev/null
+"$PROGRAM" - 2 1 --out redirected < scan > /dev/null
+for folder in named piped redirected; do diff -r sets "$folder"; done
