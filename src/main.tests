@@ -44,6 +44,17 @@ test "the scan can come from standard input" with scenarios {
   })
 }
 
+test "each set begins with the scan's opening comments and heading" with scenarios {
+  with_tool(() => {
+    write_file("scan", "\u{feff}# EPSG:27700\r\nx,y,z\r\n0,0,0\r\n# second setup\r\n0,0,5")
+    write_file("markers", "x,y,z\n9,9,9\n")
+    expect run_command("scan 1 -m markers -o sets").exit_code == 0
+    expect read_file("sets/spacing-1.xyz") == "# EPSG:27700\nx,y,z\n9,9,9\n0,0,0\n0,0,5\n"
+    expect run_command("scan 1 --highest-first 3 -o sorted").exit_code == 0
+    expect read_file("sorted/spacing-1.xyz") == "# EPSG:27700\nx,y,z\n0,0,5\n0,0,0\n"
+  })
+}
+
 test "an empty scan gives empty sets" with scenarios {
   with_tool(() => {
     write_file("scan", "")

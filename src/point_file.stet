@@ -10,8 +10,12 @@ pub const usual_piece_bytes = 256 * 1024
 // How much is read at once, when looking for the end of a line.
 const probe_bytes = 1024
 
-// `name` is what the user calls the file.
-pub type PointFile { pub readonly name: Text, file: io.File, opened_as: io.Stat }
+pub type PointFile {
+  name: Text,                       // what the user calls it
+  pub readonly preamble: List<u8>,  // the comments and heading that come before the first point
+  file: io.File,
+  opened_as: io.Stat,
+}
 
 pub data BadInput { name: Text, line: BadLine }
 
@@ -27,8 +31,23 @@ type Outcome<R> = prepared(R, line_count: Size) | refused(BadLine)
 
 type Progress<S> { state: S, line_count: Size }
 
-pub fn PointFile.of(take file: io.File, name: Str) -> PointFile {
-  PointFile { name, opened_as: file.stat(), file }
+fn PointFile.of(take file: io.File, name: Str) -> PointFile {
+  PointFile { name, opened_as: file.stat(), preamble: read_preamble(file), file }
+}
+
+fn read_preamble(file: io.File) -> List<u8> {
+  var preamble = List<u8>(), reader = file.reader()
+  while reader.read_line() is some(line) and xyz.is_remark(line) {
+    preamble.extend(line)
+    preamble.push('\n')
+  }
+
+  preamble
+}
+
+// Returns this file with its points read from `file`, which has them in another order.
+pub fn PointFile.reordered(self, take file: io.File) -> PointFile {
+  PointFile { name: @name, preamble: @preamble, opened_as: file.stat(), file }
 }
 
 pub fn open(path: Path, name: Str) -> PointFile {

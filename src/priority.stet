@@ -20,7 +20,7 @@ pub fn sort(scan: PointFile, priority: Priority, folder: Path, run_bytes: Size) 
     (edit all, take run) => all.add(run),
   )
 
-  PointFile.of(unmerged.into_sorted_lines(runs.Limits {}), scan.name)
+  scan.reordered(unmerged.into_sorted_lines(runs.Limits {}))
 }
 
 fn sorted_run(block: Block, priority: Priority) -> List<u8> {

@@ -38,7 +38,11 @@ pub fn save<E>(
     for spacing in spacings {
       thinner.refine(spacing)
       thinner = offer_scan(thinner, scan)
-      tree.add_file(file_name(spacing), fill: add => add(thinner.lines))
+      tree.add_file(file_name(spacing), fill: add => {
+        add(scan.preamble)
+        add(thinner.lines)
+      })
+
       saved.push(SavedSet { spacing, point_count: thinner.point_count() })
     }
   })
