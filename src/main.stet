@@ -7,7 +7,7 @@ import ./decimal
 import ./geometry { Spacing }
 import ./point_file { BadInput, PointFile }
 import ./priority { Priority }
-import ./sets { Spacings }
+import ./sets { SavedSet, Spacings }
 import ./xyz { Column }
 
 // Thins a scan into nested, evenly spaced sets of points, one for each spacing.
@@ -67,9 +67,15 @@ fn run(options: Options, spacings: Spacings) {
 
   saved =
     sets.save(options.out.path(), markers, spacings, () => open_scan_in_priority_order(options))
-  for set in saved {
-    Console.print("{sets.file_name(set.spacing)}: {set.point_count.with_noun("point", "points")}")
-  }
+  for set in saved { Console.print(summary(set)) }
+}
+
+fn summary(set: SavedSet) -> Text {
+  line = "{sets.file_name(set.spacing)}: {set.point_count.with_noun("point", "points")}"
+  if set.crowded_markers == 0 { return line }
+
+  crowded = set.crowded_markers.with_noun("marker crowds", "markers crowd")
+  "{line} ({crowded} an earlier one)"
 }
 
 fn main() -> u8 {

@@ -24,6 +24,19 @@ test "there's a set for each spacing, however they're ordered or written" with s
   })
 }
 
+test "markers that crowd each other are kept, and counted in the summary" with scenarios {
+  with_tool(() => {
+    markers = "0.5 0 0 m1\n1.5 0 0 m2\n3.5 0 0 m3\n"
+    write_file("markers", markers)
+    expect run_command("scan 3 2 1 -m markers -o sets").stdout.lines() == [
+      "spacing-3.xyz: 3 points (2 markers crowd an earlier one)",
+      "spacing-2.xyz: 3 points (1 marker crowds an earlier one)",
+      "spacing-1.xyz: 3 points",
+    ]
+    expect read_file("sets/spacing-3.xyz") == markers
+  })
+}
+
 test "a column can set the priority" with scenarios {
   with_tool(() => {
     write_file("scan", "0 0 0 5\n1 0 0 20\n2 0 0 20\n3 0 0 -1\n")

@@ -10,7 +10,7 @@ import ./xyz { Block }
 // Coarsest first.
 pub type Spacings = List<Spacing> where it.size > 0 and every n in 1..it.size { it[n - 1] > it[n] }
 
-pub data SavedSet { spacing: Spacing, point_count: Size }
+pub data SavedSet { spacing: Spacing, point_count: Size, crowded_markers: Size }
 
 pub fn file_name(spacing: Spacing) -> Text { "spacing-{decimal.format(spacing)}.xyz" }
 
@@ -43,7 +43,8 @@ pub fn save<E>(
         add(thinner.lines)
       })
 
-      saved.push(SavedSet { spacing, point_count: thinner.point_count() })
+      crowded_markers = thinning.count_crowded(markers, spacing)
+      saved.push(SavedSet { spacing, point_count: thinner.point_count(), crowded_markers })
     }
   })
 

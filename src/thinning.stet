@@ -53,3 +53,16 @@ fn Thinner.accept(edit self, block: Block, row: Row) {
   @lines.extend(block.line(row))
   @lines.push('\n')
 }
+
+// Counts the markers that are closer than the spacing to an earlier marker.
+pub fn count_crowded(markers: [Block], spacing: Spacing) -> Size {
+  var earlier = SpatialHash.new(spacing), count: Size = 0
+  for block in markers {
+    for row in block.rows {
+      if earlier.find_crowding(row.point) is not none { count += 1 }
+      earlier.add(row.point)
+    }
+  }
+
+  count
+}
