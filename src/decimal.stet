@@ -13,11 +13,72 @@ pub type Billionths = Int where -limit <= it <= limit
 pub type Magnitude = Int where 0 <= it <= limit
 pub type Problem = not_a_number | too_large
 
+// The quick reader looks this far ahead, at a sign, a point and three words of digits.
+const usual_margin = 26
+
 const digit = ascii_set("0123456789")
 
 // Reads the number that starts at `at`, such as 12, -.5 or 1.25e+03, and returns it with the offset
 // where it ends. Digits past the ninth place are rounded, with halves going away from zero.
-pub fn read(text: [u8], at: Size) -> (Billionths, Size) {
+pub inline fn read(text: [u8], at: Size) -> (Billionths, Size) {
+  require at <= text.size
+  claim if succeeds { at < result.1 <= text.size }
+
+  read_usual(text, at) else read_any(text, at)
+}
+
+// A quicker reader for what scanners write, which is up to eight digits, any fraction and no
+// exponent. It returns none for anything else, and near the end of the text.
+inline fn read_usual(text: [u8], at: Size) -> (Billionths, Size)? {
+  claim if result is some((_, end)) { at < end <= text.size }
+  tested claim if result is some(found) { found == read_any(text, at) }
+
+  if at > text.size - usual_margin { return none }
+
+  is_negative = text[at] == '-'
+  start = at + Int(is_negative)
+  (whole, whole_size) = load_digits(text, start)
+  if whole_size == 0 { return none }
+
+  // The shift pads it with leading zeros.
+  units = value_of(whole <<% (64 - 8 * whole_size))
+  (fraction, end) = read_fraction(text, start + whole_size)
+  if text.get(end) is some('0'..='9' | 'e' | 'E') { return none }
+
+  magnitude = units * one + fraction
+  (if is_negative { -magnitude } else { magnitude }, end)
+}
+
+// Returns the value in billionths of the point and digits at `at`, if there are any, and their end.
+inline fn read_fraction(text: [u8], at: Size) -> (Int, Size) {
+  if text[at] != '.' { return (0, at) }
+
+  (digits, size) = load_digits(text, at + 1)
+  first_eight = value_of(digits) * 10
+  if size < 8 { return (first_eight, at + 1 + size) }
+
+  (rest, _) = load_digits(text, at + 9)
+  ninth = Int(rest & 0xff)
+  tenth = (rest >> 8) & 0xff
+  (first_eight + ninth + Int(tenth >= 5), text.skip(at + 9, digit))
+}
+
+// Returns up to eight digits, one in each byte from the lowest and then zeros, and their count.
+inline fn load_digits(text: [u8], at: Size) -> (u64, Int) {
+  bytes = text.load_le64(at) ^ 0x3030_3030_3030_3030
+  above_nine = (bytes | (bytes +% 0x7676_7676_7676_7676)) & 0x8080_8080_8080_8080
+  before_the_first = ((above_nine >> 7) -% 1) & ~(above_nine >> 7)
+  (bytes & before_the_first, Int(above_nine.trailing_zeros()) / 8)
+}
+
+// Joins eight digits into four pairs, those into two fours, and those into one number.
+inline fn value_of(digits: u64) -> Int {
+  pairs = (digits *% 10 +% (digits >> 8)) & 0x00ff_00ff_00ff_00ff
+  fours = (pairs *% 100 +% (pairs >> 16)) & 0x0000_ffff_0000_ffff
+  Int(fours & 0xffff) * 10_000 + Int((fours >> 32) & 0xffff)
+}
+
+fn read_any(text: [u8], at: Size) -> (Billionths, Size) {
   require at <= text.size
   claim if succeeds { at < result.1 <= text.size }
 

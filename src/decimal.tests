@@ -47,3 +47,37 @@ test "a number reads back the same, with or without an exponent" (number: Magnit
   expect parse("-{number}e-9") == -number
   expect parse("0.{number.zero_pad(19)}e10") == number
 }
+
+// These make long runs of digits, carries, and the bytes on either side of the digits.
+table Part | text: Str {
+  zero     | "0"
+  four     | "4"
+  five     | "5"
+  mixed    | "1234567"
+  nines    | "9999"
+  point    | "."
+  minus    | "-"
+  exponent | "e"
+  slash    | "/"
+  colon    | ":"
+  accented | "é"
+}
+
+const padding = " ".repeat(usual_margin)
+
+fn expect_readers_agree(number: Str) {
+  text = number + padding
+  if read_usual(text, 0) is some(found) { expect found == read_any(text, 0) }
+}
+
+test "the quick reader agrees with the plain one" (whole: List<Part>, fraction: List<Part>) {
+  rest = fraction.map(part => part.text).join("")
+  expect_readers_agree(whole.map(part => part.text).join("") + "." + rest)
+  expect_readers_agree("-7." + rest)
+}
+
+test "the quick reader takes each usual length" {
+  digits = each("98765432149876", "99999999999999", "10000000050000")
+  number = each("", "-") + digits[..each(1..9)] + ".{digits}"[..each(0..15)]
+  expect read_usual(number + padding, 0) == read_any(number, 0)
+}
