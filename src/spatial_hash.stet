@@ -6,6 +6,9 @@ import ./geometry { Cell, Cells, Grid, Point, Spacing, crowds }
 const bucket_capacity = 5
 const first_slot_count = 16
 
+// How many searches ahead memory is fetched for.
+const lookahead = 16
+
 // The hash of a cell. Cells with the same tag share their buckets, which is harmless, since each
 // answer comes from comparing the points themselves.
 type Tag = u32
@@ -23,6 +26,10 @@ data Slot { tag: Tag = 0, newest: Link = no_bucket }
 data Bucket { points: [Point; bucket_capacity], count: BucketCount, older: Link }
 
 type BucketCount = u32 where 1 <= it <= bucket_capacity
+
+// A cell that has to be searched for one of many points, and the bucket that such a search is at.
+data Visit { point: Size, tag: Tag }
+data Search { point: Size, link: Link }
 
 // `slots` is a table with linear probing, which is never more than half full.
 pub type SpatialHash {
@@ -65,20 +72,35 @@ pub fn SpatialHash.find_crowding(self, point: Point) -> Point? {
   }
 
   // The point's own cell is much the likeliest to have one.
-  home = tag_of(@grid.cell_of(point))
-  if @find_in_cell(home, point) is some(found) { return found }
+  @find_in_cell(tag_of(@grid.cell_of(point)), point)
+    else @find_around(point, tag => @find_in_cell(tag, point))
+}
 
-  Cells { low, high } = @grid.cells_near(point)
-  for z in low.z..=high.z {
-    for y in low.y..=high.y {
-      for x in low.x..=high.x {
-        tag = tag_of(Cell { x, y, z })
-        if tag != home and @find_in_cell(tag, point) is some(found) { return found }
-      }
-    }
+// Says for each point whether any in the hash crowds it. If the points are scattered, that's much
+// quicker than asking about them one by one, where each search would wait for memory in turn.
+pub fn SpatialHash.are_crowded(self, points: [Point]) -> List<Bool> {
+  tested claim if @is_sound() {
+    result == points.map(point => @find_crowding(point) is not none)
   }
 
-  none
+  var crowded = List.filled(points.size, false), visits = List<Visit>()
+  for at, point in points {
+    visits.push(Visit { point: at, tag: tag_of(@grid.cell_of(point)) })
+  }
+
+  @visit_cells(visits, points, edit crowded)
+
+  visits.clear()
+  for at, point in points {
+    if crowded[at] { continue }
+    _ = @find_around(point, tag => {
+      visits.push(Visit { point: at, tag })
+      none
+    })
+  }
+
+  @visit_cells(visits, points, edit crowded)
+  crowded
 }
 
 // Adds a point, even if it crowds others.
@@ -117,27 +139,75 @@ pub fn SpatialHash.with_spacing(self, spacing: Spacing) -> SpatialHash {
   rehashed
 }
 
+// Searches the nearby cells, apart from the point's own, until one of them has something.
+inline fn SpatialHash.find_around(self, point: Point, search: fn(Tag) -> Point?) -> Point? {
+  home = tag_of(@grid.cell_of(point))
+  Cells { low, high } = @grid.cells_near(point)
+  for z in low.z..=high.z {
+    for y in low.y..=high.y {
+      for x in low.x..=high.x {
+        tag = tag_of(Cell { x, y, z })
+        if tag != home and search(tag) is some(found) { return found }
+      }
+    }
+  }
+
+  none
+}
+
 inline fn SpatialHash.find_in_cell(self, tag: Tag, point: Point) -> Point? {
   var link = @slots[slot_for(@slots, tag)].newest
   while link != no_bucket {
     bucket = @buckets[link - 1]
-    var crowding = 0
-    for place in 0..bucket_capacity {
-      crowding |= Int(crowds(bucket.points[place], point, @grid.spacing)) << place
-    }
-
-    if crowding != 0 { return bucket.points[u32(crowding).trailing_zeros()] }
+    places = bucket.places_crowding(point, @grid.spacing)
+    if places != 0 { return bucket.points[places.trailing_zeros()] }
     link = bucket.older
   }
 
   none
 }
 
+// Sets `crowded` for the points that are crowded in the cells they visit. All the searches advance
+// together, a bucket in each round, so that what they'll need next can be fetched ahead of time.
+fn SpatialHash.visit_cells(self, visits: [Visit], points: [Point], edit crowded: [Bool]) {
+  var searches = List.filled(visits.size, Search { point: 0, link: no_bucket }), going = 0
+  for at, visit in visits {
+    if visits.get(at + lookahead) is some(later) { @slots.prefetch(home_slot(@slots, later.tag)) }
+    link = @slots[slot_for(@slots, visit.tag)].newest
+    searches[going] = Search { point: visit.point, link }
+    going += Int(link != no_bucket)
+  }
+
+  while going > 0 {
+    searches.truncate(going)
+    going = 0
+    for at in 0..searches.size {
+      if searches.get(at + lookahead) is some(later) { @buckets.prefetch(later.link - 1) }
+      Search { point, link } = searches[at]
+      bucket = @buckets[link - 1]
+      crowded[point] |= bucket.places_crowding(points[point], @grid.spacing) != 0
+      searches[going] = Search { point, link: bucket.older }
+      going += Int((bucket.older != no_bucket) & (not crowded[point]))
+    }
+  }
+}
+
+// Returns a bit for each place whose point crowds this one.
+inline fn Bucket.places_crowding(self, point: Point, spacing: Spacing) -> u32 {
+  var places: u32 = 0
+  for place in 0..bucket_capacity {
+    places |= u32(Int(crowds(@points[place], point, spacing))) << place
+  }
+
+  places
+}
+
+inline fn home_slot(slots: [Slot], tag: Tag) -> Int { Int(tag) & (slots.size - 1) }
+
 // Returns the position of the slot that has this tag, or else of the free one where it belongs.
 inline fn slot_for(slots: [Slot], tag: Tag) -> Int {
-  mask = slots.size - 1
-  var at = Int(tag) & mask
-  while slots[at].newest != no_bucket and slots[at].tag != tag { at = (at + 1) & mask }
+  var at = home_slot(slots, tag)
+  while slots[at].newest != no_bucket and slots[at].tag != tag { at = (at + 1) & (slots.size - 1) }
   at
 }
 

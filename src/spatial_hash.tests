@@ -20,6 +20,12 @@ fn expect_same_as_a_list(points: [Point], spacing: Spacing) {
   }
 
   expect hash.size == points.size
+
+  (held, others) = (points[..points.size / 2], points[points.size / 2..])
+  var half = SpatialHash.new(spacing)
+  for point in held { half.add(point) }
+  expect half.are_crowded(others)
+    == others.map(point => held.any(earlier => crowds(earlier, point, spacing)))
 }
 
 test "close points are found as a plain list finds them" (
@@ -52,10 +58,20 @@ test "no point is lost when the table grows, or when cells get new buckets" {
   var coarse = SpatialHash.new(100)
   for point in points { coarse.add(point) }
   expect points.all(point => coarse.find_crowding(point) is not none)
+  expect coarse.are_crowded(points) == List.filled(60, true)
 
   fine = coarse.with_spacing(1)
   expect fine.size == 60
   expect points.all(point => fine.find_crowding(point) == point)
+}
+
+test "a search goes on to a cell's oldest bucket" {
+  var hash = SpatialHash.new(10)
+  oldest = Point { x: 39, y: 0, z: 0 }
+  for point in [oldest] + row_of_points(20, 1) { hash.add(point) }
+  near = Point { x: each(38, 41), y: 0, z: 0 }
+  expect hash.find_crowding(near) == oldest
+  expect hash.are_crowded([near, Point { x: 29, y: 0, z: 0 }]) == [true, false]
 }
 
 test "two cells with the same tag don't mix up their points" {

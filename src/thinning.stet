@@ -3,9 +3,12 @@
 //
 // One pass can't make all the sets: a point that's accepted for a fine set could then crowd a later
 // one that a coarse set needs.
-import ./geometry { Point, Spacing, crowds }
+import ./geometry { Grid, Point, Spacing, crowds }
 import ./spatial_hash { SpatialHash }
 import ./xyz { Block, Row }
+
+// One row in this many is looked at, to tell whether a block is scattered.
+const sample_step = 101
 
 // `lines` is the set's text. It's only ever added to, so a finer set begins with the coarser one.
 pub type Thinner { pub readonly lines: List<u8> = [], accepted: SpatialHash }
@@ -25,10 +28,20 @@ pub fn Thinner.mark(edit self, markers: Block) {
 pub fn Thinner.offer(edit self, block: Block) {
   claim (old @lines).is_prefix_of(@lines)
 
+  if is_scattered(block.rows, @accepted.grid) {
+    @offer_rows(block, @uncrowded(block.rows))
+  } else {
+    @offer_rows(block, block.rows)
+  }
+}
+
+fn Thinner.offer_rows(edit self, block: Block, rows: [Row]) {
+  claim (old @lines).is_prefix_of(@lines)
+
   // A scanner sweeps the ground, so whatever crowded one point usually crowds the next as well.
   var nearby: Point? = none
   spacing = @accepted.grid.spacing
-  for row in block.rows {
+  for row in rows {
     if nearby is some(point) and crowds(point, row.point, spacing) { continue }
     nearby = @accepted.find_crowding(row.point)
     if nearby is none {
@@ -36,6 +49,30 @@ pub fn Thinner.offer(edit self, block: Block) {
       nearby = row.point
     }
   }
+}
+
+// Leaves out the rows that are crowded already. No point is ever taken back, so they'd be crowded
+// when their turn came too.
+fn Thinner.uncrowded(self, rows: [Row]) -> List<Row> {
+  var left = List<Row>()
+  for at, is_crowded in @accepted.are_crowded(rows.map(row => row.point)) {
+    if not is_crowded { left.push(rows[at]) }
+  }
+
+  left
+}
+
+// Guesses whether the rows jump about the site, as they do once they're sorted by priority. If they
+// don't, they're mostly on new ground, where few are crowded yet. This only affects speed.
+fn is_scattered(rows: [Row], grid: Grid) -> Bool {
+  var samples = 0, jumps = 0
+  for at in 1..rows.size by sample_step {
+    (a, b) = (grid.cell_of(rows[at - 1].point), grid.cell_of(rows[at].point))
+    samples += 1
+    jumps += Int(max((a.x - b.x).abs(), (a.y - b.y).abs()) > 1)
+  }
+
+  jumps * 2 > samples
 }
 
 // Starts a finer set, which has all the points of the last one.

@@ -44,6 +44,25 @@ test "the sets are the model's" (marked: List<Sample>, scanned: List<Sample>, an
     == model.sets(markers, scan, gaps).map(set => model.text_of(set))
 }
 
+test "leaving out the crowded rows first changes nothing" (
+  marked: List<Sample>,
+  scanned: List<Sample>,
+  gap: Gap,
+) {
+  (markers, scan) = (model.entries(marked, "m"), model.entries(scanned, "s"))
+  var thinner = Thinner.new(gap * tenth)
+  thinner.mark(block_of(model.text_of(markers)))
+  block = block_of(model.text_of(scan))
+  thinner.offer_rows(block, thinner.uncrowded(block.rows))
+  expect thinner.lines.utf8() == model.text_of(model.sets(markers, scan, [gap])[0])
+}
+
+test "a sweep isn't scattered, and jumps are" {
+  grid = Grid.new(tenth)
+  expect not is_scattered(block_of("0 0 0\n0.1 0 0\n0.2 0 0\n").rows, grid)
+  expect is_scattered(block_of("0 0 0\n0 50 0\n20 0 0\n").rows, grid)
+}
+
 // This looks only at the sets, and not at how they ought to be chosen.
 test "the spec's promises hold" (marked: List<Sample>, scanned: List<Sample>, any_gaps: List<Gap>) {
   (markers, scan) = (model.entries(marked, "m"), model.entries(scanned, "s"))
