@@ -1,5 +1,7 @@
 // These tests run the real main on a simulated machine.
-import server/scenarios { CommandResult, check_all_or_nothing, read_file, run_command, write_file }
+import server/scenarios {
+  CommandResult, check_all_or_nothing, check_concurrent, read_file, run_command, write_file,
+}
 import ./model { Gap, Sample }
 
 const row_of_five = "0 0 0 a\n1 0 0 b\n2 0 0 c\n3 0 0 d\n4 0 0 e\n"
@@ -134,4 +136,8 @@ test "a wrong command line exits with 2" with scenarios {
 
 test "whatever fails, all the sets are saved or none is" with scenarios {
   with_tool(() => check_all_or_nothing("scan 4 1 -o sets"))
+}
+
+test "two runs at once never mix their sets" with scenarios {
+  with_tool(() => check_concurrent("scan 4 1 -o sets", "scan 3 1 -o sets", busy: ["busy"]))
 }

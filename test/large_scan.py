@@ -1,0 +1,71 @@
+#!/usr/bin/env python3
+"""Runs the built program, $PROGRAM, on scans that take many pieces and many sorted runs."""
+import itertools
+import math
+import os
+import random
+import subprocess
+from pathlib import Path
+
+SPACINGS = {"2": 2000, "0.5": 500, "0.15": 150}  # in metres, and in millimetres
+SIDE = 400
+COPIES = 60
+
+
+def ground_point(x, y):
+    """Returns a position in millimetres, an intensity, and the line that has both."""
+    z = round(3000 * math.sin(x / 4000) * math.cos(y / 5000)) + random.randrange(20)
+    position = (512_000_000 + x, 5_412_000_000 + y, z)
+    intensity = random.randrange(256)
+    return position, intensity, " ".join(f"{mm / 1000:.3f}" for mm in position) + f" {intensity}\n"
+
+
+def expected_sets(markers, scan):
+    """Follows the spec in whole millimetres, with a dictionary of columns one spacing wide."""
+    kept = list(markers)
+    for spacing in SPACINGS.values():
+        columns = {}
+        for (x, y, z), _, _ in kept:
+            columns.setdefault((x // spacing, y // spacing), []).append((x, y, z))
+        for point in scan:
+            x, y, z = point[0]
+            if not any(
+                (x - a) ** 2 + (y - b) ** 2 + (z - c) ** 2 < spacing**2
+                for dx, dy in itertools.product((0, -1, 1), repeat=2)
+                for a, b, c in columns.get((x // spacing + dx, y // spacing + dy), ())
+            ):
+                kept.append(point)
+                columns.setdefault((x // spacing, y // spacing), []).append((x, y, z))
+        yield text_of(kept)
+
+
+def text_of(points):
+    return "".join(line for _, _, line in points)
+
+
+def check(scan, options, expected):
+    folder = Path(f"{scan}-sets{len(options)}")
+    command = [os.environ["PROGRAM"], scan, *SPACINGS, "-m", "markers", "-o", folder, *options]
+    subprocess.run(command, check=True, stdout=subprocess.DEVNULL)
+    for name, text in zip(SPACINGS, expected, strict=True):
+        assert (folder / f"spacing-{name}.xyz").read_text() == text, f"{folder} differs at {name}"
+
+
+random.seed(1)
+markers = [ground_point(random.randrange(5000), random.randrange(5000)) for _ in range(200)]
+scan = [
+    ground_point(50 * column + random.randrange(50), 50 * row + random.randrange(50))
+    for row in range(SIDE)
+    for column in range(SIDE)
+]
+Path("markers").write_text(text_of(markers))
+Path("once").write_text(text_of(scan))
+
+# A point's later copies are all dropped, so these 9.6 million points have the same sets.
+Path("repeated").write_text(text_of(scan) * COPIES)
+
+in_file_order = list(expected_sets(markers, scan))
+brightest_first = list(expected_sets(markers, sorted(scan, key=lambda point: -point[1])))
+for name in "once", "repeated":
+    check(name, [], in_file_order)
+    check(name, ["--highest-first", "4"], brightest_first)
