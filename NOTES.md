@@ -16,3 +16,22 @@
 6. A point only gives way to a marker, a point of a coarser set, or a point that's ahead of it in
    priority.
 7. Memory follows the size of the output, and not the size of the scan.
+
+## Other rules
+- Points that are exactly one spacing apart can both stay.
+- A set has the markers first, and then the points in the order that they were accepted. Its lines end
+  with LF, even if the scan's ended with CR LF.
+- A marker that's also in the scan appears once, as the markers' file wrote it. One that's in that file
+  twice appears twice. The summary counts the markers that crowd an earlier one.
+- Spacings can be in any order, and a repeated one is ignored. They're rounded to nine places too.
+- Blank lines, comments (`#` or `//`) and headings are skipped. Those before the scan's first point are
+  copied to the top of each set.
+- A heading has to begin with three of x, y, z, easting, northing, elevation and height. Any other is
+  refused, since with `id,x,y,z` the ids would be taken for coordinates.
+- A line's coordinates have to have the same separator, so `1,5 2,5 3,5` is refused. Columns can't be
+  quoted, and a run of blanks or tabs is one separator.
+- Priorities are compared as 64-bit floats, and ties go to the earlier line. Every point of the scan
+  needs one, and markers don't.
+- A run fails if a file's size or time changes while it's being read.
+- A run that's killed leaves `.partial-tree-of-FOLDER` beside the output, until the next run to that
+  folder removes it.

@@ -10,15 +10,16 @@ import ./priority { Priority }
 import ./sets { SavedSet, Spacings }
 import ./xyz { Column }
 
-// Thins a scan into nested, evenly spaced sets of points, one for each spacing.
+// Thins a scan into nested, evenly spaced sets of points, one for each spacing. Earlier lines
+// have priority, unless an option names a column.
 data Options {
   scan: cli.FileOrDash,  // a text file with a point on each line, as x y z, or - for standard input
   spacings: Words,       // the least distance between a set's points, in the scan's unit
   out: cli.File,         // the new folder to save the sets in
   markers: cli.File?,    // points that every set has to keep, written like the scan's
-  // favor the points with the highest number in this column, counting from 1
+  // favor the points with the highest number in this column
   highest_first: Column?,
-  lowest_first: Column?,  // or those with the lowest. With neither, earlier lines are favored
+  lowest_first: Column?,  // favor those with the lowest number in it
 } where highest_first is none or lowest_first is none, "choose --highest-first or --lowest-first"
 
 type Words = List<Text> where it.size > 0
