@@ -30,7 +30,7 @@ Build it with `stet build -o tmp/thin`. Then:
 ## Time and memory
 The scan is read once for each spacing, and is never held in memory. The retained points take about
 70 bytes each, with their lines, or 180 if the spacing is so fine that few are dropped. A pipe is
-first copied to `$TMPDIR`, and ordering by a column needs up to three times the scan's size there.
+first copied to `$TMPDIR`, and ordering by a column needs about three times the scan's size there.
 
 These are for 50 million points (1.8 GB, already in the disk cache), on four cores.
 
