@@ -46,9 +46,12 @@ pub fn parse(take text: List<u8>) -> Block {
   var rows = List<Row>(), line_count: Size = 0, at: Size = 0
   while at < text.size {
     line_count += 1
-    at = read_line(text, at, edit rows) catch problem {
+    (found, next) = read_line(text, at) catch problem {
       fail BadLine { number: line_count, problem }
     }
+
+    if found is some(row) { rows.push(row) }
+    at = next
   }
 
   Block { text, rows, line_count }
@@ -61,11 +64,13 @@ pub inline fn Block.line(self, row: Row) -> [u8] {
 
 // Returns the number in one of a row's columns.
 pub fn Block.number_in(self, row: Row, column: Column) -> F64 {
-  cell(@line(row), column)?.to_float() else fail BadLine {
+  number_in(@line(row), column) else fail BadLine {
     number: @text.first_items(row.start).count(byte => byte == '\n') + 1,
     problem: :no_priority,
   }
 }
+
+pub fn number_in(line: [u8], column: Column) -> F64? { cell(line, column)?.to_float() }
 
 // All of a line's columns are separated as its coordinates are, so x tells how.
 fn cell(line: [u8], column: Column) -> [u8]? {
@@ -77,19 +82,20 @@ fn cell(line: [u8], column: Column) -> [u8]? {
   }
 }
 
-// Adds the line's row if it has one, and returns where the next line starts.
-inline fn read_line(text: [u8], at: Size, edit rows: List<Row>) -> Size {
+// Returns the line's row if it has one, and where the next line starts.
+pub inline fn read_line(text: [u8], at: Size) -> (Row?, Size) {
+  require at <= text.size
+
   // Files that were joined together can have a mark or a heading on any line.
   start = if text[at..].starts_with(byte_order_mark) { at + byte_order_mark.size } else { at }
   end = start + text[start..].find_in_or_end(line_ending)
   next = skip_line_ending(text, end)
   point = read_point(text, start) catch Problem(problem) {
-    if is_remark(text[start..end]) { return next }
+    if is_remark(text[start..end]) { return (none, next) }
     fail problem
   }
 
-  rows.push(Row { point, start, end })
-  next
+  (Row { point, start, end }, next)
 }
 
 inline fn skip_line_ending(text: [u8], end: Size) -> Size {

@@ -1,0 +1,90 @@
+// Packs a line of a scan into two words: the point's place, and a tag that has the point's priority
+// and the line's offset in the file. How to pack them is guessed from a sample, so a line may not
+// fit.
+import ./lattice { Decimals, Lattice, Place }
+import ./priority { Priority }
+import ./xyz { Block, Row }
+
+// Tags are in the order that points are considered in. The rank is above the offset.
+pub type Tag = u64
+
+pub data Packing { lattice: Lattice, ranking: Ranking?, offset_bits: OffsetBits }
+
+pub type OffsetBits = Int where 0 <= it <= 57
+
+// Turns a priority into a rank from 0 to `last`. It's read as a whole number of its last decimal,
+// and negated if the highest come first. `first` is then the number that has rank 0.
+pub data Ranking { priority: Priority, decimals: Decimals, first: Whole, last: Size }
+
+// Priorities are compared as floats. With up to 15 digits, those tie just when the digits do.
+const max_whole = 999_999_999_999_999
+
+type Whole = Int where -max_whole <= it <= max_whole
+
+// Packed lines, as two columns.
+pub data Entries { places: List<Place> = [], tags: List<Tag> = [] }
+
+// The scan has a line that can't be packed, or that has a mistake.
+pub data DoesNotFit {}
+
+pub fn Packing.guess(
+  sample: Block,
+  markers: [Block],
+  priority: Priority?,
+  scan_bytes: Size,
+) -> Packing {
+  var points = sample.rows.map(row => row.point)
+  for block in markers { points.append(block.rows.map(row => row.point)) }
+
+  offset_bits = u64(scan_bytes).bit_width()
+  Packing {
+    lattice: Lattice.around(points) else fail DoesNotFit {},
+    ranking: priority.map(order => Ranking.guess(sample, order, 63 - offset_bits)),
+    offset_bits,
+  }
+}
+
+// Leaves as much room on each side of the sample's priorities as `bits` allow.
+fn Ranking.guess(sample: Block, priority: Priority, bits: Int) -> Ranking {
+  values = sample.rows.map(row => value_in(sample.line(row), priority))
+  var decimals: Decimals = 0
+  for value in values {
+    while whole_number(value, decimals) is none {
+      decimals = Decimals.of(decimals + 1) else fail DoesNotFit {}
+    }
+  }
+
+  numbers = values.map(value => whole_number(value, decimals) else fail DoesNotFit {})
+  middle = ((numbers.min() else 0) + (numbers.max() else 0)) / 2
+  half = (1 << bits) / 2
+  first = max(middle - half, -max_whole)
+  Ranking { priority, decimals, first, last: min(middle + half - 1, max_whole) - first }
+}
+
+// Returns a line's priority, negated if the highest come first.
+fn value_in(line: [u8], priority: Priority) -> F64 {
+  value = xyz.number_in(line, priority.column) else fail DoesNotFit {}
+  if priority.direction is :highest_first { -value } else { value }
+}
+
+// Moves the decimal point, unless the value has more decimals than that.
+fn whole_number(value: F64, decimals: Decimals) -> Whole? {
+  scale = F64(10.pow(decimals))
+  whole = try (value * scale).round().to_int(-max_whole, max_whole)
+  if F64(whole) / scale == value { whole } else { none }
+}
+
+fn Ranking.rank(self, line: [u8]) -> Size {
+  whole = whole_number(value_in(line, @priority), @decimals) else fail DoesNotFit {}
+  if not (0 <= whole - @first <= @last) { fail DoesNotFit {} }
+  whole - @first
+}
+
+// Packs a row of `text`, whose line is at `offset` in the file.
+pub fn Packing.pack(self, text: [u8], row: Row, offset: Size) -> (Place, Tag) {
+  require offset < 1 << @offset_bits
+
+  place = @lattice.place_of(row.point) else fail DoesNotFit {}
+  rank = if @ranking is some(ranking) { ranking.rank(text[row.start..row.end]) } else { 0 }
+  (place, u64(rank) << @offset_bits | u64(offset))
+}
