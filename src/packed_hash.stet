@@ -5,22 +5,17 @@
 // the spacing is too many steps for that, they leave out the finest detail, and the few distances
 // that are then too close to call are measured again on the whole places.
 import arrays
-import hint
 import masks
 import cpu/simd512
 import ./lattice { Bounds, Lattice, Place, Position, Reach }
 
-// A Word is x + (z << 10) + (y << 22), wrapped. So the difference of two has their differences.
+// A Word's halves have x and y in their top ten bits, and the halves of z in the other six.
 type Word = u32
 
 const plan_period = 1 << 10
-const height_period = 1 << 12
-
-// Adding this makes each of a Word's differences positive, so that none borrows from the next.
-const half_periods: Word = plan_period / 2 + ((height_period / 2) << 10) + ((plan_period / 2) << 22)
 
 // A cell's size in spacings, in tenths. Ground is flat, so cells are tall.
-const cell_tenths = [35, 35, 120]
+const cell_tenths = [30, 30, 150]
 
 // The cells of a finer spacing would be nearly empty, and too many to number.
 const least_cell_reach = 4
@@ -28,23 +23,27 @@ const least_cell_reach = 4
 // The most that a spacing can be in a Word's units, for a cell and its surroundings to fit.
 const max_word_reach = plan_period * 10 / (cell_tenths[0] + 20) - 2
 
-// The last lane of a bucket is the link to the cell's next one. Unused lanes repeat the first.
-const bucket_capacity = 15
-
+// A bucket has some of a cell's Words, the cell's key, and a link to the next bucket of its slot.
+// Unused lanes repeat the first.
 type Bucket = [u32; 16]
+
+const bucket_capacity = 14
+const key_lane = 14
+const link_lane = 15
+const word_lanes: u16 = (1 << bucket_capacity) - 1
 
 // The position of a bucket. The first isn't used.
 type Link = u32
 
 const no_bucket: Link = 0
 
-// A cell's number. If there are more than 2^32 cells, some share their key and their buckets.
+// A cell's number, whose lowest bits choose its slot. If 32 bits aren't enough, some cells share
+// one.
 type Key = u32
 
-// An entry of the table, which leads to a cell's first bucket.
-data Slot { key: Key = 0, first: Link = no_bucket }
-
-const first_slot_bits = 4
+// How many places are searched for together. They and their searches should fit a core's first
+// cache.
+pub const max_places = 256
 
 // How many searches ahead memory is fetched for.
 const lookahead = 24
@@ -54,12 +53,9 @@ data Division { shift: Shift, last: u32, low: u32, scale: u32, margin: u32, stri
 
 type Shift = Int where 0 <= it < 64
 
-// What's needed to search for a place. `sides` has two bits for each axis: whether the place is
-// near the cell's low side, and whether it's near its high one.
-data Located { word: Word, key: Key, sides: u32 }
-
 // Two Words crowd each other if their squared distance is below `surely`, and can't unless it's
-// below `possibly`. `dropped_bits` is how many of each position's lowest bits they lack.
+// below `possibly`. `dropped_bits` is how many of each position's lowest bits they lack. With
+// `full_slots` slots, the cells of bare ground each have their own.
 data Grid {
   lattice: Lattice,
   reach: Reach,
@@ -67,6 +63,7 @@ data Grid {
   dropped_bits: DroppedBits,
   surely: i32,
   possibly: i32,
+  full_slots: Size,
 }
 
 type DroppedBits = Int where 0 <= it < 32
@@ -77,24 +74,21 @@ fn Grid.new(lattice: Lattice, bounds: Bounds, reach: Reach) -> Grid {
 
   // Places that crowd each other are at most this far apart along an axis, in a Word's units.
   word_reach = reach.steps.ceil_div(1 << dropped_bits)
-  var cell_count: i128 = 1
-  divisions = arrays.map([0, 1, 2], at => {
-    axis = lattice.axes[at]
-    width = max(word_reach + 1, least_cell_reach) * cell_tenths[at] / 10
-    scale = (1 << 32).ceil_div(width)
-    stride = Key.wrap(cell_count)
+  scales = arrays.map(
+    cell_tenths,
+    tenths => (1 << 32).ceil_div(max(word_reach + 1, least_cell_reach) * tenths / 10),
+  )
 
-    // A search can visit one more cell at each end.
-    cell_count *= (max(bounds.high[at] - bounds.low[at], 0) >> dropped_bits) * scale / (1 << 32) + 3
-    Division {
-      shift: axis.shift,
-      last: u32(axis.last),
-      low: u32(bounds.low[at]),
-      scale: u32(scale),
-      margin: u32(word_reach * scale),
-      stride,
-    }
+  // A search can visit one more cell at each end. An odd count spreads a column over the slots.
+  [columns, rows, layers] = arrays.map([0, 1, 2], at => {
+    span = max(bounds.high[at] - bounds.low[at], 0) >> dropped_bits
+    (((span * scales[at]) >> 32) + 3) | 1
   })
+
+  // Ground that crosses from one layer to the next takes the slots on either side of a column's.
+  full_slots = 1 << u64(2 * columns * rows + layers).bit_width()
+  strides = [2, 2 * columns, full_slots + 1]
+  has_shared_keys = layers > (1 << 32) / full_slots
 
   // Dropping bits changes each difference by less than 1, and so a distance by less than 2.
   (surely, possibly) = if dropped_bits == 0 {
@@ -107,40 +101,60 @@ fn Grid.new(lattice: Lattice, bounds: Bounds, reach: Reach) -> Grid {
   Grid {
     lattice,
     reach,
-    divisions,
+    divisions: arrays.map([0, 1, 2], at => Division {
+      shift: lattice.axes[at].shift,
+      last: u32(lattice.axes[at].last),
+      low: u32(bounds.low[at]),
+      scale: u32(scales[at]),
+      margin: u32(word_reach * scales[at]),
+      stride: Key.wrap(strides[at]),
+    }),
     dropped_bits,
-    surely: if cell_count <= 1 << 32 { i32(surely) } else { 0 },
+    surely: if has_shared_keys { 0 } else { i32(surely) },
     possibly: i32(possibly),
+    full_slots,
   }
 }
+
+fn Grid.is_exact(self) -> Bool { @surely == @possibly }
+
+// What a search needs to know about a place. `plan` and `height` are its Word, in the two parts
+// that are subtracted from others, with z in the top twelve bits of the low half. Each of `steps`
+// leads from `key` to the cell that's within reach along an axis. If there's one, that axis has a
+// bit in `sides`.
+data Located { plan: Word, height: u32, key: Key, steps: [Key; 3], sides: u32 }
 
 inline fn Grid.locate(self, place: Place) -> Located {
-  var positions = [u32(0); 3], key: Key = 0, sides: u32 = 0
-  for at in 0..3 {
-    division = @divisions[at]
-    position =
-      ((u32.wrap(place >> division.shift) & division.last) -% division.low) >> @dropped_bits
-    scaled = u64(position) * u64(division.scale)
-    within = u32.wrap(scaled)
-    key +%= u32(scaled >> 32) *% division.stride
-    sides |= (u32(within < division.margin) | u32(~within < division.margin) << 1) << (2 * at)
-    positions[at] = position
+  var positions = [u32(0); 3], key: Key = 0, steps = [Key(0); 3], sides: u32 = 0
+  for axis in 0..3 {
+    Division { shift, last, low, scale, margin, stride } = @divisions[axis]
+    positions[axis] = ((u32.wrap(place >> shift) & last) -% low) >> @dropped_bits
+
+    // The high half is the cell, and the low half is how far through it the place is.
+    scaled = u64(positions[axis]) * u64(scale)
+    (is_low, is_high) = (u32.wrap(scaled) < margin, ~u32.wrap(scaled) < margin)
+    key +%= u32(scaled >> 32) *% stride
+    steps[axis] = if is_low { 0 -% stride } else { stride }
+    sides |= if is_low | is_high { u32(1) << axis } else { 0 }
   }
 
-  Located { word: positions[0] +% (positions[2] <<% 10) +% (positions[1] <<% 22), key, sides }
+  plan = ((positions[0] <<% 6) & 0xffff) | (positions[1] <<% 22)
+  Located { plan, height: (positions[2] <<% 4) & 0xffff, key, steps, sides }
 }
 
-// `slots` is a table with linear probing, which is never more than half full. `counts` says how
-// many lanes each bucket uses. `places` and `indexes`, which says where each lane's place is, are
-// only kept if Words can't settle everything.
+inline fn word_of(plan: Word, height: u32) -> Word {
+  plan | ((height >> 4) & 0x3f) | ((height >> 10) <<% 16)
+}
+
+// Each slot leads to a chain of buckets, in which those of a cell are together. `counts` says how
+// many lanes each bucket uses. `places`, and `indexes` into it for each lane, are only kept if the
+// grid isn't exact.
 pub type PackedHash {
   grid: Grid,
-  slots: List<Slot> = List.filled(1 << first_slot_bits, Slot {}),
-  slot_shift: DroppedBits = 32 - first_slot_bits,
-  used_slots: Size = 0,
+  slots: List<Link> = [no_bucket],
   buckets: List<Bucket> = [[0; 16]],
   counts: List<u8> = [0],
-  indexes: List<[u32; 16]> = [[0; 16]],
+  indexes: List<[u32; bucket_capacity]> = [],
   places: List<Place> = [],
 }
 
@@ -149,23 +163,28 @@ pub fn PackedHash.new(lattice: Lattice, bounds: Bounds, reach: Reach) -> PackedH
   PackedHash { grid: Grid.new(lattice, bounds, reach) }
 }
 
+inline fn slot_of(slots: [Link], key: Key) -> Int { Int(key) & (slots.size - 1) }
+
 // Adds places, even if they crowd others.
-pub fn PackedHash.add_all(edit self, places: [Place]) {
-  var scratch = Scratch.new(places.size)
-  locate_all(@grid, places, edit scratch)
-  for at, key in scratch.keys[..places.size] {
-    if scratch.keys.get(at + 2 * lookahead) is some(later) { @slots.prefetch(@home_slot(later)) }
-    if scratch.keys.get(at + lookahead) is some(later) {
-      link = @slots[@home_slot(later)].first
-      @buckets.prefetch(link)
-      @counts.prefetch(link)
+pub fn PackedHash.add_all(edit self, places: [Place], edit scratch: Scratch) {
+  for part in places.chunks(max_places) {
+    most_buckets = @buckets.size + part.size
+    while @slots.size < @grid.full_slots.clamp(most_buckets, 4 * most_buckets) { @double_slots() }
+
+    scratch.locate(@grid, part)
+    for at in 0..part.size {
+      scratch.links[at] = @slots[slot_of(@slots, scratch.keys[at])]
     }
 
-    (link, lane) = @add(key, scratch.words[at])
-    if @grid.surely != @grid.possibly {
-      @indexes.grow_to(@buckets.size, [0; 16])
-      @indexes[link][lane] = u32(@places.size)
-      @places.push(places[at])
+    for at, place in part {
+      @buckets.prefetch(scratch.links[at + lookahead])
+      @counts.prefetch(scratch.links[at + lookahead])
+      (link, lane) = @add(scratch.keys[at], word_of(scratch.plans[at], scratch.heights[at]))
+      if not @grid.is_exact() {
+        @indexes.grow_to(@buckets.size, [0; bucket_capacity])
+        @indexes[link][lane] = u32(@places.size)
+        @places.push(place)
+      }
     }
   }
 }
@@ -173,216 +192,203 @@ pub fn PackedHash.add_all(edit self, places: [Place]) {
 // Returns the bucket and the lane that it's put in. A cell's first bucket is filled first, and new
 // ones go just after that.
 inline fn PackedHash.add(edit self, key: Key, word: Word) -> (Link, Size) {
-  slot = @slot_for(key)
-  first = @slots[slot].first
-  if first == no_bucket {
-    link = @add_bucket(word, no_bucket)
-    @slots[slot] = Slot { key, first: link }
-    @used_slots += 1
-    if @used_slots * 2 > @slots.size { @double_slots() }
-    return (link, 0)
+  var link = @slots[slot_of(@slots, key)], before = no_bucket
+  while link != no_bucket and @buckets[link][key_lane] != key {
+    (before, link) = (link, @buckets[link][link_lane])
   }
 
-  var link = first
-  if @counts[link] == bucket_capacity {
-    link = @buckets[first][bucket_capacity]
-    if link == no_bucket or @counts[link] == bucket_capacity {
-      link = @add_bucket(word, link)
-      @buckets[first][bucket_capacity] = link
-      return (link, 0)
-    }
+  if link != no_bucket and not @has_room(link, key) {
+    (before, link) = (link, @buckets[link][link_lane])
   }
 
-  lane = Int(@counts[link])
-  @buckets[link][lane] = word
-  @counts[link] += 1
-  (link, lane)
-}
+  if link != no_bucket and @has_room(link, key) {
+    lane = Int(@counts[link])
+    @buckets[link][lane] = word
+    @counts[link] += 1
+    return (link, lane)
+  }
 
-inline fn PackedHash.add_bucket(edit self, word: Word, next: Link) -> Link {
   var bucket = [word; 16]
-  bucket[bucket_capacity] = next
+  (bucket[key_lane], bucket[link_lane]) = (key, link)
+  added = Link(@buckets.size)
   @buckets.push(bucket)
   @counts.push(1)
-  Link(@buckets.size - 1)
+  if before == no_bucket {
+    @slots[slot_of(@slots, key)] = added
+  } else {
+    @buckets[before][link_lane] = added
+  }
+
+  (added, 0)
 }
 
+inline fn PackedHash.has_room(self, link: Link, key: Key) -> Bool {
+  @buckets[link][key_lane] == key and @counts[link] < bucket_capacity
+}
+
+// Splits each chain in two, keeping its order.
 fn PackedHash.double_slots(edit self) {
-  old_slots = replace(edit @slots, List.filled(@slots.size * 2, Slot {}))
-  @slot_shift -= 1
-  for slot in old_slots {
-    if slot.first != no_bucket { @slots[@slot_for(slot.key)] = slot }
+  size = @slots.size
+  @slots.grow_by(size, no_bucket)
+  for slot in 0..size {
+    @buckets.prefetch(@slots.get(slot + lookahead) else no_bucket)
+    var link = replace(edit @slots[slot], no_bucket), lasts = [no_bucket; 2]
+    while link != no_bucket {
+      half = Int(Int(@buckets[link][key_lane]) & size != 0)
+      if lasts[half] == no_bucket {
+        @slots[slot + half * size] = link
+      } else {
+        @buckets[lasts[half]][link_lane] = link
+      }
+
+      lasts[half] = link
+      link = replace(edit @buckets[link][link_lane], no_bucket)
+    }
   }
 }
 
-inline fn PackedHash.home_slot(self, key: Key) -> Int { Int((key *% 0x9e37_79b1) >> @slot_shift) }
-
-// Returns the position of the slot that has this key, or else of the free one where it belongs.
-inline fn PackedHash.slot_for(self, key: Key) -> Int {
-  var at = @home_slot(key)
-  while (@slots[at].first != no_bucket) & (@slots[at].key != key) {
-    at = (at + 1) & (@slots.size - 1)
-  }
-
-  at
-}
-
-// A search for the place at `at`, which has come to a cell's key or to one of its buckets.
-data Search { at: u32, target: u32 }
-
-// Room for searching for many places at once.
+// Room for searching for many places at once. Each array has an item for each place.
 pub type Scratch {
-  words: List<Word>,
-  keys: List<Key>,
-  sides: List<u32>,
-  is_crowded: List<Bool>,
-  left: List<u32>,
-  searches: List<Search>,
+  plans: [Word; max_places] = [0; max_places],
+  heights: [u32; max_places] = [0; max_places],
+  keys: [Key; max_places] = [0; max_places],
+  steps: [[Key; max_places]; 3] = [[0; max_places]; 3],
+  sides: [u32; max_places] = [0; max_places],
+  links: [Link; max_places + lookahead] = [0; max_places + lookahead],
+  pub readonly is_crowded: [Bool; max_places] = [false; max_places],
+  searches: [Search; max_searches] = [Search {}; max_searches],
+  doubts: [Search; max_searches] = [Search {}; max_searches],
 }
 
-pub fn Scratch.new(size: Size) -> Scratch {
-  Scratch {
-    words: List.filled(size, 0),
-    keys: List.filled(size, 0),
-    sides: List.filled(size, 0),
-    is_crowded: List.filled(size, false),
-    left: List.filled(size + 1, 0),
-    searches: [],
-  }
-}
+// A place has up to eight cells to visit.
+const max_searches = 8 * max_places + lookahead
 
-simd fn locate_all(grid: Grid, places: [Place], edit scratch: Scratch) {
+// A search of a cell for the place at `at`, which has come to the bucket at `link`.
+data Search { at: Index = 0, key: Key = 0, link: Link = no_bucket }
+
+type Index = u32 where it < max_places
+
+pub fn Scratch.new() -> Scratch { Scratch {} }
+
+simd fn Scratch.locate(edit self, grid: Grid, places: [Place]) {
+  require places.size <= max_places
+
   simd512.enable()
-  edit words = scratch.words[..places.size]
-  edit keys = scratch.keys[..places.size]
-  edit sides = scratch.sides[..places.size]
   for at, place in places {
-    located = grid.locate(place)
-    (words[at], keys[at], sides[at]) = (located.word, located.key, located.sides)
+    Located { plan, height, key, steps, sides } = grid.locate(place)
+    (@plans[at], @heights[at], @keys[at], @sides[at]) = (plan, height, key, sides)
+    (@steps[0][at], @steps[1][at], @steps[2][at]) = (steps[0], steps[1], steps[2])
   }
 }
 
-// Returns the positions of the places that nothing in the hash crowds, in order. All the searches
-// advance together, so that what they'll need next can be fetched ahead of time.
-pub fn PackedHash.find_uncrowded(self, places: [Place], edit scratch: Scratch) -> List<u32> {
-  require places.size <= scratch.words.size
+// Sets `scratch.is_crowded` to whether anything in the hash crowds each place. All the searches
+// advance together, a bucket in each round, so that what they'll need can be fetched ahead of time.
+pub fn PackedHash.find_crowded(self, places: [Place], edit scratch: Scratch) {
+  require places.size <= max_places
 
-  // A place's own cell is much the likeliest to have one that crowds it.
-  locate_all(@grid, places, edit scratch)
-  scratch.searches.grow_to(places.size + 1, Search { at: 0, target: 0 })
-  for at in 0..places.size {
-    scratch.searches[at] = Search { at: u32(at), target: scratch.keys[at] }
-  }
-
+  scratch.locate(@grid, places)
   scratch.is_crowded.fill(false)
-  @search(places, places.size, edit scratch)
-
-  var left = 0
-  for at in 0..places.size {
-    scratch.left[left] = u32(at)
-    left += Int(not scratch.is_crowded[at])
-  }
-
-  @search(places, @list_neighbors(left, edit scratch), edit scratch)
-
-  var uncrowded = 0
-  for n in 0..left {
-    at = scratch.left[n]
-    scratch.left[uncrowded] = at
-    uncrowded += Int(not scratch.is_crowded[at])
-  }
-
-  copy scratch.left[..uncrowded]
-}
-
-// Lists a search for each other cell that's within reach of the places that are left, and returns
-// how many there are.
-fn PackedHash.list_neighbors(self, left: Size, edit scratch: Scratch) -> Size {
-  scratch.searches.grow_to(7 * left + 1, Search { at: 0, target: 0 })
-  edit searches = scratch.searches[..]
-  strides = arrays.map(@grid.divisions, division => division.stride)
-  var count = 0
-  for at in scratch.left[..left] {
-    (key, sides) = (scratch.keys[at], scratch.sides[at])
-    x = (((sides >> 1) & 1) -% (sides & 1)) *% strides[0]
-    y = (((sides >> 3) & 1) -% ((sides >> 2) & 1)) *% strides[1]
-    (has_x, has_y) = (Int(sides & 0b11 != 0), Int(sides & 0b1100 != 0))
-    count = add_beside(edit searches, count, at, key, x, y, has_x, has_y)
-    if sides & 0b11_0000 != 0 {
-      layer = if sides & 0b1_0000 != 0 { key -% strides[2] } else { key +% strides[2] }
-      searches[count] = Search { at, target: layer }
-      count = add_beside(edit searches, count + 1, at, layer, x, y, has_x, has_y)
-    }
-  }
-
-  count
-}
-
-inline fn add_beside(
-  edit searches: [Search],
-  count: Size,
-  at: u32,
-  key: Key,
-  x: Key,
-  y: Key,
-  has_x: Int,
-  has_y: Int,
-) -> Size {
-  searches[count] = Search { at, target: key +% x }
-  searches[count + has_x] = Search { at, target: key +% y }
-  searches[count + has_x + has_y] = Search { at, target: key +% x +% y }
-  count + has_x + has_y + (has_x & has_y)
-}
-
-// Runs the first `count` searches, which each start with a key, and sets `is_crowded`.
-simd fn PackedHash.search(self, places: [Place], count: Size, edit scratch: Scratch) {
-  simd512.enable()
-  edit searches = scratch.searches[..]
-  edit is_crowded = scratch.is_crowded[..]
-  words = scratch.words[..]
-  var going = 0
-  for n in 0..count {
-    if n + lookahead < count { @slots.prefetch(@home_slot(searches[n + lookahead].target)) }
-    search = searches[n]
-    link = @slots[@slot_for(search.target)].first
-    searches[going] = Search { at: search.at, target: link }
-    going += Int(link != no_bucket)
-  }
-
-  // Each round takes every search through one bucket.
-  (surely, possibly) = (@grid.surely, @grid.possibly)
+  var going = list_searches(@slots, places.size, edit scratch)
   while going > 0 {
-    total = going
-    going = 0
-    for n in 0..total {
-      if n + lookahead < total { @buckets.prefetch(searches[n + lookahead].target) }
-      Search { at, target } = searches[n]
-      bucket = @buckets[target]
-      squares = squared_distances(bucket, words[at])
-      var is_found = lanes_below(squares, surely) != 0
-      doubtful = lanes_below(squares, possibly)
-      if (doubtful != 0) != is_found { is_found = @any_crowds(target, doubtful, places[at]) }
-
-      is_crowded[at] |= is_found
-      next = bucket[bucket_capacity]
-      searches[going] = Search { at, target: next }
-      going += Int((next != no_bucket) & (not is_found))
+    (next, doubts) = @advance(going, edit scratch)
+    going = next
+    for doubt in scratch.doubts[..doubts] {
+      if not scratch.is_crowded[doubt.at] and @any_crowds(doubt.link, doubt.key, places[doubt.at]) {
+        scratch.is_crowded[doubt.at] = true
+      }
     }
   }
 }
 
-inline fn squared_distances(bucket: Bucket, word: Word) -> [i32; 16] {
-  var plan = [u8(0); 64], height = [u8(0); 64]
-  for k in 0..16 {
-    differences = bucket[k] -% (word -% half_periods)
-    plan.store_le32(4 * k, (differences & 0x3ff) | ((differences >> 6) & 0x3ff_0000))
-    height.store_le32(4 * k, (differences >> 10) & 0xfff)
+// Lists a search of each cell that's within a place's reach, if the cell's slot has a bucket, and
+// returns how many there are.
+simd fn list_searches(slots: [Link], count: Size, edit scratch: Scratch) -> Size {
+  require count <= max_places
+
+  simd512.enable()
+  var listed = 0, keys = [Key(0); 64]
+  for first in 0..count by 64 {
+    // Each of `corner`'s bits says whether to step along an axis.
+    for corner in 0..8 {
+      along = arrays.map([1, 2, 4], bit => if corner & bit != 0 { Key.max_value() } else { 0 })
+      for k in 0..64 {
+        keys[k] = scratch.keys[first + k]
+          +% (scratch.steps[0][first + k] & along[0])
+          +% (scratch.steps[1][first + k] & along[1])
+          +% (scratch.steps[2][first + k] & along[2])
+      }
+
+      var wanted = masks.bitmask_x64(k => scratch.sides[first + k] & u32(corner) == u32(corner))
+      wanted &= u64.max_value() >> max(first + 64 - count, 0)
+      while wanted != 0 {
+        k = masks.first_set_bit(wanted)
+        link = slots[slot_of(slots, keys[k])]
+        scratch.searches[listed] = Search { at: Index(first + k), key: keys[k], link }
+        listed += Int(link != no_bucket)
+        wanted = masks.clear_first_set_bit(wanted)
+      }
+    }
   }
 
+  listed
+}
+
+// Takes each search through one bucket. Returns how many go on to another, and how many are in
+// doubt. A doubt has the lanes that it's about in place of its key.
+simd fn PackedHash.advance(self, count: Size, edit scratch: Scratch) -> (Size, Size) {
+  require count <= max_searches - lookahead
+
+  simd512.enable()
+  (buckets, surely, possibly) = (@buckets[..], @grid.surely, @grid.possibly)
+  var going = 0, doubts = 0
+  for search in scratch.searches[..min(lookahead, count)] { buckets.prefetch(search.link) }
+  for n in 0..count {
+    buckets.prefetch(scratch.searches[n + lookahead].link)
+    Search { at, key, link } = scratch.searches[n]
+    bucket = buckets[link]
+    squares = squared_distances(bucket, scratch.plans[at], scratch.heights[at])
+    lanes = if bucket[key_lane] == key { word_lanes } else { 0 }
+    (sure, possible) =
+      (lanes_below(squares, surely) & lanes, lanes_below(squares, possibly) & lanes)
+    scratch.is_crowded[at] |= sure != 0
+    if sure != possible {
+      scratch.doubts[doubts] = Search { at, key: possible, link }
+      doubts += 1
+    }
+
+    scratch.searches[going] = Search { at, key, link: bucket[link_lane] }
+    going += Int(bucket[link_lane] != no_bucket)
+  }
+
+  (going, doubts)
+}
+
+fn PackedHash.any_crowds(self, link: Link, lanes: u32, place: Place) -> Bool {
+  var left = u64(lanes) & ((1 << @counts[link]) - 1)
+  while left != 0 {
+    held = @places[@indexes[link][masks.first_set_bit(left)]]
+    if @grid.lattice.squared_distance(held, place) < @grid.reach.squared { return true }
+    left = masks.clear_first_set_bit(left)
+  }
+
+  false
+}
+
+inline fn squared_distances(bucket: Bucket, plan: Word, height: u32) -> [i32; 16] {
+  words = halves(bucket)
+  plans = halves([plan; 16])
+  var parts = [i16(0); 32], joined = [u32(0); 16]
+  for k in 0..32 { parts[k] = words[k] & 0x3f }
+  for k in 0..16 {
+    joined[k] = u32.wrap(i32(parts[2 * k]) * 16 +% i32(parts[2 * k + 1]) * 1024)
+  }
+
+  heights = halves(joined)
+  levels = halves([height; 16])
   var across = [i16(0); 32], up = [i16(0); 32], squares = [i32(0); 16]
   for k in 0..32 {
-    across[k] = i16.wrap(plan.load_le16(2 * k)) -% plan_period / 2
-    up[k] = i16.wrap(height.load_le16(2 * k)) -% height_centers[k]
+    across[k] = (words[k] -% plans[k]) >> 6
+    up[k] = (heights[k] -% levels[k]) >> 4
   }
 
   for k in 0..16 {
@@ -393,22 +399,15 @@ inline fn squared_distances(bucket: Bucket, word: Word) -> [i32; 16] {
   squares
 }
 
-const height_centers: [i16; 32] =
-  arrays.filled_by(k => if k % 2 == 0 { height_period / 2 } else { 0 })
+inline fn halves(words: [u32; 16]) -> [i16; 32] {
+  var bytes = [u8(0); 64], parts = [i16(0); 32]
+  for k in 0..16 { bytes.store_le32(4 * k, words[k]) }
+  for k in 0..32 { parts[k] = i16.wrap(bytes.load_le16(2 * k)) }
+  parts
+}
 
 inline fn square(length: i16) -> i32 { i32(length) * i32(length) }
 
 inline fn lanes_below(squares: [i32; 16], limit: i32) -> u16 {
-  masks.bitmask_x16(k => squares[k] < limit) & ((1 << bucket_capacity) - 1)
-}
-
-fn PackedHash.any_crowds(self, link: Link, lanes: u16, place: Place) -> Bool {
-  hint.no_inline()
-  for lane in 0..Int(@counts[link]) {
-    if (lanes >> lane) & 1 == 0 { continue }
-    held = @places[@indexes[link][lane]]
-    if @grid.lattice.squared_distance(held, place) < @grid.reach.squared { return true }
-  }
-
-  false
+  masks.bitmask_x16(k => squares[k] < limit)
 }

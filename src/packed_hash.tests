@@ -11,24 +11,22 @@ fn lattice_up_to(last: [Int; 3]) -> Lattice {
 fn point_at(at: [Int; 3]) -> Point { Point { x: at[0], y: at[1], z: at[2] } }
 
 // Returns the positions of the `others` that aren't crowded, having checked them on a plain list.
-fn uncrowded(held: [Point], others: [Point], spacing: Int, last: [Int; 3]) -> List<u32> {
+fn uncrowded(held: [Point], others: [Point], spacing: Int, last: [Int; 3]) -> List<Int> {
   lattice = lattice_up_to(last)
   places = (held + others).filter_map(point => lattice.place_of(point))
   bounds = lattice.bounds(places + [lattice.place_of(point_at(last)) else 0])
-  var hash = PackedHash.new(lattice, bounds, lattice.reach(spacing))
-  hash.add_all(places[..held.size / 2])
-  hash.add_all(places[held.size / 2..held.size])
+  var hash = PackedHash.new(lattice, bounds, lattice.reach(spacing)), scratch = Scratch.new()
+  hash.add_all(places[..held.size / 2], edit scratch)
+  hash.add_all(places[held.size / 2..held.size], edit scratch)
 
-  var scratch = Scratch.new(others.size)
-  found = hash.find_uncrowded(places[held.size..], edit scratch)
-  expect found == List
-    .filled_by(others.size, at => u32(at))
-    .filter(at => not held.any(point => geometry.crowds(point, others[at], spacing)))
-  found
+  hash.find_crowded(places[held.size..], edit scratch)
+  expect scratch.is_crowded[..others.size]
+    == others.map(other => held.any(point => geometry.crowds(point, other, spacing)))
+  List.filled_by(others.size, at => at).filter(at => not scratch.is_crowded[at])
 }
 
 // These are on both sides of the spacings that Words hold exactly.
-const spacings: List<Int> = [1, 2, 5, 100, 183, 184, 185, 250, 367, 369, 2000, 40_000]
+const spacings: List<Int> = [1, 2, 5, 100, 201, 202, 203, 250, 404, 405, 2000, 40_000]
 
 // In the larger site, a fine spacing has more cells than keys.
 const sites: List<[Int; 3]> = [[400_000, 400_000, 800_000], [4_000_000, 2_000_000, 2_000_000]]
@@ -68,7 +66,7 @@ test "a distance that's one step from the spacing is measured exactly" (_seed: u
 }
 
 test "places that have the same Word aren't taken for each other" {
-  spacing = each(1, 100, 184)
+  spacing = each(1, 100, 202)
   apart = each([1024, 0, 0], [0, 1024, 0], [0, 0, 4096], [1024, 0, -1])
   for near in 1..2500 by 97 {
     far = arrays.map(apart, length => near + length)
@@ -85,15 +83,16 @@ test "two cells with the same key don't mix up their places" {
   for edit division in hash.grid.divisions { division.stride = 0 }
 
   places = [0, 1024].filter_map(y => lattice.place_of(point_at([0, y, 0])))
-  hash.add_all(places[..1])
-  var scratch = Scratch.new(2)
-  expect hash.find_uncrowded(places, edit scratch) == [1]
+  var scratch = Scratch.new()
+  hash.add_all(places[..1], edit scratch)
+  hash.find_crowded(places, edit scratch)
+  expect scratch.is_crowded[..2] == [true, false]
 }
 
 test "no place is lost when the table grows, or when a cell gets new buckets" {
-  (step, spacing) = each((1, 100), (1000, 100), (1, 2000))
-  row = List.filled_by(70, n => point_at([n * step, 0, 0]))
-  beside = List.filled_by(71, n => point_at([n * step, spacing - 1, 0]))
+  (step, spacing) = each((1, 100), (1000, 100), (1, 2000), (20, 100))
+  row = List.filled_by(250, n => point_at([n * step, 0, 0]))
+  beside = List.filled_by(251, n => point_at([n * step, spacing - 1, 0]))
   expect uncrowded(row, row, spacing, sites[0]) == []
   _ = uncrowded(row, beside, spacing, sites[0])
 }
