@@ -7,6 +7,7 @@
 import arrays
 import masks
 import cpu/simd512
+import ./vectors { each_bit, halves, paired_squares }
 import ./lattice { Bounds, Lattice, Place, Position, Reach }
 
 // A Word's halves have x and y in their top ten bits, and the halves of z in the other six.
@@ -171,10 +172,8 @@ pub fn PackedHash.add_all(edit self, places: [Place], edit scratch: Scratch) {
     most_buckets = @buckets.size + part.size
     while @slots.size < @grid.full_slots.clamp(most_buckets, 4 * most_buckets) { @double_slots() }
 
-    scratch.locate(@grid, part)
-    for at in 0..part.size {
-      scratch.links[at] = @slots[slot_of(@slots, scratch.keys[at])]
-    }
+    scratch.locate(@grid, @slots, part)
+    for link in scratch.links[..min(lookahead, part.size)] { @buckets.prefetch(link) }
 
     for at, place in part {
       @buckets.prefetch(scratch.links[at + lookahead])
@@ -270,7 +269,7 @@ type Index = u32 where it < max_places
 
 pub fn Scratch.new() -> Scratch { Scratch {} }
 
-simd fn Scratch.locate(edit self, grid: Grid, places: [Place]) {
+simd fn Scratch.locate(edit self, grid: Grid, slots: [Link], places: [Place]) {
   require places.size <= max_places
 
   simd512.enable()
@@ -279,6 +278,8 @@ simd fn Scratch.locate(edit self, grid: Grid, places: [Place]) {
     (@plans[at], @heights[at], @keys[at], @sides[at]) = (plan, height, key, sides)
     (@steps[0][at], @steps[1][at], @steps[2][at]) = (steps[0], steps[1], steps[2])
   }
+
+  for at in 0..places.size { @links[at] = slots[slot_of(slots, @keys[at])] }
 }
 
 // Sets `scratch.is_crowded` to whether anything in the hash crowds each place. All the searches
@@ -286,9 +287,9 @@ simd fn Scratch.locate(edit self, grid: Grid, places: [Place]) {
 pub fn PackedHash.find_crowded(self, places: [Place], edit scratch: Scratch) {
   require places.size <= max_places
 
-  scratch.locate(@grid, places)
-  scratch.is_crowded.fill(false)
-  var going = list_searches(@slots, places.size, edit scratch)
+  scratch.locate(@grid, @slots, places)
+  @search_first_buckets(places.size, edit scratch)
+  var going = @list_searches(places.size, edit scratch)
   while going > 0 {
     (next, doubts) = @advance(going, edit scratch)
     going = next
@@ -300,37 +301,83 @@ pub fn PackedHash.find_crowded(self, places: [Place], edit scratch: Scratch) {
   }
 }
 
-// Lists a search of each cell that's within a place's reach, if the cell's slot has a bucket, and
-// returns how many there are.
-simd fn list_searches(slots: [Link], count: Size, edit scratch: Scratch) -> Size {
+// A place's own cell is much the likeliest to have one that surely crowds it.
+simd fn PackedHash.search_first_buckets(self, count: Size, edit scratch: Scratch) {
   require count <= max_places
 
   simd512.enable()
-  var listed = 0, keys = [Key(0); 64]
-  for first in 0..count by 64 {
-    // Each of `corner`'s bits says whether to step along an axis.
-    for corner in 0..8 {
-      along = arrays.map([1, 2, 4], bit => if corner & bit != 0 { Key.max_value() } else { 0 })
-      for k in 0..64 {
-        keys[k] = scratch.keys[first + k]
-          +% (scratch.steps[0][first + k] & along[0])
-          +% (scratch.steps[1][first + k] & along[1])
-          +% (scratch.steps[2][first + k] & along[2])
-      }
+  (buckets, surely) = (@buckets[..], @grid.surely)
+  for link in scratch.links[..min(lookahead, count)] { buckets.prefetch(link) }
+  for at in 0..count {
+    buckets.prefetch(scratch.links[at + lookahead])
+    link = scratch.links[at]
+    squares = squared_distances(buckets[link], scratch.plans[at], scratch.heights[at])
+    is_own = (buckets[link][key_lane] == scratch.keys[at]) & (link != no_bucket)
+    scratch.is_crowded[at] = is_own & (lanes_below(squares, surely) & word_lanes != 0)
+  }
+}
 
-      var wanted = masks.bitmask_x64(k => scratch.sides[first + k] & u32(corner) == u32(corner))
-      wanted &= u64.max_value() >> max(first + 64 - count, 0)
-      while wanted != 0 {
-        k = masks.first_set_bit(wanted)
-        link = slots[slot_of(slots, keys[k])]
-        scratch.searches[listed] = Search { at: Index(first + k), key: keys[k], link }
-        listed += Int(link != no_bucket)
-        wanted = masks.clear_first_set_bit(wanted)
-      }
-    }
+// For each place that's left, lists a search of each cell within its reach. Returns how many there
+// are.
+simd fn PackedHash.list_searches(self, count: Size, edit scratch: Scratch) -> Size {
+  require count <= max_places
+
+  simd512.enable()
+  (slots, buckets, is_exact) = (@slots[..], @buckets[..], @grid.is_exact())
+  var listed = 0
+  for first in 0..count by 64 {
+    left = masks.bitmask_x64(k => not scratch.is_crowded[first + k])
+      & (u64.max_value() >> max(first + 64 - count, 0))
+
+    // The first bucket is only searched again if it could leave a doubt.
+    each_bit(left, k => {
+      (key, link) = (scratch.keys[first + k], scratch.links[first + k])
+      next = if is_exact { buckets[link][link_lane] } else { link }
+      listed = scratch.list(listed, Search { at: Index(first + k), key, link: next })
+    })
+
+    x = left & masks.bitmask_x64(k => scratch.sides[first + k] & 1 != 0)
+    y = left & masks.bitmask_x64(k => scratch.sides[first + k] & 2 != 0)
+    z = left & masks.bitmask_x64(k => scratch.sides[first + k] & 4 != 0)
+    listed = scratch.list_neighbors(listed, slots, first, x, [true, false, false])
+    listed = scratch.list_neighbors(listed, slots, first, y, [false, true, false])
+    listed = scratch.list_neighbors(listed, slots, first, x & y, [true, true, false])
+    listed = scratch.list_neighbors(listed, slots, first, z, [false, false, true])
+    listed = scratch.list_neighbors(listed, slots, first, z & x, [true, false, true])
+    listed = scratch.list_neighbors(listed, slots, first, z & y, [false, true, true])
+    listed = scratch.list_neighbors(listed, slots, first, z & x & y, [true, true, true])
   }
 
   listed
+}
+
+// Lists the cell that's a step along each of `axes` from the places in `wanted`, which counts from
+// `first`.
+inline fn Scratch.list_neighbors(
+  edit self,
+  listed: Size,
+  slots: [Link],
+  first: Size,
+  wanted: u64,
+  axes: [Bool; 3],
+) -> Size {
+  var count = listed
+  each_bit(wanted, k => {
+    var key = @keys[first + k]
+    for axis in 0..3 {
+      if axes[axis] { key +%= @steps[axis][first + k] }
+    }
+
+    count = @list(count, Search { at: Index(first + k), key, link: slots[slot_of(slots, key)] })
+  })
+
+  count
+}
+
+// Adds a search, unless it has no bucket, and returns the new count.
+inline fn Scratch.list(edit self, listed: Size, search: Search) -> Size {
+  @searches[listed] = search
+  listed + Int(search.link != no_bucket)
 }
 
 // Takes each search through one bucket. Returns how many go on to another, and how many are in
@@ -356,8 +403,7 @@ simd fn PackedHash.advance(self, count: Size, edit scratch: Scratch) -> (Size, S
       doubts += 1
     }
 
-    scratch.searches[going] = Search { at, key, link: bucket[link_lane] }
-    going += Int(bucket[link_lane] != no_bucket)
+    going = scratch.list(going, Search { at, key, link: bucket[link_lane] })
   }
 
   (going, doubts)
@@ -385,28 +431,14 @@ inline fn squared_distances(bucket: Bucket, plan: Word, height: u32) -> [i32; 16
 
   heights = halves(joined)
   levels = halves([height; 16])
-  var across = [i16(0); 32], up = [i16(0); 32], squares = [i32(0); 16]
+  var across = [i16(0); 32], up = [i16(0); 32]
   for k in 0..32 {
     across[k] = (words[k] -% plans[k]) >> 6
     up[k] = (heights[k] -% levels[k]) >> 4
   }
 
-  for k in 0..16 {
-    squares[k] = (square(across[2 * k]) +% square(across[2 * k + 1]))
-      +% (square(up[2 * k]) +% square(up[2 * k + 1]))
-  }
-
-  squares
+  paired_squares(across, up)
 }
-
-inline fn halves(words: [u32; 16]) -> [i16; 32] {
-  var bytes = [u8(0); 64], parts = [i16(0); 32]
-  for k in 0..16 { bytes.store_le32(4 * k, words[k]) }
-  for k in 0..32 { parts[k] = i16.wrap(bytes.load_le16(2 * k)) }
-  parts
-}
-
-inline fn square(length: i16) -> i32 { i32(length) * i32(length) }
 
 inline fn lanes_below(squares: [i32; 16], limit: i32) -> u16 {
   masks.bitmask_x16(k => squares[k] < limit)

@@ -1,0 +1,32 @@
+// Small pieces of vector code, which each become an instruction or two.
+import masks
+
+// The same bits, as pairs of signed numbers with the low half first.
+pub inline fn halves(words: [u32; 16]) -> [i16; 32] {
+  var bytes = [u8(0); 64], parts = [i16(0); 32]
+  for k in 0..16 { bytes.store_le32(4 * k, words[k]) }
+  for k in 0..32 { parts[k] = i16.wrap(bytes.load_le16(2 * k)) }
+  parts
+}
+
+// Adds up the squares of each pair in `a` and the same pair in `b`.
+pub inline fn paired_squares(a: [i16; 32], b: [i16; 32]) -> [i32; 16] {
+  var sums = [i32(0); 16]
+  for k in 0..16 {
+    sums[k] =
+      (square(a[2 * k]) +% square(a[2 * k + 1])) +% (square(b[2 * k]) +% square(b[2 * k + 1]))
+  }
+
+  sums
+}
+
+inline fn square(length: i16) -> i32 { i32(length) * i32(length) }
+
+// Visits the position of each bit that's set, lowest first.
+pub inline fn each_bit(mask: u64, visit: fn(masks.Lane64)) {
+  var rest = mask
+  while rest != 0 {
+    visit(masks.first_set_bit(rest))
+    rest = masks.clear_first_set_bit(rest)
+  }
+}
