@@ -7,6 +7,9 @@ import ./geometry { Point, Spacing }
 // With more, a squared distance could overflow.
 const max_axis_bits = 30
 
+// In a file or a batch, places are little-endian words.
+pub const place_bytes = 8
+
 // A point's three positions, which count steps from the lattice's corner.
 pub type Place = u64
 pub type Position = Int where 0 <= it < 1 << max_axis_bits
