@@ -24,7 +24,7 @@ BadInput is Shown {
 }
 
 // The bytes of some whole lines.
-data Piece { start: Size, end: Size }
+pub data Piece { start: Size, end: Size }
 
 // A bad line waits for its turn, since its number depends on all the pieces before it.
 type Outcome<R> = prepared(R, line_count: Size) | refused(BadLine)
@@ -102,13 +102,73 @@ pub fn PointFile.fold<S: Owned, R: Copy + Owned>(
     },
   )
 
-  // Sets that were made from different versions of a file wouldn't keep their promises.
+  @fail_if_changed()
+  take progress.state
+}
+
+// Sets that were made from different versions of a file wouldn't keep their promises.
+pub fn PointFile.fail_if_changed(self) {
   now = @file.stat()
   if (now.size, now.modified) != (@opened_as.size, @opened_as.modified) {
     fail @file.error(:changed)
   }
+}
 
-  take progress.state
+pub fn PointFile.size(self) -> Size { @opened_as.size }
+
+// Returns the whole lines that are in `count` probes, spread evenly from one end of the file to the
+// other.
+pub fn PointFile.sample(self, count: Size) -> List<u8> {
+  require count >= 2
+
+  if @size() <= count * probe_bytes { return @read(Piece { start: 0, end: @size() }) }
+
+  var lines = List<u8>()
+  for n in 0..count {
+    start = (@size() - probe_bytes) * n / (count - 1)
+    probe = @read(Piece { start, end: start + probe_bytes })
+    if probe.find('\n') is some(first) and probe.find_last('\n') is some(last) {
+      lines.extend(probe[first + 1..last + 1])
+    }
+  }
+
+  lines
+}
+
+// Divides the file into pieces of a little over `piece_bytes`.
+pub fn PointFile.pieces(self, piece_bytes: Size) -> List<Piece> {
+  var pieces = List<Piece>(), at: Size = 0
+  while @next_piece(edit at, piece_bytes) is some(piece) { pieces.push(piece) }
+  pieces
+}
+
+// Passes a piece to `visit` a few whole lines at a time, with their offset in the file. Each ends
+// with LF, even if the file's last one doesn't, and they come between two margins of any bytes.
+pub fn PointFile.each_window<E>(
+  self,
+  piece: Piece,
+  window_bytes: Size,
+  margin: Size,
+  visit: fn([u8], Size) fails E,
+) {
+  require window_bytes > 0
+
+  var buffer = List<u8>(), at = piece.start, wanted = window_bytes
+  while at < piece.end {
+    size = min(wanted, piece.end - at)
+    buffer.grow_to(size + 1 + 2 * margin, 0)
+    edit text = buffer[margin..]
+    if @file.read_at(at, edit text[..size]) < size { fail @file.error(:changed) }
+
+    text[size] = '\n'
+    is_unfinished = at + size == piece.end and text[size - 1] != '\n'
+    if text[..size + Int(is_unfinished)].find_last('\n') is some(last) {
+      visit(buffer[..last + 1 + 2 * margin], at)
+      at += last + 1
+    } else {
+      wanted *= 2
+    }
+  }
 }
 
 fn PointFile.prepare_piece<R>(

@@ -56,3 +56,30 @@ test "a file that grows or shrinks between passes is refused" {
   io.open_to_write("scan").resize(each(6, 13))
   expect lines_of(file, 4) fails io.Error { reason: :changed, .. }
 }
+
+test "windows have each line once, at its offset" (
+  lines: List<Line>,
+  piece_bytes: PieceBytes,
+  window_bytes: PieceBytes,
+) {
+  text = lines.map(line => line.text).join("\n")
+  file = file_of(text)
+  var seen = List<u8>()
+  for piece in file.pieces(piece_bytes) {
+    file.each_window(piece, window_bytes + 1, 3, (window, offset) => {
+      expect offset == seen.size and window[window.size - 4] == '\n'
+      seen.extend(window[3..window.size - 3])
+    })
+  }
+
+  expect seen.utf8() == if text.is_empty() or text.ends_with("\n") { text } else { text + "\n" }
+}
+
+test "a sample is all of a short file, and whole lines from all over a long one" {
+  expect file_of("1 2 3\n4 5 6").sample(2).utf8() == "1 2 3\n4 5 6"
+
+  lines = List.filled_by(2000, n => "{n} 0 0")
+  sample = file_of(lines.join("\n") + "\n").sample(3).utf8_lossy()
+  expect sample.lines().all(line => lines.has("{line}")) and sample.size < 3 * probe_bytes
+  expect ["1 0 0", "1050 0 0", "1999 0 0"].all(line => sample.lines().has(line))
+}
