@@ -1,0 +1,49 @@
+import io
+import system { FakeDisk }
+import ./lattice { place_bytes }
+
+with Fs, Disk, FileInfo, FileControl = FakeDisk.new()
+
+type Small = Int where 1 <= it <= 40
+
+table Line | text: Str {
+  usual    | "1.5 2.5 3.5 7"
+  other    | "4.5 -2.5 0.5 -1"
+  unusual  | "1e0,2,3,7.5"
+  blank    | ""
+  comment  | "# 7 8 9"
+}
+
+fn packed(text: Str, sizes: Sizes) -> PackedScan {
+  io.save("scan", text)
+  markers = [xyz.parse(copy "9 9 9".bytes)]
+  read(point_file.open("scan", "scan"), markers, ".", sizes)
+}
+
+// Returns each line's place and offset.
+fn PackedScan.entries(self) -> List<(Place, u64)> {
+  @chunks.flat_map(chunk => {
+    places = @spool.read(chunk.places).load_le64s(place => place)
+    offsets = chunk.offsets_at(List.filled_by(places.size, at => u16(at)), @spool)
+    List.filled_by(places.size, at => (places[at], offsets[at]))
+  })
+}
+
+test "each point is kept once and in order, whatever the sizes" (
+  lines: List<Line>,
+  given: (Small, Small, Small),
+) {
+  text = lines.map(line => line.text).join("\n")
+  scan = packed(text, Sizes { run_bytes: 4 * given.0, window_bytes: given.1, chunk_size: given.2 })
+  block = xyz.parse(copy text.bytes)
+  places = places_of([block], scan.lattice)
+  expect scan.entries()
+    == List.filled_by(places.size, at => (places[at], u64(block.rows[at].start)))
+  expect scan.chunks.all(chunk => chunk.places.size <= given.2 * place_bytes)
+  expect scan.bounds
+    == scan.lattice.bounds(places + places_of([xyz.parse(copy "9 9 9".bytes)], scan.lattice))
+}
+
+test "a scan that has a mistake doesn't fit" {
+  expect packed("1 2 3\n" + each("1 2\n", "1 2 3\r4 5 6\n"), Sizes {}) fails DoesNotFit {}
+}
