@@ -49,14 +49,11 @@ fn Options.priority(self) -> Priority? {
   Priority { column: try @lowest_first, direction: :lowest_first }
 }
 
-fn open_scan_in_priority_order(options: Options) -> PointFile {
-  scan = match options.scan.path() {
-    some(path) => point_file.open(path, options.scan.text())
+fn Options.open_scan(self) -> PointFile {
+  match @scan.path() {
+    some(path) => point_file.open(path, @scan.text())
     none => point_file.open_stdin()
   }
-
-  order = options.priority() else return scan
-  priority.sort(scan, order, io.temp_folder(), priority.usual_run_bytes)
 }
 
 fn run(options: Options, spacings: Spacings) {
@@ -67,7 +64,7 @@ fn run(options: Options, spacings: Spacings) {
   }
 
   saved =
-    sets.save(options.out.path(), markers, spacings, () => open_scan_in_priority_order(options))
+    sets.save(options.out.path(), markers, spacings, options.priority(), () => options.open_scan())
   for set in saved { Console.print(summary(set)) }
 }
 

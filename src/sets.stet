@@ -1,9 +1,12 @@
-// Makes the sets, with a pass over the scan for each, and saves them in a new folder.
-import file_trees
+// Makes the sets, and saves them in a new folder.
+import file_trees { TreeWriter }
+import io
 import system
 import ./decimal
 import ./geometry { Spacing }
 import ./point_file { PointFile, usual_piece_bytes }
+import ./priority { Priority }
+import ./quick_sets { Choice }
 import ./thinning { Thinner }
 import ./xyz { Block }
 
@@ -17,12 +20,14 @@ pub fn file_name(spacing: Spacing) -> Text { "spacing-{decimal.format(spacing)}.
 // The folder appears whole or not at all, and never replaces anything. Otherwise it could end up
 // with sets from two runs, which wouldn't be nested.
 //
-// `prepare_scan` can take minutes, so it isn't called until the folder's name is known to be free.
+// `open_scan` can take minutes on a pipe, so it isn't called until the folder's name is known to be
+// free.
 pub fn save<E>(
   folder: Path,
   markers: [Block],
   spacings: Spacings,
-  prepare_scan: fn() -> PointFile fails E,
+  order: Priority?,
+  open_scan: fn() -> PointFile fails E,
 ) -> List<SavedSet> {
   options = system.TreeOptions {
     max_total_bytes: Size.largest(),
@@ -30,25 +35,81 @@ pub fn save<E>(
     allow_empty_target: true,
   }
 
-  var saved = List<SavedSet>()
+  var counts = List<Size>()
   file_trees.save_tree_with(folder, options, (edit tree) => {
-    scan = prepare_scan()
-    var thinner = Thinner.new(spacings[0])
-    for block in markers { thinner.mark(block) }
-    for spacing in spacings {
-      thinner.refine(spacing)
-      thinner = offer_scan(thinner, scan)
-      tree.add_file(file_name(spacing), fill: add => {
-        add(scan.preamble)
-        add(thinner.lines)
-      })
-
-      crowded_markers = thinning.count_crowded(markers, spacing)
-      saved.push(SavedSet { spacing, point_count: thinner.point_count(), crowded_markers })
+    scan = open_scan()
+    counts = if order is none and choose_quickly(scan, markers, spacings) is some(choice) {
+      add_chosen(edit tree, scan, markers, spacings, choice)
+    } else if order is some(column) {
+      sorted = priority.sort(scan, column, io.temp_folder(), priority.usual_run_bytes)
+      thin_and_add(edit tree, sorted, markers, spacings)
+    } else {
+      thin_and_add(edit tree, scan, markers, spacings)
     }
   })
 
-  saved
+  List.filled_by(spacings.size, level => SavedSet {
+    spacing: spacings[level],
+    point_count: counts[level],
+    crowded_markers: thinning.count_crowded(markers, spacings[level]),
+  })
+}
+
+// Returns none if the scan can't be packed, or there's no room for that. The plain way then either
+// manages, or meets the same trouble and reports it, with the number of a bad line.
+fn choose_quickly(scan: PointFile, markers: [Block], spacings: Spacings) -> Choice? {
+  quick_sets.choose(scan, markers, spacings, io.temp_folder(), quick_sets.Sizes {}) catch _ { none }
+}
+
+// Returns the size of each set.
+fn add_chosen(
+  edit tree: TreeWriter,
+  scan: PointFile,
+  markers: [Block],
+  spacings: Spacings,
+  choice: Choice,
+) -> List<Size> {
+  var opening = copy scan.preamble
+  var count = markers.sum(block => block.rows.size)
+  var counts = List<Size>()
+  for block in markers {
+    for row in block.rows { opening.extend(concat([block.line(row), "\n"])) }
+  }
+
+  for level, spacing in spacings {
+    tree.add_file(file_name(spacing), fill: add => {
+      add(opening)
+      choice.lines.write(level, add)
+    })
+
+    count += choice.counts[level]
+    counts.push(count)
+  }
+
+  counts
+}
+
+// The plain way, for any scan, makes a pass over its text for each set. Returns their sizes.
+fn thin_and_add(
+  edit tree: TreeWriter,
+  scan: PointFile,
+  markers: [Block],
+  spacings: Spacings,
+) -> List<Size> {
+  var thinner = Thinner.new(spacings[0]), counts = List<Size>()
+  for block in markers { thinner.mark(block) }
+  for spacing in spacings {
+    thinner.refine(spacing)
+    thinner = offer_scan(thinner, scan)
+    tree.add_file(file_name(spacing), fill: add => {
+      add(scan.preamble)
+      add(thinner.lines)
+    })
+
+    counts.push(thinner.point_count())
+  }
+
+  counts
 }
 
 fn offer_scan(take initial: Thinner, scan: PointFile) -> Thinner {

@@ -1,0 +1,69 @@
+import io
+import system { FakeDisk }
+import ./model { Gap, Sample }
+
+with Fs, Disk, FileInfo, FileControl = FakeDisk.new()
+
+const tenth = 100_000_000
+
+type Small = Int where 1 <= it <= 8
+
+fn small_sizes(given: [Small; 6]) -> Sizes {
+  Sizes {
+    reading: packed_scan.Sizes {
+      run_bytes: 40 * given[0],
+      window_bytes: 20 * given[1],
+      chunk_size: given[2],
+    },
+    gathering: gathering.Sizes {
+      piece_bytes: 30 * given[3],
+      window_bytes: 20 * given[1],
+      least_portion_lines: given[4],
+    },
+    batch_size: given[5],
+  }
+}
+
+// Returns the text of each set. The spacings are in tenths.
+fn chosen(markers: Str, scan: Str, gaps: [Gap], sizes: Sizes) -> List<Text> {
+  io.save("scan", scan)
+  file = point_file.open("scan", "scan")
+  choice = choose(file, [xyz.parse(copy markers.bytes)], gaps.map(gap => gap * tenth), ".", sizes)
+  List.filled_by(gaps.size, level => {
+    var text = List<u8>()
+    choice.lines.write(level, lines => text.extend(lines))
+    expect text.count(byte => byte == '\n') == choice.counts[..level + 1].sum()
+    markers + text.utf8_lossy()
+  })
+}
+
+test "the sets are the model's, whatever the sizes" (
+  marked: List<Sample>,
+  first: Sample,
+  scanned: List<Sample>,
+  any_gaps: List<Gap>,
+  sizes: [Small; 6],
+) {
+  (markers, scan) = (model.entries(marked, "m"), model.entries([first] + scanned, "s"))
+  gaps = model.coarsest_first(any_gaps)
+  expect chosen(model.text_of(markers), model.text_of(scan), gaps, small_sizes(sizes))
+    == model.sets(markers, scan, gaps).map(set => model.text_of(set))
+}
+
+test "lines are copied as they were written, and end with LF" {
+  scan = "\u{feff}0 0 0 a\r\n# note\n\n  1.0 0 0\n0.5 0 0 é\n\u{feff}2,0,0" + each("", "\r", "\r\n")
+  expect chosen("", scan, [10, 5], each(Sizes {}, small_sizes([1; 6])))[1]
+    == "0 0 0 a\n  1.0 0 0\n2,0,0\n0.5 0 0 é\n"
+}
+
+test "a scan that changes before its lines are fetched is refused" {
+  io.save("scan", "1 2 3\n4 5 6\n")
+  scan = point_file.open("scan", "scan")
+  packed = packed_scan.read(scan, [], ".", packed_scan.Sizes {})
+  levels = sieve_levels(packed, [], [tenth], Sizes {})
+  io.open_to_write("scan").resize(each(6, 13))
+  expect Lines.gather(scan, packed, levels, ".", gathering.Sizes {}) fails io.Error {
+    reason: :changed,
+    ..,
+  }
+}
