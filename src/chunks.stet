@@ -1,7 +1,7 @@
 // Keeps packed lines in a spool, in the order that they're to be considered. A chunk has its
 // places, and then its lines' offsets, which are only needed for the points that are retained.
 import ./lattice { Place, place_bytes }
-import ./packing { OffsetBits, Tag }
+import ./packing { Entries, OffsetBits, Tag }
 import ./spool { Extent, Spool }
 
 // A position in a chunk fits a u16.
@@ -13,14 +13,21 @@ pub data Chunk { places: Extent, offsets: Extent, least_offset: u64, width: Widt
 pub type Width = Int where 0 <= it <= 8
 
 // Numbers are read and written as whole words, so there's a spare one after the last.
-pub const spare_bytes = 8
+const spare_bytes = 8
 
 pub fn width_of(largest: u64) -> Width { largest.bit_width().ceil_div(8) }
 
 pub fn mask_of(width: Width) -> u64 { u64((i128(1) << (8 * width)) - 1) }
 
 // Only the tags' offsets are kept.
-pub simd fn store(
+pub fn store_all(spool: Spool, shelf: Size, entries: Entries, offset_bits: OffsetBits, chunk_size: Size) -> List<Chunk> {
+  List.filled_by(entries.places.size.ceil_div(chunk_size), n => {
+    (places, tags) = (entries.places.chunk_up_to(n, chunk_size), entries.tags.chunk_up_to(n, chunk_size))
+    store(spool, shelf, places, tags, offset_bits)
+  })
+}
+
+simd fn store(
   spool: Spool,
   shelf: Size,
   places: [Place],

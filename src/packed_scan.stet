@@ -29,7 +29,8 @@ pub fn read(scan: PointFile, markers: [Block], folder: Path, sizes: Sizes) -> Pa
   spool = Spool.new(folder, pieces.size.clamp(1, max_shelves))
   runs = cores.map(List.filled_by(pieces.size, n => n), n => {
     entries = pack(scan, pieces[n], packing, layout, sizes)
-    stored = store(spool, n % spool.shelves(), entries, packing, sizes)
+    stored =
+      chunks.store_all(spool, n % spool.shelves(), entries, packing.offset_bits, sizes.chunk_size)
     (packing.lattice.bounds(entries.places), stored)
   })
 
@@ -56,23 +57,4 @@ fn pack(scan: PointFile, piece: Piece, packing: Packing, layout: Layout, sizes: 
   )
 
   entries
-}
-
-fn store(
-  spool: Spool,
-  shelf: Size,
-  entries: Entries,
-  packing: Packing,
-  sizes: Sizes,
-) -> List<Chunk> {
-  List.filled_by(
-    entries.places.size.ceil_div(sizes.chunk_size),
-    n => chunks.store(
-      spool,
-      shelf,
-      entries.places.chunk_up_to(n, sizes.chunk_size),
-      entries.tags.chunk_up_to(n, sizes.chunk_size),
-      packing.offset_bits,
-    ),
-  )
 }

@@ -24,6 +24,13 @@ type Whole = Int where -max_whole <= it <= max_whole
 // Packed lines, as two columns.
 pub data Entries { places: List<Place> = [], tags: List<Tag> = [] }
 
+pub fn Entries.resize(edit self, size: Size) {
+  @places.truncate(size)
+  @places.grow_to(size, 0)
+  @tags.truncate(size)
+  @tags.grow_to(size, 0)
+}
+
 // The scan has a line that can't be packed, or that has a mistake.
 pub data DoesNotFit {}
 
