@@ -20,9 +20,16 @@ pub fn width_of(largest: u64) -> Width { largest.bit_width().ceil_div(8) }
 pub fn mask_of(width: Width) -> u64 { u64((i128(1) << (8 * width)) - 1) }
 
 // Only the tags' offsets are kept.
-pub fn store_all(spool: Spool, shelf: Size, entries: Entries, offset_bits: OffsetBits, chunk_size: Size) -> List<Chunk> {
+pub fn store_all(
+  spool: Spool,
+  shelf: Size,
+  entries: Entries,
+  offset_bits: OffsetBits,
+  chunk_size: Size,
+) -> List<Chunk> {
   List.filled_by(entries.places.size.ceil_div(chunk_size), n => {
-    (places, tags) = (entries.places.chunk_up_to(n, chunk_size), entries.tags.chunk_up_to(n, chunk_size))
+    (places, tags) =
+      (entries.places.chunk_up_to(n, chunk_size), entries.tags.chunk_up_to(n, chunk_size))
     store(spool, shelf, places, tags, offset_bits)
   })
 }

@@ -1,42 +1,66 @@
-// Reads a scan's text once, on all cores, and keeps it packed in a spool.
+// Reads a scan's text once, on all cores, and keeps it packed in a spool, in priority order.
 import cores
+import io
 import ./chunks { Chunk, max_chunk_size }
 import ./lattice { Bounds, Lattice, Place }
 import ./packing { DoesNotFit, Entries, Packing }
 import ./point_file { Piece, PointFile }
+import ./priority { Priority }
+import ./slabs { Run, Split }
 import ./spool { Spool }
 import ./usual_lines { Layout, Reader }
 import ./xyz { Block }
 
 const sample_probes = 128
-const max_shelves = 8
+const max_shelves = 16
 
 // A core takes `run_bytes` of text at a time, and reads it in windows that fit its cache.
 pub data Sizes {
-  run_bytes: Size = 4 << 20,
+  run_bytes: Size = 8 << 20,
   window_bytes: Size = 256 << 10,
   chunk_size: Size = max_chunk_size,
+  sorting: slabs.Sizes = slabs.Sizes {},
 } where window_bytes > 0, 1 <= chunk_size <= max_chunk_size
 
 // The bounds include the markers.
 pub data PackedScan { lattice: Lattice, bounds: Bounds, spool: Spool, chunks: List<Chunk> }
 
-pub fn read(scan: PointFile, markers: [Block], folder: Path, sizes: Sizes) -> PackedScan {
+pub fn read(
+  scan: PointFile,
+  markers: [Block],
+  priority: Priority?,
+  folder: Path,
+  sizes: Sizes,
+) -> PackedScan {
   sample = xyz.parse(scan.sample(sample_probes)) catch _ { fail DoesNotFit {} }
-  packing = Packing.guess(sample, markers, none, scan.size())
-  layout = Layout.guess(sample, packing)
-  pieces = scan.pieces(sizes.run_bytes)
-  spool = Spool.new(folder, pieces.size.clamp(1, max_shelves))
-  runs = cores.map(List.filled_by(pieces.size, n => n), n => {
-    entries = pack(scan, pieces[n], packing, layout, sizes)
-    stored =
-      chunks.store_all(spool, n % spool.shelves(), entries, packing.offset_bits, sizes.chunk_size)
-    (packing.lattice.bounds(entries.places), stored)
-  })
+  packing = Packing.guess(sample, markers, priority, scan.size())
+  source = Source {
+    scan,
+    pieces: scan.pieces(sizes.run_bytes),
+    packing,
+    layout: Layout.guess(sample, packing),
+    sizes,
+  }
 
+  shelves = source.pieces.size.clamp(1, max_shelves)
+  spool = Spool.new(folder, shelves)
   var bounds = packing.lattice.bounds(places_of(markers, packing.lattice))
-  for run in runs { bounds.add(run.0) }
-  PackedScan { lattice: packing.lattice, bounds, spool, chunks: runs.flat_map(run => run.1) }
+  stored = if priority is none {
+    source
+      .map(edit bounds, (n, entries) => {
+        chunks.store_all(spool, n % shelves, entries, packing.offset_bits, sizes.chunk_size)
+      })
+      .flatten()
+  } else {
+    tags = sample.rows.map(row => packing.pack(sample.text, row, 0).1)
+    split = Split.guess(tags, packing.offset_bits, sizes.sorting)
+    (unsorted, all_shelves) =
+      (Spool.new(folder, shelves), List.filled_by(shelves, shelf => Size(shelf)))
+    runs = source.map(edit bounds, (_, entries) => Run.store(entries, split, unsorted, all_shelves))
+    slabs.sort(runs, split, unsorted, spool, sizes.sorting)
+  }
+
+  PackedScan { lattice: packing.lattice, bounds, spool, chunks: stored }
 }
 
 pub fn places_of(markers: [Block], lattice: Lattice) -> List<Place> {
@@ -47,14 +71,41 @@ pub fn places_of(markers: [Block], lattice: Lattice) -> List<Place> {
   )
 }
 
-fn pack(scan: PointFile, piece: Piece, packing: Packing, layout: Layout, sizes: Sizes) -> Entries {
-  var reader = Reader.new(packing, layout), entries = Entries {}
-  scan.each_window(
+data Source {
+  scan: read PointFile,
+  pieces: List<Piece>,
+  packing: Packing,
+  layout: Layout,
+  sizes: Sizes,
+}
+
+// Packs each piece and passes it to `store` with its number, on any core, and widens the bounds.
+fn Source.map<R: Copy + Owned>(
+  self,
+  edit bounds: Bounds,
+  store: concurrent fn(Size, Entries) -> R fails io.Error,
+) -> List<R> {
+  var results = List<R>()
+  runs = cores.map(List.filled_by(@pieces.size, n => n), n => {
+    entries = @pack(@pieces[n])
+    (@packing.lattice.bounds(entries.places), store(n, entries))
+  })
+
+  for (run_bounds, result) in take runs {
+    bounds.add(run_bounds)
+    results.push(result)
+  }
+
+  results
+}
+
+fn Source.pack(self, piece: Piece) -> Entries {
+  var reader = Reader.new(@packing, @layout), entries = Entries {}
+  @scan.each_window(
     piece,
-    sizes.window_bytes,
+    @sizes.window_bytes,
     usual_lines.margin,
     (text, offset) => reader.pack(text, offset, edit entries),
   )
-
   entries
 }

@@ -17,7 +17,7 @@ table Line | text: Str {
 fn packed(text: Str, sizes: Sizes) -> PackedScan {
   io.save("scan", text)
   markers = [xyz.parse(copy "9 9 9".bytes)]
-  read(point_file.open("scan", "scan"), markers, ".", sizes)
+  read(point_file.open("scan", "scan"), markers, none, ".", sizes)
 }
 
 // Returns each line's place and offset.

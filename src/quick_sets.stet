@@ -6,6 +6,7 @@ import ./geometry { Spacing }
 import ./lattice { Place, place_bytes }
 import ./packed_scan { PackedScan }
 import ./point_file { PointFile }
+import ./priority { Priority }
 import ./sieve { Sieve }
 import ./xyz { Block }
 
@@ -24,10 +25,11 @@ pub fn choose(
   scan: PointFile,
   markers: [Block],
   spacings: [Spacing],
+  priority: Priority?,
   folder: Path,
   sizes: Sizes,
 ) -> Choice {
-  packed = packed_scan.read(scan, markers, folder, sizes.reading)
+  packed = packed_scan.read(scan, markers, priority, folder, sizes.reading)
   levels = sieve_levels(packed, markers, spacings, sizes)
   Choice {
     counts: levels.map(level => level.count()),

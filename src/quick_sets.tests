@@ -1,6 +1,8 @@
 import io
 import system { FakeDisk }
 import ./model { Gap, Sample }
+import ./priority { Direction }
+import ./slabs
 
 with Fs, Disk, FileInfo, FileControl = FakeDisk.new()
 
@@ -14,6 +16,11 @@ fn small_sizes(given: [Small; 6]) -> Sizes {
       run_bytes: 40 * given[0],
       window_bytes: 20 * given[1],
       chunk_size: given[2],
+      sorting: slabs.Sizes {
+        slab_bits: 1 + given[3] % 3,
+        sorted_size: given[4],
+        chunk_size: given[2],
+      },
     },
     gathering: gathering.Sizes {
       piece_bytes: 30 * given[3],
@@ -25,10 +32,23 @@ fn small_sizes(given: [Small; 6]) -> Sizes {
 }
 
 // Returns the text of each set. The spacings are in tenths.
-fn chosen(markers: Str, scan: Str, gaps: [Gap], sizes: Sizes) -> List<Text> {
+fn chosen(
+  markers: Str,
+  scan: Str,
+  gaps: [Gap],
+  sizes: Sizes,
+  priority: Priority? = none,
+) -> List<Text> {
   io.save("scan", scan)
   file = point_file.open("scan", "scan")
-  choice = choose(file, [xyz.parse(copy markers.bytes)], gaps.map(gap => gap * tenth), ".", sizes)
+  choice = choose(
+    file,
+    [xyz.parse(copy markers.bytes)],
+    gaps.map(gap => gap * tenth),
+    priority,
+    ".",
+    sizes,
+  )
   List.filled_by(gaps.size, level => {
     var text = List<u8>()
     choice.lines.write(level, lines => text.extend(lines))
@@ -50,6 +70,24 @@ test "the sets are the model's, whatever the sizes" (
     == model.sets(markers, scan, gaps).map(set => model.text_of(set))
 }
 
+test "so they are in the order of a column" (
+  first: Sample,
+  scanned: List<Sample>,
+  direction: Direction,
+  any_gaps: List<Gap>,
+  sizes: [Small; 6],
+) {
+  scan = model.entries([first] + scanned, "s")
+  sign = if direction is :lowest_first { 1 } else { -1 }
+  gaps = model.coarsest_first(any_gaps)
+  expect chosen("", model.text_of(scan), gaps, small_sizes(sizes), Priority {
+    column: 3,
+    direction,
+  })
+    == model.sets([], scan.sorted_by(entry => sign * entry.sample.z), gaps)
+      .map(set => model.text_of(set))
+}
+
 test "lines are copied as they were written, and end with LF" {
   scan = "\u{feff}0 0 0 a\r\n# note\n\n  1.0 0 0\n0.5 0 0 é\n\u{feff}2,0,0" + each("", "\r", "\r\n")
   expect chosen("", scan, [10, 5], each(Sizes {}, small_sizes([1; 6])))[1]
@@ -59,7 +97,7 @@ test "lines are copied as they were written, and end with LF" {
 test "a scan that changes before its lines are fetched is refused" {
   io.save("scan", "1 2 3\n4 5 6\n")
   scan = point_file.open("scan", "scan")
-  packed = packed_scan.read(scan, [], ".", packed_scan.Sizes {})
+  packed = packed_scan.read(scan, [], none, ".", packed_scan.Sizes {})
   levels = sieve_levels(packed, [], [tenth], Sizes {})
   io.open_to_write("scan").resize(each(6, 13))
   expect Lines.gather(scan, packed, levels, ".", gathering.Sizes {}) fails io.Error {

@@ -38,7 +38,7 @@ pub fn save<E>(
   var counts = List<Size>()
   file_trees.save_tree_with(folder, options, (edit tree) => {
     scan = open_scan()
-    counts = if order is none and choose_quickly(scan, markers, spacings) is some(choice) {
+    counts = if choose_quickly(scan, markers, spacings, order) is some(choice) {
       add_chosen(edit tree, scan, markers, spacings, choice)
     } else if order is some(column) {
       sorted = priority.sort(scan, column, io.temp_folder(), priority.usual_run_bytes)
@@ -57,8 +57,15 @@ pub fn save<E>(
 
 // Returns none if the scan can't be packed, or there's no room for that. The plain way then either
 // manages, or meets the same trouble and reports it, with the number of a bad line.
-fn choose_quickly(scan: PointFile, markers: [Block], spacings: Spacings) -> Choice? {
-  quick_sets.choose(scan, markers, spacings, io.temp_folder(), quick_sets.Sizes {}) catch _ { none }
+fn choose_quickly(
+  scan: PointFile,
+  markers: [Block],
+  spacings: Spacings,
+  order: Priority?,
+) -> Choice? {
+  quick_sets.choose(scan, markers, spacings, order, io.temp_folder(), quick_sets.Sizes {}) catch _ {
+    none
+  }
 }
 
 // Returns the size of each set.
