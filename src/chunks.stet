@@ -1,5 +1,6 @@
 // Keeps packed lines in a spool, in the order that they're to be considered. A chunk has its
 // places, and then its lines' offsets, which are only needed for the points that are retained.
+import cpu/simd512
 import ./lattice { Place, place_bytes }
 import ./packing { Entries, OffsetBits, Tag }
 import ./spool { Extent, Spool }
@@ -43,6 +44,7 @@ simd fn store(
 ) -> Chunk {
   require tags.size == places.size <= max_chunk_size
 
+  simd512.enable()
   mask = (u64(1) << offset_bits) - 1
   var least = mask, most: u64 = 0
   for tag in tags {

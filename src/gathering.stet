@@ -83,14 +83,16 @@ fn divide(
     var first: Size = 0, count: Size = 0
     for chunk, picked in additions.positions {
       count += picked.size
-      if count >= wanted or chunk + 1 == additions.positions.size {
+      if count >= wanted
+          or chunk + 1 - first > packed.chunks.size / 8
+          or chunk + 1 == packed.chunks.size {
         spans.push(Span { level, first, end: chunk + 1 })
         (first, count) = (chunk + 1, 0)
       }
     }
   }
 
-  cores.map(spans, span => {
+  portions = cores.map(spans, span => {
     positions = levels[span.level].positions
     var lines = List<u64>()
     lines.reserve_exact(positions[span.first..span.end].sum(picked => picked.size))
@@ -103,6 +105,9 @@ fn divide(
     if not lines.is_sorted() { numbers.sort_u64s(edit lines) }
     Portion { level: span.level, lines, index_bits }
   })
+
+  packed.spool.discard_all()
+  portions
 }
 
 // Returns the lines that a piece has for each portion, each with an LF.

@@ -1,6 +1,8 @@
 // Scanners write a fixed number of decimals, and a site is small, so a scan's points usually lie on
 // a lattice that one 64-bit word can address. Nothing is rounded: a point that's off it has no
 // place.
+import arrays
+import cpu/simd512
 import ./decimal { Billionths }
 import ./geometry { Point, Spacing }
 
@@ -112,15 +114,18 @@ pub fn Lattice.reach(self, spacing: Spacing) -> Reach {
 }
 
 pub simd fn Lattice.bounds(self, places: [Place]) -> Bounds {
-  var bounds = Bounds {}
-  for at, axis in @axes {
-    var low = u32(bounds.low[at]), high = u32(0)
-    for place in places {
-      low = min(low, u32(axis.position(place)))
-      high = max(high, u32(axis.position(place)))
+  simd512.enable()
+  masks = arrays.map(@axes, axis => u64(axis.last) << axis.shift)
+  var least = copy masks, most = [u64(0); 3], bounds = Bounds {}
+  for place in places {
+    for at in 0..3 {
+      (least[at], most[at]) = (min(least[at], place & masks[at]), max(most[at], place & masks[at]))
     }
+  }
 
-    (bounds.low[at], bounds.high[at]) = (Position(low), Position(high))
+  if places.is_empty() { return bounds }
+  for at, axis in @axes {
+    (bounds.low[at], bounds.high[at]) = (axis.position(least[at]), axis.position(most[at]))
   }
 
   bounds

@@ -36,9 +36,10 @@ pub fn read(
   packing = Packing.guess(sample, markers, priority, scan.size())
   source = Source {
     scan,
-    pieces: scan.pieces(sizes.run_bytes),
+    pieces: scan.pieces(if priority is none { sizes.run_bytes / 4 } else { sizes.run_bytes }),
     packing,
     layout: Layout.guess(sample, packing),
+    line_bytes: max(sample.text.size * 7 / 8 / max(sample.rows.size, 1), 6),
     sizes,
   }
 
@@ -76,6 +77,7 @@ data Source {
   pieces: List<Piece>,
   packing: Packing,
   layout: Layout,
+  line_bytes: Size,
   sizes: Sizes,
 }
 
@@ -101,6 +103,9 @@ fn Source.map<R: Copy + Owned>(
 
 fn Source.pack(self, piece: Piece) -> Entries {
   var reader = Reader.new(@packing, @layout), entries = Entries {}
+  expected = (piece.end - piece.start) / @line_bytes
+  entries.places.reserve(expected)
+  entries.tags.reserve(expected)
   @scan.each_window(
     piece,
     @sizes.window_bytes,

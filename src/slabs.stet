@@ -2,6 +2,7 @@
 // split into slabs, which are ranges of rank, and put in a spool. Then each slab is read back and
 // sorted by itself. Every step keeps ties in order, and a slab that's too large is split again.
 import cores
+import cpu/simd512
 import ./chunks { Chunk, Width, mask_of, width_of }
 import ./lattice { Place, place_bytes }
 import ./packing { Entries, OffsetBits, Tag }
@@ -51,6 +52,7 @@ inline fn Split.slab_of(self, tag: Tag) -> Int {
 data Shortening { offset_bits: OffsetBits, least: Tag, kept_bits: OffsetBits, width: Width }
 
 simd fn Shortening.of(tags: [Tag], offset_bits: OffsetBits) -> Shortening {
+  simd512.enable()
   mask = (u64(1) << offset_bits) - 1
   var least = u64.max_value(), most: u64 = 0, first = mask, last: u64 = 0
   for tag in tags {
@@ -212,6 +214,7 @@ fn loads_of(sections: [Section], size: Size) -> List<List<Section>> {
 }
 
 simd fn range_of(tags: [Tag]) -> (Tag, Tag) {
+  simd512.enable()
   var least = u64.max_value(), most: u64 = 0
   for tag in tags { (least, most) = (min(least, tag), max(most, tag)) }
   (least, most)

@@ -1,5 +1,6 @@
 // Temporary storage that all cores can add to at once. It has several files, since only one core at
 // a time can write to each. They have no names, so they can't be left behind.
+import cores
 import file_changes
 import io
 
@@ -53,6 +54,9 @@ pub fn Spool.read_into(self, extent: Extent, edit buffer: [u8]) {
     fail file.error(:changed)
   }
 }
+
+// Frees all its room on all cores, which is quicker than dropping it.
+pub fn Spool.discard_all(self) { _ = cores.map(@files, file => file.resize(0)) }
 
 // Frees the room that a shelf takes. Nothing on it can be read afterward.
 pub fn Spool.discard(self, shelf: Size) { @files[shelf].resize(0) }
