@@ -168,10 +168,10 @@ inline fn slot_of(slots: [Link], key: Key) -> Int { Int(key) & (slots.size - 1) 
 
 // Adds places, even if they crowd others.
 pub fn PackedHash.add_all(edit self, places: [Place], edit scratch: Scratch) {
-  for part in places.chunks(max_places) {
-    most_buckets = @buckets.size + part.size
-    while @slots.size < @grid.full_slots.clamp(most_buckets, 4 * most_buckets) { @double_slots() }
+  most_buckets = @buckets.size + places.size
+  while @slots.size < @grid.full_slots.clamp(most_buckets, 4 * most_buckets) { @double_slots() }
 
+  for part in places.chunks(max_places) {
     scratch.locate(@grid, @slots, part)
     for link in scratch.links[..min(lookahead, part.size)] { @buckets.prefetch(link) }
 
@@ -229,6 +229,8 @@ inline fn PackedHash.has_room(self, link: Link, key: Key) -> Bool {
 fn PackedHash.double_slots(edit self) {
   size = @slots.size
   @slots.grow_by(size, no_bucket)
+  if @buckets.size == 1 { return }
+
   for slot in 0..size {
     @buckets.prefetch(@slots.get(slot + lookahead) else no_bucket)
     var link = replace(edit @slots[slot], no_bucket), lasts = [no_bucket; 2]

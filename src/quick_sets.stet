@@ -3,7 +3,7 @@
 import cores
 import ./gathering { Additions, Lines }
 import ./geometry { Spacing }
-import ./lattice { Place, place_bytes }
+import ./lattice { Place }
 import ./packed_scan { PackedScan }
 import ./point_file { PointFile }
 import ./priority { Priority }
@@ -14,8 +14,15 @@ import ./xyz { Block }
 pub data Sizes {
   reading: packed_scan.Sizes = packed_scan.Sizes {},
   gathering: gathering.Sizes = gathering.Sizes {},
-  batch_size: Size = sieve.usual_batch_size,
-} where batch_size > 0
+  sieving: sieve.Sizes = sieve.Sizes {},
+}
+
+// A batch is too small to share among more cores than this.
+const max_parts = 8
+
+pub fn Sizes.for_cores(count: Size) -> Sizes {
+  Sizes { sieving: sieve.Sizes { part_count: count.clamp(1, max_parts) } }
+}
 
 // The lines that each spacing adds to the markers and the coarser sets, and how many there are.
 pub data Choice { counts: List<Size>, lines: Lines }
@@ -45,23 +52,17 @@ fn sieve_levels(
 ) -> List<Additions> {
   var held = packed_scan.places_of(markers, packed.lattice), levels = List<Additions>()
   for level, spacing in spacings {
-    var sieve = Sieve.new(packed.lattice, packed.bounds, packed.lattice.reach(spacing), held)
+    var sieve =
+      Sieve.new(packed.lattice, packed.bounds, packed.lattice.reach(spacing), held, sizes.sieving)
     is_finest = level + 1 == spacings.size
     if is_finest { held = [] }
 
     var positions = List<List<u16>>()
     for group in packed.chunks.chunks(2 * cores.count()) {
       for places in cores.map(group, chunk => packed.spool.read(chunk.places)) {
-        var picked = List<u16>()
-        for first in 0..places.size / place_bytes by sizes.batch_size {
-          picks =
-            sieve.offer(places[first * place_bytes..].first_items(sizes.batch_size * place_bytes))
-          for at in picks.positions { picked.push(u16(first + at)) }
-          if not is_finest { held.extend(picks.places) }
-        }
-
-        picked.shrink_to_fit()
-        positions.push(picked)
+        picks = sieve.offer(places)
+        positions.push(picks.positions.map(at => u16(at)))
+        if not is_finest { held.extend(picks.places) }
       }
     }
 

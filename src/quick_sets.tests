@@ -27,7 +27,7 @@ fn small_sizes(given: [Small; 6]) -> Sizes {
       window_bytes: 20 * given[1],
       least_portion_lines: given[4],
     },
-    batch_size: given[5],
+    sieving: sieve.Sizes { batch_size: given[5], part_count: given[0] },
   }
 }
 

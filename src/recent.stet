@@ -4,6 +4,7 @@ import hint
 import masks
 import cpu/simd512
 import ./lattice { Lattice, Place, Reach }
+import ./vectors { each_bit }
 
 const row_capacity = 8
 const max_row_bits = 13
@@ -79,7 +80,7 @@ pub simd fn Recent.thin(edit self, places: [Place]) -> List<u32> {
 
   hashes = hash_all(@lattice, @reach, places)
   (lattice, limit) = (@lattice, @reach.squared)
-  var accepted = List.filled(places.size, u32(0)), total = 0
+  var accepted = List.filled(places.size, u32(0)), total = 0, clear_of = [u16(0); 64]
   for first in 0..places.size by window {
     size = min(window, places.size - first)
     var group = [Place(0); window], crowding = [u8(0); window], fullest: u8 = 0
@@ -104,15 +105,19 @@ pub simd fn Recent.thin(edit self, places: [Place]) -> List<u32> {
       }
     }
 
-    // A place crowds itself too, which takes it out of `left`.
+    // Measuring first keeps the second loop from waiting on each answer in turn.
     var left = masks.bitmask_x16(k => crowding[k] == 0) & u16((1 << size) - 1)
+    each_bit(left, k => {
+      squares = squared_distances(group, places[first + k], lattice)
+      clear_of[k] = masks.bitmask_x16(other => squares[other] >= limit)
+    })
+
+    // No place is clear of itself, so each leaves `left` as it's accepted.
     before = total
     while left != 0 {
-      at = first + left.trailing_zeros()
-      accepted[total] = u32(at)
+      accepted[total] = u32(first + left.trailing_zeros())
       total += 1
-      squares = squared_distances(group, places[at], lattice)
-      left &= masks.bitmask_x16(k => squares[k] >= limit)
+      left &= clear_of[left.trailing_zeros()]
     }
 
     for at in accepted[before..total] {

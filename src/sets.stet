@@ -1,4 +1,5 @@
 // Makes the sets, and saves them in a new folder.
+import cores
 import file_trees { TreeWriter }
 import io
 import system
@@ -63,7 +64,14 @@ fn choose_quickly(
   spacings: Spacings,
   order: Priority?,
 ) -> Choice? {
-  quick_sets.choose(scan, markers, spacings, order, io.temp_folder(), quick_sets.Sizes {}) catch _ {
+  quick_sets.choose(
+    scan,
+    markers,
+    spacings,
+    order,
+    io.temp_folder(),
+    quick_sets.Sizes.for_cores(cores.count()),
+  ) catch _ {
     none
   }
 }

@@ -7,67 +7,81 @@ import ./recent { Recent }
 import ./witnesses { Squares, Witnesses }
 
 // A larger batch leaves more to the one core, and a smaller one has the cores meet more often.
-pub const usual_batch_size = 8192
-
-// How much of a batch a core takes at a time.
-const part_size = 1024
+pub data Sizes { batch_size: Size = 8192, part_count: Size = 4 }
+  where batch_size > 0, part_count > 0
 
 // There are only witnesses once the set is large enough for their table, so memory follows its
 // size.
 const squares_per_place = 16
 const free_squares = 1 << 16
 
-// Places, and their positions in a batch.
+// Places, and their positions among those that were offered.
 pub data Picks { places: List<Place> = [], positions: List<u32> = [] }
 
+// One core's share of a batch.
 type Part { scratch: Scratch = Scratch.new(), left: Picks = Picks {} }
 
 pub type Sieve {
+  sizes: Sizes,
   size: Size = 0,
   hash: PackedHash,
   squares: Squares?,
   witnesses: Witnesses? = none,
   recent: Recent,
-  parts: List<Part> = [Part {}],
+  parts: List<Part>,
 }
 
 // Starts a set that has the `held` places, however crowded they are. They and those that are
 // offered have to be within the bounds.
-pub fn Sieve.new(lattice: Lattice, bounds: Bounds, reach: Reach, held: [Place]) -> Sieve {
+pub fn Sieve.new(
+  lattice: Lattice,
+  bounds: Bounds,
+  reach: Reach,
+  held: [Place],
+  sizes: Sizes,
+) -> Sieve {
   var sieve = Sieve {
+    sizes,
     hash: PackedHash.new(lattice, bounds, reach),
     squares: Squares.covering(lattice, bounds, reach),
     recent: Recent.new(lattice, reach),
+    parts: List.filled(sizes.part_count, Part {}),
   }
 
   sieve.add_all(held)
   sieve
 }
 
-// Accepts each of the batch's places in turn unless an accepted one crowds it, and returns those.
-pub fn Sieve.offer(edit self, batch: [u8]) -> Picks {
-  part_count = batch.size.ceil_div(part_size * place_bytes)
-  while @parts.size < part_count { @parts.push(Part {}) }
+// Accepts each of these places in turn unless an accepted one crowds it, and returns those.
+pub fn Sieve.offer(edit self, places: [u8]) -> Picks {
+  var accepted = Picks {}
+  for batch in 0..places.size / place_bytes by @sizes.batch_size {
+    (sizes, hash, witnesses) = (@sizes, @hash, @witnesses)
+    @parts.parallel_each((n, edit part) => {
+      part.sift(places, batch, n, sizes, witnesses)
+      part.search(hash)
+    })
 
-  (hash, witnesses) = (@hash, @witnesses)
-  edit parts = @parts[..part_count]
-  parts.parallel_each((n, edit part) => {
-    part.sift(batch.chunk_up_to(n, part_size * place_bytes), n * part_size, hash, witnesses)
-  })
+    var left = Picks {}
+    for part in @parts {
+      left.places.extend(part.left.places)
+      left.positions.extend(part.left.positions)
+    }
 
-  var left = Picks {}
-  for part in parts {
-    left.places.extend(part.left.places)
-    left.positions.extend(part.left.positions)
+    before = accepted.places.size
+    for at in @recent.thin(left.places) {
+      accepted.places.push(left.places[at])
+      accepted.positions.push(left.positions[at])
+    }
+
+    @add_all(accepted.places[before..])
   }
 
-  chosen = @recent.thin(left.places)
-  places = chosen.map(at => left.places[at])
-  @add_all(places)
-  Picks { places, positions: chosen.map(at => left.positions[at]) }
+  accepted
 }
 
 fn Sieve.add_all(edit self, places: [Place]) {
+  @hash.add_all(places, edit @parts[0].scratch)
   @size += places.size
   if @witnesses is none and @squares is some(squares) {
     if squares.count <= free_squares + squares_per_place * @size {
@@ -76,30 +90,42 @@ fn Sieve.add_all(edit self, places: [Place]) {
   }
 
   if edit @witnesses is some(witnesses) { witnesses.add_all(places) }
-  @hash.add_all(places, edit @parts[0].scratch)
 }
 
-// Leaves the places that aren't crowded yet in `left`. The first of them is at `first` in the
-// batch.
-fn Part.sift(edit self, bytes: [u8], first: Size, hash: PackedHash, witnesses: Witnesses?) {
+// Takes the nth share of the batch that starts at `batch`, apart from what the witnesses drop.
+fn Part.sift(edit self, all: [u8], batch: Size, n: Size, sizes: Sizes, witnesses: Witnesses?) {
+  share = sizes.batch_size.ceil_div(sizes.part_count)
+  end = min(batch + min((n + 1) * share, sizes.batch_size), all.size / place_bytes)
+  first = min(batch + n * share, end)
+  bytes = all[first * place_bytes..end * place_bytes]
+  coming = all[min((first + sizes.batch_size) * place_bytes, all.size)..]
+
   edit positions = @left.positions
   edit places = @left.places
-  var count = bytes.size / place_bytes
-  positions.grow_to(count, 0)
+  positions.grow_to(end - first, 0)
   match witnesses {
-    some(table) => count = table.sift(bytes, edit positions)
-    none => for at in 0..count { positions[at] = u32(at) }
+    some(table) => positions.truncate(table.sift(bytes, coming, edit positions))
+    none => positions = List.filled_by(end - first, at => u32(at))
   }
 
-  places.grow_to(count, 0)
-  for at, position in positions[..count] { places[at] = bytes.load_le64(position * place_bytes) }
+  places.grow_to(positions.size, 0)
+  places.truncate(positions.size)
+  for at, edit position in positions {
+    places[at] = bytes.load_le64(position * place_bytes)
+    position += u32(first)
+  }
+}
 
+// Drops the places that the hash crowds.
+fn Part.search(edit self, hash: PackedHash) {
+  edit positions = @left.positions
+  edit places = @left.places
   var kept = 0
-  for start in 0..count by max_places {
-    end = min(start + max_places, count)
+  for start in 0..places.size by max_places {
+    end = min(start + max_places, places.size)
     hash.find_crowded(places[start..end], edit @scratch)
     for at in start..end {
-      (places[kept], positions[kept]) = (places[at], u32(first + positions[at]))
+      (places[kept], positions[kept]) = (places[at], positions[at])
       kept += Int(not @scratch.is_crowded[at - start])
     }
   }

@@ -20,6 +20,7 @@ const lanes = 16
 
 // Witnesses are fetched ahead for this many places at once.
 const stretch = 256
+const lookahead = 32
 
 // A larger table than this won't stay in a core's cache.
 const cached_squares = 400_000
@@ -113,8 +114,8 @@ pub simd fn Witnesses.add_all(edit self, places: [Place]) {
 }
 
 // Stores the positions of the places that no witness surely crowds in `kept`, in order, and returns
-// how many there are.
-pub simd fn Witnesses.sift(self, places: [u8], edit kept: [u32]) -> Size {
+// how many there are. The places that are `coming` next are only fetched ahead of time.
+pub simd fn Witnesses.sift(self, places: [u8], coming: [u8], edit kept: [u32]) -> Size {
   require kept.size * place_bytes >= places.size
 
   simd512.enable()
@@ -122,7 +123,9 @@ pub simd fn Witnesses.sift(self, places: [u8], edit kept: [u32]) -> Size {
   (squares, table) = (@squares, @table[..])
   last = u32(i32(table.size - 1))
   half = (u32(1) << squares.square_bits) / 2
-  var found = [Witness(0); stretch], corners = [u32(0); stretch], misses = [u8(0); stretch / 8]
+  var found = [Witness(0); stretch]
+  var corners = [u32(0); stretch + lookahead]
+  var misses = [u8(0); stretch / 8]
   var total: Size = 0
   for first in 0..places.size / place_bytes by stretch {
     part = places[first * place_bytes..].first_items(stretch * place_bytes)
@@ -132,13 +135,16 @@ pub simd fn Witnesses.sift(self, places: [u8], edit kept: [u32]) -> Size {
     }
 
     if table.size > cached_squares {
-      for corner in corners[..count] {
-        table.prefetch(corner)
-        table.prefetch(corner +% squares.columns)
-      }
+      for at in 0..lookahead { fetch(table, corners[at], squares.columns) }
     }
 
     for at in 0..count by lanes {
+      coming.prefetch(first * place_bytes + at * place_bytes)
+      coming.prefetch(first * place_bytes + at * place_bytes + 64)
+      if table.size > cached_squares {
+        for k in 0..lanes { fetch(table, corners[at + lookahead + k], squares.columns) }
+      }
+
       var own = [Witness(0); lanes], nearest = [i32.max_value(); lanes]
       for k in 0..lanes { own[k] = found[at + k] }
       for step in [0, 1, squares.columns, squares.columns +% 1] {
@@ -161,6 +167,11 @@ pub simd fn Witnesses.sift(self, places: [u8], edit kept: [u32]) -> Size {
   }
 
   total
+}
+
+inline fn fetch(table: [Witness], corner: u32, columns: u32) {
+  table.prefetch(corner)
+  table.prefetch(corner +% columns)
 }
 
 // A witness in one of the four nearest squares is under two squares away, so 8 bits give the gap.

@@ -9,7 +9,7 @@ fn sifted(held: [Point], others: [Point], spacing: Int, last: [Int; 3]) -> List<
   var witnesses = Witnesses.new(squares else panic("it's small"))
   var kept = List.filled(others.size, u32(0))
   witnesses.add_all(site.places(held))
-  kept.truncate(witnesses.sift(bytes_of(site.places(others)), edit kept))
+  kept.truncate(witnesses.sift(bytes_of(site.places(others)), [], edit kept))
   expect kept == Set.of(kept).keys().sorted() and kept.all(at => at < others.size)
   for at, other in others {
     expect kept.has(u32(at)) or held.any(point => crowds(point, other, spacing))
