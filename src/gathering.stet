@@ -17,9 +17,9 @@ const usual_portions = 256
 const line_ending = ascii_set("\r\n")
 
 pub data Sizes {
-  piece_bytes: Size = 16 << 20,
+  piece_bytes: Size = 8 << 20,
   window_bytes: Size = 256 << 10,
-  least_portion_lines: Size = 1 << 15,
+  portion_lines: Size = 1 << 15,
 } where window_bytes > 0
 
 // The points that one spacing adds, as their positions in each of the scan's chunks.
@@ -73,22 +73,25 @@ fn divide(
   offset_bits: Int,
   sizes: Sizes,
 ) -> List<Portion> {
-  // A portion can have a chunk more than is wanted, and each of its lines needs an index.
-  index_bits = IndexBits(min(64 - offset_bits, 62))
-  most = Size.of(min((1 << index_bits) - max_chunk_size, Size.largest())) else fail DoesNotFit {}
+  // Each of a portion's lines needs an index, and it can have a whole chunk's.
+  index_bits = IndexBits(min(64 - offset_bits, 56))
+  if 1 << index_bits < max_chunk_size { fail DoesNotFit {} }
+
   share = levels.sum(level => level.count()) / usual_portions
-  wanted = min(max(share, sizes.least_portion_lines), most)
+  most_lines = min(max(share, sizes.portion_lines), 1 << index_bits)
+  max_span = packed.chunks.size / 8 + 1
   var spans = List<Span>()
   for level, additions in levels {
-    var first: Size = 0, count: Size = 0
+    var count: Size = 0
     for chunk, picked in additions.positions {
+      // A coarse level has few lines, but reading its offsets is still shared among the cores.
       count += picked.size
-      if count >= wanted
-          or chunk + 1 - first > packed.chunks.size / 8
-          or chunk + 1 == packed.chunks.size {
-        spans.push(Span { level, first, end: chunk + 1 })
-        (first, count) = (chunk + 1, 0)
+      if chunk % max_span == 0 or count > most_lines {
+        spans.push(Span { level, first: chunk, end: chunk })
+        count = picked.size
       }
+
+      spans[spans.size - 1].end += 1
     }
   }
 

@@ -16,7 +16,7 @@ type Word = u32
 const plan_period = 1 << 10
 
 // A cell's size in spacings, in tenths. Ground is flat, so cells are tall.
-const cell_tenths = [30, 30, 150]
+const cell_tenths = [35, 35, 150]
 
 // The cells of a finer spacing would be nearly empty, and too many to number.
 const least_cell_reach = 4

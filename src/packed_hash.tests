@@ -17,7 +17,7 @@ fn uncrowded(held: [Point], others: [Point], spacing: Int, last: [Int; 3]) -> Li
 }
 
 // These are on both sides of the spacings that Words hold exactly.
-const spacings: List<Int> = [1, 2, 5, 100, 201, 202, 203, 250, 404, 405, 2000, 40_000]
+const spacings: List<Int> = [1, 2, 5, 100, 183, 184, 185, 250, 368, 369, 2000, 40_000]
 
 // In the larger site, a fine spacing has more cells than keys.
 const extents: List<[Int; 3]> = [[400_000, 400_000, 800_000], [4_000_000, 2_000_000, 2_000_000]]
@@ -42,7 +42,7 @@ test "a distance that's one step from the spacing is measured exactly" (_seed: u
 }
 
 test "places that have the same Word aren't taken for each other" {
-  spacing = each(1, 100, 202)
+  spacing = each(1, 100, 184)
   apart = each([1024, 0, 0], [0, 1024, 0], [0, 0, 4096], [1024, 0, -1])
   for near in 1..2500 by 97 {
     far = arrays.map(apart, length => near + length)

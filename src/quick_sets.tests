@@ -25,7 +25,7 @@ fn small_sizes(given: [Small; 6]) -> Sizes {
     gathering: gathering.Sizes {
       piece_bytes: 30 * given[3],
       window_bytes: 20 * given[1],
-      least_portion_lines: given[4],
+      portion_lines: given[4],
     },
     sieving: sieve.Sizes { batch_size: given[5], part_count: given[0] },
   }

@@ -170,12 +170,11 @@ simd fn find_lines(text: [u8], from: Size, to: Size, edit starts: [Size]) -> Siz
   require to + margin <= text.size
 
   simd512.enable()
-  var count: Size = 0, lone_returns: u64 = 0
+  var count: Size = 0, returns: u64 = 0
   for at in from..to by 64 {
-    inside = u64.max_value() >> max(at + 64 - to, 0)
-    var feeds = masks.bitmask_x64(k => text[at + k] == '\n') & inside
-    lone_returns |= masks.bitmask_x64(k => (text[at + k] == '\r') & (text[at + k + 1] != '\n'))
-      & inside
+    var feeds = masks.bitmask_x64(k => text[at + k] == '\n')
+    returns |= masks.bitmask_x64(k => text[at + k] == '\r')
+    if at + 64 > to { feeds &= (1 << (to - at)) - 1 }
 
     // Two are stored whether or not they're there, which usually saves a mispredicted branch.
     total = count + feeds.count_ones()
@@ -193,7 +192,12 @@ simd fn find_lines(text: [u8], from: Size, to: Size, edit starts: [Size]) -> Siz
     count = total
   }
 
-  if lone_returns != 0 { fail DoesNotFit {} }
+  if returns != 0 {
+    var lone: u8 = 0
+    for at in from..to { lone |= u8((text[at] == '\r') & (text[at + 1] != '\n')) }
+    if lone != 0 { fail DoesNotFit {} }
+  }
+
   count
 }
 
