@@ -96,6 +96,29 @@ test "the files are the model's" (
   })
 }
 
+// A point this far away, and this precise, leaves no lattice that has the whole scan.
+const stray = "0.000000001 0 -9 stray\n"
+
+test "so they are for a scan that can't be packed" (
+  scanned: List<Sample>,
+  gap: Gap,
+  is_lowest_first: Bool,
+) with scenarios {
+  scan = model.entries(scanned, "s")
+  (option, ordered) = if is_lowest_first {
+    ("--lowest-first 3", scan.sorted_by(entry => entry.sample.z))
+  } else {
+    ("", scan)
+  }
+
+  with_tool(() => {
+    write_file("scan", stray + model.text_of(scan))
+    expect run_command("scan {gap}e-1 -o sets {option}").exit_code == 0
+    expect read_file("sets/spacing-{F64(gap) / 10.0}.xyz")
+      == stray + model.text_of(model.sets([], ordered, [gap])[0])
+  })
+}
+
 test "bad input is reported, and nothing is saved" with scenarios {
   with_tool(() => {
     write_file("bad", "0 0 0\n1 2\n")
@@ -136,6 +159,14 @@ test "a wrong command line exits with 2" with scenarios {
 
 test "whatever fails, all the sets are saved or none is" with scenarios {
   with_tool(() => check_all_or_nothing("scan 4 1 -o sets"))
+}
+
+test "so it is with a priority, and for a scan that can't be packed" with scenarios {
+  (scan, option) = each((row_of_five, "--highest-first 1"), (row_of_five + stray, ""))
+  with_tool(() => {
+    write_file("scan", scan)
+    check_all_or_nothing("scan 4 1 -o sets {option}")
+  })
 }
 
 test "two runs at once never mix their sets" with scenarios {

@@ -1,5 +1,7 @@
 import io
+import sim
 import system { FakeDisk }
+import ./thinning { Thinner }
 import ./model { Gap, Sample }
 import ./priority { Direction }
 import ./slabs
@@ -86,6 +88,41 @@ test "so they are in the order of a column" (
   })
     == model.sets([], scan.sorted_by(entry => sign * entry.sample.z), gaps)
       .map(set => model.text_of(set))
+}
+
+// Sloping ground with some plants, written as a scanner writes it.
+fn any_ground(count: Size) -> Text {
+  List
+    .filled_by(count, _ => {
+      (x, y) = (Sim.below(900), Sim.below(600))
+      z = x / 8 - 50 + if Sim.below(10) == 0 { Sim.below(500) } else { Sim.below(5) }
+      columns =
+        [512_000_000 + x, 5_412_000_000 + y, z].map(length => (F64(length) / 1000.0).to_fixed(3))
+      "{columns.join(" ")} {Sim.below(12) * 10} 97 116 45\n"
+    })
+    .join("")
+}
+
+test "the sets are those that the plain way makes" (sizes: [Small; 6]) {
+  (markers, scan) = (any_ground(Sim.below(3)), any_ground(1 + Sim.below(100)))
+  order = sim.one_of([
+    none,
+    Priority { column: 3, direction: :lowest_first },
+    Priority { column: 4, direction: :highest_first },
+  ])
+  quick = chosen(markers, scan, [5, 2, 1], sim.one_of([Sizes {}, small_sizes(sizes)]), order)
+
+  var file = point_file.open("scan", "scan"), thinner = Thinner.new(5 * tenth)
+  if order is some(column) {
+    file = priority.sort(file, column, ".", priority.usual_run_bytes)
+  }
+
+  thinner.mark(xyz.parse(copy markers.bytes))
+  for level, gap in [5, 2, 1] {
+    thinner.refine(gap * tenth)
+    for block in file.read_all() { thinner.offer(block) }
+    expect thinner.lines.utf8() == quick[level]
+  }
 }
 
 test "lines are copied as they were written, and end with LF" {

@@ -1,5 +1,5 @@
 #!/usr/bin/env python3
-"""Runs the built program, $PROGRAM, on scans that take many pieces and many sorted runs."""
+"""Runs the built program, $PROGRAM, on scans that take many pieces, slabs and sorted runs."""
 import itertools
 import math
 import os
@@ -64,8 +64,14 @@ Path("once").write_text(text_of(scan))
 # A point's later copies are all dropped, so these 9.6 million points have the same sets.
 Path("repeated").write_text(text_of(scan) * COPIES)
 
+# One more copy, a billionth higher and late in the file, is met only once the rest has been packed.
+# It doesn't fit, so this scan goes the plain way.
+x, y, z, rest = scan[0][2].split(" ")
+misfit = f"{x} {y} {z}000001 {rest}"
+Path("unpackable").write_text(text_of(scan) * (COPIES - 1) + misfit + text_of(scan))
+
 in_file_order = list(expected_sets(markers, scan))
 brightest_first = list(expected_sets(markers, sorted(scan, key=lambda point: -point[1])))
-for name in "once", "repeated":
+for name in "once", "repeated", "unpackable":
     check(name, [], in_file_order)
     check(name, ["--highest-first", "4"], brightest_first)

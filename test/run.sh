@@ -26,6 +26,11 @@ TMPDIR=$PWD/temp "$PROGRAM" stacked 2 --highest-first 3 --out unsorted 2> errors
 [ "$code" = 1 ]
 grep -q 'temp: no such file or folder' errors
 
+# In the order of its lines, a scan doesn't need any, and it makes no fuss about that.
+TMPDIR=$PWD/temp "$PROGRAM" stacked 2 --out roomless > /dev/null 2> errors
+echo '0 0 0' | cmp - roomless/spacing-2.xyz
+[ ! -s errors ]
+
 # A scan can come from a pipe, a named pipe, or a file on standard input.
 printf '0 0 0\n1 0 0\n2 0 0\n' > scan
 mkfifo fifo
