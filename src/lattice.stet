@@ -113,6 +113,14 @@ pub fn Lattice.reach(self, spacing: Spacing) -> Reach {
   }
 }
 
+// Comparing whole steps gives the exact answer, even for a spacing that's between two of them.
+pub proof fn reach_is_exact(lattice: Lattice, spacing: Spacing, squared_steps: Int) {
+  require 0 <= squared_steps < 1 << 62
+
+  claim (squared_steps < lattice.reach(spacing).squared)
+    == (squared_steps * (step_of(lattice.decimals) * step_of(lattice.decimals)) < spacing * spacing)
+}
+
 pub simd fn Lattice.bounds(self, places: [Place]) -> Bounds {
   simd512.enable()
   masks = arrays.map(@axes, axis => u64(axis.last) << axis.shift)
