@@ -7,8 +7,8 @@
 import arrays
 import masks
 import cpu/simd512
+import ./lattice { Bounds, Lattice, Place, Reach }
 import ./vectors { each_bit, halves, paired_squares }
-import ./lattice { Bounds, Lattice, Place, Position, Reach }
 
 // A Word's halves have x and y in their top ten bits, and the halves of z in the other six.
 type Word = u32
@@ -86,10 +86,11 @@ fn Grid.new(lattice: Lattice, bounds: Bounds, reach: Reach) -> Grid {
     (((span * scales[at]) >> 32) + 3) | 1
   })
 
-  // Ground that crosses from one layer to the next takes the slots on either side of a column's.
-  full_slots = 1 << u64(2 * columns * rows + layers).bit_width()
-  strides = [2, 2 * columns, full_slots + 1]
-  has_shared_keys = layers > (1 << 32) / full_slots
+  // Layers take even and odd slots in turn, so ground that crosses from one to the next has room.
+  // Each pair is also moved 7 columns and 4 rows, or a wall along a row would keep to a few slots.
+  full_slots = 1 << u64(2 * columns * rows).bit_width()
+  strides = [2, 2 * columns, full_slots + 7 + 4 * columns]
+  has_shared_keys = layers > (1 << 32) / strides[2]
 
   // Dropping bits changes each difference by less than 1, and so a distance by less than 2.
   (surely, possibly) = if dropped_bits == 0 {

@@ -77,3 +77,16 @@ test "a spacing can be wider than the lattice" {
   spacing = each(1 << 30, 1_518_500_248, 1_518_500_249, 1 << 31, 4_000_000_000_000_000_000)
   _ = uncrowded([point_at([0; 3])], [point_at(last), point_at([last[0], 0, 0])], spacing, last)
 }
+
+test "a wall's cells are spread over the slots" {
+  site = site_up_to([400, 400, 2400])
+  wall = List.filled_by(1000, n => [n % 25 * 14, 200, n / 25 * 60])
+  turned = each(false, true)
+  var hash = PackedHash.new(site.lattice, site.bounds, site.lattice.reach(4))
+  var scratch = Scratch.new()
+  hash.add_all(
+    site.places(wall.map(([x, y, z]) => point_at(if turned { [y, x, z] } else { [x, y, z] }))),
+    edit scratch,
+  )
+  expect hash.slots.count(link => link != no_bucket) * 2 > hash.buckets.size
+}

@@ -10,7 +10,7 @@ const row_capacity = 8
 const max_row_bits = 13
 
 // A cell is just over two reaches wide, and 2^`tallness` times as high.
-const tallness = 3
+const tallness = 2
 
 // This many places are searched for together, which avoids a branch for each.
 const window = 16
