@@ -1,7 +1,6 @@
 // Scanners write a fixed number of decimals, and a site is small, so a scan's points usually lie on
 // a lattice that one 64-bit word can address. Nothing is rounded: a point that's off it has no
 // place.
-import arrays
 import cpu/simd512
 import ./decimal { Billionths }
 import ./geometry { Point, Spacing }
@@ -68,6 +67,10 @@ pub fn Lattice.around(points: [Point]) -> Lattice? {
   Lattice { decimals, axes }
 }
 
+pub inline fn per_axis<T: Plain, U: Plain>(items: [T; 3], f: fn(T) -> U) -> [U; 3] {
+  [f(items[0]), f(items[1]), f(items[2])]
+}
+
 inline fn coordinates(point: Point) -> [Billionths; 3] { [point.x, point.y, point.z] }
 
 const steps: [Int; 10] = [
@@ -123,7 +126,7 @@ pub proof fn reach_is_exact(lattice: Lattice, spacing: Spacing, squared_steps: I
 
 pub simd fn Lattice.bounds(self, places: [Place]) -> Bounds {
   simd512.enable()
-  masks = arrays.map(@axes, axis => u64(axis.last) << axis.shift)
+  masks = per_axis(@axes, axis => u64(axis.last) << axis.shift)
   var least = copy masks, most = [u64(0); 3], bounds = Bounds {}
   for place in places {
     for at in 0..3 {

@@ -4,10 +4,9 @@
 // Those bits are a place's position modulo a box that's larger than a cell and its surroundings. If
 // the spacing is too many steps for that, they leave out the finest detail, and the few distances
 // that are then too close to call are measured again on the whole places.
-import arrays
 import masks
 import cpu/simd512
-import ./lattice { Bounds, Lattice, Place, Reach }
+import ./lattice { Bounds, Lattice, Place, Reach, per_axis }
 import ./vectors { each_bit, halves, paired_squares }
 
 // A Word's halves have x and y in their top ten bits, and the halves of z in the other six.
@@ -75,13 +74,13 @@ fn Grid.new(lattice: Lattice, bounds: Bounds, reach: Reach) -> Grid {
 
   // Places that crowd each other are at most this far apart along an axis, in a Word's units.
   word_reach = reach.steps.ceil_div(1 << dropped_bits)
-  scales = arrays.map(
+  scales = per_axis(
     cell_tenths,
     tenths => (1 << 32).ceil_div(max(word_reach + 1, least_cell_reach) * tenths / 10),
   )
 
   // A search can visit one more cell at each end. An odd count spreads a column over the slots.
-  [columns, rows, layers] = arrays.map([0, 1, 2], at => {
+  [columns, rows, layers] = per_axis([0, 1, 2], at => {
     span = max(bounds.high[at] - bounds.low[at], 0) >> dropped_bits
     (((span * scales[at]) >> 32) + 3) | 1
   })
@@ -103,7 +102,7 @@ fn Grid.new(lattice: Lattice, bounds: Bounds, reach: Reach) -> Grid {
   Grid {
     lattice,
     reach,
-    divisions: arrays.map([0, 1, 2], at => Division {
+    divisions: per_axis([0, 1, 2], at => Division {
       shift: lattice.axes[at].shift,
       last: u32(lattice.axes[at].last),
       low: u32(bounds.low[at]),

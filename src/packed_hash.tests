@@ -1,4 +1,3 @@
-import arrays
 import sim
 import ./geometry { Point }
 import ./sites { any_point_at_the_edge, point_at, site_up_to }
@@ -28,7 +27,7 @@ test "close places are found as a plain list finds them" (_seed: u64) {
   corner = Sim.below(30_000)
   points = List.filled_by(
     80,
-    _ => point_at(arrays.map([1, 1, 2], tall => corner + Sim.below(spread * tall))),
+    _ => point_at(per_axis([1, 1, 2], tall => corner + Sim.below(spread * tall))),
   )
   held = Sim.below(60)
   _ = uncrowded(points[..held], points[held..], spacing, sim.one_of(extents))
@@ -36,7 +35,7 @@ test "close places are found as a plain list finds them" (_seed: u64) {
 
 test "a distance that's one step from the spacing is measured exactly" (_seed: u64) {
   spacing = sim.one_of(spacings)
-  center = arrays.map([0, 1, 2], _ => 50_000 + Sim.below(200_000))
+  center = per_axis([0, 1, 2], _ => 50_000 + Sim.below(200_000))
   others = List.filled_by(20, _ => any_point_at_the_edge(center, spacing))
   _ = uncrowded([point_at(center)], others, spacing, sim.one_of(extents))
 }
@@ -45,8 +44,8 @@ test "places that have the same Word aren't taken for each other" {
   spacing = each(1, 100, 184)
   apart = each([1024, 0, 0], [0, 1024, 0], [0, 0, 4096], [1024, 0, -1])
   for near in 1..2500 by 97 {
-    far = arrays.map(apart, length => near + length)
-    closer = arrays.map(apart, length => near + max(length - spacing + 1, 0))
+    far = per_axis(apart, length => near + length)
+    closer = per_axis(apart, length => near + max(length - spacing + 1, 0))
     others = [point_at(far), point_at(closer)]
     expect uncrowded([point_at([near; 3])], others, spacing, extents[0]) == [0, 1]
   }

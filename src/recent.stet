@@ -1,6 +1,5 @@
 // Thins a batch of places among themselves. It's a small spatial hash that stays in one core's
 // cache. An accepted place is put in each cell that's within its reach, so a search needs only one.
-import hint
 import masks
 import cpu/simd512
 import ./lattice { Lattice, Place, Reach }
@@ -160,19 +159,16 @@ inline fn Recent.add(edit self, hash: u32, place: Place) {
     @rows[row][count] = place
     @counts[row] = count + 1
   } else {
-    hint.cold_path()
     @counts[row] = row_capacity + 1
     spill(edit @spilled, row, place)
   }
 }
 
 fn spill(edit spilled: Map<u32, List<Place>>, row: u32, place: Place) {
-  hint.no_inline()
   spilled.get_or_insert(row, []).push(place)
 }
 
 fn Recent.is_spill_crowding(self, hash: u32, place: Place) -> Bool {
-  hint.no_inline()
   rest = @spilled.get(hash >> @shift) else return false
   rest.any(held => @lattice.squared_distance(held, place) < @reach.squared)
 }

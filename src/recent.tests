@@ -1,6 +1,6 @@
-import arrays
 import sim
 import ./geometry { Point }
+import ./lattice { per_axis }
 import ./sites { any_points, plainly_accepted, point_at, site_up_to }
 
 fn expect_plain_answers(batches: [List<Point>], spacing: Int, last: [Int; 3]) {
@@ -13,7 +13,7 @@ fn expect_plain_answers(batches: [List<Point>], spacing: Int, last: [Int; 3]) {
 
 test "each batch is thinned as a plain list thins it" (_seed: u64) {
   spacing = sim.one_of([1, 2, 3, 100, 5000])
-  last = arrays.map([8, 8, 40], most => 1 + Sim.below(sim.one_of([2, most]) * spacing))
+  last = per_axis([8, 8, 40], most => 1 + Sim.below(sim.one_of([2, most]) * spacing))
   expect_plain_answers(
     [any_points(Sim.below(70), last), any_points(Sim.below(40), last)],
     spacing,

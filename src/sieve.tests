@@ -1,6 +1,6 @@
-import arrays
 import sim
 import ./geometry { Point }
+import ./lattice { per_axis }
 import ./sites { any_points, bytes_of, plainly_accepted, point_at, site_up_to }
 
 // Returns the sieve, having checked what it accepts. The points are offered in two halves.
@@ -22,7 +22,7 @@ fn sieved(held: [Point], points: [Point], spacing: Int, last: [Int; 3], sizes: S
 
 test "a plain list accepts the same places, wherever the batches end" (_seed: u64) {
   spacing = sim.one_of([1, 3, 100, 250, 2000])
-  patch = arrays.map([6, 6, 3], most => 1 + Sim.below(most * spacing))
+  patch = per_axis([6, 6, 3], most => 1 + Sim.below(most * spacing))
   last = sim.one_of([patch, [2_000_000; 3]])
   _ = sieved(
     any_points(Sim.below(6), patch),

@@ -1,8 +1,7 @@
 // Sites and places for the tests of the modules that search them. A step is one billionth.
-import arrays
 import sim
 import ./geometry { Point }
-import ./lattice { Bounds, Lattice, Place }
+import ./lattice { Bounds, Lattice, Place, per_axis }
 
 pub data Site { lattice: Lattice, bounds: Bounds }
 
@@ -27,7 +26,7 @@ pub fn bytes_of(places: [Place]) -> List<u8> {
 
 // Returns points at random, from 0 to `last` along each axis.
 pub fn any_points(count: Size, last: [Int; 3]) -> List<Point> {
-  List.filled_by(count, _ => point_at(arrays.map(last, length => Sim.below(length + 1))))
+  List.filled_by(count, _ => point_at(per_axis(last, length => Sim.below(length + 1))))
 }
 
 // Returns a point that's within a step of one spacing from `center`, in any direction.
@@ -37,7 +36,7 @@ pub fn any_point_at_the_edge(center: [Int; 3], spacing: Int) -> Point {
   z = (spacing * spacing - x * x - y * y).isqrt() + Sim.below(2)
   turn = Sim.below(3)
   point_at(
-    arrays.map(
+    per_axis(
       [0, 1, 2],
       axis => center[axis] + (2 * Sim.below(2) - 1) * [x, y, z][(axis + turn) % 3],
     )

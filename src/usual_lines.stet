@@ -1,6 +1,5 @@
 // Packs lines with vector instructions, if they're written as most of the scan's are: one separator
 // between columns, and a fixed number of decimals in each. Any other line is read by xyz.
-import arrays
 import masks
 import cpu/simd512
 import ./lattice { Decimals }
@@ -255,7 +254,9 @@ simd fn Group.cut(
   require 1 <= starts.size <= group_lines + 1
 
   simd512.enable()
-  fraction_bytes = arrays.map(formats, format => format.fraction_bytes)
+  var fraction_bytes = [Bytes(0); columns]
+  for at, format in formats { fraction_bytes[at] = format.fraction_bytes }
+
   for line in 0..starts.size - 1 {
     around = text[starts[line] - 16..starts[line] + 80]
     separators = masks.bitmask_x64(k => around[16 + k] == separator)

@@ -2,12 +2,11 @@
 // squares about one spacing wide, and each remembers one accepted place, roughly. Sixteen places at
 // a time are measured against the four nearest squares' witnesses, and dropped only if one surely
 // crowds them.
-import arrays
 import masks
 import cpu/simd
 import cpu/simd512
 import ./vectors { each_bit, halves, paired_squares }
-import ./lattice { Bounds, Lattice, Place, Reach, place_bytes }
+import ./lattice { Bounds, Lattice, Place, Reach, place_bytes, per_axis }
 
 // A place in units of a 64th of a square or more: the low 8 bits of x, those of y, and 16 of z.
 type Witness = u32
@@ -45,20 +44,20 @@ pub data Squares {
 // Returns none if the site is too many spacings wide or high.
 pub fn Squares.covering(lattice: Lattice, bounds: Bounds, reach: Reach) -> Squares? {
   spacing = reach.squared.isqrt()
-  spans = arrays.map([0, 1, 2], at => max(bounds.high[at] - bounds.low[at], 0))
+  spans = per_axis([0, 1, 2], at => max(bounds.high[at] - bounds.low[at], 0))
   for square_bits in reverse 4..=6 {
     // No position times the scale may overflow.
     units = (max(spans[0], max(spans[1], spans[2])) << square_bits).ceil_div(spacing)
     fraction_bits = try Bits.of(min(32 - u64(units).bit_width(), 31 - square_bits))
     scale = (1 << (square_bits + fraction_bits)) / spacing
-    [width, depth, height] = arrays.map(spans, span => (span * scale) >> fraction_bits)
+    [width, depth, height] = per_axis(spans, span => (span * scale) >> fraction_bits)
     if height > max_height { continue }
 
     // There's a spare square on each side. Rounding changes each difference by less than a unit,
     // and so a distance by less than 2.
     (columns, rows) = ((width >> square_bits) + 3, (depth >> square_bits) + 3)
     return Squares {
-      axes: arrays.map([0, 1, 2], at => Axis {
+      axes: per_axis([0, 1, 2], at => Axis {
         shift: lattice.axes[at].shift,
         last: u32(lattice.axes[at].last),
         low: u32(bounds.low[at]),

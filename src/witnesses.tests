@@ -22,14 +22,14 @@ const spacings: List<Int> = [1, 2, 7, 63, 64, 100, 250, 2000, 50_000]
 
 test "only crowded places are dropped" (_seed: u64) {
   spacing = sim.one_of(spacings)
-  last = arrays.map([9, 9, 3], most => 1 + Sim.below(most * spacing))
+  last = per_axis([9, 9, 3], most => 1 + Sim.below(most * spacing))
   _ = sifted(any_points(Sim.below(30), last), any_points(Sim.below(80), last), spacing, last)
 }
 
 test "a place that's one step too far is kept, however high the site is" (_seed: u64) {
   spacing = sim.one_of(spacings[..8])
   last = [4 * spacing, 4 * spacing, spacing * sim.one_of([4, 1019, 1021, 2039, 2041, 4079])]
-  center = arrays.map(last, length => spacing + 1 + Sim.below(length - 2 * spacing - 1))
+  center = per_axis(last, length => spacing + 1 + Sim.below(length - 2 * spacing - 1))
   _ = sifted(
     [point_at(center)],
     List.filled_by(32, _ => any_point_at_the_edge(center, spacing)),
