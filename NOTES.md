@@ -16,6 +16,7 @@
 6. A point only gives way to a marker, a point of a coarser set, or a point that's ahead of it in
    priority.
 7. Memory follows the size of the output, and not the size of the scan.
+8. The quick way and the plain way give the same sets and the same messages, on any number of cores.
 
 ## Other rules
 - Points that are exactly one spacing apart can both stay.
@@ -32,6 +33,8 @@
   quoted, and a run of blanks or tabs is one separator.
 - Priorities are compared as 64-bit floats, and ties go to the earlier line. Every point of the scan
   needs one, and markers don't.
+- A scan that's a file and is taken in the order of its lines doesn't need `$TMPDIR`. Without room
+  there it's only slower, and nothing is said.
 - A run fails if a file's size or time changes while it's being read.
 - A run that's killed leaves `.partial-tree-of-FOLDER` beside the output, until the next run to that
   folder removes it.

@@ -28,32 +28,49 @@ Build it with `stet build -o tmp/thin`. Then:
   run with its number. The exit code is 1 if the run fails, and 2 if the command line is wrong.
 
 ## Time and memory
-The scan is read once for each spacing, and is never held in memory. The retained points take about
-70 bytes each, with their lines, or 180 if the spacing is so fine that few are dropped. A pipe is
-first copied to `$TMPDIR`, and ordering by a column needs about three times the scan's size there.
+The scan is never held in memory. There are two ways through it, which give the same sets.
 
-These are for 50 million points (1.8 GB, already in the disk cache), on four cores.
+**The quick way** is for a scan whose points, with the markers, each fit 64 bits as whole numbers of
+their last decimal. A site of a few kilometres in millimetres does. The text is read twice in all, and
+in between the points are kept in `$TMPDIR`, at about 12 bytes each. So are the retained lines. The
+finest set takes about 20 bytes of memory a point, or 140 if the spacing is so fine that few are dropped.
+
+**The plain way** takes over for any other scan, or if `$TMPDIR` has no room. The decimals and the
+extent are guessed from a sample, so one stray point that's far away or more precise is enough, and so
+is a priority with very many digits. It reads the scan once for each spacing, and takes 70 to 180 bytes
+a retained point. Ordering by a column then needs about three times the scan's size in `$TMPDIR`.
+
+Either way, a pipe is first copied there too.
+
+These are for 50 million points from twelve tripod stations (2.3 GB, already in the disk cache), on four
+cores. Times vary by about a fifth from run to run.
 
 | Order of the points | Spacings | Finest set | Time | Memory |
 |-|-|-:|-:|-:|
-| As a scanner sweeps | 1 | 22,000 | 0.6 s | 17 MB |
-| As a scanner sweeps | 2, 0.5, 0.1 | 1.7 million | 2.2 s | 130 MB |
-| As a scanner sweeps | 0.0001 | 50 million | 20 s | 8.8 GB |
-| Random | 2, 0.5, 0.1 | 1.3 million | 7.1 s | 110 MB |
-| `--highest-first 4` | 2, 0.5, 0.1 | 1.3 million | 12 s | 110 MB |
+| As a scanner sweeps | 2, 0.5, 0.25, 0.1 | 5.0 million | 2.0 s | 120 MB |
+| `--lowest-first 3` | 2, 0.5, 0.25, 0.1 | 5.0 million | 2.3 s | 120 MB |
+| `--highest-first 4` | 2, 0.5, 0.25, 0.1 | 4.7 million | 2.3 s | 100 MB |
+| As a scanner sweeps | 1 | 63,000 | 0.6 s | 15 MB |
+| As a scanner sweeps | 0.0001 | 50 million | 21 s | 6.9 GB |
+| As a scanner sweeps, the plain way | 2, 0.5, 0.25, 0.1 | 5.0 million | 9 s | 440 MB |
+| `--lowest-first 3`, the plain way | 2, 0.5, 0.25, 0.1 | 5.0 million | 26 s | 440 MB |
 
 ## What's proved, and what's tested
-Proved:
+Most scans go the quick way, and of that only one thing is proved: the limit that it compares squared
+distances with is exact, even for a spacing that has more decimals than the scan. Packing the points
+and measuring those distances are only tested.
+
+Proved of the plain way:
 - The test of whether two points are too close gives the exact answer, for any coordinates and spacing.
 - The box of cells around a point includes the cell of every point that's too close to it.
 - Adding markers, thinning and moving to a finer spacing never remove or change a line that's been
   retained. Saving those lines is only tested.
 - Reading a coordinate and measuring a distance can't crash.
 
-Only tested:
-- That the spatial hash finds the points in those cells, and so the rules on spacing, holes, markers
-  and priority. The sets are compared with a slow model's on generated scans, and with a separate
-  Python version's on 9.6 million points.
+Only tested, of both ways:
+- That the spatial hashes find the points that are too close, and so the rules on spacing, holes,
+  markers and priority. The sets are compared with a slow model's and with each other on generated
+  scans, and with a separate Python version's on 9.6 million points.
 - That coordinates are read correctly, and that lines are copied unaltered.
 - That a kill, a power cut, a failing disk or a second run never leaves a partial or mixed folder.
 
