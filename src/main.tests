@@ -78,6 +78,17 @@ test "an empty scan gives empty sets" with scenarios {
   })
 }
 
+test "a scan with no points gives sets that have just the markers" with scenarios {
+  (scan, option) = (each("", "\n", "# none\n"), each("", "--lowest-first 3", "--highest-first 4"))
+  with_tool(() => {
+    write_file("scan", scan)
+    write_file("markers", "1 2 3\n")
+    expect run_command("scan 1 -m markers -o sets {option}")
+      == CommandResult { stdout: "spacing-1.xyz: 1 point\n" }
+    expect read_file("sets/spacing-1.xyz") == scan + "1 2 3\n"
+  })
+}
+
 test "the files are the model's" (
   marked: List<Sample>,
   scanned: List<Sample>,

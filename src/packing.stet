@@ -12,6 +12,9 @@ pub data Packing { lattice: Lattice, ranking: Ranking?, offset_bits: OffsetBits 
 
 pub type OffsetBits = Int where 0 <= it <= 57
 
+// What the offset leaves of a tag, apart from its top bit. An empty scan's offsets take none.
+type RankBits = Int where 6 <= it <= 63
+
 // Turns a priority into a rank from 0 to `last`. It's read as a whole number of its last decimal,
 // and negated if the highest come first. `first` is then the number that has rank 0.
 pub data Ranking { priority: Priority, decimals: Decimals, first: Whole, last: Size }
@@ -52,7 +55,7 @@ pub fn Packing.guess(
 }
 
 // Leaves as much room on each side of the sample's priorities as `bits` allow.
-fn Ranking.guess(sample: Block, priority: Priority, bits: Int) -> Ranking {
+fn Ranking.guess(sample: Block, priority: Priority, bits: RankBits) -> Ranking {
   values = sample.rows.map(row => value_in(sample.line(row), priority))
   var decimals: Decimals = 0
   for value in values {
@@ -63,7 +66,7 @@ fn Ranking.guess(sample: Block, priority: Priority, bits: Int) -> Ranking {
 
   numbers = values.map(value => whole_number(value, decimals) else fail DoesNotFit {})
   middle = ((numbers.min() else 0) + (numbers.max() else 0)) / 2
-  half = (1 << bits) / 2
+  half = 1 << (bits - 1)
   first = max(middle - half, -max_whole)
   Ranking { priority, decimals, first, last: min(middle + half - 1, max_whole) - first }
 }

@@ -3,6 +3,7 @@ import sim
 import system { FakeDisk }
 import ./thinning { Thinner }
 import ./model { Gap, Sample }
+import ./packing { DoesNotFit }
 import ./priority { Direction }
 import ./slabs
 
@@ -59,35 +60,50 @@ fn chosen(
   })
 }
 
+// With a direction, the points are ordered by their heights.
+fn expect_models_sets(
+  marked: [Sample],
+  scanned: [Sample],
+  direction: Direction?,
+  any_gaps: [Gap],
+  sizes: Sizes,
+) {
+  (markers, scan) = (model.entries(marked, "m"), model.entries(scanned, "s"))
+  gaps = model.coarsest_first(any_gaps)
+  priority = direction.map(way => Priority { column: 3, direction: way })
+  if markers.is_empty() and scan.is_empty() {
+    expect chosen("", "", gaps, sizes, priority) fails DoesNotFit {}
+    return
+  }
+
+  sign = match direction {
+    none => 0
+    some(:lowest_first) => 1
+    some(:highest_first) => -1
+  }
+
+  ordered = scan.sorted_by(entry => sign * entry.sample.z)
+  expect chosen(model.text_of(markers), model.text_of(scan), gaps, sizes, priority)
+    == model.sets(markers, ordered, gaps).map(set => model.text_of(set))
+}
+
 test "the sets are the model's, whatever the sizes" (
   marked: List<Sample>,
-  first: Sample,
   scanned: List<Sample>,
   any_gaps: List<Gap>,
   sizes: [Small; 6],
 ) {
-  (markers, scan) = (model.entries(marked, "m"), model.entries([first] + scanned, "s"))
-  gaps = model.coarsest_first(any_gaps)
-  expect chosen(model.text_of(markers), model.text_of(scan), gaps, small_sizes(sizes))
-    == model.sets(markers, scan, gaps).map(set => model.text_of(set))
+  expect_models_sets(marked, scanned, none, any_gaps, small_sizes(sizes))
 }
 
 test "so they are in the order of a column" (
-  first: Sample,
+  marked: List<Sample>,
   scanned: List<Sample>,
   direction: Direction,
   any_gaps: List<Gap>,
   sizes: [Small; 6],
 ) {
-  scan = model.entries([first] + scanned, "s")
-  sign = if direction is :lowest_first { 1 } else { -1 }
-  gaps = model.coarsest_first(any_gaps)
-  expect chosen("", model.text_of(scan), gaps, small_sizes(sizes), Priority {
-    column: 3,
-    direction,
-  })
-    == model.sets([], scan.sorted_by(entry => sign * entry.sample.z), gaps)
-      .map(set => model.text_of(set))
+  expect_models_sets(marked, scanned, direction, any_gaps, small_sizes(sizes))
 }
 
 // Sloping ground with some plants, written as a scanner writes it.
