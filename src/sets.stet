@@ -5,6 +5,7 @@ import io
 import system
 import ./decimal
 import ./geometry { Spacing }
+import ./packing { DoesNotFit }
 import ./point_file { PointFile, usual_piece_bytes }
 import ./priority { Priority }
 import ./quick_sets { Choice }
@@ -71,8 +72,11 @@ fn choose_quickly(
     order,
     io.temp_folder(),
     quick_sets.Sizes.for_cores(cores.count()),
-  ) catch _ {
-    none
+  ) catch failure {
+    // Each kind is named, so that a new one isn't hidden without anyone choosing that.
+    match failure {
+      DoesNotFit(_) | io.Error(_) => none
+    }
   }
 }
 

@@ -124,3 +124,17 @@ test "the layout is that of most lines" {
   packing = Packing.guess(sample, [], Priority { column: 4, direction: :lowest_first }, 100)
   expect Layout.guess(sample, packing) == Layout { separator: ',', decimals: [2, 1, 0, 3] }
 }
+
+// A line that's left to xyz gets the same entry, but takes several times as long.
+test "usual lines are packed by the vector code itself" {
+  columns = ["512039.612", "-7.50", "3", "1811", "97", "-4.5"]
+  scan = (columns.join(each(" ", "\t", ",", ";")) + each("\n", "\r\n")).repeat(group_lines + 3)
+  priority = xyz.Column.of(each(0..7)).map(column => Priority { column, direction: :highest_first })
+  packing = Packing.guess(block_of(scan), [], priority, 1 << 20)
+  var entries = Entries {}, reader = Reader.new(packing, Layout.guess(block_of(scan), packing))
+
+  // Only the lines that are left to xyz use this, and none of them would fit it.
+  reader.packing.lattice = Packing.guess(block_of("0 0 0"), [], none, 1 << 20).lattice
+  reader.pack(" ".repeat(margin) + scan + " ".repeat(margin), 100, edit entries)
+  expect entries == plain_entries(scan, packing)
+}

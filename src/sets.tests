@@ -1,0 +1,50 @@
+// The plain way gives the same sets as the quick one, so only these tests notice which is taken.
+import system { FakeDisk }
+
+fn disk_with_temp_folder() -> FakeDisk {
+  var disk = FakeDisk.new()
+  disk.files["/tmp/other"] = []
+  disk
+}
+
+with Fs, Disk, FileInfo, FileControl = disk_with_temp_folder()
+
+const metre = 1_000_000_000
+
+// A point on a national grid, in millimetres, with an intensity and a time.
+fn columns_of(n: Int) -> List<Text> {
+  [512_000_000 + n * 37 % 9000, 5_412_000_000 + n * 50, n * 7 % 300 - 100].map(
+    length => (F64(length) / 1000.0).to_fixed(3)
+  ) + ["{n * 91 % 2048}", (400_000.0 + F64(n) / 1000.0).to_fixed(6)]
+}
+
+fn scan_of(count: Size, separator: Str, ending: Str) -> Text {
+  List.filled_by(count, n => columns_of(n).join(separator) + ending).join("")
+}
+
+fn goes_quickly(scan: Str, markers: Str, order: Priority?) -> Bool {
+  io.save("scan", scan)
+  blocks = [xyz.parse(copy markers.bytes)]
+  choose_quickly(point_file.open("scan", "scan"), blocks, [2 * metre, metre / 3], order) is not none
+}
+
+const orders: List<Priority?> = [
+  none,
+  Priority { column: 3, direction: :lowest_first },
+  Priority { column: 4, direction: :highest_first },
+  Priority { column: 5, direction: :highest_first },
+]
+
+test "an ordinary scan goes the quick way, however it's written and ordered" {
+  heading = each("", "\u{feff}# EPSG:27700\nx y z\n")
+  scan = heading + scan_of(20, each(" ", "\t", ",", ";", ", "), each("\n", "\r\n"))
+  expect goes_quickly(scan, each("", "512000.0005 5412000 0 pin\n"), each(orders))
+}
+
+test "so does one that's too long to sample whole" {
+  expect goes_quickly(scan_of(4000, " ", "\n"), "", each(orders))
+}
+
+test "one that has a stray point doesn't" {
+  expect not goes_quickly(scan_of(20, " ", "\n") + "0.000000001 0 0 0 0\n", "", each(orders))
+}
