@@ -1,0 +1,73 @@
+#!/usr/bin/env python3
+"""Checks how much memory the built program, $PROGRAM, takes and how much it reads. The sets can't
+show either, so nothing else would notice a scan that's held in memory or that goes the plain way."""
+import os
+import random
+import shutil
+import subprocess
+import sys
+from pathlib import Path
+
+SPACINGS = ["8", "6", "4", "3", "2", "1.5", "1", "0.5"]
+ORDERS = [[], ["--lowest-first", "3"], ["--highest-first", "4"], ["--highest-first", "5"]]
+POINTS = 50_000
+FEW_COPIES, MANY_COPIES = 30, 130
+
+# Even a packed point takes 8 bytes. This allows for buffers that peak differently in each run.
+MAX_BYTES_PER_EXTRA_POINT = 3
+
+# The quick way reads the text twice, and its packed form, which is a seventh of these lines, once
+# for each spacing and twice more to sort it. The plain way reads the text once for each spacing.
+MAX_QUICK_PASSES = 4.5
+
+# It's too far away and too precise to be packed with the rest.
+STRAY = "0.000000001 0 0 0 0\n"
+
+
+def any_line():
+    """Column 5 is the same on every line, so that all the points have one rank."""
+    x, y, z = 512_000 + 30 * random.random(), 5_412_000 + 30 * random.random(), random.random()
+    return f"{x:.3f} {y:.3f} {z:.3f} {random.randrange(2048)} 1 0.0000 0.0000 1.0000 97 116 45\n"
+
+
+def write_scan(copies, ending):
+    """A point's later copies are all dropped, so the sets are the same for any number of them."""
+    with open("scan", "w") as scan:
+        for _ in range(copies):
+            scan.write(text)
+        scan.write(ending)
+
+
+def measure(order):
+    """Returns a run's peak memory in bytes, and how many times the scan's size it read."""
+    command = [os.environ["PROGRAM"], "scan", *SPACINGS, "-o", "sets", *order]
+    run = subprocess.Popen(command, stdout=subprocess.DEVNULL, env=os.environ | {"STET_CORES": "2"})
+    os.waitid(os.P_PID, run.pid, os.WEXITED | os.WNOWAIT)
+    counts = dict(line.split(": ") for line in Path(f"/proc/{run.pid}/io").read_text().splitlines())
+    _, status, usage = os.wait4(run.pid, 0)
+    assert status == 0, f"{command} failed"
+    shutil.rmtree("sets")
+    return usage.ru_maxrss * 1024, int(counts["rchar"]) / os.path.getsize("scan")
+
+
+def check(way, ending, orders):
+    write_scan(FEW_COPIES, ending)
+    before = [measure(order)[0] for order in orders]
+    write_scan(MANY_COPIES, ending)
+    for order, small_peak in zip(orders, before):
+        peak, passes = measure(order)
+        growth = (peak - small_peak) / (POINTS * (MANY_COPIES - FEW_COPIES))
+        report = f"{way} {order}: {peak >> 20} MB, {growth:.1f} bytes a point, {passes:.1f} passes"
+        print(report)
+        assert growth < MAX_BYTES_PER_EXTRA_POINT, report
+        assert (passes < MAX_QUICK_PASSES) == (way == "quick"), report
+
+
+if not Path("/proc/self/io").exists():
+    Path(os.environ["SKIP_FILE"]).write_text("this system doesn't count what a process reads")
+    sys.exit()
+
+random.seed(1)
+text = "".join(any_line() for _ in range(POINTS))
+check("quick", "", ORDERS)
+check("plain", STRAY, ORDERS[:2])
