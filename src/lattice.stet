@@ -1,6 +1,8 @@
 // Scanners write a fixed number of decimals, and a site is small, so a scan's points usually lie on
 // a lattice that one 64-bit word can address. Nothing is rounded: a point that's off it has no
 // place.
+part proofs/lattice
+
 import cpu/simd512
 import ./decimal { Billionths }
 import ./geometry { Point, Spacing }
@@ -16,55 +18,116 @@ pub type Place = u64
 pub type Position = Int where 0 <= it < 1 << max_axis_bits
 pub type Decimals = Int where 0 <= it <= 9
 
+type Corner = Int where -decimal.limit - (1 << max_axis_bits) <= it <= decimal.limit
 type Bits = Int where 0 <= it <= max_axis_bits
 type Shift = Int where 0 <= it <= 2 * max_axis_bits
 
 // `corner` is the coordinate of position 0, in steps. `shift` is where the position is in a Place.
-pub data Axis { corner: Int, last: Position, shift: Shift }
+pub data Axis { corner: Corner, last: Position, shift: Shift }
 
 // A step is 1 in the last of the decimals.
-pub data Lattice { decimals: Decimals, axes: [Axis; 3] }
+pub type Lattice { pub readonly decimals: Decimals, pub readonly axes: [Axis; 3] }
+  // The positions fill a Place, and don't overlap.
+  claim @axes[0].spans(0, @axes[1].shift)
+  claim @axes[1].spans(@axes[1].shift, @axes[2].shift)
+  claim @axes[2].spans(@axes[2].shift, 64)
+
+spec fn Axis.spans(self, from: Int, to: Int) -> Bool {
+  @shift == from and 0 <= to - from <= max_axis_bits and @last == (1 << (to - from)) - 1
+}
 
 // The box that some places are in.
 pub data Bounds { low: [Position; 3] = [(1 << max_axis_bits) - 1; 3], high: [Position; 3] = [0; 3] }
 
 // A spacing, in a lattice's terms. Two places crowd each other if their squared distance is below
 // `squared`, and then they're at most `steps` apart along each axis.
-pub data Reach { squared: Int, steps: Position }
+pub type Reach { pub readonly squared: Int, pub readonly steps: Position }
+  claim 1 <= @squared <= 1 << 62 and @steps * @steps < @squared
+  claim @squared <= (@steps + 1) * (@steps + 1) or @steps == (1 << max_axis_bits) - 1
 
 // Returns the coarsest lattice that has these points, with as much room around them as will fit.
 pub fn Lattice.around(points: [Point]) -> Lattice? {
-  tested claim if result is some(lattice) {
-    points.all(point => lattice.place_of(point) is not none)
+  claim if result is some(lattice) {
+    every point in points { lattice.has(point) }
   }
+
+  decimals = decimals_of(points)
+  (x_low, x_span) = try extent(points, 0, decimals)
+  (y_low, y_span) = try extent(points, 1, decimals)
+  (z_low, z_span) = try extent(points, 2, decimals)
+  [x_bits, y_bits, z_bits] = try share_bits([x_span, y_span, z_span])
+  Lattice {
+    decimals,
+    axes: [
+      Axis.centered(x_low, x_span, x_bits, 0),
+      Axis.centered(y_low, y_span, y_bits, x_bits),
+      Axis.centered(z_low, z_span, z_bits, x_bits + y_bits),
+    ],
+  }
+}
+
+spec fn is_whole(point: Point, decimals: Decimals) -> Bool {
+  every at in 0..3 { coordinates(point)[at] % step_of(decimals) == 0 }
+}
+
+fn decimals_of(points: [Point]) -> Decimals {
+  claim every point in points { is_whole(point, result) }
 
   var decimals: Decimals = 0
-  for point in points {
-    while coordinates(point).any(length => length % step_of(decimals) != 0) { decimals += 1 }
-  }
+  for at, point in points {
+    invariant every earlier in points[..at] { is_whole(earlier, decimals) }
 
-  var lows = [0; 3], spans = [0; 3], bits = [0; 3]
-  for axis in 0..3 {
-    positions = points.map(point => coordinates(point)[axis] / step_of(decimals))
-    lows[axis] = try positions.min()
-    spans[axis] = (try positions.max()) - lows[axis]
-    bits[axis] = try Bits.of(u64(spans[axis]).bit_width())
-  }
+    while coordinates(point).any(length => length % step_of(decimals) != 0) {
+      invariant every earlier in points[..at] { is_whole(earlier, decimals) }
 
-  if bits.sum() > 64 { return none }
-  while bits.sum() < 64 { bits[try bits.find_min_by(count => count)] += 1 }
+      prove every earlier in points[..at] { is_whole(earlier, decimals + 1) } by {
+        stays_whole(earlier, decimals)
+      }
 
-  var axes = [Axis { corner: 0, last: 0, shift: 0 }; 3]
-  for axis in 0..3 {
-    last = (1 << bits[axis]) - 1
-    axes[axis] = Axis {
-      corner: lows[axis] - (last - spans[axis]) / 2,
-      last,
-      shift: bits[..axis].sum(),
+      decimals += 1
     }
   }
 
-  Lattice { decimals, axes }
+  decimals
+}
+
+// Returns the lowest coordinate along an axis, and how far the others go beyond it, in steps.
+fn extent(points: [Point], axis: Int, decimals: Decimals) -> (Billionths, Position)? {
+  require 0 <= axis < 3
+  claim if result is some((low, span)) {
+    every point in points {
+      low <= coordinates(point)[axis] / step_of(decimals) <= low + span
+    }
+  }
+
+  lengths = points.map(point => Billionths(coordinates(point)[axis] / step_of(decimals)))
+  low = try lengths.min()
+  (low, try Position.of((try lengths.max()) - low))
+}
+
+// Gives each axis the bits that its span needs, and the rest to those that have the fewest.
+fn share_bits(spans: [Position; 3]) -> [Bits; 3]? {
+  claim if result is some(bits) {
+    bits[0] + bits[1] + bits[2] == 64 and every at in 0..3 { spans[at] < 1 << bits[at] }
+  }
+
+  [x, y, z] = per_axis(spans, span => Bits(u64(span).bit_width()))
+  if x + y + z > 64 { return none }
+
+  var bits = [x, y, z]
+  while bits[0] + bits[1] + bits[2] < 64 {
+    invariant bits[0] + bits[1] + bits[2] <= 64 and x <= bits[0] and y <= bits[1] and z <= bits[2]
+
+    fewest = if bits[0] <= min(bits[1], bits[2]) { 0 } else if bits[1] <= bits[2] { 1 } else { 2 }
+    bits[fewest] += 1
+  }
+
+  bits
+}
+
+fn Axis.centered(low: Billionths, span: Position, bits: Bits, shift: Shift) -> Axis {
+  last = (1 << bits) - 1
+  Axis { corner: low - (last - span) / 2, last, shift }
 }
 
 pub inline fn per_axis<T: Plain, U: Plain>(items: [T; 3], f: fn(T) -> U) -> [U; 3] {
@@ -80,28 +143,78 @@ const steps: [Int; 10] = [
 // In billionths.
 inline fn step_of(decimals: Decimals) -> Int { steps[decimals] }
 
-pub fn Lattice.place_of(self, point: Point) -> Place? {
-  step = step_of(@decimals)
-  var place: Place = 0
-  for at, length in coordinates(point) {
-    axis = @axes[at]
-    position = length / step - axis.corner
-    if length % step != 0 or not (0 <= position <= axis.last) { return none }
-    place |= u64(position) << axis.shift
-  }
+spec fn Axis.has(self, length: Int, step: Int) -> Bool {
+  require step > 0
 
-  place
+  length % step == 0 and 0 <= length / step - @corner <= @last
 }
+
+pub spec fn Lattice.has(self, point: Point) -> Bool {
+  every at in 0..3 { @axes[at].has(coordinates(point)[at], step_of(@decimals)) }
+}
+
+// Says whether a place stands for exactly this point.
+pub spec fn Lattice.is_at(self, place: Place, point: Point) -> Bool {
+  every at in 0..3 {
+    (@axes[at].corner + @axes[at].position(place)) * step_of(@decimals) == coordinates(point)[at]
+  }
+}
+
+pub fn Lattice.place_of(self, point: Point) -> Place? {
+  claim (result is not none) == @has(point)
+  claim if result is some(place) { @is_at(place, point) }
+
+  step = step_of(@decimals)
+  x = try @axes[0].position_at(point.x, step)
+  y = try @axes[1].position_at(point.y, step)
+  z = try @axes[2].position_at(point.z, step)
+  @place_at(x, y, z)
+}
+
+inline fn Axis.position_at(self, length: Billionths, step: Int) -> Position? {
+  require step > 0
+  claim (result is not none) == @has(length, step)
+  claim if result is some(position) { position <= @last and (@corner + position) * step == length }
+
+  position = length / step - @corner
+  if length % step == 0 and 0 <= position <= @last { position } else { none }
+}
+
+inline fn Lattice.place_at(self, x: Position, y: Position, z: Position) -> Place {
+  proved require x <= @axes[0].last, y <= @axes[1].last, z <= @axes[2].last
+  claim @axes[0].position(result) == x by bits
+  claim @axes[1].position(result) == y by bits
+  claim @axes[2].position(result) == z by bits
+
+  u64(x) | (u64(y) <<% @axes[1].shift) | (u64(z) <<% @axes[2].shift)
+}
+
+inline fn Axis.mask(self) -> u64 { u64(@last) <<% @shift }
 
 pub inline fn Axis.position(self, place: Place) -> Position {
   Position((place >> @shift) & u64(@last))
 }
 
 pub inline fn Lattice.squared_distance(self, a: Place, b: Place) -> Int {
+  claim result == squared_length(@gap(a, b, 0), @gap(a, b, 1), @gap(a, b, 2))
+
   x = @axes[0].position(a) - @axes[0].position(b)
   y = @axes[1].position(a) - @axes[1].position(b)
   z = @axes[2].position(a) - @axes[2].position(b)
   x * x + y * y + z * z
+}
+
+// How far `a` is beyond `b` along an axis, in steps.
+pub spec fn Lattice.gap(self, a: Place, b: Place, axis: Int) -> Int {
+  require 0 <= axis < 3
+
+  @axes[axis].position(a) - @axes[axis].position(b)
+}
+
+pub spec fn squared_length(x: Int, y: Int, z: Int) -> Int { x * x + y * y + z * z }
+
+pub spec fn Lattice.crowds(self, a: Place, b: Place, reach: Reach) -> Bool {
+  squared_length(@gap(a, b, 0), @gap(a, b, 1), @gap(a, b, 2)) < reach.squared
 }
 
 // The spacing doesn't have to be a whole number of steps.
@@ -124,25 +237,76 @@ pub proof fn reach_is_exact(lattice: Lattice, spacing: Spacing, squared_steps: I
     == (squared_steps * (step_of(lattice.decimals) * step_of(lattice.decimals)) < spacing * spacing)
 }
 
+// Measuring two places gives the exact answer for their points.
+pub proof fn places_crowd_as_points_do(
+  lattice: Lattice,
+  spacing: Spacing,
+  a: Point,
+  b: Point,
+  place_a: Place,
+  place_b: Place,
+) {
+  require lattice.is_at(place_a, a), lattice.is_at(place_b, b)
+
+  claim lattice.crowds(place_a, place_b, lattice.reach(spacing))
+    == (geometry.squared_distance(a, b) < spacing * spacing)
+
+  step = step_of(lattice.decimals)
+  x = lattice.gap(place_a, place_b, 0)
+  y = lattice.gap(place_a, place_b, 1)
+  z = lattice.gap(place_a, place_b, 2)
+  prove a.x - b.x == x * step and a.y - b.y == y * step and a.z - b.z == z * step
+  prove geometry.squared_distance(a, b) == squared_length(x, y, z) * (step * step)
+  reach_is_exact(lattice, spacing, squared_length(x, y, z))
+}
+
+pub spec fn Bounds.has(self, place: Place, lattice: Lattice) -> Bool {
+  every at in 0..3 { @low[at] <= lattice.axes[at].position(place) <= @high[at] }
+}
+
 pub simd fn Lattice.bounds(self, places: [Place]) -> Bounds {
+  claim every place in places { result.has(place, self) }
+
   simd512.enable()
-  masks = per_axis(@axes, axis => u64(axis.last) << axis.shift)
-  var least = copy masks, most = [u64(0); 3], bounds = Bounds {}
-  for place in places {
+  masks = per_axis(@axes, axis => axis.mask())
+  var least = copy masks, most = [u64(0); 3]
+  for done, place in places {
+    invariant every at in 0..3 {
+      least[at] & masks[at] == least[at] and most[at] & masks[at] == most[at]
+    }
+
+    invariant every earlier in places[..done] {
+      every at in 0..3 { least[at] <= earlier & masks[at] <= most[at] }
+    }
+
     for at in 0..3 {
       (least[at], most[at]) = (min(least[at], place & masks[at]), max(most[at], place & masks[at]))
     }
   }
 
-  if places.is_empty() { return bounds }
-  for at, axis in @axes {
-    (bounds.low[at], bounds.high[at]) = (axis.position(least[at]), axis.position(most[at]))
+  if places.is_empty() { return Bounds {} }
+  prove every place in places {
+    every at in 0..3 {
+      @axes[at].position(least[at]) <= @axes[at].position(place) <= @axes[at].position(most[at])
+    }
+  } by {
+    masking_keeps_order(@axes[0], least[0], place, most[0])
+    masking_keeps_order(@axes[1], least[1], place, most[1])
+    masking_keeps_order(@axes[2], least[2], place, most[2])
   }
 
-  bounds
+  Bounds {
+    low: per_axis([0, 1, 2], at => @axes[at].position(least[at])),
+    high: per_axis([0, 1, 2], at => @axes[at].position(most[at])),
+  }
 }
 
 pub fn Bounds.add(edit self, other: Bounds) {
+  claim every at in 0..3 {
+    @low[at] == min((old @low)[at], other.low[at])
+      and @high[at] == max((old @high)[at], other.high[at])
+  }
+
   for axis in 0..3 {
     @low[axis] = min(@low[axis], other.low[axis])
     @high[axis] = max(@high[axis], other.high[axis])
