@@ -195,6 +195,13 @@ pub inline fn Axis.position(self, place: Place) -> Position {
   Position((place >> @shift) & u64(@last))
 }
 
+// The same, for vector code that works in 32 bits.
+pub inline fn Axis.narrow_position(self, place: Place) -> u32 {
+  claim result == @position(place)
+
+  u32.wrap(place >> @shift) & u32(@last)
+}
+
 pub inline fn Lattice.squared_distance(self, a: Place, b: Place) -> Int {
   claim result == squared_length(@gap(a, b, 0), @gap(a, b, 1), @gap(a, b, 2))
 
@@ -214,7 +221,58 @@ pub spec fn Lattice.gap(self, a: Place, b: Place, axis: Int) -> Int {
 pub spec fn squared_length(x: Int, y: Int, z: Int) -> Int { x * x + y * y + z * z }
 
 pub spec fn Lattice.crowds(self, a: Place, b: Place, reach: Reach) -> Bool {
+  opaque
   squared_length(@gap(a, b, 0), @gap(a, b, 1), @gap(a, b, 2)) < reach.squared
+}
+
+pub spec fn Lattice.any_crowds(self, held: [Place], place: Place, reach: Reach) -> Bool {
+  any other in held { @crowds(other, place, reach) }
+}
+
+// Says whether `picks` are the positions of the offered places that a set has to accept, if it has
+// the held ones already.
+pub spec fn Lattice.thins(
+  self,
+  held: [Place],
+  offered: [Place],
+  picks: [u32],
+  reach: Reach,
+) -> Bool {
+  @are_spaced(held, offered, picks, reach)
+    and every at in 0..offered.size { @gives_way(held, offered, picks, at, reach) }
+}
+
+// The picks are in order, and none is crowded by a held place or by another.
+pub spec fn Lattice.are_spaced(
+  self,
+  held: [Place],
+  offered: [Place],
+  picks: [u32],
+  reach: Reach,
+) -> Bool {
+  (every pick in picks {
+    pick < offered.size and not @any_crowds(held, offered[pick], reach)
+  })
+    and every k in 0..picks.size {
+      every j in 0..k {
+        picks[j] < picks[k] and not @crowds(offered[picks[j]], offered[picks[k]], reach)
+      }
+    }
+}
+
+// The place at `at` is picked, or is crowded by a held place or by a pick that's ahead of it.
+pub spec fn Lattice.gives_way(
+  self,
+  held: [Place],
+  offered: [Place],
+  picks: [u32],
+  at: Int,
+  reach: Reach,
+) -> Bool {
+  require 0 <= at < offered.size
+
+  @any_crowds(held, offered[at], reach)
+    or any pick in picks { pick <= at and @crowds(offered[pick], offered[at], reach) }
 }
 
 // The spacing doesn't have to be a whole number of steps.

@@ -22,6 +22,18 @@ pub inline fn paired_squares(a: [i16; 32], b: [i16; 32]) -> [i32; 16] {
 
 inline fn square(length: i16) -> i32 { i32(length) * i32(length) }
 
+// The positions of the bits that are set, lowest first.
+pub data SetBits { mask: u64 }
+
+pub SetBits is Iterator {
+  inline fn next(edit self) -> masks.Lane64? {
+    if @mask == 0 { return none }
+    bit = masks.first_set_bit(@mask)
+    @mask = masks.clear_first_set_bit(@mask)
+    bit
+  }
+}
+
 // Visits the position of each bit that's set, lowest first.
 pub inline fn each_bit(mask: u64, visit: fn(masks.Lane64)) {
   var rest = mask

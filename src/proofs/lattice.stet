@@ -25,3 +25,9 @@ proof fn masking_keeps_order(axis: Axis, least: u64, place: Place, most: u64) {
 
   claim axis.position(least) <= axis.position(place) <= axis.position(most) by bits
 }
+
+pub proof fn crowding_is_mutual(lattice: Lattice, reach: Reach, a: Place, b: Place) {
+  about lattice.crowds(a, b, reach)
+  claim lattice.crowds(a, b, reach) == lattice.crowds(b, a, reach)
+  claim if a == b { lattice.crowds(a, b, reach) }
+}
