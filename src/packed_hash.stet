@@ -4,6 +4,8 @@
 // Those bits are a place's position modulo a box that's larger than a cell and its surroundings. If
 // the spacing is too many steps for that, they leave out the finest detail, and the few distances
 // that are then too close to call are measured again on the whole places.
+part proofs/packed_grid
+
 import masks
 import cpu/simd512
 import ./lattice { Bounds, Lattice, Place, Reach, per_axis }
@@ -49,15 +51,17 @@ pub const max_places = 256
 const lookahead = 24
 
 // How one axis is divided. `scale` is 2^32 over a cell's width, and `stride` separates cells' keys.
-data Division { shift: Shift, last: u32, low: u32, scale: u32, margin: u32, stride: Key }
+data Division { shift: Shift, last: u32, low: u32, scale: Scale, margin: u32, stride: Key }
 
+type Scale = u32 where it <= 1 << 29
 type Shift = Int where 0 <= it < 64
 
 // Two Words crowd each other if their squared distance is below `surely`, and can't unless it's
 // below `possibly`. `dropped_bits` is how many of each position's lowest bits they lack. With
 // `full_slots` slots, the cells of bare ground each have their own.
-data Grid {
+type Grid {
   lattice: Lattice,
+  bounds: Bounds,
   reach: Reach,
   divisions: [Division; 3],
   dropped_bits: DroppedBits,
@@ -65,56 +69,113 @@ data Grid {
   possibly: i32,
   full_slots: Size,
 }
+  claim @divides(0) and @divides(1) and @divides(2)
+  claim has_safe_limits(@reach, @dropped_bits, @surely, @possibly)
+  claim @surely == 0 or @has_distinct_keys()
 
-type DroppedBits = Int where 0 <= it < 32
+type DroppedBits = Int where 0 <= it <= 23
+type WordReach = Int where 0 <= it <= max_word_reach
 
 fn Grid.new(lattice: Lattice, bounds: Bounds, reach: Reach) -> Grid {
-  var dropped_bits = 0
-  while reach.steps >> dropped_bits >= max_word_reach { dropped_bits += 1 }
+  claim result.lattice == lattice and result.bounds == bounds and result.reach == reach
 
-  // Places that crowd each other are at most this far apart along an axis, in a Word's units.
-  word_reach = reach.steps.ceil_div(1 << dropped_bits)
-  scales = per_axis(
-    cell_tenths,
-    tenths => (1 << 32).ceil_div(max(word_reach + 1, least_cell_reach) * tenths / 10),
-  )
+  dropped_bits = bits_to_drop(reach)
+  word_reach = word_reach_of(reach, dropped_bits)
+  scales = [scale_of(word_reach, 0), scale_of(word_reach, 1), scale_of(word_reach, 2)]
 
   // A search can visit one more cell at each end. An odd count spreads a column over the slots.
-  [columns, rows, layers] = per_axis([0, 1, 2], at => {
-    span = max(bounds.high[at] - bounds.low[at], 0) >> dropped_bits
-    (((span * scales[at]) >> 32) + 3) | 1
-  })
+  columns = (last_cell(bounds, 0, dropped_bits, scales[0]) + 3) | 1
+  rows = (last_cell(bounds, 1, dropped_bits, scales[1]) + 3) | 1
+  layers = (last_cell(bounds, 2, dropped_bits, scales[2]) + 3) | 1
 
   // Layers take even and odd slots in turn, so ground that crosses from one to the next has room.
   // Each pair is also moved 7 columns and 4 rows, or a wall along a row would keep to a few slots.
   full_slots = 1 << u64(2 * columns * rows).bit_width()
   strides = [2, 2 * columns, full_slots + 7 + 4 * columns]
   has_shared_keys = layers > (1 << 32) / strides[2]
-
-  // Dropping bits changes each difference by less than 1, and so a distance by less than 2.
-  (surely, possibly) = if dropped_bits == 0 {
-    (reach.squared, reach.squared)
-  } else {
-    radius = reach.squared.isqrt() >> dropped_bits
-    ((radius - 2).pow(2), (radius + 3).pow(2))
+  proof if not has_shared_keys {
+    strides_are_wide_enough(
+      [
+        last_cell(bounds, 0, dropped_bits, scales[0]),
+        last_cell(bounds, 1, dropped_bits, scales[1]),
+        last_cell(bounds, 2, dropped_bits, scales[2]),
+      ],
+      columns,
+      rows,
+      layers,
+      strides[2],
+    )
   }
 
+  (surely, possibly) = limits_of(reach, dropped_bits)
   Grid {
     lattice,
+    bounds,
     reach,
     divisions: per_axis([0, 1, 2], at => Division {
       shift: lattice.axes[at].shift,
       last: u32(lattice.axes[at].last),
       low: u32(bounds.low[at]),
-      scale: u32(scales[at]),
+      scale: scales[at],
       margin: u32(word_reach * scales[at]),
       stride: Key.wrap(strides[at]),
     }),
     dropped_bits,
-    surely: if has_shared_keys { 0 } else { i32(surely) },
-    possibly: i32(possibly),
+    surely: if has_shared_keys { 0 } else { surely },
+    possibly,
     full_slots,
   }
+}
+
+fn bits_to_drop(reach: Reach) -> DroppedBits {
+  claim reach.steps >> result < max_word_reach
+  claim result == 0 or reach.steps >> (result - 1) >= max_word_reach
+
+  var bits: DroppedBits = 0
+  while reach.steps >> bits >= max_word_reach {
+    invariant bits == 0 or reach.steps >> (bits - 1) >= max_word_reach
+
+    bits += 1
+  }
+
+  bits
+}
+
+// Places that crowd each other are at most this far apart along an axis, in a Word's units.
+fn word_reach_of(reach: Reach, dropped_bits: DroppedBits) -> WordReach {
+  require reach.steps >> dropped_bits < max_word_reach
+  claim reach.steps <= result * (1 << dropped_bits) by { cases dropped_bits }
+
+  reach.steps.ceil_div(1 << dropped_bits)
+}
+
+fn scale_of(word_reach: WordReach, axis: Int) -> Scale {
+  require 0 <= axis < 3
+  claim 2 * word_reach * result < 1 << 32 and result * widest_cell(axis) >= 1 << 32 by {
+    cases axis
+  }
+
+  Scale((1 << 32).ceil_div(max(word_reach + 1, least_cell_reach) * cell_tenths[axis] / 10))
+}
+
+fn last_cell(bounds: Bounds, axis: Int, dropped_bits: DroppedBits, scale: Scale) -> Int {
+  require 0 <= axis < 3
+  claim 0 <= result < 1 << 27
+
+  ((max(bounds.high[axis] - bounds.low[axis], 0) >> dropped_bits) * scale) >> 32
+}
+
+// Returns `surely` and `possibly`. Dropping bits changes each difference by less than 1, and so a
+// distance by less than 2.
+fn limits_of(reach: Reach, dropped_bits: DroppedBits) -> (i32, i32) {
+  require reach.steps >> dropped_bits < max_word_reach
+  require dropped_bits == 0 or reach.steps >> (dropped_bits - 1) >= max_word_reach
+  claim has_safe_limits(reach, dropped_bits, result.0, result.1)
+
+  if dropped_bits == 0 { return (i32(reach.squared), i32(reach.squared)) }
+  radius = reach.squared.isqrt() >> dropped_bits
+  proof radius_is_small(reach, dropped_bits)
+  (i32((radius - 2) * (radius - 2)), i32((radius + 3) * (radius + 3)))
 }
 
 fn Grid.is_exact(self) -> Bool { @surely == @possibly }
@@ -125,22 +186,38 @@ fn Grid.is_exact(self) -> Bool { @surely == @possibly }
 // bit in `sides`.
 data Located { plan: Word, height: u32, key: Key, steps: [Key; 3], sides: u32 }
 
-inline fn Grid.locate(self, place: Place) -> Located {
-  var positions = [u32(0); 3], key: Key = 0, steps = [Key(0); 3], sides: u32 = 0
-  for axis in 0..3 {
-    Division { shift, last, low, scale, margin, stride } = @divisions[axis]
-    positions[axis] = ((u32.wrap(place >> shift) & last) -% low) >> @dropped_bits
+// A place along one axis, in a Word's units, with its share of a Located.
+data Along { position: u32, key: Key, step: Key, is_near_side: Bool }
 
-    // The high half is the cell, and the low half is how far through it the place is.
-    scaled = u64(positions[axis]) * u64(scale)
-    (is_low, is_high) = (u32.wrap(scaled) < margin, ~u32.wrap(scaled) < margin)
-    key +%= u32(scaled >> 32) *% stride
-    steps[axis] = if is_low { 0 -% stride } else { stride }
-    sides |= if is_low | is_high { u32(1) << axis } else { 0 }
+inline fn Division.locate(self, place: Place, dropped_bits: DroppedBits) -> Along {
+  position = ((u32.wrap(place >> @shift) & @last) -% @low) >> dropped_bits
+
+  // The high half is the cell, and the low half is how far through it the place is.
+  scaled = u64(position) * u64(@scale)
+  (is_low, is_high) = (u32.wrap(scaled) < @margin, ~u32.wrap(scaled) < @margin)
+  Along {
+    position,
+    key: u32(scaled >> 32) *% @stride,
+    step: if is_low { 0 -% @stride } else { @stride },
+    is_near_side: is_low | is_high,
   }
+}
 
-  plan = ((positions[0] <<% 6) & 0xffff) | (positions[1] <<% 22)
-  Located { plan, height: (positions[2] <<% 4) & 0xffff, key, steps, sides }
+inline fn Grid.locate(self, place: Place) -> Located {
+  x = @divisions[0].locate(place, @dropped_bits)
+  y = @divisions[1].locate(place, @dropped_bits)
+  z = @divisions[2].locate(place, @dropped_bits)
+  Located.of(x, y, z)
+}
+
+inline fn Located.of(x: Along, y: Along, z: Along) -> Located {
+  Located {
+    plan: ((x.position <<% 6) & 0xffff) | (y.position <<% 22),
+    height: (z.position <<% 4) & 0xffff,
+    key: x.key +% y.key +% z.key,
+    steps: [x.step, y.step, z.step],
+    sides: u32(x.is_near_side) | u32(y.is_near_side) << 1 | u32(z.is_near_side) << 2,
+  }
 }
 
 inline fn word_of(plan: Word, height: u32) -> Word {
@@ -423,6 +500,8 @@ fn PackedHash.any_crowds(self, link: Link, lanes: u32, place: Place) -> Bool {
 }
 
 inline fn squared_distances(bucket: Bucket, plan: Word, height: u32) -> [i32; 16] {
+  claim every k in 0..16 { result[k] == word_distance(bucket[k], plan, height) }
+
   words = halves(bucket)
   plans = halves([plan; 16])
   var parts = [i16(0); 32], joined = [u32(0); 16]
@@ -431,6 +510,7 @@ inline fn squared_distances(bucket: Bucket, plan: Word, height: u32) -> [i32; 16
     joined[k] = u32.wrap(i32(parts[2 * k]) * 16 +% i32(parts[2 * k + 1]) * 1024)
   }
 
+  prove every k in 0..16 { joined[k] == joined_height(bucket[k]) }
   heights = halves(joined)
   levels = halves([height; 16])
   var across = [i16(0); 32], up = [i16(0); 32]

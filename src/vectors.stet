@@ -1,8 +1,19 @@
 // Small pieces of vector code, which each become an instruction or two.
 import masks
 
+pub spec fn low_half(word: u32) -> i16 { i16.wrap(word) }
+pub spec fn high_half(word: u32) -> i16 { i16.wrap(word >> 16) }
+
+pub spec fn sum_of_squares(a: i16, b: i16, c: i16, d: i16) -> i32 {
+  (square(a) +% square(b)) +% (square(c) +% square(d))
+}
+
 // The same bits, as pairs of signed numbers with the low half first.
 pub inline fn halves(words: [u32; 16]) -> [i16; 32] {
+  claim every k in 0..16 {
+    result[2 * k] == low_half(words[k]) and result[2 * k + 1] == high_half(words[k])
+  }
+
   var bytes = [u8(0); 64], parts = [i16(0); 32]
   for k in 0..16 { bytes.store_le32(4 * k, words[k]) }
   for k in 0..32 { parts[k] = i16.wrap(bytes.load_le16(2 * k)) }
@@ -11,6 +22,10 @@ pub inline fn halves(words: [u32; 16]) -> [i16; 32] {
 
 // Adds up the squares of each pair in `a` and the same pair in `b`.
 pub inline fn paired_squares(a: [i16; 32], b: [i16; 32]) -> [i32; 16] {
+  claim every k in 0..16 {
+    result[k] == sum_of_squares(a[2 * k], a[2 * k + 1], b[2 * k], b[2 * k + 1])
+  }
+
   var sums = [i32(0); 16]
   for k in 0..16 {
     sums[k] =

@@ -31,3 +31,72 @@ pub proof fn crowding_is_mutual(lattice: Lattice, reach: Reach, a: Place, b: Pla
   claim lattice.crowds(a, b, reach) == lattice.crowds(b, a, reach)
   claim if a == b { lattice.crowds(a, b, reach) }
 }
+
+// Changing each of three lengths by up to `error` changes their distance by less than twice that.
+pub proof fn rounding_moves_little(
+  x: Int,
+  y: Int,
+  z: Int,
+  near_x: Int,
+  near_y: Int,
+  near_z: Int,
+  error: Int,
+  radius: Int,
+) {
+  require -error <= near_x - x <= error,
+    -error <= near_y - y <= error,
+    -error <= near_z - z <= error
+  require radius >= 0, squared_length(x, y, z) < radius * radius
+
+  claim squared_length(near_x, near_y, near_z) < (radius + 2 * error) * (radius + 2 * error)
+
+  (a, b, c) = (max(x, -x), max(y, -y), max(z, -z))
+  square_moves_little(x, near_x, error)
+  square_moves_little(y, near_y, error)
+  square_moves_little(z, near_z, error)
+  prove a * a == x * x and b * b == y * y and c * c == z * z
+  sum_is_small(a, b, c, radius)
+  prove (a + b + c) * error <= 2 * radius * error
+}
+
+proof fn square_moves_little(length: Int, near: Int, error: Int) {
+  require -error <= near - length <= error
+
+  claim near * near <= length * length + 2 * max(length, -length) * error + error * error
+
+  most = max(length, -length) + error
+  prove -most <= near <= most
+  prove near * near <= most * most
+}
+
+proof fn sum_is_small(a: Int, b: Int, c: Int, radius: Int) {
+  require radius >= 0, squared_length(a, b, c) < radius * radius
+
+  claim a + b + c <= 2 * radius
+
+  prove (a - b) * (a - b) >= 0 and (a - c) * (a - c) >= 0 and (b - c) * (b - c) >= 0
+  prove (a + b + c) * (a + b + c) < (2 * radius) * (2 * radius)
+}
+
+// If x, y and z are a, b and c in whole units, and within `radius`, then those are within `most`.
+pub proof fn near_in_units(
+  x: Int,
+  y: Int,
+  z: Int,
+  a: Int,
+  b: Int,
+  c: Int,
+  unit: Int,
+  radius: Int,
+  most: Int,
+) {
+  require -unit < x * unit - a < unit, -unit < y * unit - b < unit, -unit < z * unit - c < unit
+  require radius >= 0, squared_length(x, y, z) < radius * radius, (radius + 2) * unit <= most
+
+  claim squared_length(a, b, c) < most * most
+
+  prove squared_length(x, y, z) * (unit * unit) < (radius * radius) * (unit * unit)
+
+  rounding_moves_little(x * unit, y * unit, z * unit, a, b, c, unit, radius * unit)
+  prove (radius * unit + 2 * unit) * (radius * unit + 2 * unit) <= most * most
+}
