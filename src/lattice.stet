@@ -322,8 +322,12 @@ pub spec fn Bounds.has(self, place: Place, lattice: Lattice) -> Bool {
   every at in 0..3 { @low[at] <= lattice.axes[at].position(place) <= @high[at] }
 }
 
+pub spec fn Bounds.has_all(self, places: [Place], lattice: Lattice) -> Bool {
+  every place in places { @has(place, lattice) }
+}
+
 pub simd fn Lattice.bounds(self, places: [Place]) -> Bounds {
-  claim every place in places { result.has(place, self) }
+  claim result.has_all(places, self)
 
   simd512.enable()
   masks = per_axis(@axes, axis => axis.mask())

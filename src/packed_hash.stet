@@ -4,7 +4,7 @@
 // Those bits are a place's position modulo a box that's larger than a cell and its surroundings. If
 // the spacing is too many steps for that, they leave out the finest detail, and the few distances
 // that are then too close to call are measured again on the whole places.
-part proofs/packed_grid
+part proofs/packed_grid, proofs/packed_chains
 
 import masks
 import cpu/simd512
@@ -227,6 +227,8 @@ inline fn word_of(plan: Word, height: u32) -> Word {
 // Each slot leads to a chain of buckets, in which those of a cell are together. `counts` says how
 // many lanes each bucket uses. `places`, and `indexes` into it for each lane, are only kept if the
 // grid isn't exact.
+//
+// For the proofs, `owners` has the place in each lane, and `ranks` rise along each chain.
 pub type PackedHash {
   grid: Grid,
   slots: List<Link> = [no_bucket],
@@ -234,10 +236,34 @@ pub type PackedHash {
   counts: List<u8> = [0],
   indexes: List<[u32; bucket_capacity]> = [],
   places: List<Place> = [],
+  owners: ProofOnly<List<Owners>> = proof_only([[0; bucket_capacity]]),
+  ranks: ProofOnly<Ranks> = proof_only(Ranks { of: [0] }),
 }
 
-// Every place that's added or searched for has to be within the bounds.
+pub spec fn PackedHash.is_for(self, lattice: Lattice, bounds: Bounds, reach: Reach) -> Bool {
+  @grid.lattice == lattice and @grid.bounds == bounds and @grid.reach == reach
+}
+
+// True of every hash that's made by the functions below.
+pub spec fn PackedHash.is_sound(self) -> Bool { @is_linked() and @is_filled() and @is_indexed() }
+
+// Every place that has been added is within the bounds.
+pub spec fn PackedHash.is_within_bounds(self) -> Bool {
+  every link in 1..@owners.size {
+    every lane in 0..bucket_capacity { @grid.has(@owners[link][lane]) }
+  }
+}
+
+// One of the places that have been added crowds this one.
+pub spec fn PackedHash.crowds(self, place: Place) -> Bool {
+  opaque
+  any link in 1..@owners.size { @grid.any_crowds(@owners[link], place) }
+}
+
 pub fn PackedHash.new(lattice: Lattice, bounds: Bounds, reach: Reach) -> PackedHash {
+  claim result.is_sound() and result.is_within_bounds() and result.is_for(lattice, bounds, reach)
+  claim every place: Place { not result.crowds(place) }
+
   PackedHash { grid: Grid.new(lattice, bounds, reach) }
 }
 
@@ -245,31 +271,56 @@ inline fn slot_of(slots: [Link], key: Key) -> Int { Int(key) & (slots.size - 1) 
 
 // Adds places, even if they crowd others.
 pub fn PackedHash.add_all(edit self, places: [Place], edit scratch: Scratch) {
-  most_buckets = @buckets.size + places.size
-  while @slots.size < @grid.full_slots.clamp(most_buckets, 4 * most_buckets) { @double_slots() }
+  proved require @is_sound()
+  claim @is_sound() and @grid == old @grid
+  claim if (old self).is_within_bounds() and @grid.bounds.has_all(places, @grid.lattice) {
+    @is_within_bounds()
+  }
 
-  for part in places.chunks(max_places) {
+  claim every other: Place {
+    @crowds(other)
+      == ((old self).crowds(other) or @grid.lattice.any_crowds(places, other, @grid.reach))
+  }
+
+  most_buckets = @buckets.size + places.size
+  while @slots.size < @grid.full_slots.clamp(most_buckets, 4 * most_buckets) {
+    invariant @is_sound()
+
+    @double_slots()
+  }
+
+  for first in 0..places.size by max_places {
+    invariant @is_sound() and @has_gained(old self, places, first)
+
+    part = places[first..min(first + max_places, places.size)]
     scratch.locate(@grid, @slots, part)
     for link in scratch.links[..min(lookahead, part.size)] { @buckets.prefetch(link) }
 
     for at, place in part {
+      invariant @is_sound() and @has_gained(old self, places, first + at)
+
       @buckets.prefetch(scratch.links[at + lookahead])
       @counts.prefetch(scratch.links[at + lookahead])
-      (link, lane) = @add(scratch.keys[at], word_of(scratch.plans[at], scratch.heights[at]))
-      if not @grid.is_exact() {
-        @indexes.grow_to(@buckets.size, [0; bucket_capacity])
-        @indexes[link][lane] = u32(@places.size)
-        @places.push(place)
-      }
+      prove place == places[first + at] and scratch.located(at) == @grid.located(place)
+      @add(place, scratch.keys[at], word_of(scratch.plans[at], scratch.heights[at]))
     }
   }
 }
 
-// Returns the bucket and the lane that it's put in. A cell's first bucket is filled first, and new
-// ones go just after that.
-inline fn PackedHash.add(edit self, key: Key, word: Word) -> (Link, Size) {
+// A cell's first bucket is filled first, and new ones go just after that.
+inline fn PackedHash.add(edit self, place: Place, key: Key, word: Word) {
+  proved require @is_sound()
+  proved require key == @grid.located(place).key and word == @grid.word(place)
+  claim @is_sound()
+  claim if (old self).is_within_bounds() and @grid.has(place) { @is_within_bounds() }
+  claim every other: Place {
+    @crowds(other) == ((old self).crowds(other) or @grid.lattice.crowds(place, other, @grid.reach))
+  }
+
   var link = @slots[slot_of(@slots, key)], before = no_bucket
   while link != no_bucket and @buckets[link][key_lane] != key {
+    invariant @chains().is_gap(before, link, key)
+
     (before, link) = (link, @buckets[link][link_lane])
   }
 
@@ -277,15 +328,76 @@ inline fn PackedHash.add(edit self, key: Key, word: Word) -> (Link, Size) {
     (before, link) = (link, @buckets[link][link_lane])
   }
 
+  prove @chains().is_gap(before, link, key)
+  var lane = 0
   if link != no_bucket and @has_room(link, key) {
     lane = Int(@counts[link])
-    @buckets[link][lane] = word
-    @counts[link] += 1
-    return (link, lane)
+    @add_lane(link, lane, place, word)
+  } else {
+    link = @add_bucket(before, link, place, key, word)
+  }
+
+  spec filled = self
+  if not @grid.is_exact() {
+    @indexes.grow_to(@buckets.size, [0; bucket_capacity])
+    @indexes[link][lane] = u32(@places.size)
+    @places.push(place)
+  }
+
+  prove @is_filled() and @is_linked()
+  prove @is_indexed()
+  prove every other: Place { @crowds(other) == filled.crowds(other) }
+}
+
+inline fn PackedHash.add_lane(edit self, link: Link, lane: Size, _place: Place, word: Word) {
+  proved require @is_linked() and @is_filled() and word == @grid.word(_place)
+  proved require 0 < link < @buckets.size and @buckets[link][key_lane] == @grid.located(_place).key
+  proved require lane == @counts[link] and lane < bucket_capacity
+  claim @is_linked() and @is_filled() and @has_put(old self, link, lane, _place)
+  claim if (old self).is_within_bounds() and @grid.has(_place) { @is_within_bounds() }
+  claim every other: Place {
+    @crowds(other) == ((old self).crowds(other) or @grid.lattice.crowds(_place, other, @grid.reach))
+  }
+
+  @buckets[link][lane] = word
+  @counts[link] += 1
+  @owners = proof_only(@owners.with_item_at(link, with_owner(@owners[link], lane, _place)))
+  proof only_links_matter((old self).chains(), @chains())
+  prove every other: Place {
+    @grid.any_crowds(@owners[link], other)
+      == (@grid.any_crowds((old @owners)[link], other)
+        or @grid.lattice.crowds(_place, other, @grid.reach))
+  } by {
+    lane_is_gained(
+      @grid,
+      (old @buckets)[link],
+      (old @counts)[link],
+      (old @owners)[link],
+      _place,
+      other,
+    )
+  }
+}
+
+// Puts a new bucket between `before` and `next`, and returns it.
+inline fn PackedHash.add_bucket(
+  edit self,
+  before: Link,
+  next: Link,
+  _place: Place,
+  key: Key,
+  word: Word,
+) -> Link {
+  proved require @is_linked() and @is_filled() and word == @grid.word(_place)
+  proved require key == @grid.located(_place).key and @chains().is_gap(before, next, key)
+  claim @is_linked() and @is_filled() and @has_put(old self, result, 0, _place)
+  claim if (old self).is_within_bounds() and @grid.has(_place) { @is_within_bounds() }
+  claim every other: Place {
+    @crowds(other) == ((old self).crowds(other) or @grid.lattice.crowds(_place, other, @grid.reach))
   }
 
   var bucket = [word; 16]
-  (bucket[key_lane], bucket[link_lane]) = (key, link)
+  (bucket[key_lane], bucket[link_lane]) = (key, next)
   added = Link(@buckets.size)
   @buckets.push(bucket)
   @counts.push(1)
@@ -295,7 +407,14 @@ inline fn PackedHash.add(edit self, key: Key, word: Word) -> (Link, Size) {
     @buckets[before][link_lane] = added
   }
 
-  (added, 0)
+  @owners = proof_only(@owners + [[_place; bucket_capacity]])
+  @ranks = proof_only(@ranks.with_one_between(before, next))
+  proof insertion_keeps_links((old self).chains(), @chains(), before, next, key)
+  prove every other: Place {
+    @grid.any_crowds(@owners[added], other) == @grid.lattice.crowds(_place, other, @grid.reach)
+  }
+
+  added
 }
 
 inline fn PackedHash.has_room(self, link: Link, key: Key) -> Bool {
@@ -304,14 +423,31 @@ inline fn PackedHash.has_room(self, link: Link, key: Key) -> Bool {
 
 // Splits each chain in two, keeping its order.
 fn PackedHash.double_slots(edit self) {
+  proved require @is_sound()
+  claim @is_sound()
+
   size = @slots.size
+  spec was = @chains()
   @slots.grow_by(size, no_bucket)
-  if @buckets.size == 1 { return }
+  proof start_splitting(was, @chains())
+  if @buckets.size == 1 {
+    proof finish_splitting(was, @chains())
+    return
+  }
 
   for slot in 0..size {
+    invariant @chains().is_split_up_to(was, slot) and @is_filled()
+
     @buckets.prefetch(@slots.get(slot + lookahead) else no_bucket)
+    spec whole = @chains()
     var link = replace(edit @slots[slot], no_bucket), lasts = [no_bucket; 2]
+    proof start_chain(was, whole, @chains(), slot)
     while link != no_bucket {
+      invariant @chains().is_splitting(was, slot, link, lasts) and @is_filled()
+
+      spec before = @chains()
+      spec lasts_before = lasts
+      spec moved = link
       half = Int(Int(@buckets[link][key_lane]) & size != 0)
       if lasts[half] == no_bucket {
         @slots[slot + half * size] = link
@@ -321,8 +457,13 @@ fn PackedHash.double_slots(edit self) {
 
       lasts[half] = link
       link = replace(edit @buckets[link][link_lane], no_bucket)
+      proof move_bucket(was, before, @chains(), slot, moved, half, lasts_before, lasts)
     }
+
+    proof finish_chain(was, @chains(), slot, lasts)
   }
+
+  proof finish_splitting(was, @chains())
 }
 
 // Room for searching for many places at once. Each array has an item for each place.
@@ -350,15 +491,22 @@ pub fn Scratch.new() -> Scratch { Scratch {} }
 
 simd fn Scratch.locate(edit self, grid: Grid, slots: [Link], places: [Place]) {
   require places.size <= max_places
+  claim @has_located(places, grid, slots)
 
   simd512.enable()
   for at, place in places {
+    invariant every k in 0..at { @located(k) == grid.located(places[k]) }
+
     Located { plan, height, key, steps, sides } = grid.locate(place)
     (@plans[at], @heights[at], @keys[at], @sides[at]) = (plan, height, key, sides)
     (@steps[0][at], @steps[1][at], @steps[2][at]) = (steps[0], steps[1], steps[2])
   }
 
-  for at in 0..places.size { @links[at] = slots[slot_of(slots, @keys[at])] }
+  for at in 0..places.size {
+    invariant every k in 0..at { @links[k] == first_link(slots, @keys[k]) }
+
+    @links[at] = slots[slot_of(slots, @keys[at])]
+  }
 }
 
 // Sets `scratch.is_crowded` to whether anything in the hash crowds each place. All the searches

@@ -30,6 +30,7 @@ pub type Sieve {
   recent: Recent,
   parts: List<Part>,
 }
+  claim @hash.is_sound()
 
 // Starts a set that has the `held` places, however crowded they are. They and those that are
 // offered have to be within the bounds.
