@@ -4,12 +4,12 @@
 // Those bits are a place's position modulo a box that's larger than a cell and its surroundings. If
 // the spacing is too many steps for that, they leave out the finest detail, and the few distances
 // that are then too close to call are measured again on the whole places.
-part proofs/packed_grid, proofs/packed_chains
+part proofs/packed_grid, proofs/packed_chains, proofs/packed_search
 
 import masks
 import cpu/simd512
 import ./lattice { Bounds, Lattice, Place, Reach, per_axis }
-import ./vectors { each_bit, halves, paired_squares }
+import ./vectors { SetBits, both, first_bits, halves, paired_squares }
 
 // A Word's halves have x and y in their top ten bits, and the halves of z in the other six.
 type Word = u32
@@ -475,8 +475,8 @@ pub type Scratch {
   sides: [u32; max_places] = [0; max_places],
   links: [Link; max_places + lookahead] = [0; max_places + lookahead],
   pub readonly is_crowded: [Bool; max_places] = [false; max_places],
-  searches: [Search; max_searches] = [Search {}; max_searches],
-  doubts: [Search; max_searches] = [Search {}; max_searches],
+  searches: Searches = [Search {}; max_searches],
+  doubts: Searches = [Search {}; max_searches],
 }
 
 // A place has up to eight cells to visit.
@@ -485,6 +485,7 @@ const max_searches = 8 * max_places + lookahead
 // A search of a cell for the place at `at`, which has come to the bucket at `link`.
 data Search { at: Index = 0, key: Key = 0, link: Link = no_bucket }
 
+type Searches = [Search; max_searches]
 type Index = u32 where it < max_places
 
 pub fn Scratch.new() -> Scratch { Scratch {} }
@@ -513,135 +514,374 @@ simd fn Scratch.locate(edit self, grid: Grid, slots: [Link], places: [Place]) {
 // advance together, a bucket in each round, so that what they'll need can be fetched ahead of time.
 pub fn PackedHash.find_crowded(self, places: [Place], edit scratch: Scratch) {
   require places.size <= max_places
+  proved require @is_sound()
+  claim if @is_within_bounds() and @grid.bounds.has_all(places, @grid.lattice) {
+    every at in 0..places.size { scratch.is_crowded[at] == @crowds(places[at]) }
+  }
 
   scratch.locate(@grid, @slots, places)
-  @search_first_buckets(places.size, edit scratch)
-  var going = @list_searches(places.size, edit scratch)
+  @search_first_buckets(places, edit scratch)
+  var going = @list_searches(places, edit scratch)
   while going > 0 {
-    (next, doubts) = @advance(going, edit scratch)
-    going = next
-    for doubt in scratch.doubts[..doubts] {
-      if not scratch.is_crowded[doubt.at] and @any_crowds(doubt.link, doubt.key, places[doubt.at]) {
-        scratch.is_crowded[doubt.at] = true
+    invariant @are_valid(places, scratch.searches, going) and @are_right(places, scratch.is_crowded)
+    invariant every at in 0..places.size {
+      if @must_find(places, at) {
+        scratch.is_crowded[at] or @is_pending(places, at, scratch.searches, going)
       }
     }
+
+    (next, doubts) = @advance(places, going, edit scratch)
+    going = next
+    @settle_doubts(places, doubts, edit scratch)
   }
 }
 
 // A place's own cell is much the likeliest to have one that surely crowds it.
-simd fn PackedHash.search_first_buckets(self, count: Size, edit scratch: Scratch) {
-  require count <= max_places
+simd fn PackedHash.search_first_buckets(self, places: [Place], edit scratch: Scratch) {
+  require places.size <= max_places
+  proved require @is_sound() and scratch.has_located(places, @grid, @slots)
+  claim @are_right(places, scratch.is_crowded)
+  claim every at in 0..places.size { scratch.is_crowded[at] == @first_surely_crowds(places[at]) }
 
   simd512.enable()
   (buckets, surely) = (@buckets[..], @grid.surely)
-  for link in scratch.links[..min(lookahead, count)] { buckets.prefetch(link) }
-  for at in 0..count {
+  for link in scratch.links[..min(lookahead, places.size)] { buckets.prefetch(link) }
+  for at in 0..places.size {
+    invariant every k in 0..at { scratch.is_crowded[k] == @first_surely_crowds(places[k]) }
+
     buckets.prefetch(scratch.links[at + lookahead])
     link = scratch.links[at]
     squares = squared_distances(buckets[link], scratch.plans[at], scratch.heights[at])
     is_own = (buckets[link][key_lane] == scratch.keys[at]) & (link != no_bucket)
-    scratch.is_crowded[at] = is_own & (lanes_below(squares, surely) & word_lanes != 0)
+    lanes = lanes_below(squares, surely) & word_lanes
+    prove scratch.located(at) == @grid.located(places[at])
+    proof lanes_are_measured(@grid, buckets[link], places[at], squares, surely)
+    scratch.is_crowded[at] = is_own & (lanes != 0)
+  }
+
+  prove every at in 0..places.size {
+    if scratch.is_crowded[at] { @may_find(places, at) }
+  } by {
+    first_bucket_is_right(self, places, at)
   }
 }
 
 // For each place that's left, lists a search of each cell within its reach. Returns how many there
 // are.
-simd fn PackedHash.list_searches(self, count: Size, edit scratch: Scratch) -> Size {
-  require count <= max_places
+simd fn PackedHash.list_searches(self, places: [Place], edit scratch: Scratch) -> Size {
+  require places.size <= max_places
+  proved require @is_sound() and scratch.has_located(places, @grid, @slots)
+  proved require every at in 0..places.size {
+    scratch.is_crowded[at] == @first_surely_crowds(places[at])
+  }
+
+  claim @are_valid(places, scratch.searches, result)
+  claim every at in 0..places.size {
+    if @must_find(places, at) {
+      scratch.is_crowded[at] or @is_pending(places, at, scratch.searches, result)
+    }
+  }
 
   simd512.enable()
-  (slots, buckets, is_exact) = (@slots[..], @buckets[..], @grid.is_exact())
-  var listed = 0
-  for first in 0..count by 64 {
-    left = masks.bitmask_x64(k => not scratch.is_crowded[first + k])
-      & (u64.max_value() >> max(first + 64 - count, 0))
+  var listed: Size = 0
+  for first in 0..places.size by 64 {
+    invariant first % 64 == 0 and @are_valid(places, scratch.searches, listed)
+    invariant every at in 0..min(first, places.size) {
+      if @must_find(places, at) {
+        scratch.is_crowded[at] or @is_pending(places, at, scratch.searches, listed)
+      }
+    }
 
-    // The first bucket is only searched again if it could leave a doubt.
-    each_bit(left, k => {
-      (key, link) = (scratch.keys[first + k], scratch.links[first + k])
-      next = if is_exact { buckets[link][link_lane] } else { link }
-      listed = scratch.list(listed, Search { at: Index(first + k), key, link: next })
-    })
+    left =
+      first_bits(masks.bitmask_x64(k => not scratch.is_crowded[first + k]), places.size - first)
+    x = both(left, masks.bitmask_x64(k => scratch.sides[first + k] & 1 != 0))
+    y = both(left, masks.bitmask_x64(k => scratch.sides[first + k] & 2 != 0))
+    z = both(left, masks.bitmask_x64(k => scratch.sides[first + k] & 4 != 0))
+    spec block = Block { first, left, x, y, z }
+    prove block.is_of(places, @grid, scratch.is_crowded) by {
+      prove every k in 0..min(64, places.size - first) {
+        scratch.sides[first + k] == @grid.located(places[first + k]).sides
+      } by {
+        prove scratch.located(first + k) == @grid.located(places[first + k])
+      }
+    }
 
-    x = left & masks.bitmask_x64(k => scratch.sides[first + k] & 1 != 0)
-    y = left & masks.bitmask_x64(k => scratch.sides[first + k] & 2 != 0)
-    z = left & masks.bitmask_x64(k => scratch.sides[first + k] & 4 != 0)
-    listed = scratch.list_neighbors(listed, slots, first, x, [true, false, false])
-    listed = scratch.list_neighbors(listed, slots, first, y, [false, true, false])
-    listed = scratch.list_neighbors(listed, slots, first, x & y, [true, true, false])
-    listed = scratch.list_neighbors(listed, slots, first, z, [false, false, true])
-    listed = scratch.list_neighbors(listed, slots, first, z & x, [true, false, true])
-    listed = scratch.list_neighbors(listed, slots, first, z & y, [false, true, true])
-    listed = scratch.list_neighbors(listed, slots, first, z & x & y, [true, true, true])
+    listed = @list_block(places, first, left, x, y, z, listed, edit scratch)
   }
 
   listed
 }
 
-// Lists the cell that's a step along each of `axes` from the places in `wanted`, which counts from
-// `first`.
-inline fn Scratch.list_neighbors(
-  edit self,
-  listed: Size,
-  slots: [Link],
+// Lists the searches for the places in `left`, which counts from `first`. Those in x, y and z are
+// near a side of their cell along that axis.
+inline fn PackedHash.list_block(
+  self,
+  places: [Place],
   first: Size,
-  wanted: u64,
-  axes: [Bool; 3],
+  left: u64,
+  x: u64,
+  y: u64,
+  z: u64,
+  listed: Size,
+  edit scratch: Scratch,
 ) -> Size {
-  var count = listed
-  each_bit(wanted, k => {
-    var key = @keys[first + k]
-    for axis in 0..3 {
-      if axes[axis] { key +%= @steps[axis][first + k] }
-    }
+  spec block = Block { first, left, x, y, z }
+  proved require @is_sound()
+    and scratch.has_located(places, @grid, @slots)
+    and @are_valid(places, scratch.searches, listed)
+  proved require block.is_of(places, @grid, scratch.is_crowded)
+  proved require every at in 0..places.size {
+    scratch.is_crowded[at] == @first_surely_crowds(places[at])
+  }
 
-    count = @list(count, Search { at: Index(first + k), key, link: slots[slot_of(slots, key)] })
-  })
+  claim @adds_to(places, (old scratch).searches, listed, scratch.searches, result)
+  claim every at in first..min(first + 64, places.size) {
+    if @must_find(places, at) {
+      scratch.is_crowded[at] or @is_pending(places, at, scratch.searches, result)
+    }
+  }
+
+  var count = @list_own(places, first, left, listed, edit scratch)
+  count = @list_neighbors(places, first, x, [true, false, false], count, edit scratch)
+  count = @list_neighbors(places, first, y, [false, true, false], count, edit scratch)
+  count = @list_neighbors(places, first, both(x, y), [true, true, false], count, edit scratch)
+  count = @list_neighbors(places, first, z, [false, false, true], count, edit scratch)
+  count = @list_neighbors(places, first, both(z, x), [true, false, true], count, edit scratch)
+  count = @list_neighbors(places, first, both(z, y), [false, true, true], count, edit scratch)
+  count =
+    @list_neighbors(places, first, both(z, both(x, y)), [true, true, true], count, edit scratch)
+  prove every at in first..min(first + 64, places.size) {
+    if @must_find(places, at) {
+      scratch.is_crowded[at] or @is_pending(places, at, scratch.searches, count)
+    }
+  } by {
+    some_cell_has_it(self, places, at)
+    prove has_bit(left, at - first) == not scratch.is_crowded[at]
+  }
 
   count
 }
 
+// Lists each wanted place's own cell. Its first bucket is only searched again if it could leave a
+// doubt.
+inline fn PackedHash.list_own(
+  self,
+  _places: [Place],
+  first: Size,
+  wanted: u64,
+  listed: Size,
+  edit scratch: Scratch,
+) -> Size {
+  proved require @is_sound()
+    and scratch.has_located(_places, @grid, @slots)
+    and @are_valid(_places, scratch.searches, listed)
+  proved require every k in 0..64 {
+    if has_bit(wanted, k) {
+      first + k < _places.size and not @first_surely_crowds(_places[first + k])
+    }
+  }
+
+  claim @adds_to(_places, (old scratch).searches, listed, scratch.searches, result)
+  claim @has_listed(_places, first, wanted, 0, [false; 3], scratch.searches, result)
+
+  (buckets, is_exact) = (@buckets[..], @grid.is_exact())
+  var count = listed
+  for k in SetBits { mask: wanted } {
+    invariant every j in 0..64 {
+      if has_bit(_rest.mask, j) { has_bit(wanted, j) }
+    }
+
+    invariant @adds_to(_places, (old scratch).searches, listed, scratch.searches, count)
+    invariant @has_listed(_places, first, wanted, _rest.mask, [false; 3], scratch.searches, count)
+
+    (key, link) = (scratch.keys[first + k], scratch.links[first + k])
+    next = if is_exact { buckets[link][link_lane] } else { link }
+    search = Search { at: Index(first + k), key, link: next }
+    prove scratch.located(first + k) == @grid.located(_places[first + k])
+    proof own_search_is_enough(self, _places, search)
+    count = @list(proof_only(_places), search, count, edit scratch.searches)
+  }
+
+  count
+}
+
+// Lists the cell that's a step along each of `axes` from each wanted place.
+inline fn PackedHash.list_neighbors(
+  self,
+  _places: [Place],
+  first: Size,
+  wanted: u64,
+  axes: [Bool; 3],
+  listed: Size,
+  edit scratch: Scratch,
+) -> Size {
+  proved require @is_sound()
+    and scratch.has_located(_places, @grid, @slots)
+    and @are_valid(_places, scratch.searches, listed)
+  proved require every k in 0..64 {
+    if has_bit(wanted, k) {
+      first + k < _places.size
+        and @grid.located(_places[first + k]).can_move(axes[0], axes[1], axes[2])
+    }
+  }
+
+  claim @adds_to(_places, (old scratch).searches, listed, scratch.searches, result)
+  claim @has_listed(_places, first, wanted, 0, axes, scratch.searches, result)
+
+  slots = @slots[..]
+  var count = listed
+  for k in SetBits { mask: wanted } {
+    invariant every j in 0..64 {
+      if has_bit(_rest.mask, j) { has_bit(wanted, j) }
+    }
+
+    invariant @adds_to(_places, (old scratch).searches, listed, scratch.searches, count)
+    invariant @has_listed(_places, first, wanted, _rest.mask, axes, scratch.searches, count)
+
+    key = scratch.neighbor(first + k, axes)
+    search = Search { at: Index(first + k), key, link: slots[slot_of(slots, key)] }
+    prove scratch.located(first + k) == @grid.located(_places[first + k])
+    proof neighbor_search_is_enough(self, _places, search, axes)
+    count = @list(proof_only(_places), search, count, edit scratch.searches)
+  }
+
+  count
+}
+
+inline fn Scratch.neighbor(self, at: Int, axes: [Bool; 3]) -> Key {
+  require 0 <= at < max_places
+  claim result == @located(at).moved(axes[0], axes[1], axes[2])
+
+  @keys[at]
+    +% (if axes[0] { @steps[0][at] } else { 0 })
+    +% (if axes[1] { @steps[1][at] } else { 0 })
+    +% (if axes[2] { @steps[2][at] } else { 0 })
+}
+
 // Adds a search, unless it has no bucket, and returns the new count.
-inline fn Scratch.list(edit self, listed: Size, search: Search) -> Size {
-  @searches[listed] = search
+inline fn PackedHash.list(
+  self,
+  places: ProofOnly<List<Place>>,
+  search: Search,
+  listed: Size,
+  edit searches: Searches,
+) -> Size {
+  proved require @are_valid(places, searches, listed)
+    and (search.link == no_bucket or @is_valid(places, search))
+  claim @adds_to(places, old searches, listed, searches, result) and result <= listed + 1
+  claim if @will_find(places, search) { @is_pending(places, search.at, searches, result) }
+  claim every n in listed + 1..max_searches { searches[n] == (old searches)[n] }
+
+  searches[listed] = search
+  prove searches[listed] == search
   listed + Int(search.link != no_bucket)
 }
 
 // Takes each search through one bucket. Returns how many go on to another, and how many are in
 // doubt. A doubt has the lanes that it's about in place of its key.
-simd fn PackedHash.advance(self, count: Size, edit scratch: Scratch) -> (Size, Size) {
+simd fn PackedHash.advance(
+  self,
+  _places: [Place],
+  count: Size,
+  edit scratch: Scratch,
+) -> (Size, Size) {
   require count <= max_searches - lookahead
+  proved require @is_sound() and scratch.has_located(_places, @grid, @slots)
+  proved require @are_valid(_places, scratch.searches, count)
+    and @are_right(_places, scratch.is_crowded)
+  claim @are_valid(_places, scratch.searches, result.0) and @are_right(_places, scratch.is_crowded)
+  claim @are_doubts(_places, scratch.doubts, result.1)
+  claim @loses_none(_places, old scratch, count, scratch, result.0, result.1)
 
   simd512.enable()
   (buckets, surely, possibly) = (@buckets[..], @grid.surely, @grid.possibly)
-  var going = 0, doubts = 0
+  var going: Size = 0, doubts: Size = 0
   for search in scratch.searches[..min(lookahead, count)] { buckets.prefetch(search.link) }
   for n in 0..count {
+    invariant going <= n and doubts <= n
+    invariant every later in n..count { scratch.searches[later] == (old scratch).searches[later] }
+    invariant @are_valid(_places, scratch.searches, going)
+      and @are_right(_places, scratch.is_crowded)
+    invariant @are_doubts(_places, scratch.doubts, doubts)
+    invariant @loses_none(_places, old scratch, n, scratch, going, doubts)
+
     buckets.prefetch(scratch.searches[n + lookahead].link)
     Search { at, key, link } = scratch.searches[n]
+    spec search = scratch.searches[n]
+    prove @is_valid(_places, search) and scratch.located(at) == @grid.located(_places[at])
     bucket = buckets[link]
     squares = squared_distances(bucket, scratch.plans[at], scratch.heights[at])
     lanes = if bucket[key_lane] == key { word_lanes } else { 0 }
     (sure, possible) =
       (lanes_below(squares, surely) & lanes, lanes_below(squares, possibly) & lanes)
+    proof bucket_is_searched(self, _places, search, squares, sure, possible)
     scratch.is_crowded[at] |= sure != 0
     if sure != possible {
+      spec before = scratch.doubts
       scratch.doubts[doubts] = Search { at, key: possible, link }
+      proof doubt_is_added(self, _places, before, scratch.doubts, doubts)
       doubts += 1
     }
 
-    going = scratch.list(going, Search { at, key, link: bucket[link_lane] })
+    going = @list(
+      proof_only(_places),
+      Search { at, key, link: bucket[link_lane] },
+      going,
+      edit scratch.searches,
+    )
   }
 
   (going, doubts)
 }
 
+// Measures the distances that were too close to call again, on the whole places.
+inline fn PackedHash.settle_doubts(self, places: [Place], count: Size, edit scratch: Scratch) {
+  proved require @is_sound()
+    and @are_doubts(places, scratch.doubts, count)
+    and @are_right(places, scratch.is_crowded)
+  claim @are_right(places, scratch.is_crowded)
+  claim every at in 0..places.size {
+    if (old scratch).is_crowded[at] or @is_doubted(places, at, scratch.doubts, count) {
+      scratch.is_crowded[at]
+    }
+  }
+
+  for n in 0..count {
+    invariant @are_right(places, scratch.is_crowded)
+    invariant every at in 0..places.size {
+      if (old scratch).is_crowded[at] or @is_doubted(places, at, scratch.doubts, n) {
+        scratch.is_crowded[at]
+      }
+    }
+
+    doubt = scratch.doubts[n]
+    if not scratch.is_crowded[doubt.at] and @any_crowds(doubt.link, doubt.key, places[doubt.at]) {
+      scratch.is_crowded[doubt.at] = true
+    }
+  }
+}
+
 fn PackedHash.any_crowds(self, link: Link, lanes: u32, place: Place) -> Bool {
-  var left = u64(lanes) & ((1 << @counts[link]) - 1)
-  while left != 0 {
-    held = @places[@indexes[link][masks.first_set_bit(left)]]
+  proved require @is_sound() and @grid.surely != @grid.possibly and 0 < link < @buckets.size
+  claim result == @lanes_crowd(link, lanes, place)
+  claim if result { @crowds(place) }
+
+  prove @grid.fills(@buckets[link], @counts[link], @owners[link])
+  used = first_bits(lanes, @counts[link])
+  for lane in SetBits { mask: used } {
+    invariant every k in 0..64 {
+      if has_bit(_rest.mask, k) { has_bit(used, k) }
+    }
+
+    invariant every k in 0..bucket_capacity {
+      if has_bit(used, k) and not has_bit(_rest.mask, k) {
+        not @grid.lattice.crowds(@owners[link][k], place, @grid.reach)
+      }
+    }
+
+    held = @places[@indexes[link][lane]]
+    prove held == @owners[link][lane]
     if @grid.lattice.squared_distance(held, place) < @grid.reach.squared { return true }
-    left = masks.clear_first_set_bit(left)
   }
 
   false
@@ -671,5 +911,7 @@ inline fn squared_distances(bucket: Bucket, plan: Word, height: u32) -> [i32; 16
 }
 
 inline fn lanes_below(squares: [i32; 16], limit: i32) -> u16 {
+  claim every k in 0..64 { has_bit(result, k) == (k < 16 and squares[k] < limit) }
+
   masks.bitmask_x16(k => squares[k] < limit)
 }

@@ -119,6 +119,8 @@ fn Part.sift(edit self, all: [u8], batch: Size, n: Size, sizes: Sizes, witnesses
 
 // Drops the places that the hash crowds.
 fn Part.search(edit self, hash: PackedHash) {
+  proved require hash.is_sound()
+
   edit positions = @left.positions
   edit places = @left.places
   var kept = 0

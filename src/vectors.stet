@@ -37,6 +37,20 @@ pub inline fn paired_squares(a: [i16; 32], b: [i16; 32]) -> [i32; 16] {
 
 inline fn square(length: i16) -> i32 { i32(length) * i32(length) }
 
+pub inline fn both(a: u64, b: u64) -> u64 {
+  claim every k in 0..64 { has_bit(result, k) == (has_bit(a, k) and has_bit(b, k)) } by bits
+
+  a & b
+}
+
+// Clears the bits from `count` on.
+pub inline fn first_bits(mask: u64, count: Int) -> u64 {
+  require count > 0
+  claim every k in 0..64 { has_bit(result, k) == (k < count and has_bit(mask, k)) } by bits
+
+  mask & (u64.max_value() >> max(64 - count, 0))
+}
+
 // The positions of the bits that are set, lowest first.
 pub data SetBits { mask: u64 }
 

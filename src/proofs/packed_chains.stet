@@ -157,7 +157,7 @@ spec fn is_slot_count(count: Int) -> Bool { 0 < count <= 1 << 56 and count & (co
 
 spec fn Chains.is_shaped(self) -> Bool {
   is_slot_count(@slots.size)
-    and @buckets.size > 0
+    and 0 < @buckets.size <= 1 << 32
     and @ranks.of.size == @buckets.size
     and @next(0) == no_bucket
 }
@@ -210,7 +210,7 @@ proof fn only_links_matter(was: Chains, now: Chains) {
 proof fn insertion_keeps_links(was: Chains, now: Chains, before: Link, next: Link, key: Key) {
   spec added = was.buckets.size
 
-  require was.is_linked(), was.is_gap(before, next, key)
+  require was.is_linked(), was.is_gap(before, next, key), added < 1 << 32
   require now.buckets.size == added + 1, now.key(added) == key, now.next(added) == next
   require now.ranks == was.ranks.with_one_between(before, next), now.slots.size == was.slots.size
   require every link in 0..added {

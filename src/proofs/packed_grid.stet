@@ -5,7 +5,7 @@ import ../lattice as lattices { squared_length }
 import ../vectors { high_half, low_half, sum_of_squares }
 
 // The cells that are searched have every place that's too close, and `possibly` lets it through.
-pub proof fn no_crowding_is_missed(grid: Grid, held: Place, place: Place) {
+proof fn no_crowding_is_missed(grid: Grid, held: Place, place: Place) {
   require grid.has(held), grid.has(place), grid.lattice.crowds(held, place, grid.reach)
 
   claim grid.located(place).visits(grid.located(held).key)
@@ -31,7 +31,7 @@ pub proof fn no_crowding_is_missed(grid: Grid, held: Place, place: Place) {
 }
 
 // In a cell that's searched, a Word that's nearer than `surely` is of a place that's too close.
-pub proof fn no_crowding_is_imagined(grid: Grid, held: Place, place: Place) {
+proof fn no_crowding_is_imagined(grid: Grid, held: Place, place: Place) {
   require grid.has(held), grid.has(place), grid.located(place).visits(grid.located(held).key)
   require grid.distance(grid.word(held), place) < grid.surely
 
