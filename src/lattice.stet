@@ -130,6 +130,16 @@ fn Axis.centered(low: Billionths, span: Position, bits: Bits, shift: Shift) -> A
   Axis { corner: low - (last - span) / 2, last, shift }
 }
 
+// The places in a file or a batch.
+pub spec fn places_in(bytes: [u8]) -> [Place] {
+  opaque
+
+  claim result.size == bytes.size / place_bytes
+  claim every at in 0..result.size { result[at] == bytes.load_le64(at * place_bytes) }
+
+  range_list(0, bytes.size / place_bytes).map(at => bytes.load_le64(at * place_bytes))
+}
+
 pub inline fn per_axis<T: Plain, U: Plain>(items: [T; 3], f: fn(T) -> U) -> [U; 3] {
   [f(items[0]), f(items[1]), f(items[2])]
 }

@@ -31,6 +31,7 @@ pub type Sieve {
   parts: List<Part>,
 }
   claim @hash.is_sound()
+  claim if @witnesses is some(witnesses) { witnesses.is_sound() }
 
 // Starts a set that has the `held` places, however crowded they are. They and those that are
 // offered have to be within the bounds.
@@ -95,6 +96,8 @@ fn Sieve.add_all(edit self, places: [Place]) {
 
 // Takes the nth share of the batch that starts at `batch`, apart from what the witnesses drop.
 fn Part.sift(edit self, all: [u8], batch: Size, n: Size, sizes: Sizes, witnesses: Witnesses?) {
+  proved require if witnesses is some(table) { table.is_sound() }
+
   share = sizes.batch_size.ceil_div(sizes.part_count)
   end = min(batch + min((n + 1) * share, sizes.batch_size), all.size / place_bytes)
   first = min(batch + n * share, end)

@@ -62,12 +62,3 @@ pub SetBits is Iterator {
     bit
   }
 }
-
-// Visits the position of each bit that's set, lowest first.
-pub inline fn each_bit(mask: u64, visit: fn(masks.Lane64)) {
-  var rest = mask
-  while rest != 0 {
-    visit(masks.first_set_bit(rest))
-    rest = masks.clear_first_set_bit(rest)
-  }
-}

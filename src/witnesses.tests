@@ -56,3 +56,12 @@ test "a site can be too wide or too high for squares" {
   site = site_up_to(each([4_000_000, 4_000_000, 1], [10, 10, 5000]))
   expect Squares.covering(site.lattice, site.bounds, site.lattice.reach(1)) is none
 }
+
+// In squares of 64 units, this site's far end is in the last square that 32 bits can hold.
+test "the two ends of a very long site don't share squares" {
+  last = each([(1 << 27) - 1, 0, 0], [0, (1 << 27) - 1, 0])
+  site = site_up_to(last)
+  squares = Squares.covering(site.lattice, site.bounds, site.lattice.reach(2)) else panic("it fits")
+  far = site.places([point_at(last)])[0]
+  expect Int(squares.locate(far, u32(1) << squares.square_bits).1) > 1 << 25
+}
