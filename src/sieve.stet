@@ -1,7 +1,9 @@
 // Chooses a set's places, a batch at a time. All cores drop those that are crowded already, which
 // is most of them. No place is ever taken back, so they'd be crowded when their turn came too. The
 // rest can only be crowded by each other, and one core takes them in order.
-import ./lattice { Bounds, Lattice, Place, Reach, place_bytes }
+part proofs/sieve
+
+import ./lattice { Bounds, Lattice, Place, Reach, place_bytes, places_in }
 import ./packed_hash { PackedHash, Scratch, max_places }
 import ./recent { Recent }
 import ./witnesses { Squares, Witnesses }
@@ -21,7 +23,12 @@ pub data Picks { places: List<Place> = [], positions: List<u32> = [] }
 // One core's share of a batch.
 type Part { scratch: Scratch = Scratch.new(), left: Picks = Picks {} }
 
+// For the proofs, `held` has all the set's places.
 pub type Sieve {
+  pub readonly lattice: Lattice,
+  pub readonly bounds: Bounds,
+  pub readonly reach: Reach,
+  pub readonly held: ProofOnly<List<Place>> = proof_only([]),
   sizes: Sizes,
   size: Size = 0,
   hash: PackedHash,
@@ -30,8 +37,10 @@ pub type Sieve {
   recent: Recent,
   parts: List<Part>,
 }
-  claim @hash.is_sound()
-  claim if @witnesses is some(witnesses) { witnesses.is_sound() }
+  claim @parts.size == @sizes.part_count and @recent.lattice == @lattice and @recent.reach == @reach
+  claim if @squares is some(squares) { squares.is_for(@lattice, @bounds, @reach) }
+  claim @contents().are_in(@hash)
+  claim if @witnesses is some(witnesses) { @contents().include(witnesses) }
 
 // Starts a set that has the `held` places, however crowded they are. They and those that are
 // offered have to be within the bounds.
@@ -42,7 +51,15 @@ pub fn Sieve.new(
   held: [Place],
   sizes: Sizes,
 ) -> Sieve {
+  claim result.held == held
+    and result.lattice == lattice
+    and result.bounds == bounds
+    and result.reach == reach
+
   var sieve = Sieve {
+    lattice,
+    bounds,
+    reach,
     sizes,
     hash: PackedHash.new(lattice, bounds, reach),
     squares: Squares.covering(lattice, bounds, reach),
@@ -56,34 +73,116 @@ pub fn Sieve.new(
 
 // Accepts each of these places in turn unless an accepted one crowds it, and returns those.
 pub fn Sieve.offer(edit self, places: [u8]) -> Picks {
+  spec offered = places_in(places)
+  claim if @bounds.has_all(old @held, @lattice) and @bounds.has_all(offered, @lattice) {
+    @lattice.thins(old @held, offered, result.positions, @reach)
+  }
+
+  claim result.are_from(offered) and @held == old @held + result.places
+  claim @lattice == old @lattice and @bounds == old @bounds and @reach == old @reach
+
+  spec start = @contents()
   var accepted = Picks {}
   for batch in 0..places.size / place_bytes by @sizes.batch_size {
-    (sizes, hash, witnesses) = (@sizes, @hash, @witnesses)
-    @parts.parallel_each((n, edit part) => {
-      part.sift(places, batch, n, sizes, witnesses)
-      part.search(hash)
-    })
+    invariant @contents() == start.plus(accepted.places) and start.is_done(offered, accepted, batch)
 
-    var left = Picks {}
-    for part in @parts {
-      left.places.extend(part.left.places)
-      left.positions.extend(part.left.positions)
-    }
-
+    left = @uncrowded(places, batch)
+    picks = @recent.thin(left.places)
+    spec earlier = accepted
     before = accepted.places.size
-    for at in @recent.thin(left.places) {
+    for n, at in picks {
+      invariant accepted.extends(earlier, left, picks[..n])
+
       accepted.places.push(left.places[at])
       accepted.positions.push(left.positions[at])
     }
 
+    proof batch_is_done(
+      start,
+      offered,
+      earlier,
+      left,
+      picks,
+      accepted,
+      batch,
+      batch + @sizes.batch_size,
+    )
+    prove accepted.places == earlier.places + accepted.places[before..]
     @add_all(accepted.places[before..])
   }
 
   accepted
 }
 
+// Each place is the one that was offered at its position.
+pub spec fn Picks.are_from(self, offered: [Place]) -> Bool {
+  @places.size == @positions.size and every n in 0..@places.size {
+    @positions[n] < offered.size and @places[n] == offered[@positions[n]]
+  }
+}
+
+// Returns the places of the batch that starts at `batch`, apart from those that the set crowds.
+fn Sieve.uncrowded(edit self, places: [u8], batch: Size) -> Picks {
+  spec offered = places_in(places)
+  proved require batch <= offered.size
+  claim @contents().leave(offered, result, batch, min(batch + @sizes.batch_size, offered.size))
+
+  contents: ProofOnly<Contents> = proof_only(@contents())
+  (sizes, hash, witnesses) = (@sizes, @hash, @witnesses)
+  count = places.size / place_bytes
+  @parts.parallel_each((n, edit part) => {
+    invariant @parts.size == sizes.part_count
+    invariant every k in 0..n {
+      contents.leave(
+        offered,
+        @parts[k].left,
+        share_start(sizes, batch, count, k),
+        share_start(sizes, batch, count, k + 1),
+      )
+    }
+
+    (first, end) = (share_start(sizes, batch, count, n), share_start(sizes, batch, count, n + 1))
+    part.sift(places, first, end, sizes, witnesses, contents)
+    part.search(hash, share_of(contents, places, first, end))
+  })
+
+  var left = Picks {}
+  for n, part in @parts {
+    invariant contents.leave(offered, left, batch, share_start(sizes, batch, count, n))
+
+    spec earlier = left
+    left.places.extend(part.left.places)
+    left.positions.extend(part.left.positions)
+    proof shares_join(
+      contents,
+      offered,
+      earlier,
+      part.left,
+      left,
+      batch,
+      share_start(sizes, batch, count, n),
+      share_start(sizes, batch, count, n + 1),
+    )
+  }
+
+  left
+}
+
+// Where the nth share of a batch starts, among `count` places.
+inline fn share_start(sizes: Sizes, batch: Size, count: Size, n: Size) -> Size {
+  share = sizes.batch_size.ceil_div(sizes.part_count)
+  min(batch + Int(min(i128(n) * share, sizes.batch_size)), count)
+}
+
 fn Sieve.add_all(edit self, places: [Place]) {
+  claim @held == old @held + places
+
+  spec was = @contents()
+  spec hash_before = @hash
   @hash.add_all(places, edit @parts[0].scratch)
+  @held = proof_only(@held + places)
+  proof contents_grow(was, places)
+  prove @contents().are_in(@hash)
   @size += places.size
   if @witnesses is none and @squares is some(squares) {
     if squares.count <= free_squares + squares_per_place * @size {
@@ -91,51 +190,111 @@ fn Sieve.add_all(edit self, places: [Place]) {
     }
   }
 
+  prove if @witnesses is some(witnesses) { was.include(witnesses) }
   if edit @witnesses is some(witnesses) { witnesses.add_all(places) }
 }
 
-// Takes the nth share of the batch that starts at `batch`, apart from what the witnesses drop.
-fn Part.sift(edit self, all: [u8], batch: Size, n: Size, sizes: Sizes, witnesses: Witnesses?) {
-  proved require if witnesses is some(table) { table.is_sound() }
+// Takes the places from `first` to `end`, apart from what the witnesses drop.
+fn Part.sift(
+  edit self,
+  all: [u8],
+  first: Size,
+  end: Size,
+  sizes: Sizes,
+  witnesses: Witnesses?,
+  contents: ProofOnly<Contents>,
+) {
+  spec offered = places_in(all)
+  proved require first <= end <= offered.size
+    and if witnesses is some(table) { contents.include(table) }
+  claim contents.spare(offered, @left, first, end)
 
-  share = sizes.batch_size.ceil_div(sizes.part_count)
-  end = min(batch + min((n + 1) * share, sizes.batch_size), all.size / place_bytes)
-  first = min(batch + n * share, end)
   bytes = all[first * place_bytes..end * place_bytes]
   coming = all[min((first + sizes.batch_size) * place_bytes, all.size)..]
+  spec share = places_in(bytes)
+  prove every at in 0..end - first { share[at] == offered[first + at] } by {
+    prove bytes.load_le64(at * place_bytes) == all.load_le64((first + at) * place_bytes)
+  }
 
   edit positions = @left.positions
   edit places = @left.places
   positions.grow_to(end - first, 0)
   match witnesses {
-    some(table) => positions.truncate(table.sift(bytes, coming, edit positions))
-    none => positions = List.filled_by(end - first, at => u32(at))
+    some(table) => {
+      positions.truncate(table.sift(bytes, coming, edit positions))
+      proof witnesses_spare(contents, table, offered, share, positions, first)
+    }
+    none => {
+      positions = List.filled_by(end - first, at => u32(at))
+      proof all_are_spared(contents, offered, positions, first, end)
+    }
   }
 
+  spec kept = positions
+  prove contents.spare_within(offered, kept, first, end)
   places.grow_to(positions.size, 0)
   places.truncate(positions.size)
   for at, edit position in positions {
+    invariant places.size == kept.size and positions.size == kept.size
+    invariant every n in 0..at {
+      positions[n] == first + kept[n] and places[n] == share[kept[n]]
+    }
+
+    invariant every n in at..kept.size { positions[n] == kept[n] }
+
     places[at] = bytes.load_le64(position * place_bytes)
     position += u32(first)
   }
+
+  proof positions_move(contents, offered, kept, @left, first, end)
 }
 
 // Drops the places that the hash crowds.
-fn Part.search(edit self, hash: PackedHash) {
-  proved require hash.is_sound()
+fn Part.search(edit self, hash: PackedHash, share: ProofOnly<Share>) {
+  proved require share.contents.are_in(hash)
+    and share.contents.spare(share.offered, @left, share.first, share.end)
+  claim share.contents.leave(share.offered, @left, share.first, share.end)
 
+  spec spared = @left
   edit positions = @left.positions
   edit places = @left.places
   var kept = 0
   for start in 0..places.size by max_places {
+    invariant share.is_searched(spared, places, positions, kept, min(start, spared.places.size))
+
     end = min(start + max_places, places.size)
+    prove places[start..end] == spared.places[start..end]
     hash.find_crowded(places[start..end], edit @scratch)
+    prove every at in start..end {
+      share.is_answer(spared.places[at], @scratch.is_crowded[at - start])
+    } by {
+      if share.contents.can_take(share.offered) {
+        prove share.contents.bounds.has_all(places[start..end], share.contents.lattice)
+        prove places[start..end][at - start] == spared.places[at]
+      }
+    }
+
     for at in start..end {
+      invariant share.is_searched(spared, places, positions, kept, at)
+
+      spec before = Picks { places, positions }
       (places[kept], positions[kept]) = (places[at], positions[at])
+      proof one_more_is_searched(
+        share,
+        spared,
+        before,
+        places,
+        positions,
+        kept,
+        at,
+        @scratch.is_crowded[at - start],
+      )
       kept += Int(not @scratch.is_crowded[at - start])
     }
   }
 
+  spec searched = Picks { places, positions }
   places.truncate(kept)
   positions.truncate(kept)
+  proof all_are_searched(share, spared, searched, @left, kept)
 }
