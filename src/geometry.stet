@@ -12,9 +12,19 @@ pub spec fn squared_distance(a: Point, b: Point) -> Int {
   (a.x - b.x) * (a.x - b.x) + (a.y - b.y) * (a.y - b.y) + (a.z - b.z) * (a.z - b.z)
 }
 
+pub spec fn is_close(a: Point, b: Point, spacing: Spacing) -> Bool {
+  opaque
+  squared_distance(a, b) < spacing * spacing
+}
+
+pub spec fn any_is_close(held: [Point], point: Point, spacing: Spacing) -> Bool {
+  any other in held { is_close(other, point, spacing) }
+}
+
 // Points that are exactly one spacing apart don't crowd each other.
 pub inline fn crowds(a: Point, b: Point, spacing: Spacing) -> Bool {
   claim result == (squared_distance(a, b) < spacing * spacing)
+  claim result == is_close(a, b, spacing)
 
   // Three squares together could overflow, so one is on the other side.
   square(a.x - b.x) + square(a.y - b.y) < square(spacing) - square(a.z - b.z)
