@@ -3,7 +3,8 @@
 //
 // One pass can't make all the sets: a point that's accepted for a fine set could then crowd a later
 // one that a coarse set needs.
-import ./geometry { Grid, Point, Spacing, crowds }
+import ./geometry { Grid, Point, Spacing, any_is_close, crowds }
+import ./rules { points_of }
 import ./spatial_hash { SpatialHash }
 import ./xyz { Block, Row }
 
@@ -11,24 +12,55 @@ import ./xyz { Block, Row }
 const sample_step = 101
 
 // `lines` is the set's text. It's only ever added to, so a finer set begins with the coarser one.
-pub type Thinner { pub readonly lines: List<u8> = [], accepted: SpatialHash }
+// For the proofs, `points` has the point of each line.
+pub type Thinner {
+  pub readonly lines: List<u8> = [],
+  pub readonly points: ProofOnly<List<Point>> = proof_only([]),
+  accepted: SpatialHash,
+}
+  claim is_permutation(@accepted.points(), @points)
 
-pub fn Thinner.new(spacing: Spacing) -> Thinner { Thinner { accepted: SpatialHash.new(spacing) } }
+pub fn Thinner.new(spacing: Spacing) -> Thinner {
+  claim result.lines.is_empty() and result.points.is_empty() and result.spacing() == spacing
 
-pub fn Thinner.point_count(self) -> Size { @accepted.size }
+  Thinner { accepted: SpatialHash.new(spacing) }
+}
+
+pub fn Thinner.point_count(self) -> Size {
+  claim result == @points.size
+
+  @accepted.size
+}
+
+pub spec fn Thinner.spacing(self) -> Spacing { @accepted.grid.spacing }
+
+// The set is what it was, and then these rows of the block, each with its line as it was read.
+pub spec fn Thinner.has_added(self, was: Thinner, block: Block, rows: [Row]) -> Bool {
+  @spacing() == was.spacing()
+    and @points == was.points + points_of(rows)
+    and @lines
+      == was.lines + rows.flat_map(row => (block.text.slice(row.start, row.end) else []) + ['\n'])
+}
 
 // Accepts all of these points, however crowded they are.
 pub fn Thinner.mark(edit self, markers: Block) {
+  claim @has_added(old self, markers, markers.rows)
   claim (old @lines).is_prefix_of(@lines)
 
-  for row in markers.rows { @accept(markers, row) }
+  for at, row in markers.rows {
+    invariant @has_added(old self, markers, markers.rows[..at])
+
+    @accept(markers, row)
+  }
 }
 
 // Accepts each of these points in turn, unless one that's been accepted crowds it.
 pub fn Thinner.offer(edit self, block: Block) {
+  claim @has_added(old self, block, rules.accepted(old @points, block.rows, @spacing()))
   claim (old @lines).is_prefix_of(@lines)
 
   if is_scattered(block.rows, @accepted.grid) {
+    proof rules.crowded_rows_can_go_first(@points, block.rows, @spacing())
     @offer_rows(block, @uncrowded(block.rows))
   } else {
     @offer_rows(block, block.rows)
@@ -36,14 +68,20 @@ pub fn Thinner.offer(edit self, block: Block) {
 }
 
 fn Thinner.offer_rows(edit self, block: Block, rows: [Row]) {
+  claim @has_added(old self, block, rules.accepted(old @points, rows, @spacing()))
   claim (old @lines).is_prefix_of(@lines)
 
   // A scanner sweeps the ground, so whatever crowded one point usually crowds the next as well.
   var nearby: Point? = none
   spacing = @accepted.grid.spacing
-  for row in rows {
+  for at, row in rows {
+    invariant @has_added(old self, block, rules.accepted(old @points, rows[..at], spacing))
+    invariant if nearby is some(point) { @points.has(point) }
+
+    prove rows[..at + 1][..at] == rows[..at]
     if nearby is some(point) and crowds(point, row.point, spacing) { continue }
     nearby = @accepted.find_crowding(row.point)
+    prove (nearby is not none) == any_is_close(@points, row.point, spacing)
     if nearby is none {
       @accept(block, row)
       nearby = row.point
@@ -54,8 +92,13 @@ fn Thinner.offer_rows(edit self, block: Block, rows: [Row]) {
 // Leaves out the rows that are crowded already. No point is ever taken back, so they'd be crowded
 // when their turn came too.
 fn Thinner.uncrowded(self, rows: [Row]) -> List<Row> {
+  claim result == rules.uncrowded(@points, rows, @spacing())
+
   var left = List<Row>()
   for at, is_crowded in @accepted.are_crowded(rows.map(row => row.point)) {
+    invariant left == rules.uncrowded(@points, rows[..at], @spacing())
+
+    prove is_crowded == any_is_close(@points, rows[at].point, @spacing())
     if not is_crowded { left.push(rows[at]) }
   }
 
@@ -78,15 +121,17 @@ fn is_scattered(rows: [Row], grid: Grid) -> Bool {
 // Starts a finer set, which has all the points of the last one.
 pub fn Thinner.refine(edit self, spacing: Spacing) {
   require spacing <= @accepted.grid.spacing
-  claim @lines == old @lines
+  claim @lines == old @lines and @points == old @points and @spacing() == spacing
 
   @accepted = @accepted.with_spacing(spacing)
 }
 
 fn Thinner.accept(edit self, block: Block, row: Row) {
   claim @lines == old @lines + block.line(row) + ['\n']
+  claim @has_added(old self, block, [row])
 
   @accepted.add(row.point)
+  @points = proof_only(@points + [row.point])
   @lines.extend(block.line(row))
   @lines.push('\n')
 }

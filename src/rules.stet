@@ -1,0 +1,173 @@
+// What the sets have to be, and the proof that they then keep the spec's promises. None of this is
+// built. Each way through a scan is proved to accept what `accepted` does.
+part proofs/rules
+
+import ./geometry { Point, Spacing, any_is_close, is_close }
+import ./lattice { Lattice, Place }
+import ./xyz { Row }
+
+pub spec fn points_of(rows: [Row]) -> [Point] { rows.map(row => row.point) }
+
+// Takes each row in turn, unless a point that's held or was taken earlier is too close to it.
+pub spec fn accepted(held: [Point], rows: [Row], spacing: Spacing) -> [Row] {
+  last = rows.last() else return []
+  earlier = accepted(held, rows[..rows.size - 1], spacing)
+  if any_is_close(held + points_of(earlier), last.point, spacing) {
+    earlier
+  } else {
+    earlier + [last]
+  }
+}
+
+// The set for the last of these spacings. The scan's rows are in priority order.
+pub spec fn set_of(markers: [Row], scan: [Row], spacings: [Spacing]) -> [Row] {
+  finest = spacings.last() else return markers
+  coarser = set_of(markers, scan, spacings[..spacings.size - 1])
+  coarser + accepted(points_of(coarser), scan, finest)
+}
+
+// No two points are closer than the spacing, unless both are markers.
+pub proof fn sets_are_spaced(markers: [Row], scan: [Row], spacings: [Spacing], spacing: Spacing) {
+  require every each in spacings { each >= spacing }
+
+  claim is_spaced(set_of(markers, scan, spacings), markers.size, spacing)
+
+  if spacings.last() is some(finest) {
+    coarser = set_of(markers, scan, spacings[..spacings.size - 1])
+    sets_are_spaced(markers, scan, spacings[..spacings.size - 1], spacing)
+    accepted_are_spaced(coarser, scan, finest, markers.size, spacing)
+  }
+}
+
+pub spec fn is_spaced(set: [Row], marker_count: Int, spacing: Spacing) -> Bool {
+  every later in max(marker_count, 0)..set.size {
+    every earlier in 0..later { not is_close(set[earlier].point, set[later].point, spacing) }
+  }
+}
+
+// There are no holes, and a point only gives way to a marker, a point of a coarser set, or a point
+// that's ahead of it. A point that's retained is close to itself.
+pub proof fn sets_have_no_holes(
+  markers: [Row],
+  scan: [Row],
+  coarser: [Spacing],
+  spacing: Spacing,
+  at: Int,
+) {
+  require 0 <= at < scan.size
+
+  claim any row in set_of(markers, scan, coarser + [spacing]) {
+    is_close(row.point, scan[at].point, spacing)
+      and (set_of(markers, scan, coarser).has(row) or scan[..at + 1].has(row))
+  }
+
+  held = set_of(markers, scan, coarser)
+  ahead = accepted(points_of(held), scan[..at + 1], spacing)
+  blocks_can_be_split(points_of(held), scan[..at + 1], scan[at + 1..], spacing)
+  accepted_are_offered(points_of(held), scan[..at + 1], spacing)
+  last_is_covered(held, scan[..at + 1], spacing)
+  prove scan == scan[..at + 1] + scan[at + 1..] and (coarser + [spacing])[..coarser.size] == coarser
+  prove (held + ahead).is_prefix_of(set_of(markers, scan, coarser + [spacing]))
+}
+
+// Each set begins with every marker, and with every coarser set.
+pub proof fn sets_are_nested(markers: [Row], scan: [Row], spacings: [Spacing], count: Int) {
+  require 0 <= count <= spacings.size
+
+  claim markers.is_prefix_of(set_of(markers, scan, spacings))
+  claim set_of(markers, scan, spacings[..count]).is_prefix_of(set_of(markers, scan, spacings))
+
+  if spacings.size > 0 {
+    sets_are_nested(markers, scan, spacings[..spacings.size - 1], min(count, spacings.size - 1))
+  }
+}
+
+// No point is invented or altered.
+pub proof fn sets_invent_nothing(markers: [Row], scan: [Row], spacings: [Spacing]) {
+  claim every row in set_of(markers, scan, spacings) { markers.has(row) or scan.has(row) }
+
+  if spacings.last() is some(finest) {
+    sets_invent_nothing(markers, scan, spacings[..spacings.size - 1])
+    accepted_are_offered(
+      points_of(set_of(markers, scan, spacings[..spacings.size - 1])),
+      scan,
+      finest,
+    )
+  }
+}
+
+// It makes no difference where a scan is cut into blocks or chunks.
+pub proof fn blocks_can_be_split(held: [Point], first: [Row], second: [Row], spacing: Spacing) {
+  spec taken = accepted(held, first, spacing)
+  claim accepted(held, first + second, spacing)
+    == taken + accepted(held + points_of(taken), second, spacing)
+
+  if second.size > 0 {
+    rest = second[..second.size - 1]
+    blocks_can_be_split(held, first, rest, spacing)
+    prove (first + second)[..first.size + rest.size] == first + rest
+    prove held + points_of(accepted(held, first + rest, spacing))
+      == (held + points_of(taken)) + points_of(accepted(held + points_of(taken), rest, spacing))
+  }
+}
+
+// Nor does it make any to leave out the rows that the held points crowd.
+pub proof fn crowded_rows_can_go_first(held: [Point], rows: [Row], spacing: Spacing) {
+  claim accepted(held, uncrowded(held, rows, spacing), spacing) == accepted(held, rows, spacing)
+
+  if rows.last() is some(last) {
+    rest = rows[..rows.size - 1]
+    left = uncrowded(held, rest, spacing)
+    crowded_rows_can_go_first(held, rest, spacing)
+    prove rows == rest + [last]
+    if any_is_close(held, last.point, spacing) {
+      prove uncrowded(held, rows, spacing) == left
+    } else {
+      prove uncrowded(held, rows, spacing) == left + [last] and (left + [last])[..left.size] == left
+    }
+  }
+}
+
+pub spec fn uncrowded(held: [Point], rows: [Row], spacing: Spacing) -> [Row] {
+  rows.filter(row => not any_is_close(held, row.point, spacing))
+}
+
+// What the sieve picks from some rows' places is just what the plain way accepts of those rows.
+pub proof fn both_ways_agree(
+  lattice: Lattice,
+  spacing: Spacing,
+  held: [Point],
+  rows: [Row],
+  held_places: [Place],
+  places: [Place],
+  picks: [u32],
+) {
+  require are_places_of(lattice, held_places, held), are_places_of(lattice, places, points_of(rows))
+  require lattice.thins(held_places, places, picks, lattice.reach(spacing))
+
+  claim are_picked(accepted(held, rows, spacing), rows, picks)
+
+  measures_agree(lattice, spacing, held_places, held, places, points_of(rows))
+  measures_agree(lattice, spacing, places, points_of(rows), places, points_of(rows))
+  prove every at in 0..rows.size { points_of(rows)[at] == rows[at].point }
+  prove every at in 0..rows.size {
+    lattice.any_crowds(held_places, places[at], lattice.reach(spacing))
+      == any_is_close(held, rows[at].point, spacing)
+  }
+
+  prove every at in 0..rows.size { gives_way(held, rows, picks, at, spacing) } by {
+    prove lattice.gives_way(held_places, places, picks, at, lattice.reach(spacing))
+  }
+
+  only_one_choice(held, rows, picks, spacing, rows.size, picks.size)
+  prove rows[..rows.size] == rows and picks[..picks.size] == picks
+}
+
+pub spec fn are_places_of(lattice: Lattice, places: [Place], points: [Point]) -> Bool {
+  places.size == points.size
+    and every at in 0..places.size { lattice.is_at(places[at], points[at]) }
+}
+
+pub spec fn are_picked(chosen: [Row], rows: [Row], picks: [u32]) -> Bool {
+  chosen.size == picks.size and every n in 0..picks.size { rows.get(picks[n]) == chosen[n] }
+}
