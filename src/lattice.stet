@@ -1,6 +1,8 @@
 // Scanners write a fixed number of decimals, and a site is small, so a scan's points usually lie on
 // a lattice that one 64-bit word can address. Nothing is rounded: a point that's off it has no
 // place.
+must only panic explicitly
+
 part proofs/lattice
 
 import cpu/simd512
@@ -126,6 +128,8 @@ fn share_bits(spans: [Position; 3]) -> [Bits; 3]? {
 }
 
 fn Axis.centered(low: Billionths, span: Position, bits: Bits, shift: Shift) -> Axis {
+  require span < 1 << bits
+
   last = (1 << bits) - 1
   Axis { corner: low - (last - span) / 2, last, shift }
 }

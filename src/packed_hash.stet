@@ -4,6 +4,8 @@
 // Those bits are a place's position modulo a box that's larger than a cell and its surroundings. If
 // the spacing is too many steps for that, they leave out the finest detail, and the few distances
 // that are then too close to call are measured again on the whole places.
+must only panic explicitly
+
 part proofs/packed_grid, proofs/packed_chains, proofs/packed_search
 
 import masks
@@ -340,7 +342,7 @@ inline fn PackedHash.add(edit self, place: Place, key: Key, word: Word) {
   spec filled = self
   if not @grid.is_exact() {
     @indexes.grow_to(@buckets.size, [0; bucket_capacity])
-    @indexes[link][lane] = u32(@places.size)
+    @indexes[link][lane] = u32.of(@places.size) else panic("a set has under 2^32 points")
     @places.push(place)
   }
 
@@ -398,7 +400,7 @@ inline fn PackedHash.add_bucket(
 
   var bucket = [word; 16]
   (bucket[key_lane], bucket[link_lane]) = (key, next)
-  added = Link(@buckets.size)
+  added = Link.of(@buckets.size) else panic("a set has under 2^32 points")
   @buckets.push(bucket)
   @counts.push(1)
   if before == no_bucket {
@@ -491,7 +493,7 @@ type Index = u32 where it < max_places
 pub fn Scratch.new() -> Scratch { Scratch {} }
 
 simd fn Scratch.locate(edit self, grid: Grid, slots: [Link], places: [Place]) {
-  require places.size <= max_places
+  require places.size <= max_places, slots.size > 0
   claim @has_located(places, grid, slots)
 
   simd512.enable()
@@ -523,6 +525,7 @@ pub fn PackedHash.find_crowded(self, places: [Place], edit scratch: Scratch) {
   @search_first_buckets(places, edit scratch)
   var going = @list_searches(places, edit scratch)
   while going > 0 {
+    invariant going <= 8 * max_places
     invariant @are_valid(places, scratch.searches, going) and @are_right(places, scratch.is_crowded)
     invariant every at in 0..places.size {
       if @must_find(places, at) {
@@ -575,7 +578,7 @@ simd fn PackedHash.list_searches(self, places: [Place], edit scratch: Scratch) -
     scratch.is_crowded[at] == @first_surely_crowds(places[at])
   }
 
-  claim @are_valid(places, scratch.searches, result)
+  claim result <= 8 * max_places and @are_valid(places, scratch.searches, result)
   claim every at in 0..places.size {
     if @must_find(places, at) {
       scratch.is_crowded[at] or @is_pending(places, at, scratch.searches, result)
@@ -585,7 +588,9 @@ simd fn PackedHash.list_searches(self, places: [Place], edit scratch: Scratch) -
   simd512.enable()
   var listed: Size = 0
   for first in 0..places.size by 64 {
-    invariant first % 64 == 0 and @are_valid(places, scratch.searches, listed)
+    invariant first % 64 == 0
+      and listed <= 8 * min(first, max_places)
+      and @are_valid(places, scratch.searches, listed)
     invariant every at in 0..min(first, places.size) {
       if @must_find(places, at) {
         scratch.is_crowded[at] or @is_pending(places, at, scratch.searches, listed)
@@ -634,6 +639,8 @@ inline fn PackedHash.list_block(
     scratch.is_crowded[at] == @first_surely_crowds(places[at])
   }
 
+  proved require listed + 8 * 64 <= max_searches
+  claim result <= listed + 8 * 64
   claim @adds_to(places, (old scratch).searches, listed, scratch.searches, result)
   claim every at in first..min(first + 64, places.size) {
     if @must_find(places, at) {
@@ -681,6 +688,8 @@ inline fn PackedHash.list_own(
     }
   }
 
+  proved require listed + 64 <= max_searches
+  claim result <= listed + 64
   claim @adds_to(_places, (old scratch).searches, listed, scratch.searches, result)
   claim @has_listed(_places, first, wanted, 0, [false; 3], scratch.searches, result)
 
@@ -691,6 +700,7 @@ inline fn PackedHash.list_own(
       if has_bit(_rest.mask, j) { has_bit(wanted, j) }
     }
 
+    invariant count <= listed + masks.first_set_bit(_rest.mask)
     invariant @adds_to(_places, (old scratch).searches, listed, scratch.searches, count)
     invariant @has_listed(_places, first, wanted, _rest.mask, [false; 3], scratch.searches, count)
 
@@ -725,6 +735,8 @@ inline fn PackedHash.list_neighbors(
     }
   }
 
+  proved require listed + 64 <= max_searches
+  claim result <= listed + 64
   claim @adds_to(_places, (old scratch).searches, listed, scratch.searches, result)
   claim @has_listed(_places, first, wanted, 0, axes, scratch.searches, result)
 
@@ -735,6 +747,7 @@ inline fn PackedHash.list_neighbors(
       if has_bit(_rest.mask, j) { has_bit(wanted, j) }
     }
 
+    invariant count <= listed + masks.first_set_bit(_rest.mask)
     invariant @adds_to(_places, (old scratch).searches, listed, scratch.searches, count)
     invariant @has_listed(_places, first, wanted, _rest.mask, axes, scratch.searches, count)
 
@@ -766,6 +779,7 @@ inline fn PackedHash.list(
   listed: Size,
   edit searches: Searches,
 ) -> Size {
+  proved require listed < max_searches
   proved require @are_valid(places, searches, listed)
     and (search.link == no_bucket or @is_valid(places, search))
   claim @adds_to(places, old searches, listed, searches, result) and result <= listed + 1
@@ -790,7 +804,7 @@ simd fn PackedHash.advance(
   proved require @are_valid(_places, scratch.searches, count)
     and @are_right(_places, scratch.is_crowded)
   claim @are_valid(_places, scratch.searches, result.0) and @are_right(_places, scratch.is_crowded)
-  claim @are_doubts(_places, scratch.doubts, result.1)
+  claim result.0 <= count and @are_doubts(_places, scratch.doubts, result.1)
   claim @loses_none(_places, old scratch, count, scratch, result.0, result.1)
 
   simd512.enable()

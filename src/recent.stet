@@ -1,5 +1,7 @@
 // Thins a batch of places among themselves. It's a small spatial hash that stays in one core's
 // cache. An accepted place is put in each cell that's within its reach, so a search needs only one.
+must only panic explicitly
+
 part proofs/recent
 
 import masks
@@ -97,6 +99,7 @@ simd fn hash_all(lattice: Lattice, reach: Reach, places: [Place]) -> Hashes {
 // Accepts each place in turn unless an accepted one of these crowds it, and returns their
 // positions.
 pub simd fn Recent.thin(edit self, places: [Place]) -> List<u32> {
+  require places.size <= 1 << 32
   claim @lattice.thins([], places, result, @reach)
 
   simd512.enable()

@@ -1,6 +1,8 @@
 // Chooses a set's places, a batch at a time. All cores drop those that are crowded already, which
 // is most of them. No place is ever taken back, so they'd be crowded when their turn came too. The
 // rest can only be crowded by each other, and one core takes them in order.
+must only panic explicitly
+
 part proofs/sieve
 
 import ./lattice { Bounds, Lattice, Place, Reach, place_bytes, places_in }
@@ -73,6 +75,7 @@ pub fn Sieve.new(
 
 // Accepts each of these places in turn unless an accepted one crowds it, and returns those.
 pub fn Sieve.offer(edit self, places: [u8]) -> Picks {
+  require places.size < place_bytes << 32
   spec offered = places_in(places)
   claim if @bounds.has_all(old @held, @lattice) and @bounds.has_all(offered, @lattice) {
     @lattice.thins(old @held, offered, result.positions, @reach)
@@ -124,7 +127,8 @@ pub spec fn Picks.are_from(self, offered: [Place]) -> Bool {
 // Returns the places of the batch that starts at `batch`, apart from those that the set crowds.
 fn Sieve.uncrowded(edit self, places: [u8], batch: Size) -> Picks {
   spec offered = places_in(places)
-  proved require batch <= offered.size
+  proved require batch <= offered.size < 1 << 32
+  claim result.places.size <= offered.size
   claim @contents().leave(offered, result, batch, min(batch + @sizes.batch_size, offered.size))
 
   contents: ProofOnly<Contents> = proof_only(@contents())
@@ -148,9 +152,15 @@ fn Sieve.uncrowded(edit self, places: [u8], batch: Size) -> Picks {
 
   var left = Picks {}
   for n, part in @parts {
+    invariant left.places.size <= share_start(sizes, batch, count, n)
     invariant contents.leave(offered, left, batch, share_start(sizes, batch, count, n))
 
     spec earlier = left
+    proof few_are_in_order(
+      part.left.positions,
+      share_start(sizes, batch, count, n),
+      share_start(sizes, batch, count, n + 1),
+    )
     left.places.extend(part.left.places)
     left.positions.extend(part.left.positions)
     proof shares_join(
@@ -183,7 +193,7 @@ fn Sieve.add_all(edit self, places: [Place]) {
   @held = proof_only(@held + places)
   proof contents_grow(was, places)
   prove @contents().are_in(@hash)
-  @size += places.size
+  @size = Size.of(@size + places.size) else panic("a set has under 2^56 points")
   if @witnesses is none and @squares is some(squares) {
     if squares.count <= free_squares + squares_per_place * @size {
       @witnesses = Witnesses.new(squares)
@@ -205,7 +215,7 @@ fn Part.sift(
   contents: ProofOnly<Contents>,
 ) {
   spec offered = places_in(all)
-  proved require first <= end <= offered.size
+  proved require first <= end <= offered.size < 1 << 32
     and if witnesses is some(table) { contents.include(table) }
   claim contents.spare(offered, @left, first, end)
 

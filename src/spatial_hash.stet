@@ -1,5 +1,7 @@
 // A set of points that can quickly say whether any of them crowds another point. Only the cells
 // that hold a point take any room, so its size doesn't depend on how far the site extends.
+must only panic explicitly
+
 part proofs/spatial_hash
 
 import ./geometry { Cell, Cells, Grid, Point, Spacing, any_is_close, crowds, is_close }
@@ -161,7 +163,8 @@ pub fn SpatialHash.add(edit self, point: Point) {
   }
 
   @buckets.push(Bucket { points: [point; bucket_capacity], count: 1, older: newest })
-  @slots[at] = Slot { tag, newest: Link(@buckets.size) }
+  added = Link.of(@buckets.size) else panic("a set has under 2^32 points")
+  @slots[at] = Slot { tag, newest: added }
   proof slot_is_set(old @slots, at, @slots[at])
   proof bucket_is_added(@grid, old @slots, @slots, old @buckets, @buckets, point)
   if @used_slots * 2 > @slots.size { @slots = doubled(@slots) }

@@ -3,6 +3,8 @@
 //
 // One pass can't make all the sets: a point that's accepted for a fine set could then crowd a later
 // one that a coarse set needs.
+must only panic explicitly
+
 import ./geometry { Grid, Point, Spacing, any_is_close, crowds }
 import ./rules { points_of }
 import ./spatial_hash { SpatialHash }

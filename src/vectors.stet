@@ -1,4 +1,6 @@
 // Small pieces of vector code, which each become an instruction or two.
+must only panic explicitly
+
 import masks
 
 pub spec fn low_half(word: u32) -> i16 { i16.wrap(word) }

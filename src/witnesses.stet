@@ -2,6 +2,8 @@
 // squares about one spacing wide, and each remembers one accepted place, roughly. Sixteen places at
 // a time are measured against the four nearest squares' witnesses, and dropped only if one surely
 // crowds them.
+must only panic explicitly
+
 part proofs/witnesses
 
 import masks
@@ -237,6 +239,14 @@ inline fn Witnesses.add(edit self, home: u32, witness: Witness, _place: Place) {
     }
   }
 
+  // So only a place that's out of bounds can panic.
+  prove if @squares.has(_place) { home < @table.size } by {
+    unfold @squares.is_witness(witness, home, _place)
+    square_is_exact(@squares, _place, u32(1) << @squares.square_bits, 0, 0)
+  }
+
+  if home >= @table.size { panic("the place is within the bounds") }
+
   lowest = min(@table[home] -% 1, witness -% 1) +% 1
   prove lowest == @table[home] or lowest == witness
   @owners =
@@ -262,7 +272,7 @@ pub spec fn Witnesses.keeps(self, places: [Place], kept: [u32], end: Int) -> Boo
 // Stores the positions of the places that no witness surely crowds in `kept`, in order, and returns
 // how many there are. The places that are `coming` next are only fetched ahead of time.
 pub simd fn Witnesses.sift(self, places: [u8], coming: [u8], edit kept: [u32]) -> Size {
-  require kept.size * place_bytes >= places.size, kept.size <= 1 << 32
+  require kept.size * place_bytes >= places.size, places.size < place_bytes << 32
   proved require @is_sound()
   spec all = places_in(places)
   claim result <= kept.size and @keeps(all, kept[..result], all.size)
@@ -349,7 +359,7 @@ inline fn Witnesses.keep(
   before: Size,
 ) -> Size {
   spec end = min(first + 64, places.size)
-  proved require before <= first < places.size <= kept.size <= 1 << 32
+  proved require before <= first < places.size <= min(kept.size, 1 << 32)
     and @keeps(places, kept[..before], first)
   proved require every k in 0..64 {
     if first + k < end {

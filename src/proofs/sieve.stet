@@ -331,3 +331,15 @@ proof fn batch_is_done(
     }
   }
 }
+
+proof fn few_are_in_order(positions: [u32], from: Int, to: Int) {
+  require from <= to, are_in_order(positions, from, to)
+
+  claim positions.size <= to - from
+
+  prove every n in 0..positions.size { positions[n] >= from + n }
+
+  if positions.size > 0 {
+    prove positions[positions.size - 1] >= from + positions.size - 1
+  }
+}
