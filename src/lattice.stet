@@ -20,7 +20,7 @@ pub type Place = u64
 pub type Position = Int where 0 <= it < 1 << max_axis_bits
 pub type Decimals = Int where 0 <= it <= 9
 
-type Corner = Int where -decimal.limit - (1 << max_axis_bits) <= it <= decimal.limit
+pub type Corner = Int where -decimal.limit - (1 << max_axis_bits) <= it <= decimal.limit
 type Bits = Int where 0 <= it <= max_axis_bits
 type Shift = Int where 0 <= it <= 2 * max_axis_bits
 
@@ -155,7 +155,7 @@ const steps: [Int; 10] = [
 ]
 
 // In billionths.
-inline fn step_of(decimals: Decimals) -> Int { steps[decimals] }
+pub inline fn step_of(decimals: Decimals) -> Int { steps[decimals] }
 
 spec fn Axis.has(self, length: Int, step: Int) -> Bool {
   require step > 0
@@ -194,7 +194,7 @@ inline fn Axis.position_at(self, length: Billionths, step: Int) -> Position? {
   if length % step == 0 and 0 <= position <= @last { position } else { none }
 }
 
-inline fn Lattice.place_at(self, x: Position, y: Position, z: Position) -> Place {
+pub inline fn Lattice.place_at(self, x: Position, y: Position, z: Position) -> Place {
   proved require x <= @axes[0].last, y <= @axes[1].last, z <= @axes[2].last
   claim @axes[0].position(result) == x by bits
   claim @axes[1].position(result) == y by bits

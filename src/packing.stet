@@ -1,6 +1,8 @@
 // Packs a line of a scan into two words: the point's place, and a tag that has the point's priority
 // and the line's offset in the file. How to pack them is guessed from a sample, so a line may not
 // fit.
+must only panic explicitly
+
 import ./lattice { Decimals, Lattice, Place }
 import ./priority { Priority }
 import ./xyz { Block, Row }
@@ -9,6 +11,7 @@ import ./xyz { Block, Row }
 pub type Tag = u64
 
 pub data Packing { lattice: Lattice, ranking: Ranking?, offset_bits: OffsetBits }
+  where (ranking?.last else 0) < 1 << (63 - offset_bits)
 
 pub type OffsetBits = Int where 0 <= it <= 57
 
@@ -56,6 +59,8 @@ pub fn Packing.guess(
 
 // Leaves as much room on each side of the sample's priorities as `bits` allow.
 fn Ranking.guess(sample: Block, priority: Priority, bits: RankBits) -> Ranking {
+  claim if succeeds { result.last < 1 << bits }
+
   values = sample.rows.map(row => value_in(sample.line(row), priority))
   var decimals: Decimals = 0
   for value in values {
@@ -85,16 +90,30 @@ fn whole_number(value: F64, decimals: Decimals) -> Whole? {
 }
 
 fn Ranking.rank(self, line: [u8]) -> Size {
+  claim if succeeds { result <= @last }
+
   whole = whole_number(value_in(line, @priority), @decimals) else fail DoesNotFit {}
   if not (0 <= whole - @first <= @last) { fail DoesNotFit {} }
   whole - @first
 }
 
+pub spec fn Packing.offset_in(self, tag: Tag) -> u64 { tag & ((u64(1) << @offset_bits) - 1) }
+
 // Packs a row of `text`, whose line is at `offset` in the file.
 pub fn Packing.pack(self, text: [u8], row: Row, offset: Size) -> (Place, Tag) {
-  require offset < 1 << @offset_bits
+  require offset < 1 << @offset_bits, row.start <= row.end <= text.size
+  claim if succeeds {
+    @lattice.is_at(result.0, row.point) and @offset_in(result.1) == offset
+  }
 
   place = @lattice.place_of(row.point) else fail DoesNotFit {}
   rank = if @ranking is some(ranking) { ranking.rank(text[row.start..row.end]) } else { 0 }
-  (place, u64(rank) << @offset_bits | u64(offset))
+  (place, @tag_of(rank, offset))
+}
+
+inline fn Packing.tag_of(self, rank: Size, offset: Size) -> Tag {
+  proved require offset < 1 << @offset_bits and rank < 1 << (63 - @offset_bits)
+  claim @offset_in(result) == offset and result >> @offset_bits == rank by { cases @offset_bits }
+
+  u64(rank) <<% @offset_bits | u64(offset)
 }

@@ -1,10 +1,16 @@
 // Packs lines with vector instructions, if they're written as most of the scan's are: one separator
 // between columns, and a fixed number of decimals in each. Any other line is read by xyz.
+must only panic explicitly
+
+part proofs/usual_cells, proofs/usual_lines
+
 import masks
 import cpu/simd512
-import ./lattice { Decimals }
+import ./decimal
+import ./lattice { Axis, Corner, Decimals }
 import ./packing { DoesNotFit, Entries, Packing }
-import ./xyz { Block }
+import ./vectors { either, first_bits }
+import ./xyz { Block, Row }
 
 // The text has to have this many bytes, of any value, before its first line and after its last.
 pub const margin = 128
@@ -21,7 +27,9 @@ const columns = 4
 type Written = Int where 0 <= it <= 7
 
 // How a scan's lines are written. `decimals` is for each of the columns that are read.
-pub data Layout { separator: u8 = ' ', decimals: [Written; columns] = [0; columns] }
+pub data Layout { separator: Separator = ' ', decimals: [Written; columns] = [0; columns] }
+
+type Separator = u8 where it is ' ' | '\t' | ',' | ';'
 
 // Returns the layout that most of the sample's lines have. A wrong guess only costs time.
 pub fn Layout.guess(sample: Block, packing: Packing) -> Layout {
@@ -29,7 +37,8 @@ pub fn Layout.guess(sample: Block, packing: Packing) -> Layout {
   var counts = Map<Layout, Int>()
   for row in sample.rows {
     line = sample.line(row)
-    separator = line.first_where(byte => byte is ' ' | '\t' | ',' | ';') else continue
+    first = line.first_where(byte => Separator.of(byte) is not none) else continue
+    separator = Separator.of(first) else continue
     cells = line.split(separator).list()
     decimals = [1, 2, 3, priority_column].filter_map(
       column => Written.of((try cells.get(column - 1)).cut('.').1?.size else 0)
@@ -43,7 +52,9 @@ pub fn Layout.guess(sample: Block, packing: Packing) -> Layout {
 }
 
 // How to turn a column's text into its part of a place or a tag.
-data Format {
+type Format {
+  written: Written,
+  decimals: Decimals,
   fraction_bytes: Bytes,  // with the point
   fraction_mask: u64,     // where they are in the word that ends the column
   zeros: u64,             // what they'd be if each digit were 0
@@ -52,10 +63,11 @@ data Format {
   whole_scale: u32,
   fraction_scale: u32,
   negation: u64,  // all ones if the number is to be negated
-  first: Int,
+  first: Corner,
   last: u64,
   shift: Shift,
 }
+  claim @has_masks() and @has_scales() and @last <= 1 << 56
 
 type Bytes = Int where 0 <= it <= 8
 type Shift = Int where 0 <= it < 64
@@ -67,22 +79,25 @@ const top_bits: u64 = 0x8080_8080_8080_8080
 fn Format.new(
   written: Written,
   decimals: Decimals,
-  first: Int,
+  first: Corner,
   last: Size,
   shift: Shift,
 ) -> Format {
+  claim result.decimals == decimals and result.first == first and result.last == last
+  claim result.shift == shift and result.negation == 0
+
   used = min(written, decimals)
-  point = if written == 0 { "" } else { "." }
+  fraction_bytes = if written == 0 { 0 } else { written + 1 }
   Format {
-    fraction_bytes: point.size + written,
-    fraction_mask: word_ending_with([u8(0xff)].repeat(point.size + written)),
-    zeros: word_ending_with(point + "0".repeat(written)),
-    to_overflow: word_ending_with(
-      [u8(0x7f)].repeat(point.size) + [u8(0x76)].repeat(used) + [u8(0x7f)].repeat(written - used)
-    ),
+    written,
+    decimals,
+    fraction_bytes,
+    fraction_mask: last_bytes(0xff, fraction_bytes),
+    zeros: zeros_of(written),
+    to_overflow: overflows_of(written, used),
     unused_bits: 8 * (written - used),
-    whole_scale: u32(10.pow(decimals)),
-    fraction_scale: u32(10.pow(decimals - used)),
+    whole_scale: powers_of_ten[decimals],
+    fraction_scale: powers_of_ten[decimals - used],
     negation: 0,
     first,
     last: u64(last),
@@ -90,7 +105,31 @@ fn Format.new(
   }
 }
 
-fn word_ending_with(bytes: [u8]) -> u64 { ([u8(0)].repeat(8 - bytes.size) + bytes).load_le64(0) }
+const powers_of_ten: [u32; 10] = [
+  1, 10, 100, 1000, 10_000, 100_000, 1_000_000, 10_000_000, 100_000_000, 1_000_000_000,
+]
+
+// Returns a word that ends with `count` of this byte.
+fn last_bytes(byte: u8, count: Bytes) -> u64 {
+  if count == 0 { 0 } else { (u64(byte) * 0x0101_0101_0101_0101) <<% (64 - 8 * count) }
+}
+
+// The point and then zeros.
+fn zeros_of(written: Written) -> u64 {
+  if written == 0 { 0 } else { u64('.') <<% (56 - 8 * written) | last_bytes('0', written) }
+}
+
+// Only the digits that are used can be above 0, and the point has to be a point.
+fn overflows_of(written: Written, used: Written) -> u64 {
+  require used <= written
+
+  digits = last_bytes(0xff, written) & ~last_bytes(0xff, written - used)
+  if written == 0 {
+    0
+  } else {
+    (above_nine & digits) | (last_bytes(0x7f, written + 1) & ~digits)
+  }
+}
 
 // One column of a group of lines: the eight bytes before each point, the eight that end each cell,
 // and where in its line each cell ends.
@@ -112,92 +151,220 @@ data Group {
 
 // `starts` is where the lines of a stretch start.
 pub type Reader {
-  packing: Packing,
-  separator: u8,
+  pub readonly packing: Packing,
+  separator: Separator,
   formats: [Format; columns],
   group: Group = Group {},
   starts: List<Size>,
 }
+  claim @starts.size == stretch_bytes + 2 * group_lines and are_formats_of(@packing, @formats)
 
 pub fn Reader.new(packing: Packing, layout: Layout) -> Reader {
-  var formats = [Format.new(0, 0, 0, 0, 0); columns]
-  for at, axis in packing.lattice.axes {
-    formats[at] =
-      Format.new(layout.decimals[at], packing.lattice.decimals, axis.corner, axis.last, axis.shift)
-  }
+  claim result.packing == packing
 
-  if packing.ranking is some(ranking) {
-    formats[3] = Format.new(
-      layout.decimals[3],
-      ranking.decimals,
-      ranking.first,
-      ranking.last,
-      packing.offset_bits,
-    )
-    if ranking.priority.direction is :highest_first { formats[3].negation = u64.max_value() }
-  }
-
+  lattice = packing.lattice
+  formats = [
+    axis_format(lattice.axes[0], layout.decimals[0], lattice.decimals),
+    axis_format(lattice.axes[1], layout.decimals[1], lattice.decimals),
+    axis_format(lattice.axes[2], layout.decimals[2], lattice.decimals),
+    rank_format(packing, layout.decimals[3]),
+  ]
   starts = List.filled(stretch_bytes + 2 * group_lines, Size(0))
   Reader { packing, separator: layout.separator, formats, starts }
+}
+
+fn axis_format(axis: Axis, written: Written, decimals: Decimals) -> Format {
+  Format.new(written, decimals, axis.corner, axis.last, axis.shift)
+}
+
+fn rank_format(packing: Packing, written: Written) -> Format {
+  claim result.shift == packing.offset_bits
+
+  ranking = packing.ranking else return Format.new(0, 0, 0, 0, packing.offset_bits)
+  var format =
+    Format.new(written, ranking.decimals, ranking.first, ranking.last, packing.offset_bits)
+  if ranking.priority.direction is :highest_first { format.negation = u64.max_value() }
+  format
 }
 
 // Adds an entry for each point. Apart from its margins, `text` has whole lines that each end with
 // LF, and the first of them is at `offset` in the file.
 pub fn Reader.pack(edit self, text: [u8], offset: Size, edit entries: Entries) {
-  require text.size >= 2 * margin
+  require 0 <= text.size - 2 * margin <= min(1 << @packing.offset_bits, Size.largest()) - offset
+
+  // It gives the points that xyz reads, in order, and fails if xyz would. Ranks are only tested.
+  spec window = Window { text, origin: offset - margin, packing: old @packing }
+  claim if succeeds and text[text.size - margin - 1] == '\n' {
+    window.is_packed(margin, text.size - margin, old entries, entries)
+  }
 
   end = text.size - margin
   var waiting = 0
   @starts[0] = margin
   for at in margin..end by stretch_bytes {
-    lines =
-      waiting + find_lines(text, at, min(at + stretch_bytes, end), edit @starts[waiting + 1..])
+    invariant 0 <= waiting < group_lines and (at < end or waiting == 0)
+    invariant window.has_lines(@starts, waiting, min(at, end))
+    invariant window.is_packed(margin, @starts[0], old entries, entries)
+
+    spec had = @starts
+    stop = min(at + stretch_bytes, end)
+    found = find_lines(text, at, stop, edit @starts[waiting + 1..])
+    proof lines_are_found(window, had, @starts, waiting, found, at, stop)
+    lines = waiting + found
 
     // Only the last group is left short.
     ready = if at + stretch_bytes < end { lines - lines % group_lines } else { lines }
     for first in 0..ready by group_lines {
-      @pack_group(text, first, min(group_lines, ready - first), offset - margin, edit entries)
+      invariant window.is_packed(margin, @starts[min(first, ready)], old entries, entries)
+
+      spec earlier = entries
+      count = min(group_lines, ready - first)
+      @pack_group(text, first, count, offset - margin, edit entries)
+      proof packing_goes_on(
+        window,
+        margin,
+        @starts[first],
+        @starts[first + count],
+        old entries,
+        earlier,
+        entries,
+      )
     }
 
     waiting = lines - ready
+    spec listed = @starts
     @starts.copy_items(ready, 0, waiting + 1)
+    proof lines_are_moved(window, listed, @starts, ready, waiting, stop)
   }
+}
+
+// Some whole lines of a file between their margins, which would start at `origin` in the file.
+pub spec data Window { text: List<u8>, origin: Int, packing: Packing }
+
+// Xyz reads each line from `from` to `to`, and `now` has gained just their points and offsets.
+pub spec fn Window.is_packed(self, from: Int, to: Int, was: Entries, now: Entries) -> Bool {
+  opaque
+  rows = @rows(from, to)
+  from <= to
+    and (every at in from..to {
+      if @is_line_start(at) { @is_read(at) }
+    })
+    and was.places.is_prefix_of(now.places)
+    and was.tags.is_prefix_of(now.tags)
+    and @are_entries_of(rows, now.places[was.places.size..], now.tags[was.tags.size..])
+}
+
+spec fn Window.are_entries_of(self, rows: [Row], places: [u64], tags: [u64]) -> Bool {
+  places.size == rows.size
+    and tags.size == rows.size
+    and every n in 0..rows.size { @is_entry_of(rows[n], places[n], tags[n]) }
+}
+
+spec fn Window.is_entry_of(self, row: Row, place: u64, tag: u64) -> Bool {
+  opaque
+  @packing.lattice.is_at(place, row.point) and @packing.offset_in(tag) == @origin + row.start
+}
+
+spec fn Window.is_line_start(self, at: Int) -> Bool { at == margin or @text.get(at - 1) == '\n' }
+
+spec fn Window.is_read(self, at: Int) -> Bool {
+  opaque
+  0 <= at <= @text.size <= 1 << 48 and xyz.read_line(@text, at) returns _
+}
+
+spec fn Window.row_at(self, at: Int) -> Row? {
+  opaque
+  if 0 <= at <= @text.size <= 1 << 48 and xyz.read_line(@text, at) returns (found, _) {
+    found
+  } else {
+    none
+  }
+}
+
+spec fn Window.rows(self, from: Int, to: Int) -> [Row] {
+  decreases to - from
+
+  if to <= from { return [] }
+  earlier = @rows(from, to - 1)
+  if @is_line_start(to - 1) and @row_at(to - 1) is some(row) { earlier + [row] } else { earlier }
 }
 
 // Stores the offset after each LF from `from` to `to`, and returns how many there are.
 simd fn find_lines(text: [u8], from: Size, to: Size, edit starts: [Size]) -> Size {
-  require to + margin <= text.size
+  require from <= to <= from + stretch_bytes,
+    to + margin <= text.size,
+    starts.size >= stretch_bytes + 2
+  claim if succeeds {
+    result <= stretch_bytes
+      and lists_feeds(text, from, to, starts, result)
+      and has_no_lone_return(text, from, to)
+  }
 
   simd512.enable()
-  var count: Size = 0, returns: u64 = 0
+  var count: Size = 0, any_return: u64 = 0
   for at in from..to by 64 {
+    invariant (at - from) % 64 == 0
+      and count <= min(at - from, stretch_bytes)
+      and lists_feeds(text, from, min(at, to), starts, count)
+    invariant any_return != 0 or every k in from..min(at, to) { text[k] != '\r' }
+
     var feeds = masks.bitmask_x64(k => text[at + k] == '\n')
-    returns |= masks.bitmask_x64(k => text[at + k] == '\r')
-    if at + 64 > to { feeds &= (1 << (to - at)) - 1 }
+    new_returns = masks.bitmask_x64(k => text[at + k] == '\r')
+    prove new_returns != 0 or every k in at..at + 64 { text[k] != '\r' } by {
+      no_bit_is_set(text, at, new_returns)
+    }
+
+    any_return |= new_returns
+    if at + 64 > to { feeds = first_bits(feeds, to - at) }
 
     // Two are stored whether or not they're there, which usually saves a mispredicted branch.
     total = count + feeds.count_ones()
+    spec block = Feeds { text, from, at, end: min(at + 64, to), total }
+    proof listing_starts(block, feeds, starts, count)
     loop {
-      edit pair = starts[count..count + 2]
-      for edit start in pair {
-        start = at + feeds.trailing_zeros() + 1
-        feeds = masks.clear_first_set_bit(feeds)
-      }
+      invariant count <= total and block.is_listing(feeds, starts, count)
 
+      store_next(at, edit feeds, edit starts, count, proof_only(block))
+      store_next(at, edit feeds, edit starts, count + 1, proof_only(block))
       count += 2
       if count >= total { break }
     }
 
+    proof listing_ends(block, feeds, starts, count)
     count = total
   }
 
-  if returns != 0 {
+  if any_return != 0 {
     var lone: u8 = 0
-    for at in from..to { lone |= u8((text[at] == '\r') & (text[at + 1] != '\n')) }
+    for at in from..to {
+      invariant lone != 0 or has_no_lone_return(text, from, at)
+
+      lone |= u8((text[at] == '\r') & (text[at + 1] != '\n'))
+    }
+
     if lone != 0 { fail DoesNotFit {} }
   }
 
   count
+}
+
+// Moves the first of the feeds in the 64 bytes from `at` to `starts[n]`.
+inline fn store_next(
+  at: Size,
+  edit feeds: u64,
+  edit starts: [Size],
+  n: Size,
+  block: ProofOnly<Feeds>,
+) {
+  proved require at == block.at
+    and at + 65 <= 1 << 56
+    and n < starts.size
+    and block.is_listing(feeds, starts, n)
+  claim block.is_listing(feeds, starts, n + 1)
+
+  starts[n] = at + masks.first_set_bit(feeds) + 1
+  feeds = masks.clear_first_set_bit(feeds)
+  proof one_more_is_listed(block, old feeds, old starts, starts, n)
 }
 
 // `origin` is where `text` would start in the file.
@@ -210,33 +377,96 @@ fn Reader.pack_group(
   edit entries: Entries,
 ) {
   require count <= group_lines
+  spec window = Window { text, origin, packing: old @packing }
+  proved require first + group_lines < @starts.size
+    and window.fits()
+    and window.are_lines(@starts, first, first + count)
+  claim if succeeds {
+    window.is_packed(@starts[first], @starts[first + count], old entries, entries)
+  }
 
   starts = @starts[first..first + group_lines + 1]
+  prove window.are_lines(starts, 0, count) by {
+    prove every n in 0..count + 1 { starts[n] == @starts[first + n] }
+  }
+
   priority_column = @packing.ranking?.priority.column else 0
   edit group = @group
   group.cut(text, starts[..count + 1], @separator, @formats, priority_column)
+  spec cut = group
   is_usual = group.convert(starts, @formats, priority_column > 0, origin)
+  prove every line in 0..count {
+    if group.faults[line] == 0 {
+      window.is_line_entry(starts[line], group.places[line], group.tags[line])
+    }
+  } by {
+    prove starts[..count + 1][line] == starts[line]
+      and cut.is_cut(line, text, starts[line], @separator, @formats)
+    usual_line_is_right(window, group, line, starts[line], starts[line + 1], @separator, @formats)
+  }
 
   var kept = count
-  if not is_usual {
+  if is_usual {
+    proof all_lines_are_usual(window, starts, group.places, group.tags, count)
+  } else {
+    spec converted = group
     kept = 0
     for line in 0..count {
+      invariant kept <= line
+        and window.has_entries(starts[0], starts[line], group.places[..kept], group.tags[..kept])
+      invariant every later in line..count {
+        group.places[later] == converted.places[later]
+          and group.tags[later] == converted.tags[later]
+      }
+
+      spec before = group
+      proof line_is_added(
+        window,
+        starts[0],
+        starts[line],
+        starts[line + 1],
+        group.places[..kept],
+        group.tags[..kept],
+      )
       (group.places[kept], group.tags[kept]) = if group.faults[line] == 0 {
         (group.places[line], group.tags[line])
       } else {
         pack_plainly(@packing, text, starts[line], origin) else continue
       }
 
+      prove window.is_line_entry(starts[line], group.places[kept], group.tags[kept])
+      prove group.places[..kept + 1] == before.places[..kept] + [group.places[kept]]
+      prove group.tags[..kept + 1] == before.tags[..kept] + [group.tags[kept]]
       kept += 1
     }
   }
 
   entries.places.extend(group.places[..kept])
   entries.tags.extend(group.tags[..kept])
+  proof entries_are_added(
+    window,
+    starts[0],
+    starts[count],
+    old entries,
+    entries,
+    group.places[..kept],
+    group.tags[..kept],
+  )
 }
 
 // Returns none for a line that has no point.
 fn pack_plainly(packing: Packing, text: [u8], start: Size, origin: Int) -> (u64, u64)? {
+  spec window = Window { text, origin, packing }
+  proved require window.fits()
+    and margin <= start
+    and any feed in start..text.size - margin { text[feed] == '\n' }
+  claim if succeeds {
+    match result {
+      some((place, tag)) => window.is_line_entry(start, place, tag)
+      none => window.is_read(start) and window.row_at(start) is none
+    }
+  }
+
   (found, _) = xyz.read_line(text, start) catch _ { fail DoesNotFit {} }
   row = try found
   packing.pack(text, row, origin + row.start)
@@ -252,24 +482,48 @@ simd fn Group.cut(
   priority_column: Int,
 ) {
   require 1 <= starts.size <= group_lines + 1
+  proved require every line in 0..starts.size - 1 { margin <= starts[line] <= text.size - margin }
+  claim every line in 0..starts.size - 1 { @is_cut(line, text, starts[line], separator, formats) }
 
   simd512.enable()
-  var fraction_bytes = [Bytes(0); columns]
-  for at, format in formats { fraction_bytes[at] = format.fraction_bytes }
-
+  fraction_bytes: [Bytes; columns] = [
+    formats[0].fraction_bytes,
+    formats[1].fraction_bytes,
+    formats[2].fraction_bytes,
+    formats[3].fraction_bytes,
+  ]
   for line in 0..starts.size - 1 {
+    invariant every done in 0..line { @is_cut(done, text, starts[done], separator, formats) }
+
     around = text[starts[line] - 16..starts[line] + 80]
     separators = masks.bitmask_x64(k => around[16 + k] == separator)
 
     // Each bit is the end of a cell, though perhaps of one in a later line.
-    all_ends = separators | masks.bitmask_x64(k => around[16 + k] is '\r' | '\n')
-    var ends = all_ends, end = 0
-    for axis in 0..3 {
-      end = ends.trailing_zeros()
-      ends = masks.clear_first_set_bit(ends)
-      @cells[axis].copy(line, around, end, fraction_bytes[axis])
-    }
-
+    all_ends = either(separators, masks.bitmask_x64(k => around[16 + k] is '\r' | '\n'))
+    prove are_ends(all_ends, text, starts[line], separator)
+    var ends = all_ends
+    spec start = starts[line]
+    _ = @cells[0].copy_next(
+      line,
+      around,
+      edit ends,
+      fraction_bytes[0],
+      proof_only(Line { text, start, separator }),
+    )
+    _ = @cells[1].copy_next(
+      line,
+      around,
+      edit ends,
+      fraction_bytes[1],
+      proof_only(Line { text, start, separator }),
+    )
+    var end = @cells[2].copy_next(
+      line,
+      around,
+      edit ends,
+      fraction_bytes[2],
+      proof_only(Line { text, start, separator }),
+    )
     @after_z[line] = around[17 + end]
     if priority_column == 0 { continue }
 
@@ -292,6 +546,34 @@ simd fn Group.cut(
   }
 }
 
+// Copies the cell that ends at the first of `ends`, which it takes and returns.
+inline fn Cells.copy_next(
+  edit self,
+  line: Size,
+  around: [u8],
+  edit ends: u64,
+  fraction_bytes: Bytes,
+  of: ProofOnly<Line>,
+) -> Int {
+  proved require line < group_lines
+    and 16 <= of.start <= of.text.size - 80
+    and around == of.text[of.start - 16..of.start + 80]
+  proved require of.text.size <= 1 << 48 and are_ends(ends, of.text, of.start, of.separator)
+  claim are_ends(ends, of.text, of.start, of.separator) and result == @ends[line]
+  claim @is_cut(line, of.text, of.start, of.separator, fraction_bytes)
+  claim every other in 0..group_lines {
+    other == line
+      or @ends[other] == (old @ends)[other]
+        and @wholes[other] == (old @wholes)[other]
+        and @fractions[other] == (old @fractions)[other]
+  }
+
+  end = masks.first_set_bit(ends)
+  ends = masks.clear_first_set_bit(ends)
+  @copy(line, around, end, fraction_bytes)
+  end
+}
+
 // `around` has 16 bytes before the line.
 inline fn Cells.copy(edit self, line: Size, around: [u8], end: Int, fraction_bytes: Bytes) {
   @wholes[line] = around.load_le64(8 + end - fraction_bytes)
@@ -308,10 +590,23 @@ simd fn Group.convert(
   origin: Int,
 ) -> Bool {
   require starts.size == group_lines + 1
+  claim every line in 0..group_lines {
+    if @faults[line] == 0 {
+      @is_converted(line, starts[line], starts[line + 1], formats, origin)
+    }
+  }
+
+  claim if result {
+    every line in 0..group_lines { @faults[line] == 0 }
+  }
 
   simd512.enable()
-  var faulty = [u8(0); group_lines], cell_starts = [u8(0); group_lines]
+  var faulty = [u8(0); group_lines]
   for line in 0..group_lines {
+    invariant every done in 0..line {
+      faulty[done] != 0 or @ends_well(done, starts[done], starts[done + 1])
+    }
+
     last_end = max(@cells[2].ends[line], @cells[3].ends[line])
     line_size = u8.wrap(min(starts[line + 1] -% starts[line], 64))
 
@@ -320,23 +615,51 @@ simd fn Group.convert(
   }
 
   for line in 0..group_lines {
+    invariant every done in 0..line {
+      @faults[done] == faulty[done]
+        and @places[done] == 0
+        and @tags[done] == u64.wrap(origin +% starts[done])
+    }
+
     @faults[line] = u64(faulty[line])
     @places[line] = 0
     @tags[line] = u64.wrap(origin +% starts[line])
   }
 
-  for axis in 0..3 {
-    add_numbers(@cells[axis], cell_starts, formats[axis], edit @places, edit @faults)
-    for line in 0..group_lines { cell_starts[line] = @cells[axis].ends[line] +% 1 }
-  }
-
+  add_numbers(@cells[0], [0; group_lines], formats[0], edit @places, edit @faults)
+  add_numbers(@cells[1], @cells[0].next_starts(), formats[1], edit @places, edit @faults)
+  add_numbers(@cells[2], @cells[1].next_starts(), formats[2], edit @places, edit @faults)
   if has_priority {
     add_numbers(@cells[3], @priority_starts, formats[3], edit @tags, edit @faults)
   }
 
+  prove every line in 0..group_lines {
+    has_low_bits(@tags[line], u64.wrap(origin +% starts[line]), formats[3].shift)
+  } by {
+    ranks_leave_offsets(
+      u64.wrap(origin +% starts[line]),
+      @cells[3].number(line, @priority_starts[line], formats[3]).position,
+      formats[3].shift,
+    )
+  }
+
   var any_fault: u64 = 0
-  for fault in @faults { any_fault |= fault }
+  for line, fault in @faults {
+    invariant any_fault != 0 or every done in 0..line { @faults[done] == 0 }
+
+    any_fault |= fault
+  }
+
   any_fault == 0
+}
+
+// Where the cell after each of these starts.
+inline fn Cells.next_starts(self) -> [u8; group_lines] {
+  claim every line in 0..group_lines { result[line] == @ends[line] +% 1 }
+
+  var starts = [u8(0); group_lines]
+  for line in 0..group_lines { starts[line] = @ends[line] +% 1 }
+  starts
 }
 
 // Adds each cell's number to its word, or else sets its fault.
@@ -347,42 +670,102 @@ simd fn add_numbers(
   edit words: [u64; group_lines],
   edit faults: [u64; group_lines],
 ) {
+  claim every line in 0..group_lines {
+    cells.number(line, cell_starts[line], format)
+      .is_added(format, (old words)[line], (old faults)[line], words[line], faults[line])
+  }
+
   simd512.enable()
   var whole_sizes = [u8(0); group_lines]
   for line in 0..group_lines {
+    invariant every done in 0..line {
+      whole_sizes[done] == cells.ends[done] -% cell_starts[done] -% u8(format.fraction_bytes)
+    }
+
     whole_sizes[line] = cells.ends[line] -% cell_starts[line] -% u8(format.fraction_bytes)
   }
 
   for at in 0..group_lines by 8 {
+    invariant at % 8 == 0 and every line in 0..min(at, group_lines) {
+      cells.number(line, cell_starts[line], format)
+        .is_added(format, (old words)[line], (old faults)[line], words[line], faults[line])
+    }
+
+    invariant every line in at..group_lines {
+      words[line] == (old words)[line] and faults[line] == (old faults)[line]
+    }
+
     var wholes = [u64(0); 8], fractions = [u64(0); 8], negatives = [u64(0); 8], bad = [u64(0); 8]
     for k in 0..8 {
-      whole_size = u64(whole_sizes[at + k])
-      spare_bits = Int((0 -% whole_size) & 7) * 8
-      signed = (cells.wholes[at + k] ^ zero_digits) >> spare_bits
-      is_negative = signed & 0xff == '-' ^ '0'
-      whole = (if is_negative { signed & ~0xff } else { signed }) <<% spare_bits
-      fraction = (cells.fractions[at + k] & format.fraction_mask) ^ format.zeros
+      invariant every done in 0..k {
+        Digits {
+          whole: wholes[done],
+          fraction: fractions[done],
+          negative: negatives[done],
+          bad: bad[done],
+        } == cells.digits(at + done, cell_starts[at + done], format)
+      }
 
-      not_digits = whole | (whole +% above_nine) | fraction | (fraction +% format.to_overflow)
-      least_size: u64 = if is_negative { 2 } else { 1 }
-      bad[k] = if (whole_size < least_size) | (whole_size > 8) { top_bits } else { not_digits }
-      negatives[k] = if is_negative { ~format.negation } else { format.negation }
-      (wholes[k], fractions[k]) = (whole, fraction <<% format.unused_bits)
+      digits = format.digits(cells.wholes[at + k], cells.fractions[at + k], whole_sizes[at + k])
+      (wholes[k], fractions[k], negatives[k], bad[k]) =
+        (digits.whole, digits.fraction, digits.negative, digits.bad)
     }
 
     (units, parts) = (values_of(wholes), values_of(fractions))
     for k in 0..8 {
-      size = u64(u32.wrap(units[k])) * u64(format.whole_scale)
-        +% u64(u32.wrap(parts[k])) * u64(format.fraction_scale)
-      position = (size ^ negatives[k]) -% negatives[k] -% u64.wrap(format.first)
-      words[at + k] |= position <<% format.shift
-      faults[at + k] |= if position > format.last { top_bits } else { bad[k] & top_bits }
+      invariant every line in 0..at + k {
+        cells.number(line, cell_starts[line], format)
+          .is_added(format, (old words)[line], (old faults)[line], words[line], faults[line])
+      }
+
+      invariant every line in at + k..group_lines {
+        words[line] == (old words)[line] and faults[line] == (old faults)[line]
+      }
+
+      number = format.number(units[k], parts[k], negatives[k], bad[k])
+      prove number == cells.number(at + k, cell_starts[at + k], format)
+      words[at + k] |= number.position <<% format.shift
+      faults[at + k] |= number.fault
     }
   }
 }
 
+// A cell's digits, one in each byte. `negative` is all ones if its number is to be negated, and
+// one of `bad`'s bytes has its top bit set if it isn't written as the format says.
+data Digits { whole: u64, fraction: u64, negative: u64, bad: u64 }
+
+// Takes the eight bytes before a cell's point and the eight that end it.
+inline fn Format.digits(self, before_point: u64, before_end: u64, size: u8) -> Digits {
+  whole_size = u64(size)
+  spare_bits = Int((0 -% whole_size) & 7) * 8
+  signed = (before_point ^ zero_digits) >> spare_bits
+  is_negative = signed & 0xff == '-' ^ '0'
+  whole = (if is_negative { signed & ~0xff } else { signed }) <<% spare_bits
+  fraction = (before_end & @fraction_mask) ^ @zeros
+
+  not_digits = whole | (whole +% above_nine) | fraction | (fraction +% @to_overflow)
+  least_size: u64 = if is_negative { 2 } else { 1 }
+  Digits {
+    whole,
+    fraction: fraction <<% @unused_bits,
+    negative: if is_negative { ~@negation } else { @negation },
+    bad: if (whole_size < least_size) | (whole_size > 8) { top_bits } else { not_digits },
+  }
+}
+
+data Number { position: u64, fault: u64 }
+
+// Takes the values of a cell's whole and fraction, and the rest of its Digits.
+inline fn Format.number(self, units: u64, parts: u64, negative: u64, bad: u64) -> Number {
+  size = u64(u32.wrap(units)) * u64(@whole_scale) +% u64(u32.wrap(parts)) * u64(@fraction_scale)
+  position = (size ^ negative) -% negative -% u64.wrap(@first)
+  Number { position, fault: if position > @last { top_bits } else { bad & top_bits } }
+}
+
 // Joins each word's eight digits into four pairs, those into two fours, and those into one number.
 inline fn values_of(words: [u64; 8]) -> [u64; 8] {
+  claim every k in 0..8 { result[k] == decimal.value_of_bytes(words[k]) } by { cases k }
+
   var digits = [u8(0); 64], pairs = [i16(0); 32], fours = [i32(0); 16], values = [u64(0); 8]
   for k in 0..8 { digits.store_le64(8 * k, words[k]) }
   for k in 0..32 { pairs[k] = i16(digits[2 * k]) * 10 + i16(digits[2 * k + 1]) }

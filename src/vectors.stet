@@ -45,6 +45,12 @@ pub inline fn both(a: u64, b: u64) -> u64 {
   a & b
 }
 
+pub inline fn either(a: u64, b: u64) -> u64 {
+  claim every k in 0..64 { has_bit(result, k) == (has_bit(a, k) or has_bit(b, k)) } by bits
+
+  a | b
+}
+
 // Clears the bits from `count` on.
 pub inline fn first_bits(mask: u64, count: Int) -> u64 {
   require count > 0

@@ -2,7 +2,7 @@
 // and any others are carried along unread.
 must only panic explicitly
 
-import ./decimal { Billionths }
+import ./decimal { Billionths, is_usual, usual_end, usual_value }
 import ./geometry { Point }
 
 // A point, and where its line is in the block's text. `end` comes before the line's ending.
@@ -85,6 +85,15 @@ fn cell(line: [u8], column: Column) -> [u8]? {
 // Returns the line's row if it has one, and where the next line starts.
 pub inline fn read_line(text: [u8], at: Size) -> (Row?, Size) {
   require at <= text.size
+  claim if succeeds and result.0 is some(row) {
+    at <= row.start <= row.end <= text.size and every k in at..row.end { text[k] != '\n' }
+  }
+
+  claim if has_usual_point(text, at) and ends_well(text, at) {
+    succeeds and result.0 is some(row) and row.start == at and is_usual_point(row.point, text, at)
+  }
+
+  proof if has_usual_point(text, at) { decimal.usual_is_written(text, at) }
 
   // Files that were joined together can have a mark or a heading on any line.
   start = if text[at..].starts_with(byte_order_mark) { at + byte_order_mark.size } else { at }
@@ -96,6 +105,36 @@ pub inline fn read_line(text: [u8], at: Size) -> (Row?, Size) {
   }
 
   (Row { point, start, end }, next)
+}
+
+// The line starts with three usual numbers, which have one separator after each.
+pub spec fn has_usual_point(text: [u8], at: Int) -> Bool {
+  x_end = usual_end(text, at)
+  y_end = usual_end(text, x_end + 1)
+  z_end = usual_end(text, y_end + 1)
+  is_usual(text, at)
+    and is_usual(text, x_end + 1)
+    and is_usual(text, y_end + 1)
+    and text.get(x_end) is some(' ' | '\t' | ',' | ';')
+    and text.get(y_end) == text.get(x_end)
+    and (text.get(z_end) is some('\r' | '\n')
+      or text.get(z_end) == text.get(x_end)
+        and text.get(z_end + 1) is not some(' ' | '\t' | ',' | ';'))
+}
+
+pub spec fn is_usual_point(point: Point, text: [u8], at: Int) -> Bool {
+  y_start = usual_end(text, at) + 1
+  z_start = usual_end(text, y_start) + 1
+  point.x == usual_value(text, at)
+    and point.y == usual_value(text, y_start)
+    and point.z == usual_value(text, z_start)
+}
+
+// The line ends with LF or CR LF.
+pub spec fn ends_well(text: [u8], at: Int) -> Bool {
+  0 <= at and any feed in at..text.size {
+    text[feed] == '\n' and every k in at..feed - 1 { text[k] != '\r' }
+  }
 }
 
 inline fn skip_line_ending(text: [u8], end: Size) -> Size {
@@ -116,6 +155,15 @@ pub fn is_remark(line: [u8]) -> Bool {
 }
 
 inline fn read_point(text: [u8], start: Size) -> Point {
+  claim if has_usual_point(text, start) { succeeds and is_usual_point(result, text, start) }
+
+  proof if has_usual_point(text, start) {
+    y_start = usual_end(text, start) + 1
+    decimal.usual_is_written(text, start)
+    decimal.usual_is_written(text, y_start)
+    decimal.usual_is_written(text, usual_end(text, y_start) + 1)
+  }
+
   (x, after_x, y_start) = read_column(text, text.skip(start, blank))
   if after_x is :end_of_line { fail Problem.too_few_columns }
 
@@ -132,6 +180,26 @@ inline fn read_point(text: [u8], start: Size) -> Point {
 
 // Returns a coordinate, the separator that follows it, and where the next column starts.
 inline fn read_column(text: [u8], at: Size) -> (Billionths, Separator, Size) {
+  spec stop = usual_end(text, at)
+  spec is_alone = text.get(stop + 1) is not some(' ' | '\t' | ',' | ';')
+  claim if succeeds { result.2 <= text.size }
+  claim if is_usual(text, at) and text.get(stop) is some('\r' | '\n') {
+    succeeds and result.0 == usual_value(text, at) and result.1 is :end_of_line
+  }
+
+  claim if is_usual(text, at) and text.get(stop) is some(' ' | '\t' | ',' | ';') and is_alone {
+    succeeds and result.0 == usual_value(text, at) and result.2 == stop + 1 and match text[stop] {
+      ',' => result.1 is :comma
+      ';' => result.1 is :semicolon
+      else => result.1
+        == if text.get(stop + 1) is some('\r' | '\n') | none {
+          Separator.end_of_line
+        } else {
+          Separator.blanks
+        }
+    }
+  }
+
   (coordinate, end) = decimal.read(text, at) catch problem {
     fail if problem is :too_large { Problem.too_large } else { Problem.not_a_number }
   }
