@@ -2,7 +2,7 @@
 import server/scenarios {
   CommandResult, check_all_or_nothing, check_concurrent, read_file, run_command, write_file,
 }
-import ./model { Gap, Sample }
+import ./model { Entry, Gap, Sample }
 
 const row_of_five = "0 0 0 a\n1 0 0 b\n2 0 0 c\n3 0 0 d\n4 0 0 e\n"
 
@@ -127,6 +127,57 @@ test "so they are for a scan that can't be packed" (
     expect run_command("scan {gap}e-1 -o sets {option}").exit_code == 0
     expect read_file("sets/spacing-{F64(gap) / 10.0}.xyz")
       == stray + model.text_of(model.sets([], ordered, [gap])[0])
+  })
+}
+
+fn summary_of(gap: Gap, point_count: Size, markers: [Entry]) -> Text {
+  crowded = List
+    .filled_by(markers.size, at => at)
+    .count(at => markers[..at].any(earlier => model.is_within(earlier, markers[at], gap)))
+  note = match crowded {
+    0 => ""
+    1 => " (1 marker crowds an earlier one)"
+    else => " ({crowded} markers crowd an earlier one)"
+  }
+
+  "spacing-{F64(gap) / 10.0}.xyz: {point_count.with_noun("point", "points")}{note}\n"
+}
+
+test "either way, each set has the heading and the markers, and the summary is the model's" (
+  marked: List<Sample>,
+  scanned: List<Sample>,
+  is_lowest_first: Bool,
+  has_stray: Bool,
+) with scenarios {
+  (markers, scan) = (model.entries(marked, "m"), model.entries(scanned, "s"))
+  option = if is_lowest_first { "--lowest-first 3" } else { "" }
+  ordered = scan.sorted_by(entry => if is_lowest_first { entry.sample.z } else { 0 })
+  (heading, first) = ("# site\nx y z\n", if has_stray { stray } else { "" })
+  gaps: List<Gap> = [12, 9, 6, 3, 1]
+  with_tool(() => {
+    write_file("markers", model.text_of(markers))
+    write_file("scan", heading + first + model.text_of(scan))
+    result = run_command("scan 1.2 0.9 0.6 0.3 0.1 -m markers -o sets {option}")
+    var summary = ""
+    for level, set in model.sets(markers, ordered, gaps) {
+      summary += summary_of(gaps[level], set.size + Int(has_stray), markers)
+      expect read_file("sets/spacing-{F64(gaps[level]) / 10.0}.xyz")
+        == heading + model.text_of(markers) + first + model.text_of(set[markers.size..])
+    }
+
+    expect result == CommandResult { stdout: summary }
+  })
+}
+
+test "markers that take several pieces are all kept, and all crowd the scan" with scenarios {
+  note = "x".repeat(point_file.usual_piece_bytes)
+  (markers, last) = ("0 0 0 {note}\n0.5 0 0 {note}\n4 0 0\n", each("", stray))
+  with_tool(() => {
+    write_file("markers", markers)
+    write_file("scan", row_of_five + last)
+    expect run_command("scan 1 -m markers -o sets").stdout
+      == "spacing-1.xyz: {5 + last.lines().size} points (1 marker crowds an earlier one)\n"
+    expect read_file("sets/spacing-1.xyz") == markers + "2 0 0 c\n3 0 0 d\n" + last
   })
 }
 

@@ -1,4 +1,5 @@
 import system { FakeDisk }
+import tasks
 
 with Fs, Disk, FileInfo, FileControl = FakeDisk.new()
 
@@ -54,6 +55,13 @@ test "the first bad line is reported, by its number in the file" (piece_bytes: P
 test "a file that grows or shrinks between passes is refused" {
   file = file_of("1 2 3\n4 5 6\n")
   io.open_to_write("scan").resize(each(6, 13))
+  expect lines_of(file, 4) fails io.Error { reason: :changed, .. }
+}
+
+test "so is one that's rewritten at the same size" {
+  file = file_of("1 2 3\n4 5 6\n")
+  _ = tasks.sleep(2s)
+  io.open_to_write("scan").write_at(0, "7")
   expect lines_of(file, 4) fails io.Error { reason: :changed, .. }
 }
 

@@ -61,6 +61,11 @@ test "so they do with any ranks" (ranks_of_runs: List<List<u32>>, shelves: Small
   expect_stable_sort(runs, runs.first() else [], shelves, Sizes { slab_bits: 3 })
 }
 
+test "each bit of a rank counts, in a slab that's sorted whole" {
+  ranks = List.filled_by(43, bit => u64(1) << bit)
+  expect_stable_sort([ranks.reversed(), ranks], [], 1, Sizes {})
+}
+
 test "a stray rank in the sample doesn't widen the slabs" {
   ranks = List.filled_by(100, n => u64(1000 + n)) + [0, 1 << 40]
   split = Split.guess(ranks.map(rank => rank << offset_bits), offset_bits, Sizes { slab_bits: 6 })

@@ -106,6 +106,15 @@ test "each kind of damage, at each byte of a line" {
   }
 }
 
+// Every column is a number that fits, so a reader that miscounts them gets a wrong rank.
+test "extra blanks before the priority's column don't change which one that is" {
+  priority = Priority { column: each(4..9), direction: :lowest_first }
+  (line, extra) = ("1 2 3 4 5 6 7 8 9\n", each(" ", "\t", "\t0", "0\t", "\u{c}0"))
+  for at in 0..line.size - 1 {
+    expect_same_entries(line, line + line[..at] + extra + line[at..] + line, priority)
+  }
+}
+
 test "a column can end on either side of the last byte that's looked at" {
   filler = "x".repeat(each(48..60))
   scan = "1 2 3 {filler} 45\n1 2 3 {filler} 456 7\n"
