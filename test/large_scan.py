@@ -43,10 +43,11 @@ def text_of(points):
     return "".join(line for _, _, line in points)
 
 
-def check(scan, options, expected):
-    folder = Path(f"{scan}-sets{len(options)}")
+def check(scan, options, expected, cores=None):
+    folder = Path(f"{scan}-sets{len(options)}-{cores}")
     command = [os.environ["PROGRAM"], scan, *SPACINGS, "-m", "markers", "-o", folder, *options]
-    subprocess.run(command, check=True, stdout=subprocess.DEVNULL)
+    limit = {"STET_CORES": str(cores)} if cores else {}
+    subprocess.run(command, check=True, stdout=subprocess.DEVNULL, env=os.environ | limit)
     for name, text in zip(SPACINGS, expected, strict=True):
         assert (folder / f"spacing-{name}.xyz").read_text() == text, f"{folder} differs at {name}"
 
@@ -75,3 +76,7 @@ brightest_first = list(expected_sets(markers, sorted(scan, key=lambda point: -po
 for name in "once", "repeated", "unpackable":
     check(name, [], in_file_order)
     check(name, ["--highest-first", "4"], brightest_first)
+
+for cores in 1, 3:
+    check("repeated", [], in_file_order, cores)
+    check("repeated", ["--highest-first", "4"], brightest_first, cores)
