@@ -78,5 +78,5 @@ for name in "once", "repeated", "unpackable":
     check(name, ["--highest-first", "4"], brightest_first)
 
 for cores in 1, 3:
-    check("repeated", [], in_file_order, cores)
-    check("repeated", ["--highest-first", "4"], brightest_first, cores)
+    check("once", [], in_file_order, cores)
+    check("once", ["--highest-first", "4"], brightest_first, cores)

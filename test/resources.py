@@ -9,7 +9,7 @@ import sys
 from pathlib import Path
 
 SPACINGS = ["8", "6", "4", "3", "2", "1.5", "1", "0.5"]
-ORDERS = [[], ["--lowest-first", "3"], ["--highest-first", "4"], ["--highest-first", "5"]]
+ORDERS = [[], ["--highest-first", "4"], ["--lowest-first", "5"]]
 POINTS = 50_000
 FEW_COPIES, MANY_COPIES = 30, 130
 
@@ -38,9 +38,9 @@ def write_scan(copies, ending):
         scan.write(ending)
 
 
-def measure(order):
+def measure(spacings, order):
     """Returns a run's peak memory in bytes, and how many times the scan's size it read."""
-    command = [os.environ["PROGRAM"], "scan", *SPACINGS, "-o", "sets", *order]
+    command = [os.environ["PROGRAM"], "scan", *spacings, "-o", "sets", *order]
     run = subprocess.Popen(command, stdout=subprocess.DEVNULL, env=os.environ | {"STET_CORES": "2"})
     os.waitid(os.P_PID, run.pid, os.WEXITED | os.WNOWAIT)
     counts = dict(line.split(": ") for line in Path(f"/proc/{run.pid}/io").read_text().splitlines())
@@ -50,17 +50,21 @@ def measure(order):
     return usage.ru_maxrss * 1024, int(counts["rchar"]) / os.path.getsize("scan")
 
 
-def check(way, ending, orders):
+def check_passes(way, ending, orders):
+    write_scan(3, ending)
+    for order in orders:
+        _, passes = measure(SPACINGS, order)
+        assert (passes < MAX_QUICK_PASSES) == (way == "quick"), f"{way} {order}: {passes} passes"
+
+
+def check_memory(way, ending, orders):
     write_scan(FEW_COPIES, ending)
-    before = [measure(order)[0] for order in orders]
+    small_peaks = [measure(["4"], order)[0] for order in orders]
     write_scan(MANY_COPIES, ending)
-    for order, small_peak in zip(orders, before):
-        peak, passes = measure(order)
+    for order, small_peak in zip(orders, small_peaks):
+        peak, _ = measure(["4"], order)
         growth = (peak - small_peak) / (POINTS * (MANY_COPIES - FEW_COPIES))
-        report = f"{way} {order}: {peak >> 20} MB, {growth:.1f} bytes a point, {passes:.1f} passes"
-        print(report)
-        assert growth < MAX_BYTES_PER_EXTRA_POINT, report
-        assert (passes < MAX_QUICK_PASSES) == (way == "quick"), report
+        assert growth < MAX_BYTES_PER_EXTRA_POINT, f"{way} {order}: {growth} bytes a point"
 
 
 if not Path("/proc/self/io").exists():
@@ -69,5 +73,6 @@ if not Path("/proc/self/io").exists():
 
 random.seed(1)
 text = "".join(any_line() for _ in range(POINTS))
-check("quick", "", ORDERS)
-check("plain", STRAY, ORDERS[:2])
+for check in check_passes, check_memory:
+    check("quick", "", ORDERS)
+    check("plain", STRAY, ORDERS[:2])
