@@ -46,8 +46,21 @@ pub fn Packing.guess(
   priority: Priority?,
   scan_bytes: Size,
 ) -> Packing {
+  claim if succeeds { scan_bytes < 1 << result.offset_bits }
+  claim if succeeds {
+    every block in markers {
+      every row in block.rows { result.lattice.has(row.point) }
+    }
+  }
+
   var points = sample.rows.map(row => row.point)
-  for block in markers { points.append(block.rows.map(row => row.point)) }
+  for at, block in markers {
+    invariant every earlier in markers[..at] {
+      every row in earlier.rows { points.has(row.point) }
+    }
+
+    points.append(block.rows.map(row => row.point))
+  }
 
   offset_bits = u64(scan_bytes).bit_width()
   Packing {

@@ -46,3 +46,10 @@ fn key_of(value: F64, direction: Direction) -> Int {
   size = Int(value.bits() & 0x7fff_ffff_ffff_ffff)
   if (value < 0.0) == (direction is :lowest_first) { -size } else { size }
 }
+
+pub proof fn keys_follow_values(a: F64, b: F64) {
+  require not a.is_nan(), not b.is_nan()
+
+  claim (key_of(a, :lowest_first) < key_of(b, :lowest_first)) == (a < b)
+  claim (key_of(a, :highest_first) < key_of(b, :highest_first)) == (a > b)
+}
