@@ -150,7 +150,6 @@ inline fn load_digits(text: [u8], at: Size) -> (u64, Int) {
     and (result.1 == 8 or not is_digit(text[at + result.1]))
   claim has_digits(result.0, text, at, at + result.1, at)
 
-  proof word_has_bytes(text, at)
   digits_of(text.load_le64(at))
 }
 

@@ -82,10 +82,6 @@ fn decimals_of(points: [Point]) -> Decimals {
     while coordinates(point).any(length => length % step_of(decimals) != 0) {
       invariant every earlier in points[..at] { is_whole(earlier, decimals) }
 
-      prove every earlier in points[..at] { is_whole(earlier, decimals + 1) } by {
-        stays_whole(earlier, decimals)
-      }
-
       decimals += 1
     }
   }
@@ -118,8 +114,6 @@ fn share_bits(spans: [Position; 3]) -> [Bits; 3]? {
 
   var bits = [x, y, z]
   while bits[0] + bits[1] + bits[2] < 64 {
-    invariant bits[0] + bits[1] + bits[2] <= 64 and x <= bits[0] and y <= bits[1] and z <= bits[2]
-
     fewest = if bits[0] <= min(bits[1], bits[2]) { 0 } else if bits[1] <= bits[2] { 1 } else { 2 }
     bits[fewest] += 1
   }
@@ -323,12 +317,9 @@ pub proof fn places_crowd_as_points_do(
   claim lattice.crowds(place_a, place_b, lattice.reach(spacing))
     == (geometry.squared_distance(a, b) < spacing * spacing)
 
-  step = step_of(lattice.decimals)
   x = lattice.gap(place_a, place_b, 0)
   y = lattice.gap(place_a, place_b, 1)
   z = lattice.gap(place_a, place_b, 2)
-  prove a.x - b.x == x * step and a.y - b.y == y * step and a.z - b.z == z * step
-  prove geometry.squared_distance(a, b) == squared_length(x, y, z) * (step * step)
   reach_is_exact(lattice, spacing, squared_length(x, y, z))
 }
 
@@ -346,13 +337,9 @@ pub simd fn Lattice.bounds(self, places: [Place]) -> Bounds {
   simd512.enable()
   masks = per_axis(@axes, axis => axis.mask())
   var least = copy masks, most = [u64(0); 3]
-  for done, place in places {
+  for place in places {
     invariant every at in 0..3 {
       least[at] & masks[at] == least[at] and most[at] & masks[at] == most[at]
-    }
-
-    invariant every earlier in places[..done] {
-      every at in 0..3 { least[at] <= earlier & masks[at] <= most[at] }
     }
 
     for at in 0..3 {

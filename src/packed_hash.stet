@@ -134,11 +134,7 @@ fn bits_to_drop(reach: Reach) -> DroppedBits {
   claim result == 0 or reach.steps >> (result - 1) >= max_word_reach
 
   var bits: DroppedBits = 0
-  while reach.steps >> bits >= max_word_reach {
-    invariant bits == 0 or reach.steps >> (bits - 1) >= max_word_reach
-
-    bits += 1
-  }
+  while reach.steps >> bits >= max_word_reach { bits += 1 }
 
   bits
 }
@@ -146,16 +142,14 @@ fn bits_to_drop(reach: Reach) -> DroppedBits {
 // Places that crowd each other are at most this far apart along an axis, in a Word's units.
 fn word_reach_of(reach: Reach, dropped_bits: DroppedBits) -> WordReach {
   require reach.steps >> dropped_bits < max_word_reach
-  claim reach.steps <= result * (1 << dropped_bits) by { cases dropped_bits }
+  claim reach.steps <= result * (1 << dropped_bits)
 
   reach.steps.ceil_div(1 << dropped_bits)
 }
 
 fn scale_of(word_reach: WordReach, axis: Int) -> Scale {
   require 0 <= axis < 3
-  claim 2 * word_reach * result < 1 << 32 and result * widest_cell(axis) >= 1 << 32 by {
-    cases axis
-  }
+  claim 2 * word_reach * result < 1 << 32 and result * widest_cell(axis) >= 1 << 32
 
   Scale((1 << 32).ceil_div(max(word_reach + 1, least_cell_reach) * cell_tenths[axis] / 10))
 }
@@ -285,11 +279,7 @@ pub fn PackedHash.add_all(edit self, places: [Place], edit scratch: Scratch) {
   }
 
   most_buckets = @buckets.size + places.size
-  while @slots.size < @grid.full_slots.clamp(most_buckets, 4 * most_buckets) {
-    invariant @is_sound()
-
-    @double_slots()
-  }
+  while @slots.size < @grid.full_slots.clamp(most_buckets, 4 * most_buckets) { @double_slots() }
 
   for first in 0..places.size by max_places {
     invariant @is_sound() and @has_gained(old self, places, first)
@@ -330,7 +320,6 @@ inline fn PackedHash.add(edit self, place: Place, key: Key, word: Word) {
     (before, link) = (link, @buckets[link][link_lane])
   }
 
-  prove @chains().is_gap(before, link, key)
   var lane = 0
   if link != no_bucket and @has_room(link, key) {
     lane = Int(@counts[link])
@@ -346,8 +335,6 @@ inline fn PackedHash.add(edit self, place: Place, key: Key, word: Word) {
     @places.push(place)
   }
 
-  prove @is_filled() and @is_linked()
-  prove @is_indexed()
   prove every other: Place { @crowds(other) == filled.crowds(other) }
 }
 
@@ -412,9 +399,6 @@ inline fn PackedHash.add_bucket(
   @owners = proof_only(@owners + [[_place; bucket_capacity]])
   @ranks = proof_only(@ranks.with_one_between(before, next))
   proof insertion_keeps_links((old self).chains(), @chains(), before, next, key)
-  prove every other: Place {
-    @grid.any_crowds(@owners[added], other) == @grid.lattice.crowds(_place, other, @grid.reach)
-  }
 
   added
 }
@@ -431,11 +415,7 @@ fn PackedHash.double_slots(edit self) {
   size = @slots.size
   spec was = @chains()
   @slots.grow_by(size, no_bucket)
-  proof start_splitting(was, @chains())
-  if @buckets.size == 1 {
-    proof finish_splitting(was, @chains())
-    return
-  }
+  if @buckets.size == 1 { return }
 
   for slot in 0..size {
     invariant @chains().is_split_up_to(was, slot) and @is_filled()
@@ -461,8 +441,6 @@ fn PackedHash.double_slots(edit self) {
       link = replace(edit @buckets[link][link_lane], no_bucket)
       proof move_bucket(was, before, @chains(), slot, moved, half, lasts_before, lasts)
     }
-
-    proof finish_chain(was, @chains(), slot, lasts)
   }
 
   proof finish_splitting(was, @chains())
@@ -525,8 +503,6 @@ pub fn PackedHash.find_crowded(self, places: [Place], edit scratch: Scratch) {
   @search_first_buckets(places, edit scratch)
   var going = @list_searches(places, edit scratch)
   while going > 0 {
-    invariant going <= 8 * max_places
-    invariant @are_valid(places, scratch.searches, going) and @are_right(places, scratch.is_crowded)
     invariant every at in 0..places.size {
       if @must_find(places, at) {
         scratch.is_crowded[at] or @is_pending(places, at, scratch.searches, going)
@@ -591,11 +567,6 @@ simd fn PackedHash.list_searches(self, places: [Place], edit scratch: Scratch) -
     invariant first % 64 == 0
       and listed <= 8 * min(first, max_places)
       and @are_valid(places, scratch.searches, listed)
-    invariant every at in 0..min(first, places.size) {
-      if @must_find(places, at) {
-        scratch.is_crowded[at] or @is_pending(places, at, scratch.searches, listed)
-      }
-    }
 
     left =
       first_bits(masks.bitmask_x64(k => not scratch.is_crowded[first + k]), places.size - first)
@@ -606,8 +577,6 @@ simd fn PackedHash.list_searches(self, places: [Place], edit scratch: Scratch) -
     prove block.is_of(places, @grid, scratch.is_crowded) by {
       prove every k in 0..min(64, places.size - first) {
         scratch.sides[first + k] == @grid.located(places[first + k]).sides
-      } by {
-        prove scratch.located(first + k) == @grid.located(places[first + k])
       }
     }
 
@@ -701,7 +670,6 @@ inline fn PackedHash.list_own(
     }
 
     invariant count <= listed + masks.first_set_bit(_rest.mask)
-    invariant @adds_to(_places, (old scratch).searches, listed, scratch.searches, count)
     invariant @has_listed(_places, first, wanted, _rest.mask, [false; 3], scratch.searches, count)
 
     (key, link) = (scratch.keys[first + k], scratch.links[first + k])
@@ -748,7 +716,6 @@ inline fn PackedHash.list_neighbors(
     }
 
     invariant count <= listed + masks.first_set_bit(_rest.mask)
-    invariant @adds_to(_places, (old scratch).searches, listed, scratch.searches, count)
     invariant @has_listed(_places, first, wanted, _rest.mask, axes, scratch.searches, count)
 
     key = scratch.neighbor(first + k, axes)
@@ -787,7 +754,6 @@ inline fn PackedHash.list(
   claim every n in listed + 1..max_searches { searches[n] == (old searches)[n] }
 
   searches[listed] = search
-  prove searches[listed] == search
   listed + Int(search.link != no_bucket)
 }
 
@@ -812,12 +778,7 @@ simd fn PackedHash.advance(
   var going: Size = 0, doubts: Size = 0
   for search in scratch.searches[..min(lookahead, count)] { buckets.prefetch(search.link) }
   for n in 0..count {
-    invariant going <= n and doubts <= n
     invariant every later in n..count { scratch.searches[later] == (old scratch).searches[later] }
-    invariant @are_valid(_places, scratch.searches, going)
-      and @are_right(_places, scratch.is_crowded)
-    invariant @are_doubts(_places, scratch.doubts, doubts)
-    invariant @loses_none(_places, old scratch, n, scratch, going, doubts)
 
     buckets.prefetch(scratch.searches[n + lookahead].link)
     Search { at, key, link } = scratch.searches[n]
@@ -831,9 +792,7 @@ simd fn PackedHash.advance(
     proof bucket_is_searched(self, _places, search, squares, sure, possible)
     scratch.is_crowded[at] |= sure != 0
     if sure != possible {
-      spec before = scratch.doubts
       scratch.doubts[doubts] = Search { at, key: possible, link }
-      proof doubt_is_added(self, _places, before, scratch.doubts, doubts)
       doubts += 1
     }
 
@@ -861,13 +820,6 @@ inline fn PackedHash.settle_doubts(self, places: [Place], count: Size, edit scra
   }
 
   for n in 0..count {
-    invariant @are_right(places, scratch.is_crowded)
-    invariant every at in 0..places.size {
-      if (old scratch).is_crowded[at] or @is_doubted(places, at, scratch.doubts, n) {
-        scratch.is_crowded[at]
-      }
-    }
-
     doubt = scratch.doubts[n]
     if not scratch.is_crowded[doubt.at] and @any_crowds(doubt.link, doubt.key, places[doubt.at]) {
       scratch.is_crowded[doubt.at] = true
@@ -880,7 +832,6 @@ fn PackedHash.any_crowds(self, link: Link, lanes: u32, place: Place) -> Bool {
   claim result == @lanes_crowd(link, lanes, place)
   claim if result { @crowds(place) }
 
-  prove @grid.fills(@buckets[link], @counts[link], @owners[link])
   used = first_bits(lanes, @counts[link])
   for lane in SetBits { mask: used } {
     invariant every k in 0..64 {

@@ -126,7 +126,7 @@ pub fn Packing.pack(self, text: [u8], row: Row, offset: Size) -> (Place, Tag) {
 
 inline fn Packing.tag_of(self, rank: Size, offset: Size) -> Tag {
   proved require offset < 1 << @offset_bits and rank < 1 << (63 - @offset_bits)
-  claim @offset_in(result) == offset and result >> @offset_bits == rank by { cases @offset_bits }
+  claim @offset_in(result) == offset and result >> @offset_bits == rank
 
   u64(rank) <<% @offset_bits | u64(offset)
 }

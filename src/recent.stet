@@ -109,7 +109,6 @@ pub simd fn Recent.thin(edit self, places: [Place]) -> List<u32> {
   spec batch = Batch { lattice, reach, places }
   var accepted = List.filled(places.size, u32(0)), total = 0, clear_of = [u16(0); 64]
   for first in 0..places.size by window {
-    invariant 0 <= total <= min(first, places.size)
     invariant @is_sound() and @has_just(batch, accepted[..total])
     invariant batch.is_done(accepted[..total], first)
 
@@ -120,9 +119,7 @@ pub simd fn Recent.thin(edit self, places: [Place]) -> List<u32> {
     // Measuring first keeps the next loop from waiting on each answer in turn.
     measure(group, left, lattice, reach, edit clear_of)
     before = total
-    spec earlier = accepted[..total]
     total = pick(left, clear_of, first, edit accepted, total, proof_only(batch))
-    prove accepted[..before] == earlier
     for n in before..total {
       invariant @is_sound() and @has_just(batch, accepted[..n])
 
@@ -181,9 +178,6 @@ inline fn Recent.search(
   if fullest > row_capacity {
     for k in 0..size {
       invariant every j in 0..k { (crowding[j] != 0) == @finds(places[first + j]) }
-      invariant every j in k..size {
-        (crowding[j] != 0) == @lanes_crowd(@row_of(places[first + j]), places[first + j])
-      }
 
       if crowding[k] == 0 {
         crowding[k] = u8(@is_spill_crowding(hashes.homes[first + k], group[k]))
@@ -191,10 +185,8 @@ inline fn Recent.search(
     }
   }
 
-  prove every j in 0..size { (crowding[j] != 0) == @finds(places[first + j]) }
   all = masks.bitmask_x16(k => crowding[k] == 0)
   left = all & u16((1 << size) - 1)
-  prove every k in 0..64 { has_bit(left, k) == (k < size and has_bit(all, k)) } by bits
   left
 }
 
@@ -286,7 +278,6 @@ inline fn pick(
   // No place is clear of itself, so each leaves `left` as it's accepted.
   while left != 0 {
     invariant 0 <= from <= size and before <= total <= first + from
-    invariant accepted[..before] == (old accepted)[..before]
     invariant batch.is_done(accepted[..total], first + from)
     invariant every k in 0..64 {
       has_bit(left, k)
@@ -298,22 +289,13 @@ inline fn pick(
     }
 
     k = masks.first_set_bit(left)
-    spec earlier = accepted[..total]
-    spec had = left
-    proof skip_crowded(batch, earlier, first + from, first + k)
     accepted[total] = u32(first + k)
-    proof accept_next(batch, earlier, u32(first + k))
     total += 1
-    prove accepted[..total] == earlier + [u32(first + k)]
     left &= clear_of[k]
-    prove every j in 0..64 {
-      has_bit(left, j) == (has_bit(had, j) and has_bit(clear_of[k], j))
-    } by bits
 
     spec from = k + 1
   }
 
-  proof skip_crowded(batch, accepted[..total], first + from, first + size)
   total
 }
 

@@ -62,12 +62,9 @@ pub proof fn sets_have_no_holes(
   }
 
   held = set_of(markers, scan, coarser)
-  ahead = accepted(points_of(held), scan[..at + 1], spacing)
   blocks_can_be_split(points_of(held), scan[..at + 1], scan[at + 1..], spacing)
   accepted_are_offered(points_of(held), scan[..at + 1], spacing)
   last_is_covered(held, scan[..at + 1], spacing)
-  prove scan == scan[..at + 1] + scan[at + 1..] and (coarser + [spacing])[..coarser.size] == coarser
-  prove (held + ahead).is_prefix_of(set_of(markers, scan, coarser + [spacing]))
 }
 
 // Each set begins with every marker, and with every coarser set.
@@ -105,7 +102,6 @@ pub proof fn blocks_can_be_split(held: [Point], first: [Row], second: [Row], spa
   if second.size > 0 {
     rest = second[..second.size - 1]
     blocks_can_be_split(held, first, rest, spacing)
-    prove (first + second)[..first.size + rest.size] == first + rest
     prove held + points_of(accepted(held, first + rest, spacing))
       == (held + points_of(taken)) + points_of(accepted(held + points_of(taken), rest, spacing))
   }
@@ -117,14 +113,7 @@ pub proof fn crowded_rows_can_go_first(held: [Point], rows: [Row], spacing: Spac
 
   if rows.last() is some(last) {
     rest = rows[..rows.size - 1]
-    left = uncrowded(held, rest, spacing)
     crowded_rows_can_go_first(held, rest, spacing)
-    prove rows == rest + [last]
-    if any_is_close(held, last.point, spacing) {
-      prove uncrowded(held, rows, spacing) == left
-    } else {
-      prove uncrowded(held, rows, spacing) == left + [last] and (left + [last])[..left.size] == left
-    }
   }
 }
 
@@ -149,18 +138,8 @@ pub proof fn both_ways_agree(
 
   measures_agree(lattice, spacing, held_places, held, places, points_of(rows))
   measures_agree(lattice, spacing, places, points_of(rows), places, points_of(rows))
-  prove every at in 0..rows.size { points_of(rows)[at] == rows[at].point }
-  prove every at in 0..rows.size {
-    lattice.any_crowds(held_places, places[at], lattice.reach(spacing))
-      == any_is_close(held, rows[at].point, spacing)
-  }
-
-  prove every at in 0..rows.size { gives_way(held, rows, picks, at, spacing) } by {
-    prove lattice.gives_way(held_places, places, picks, at, lattice.reach(spacing))
-  }
 
   only_one_choice(held, rows, picks, spacing, rows.size, picks.size)
-  prove rows[..rows.size] == rows and picks[..picks.size] == picks
 }
 
 pub spec fn are_places_of(lattice: Lattice, places: [Place], points: [Point]) -> Bool {

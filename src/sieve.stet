@@ -110,7 +110,6 @@ pub fn Sieve.offer(edit self, places: [u8]) -> Picks {
       batch,
       batch + @sizes.batch_size,
     )
-    prove accepted.places == earlier.places + accepted.places[before..]
     @add_all(accepted.places[before..])
   }
 
@@ -155,7 +154,6 @@ fn Sieve.uncrowded(edit self, places: [u8], batch: Size) -> Picks {
     invariant left.places.size <= share_start(sizes, batch, count, n)
     invariant contents.leave(offered, left, batch, share_start(sizes, batch, count, n))
 
-    spec earlier = left
     proof few_are_in_order(
       part.left.positions,
       share_start(sizes, batch, count, n),
@@ -163,16 +161,6 @@ fn Sieve.uncrowded(edit self, places: [u8], batch: Size) -> Picks {
     )
     left.places.extend(part.left.places)
     left.positions.extend(part.left.positions)
-    proof shares_join(
-      contents,
-      offered,
-      earlier,
-      part.left,
-      left,
-      batch,
-      share_start(sizes, batch, count, n),
-      share_start(sizes, batch, count, n + 1),
-    )
   }
 
   left
@@ -222,9 +210,6 @@ fn Part.sift(
   bytes = all[first * place_bytes..end * place_bytes]
   coming = all[min((first + sizes.batch_size) * place_bytes, all.size)..]
   spec share = places_in(bytes)
-  prove every at in 0..end - first { share[at] == offered[first + at] } by {
-    prove bytes.load_le64(at * place_bytes) == all.load_le64((first + at) * place_bytes)
-  }
 
   edit positions = @left.positions
   edit places = @left.places
@@ -241,17 +226,9 @@ fn Part.sift(
   }
 
   spec kept = positions
-  prove contents.spare_within(offered, kept, first, end)
   places.grow_to(positions.size, 0)
   places.truncate(positions.size)
   for at, edit position in positions {
-    invariant places.size == kept.size and positions.size == kept.size
-    invariant every n in 0..at {
-      positions[n] == first + kept[n] and places[n] == share[kept[n]]
-    }
-
-    invariant every n in at..kept.size { positions[n] == kept[n] }
-
     places[at] = bytes.load_le64(position * place_bytes)
     position += u32(first)
   }
@@ -270,35 +247,13 @@ fn Part.search(edit self, hash: PackedHash, share: ProofOnly<Share>) {
   edit places = @left.places
   var kept = 0
   for start in 0..places.size by max_places {
-    invariant share.is_searched(spared, places, positions, kept, min(start, spared.places.size))
-
     end = min(start + max_places, places.size)
-    prove places[start..end] == spared.places[start..end]
     hash.find_crowded(places[start..end], edit @scratch)
-    prove every at in start..end {
-      share.is_answer(spared.places[at], @scratch.is_crowded[at - start])
-    } by {
-      if share.contents.can_take(share.offered) {
-        prove share.contents.bounds.has_all(places[start..end], share.contents.lattice)
-        prove places[start..end][at - start] == spared.places[at]
-      }
-    }
 
     for at in start..end {
       invariant share.is_searched(spared, places, positions, kept, at)
 
-      spec before = Picks { places, positions }
       (places[kept], positions[kept]) = (places[at], positions[at])
-      proof one_more_is_searched(
-        share,
-        spared,
-        before,
-        places,
-        positions,
-        kept,
-        at,
-        @scratch.is_crowded[at - start],
-      )
       kept += Int(not @scratch.is_crowded[at - start])
     }
   }

@@ -99,15 +99,9 @@ pub fn SpatialHash.are_crowded(self, points: [Point]) -> List<Bool> {
   }
 
   @visit_cells(visits, points, edit crowded)
-  prove every k in 0..points.size {
-    crowded[k] or not @cell_crowds(tag_of(@grid.cell_of(points[k])), points[k])
-  } by {
-    prove visits[k].point == k
-  }
 
   visits.clear()
   for at, point in points {
-    invariant every visit in visits { visit.point < points.size }
     invariant every k in 0..at {
       if any_is_close(@points(), points[k], @grid.spacing) {
         crowded[k] or @any_visit_finds(visits, k, points[k])
@@ -131,8 +125,6 @@ inline fn SpatialHash.list_neighbors(self, at: Size, point: Point, edit visits: 
   home = tag_of(@grid.cell_of(point))
   spec near = @grid.cells_near(point)
   for cell in Walk.of(@grid.cells_near(point)) {
-    invariant (old visits).is_prefix_of(visits)
-      and every n in old visits.size..visits.size { visits[n].point == at }
     invariant @any_visit_finds(visits, at, point) or every other: Cell {
       if near.has(other) and @cell_crowds(tag_of(other), point) { _rest.has(other) }
     }
@@ -246,7 +238,6 @@ fn SpatialHash.visit_cells(self, visits: [Visit], points: [Point], edit crowded:
 
   var searches = List.filled(visits.size, Search { point: 0, link: no_bucket }), going = 0
   for at, visit in visits {
-    invariant going <= at and searches.size == visits.size and @are_valid(points, searches, going)
     invariant every n in 0..at {
       if @cell_crowds(visits[n].tag, points[visits[n].point]) {
         @is_pending(points, visits[n].point, searches, going)
@@ -291,23 +282,13 @@ inline fn SpatialHash.advance(
 
   var going: Size = 0
   for n in 0..count {
-    invariant going <= n and @are_valid(points, searches, going) and @are_right(points, crowded)
-    invariant every later in n..count { searches[later] == (old searches)[later] }
-    invariant every at in 0..points.size {
-      if (old crowded)[at] or @is_pending(points, at, old searches, n) {
-        crowded[at] or @is_pending(points, at, searches, going)
-      }
-    }
-
     if n + lookahead < count { @buckets.prefetch(searches[n + lookahead].link - 1) }
     Search { point, link } = searches[n]
     bucket = @buckets[link - 1]
     proof chain_goes_on(self, link, points[point])
     crowded[point] |= bucket.places_crowding(points[point], @grid.spacing) != 0
-    spec before = searches
     searches[going] = Search { point, link: bucket.older }
     goes_on = (bucket.older != no_bucket) & (not crowded[point])
-    proof search_is_listed(self, points, before, searches, going, goes_on)
     going += Int(goes_on)
   }
 
@@ -344,14 +325,11 @@ inline fn slot_for(slots: [Slot], tag: Tag) -> Int {
 
   var at = home_slot(slots, tag)
   while slots[at].newest != no_bucket and slots[at].tag != tag {
-    invariant 0 <= at < slots.size
     invariant is_clear_path(slots, tag, at) or every slot in slots { slot.is_taken_by_other(tag) }
 
-    proof next_slot_wraps(slots.size, at)
     at = (at + 1) & (slots.size - 1)
   }
 
-  proof slot_has_newest(slots, tag, at)
   at
 }
 
@@ -380,7 +358,6 @@ fn doubled(slots: [Slot]) -> List<Slot> {
     proof tag_is_new(slots, done)
     if slot.newest != no_bucket {
       at = slot_for(larger, slot.tag)
-      proof slot_is_set(larger, at, slot)
       larger[at] = slot
     }
   }

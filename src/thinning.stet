@@ -98,8 +98,6 @@ fn Thinner.uncrowded(self, rows: [Row]) -> List<Row> {
 
   var left = List<Row>()
   for at, is_crowded in @accepted.are_crowded(rows.map(row => row.point)) {
-    invariant left == rules.uncrowded(@points, rows[..at], @spacing())
-
     prove is_crowded == any_is_close(@points, rows[at].point, @spacing())
     if not is_crowded { left.push(rows[at]) }
   }

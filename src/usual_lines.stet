@@ -215,8 +215,6 @@ pub fn Reader.pack(edit self, text: [u8], offset: Size, edit entries: Entries) {
     // Only the last group is left short.
     ready = if at + stretch_bytes < end { lines - lines % group_lines } else { lines }
     for first in 0..ready by group_lines {
-      invariant window.is_packed(margin, @starts[min(first, ready)], old entries, entries)
-
       spec earlier = entries
       count = min(group_lines, ready - first)
       @pack_group(text, first, count, offset - margin, edit entries)
@@ -232,9 +230,7 @@ pub fn Reader.pack(edit self, text: [u8], offset: Size, edit entries: Entries) {
     }
 
     waiting = lines - ready
-    spec listed = @starts
     @starts.copy_items(ready, 0, waiting + 1)
-    proof lines_are_moved(window, listed, @starts, ready, waiting, stop)
   }
 }
 
@@ -322,8 +318,6 @@ simd fn find_lines(text: [u8], from: Size, to: Size, edit starts: [Size]) -> Siz
     spec block = Feeds { text, from, at, end: min(at + 64, to), total }
     proof listing_starts(block, feeds, starts, count)
     loop {
-      invariant count <= total and block.is_listing(feeds, starts, count)
-
       store_next(at, edit feeds, edit starts, count, proof_only(block))
       store_next(at, edit feeds, edit starts, count + 1, proof_only(block))
       count += 2
@@ -386,22 +380,16 @@ fn Reader.pack_group(
   }
 
   starts = @starts[first..first + group_lines + 1]
-  prove window.are_lines(starts, 0, count) by {
-    prove every n in 0..count + 1 { starts[n] == @starts[first + n] }
-  }
 
   priority_column = @packing.ranking?.priority.column else 0
   edit group = @group
   group.cut(text, starts[..count + 1], @separator, @formats, priority_column)
-  spec cut = group
   is_usual = group.convert(starts, @formats, priority_column > 0, origin)
   prove every line in 0..count {
     if group.faults[line] == 0 {
       window.is_line_entry(starts[line], group.places[line], group.tags[line])
     }
   } by {
-    prove starts[..count + 1][line] == starts[line]
-      and cut.is_cut(line, text, starts[line], @separator, @formats)
     usual_line_is_right(window, group, line, starts[line], starts[line + 1], @separator, @formats)
   }
 
@@ -412,14 +400,11 @@ fn Reader.pack_group(
     spec converted = group
     kept = 0
     for line in 0..count {
-      invariant kept <= line
-        and window.has_entries(starts[0], starts[line], group.places[..kept], group.tags[..kept])
       invariant every later in line..count {
         group.places[later] == converted.places[later]
           and group.tags[later] == converted.tags[later]
       }
 
-      spec before = group
       proof line_is_added(
         window,
         starts[0],
@@ -435,23 +420,12 @@ fn Reader.pack_group(
       }
 
       prove window.is_line_entry(starts[line], group.places[kept], group.tags[kept])
-      prove group.places[..kept + 1] == before.places[..kept] + [group.places[kept]]
-      prove group.tags[..kept + 1] == before.tags[..kept] + [group.tags[kept]]
       kept += 1
     }
   }
 
   entries.places.extend(group.places[..kept])
   entries.tags.extend(group.tags[..kept])
-  proof entries_are_added(
-    window,
-    starts[0],
-    starts[count],
-    old entries,
-    entries,
-    group.places[..kept],
-    group.tags[..kept],
-  )
 }
 
 // Returns none for a line that has no point.
@@ -493,14 +467,11 @@ simd fn Group.cut(
     formats[3].fraction_bytes,
   ]
   for line in 0..starts.size - 1 {
-    invariant every done in 0..line { @is_cut(done, text, starts[done], separator, formats) }
-
     around = text[starts[line] - 16..starts[line] + 80]
     separators = masks.bitmask_x64(k => around[16 + k] == separator)
 
     // Each bit is the end of a cell, though perhaps of one in a later line.
     all_ends = either(separators, masks.bitmask_x64(k => around[16 + k] is '\r' | '\n'))
-    prove are_ends(all_ends, text, starts[line], separator)
     var ends = all_ends
     spec start = starts[line]
     _ = @cells[0].copy_next(
@@ -603,10 +574,6 @@ simd fn Group.convert(
   simd512.enable()
   var faulty = [u8(0); group_lines]
   for line in 0..group_lines {
-    invariant every done in 0..line {
-      faulty[done] != 0 or @ends_well(done, starts[done], starts[done + 1])
-    }
-
     last_end = max(@cells[2].ends[line], @cells[3].ends[line])
     line_size = u8.wrap(min(starts[line + 1] -% starts[line], 64))
 
@@ -644,11 +611,7 @@ simd fn Group.convert(
   }
 
   var any_fault: u64 = 0
-  for line, fault in @faults {
-    invariant any_fault != 0 or every done in 0..line { @faults[done] == 0 }
-
-    any_fault |= fault
-  }
+  for fault in @faults { any_fault |= fault }
 
   any_fault == 0
 }
@@ -678,10 +641,6 @@ simd fn add_numbers(
   simd512.enable()
   var whole_sizes = [u8(0); group_lines]
   for line in 0..group_lines {
-    invariant every done in 0..line {
-      whole_sizes[done] == cells.ends[done] -% cell_starts[done] -% u8(format.fraction_bytes)
-    }
-
     whole_sizes[line] = cells.ends[line] -% cell_starts[line] -% u8(format.fraction_bytes)
   }
 
@@ -689,10 +648,6 @@ simd fn add_numbers(
     invariant at % 8 == 0 and every line in 0..min(at, group_lines) {
       cells.number(line, cell_starts[line], format)
         .is_added(format, (old words)[line], (old faults)[line], words[line], faults[line])
-    }
-
-    invariant every line in at..group_lines {
-      words[line] == (old words)[line] and faults[line] == (old faults)[line]
     }
 
     var wholes = [u64(0); 8], fractions = [u64(0); 8], negatives = [u64(0); 8], bad = [u64(0); 8]
@@ -764,7 +719,7 @@ inline fn Format.number(self, units: u64, parts: u64, negative: u64, bad: u64) -
 
 // Joins each word's eight digits into four pairs, those into two fours, and those into one number.
 inline fn values_of(words: [u64; 8]) -> [u64; 8] {
-  claim every k in 0..8 { result[k] == decimal.value_of_bytes(words[k]) } by { cases k }
+  claim every k in 0..8 { result[k] == decimal.value_of_bytes(words[k]) }
 
   var digits = [u8(0); 64], pairs = [i16(0); 32], fours = [i32(0); 16], values = [u64(0); 8]
   for k in 0..8 { digits.store_le64(8 * k, words[k]) }

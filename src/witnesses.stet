@@ -201,18 +201,11 @@ pub simd fn Witnesses.add_all(edit self, places: [Place]) {
 
     part = places[first..min(first + stretch, places.size)]
     for at, place in part {
-      invariant every k in 0..at { squares.is_witness(found[k], homes[k], part[k]) }
-
       (found[at], homes[at]) = squares.locate(place, u32(1) << squares.square_bits)
     }
 
     for home in homes[..part.size] { @table.prefetch(home) }
-    for at, home in homes[..part.size] {
-      invariant @is_sound() and @has_only_gained(old self, places)
-
-      prove part[at] == places[first + at]
-      @add(home, found[at], part[at])
-    }
+    for at, home in homes[..part.size] { @add(home, found[at], part[at]) }
   }
 }
 
@@ -241,14 +234,12 @@ inline fn Witnesses.add(edit self, home: u32, witness: Witness, _place: Place) {
 
   // So only a place that's out of bounds can panic.
   prove if @squares.has(_place) { home < @table.size } by {
-    unfold @squares.is_witness(witness, home, _place)
     square_is_exact(@squares, _place, u32(1) << @squares.square_bits, 0, 0)
   }
 
   if home >= @table.size { panic("the place is within the bounds") }
 
   lowest = min(@table[home] -% 1, witness -% 1) +% 1
-  prove lowest == @table[home] or lowest == witness
   @owners =
     proof_only(if lowest == @table[home] { @owners } else { @owners.with_item_at(home, _place) })
   @table[home] = lowest
@@ -285,8 +276,6 @@ pub simd fn Witnesses.sift(self, places: [u8], coming: [u8], edit kept: [u32]) -
   var misses = [u16(0); stretch / lanes]
   var total: Size = 0
   for first in 0..places.size / place_bytes by stretch {
-    invariant total <= min(first, all.size) and @keeps(all, kept[..total], first)
-
     part = places[first * place_bytes..].first_items(stretch * place_bytes)
     count = part.size / place_bytes
     prove count == min(stretch, all.size - first)
@@ -294,7 +283,6 @@ pub simd fn Witnesses.sift(self, places: [u8], coming: [u8], edit kept: [u32]) -
       invariant every k in 0..at { squares.is_query(found[k], corners[k], all[first + k]) }
 
       place = part.load_le64(at * place_bytes)
-      prove place == places.load_le64((first + at) * place_bytes)
       (found[at], corners[at]) = squares.locate(place, squares.half())
     }
 
@@ -320,7 +308,6 @@ pub simd fn Witnesses.sift(self, places: [u8], coming: [u8], edit kept: [u32]) -
       prove every k in at..min(at + lanes, count) {
         has_bit(missed, k - at) or @may_drop(all[first + k])
       } by {
-        prove own[k - at] == found[k] and own_corners[k - at] == corners[k]
         if not has_bit(missed, k - at) {
           only_crowded_places_are_dropped(self, found[k], corners[k], all[first + k])
         }
@@ -335,12 +322,6 @@ pub simd fn Witnesses.sift(self, places: [u8], coming: [u8], edit kept: [u32]) -
         and @keeps(all, kept[..total], first + min(at, count))
 
       missed = first_bits(joined(misses, at / lanes), count - at)
-      prove every k in 0..min(64, count - at) {
-        has_bit(missed, k) or @may_drop(all[first + at + k])
-      } by {
-        prove has_bit(misses[(at + k) / lanes], (at + k) % lanes)
-          or @may_drop(all[first + (at + k)])
-      }
 
       total = @keep(proof_only(all), first + at, missed, edit kept, total)
     }
@@ -379,20 +360,13 @@ inline fn Witnesses.keep(
       and @keeps(places, kept[..total], first + from)
     invariant every j in 0..64 { has_bit(_rest.mask, j) == (j >= from and has_bit(missed, j)) }
 
-    spec earlier = kept[..total]
     prove every at in first + from..first + k { @may_drop(places[at]) } by {
       prove not has_bit(missed, at - first)
     }
 
     kept[total] = u32.wrap(first + k)
     total += 1
-    proof keeping_one_more(self, places, earlier, first + from, u32(first + k))
-    prove kept[..total] == earlier + [u32(first + k)]
     spec from = k + 1
-  }
-
-  prove every at in first + from..end { @may_drop(places[at]) } by {
-    prove not has_bit(missed, at - first)
   }
 
   total
@@ -449,18 +423,6 @@ inline fn joined(misses: [u16; stretch / lanes], at: Int) -> u64 {
 
   (a, b, c, d) = (misses[at], misses[at + 1], misses[at + 2], misses[at + 3])
   all = u64(a) | u64(b) << 16 | u64(c) << 32 | u64(d) << 48
-  prove every k in 0..64 {
-    has_bit(all, k)
-      == if k < 16 {
-        has_bit(a, k)
-      } else if k < 32 {
-        has_bit(b, k - 16)
-      } else if k < 48 {
-        has_bit(c, k - 32)
-      } else {
-        has_bit(d, k - 48)
-      }
-  } by bits
 
   all
 }

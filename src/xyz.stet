@@ -93,8 +93,6 @@ pub inline fn read_line(text: [u8], at: Size) -> (Row?, Size) {
     succeeds and result.0 is some(row) and row.start == at and is_usual_point(row.point, text, at)
   }
 
-  proof if has_usual_point(text, at) { decimal.usual_is_written(text, at) }
-
   // Files that were joined together can have a mark or a heading on any line.
   start = if text[at..].starts_with(byte_order_mark) { at + byte_order_mark.size } else { at }
   end = start + text[start..].find_in_or_end(line_ending)

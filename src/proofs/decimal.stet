@@ -32,7 +32,7 @@ pub spec fn has_digits(word: u64, text: [u8], from: Int, to: Int, first: Int) ->
 pub proof fn word_has_bytes(text: [u8], at: Size) {
   require at + 8 <= text.size
 
-  claim every k in 0..8 { byte_of(text.load_le64(at), k) == text[at + k] } by { cases k }
+  claim every k in 0..8 { byte_of(text.load_le64(at), k) == text[at + k] }
 }
 
 proof fn padded_digits_are_right(text: [u8], start: Int, word: u64, size: Int) {
@@ -61,10 +61,7 @@ pub proof fn written_is_usual(text: [u8], at: Int, point: Int, end: Int) {
     and usual_end(text, at) == end
     and usual_value(text, at) == value_between(text, at, point, end)
 
-  prove point_of(text, at) == point
-  prove usual_end(text, at) == end by { unfold usual_end(text, at) }
-  unfold is_usual(text, at)
-  unfold usual_value(text, at)
+  prove usual_end(text, at) == end
 }
 
 pub proof fn usual_is_written(text: [u8], at: Int) {
@@ -72,9 +69,6 @@ pub proof fn usual_is_written(text: [u8], at: Int) {
 
   claim 0 <= at < usual_end(text, at) <= text.size and (text[at] == '-' or is_digit(text[at]))
   claim every k in at..usual_end(text, at) { text[k] is '0'..='9' | '-' | '.' }
-
-  unfold is_usual(text, at)
-  unfold usual_end(text, at)
 }
 
 proof fn more_digits_are_more(whole: [u8], fraction: [u8], count: Int, more: Int) {
@@ -104,11 +98,7 @@ proof fn usual_is_scaled(text: [u8], at: Int) {
   claim magnitude <= limit
     and usual_value(text, at) == if text[at] == '-' { -magnitude } else { magnitude }
 
-  unfold is_usual(text, at)
-  unfold usual_end(text, at)
-  unfold usual_value(text, at)
   (whole, fraction) = (text[start..point], text[fraction_start..end])
-  prove are_digits(text, start, point) and are_digits(text, fraction_start, end)
   prove every k in 1..9 {
     nth_digit(whole, fraction, whole.size - k) == digit_in(text, start, point, point - k)
   }
@@ -119,16 +109,6 @@ proof fn usual_is_scaled(text: [u8], at: Int) {
 
   eight_more_digits(whole, fraction, whole.size - 8)
   eight_more_digits(whole, fraction, whole.size)
-  prove leading(whole, fraction, whole.size) == eight_digits(text, start, point, point - 8)
-  prove leading(whole, fraction, whole.size + 8)
-    == leading(whole, fraction, whole.size) * 100_000_000
-      + eight_digits(text, point + 1, end, point + 1)
-  one_more_digit(whole, fraction, whole.size + 8)
-}
-
-proof fn one_more_digit(whole: [u8], fraction: [u8], n: Int) {
-  claim leading(whole, fraction, n + 1)
-    == leading(whole, fraction, n) * 10 + nth_digit(whole, fraction, n)
 }
 
 proof fn eight_more_digits(whole: [u8], fraction: [u8], n: Int) {
@@ -142,13 +122,4 @@ proof fn eight_more_digits(whole: [u8], fraction: [u8], n: Int) {
       + nth_digit(whole, fraction, n + 5) * 100
       + nth_digit(whole, fraction, n + 6) * 10
       + nth_digit(whole, fraction, n + 7)
-
-  one_more_digit(whole, fraction, n)
-  one_more_digit(whole, fraction, n + 1)
-  one_more_digit(whole, fraction, n + 2)
-  one_more_digit(whole, fraction, n + 3)
-  one_more_digit(whole, fraction, n + 4)
-  one_more_digit(whole, fraction, n + 5)
-  one_more_digit(whole, fraction, n + 6)
-  one_more_digit(whole, fraction, n + 7)
 }

@@ -13,12 +13,6 @@ pub proof fn crowding_is_within_reach(
   claim -reach.steps <= lattice.gap(a, b, axis) <= reach.steps
 }
 
-proof fn stays_whole(point: Point, decimals: Decimals) {
-  require decimals < 9, is_whole(point, decimals)
-
-  claim is_whole(point, decimals + 1) by { cases decimals }
-}
-
 proof fn masking_keeps_order(axis: Axis, least: u64, place: Place, most: u64) {
   require least & axis.mask() == least, most & axis.mask() == most
   require least <= place & axis.mask() <= most
@@ -54,19 +48,13 @@ pub proof fn rounding_moves_little(
   square_moves_little(x, near_x, error)
   square_moves_little(y, near_y, error)
   square_moves_little(z, near_z, error)
-  prove a * a == x * x and b * b == y * y and c * c == z * z
   sum_is_small(a, b, c, radius)
-  prove (a + b + c) * error <= 2 * radius * error
 }
 
 proof fn square_moves_little(length: Int, near: Int, error: Int) {
   require -error <= near - length <= error
 
   claim near * near <= length * length + 2 * max(length, -length) * error + error * error
-
-  most = max(length, -length) + error
-  prove -most <= near <= most
-  prove near * near <= most * most
 }
 
 proof fn sum_is_small(a: Int, b: Int, c: Int, radius: Int) {
@@ -74,8 +62,8 @@ proof fn sum_is_small(a: Int, b: Int, c: Int, radius: Int) {
 
   claim a + b + c <= 2 * radius
 
-  prove (a - b) * (a - b) >= 0 and (a - c) * (a - c) >= 0 and (b - c) * (b - c) >= 0
-  prove (a + b + c) * (a + b + c) < (2 * radius) * (2 * radius)
+  // The sum is largest when the three are equal, and the root of 3 is under 2.
+  prove (a + b + c) * (a + b + c) <= 3 * squared_length(a, b, c)
 }
 
 // If x, y and z are a, b and c in whole units, and within `radius`, then those are within `most`.
@@ -95,8 +83,5 @@ pub proof fn near_in_units(
 
   claim squared_length(a, b, c) < most * most
 
-  prove squared_length(x, y, z) * (unit * unit) < (radius * radius) * (unit * unit)
-
   rounding_moves_little(x * unit, y * unit, z * unit, a, b, c, unit, radius * unit)
-  prove (radius * unit + 2 * unit) * (radius * unit + 2 * unit) <= most * most
 }

@@ -84,9 +84,6 @@ proof fn lane_is_gained(
     == (grid.any_crowds(owners, other) or grid.lattice.crowds(place, other, grid.reach))
 
   prove gained[0] == owners[0] and gained[count] == place
-  prove every lane in 0..bucket_capacity {
-    owners[lane] == gained[lane] or owners[lane] == gained[0]
-  }
 }
 
 spec fn Scratch.located(self, at: Int) -> Located {
@@ -235,7 +232,6 @@ proof fn insertion_keeps_links(was: Chains, now: Chains, before: Link, next: Lin
 
   prove now.is_shaped()
   prove now.goes_forward()
-  prove now.reaches(added)
   prove every link in 1..added { now.reaches(link) } by { prove was.reaches(link) }
 }
 
@@ -314,24 +310,7 @@ proof fn slots_are_halved(was: Chains, now: Chains) {
   claim every link in 0..was.buckets.size {
     0 <= was.slot(link) < was.slots.size
       and (now.slot(link) == was.slot(link) or now.slot(link) == was.slot(link) + was.slots.size)
-  } by {
-    key_picks_half(was.slots.size, was.key(link))
   }
-}
-
-proof fn start_splitting(was: Chains, now: Chains) {
-  require was.is_linked(),
-    now.buckets == was.buckets,
-    now.ranks == was.ranks,
-    now.slots.size == 2 * was.slots.size,
-    now.slots.size <= 1 << 56
-  require every at in 0..now.slots.size { now.slots[at] == (was.slots.get(at) else no_bucket) }
-
-  claim now.is_split_up_to(was, 0)
-
-  prove is_slot_count(2 * was.slots.size)
-
-  slots_are_halved(was, now)
 }
 
 proof fn start_chain(was: Chains, before: Chains, now: Chains, slot: Int) {
@@ -345,8 +324,6 @@ proof fn start_chain(was: Chains, before: Chains, now: Chains, slot: Int) {
   slots_are_halved(was, before)
   prove every bucket in 1..was.buckets.size {
     was.is_moved(bucket, slot, before.slots[slot]) == was.is_moved(bucket, slot - 1, no_bucket)
-  } by {
-    prove was.reaches(bucket)
   }
 
   prove every to in 1..was.buckets.size {
@@ -399,16 +376,12 @@ proof fn move_bucket(
   prove every other in 0..now.buckets.size { now.slot(other) == before.slot(other) }
   prove every bucket in 1..was.buckets.size {
     was.is_moved(bucket, slot, next) == (was.is_moved(bucket, slot, link) or bucket == link)
-  } by {
-    prove was.reaches(bucket)
   }
 
   prove every bucket in 1..was.buckets.size {
     if was.is_moved(bucket, slot, link) and before.slot(bucket) == home {
       before.leads(bucket, lasts[half]) and was.ranks.at(bucket) < was.ranks.at(link)
     }
-  } by {
-    prove before.reaches(bucket)
   }
 
   prove now.is_double_of(was)
@@ -422,17 +395,9 @@ proof fn move_bucket(
   prove now.has_moved(was, slot, next)
 }
 
-proof fn finish_chain(was: Chains, now: Chains, slot: Int, lasts: [Link; 2]) {
-  require now.is_splitting(was, slot, no_bucket, lasts)
-
-  claim now.is_split_up_to(was, slot + 1)
-}
-
 proof fn finish_splitting(was: Chains, now: Chains) {
   require now.is_split_up_to(was, was.slots.size)
     or was.buckets.size == 1 and now.is_split_up_to(was, 0)
 
   claim now.is_linked()
-
-  slots_are_halved(was, now)
 }

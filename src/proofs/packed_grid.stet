@@ -11,8 +11,6 @@ proof fn no_crowding_is_missed(grid: Grid, held: Place, place: Place) {
   claim grid.located(place).visits(grid.located(held).key)
   claim grid.distance(grid.word(held), place) < grid.possibly
 
-  unfold grid.located(place)
-  unfold grid.located(held)
   near_along_axis(grid, held, place, 0)
   near_along_axis(grid, held, place, 1)
   near_along_axis(grid, held, place, 2)
@@ -25,8 +23,6 @@ proof fn no_crowding_is_missed(grid: Grid, held: Place, place: Place) {
     grid.along(held, 2).key,
   )
   distance_is_wrapped(grid, held, place)
-  (x, y, z) = (grid.gap(held, place, 0), grid.gap(held, place, 1), grid.gap(held, place, 2))
-  prove wrapped(x, 1024) == x and wrapped(y, 1024) == y and wrapped(z, 4096) == z
   limits_are_safe(grid, held, place)
 }
 
@@ -38,8 +34,6 @@ proof fn no_crowding_is_imagined(grid: Grid, held: Place, place: Place) {
   claim grid.lattice.crowds(held, place, grid.reach)
 
   distance_is_wrapped(grid, held, place)
-  (x, y, z) = (grid.gap(held, place, 0), grid.gap(held, place, 1), grid.gap(held, place, 2))
-  squares_are_positive(wrapped(x, 1024), wrapped(y, 1024), wrapped(z, 4096))
   key_tells_cell(grid, held, place)
   nothing_wraps(grid, held, place, 0, 1024)
   nothing_wraps(grid, held, place, 1, 1024)
@@ -192,18 +186,13 @@ proof fn strides_are_wide_enough(
 
   claim are_distinct(lasts[0] + 1, lasts[1] + 1, lasts[2] + 1, 2, 2 * columns, stride)
   claim 2 * columns < stride < 1 << 32
-
-  prove (lasts[1] + 2) * columns <= rows * columns
-  prove (lasts[2] + 3) * stride <= layers * stride <= 1 << 32
 }
 
 proof fn radius_is_small(reach: Reach, dropped_bits: DroppedBits) {
   require dropped_bits > 0, reach.steps >> dropped_bits < max_word_reach
   require reach.steps >> (dropped_bits - 1) >= max_word_reach
 
-  claim 2 <= radius_of(reach, dropped_bits) <= if dropped_bits == 23 { 256 } else { 185 } by {
-    cases dropped_bits
-  }
+  claim 2 <= radius_of(reach, dropped_bits) <= if dropped_bits == 23 { 256 } else { 185 }
 
   root = reach.squared.isqrt()
   prove reach.steps <= root <= 1 << 31
@@ -257,7 +246,6 @@ proof fn along_is_exact(grid: Grid, place: Place, axis: Int) {
   claim along.step == if grid.side(place, axis) < 0 { 0 -% stride } else { stride }
 
   prove grid.divides(axis)
-  unfold grid.along(place, axis)
   offset = grid.lattice.axes[axis].narrow_position(place) -% grid.divisions[axis].low
   span = max(grid.bounds.high[axis] - grid.bounds.low[axis], 0)
   prove offset == grid.lattice.axes[axis].position(place) - grid.bounds.low[axis]
@@ -269,15 +257,7 @@ proof fn along_is_exact(grid: Grid, place: Place, axis: Int) {
 proof fn shifts_keep_order(low: Int, high: Int, bits: DroppedBits) {
   require 0 <= low <= high < 1 << 30
 
-  claim 0 <= low >> bits <= high >> bits < (1 << 30) >> bits by { cases bits }
-}
-
-proof fn dropping_bits_moves_little(a: Int, b: Int, bits: DroppedBits) {
-  require 0 <= a < 1 << 30, 0 <= b < 1 << 30
-
-  claim -(1 << bits) < ((a >> bits) - (b >> bits)) * (1 << bits) - (a - b) < 1 << bits by {
-    cases bits
-  }
+  claim 0 <= low >> bits <= high >> bits < (1 << 30) >> bits
 }
 
 proof fn gap_is_rounded(grid: Grid, held: Place, place: Place, axis: Int) {
@@ -285,12 +265,6 @@ proof fn gap_is_rounded(grid: Grid, held: Place, place: Place, axis: Int) {
 
   spec unit = 1 << grid.dropped_bits
   claim -unit < grid.gap(held, place, axis) * unit - grid.lattice.gap(held, place, axis) < unit
-
-  dropping_bits_moves_little(
-    grid.lattice.axes[axis].position(held) - grid.bounds.low[axis],
-    grid.lattice.axes[axis].position(place) - grid.bounds.low[axis],
-    grid.dropped_bits,
-  )
 }
 
 spec fn Along.reaches(self, key: Key) -> Bool {
@@ -312,14 +286,11 @@ proof fn near_along_axis(grid: Grid, held: Place, place: Place, axis: Int) {
   gap_is_rounded(grid, held, place, axis)
   Division { scale, margin, stride, .. } = grid.divisions[axis]
   (gap, reach) = (grid.gap(held, place, axis), word_reach_of(grid.reach, grid.dropped_bits))
-  prove -reach <= gap <= reach by { cases grid.dropped_bits }
   prove -margin <= gap * scale <= margin
-  prove grid.scaled(held, axis) - grid.scaled(place, axis) == gap * scale
   along_is_exact(grid, held, axis)
   along_is_exact(grid, place, axis)
   (own, other) = (grid.cell(place, axis), grid.cell(held, axis))
   prove other == own or other == own + grid.side(place, axis)
-  prove other * stride == own * stride + (other - own) * stride
 }
 
 // Along all three.
@@ -331,11 +302,7 @@ proof fn steps_add_up(x: Along, y: Along, z: Along, x_key: Key, y_key: Key, z_ke
 
   sides_are_kept(x, y, z)
   prove Located.of(x, y, z)
-      .moves_to(x_key +% y_key +% z_key, x_key != x.key, y_key != y.key, z_key != z.key) by {
-    cases x_key == x.key, y_key == y.key, z_key == z.key
-  }
-
-  unfold Located.of(x, y, z).visits(x_key +% y_key +% z_key)
+    .moves_to(x_key +% y_key +% z_key, x_key != x.key, y_key != y.key, z_key != z.key)
 }
 
 proof fn sides_are_kept(x: Along, y: Along, z: Along) {
@@ -400,7 +367,6 @@ proof fn keys_differ_by_cells(grid: Grid, held: Place, place: Place, axis: Int, 
 
   along_is_exact(grid, held, axis)
   along_is_exact(grid, place, axis)
-  cases is_moved, grid.side(place, axis) < 0
 }
 
 proof fn move_tells_cell(grid: Grid, held: Place, place: Place, x: Bool, y: Bool, z: Bool) {
@@ -417,13 +383,6 @@ proof fn move_tells_cell(grid: Grid, held: Place, place: Place, x: Bool, y: Bool
     keys_differ_by_cells(grid, held, place, 0, x)
     keys_differ_by_cells(grid, held, place, 1, y)
     keys_differ_by_cells(grid, held, place, 2, z)
-    moves_add_up(
-      [grid.along(place, 0), grid.along(place, 1), grid.along(place, 2)],
-      [grid.along(held, 0), grid.along(held, 1), grid.along(held, 2)],
-      x,
-      y,
-      z,
-    )
     only_one_cell_has_a_key(
       [
         grid.cells_apart(held, place, 0, x),
@@ -436,15 +395,6 @@ proof fn move_tells_cell(grid: Grid, held: Place, place: Place, x: Bool, y: Bool
   }
 }
 
-proof fn moves_add_up(own: [Along; 3], other: [Along; 3], x: Bool, y: Bool, z: Bool) {
-  require Located.of(own[0], own[1], own[2]).moved(x, y, z)
-    == Located.of(other[0], other[1], other[2]).key
-
-  claim (
-    own[0].moved(x) + own[1].moved(y) + own[2].moved(z) - other[0].key - other[1].key - other[2].key
-  ) % (1 << 32) == 0
-}
-
 proof fn only_one_cell_has_a_key(apart: [Int; 3], cells: [Int; 3], strides: [Key; 3]) {
   require -cells[0] <= apart[0] <= cells[0],
     -cells[1] <= apart[1] <= cells[1],
@@ -453,18 +403,6 @@ proof fn only_one_cell_has_a_key(apart: [Int; 3], cells: [Int; 3], strides: [Key
   require (apart[0] * strides[0] + apart[1] * strides[1] + apart[2] * strides[2]) % (1 << 32) == 0
 
   claim apart[0] == 0 and apart[1] == 0 and apart[2] == 0
-
-  product_is_bounded(apart[0], cells[0], strides[0])
-  product_is_bounded(apart[1], cells[1], strides[1])
-  product_is_bounded(apart[2], cells[2], strides[2])
-  prove apart[0] * strides[0] + apart[1] * strides[1] + apart[2] * strides[2] == 0
-}
-
-proof fn product_is_bounded(count: Int, most: Int, stride: Key) {
-  require -most <= count <= most
-
-  claim -most * stride <= count * stride <= most * stride
-  claim count == 0 or count * stride >= stride or count * stride <= -stride
 }
 
 // The distance between Words.
@@ -487,8 +425,6 @@ proof fn distance_is_wrapped(grid: Grid, held: Place, place: Place) {
     wrapped(grid.gap(held, place, 2), 4096),
   )
 
-  unfold grid.located(place)
-  unfold grid.located(held)
   prove every axis in 0..3 {
     grid.along(held, axis).position - grid.along(place, axis).position
       == grid.gap(held, place, axis)
@@ -524,18 +460,6 @@ proof fn words_wrap(a: Along, b: Along, c: Along, x: Along, y: Along, z: Along) 
   prove along == wrapped(b.position - y.position, 1024) by bits
   prove up == wrapped(c.position - z.position, 4096) by bits
   prove (high_half(joined_height(word)) -% high_half(height)) >> 4 == 0 by bits
-  small_squares_fit(across, along, up)
-  unfold word_distance(word, plan, height)
-}
-
-proof fn small_squares_fit(x: i16, y: i16, z: i16) {
-  require -2048 <= x <= 2048, -2048 <= y <= 2048, -2048 <= z <= 2048
-
-  claim sum_of_squares(x, y, z, 0) == squared_length(x, y, z)
-}
-
-proof fn squares_are_positive(x: Int, y: Int, z: Int) {
-  claim x * x >= 0 and y * y >= 0 and z * z >= 0
 }
 
 // A cell and its surroundings are too small for a far place to look like a near one.
@@ -562,8 +486,6 @@ proof fn nothing_wraps(grid: Grid, held: Place, place: Place, axis: Int, period:
     prove -185 < wrapped(gap, period) < 185
     prove grid.scaled(held, axis) - grid.scaled(place, axis) == gap * scale
     prove margin <= max_word_reach * scale
-    prove -(1 << 32) - margin <= gap * scale <= (1 << 32) + margin
-    prove -most * scale <= gap * scale <= most * scale
     prove -most <= gap <= most
   }
 }
@@ -576,23 +498,25 @@ proof fn limits_are_safe(grid: Grid, held: Place, place: Place) {
   claim if squared < grid.surely { grid.lattice.crowds(held, place, grid.reach) }
   claim if grid.lattice.crowds(held, place, grid.reach) { squared < grid.possibly }
 
-  unfold grid.lattice.crowds(held, place, grid.reach)
-  gap_is_rounded(grid, held, place, 0)
-  gap_is_rounded(grid, held, place, 1)
-  gap_is_rounded(grid, held, place, 2)
   (x, y, z) = (grid.gap(held, place, 0), grid.gap(held, place, 1), grid.gap(held, place, 2))
   (a, b, c) = (
     grid.lattice.gap(held, place, 0),
     grid.lattice.gap(held, place, 1),
     grid.lattice.gap(held, place, 2),
   )
-  squares_are_positive(x, y, z)
-  if grid.dropped_bits == 0 {
-    prove x == a and y == b and z == c
-  } else {
+
+  // Dropping bits changes each gap by less than a unit, and so the distance by less than two.
+  prove every axis in 0..3 {
+    (
+      grid.gap(held, place, axis) * (1 << grid.dropped_bits) - grid.lattice.gap(held, place, axis)
+    ).abs() < 1 << grid.dropped_bits
+  } by {
+    gap_is_rounded(grid, held, place, axis)
+  }
+
+  if grid.dropped_bits > 0 {
     (unit, radius, root) =
       (1 << grid.dropped_bits, radius_of(grid.reach, grid.dropped_bits), grid.reach.squared.isqrt())
-    prove radius * unit <= root < (radius + 1) * unit by { cases grid.dropped_bits }
     if squared < grid.surely {
       lattices.near_in_units(x, y, z, a, b, c, unit, radius - 2, root)
     }
@@ -620,8 +544,5 @@ proof fn near_in_steps(
 
   claim squared_length(x, y, z) < (radius + 2) * (radius + 2)
 
-  prove steps * steps <= (radius * unit) * (radius * unit)
-
   lattices.rounding_moves_little(a, b, c, x * unit, y * unit, z * unit, unit, radius * unit)
-  prove squared_length(x, y, z) * (unit * unit) < ((radius + 2) * (radius + 2)) * (unit * unit)
 }

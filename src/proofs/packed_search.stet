@@ -87,15 +87,6 @@ proof fn lanes_are_measured(
   claim every k in 0..bucket_capacity {
     has_bit(lanes, k) == (grid.distance(bucket[k], place) < limit)
   }
-
-  only_word_lanes(lanes_below(squares, limit))
-}
-
-proof fn only_word_lanes(lanes: u16) {
-  claim (lanes & word_lanes != 0) == any k in 0..bucket_capacity { has_bit(lanes, k) } by bits
-  claim every k in 0..bucket_capacity {
-    has_bit(lanes & word_lanes, k) == has_bit(lanes, k)
-  } by bits
 }
 
 proof fn sure_bucket_is_right(hash: PackedHash, places: [Place], at: Int, link: Link) {
@@ -113,8 +104,6 @@ proof fn sure_bucket_is_right(hash: PackedHash, places: [Place], at: Int, link: 
   } by {
     no_crowding_is_imagined(hash.grid, hash.owners[link][lane], places[at])
   }
-
-  prove hash.grid.any_crowds(hash.owners[link], places[at])
 }
 
 proof fn crowding_bucket_is_possible(hash: PackedHash, places: [Place], at: Int, link: Link) {
@@ -148,9 +137,6 @@ proof fn search_goes_on(hash: PackedHash, places: [Place], search: Search) {
   claim hash.will_find(places, next)
     or hash.buckets[search.link][key_lane] == search.key
       and hash.grid.any_crowds(hash.owners[search.link], places[search.at])
-
-  unfold hash.will_find(places, search)
-  unfold hash.will_find(places, next)
 }
 
 // Listing the searches.
@@ -166,7 +152,7 @@ spec fn PackedHash.first_surely_crowds(self, place: Place) -> Bool {
 proof fn moves_are_visits(located: Located, x: Bool, y: Bool, z: Bool) {
   require located.can_move(x, y, z)
 
-  claim located.visits(located.moved(x, y, z)) by { cases x, y, z }
+  claim located.visits(located.moved(x, y, z))
 }
 
 proof fn first_bucket_is_right(hash: PackedHash, places: [Place], at: Int) {
@@ -175,7 +161,6 @@ proof fn first_bucket_is_right(hash: PackedHash, places: [Place], at: Int) {
   claim hash.may_find(places, at)
 
   located = hash.grid.located(places[at])
-  moves_are_visits(located, false, false, false)
   if hash.can_search(places, at) {
     sure_bucket_is_right(hash, places, at, first_link(hash.slots, located.key))
   }
@@ -267,7 +252,6 @@ proof fn neighbor_search_is_enough(
   claim hash.cell_crowds(places, search.at, axes) == hash.will_find(places, search)
 
   moves_are_visits(hash.grid.located(places[search.at]), axes[0], axes[1], axes[2])
-  unfold hash.cell_crowds(places, search.at, axes)
 }
 
 proof fn own_search_is_enough(hash: PackedHash, places: [Place], search: Search) {
@@ -349,26 +333,6 @@ spec fn PackedHash.loses_none(
         or @is_pending(places, at, now.searches, going)
         or @is_doubted(places, at, now.doubts, doubts)
     }
-  }
-}
-
-proof fn doubt_is_added(
-  hash: PackedHash,
-  places: [Place],
-  was: Searches,
-  now: Searches,
-  count: Int,
-) {
-  require 0 <= count < max_searches,
-    now[count].at < places.size,
-    every n in 0..count { now[n] == was[n] }
-
-  claim every at in 0..places.size {
-    if hash.is_doubted(places, at, was, count) { hash.is_doubted(places, at, now, count + 1) }
-  }
-
-  claim if hash.lanes_crowd(now[count].link, now[count].key, places[now[count].at]) {
-    hash.is_doubted(places, now[count].at, now, count + 1)
   }
 }
 

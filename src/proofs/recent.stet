@@ -33,9 +33,14 @@ proof fn cells_are_enough(lattice: Lattice, reach: Reach, place: Place, other: P
 
   unfold exact_hash(place, lattice, reach)
   unfold exact_hash(other, lattice, reach)
-  shares_are_enough(lattice, reach, place, other, 0)
-  shares_are_enough(lattice, reach, place, other, 1)
-  shares_are_enough(lattice, reach, place, other, 2)
+
+  // Along each axis, the other place is in this one's cell or the one that it moves to.
+  prove every axis in 0..3 {
+    exact_share(place, lattice, reach, axis).reaches(exact_share(other, lattice, reach, axis).own)
+  } by {
+    shares_are_enough(lattice, reach, place, other, axis)
+  }
+
   shares_add_up(
     [
       exact_share(place, lattice, reach, 0),
@@ -62,9 +67,7 @@ proof fn shares_add_up(shares: [Share; 3], owns: [u32; 3]) {
     up: shares[2].move,
   }
 
-  claim hash.reaches(owns[0] +% owns[1] +% owns[2]) by {
-    cases owns[0] == shares[0].own, owns[1] == shares[1].own, owns[2] == shares[2].own
-  }
+  claim hash.reaches(owns[0] +% owns[1] +% owns[2])
 }
 
 spec fn exact_share(place: Place, lattice: Lattice, reach: Reach, axis: Int) -> Share {
@@ -83,16 +86,11 @@ proof fn shares_are_enough(lattice: Lattice, reach: Reach, place: Place, other: 
   (steps, scale) = (u32(reach.steps), scale_of(reach))
   (a, b) = (lattice.axes[axis].narrow_position(place), lattice.axes[axis].narrow_position(other))
   prove 2 * steps * scale < 1 << 32
-  cells_are_close(a, a +% steps, a +% steps +% steps, scale, axis)
   cells_are_close(a, b +% steps, a +% steps +% steps, scale, axis)
   own = cell_at(a +% steps, scale, axis)
-  prove (own +% 1) *% multipliers[axis] == own *% multipliers[axis] +% multipliers[axis] by {
-    cases axis
-  }
+  prove (own +% 1) *% multipliers[axis] == own *% multipliers[axis] +% multipliers[axis]
 
-  prove (own -% 1) *% multipliers[axis] == own *% multipliers[axis] +% (0 -% multipliers[axis]) by {
-    cases axis
-  }
+  prove (own -% 1) *% multipliers[axis] == own *% multipliers[axis] +% (0 -% multipliers[axis])
 }
 
 proof fn cells_are_close(low: u32, middle: u32, high: u32, scale: u32, axis: Int) {
@@ -167,22 +165,4 @@ spec fn Batch.is_done(self, picks: [u32], end: Int) -> Bool {
   (every pick in picks { pick < end })
     and @lattice.are_spaced([], @places, picks, @reach)
     and every at in 0..min(end, @places.size) { @lattice.gives_way([], @places, picks, at, @reach) }
-}
-
-proof fn skip_crowded(batch: Batch, picks: [u32], from: Int, to: Int) {
-  require 0 <= from <= to <= batch.places.size, batch.is_done(picks, from)
-  require every at in from..to { batch.is_crowded(picks, batch.places[at]) }
-
-  claim batch.is_done(picks, to)
-}
-
-proof fn accept_next(batch: Batch, picks: [u32], at: u32) {
-  require at < batch.places.size, batch.is_done(picks, at)
-  require not batch.is_crowded(picks, batch.places[at])
-
-  claim batch.is_done(picks + [at], at + 1)
-  claim every place: Place {
-    batch.is_crowded(picks + [at], place)
-      == (batch.is_crowded(picks, place) or batch.crowds(at, place))
-  }
 }

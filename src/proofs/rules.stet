@@ -8,12 +8,6 @@ proof fn accepted_are_offered(held: [Point], rows: [Row], spacing: Spacing) {
   if rows.size > 0 { accepted_are_offered(held, rows[..rows.size - 1], spacing) }
 }
 
-proof fn finer_is_closer(a: Point, b: Point, spacing: Spacing, coarser: Spacing) {
-  require is_close(a, b, spacing), spacing <= coarser
-
-  claim is_close(a, b, coarser)
-}
-
 proof fn accepted_are_spaced(
   held: [Row],
   rows: [Row],
@@ -30,15 +24,6 @@ proof fn accepted_are_spaced(
     set = held + earlier
     accepted_are_spaced(held, rows[..rows.size - 1], spacing, marker_count, finer)
     prove points_of(set) == points_of(held) + points_of(earlier)
-    if not any_is_close(points_of(set), last.point, spacing) {
-      prove every at in 0..set.size { not is_close(set[at].point, last.point, finer) } by {
-        prove points_of(set)[at] == set[at].point
-        finer_is_closer(set[at].point, last.point, finer, spacing)
-      }
-
-      prove is_spaced(set + [last], marker_count, finer)
-      prove held + accepted(points_of(held), rows, spacing) == set + [last]
-    }
   }
 }
 
@@ -50,8 +35,6 @@ proof fn last_is_covered(held: [Row], rows: [Row], spacing: Spacing) {
     is_close(row.point, last.point, spacing)
   }
 
-  earlier = accepted(points_of(held), rows[..rows.size - 1], spacing)
-  prove points_of(held + earlier) == points_of(held) + points_of(earlier)
   prove is_close(last.point, last.point, spacing)
 }
 
@@ -79,7 +62,6 @@ proof fn measures_agree(
       places[a],
       other_places[b],
     )
-    unfold is_close(points[a], others[b], spacing)
   }
 }
 
@@ -119,19 +101,11 @@ proof fn only_one_choice(
   claim are_picked(accepted(held, rows[..end], spacing), rows, picks[..count])
 
   if end > 0 {
-    last = rows[end - 1]
     is_picked = count > 0 and picks[count - 1] == end - 1
     before = count - Int(is_picked)
     earlier = accepted(held, rows[..end - 1], spacing)
     only_one_choice(held, rows, picks, spacing, end - 1, before)
-    prove rows[..end][..end - 1] == rows[..end - 1]
     prove every k in 0..before { points_of(earlier)[k] == rows[picks[k]].point }
     prove gives_way(held, rows, picks, end - 1, spacing)
-    prove any_is_close(points_of(earlier), last.point, spacing)
-      or any_is_close(held, last.point, spacing)
-      or is_picked
-    prove any_is_close(held + points_of(earlier), last.point, spacing) == not is_picked
-  } else {
-    prove count == 0 or picks[0] < end
   }
 }

@@ -98,12 +98,6 @@ proof fn witnesses_spare(
   require every at in 0..share.size { share[at] == offered[first + at] }
 
   claim contents.spare_within(offered, kept, first, first + share.size)
-
-  prove every at in first..first + share.size {
-    witnesses.may_drop(offered[at]) or lists(kept, at - first)
-  } by {
-    prove share[at - first] == offered[at]
-  }
 }
 
 proof fn all_are_spared(contents: Contents, offered: [Place], kept: [u32], first: Size, end: Size) {
@@ -182,60 +176,12 @@ spec fn Share.is_searched(
     }
 }
 
-proof fn one_more_is_searched(
-  share: Share,
-  spared: Picks,
-  before: Picks,
-  places: [Place],
-  positions: [u32],
-  kept: Int,
-  at: Int,
-  is_crowded: Bool,
-) {
-  require share.contents.spare(share.offered, spared, share.first, share.end),
-    at < spared.places.size
-  require share.is_searched(spared, before.places, before.positions, kept, at),
-    share.is_answer(spared.places[at], is_crowded)
-  require places == before.places.with_item_at(kept, before.places[at]),
-    positions == before.positions.with_item_at(kept, before.positions[at])
-
-  claim share.is_searched(spared, places, positions, kept + Int(not is_crowded), at + 1) by {
-    cases is_crowded
-  }
-
-  prove positions[kept] == spared.positions[at]
-    and every m in 0..kept { positions[m] == before.positions[m] }
-}
-
 proof fn all_are_searched(share: Share, spared: Picks, searched: Picks, left: Picks, kept: Int) {
   require share.contents.spare(share.offered, spared, share.first, share.end)
   require share.is_searched(spared, searched.places, searched.positions, kept, spared.places.size)
   require left.places == searched.places[..kept], left.positions == searched.positions[..kept]
 
   claim share.contents.leave(share.offered, left, share.first, share.end)
-
-  prove every m in 0..kept {
-    left.positions[m] == searched.positions[m] and left.places[m] == searched.places[m]
-  }
-}
-
-proof fn shares_join(
-  contents: Contents,
-  offered: [Place],
-  a: Picks,
-  b: Picks,
-  joined: Picks,
-  from: Int,
-  middle: Int,
-  to: Int,
-) {
-  require contents.leave(offered, a, from, middle), contents.leave(offered, b, middle, to)
-  require joined.places == a.places + b.places, joined.positions == a.positions + b.positions
-
-  claim contents.leave(offered, joined, from, to)
-
-  prove every n in 0..a.positions.size { joined.positions[n] == a.positions[n] }
-  prove every n in 0..b.positions.size { joined.positions[a.positions.size + n] == b.positions[n] }
 }
 
 // The picks are right for the places before `end`.
@@ -287,9 +233,7 @@ proof fn batch_is_done(
   Contents { lattice, reach, held, .. } = start
   size = earlier.places.size
   contents_grow(start, earlier.places)
-  prove every n in 0..picks.size { accepted.positions[size + n] == left.positions[picks[n]] } by {
-    prove picks[size + n - size] == picks[n]
-  }
+  prove every n in 0..picks.size { accepted.positions[size + n] == left.positions[picks[n]] }
 
   prove accepted.are_from(offered)
   prove every n in 0..accepted.positions.size {
@@ -298,36 +242,18 @@ proof fn batch_is_done(
 
   if start.can_take(offered) {
     prove now.can_take(offered)
-    prove every n in size..accepted.places.size {
-      not now.crowd(accepted.places[n]) and accepted.positions[n] >= from
-    }
 
     prove every k in 0..accepted.places.size {
       every j in 0..k {
         accepted.positions[j] < accepted.positions[k]
           and not lattice.crowds(accepted.places[j], accepted.places[k], reach)
       }
-    } by {
-      cases k < size, j < size
     }
 
-    prove lattice.are_spaced(held, offered, accepted.positions, reach)
     prove every at in 0..from {
       lattice.gives_way(held, offered, accepted.positions, at, reach)
     } by {
       prove lattice.gives_way(held, offered, earlier.positions, at, reach)
-    }
-
-    prove every n in 0..left.places.size {
-      lattice.gives_way(held, offered, accepted.positions, left.positions[n], reach)
-    } by {
-      prove lattice.gives_way([], left.places, picks, n, reach)
-    }
-
-    prove every at in from..min(to, offered.size) {
-      lattice.gives_way(held, offered, accepted.positions, at, reach)
-    } by {
-      cases now.crowd(offered[at])
     }
   }
 }
@@ -338,8 +264,4 @@ proof fn few_are_in_order(positions: [u32], from: Int, to: Int) {
   claim positions.size <= to - from
 
   prove every n in 0..positions.size { positions[n] >= from + n }
-
-  if positions.size > 0 {
-    prove positions[positions.size - 1] >= from + positions.size - 1
-  }
 }

@@ -53,22 +53,6 @@ spec fn newest_of(slots: [Slot], tag: Tag) -> Link {
   }
 }
 
-proof fn next_slot_wraps(count: Size, at: Size) {
-  require is_slot_count(count), at < count
-
-  claim (at + 1) & (count - 1) == if at + 1 == count { 0 } else { at + 1 } by bits
-}
-
-proof fn slot_has_newest(slots: [Slot], tag: Tag, at: Int) {
-  require is_probed(slots), is_slot_for(slots, tag, at)
-
-  claim every other in 0..slots.size {
-    if slots[other].newest != no_bucket and slots[other].tag == tag { other == at }
-  }
-
-  claim slots[at].newest == newest_of(slots, tag)
-}
-
 proof fn slot_is_set(slots: [Slot], at: Int, slot: Slot) {
   require is_probed(slots), is_slot_for(slots, slot.tag, at), slot.newest != no_bucket
 
@@ -79,25 +63,11 @@ proof fn slot_is_set(slots: [Slot], at: Int, slot: Slot) {
     newest_of(changed, tag) == if tag == slot.tag { slot.newest } else { newest_of(slots, tag) }
   }
 
-  slot_has_newest(slots, slot.tag, at)
-  prove is_probed(changed)
   prove every other in 0..slots.size {
     if changed[other].newest != no_bucket {
       newest_of(changed, changed[other].tag) == changed[other].newest
     }
-  } by {
-    slot_has_newest(changed, changed[other].tag, other)
   }
-
-  prove every other in 0..slots.size {
-    if slots[other].newest != no_bucket {
-      newest_of(slots, slots[other].tag) == slots[other].newest
-    }
-  } by {
-    slot_has_newest(slots, slots[other].tag, other)
-  }
-
-  prove changed[at] == slot
 }
 
 proof fn tag_is_new(slots: [Slot], at: Int) {
@@ -112,11 +82,7 @@ proof fn tag_is_new(slots: [Slot], at: Int) {
       } else {
         newest_of(slots[..at], tag)
       }
-  } by {
-    unfold newest_of(slots[..at + 1], tag)
   }
-
-  if slot.newest != no_bucket { slot_has_newest(slots, slot.tag, at) }
 }
 
 // The buckets.
@@ -200,8 +166,6 @@ proof fn points_around(buckets: [Bucket], at: Int) {
     == points_in(buckets[..at])
       + buckets[at].points[..buckets[at].count]
       + points_in(buckets[at + 1..])
-
-  prove buckets == buckets[..at] + [buckets[at]] + buckets[at + 1..]
 }
 
 proof fn bucket_is_added(
@@ -222,9 +186,6 @@ proof fn bucket_is_added(
   }
 
   claim are_chained(grid, new_slots, now) and points_in(now) == points_in(was) + [point]
-
-  prove every at in 0..was.size { now[at] == was[at] }
-  prove now[was.size].points[..1] == [point]
 }
 
 // Searching.
@@ -259,14 +220,7 @@ proof fn chain_goes_on(hash: SpatialHash, link: Link, point: Point) {
     bucket.crowds(point, hash.grid.spacing) or hash.chain_crowds(bucket.older, point)
   }
 
-  prove bucket.is_filled(hash.grid)
   points_around(hash.buckets, link - 1)
-  prove every place in 0..Int(bucket.count) { hash.points().has(bucket.points[place]) } by {
-    prove bucket.points[..bucket.count][place] == bucket.points[place]
-  }
-
-  unfold hash.chain_crowds(link, point)
-  unfold hash.chain_crowds(bucket.older, point)
 }
 
 proof fn some_bucket_has_it(buckets: [Bucket], point: Point) {
@@ -284,13 +238,9 @@ proof fn near_cells_have_all(hash: SpatialHash, point: Point) {
         and hash.cell_crowds(tag_of(hash.grid.cell_of(held)), point)
     }
   } by {
-    unfold is_close(held, point, hash.grid.spacing)
     geometry.nearby_cells_are_enough(hash.grid, point, held)
     some_bucket_has_it(hash.buckets, held)
-    tag = tag_at(hash.grid, held)
     unfold tag_at(hash.grid, held)
-    prove is_latest(hash.grid, hash.buckets, hash.buckets.size, tag, newest_of(hash.slots, tag))
-    unfold hash.chain_crowds(newest_of(hash.slots, tag), point)
   }
 }
 

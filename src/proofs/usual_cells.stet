@@ -135,7 +135,6 @@ proof fn number_is_exact(format: Format, units: u64, parts: u64, negative: u64, 
   prove format.whole_scale <= 1_000_000_000 and format.fraction_scale <= 1_000_000_000
   prove size < 1 << 58
   prove (u64(size) ^ u64.max_value()) == u64.max_value() - size by bits
-  cases negative == 0
 }
 
 // Moving the last `used` digits of a word to the front of nine multiplies them by this much.
@@ -146,20 +145,15 @@ proof fn fraction_is_scaled(text: [u8], from: Int, to: Int, used: Written, digit
 
   require every k in used..10 { digit_in(text, from, to, from + k) == 0 }
 
-  claim value_of_bytes(digits) * powers_of_ten[9 - used]
-      == eight_digits(text, from, to, from) * 10 by {
-    cases used
-  }
+  claim value_of_bytes(digits) * powers_of_ten[9 - used] == eight_digits(text, from, to, from) * 10
 }
 
 proof fn scales_make_billionths(decimals: Decimals, used: Written, units: Int, parts: Int) {
   require used <= decimals
 
   claim (units * powers_of_ten[decimals] + parts * powers_of_ten[decimals - used])
-        * step_of(decimals)
-      == units * 1_000_000_000 + parts * powers_of_ten[9 - used] by {
-    cases decimals, used
-  }
+      * step_of(decimals)
+    == units * 1_000_000_000 + parts * powers_of_ten[9 - used]
 }
 
 proof fn cell_is_usual(format: Format, text: [u8], from: Int, to: Int, size: u8) {
@@ -182,11 +176,9 @@ proof fn cell_is_usual(format: Format, text: [u8], from: Int, to: Int, size: u8)
       == (format.first + number.position) * step_of(format.decimals)
 
   (before_point, before_end) = (text.load_le64(point - 8), text.load_le64(to - 8))
-  prove digits.bad & top_bits == 0
   whole_is_checked(format, before_point, before_end, size)
   fraction_is_checked(format, before_point, before_end, size)
   decimal.word_has_bytes(text, point - 8)
-  decimal.word_has_bytes(text, to - 8)
   prove byte_of(before_point, 8 - size) == text[from]
   whole_is_written(text, digits_start(text, from), point, before_point, digits.whole)
   fraction_is_written(text, point, to, format.written, format.used(), before_end, digits.fraction)
@@ -196,9 +188,6 @@ proof fn cell_is_usual(format: Format, text: [u8], from: Int, to: Int, size: u8)
   scales_make_billionths(format.decimals, format.used(), units, parts)
   magnitude = units * 1_000_000_000 + parts * powers_of_ten[9 - format.used()]
   steps = units * format.whole_scale + parts * format.fraction_scale
-  prove digit_in(text, point + 1, to, point + 9) == 0
-    and digit_in(text, point + 1, to, point + 10) == 0
-  prove decimal.usual_value(text, from) == if text[from] == '-' { -magnitude } else { magnitude }
   prove format.first + number.position == if text[from] == '-' { -steps } else { steps }
   prove steps * step_of(format.decimals) == magnitude
 }
@@ -217,14 +206,6 @@ proof fn whole_is_written(text: [u8], start: Int, point: Int, word: u64, digits:
 
   claim are_digits(text, start, point) and value_of_bytes(digits) < 100_000_000
   claim value_of_bytes(digits) == eight_digits(text, start, point, point - 8)
-
-  prove every at in start..point { is_digit(text[at]) } by {
-    prove byte_of(word, at - point + 8) == text[at]
-  }
-
-  prove every k in 0..8 {
-    byte_of(digits, k) == digit_in(text, start, point, point - 8 + k) and byte_of(digits, k) <= 9
-  }
 }
 
 proof fn fraction_is_written(
@@ -246,21 +227,6 @@ proof fn fraction_is_written(
   claim value_of_bytes(digits) < 100_000_000
   claim value_of_bytes(digits) * powers_of_ten[9 - used]
     == eight_digits(text, point + 1, end, point + 1) * 10
-
-  prove every at in point + 1..end {
-    is_digit(text[at]) and (at <= point + used or text[at] == '0')
-  } by {
-    prove byte_of(word, at - end + 8) == text[at]
-  }
-
-  prove every k in 0..8 {
-    byte_of(digits, k) == digit_in(text, point + 1, end, point + 1 + k - 8 + used)
-      and byte_of(digits, k) <= 9
-  } by {
-    if k >= 8 - used {
-      prove byte_of(word, k - written + used) == text[point + 1 + k - 8 + used]
-    }
-  }
 
   fraction_is_scaled(text, point + 1, end, used, digits)
 }

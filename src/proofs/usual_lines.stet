@@ -29,9 +29,7 @@ spec fn lists_feeds(text: [u8], from: Int, to: Int, starts: [Size], count: Int) 
 proof fn no_bit_is_set(text: [u8], at: Int, bits: u64) {
   require 0 <= at <= text.size - 64, every k in 0..64 { has_bit(bits, k) == (text[at + k] == '\r') }
 
-  claim every k in at..at + 64 { bits != 0 or text[k] != '\r' } by {
-    prove has_bit(bits, k - at) == (text[k] == '\r')
-  }
+  claim every k in at..at + 64 { bits != 0 or text[k] != '\r' }
 }
 
 // The bytes from `at` to `end` have feeds, which bring the number since `from` to `total`.
@@ -59,11 +57,6 @@ proof fn next_feed_is_first(block: Feeds, feeds: u64, first: Int) {
 
   claim block.are_from(feeds, block.next(feeds))
     and has_no_feed(block.text, first, block.next(feeds))
-
-  prove first <= block.next(feeds) <= block.end
-  prove every at in first..block.next(feeds) { block.text[at] != '\n' } by {
-    prove not has_bit(feeds, at - block.at)
-  }
 }
 
 proof fn one_bit_is_cleared(feeds: u64) {
@@ -79,7 +72,6 @@ proof fn listing_starts(block: Feeds, feeds: u64, starts: [Size], count: Int) {
   claim block.is_listing(feeds, starts, count)
 
   next_feed_is_first(block, feeds, block.at)
-  unfold block.is_listing(feeds, starts, count)
 }
 
 proof fn one_more_is_listed(block: Feeds, feeds: u64, was: [Size], now: [Size], n: Int) {
@@ -106,9 +98,6 @@ proof fn listing_ends(block: Feeds, feeds: u64, starts: [Size], count: Int) {
   require block.is_listing(feeds, starts, count), count >= block.total
 
   claim lists_feeds(block.text, block.from, block.end, starts, block.total)
-
-  unfold block.is_listing(feeds, starts, count)
-  one_bit_is_cleared(feeds)
 }
 
 spec fn Window.fits(self) -> Bool {
@@ -155,32 +144,6 @@ proof fn lines_are_found(
     to <= window.text.size - margin
 
   claim window.has_lines(now, waiting + found, to)
-
-  rest = now[waiting + 1..]
-  prove every n in waiting..waiting + found { window.is_line(now[n], now[n + 1]) } by {
-    prove rest[n - waiting] == now[n + 1]
-    if n > waiting { prove rest[n - waiting - 1] == now[n] }
-  }
-
-  if found > 0 { prove rest[found - 1] == now[waiting + found] }
-}
-
-proof fn lines_are_moved(
-  window: Window,
-  was: [Size],
-  now: [Size],
-  ready: Int,
-  waiting: Int,
-  to: Int,
-) {
-  require 0 <= ready, 0 <= waiting, window.has_lines(was, ready + waiting, to), now.size == was.size
-  require every n in 0..waiting + 1 { now[n] == was[ready + n] }
-
-  claim window.has_lines(now, waiting, to)
-
-  prove every n in 0..waiting { window.is_line(now[n], now[n + 1]) } by {
-    prove window.is_line(was[ready + n], was[ready + n + 1])
-  }
 }
 
 // One line.
@@ -351,9 +314,7 @@ proof fn column_is_usual(
     format.fraction_bytes,
   )
   unfold cells.number(line, cell_start, format)
-  unfold cells.digits(line, cell_start, format)
   size = end -% cell_start -% u8(format.fraction_bytes)
-  prove cells.digits(line, cell_start, format).bad & top_bits == 0
   whole_is_checked(format, cells.wholes[line], cells.fractions[line], size)
   if end < 64 {
     cell_is_usual(format, text, start + cell_start, start + end, size)
@@ -405,9 +366,6 @@ proof fn usual_line_is_read(window: Window, start: Size) {
     and window.row_at(start) is some(row)
     and row.start == start
     and xyz.is_usual_point(row.point, window.text, start)
-
-  unfold window.is_read(start)
-  unfold window.row_at(start)
 }
 
 // All the lines.
@@ -461,8 +419,6 @@ proof fn line_is_added(
   }
 
   no_line_starts_within(window, from, start, next)
-  unfold window.rows(from, start + 1)
-  prove every at in start + 1..next { not window.is_line_start(at) }
 }
 
 proof fn all_lines_are_usual(
@@ -489,28 +445,7 @@ proof fn all_lines_are_usual(
       tags[..count - 1],
     )
     prove window.is_line_entry(starts[count - 1], places[count - 1], tags[count - 1])
-    prove places[..count] == places[..count - 1] + [places[count - 1]]
-      and tags[..count] == tags[..count - 1] + [tags[count - 1]]
   }
-}
-
-proof fn entries_are_added(
-  window: Window,
-  from: Int,
-  to: Int,
-  was: Entries,
-  now: Entries,
-  places: [u64],
-  tags: [u64],
-) {
-  require window.has_entries(from, to, places, tags),
-    now.places == was.places + places,
-    now.tags == was.tags + tags
-
-  claim window.is_packed(from, to, was, now)
-
-  unfold window.is_packed(from, to, was, now)
-  prove now.places[was.places.size..] == places and now.tags[was.tags.size..] == tags
 }
 
 proof fn packing_goes_on(
@@ -526,11 +461,5 @@ proof fn packing_goes_on(
 
   claim window.is_packed(from, to, was, now)
 
-  unfold window.is_packed(from, middle, was, earlier)
-  unfold window.is_packed(middle, to, earlier, now)
   rows_can_be_split(window, from, middle, to)
-  (places, tags) = (earlier.places[was.places.size..], earlier.tags[was.tags.size..])
-  (more_places, more_tags) = (now.places[earlier.places.size..], now.tags[earlier.tags.size..])
-  prove window.are_entries_of(window.rows(from, to), places + more_places, tags + more_tags)
-  entries_are_added(window, from, to, was, now, places + more_places, tags + more_tags)
 }

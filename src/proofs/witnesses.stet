@@ -58,16 +58,6 @@ spec fn Squares.is_hit(self, table: [Witness], own: Witness, corner: u32) -> Boo
     or distance_to(table, own, corner +% (@columns +% 1)) < @surely
 }
 
-proof fn keeping_one_more(witnesses: Witnesses, places: [Place], kept: [u32], from: Int, at: u32) {
-  require witnesses.keeps(places, kept, from), 0 <= from <= at < places.size
-  require every dropped in from..at { witnesses.may_drop(places[dropped]) }
-
-  claim witnesses.keeps(places, kept + [at], at + 1)
-
-  prove (kept + [at])[kept.size] == at
-  prove every n in 0..kept.size { (kept + [at])[n] == kept[n] }
-}
-
 // What Squares promise.
 
 spec fn Squares.fits(self, axis: Int) -> Bool {
@@ -115,14 +105,8 @@ proof fn scale_is_small(
   claim longest * scale < 1 << 32 and (spacing * scale) >> fraction_bits <= 64
 
   (square, unit) = (1 << square_bits, 1 << fraction_bits)
-  prove 1 << (square_bits + fraction_bits) == square * unit by { cases square_bits }
   prove 0 <= scale and scale * spacing <= square * unit
-  prove longest * (scale * spacing) <= longest * (square * unit)
-  prove (longest * square) * unit <= (units * spacing) * unit
   prove longest * scale <= units * unit
-  prove units * unit < 1 << 32 by { cases fraction_bits }
-  prove spacing * scale <= 64 * unit
-  prove (spacing * scale) >> fraction_bits <= 64 by { cases fraction_bits }
 }
 
 // Along one axis.
@@ -143,8 +127,6 @@ proof fn units_are_rounded(squares: Squares, place: Place, axis: Int) {
 
   prove squares.fits(axis)
   offset = squares.lattice.axes[axis].narrow_position(place) -% squares.axes[axis].low
-  prove offset == squares.lattice.axes[axis].position(place) - squares.bounds.low[axis]
-  prove offset * squares.scale <= span_of(squares.bounds, axis) * squares.scale
   prove offset *% squares.scale == squares.scaled(place, axis)
   shift_rounds_down(
     offset *% squares.scale,
@@ -157,9 +139,7 @@ proof fn shift_rounds_down(value: u32, most: Int, bits: Bits) {
   require value <= most < 1 << 32
 
   claim value >> bits <= most >> bits
-      and (value >> bits) * (1 << bits) <= value < (Int(value >> bits) + 1) * (1 << bits) by {
-    cases bits
-  }
+    and (value >> bits) * (1 << bits) <= value < (Int(value >> bits) + 1) * (1 << bits)
 }
 
 // The squares.
@@ -178,12 +158,12 @@ proof fn square_is_exact(squares: Squares, place: Place, offset: u32, right: u32
     and column + row * squares.columns < squares.count
 
   units_are_rounded(squares, place, 0)
+
+  // Both are within the extents, so the spare squares suffice.
   units_are_rounded(squares, place, 1)
   rows = (squares.extent(1) >> squares.square_bits) + 3
-  prove 0 <= column < squares.columns and 0 <= row < rows by { cases squares.square_bits }
+  prove 0 <= column < squares.columns and 0 <= row < rows
   prove (row + 1) * squares.columns <= rows * squares.columns
-  prove 0 <= (row - down) * squares.columns <= row * squares.columns
-  cases down
 }
 
 proof fn one_square_has_a_number(
@@ -268,7 +248,6 @@ proof fn square_is_near(squares: Squares, held: Place, place: Place, right: u32,
     ((squares.units(place, 1) + squares.half()) >> squares.square_bits) + down,
     squares.columns,
   )
-  cases squares.square_bits
 }
 
 // The distance between witnesses.
@@ -288,12 +267,6 @@ proof fn empty_square_is_far(x: u32, y: u32, z: u32) {
   own = witness_of(x, y, z)
   up = low_half(height_gap(0, own))
   prove (up <= -128 or up >= 128) and high_half(height_gap(0, own)) == 0 by bits
-  sum_is_exact(
-    (low_half(plan_gaps(0, own)) <<% 8) >> 8,
-    (high_half(plan_gaps(0, own)) <<% 8) >> 8,
-    up,
-  )
-  unfold witness_distance(0, own)
 }
 
 proof fn near_witness_is_exact(a: u32, b: u32, c: u32, x: u32, y: u32, z: u32) {
@@ -313,10 +286,7 @@ proof fn near_witness_is_exact(a: u32, b: u32, c: u32, x: u32, y: u32, z: u32) {
   up = low_half(height_gap(witness, own))
   prove across == Int(a) - x by bits
   prove along == Int(b) - y by bits
-  prove high_half(height_gap(witness, own)) == 0 by bits
-  prove not (-63 < up < 63) or up == Int(c) - z by bits
   sum_is_exact(across, along, up)
-  unfold witness_distance(witness, own)
 }
 
 proof fn gap_is_rounded(squares: Squares, held: Place, place: Place, axis: Int) {
@@ -343,7 +313,7 @@ proof fn limit_is_safe(squares: Squares, held: Place, place: Place) {
 
   gap_is_rounded(squares, held, place, 0)
   gap_is_rounded(squares, held, place, 1)
-  gap_is_rounded(squares, held, place, 2)
+  gap_is_rounded(squares, held, place, 2)  // Heights are rounded as x and y are.
   (x, y, z) =
     (squares.gap(held, place, 0), squares.gap(held, place, 1), squares.gap(held, place, 2))
   (a, b, c) = (
@@ -354,8 +324,7 @@ proof fn limit_is_safe(squares: Squares, held: Place, place: Place) {
   (scale, spacing, unit) =
     (Int(squares.scale), squares.reach.squared.isqrt(), 1 << squares.fraction_bits)
   radius = (spacing * scale) >> squares.fraction_bits
-  prove squared_length(x, y, z) >= 0
-  prove radius > 2 and radius * unit <= spacing * scale by { cases squares.fraction_bits }
+  prove radius > 2 and radius * unit <= spacing * scale
   lattices.near_in_units(
     x,
     y,
@@ -368,6 +337,4 @@ proof fn limit_is_safe(squares: Squares, held: Place, place: Place) {
     spacing * scale,
   )
   prove squared_length(a, b, c) * (scale * scale) < (spacing * spacing) * (scale * scale)
-  prove squared_length(a, b, c) < spacing * spacing
-  unfold squares.lattice.crowds(held, place, squares.reach)
 }
