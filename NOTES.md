@@ -24,6 +24,7 @@
   with LF, even if the scan's ended with CR LF.
 - A marker that's also in the scan appears once, as the markers' file wrote it. One that's in that file
   twice appears twice. The summary counts the markers that crowd an earlier one.
+- A scan that has no points gives sets that have just the markers.
 - Spacings can be in any order, and a repeated one is ignored. They're rounded to nine places too.
 - Blank lines, comments (`#` or `//`) and headings are skipped. Those before the scan's first point are
   copied to the top of each set.

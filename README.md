@@ -56,22 +56,47 @@ cores. Times vary by about a fifth from run to run.
 | `--lowest-first 3`, the plain way | 2, 0.5, 0.25, 0.1 | 5.0 million | 26 s | 440 MB |
 
 ## What's proved, and what's tested
-Most scans go the quick way, and of that only one thing is proved: the limit that it compares squared
-distances with is exact, even for a spacing that has more decimals than the scan. Packing the points
-and measuring those distances are only tested.
+The proofs cover what happens in memory: reading points, measuring, and choosing which to keep. Moving
+them to and from the disk, and so putting them in priority order, is only tested.
 
-Proved of the plain way:
-- The test of whether two points are too close gives the exact answer, for any coordinates and spacing.
-- The box of cells around a point includes the cell of every point that's too close to it.
-- Adding markers, thinning and moving to a finer spacing never remove or change a line that's been
-  retained. Saving those lines is only tested.
-- Reading a coordinate and measuring a distance can't crash.
+**The rule** (src/rules.stet) is to take each point in turn unless a retained one is too close, coarsest
+spacing first. Sets that are made by it are proved to keep the promises:
+- No two points are closer than the spacing, unless both are markers.
+- Every point of the scan is retained, or is closer than the spacing to a retained one that's a marker,
+  is in a coarser set, or is ahead of it.
+- Each set begins with all the markers and with every coarser set, and has no point that's invented.
 
-Only tested, of both ways:
-- That the spatial hashes find the points that are too close, and so the rules on spacing, holes,
-  markers and priority. The sets are compared with a slow model's and with each other on generated
-  scans, and with a separate Python version's on 9.6 million points.
-- That coordinates are read correctly, and that lines are copied unaltered.
+**The plain way** is proved to follow that rule for each block of rows that it's offered. It adds just
+the accepted rows' lines, unaltered, and never changes an earlier one. That includes that its test of
+distance is exact, and that its hash finds a point just when it holds one that's too close.
+
+**The quick way:**
+- The vector reader gives the same points and line offsets as the plain reader, in order, for any
+  whole lines. Or else it gives up, as it does on a line whose point the plain reader refuses.
+- A packed point is exactly the point, and the distance between two is exact, even for a spacing that
+  has more decimals than the scan.
+- The sieve picks exactly the points that the rule does, for any size of batch and number of cores, and
+  never takes one back. That includes the cells that are searched, the rounding margins and the wrapped
+  distances. It's proved for points within the bounds that the sieve is given. The bounds of one list
+  are proved to hold it, but gathering them over the whole scan is only tested.
+
+**Both ways:**
+- A coordinate with up to eight digits before its point, and no plus sign or exponent, is read as the
+  number that it spells, rounded to nine places.
+- Reading a line, packing it, measuring and thinning can't crash. A few things are checked as it runs
+  instead, and would stop it: that a set has under 2^32 points, that a point is within the bounds, that
+  a row is from its block, and the sizes, offsets and spacings that unproved code passes in.
+
+**Only tested:**
+- That the files are cut into whole lines, that each way is given every line once for each spacing, in
+  priority order, and that the chosen lines are fetched, counted and saved. That code could also crash.
+  The sets are compared with a slow model's on generated scans, and with separate Python versions' on
+  9.6 million points and on 1,000 small scans at the ends of every range, on one to four cores.
+- Reading a priority and sorting by it, though the plain way's keys are proved to be in the order of
+  their values. Reading other ways to write a coordinate, and which lines are skipped or refused.
+- That ordinary scans go the quick way, and ordinary lines through the vector code. Code that always
+  gave up would pass the proofs.
+- That memory follows the output: a scan of 6.5 million points has to take under 3 bytes more for each
+  extra point than one of 1.5 million with the same sets, either way. The table above was measured by
+  hand.
 - That a kill, a power cut, a failing disk or a second run never leaves a partial or mixed folder.
-
-Memory was only measured by hand.

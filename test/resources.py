@@ -1,6 +1,6 @@
 #!/usr/bin/env python3
 """Checks how much memory the built program, $PROGRAM, takes and how much it reads. The sets can't
-show either, so nothing else would notice a scan that's held in memory or that goes the plain way."""
+show that a scan was held in memory, or that it went the plain way."""
 import os
 import random
 import shutil
