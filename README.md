@@ -81,7 +81,7 @@ distance is exact, and that its hash finds a point just when it holds one that's
   are proved to hold it, but gathering them over the whole scan is only tested.
 
 **Both ways:**
-- A coordinate with up to eight digits before its point, and no plus sign or exponent, is read as the
+- A coordinate with one to eight digits before its point, and no plus sign or exponent, is read as the
   number that it spells, rounded to nine places.
 - Reading a line, packing it, measuring and thinning can't crash. A few things are checked as it runs
   instead, and would stop it: that a set has under 2^32 points, that a point is within the bounds, that
