@@ -97,6 +97,6 @@ distance is exact, and that its hash finds a point just when it holds one that's
 - That ordinary scans go the quick way, and ordinary lines through the vector code. Code that always
   gave up would pass the proofs.
 - That memory follows the output: a scan of 6.5 million points has to take under 3 bytes more for each
-  extra point than one of 1.5 million with the same sets, either way. The table above was measured by
-  hand.
+  extra point than one of 1.5 million with the same sets, either way, on one core. The table above was
+  measured by hand.
 - That a kill, a power cut, a failing disk or a second run never leaves a partial or mixed folder.

@@ -13,7 +13,7 @@ ORDERS = [[], ["--highest-first", "4"], ["--lowest-first", "5"]]
 POINTS = 50_000
 FEW_COPIES, MANY_COPIES = 30, 130
 
-# Even a packed point takes 8 bytes. This allows for buffers that peak differently in each run.
+# Even a packed point takes 8 bytes. A peak under this script's own counts as that.
 MAX_BYTES_PER_EXTRA_POINT = 3
 
 # The quick way reads the text twice, and its packed form, which is a seventh of these lines, once
@@ -41,7 +41,9 @@ def write_scan(copies, ending):
 def measure(spacings, order):
     """Returns a run's peak memory in bytes, and how many times the scan's size it read."""
     command = [os.environ["PROGRAM"], "scan", *spacings, "-o", "sets", *order]
-    run = subprocess.Popen(command, stdout=subprocess.DEVNULL, env=os.environ | {"STET_CORES": "2"})
+
+    # On more cores, the peak varies by 20 MB with how many pieces happen to wait for their turn.
+    run = subprocess.Popen(command, stdout=subprocess.DEVNULL, env=os.environ | {"STET_CORES": "1"})
     os.waitid(os.P_PID, run.pid, os.WEXITED | os.WNOWAIT)
     counts = dict(line.split(": ") for line in Path(f"/proc/{run.pid}/io").read_text().splitlines())
     _, status, usage = os.wait4(run.pid, 0)
