@@ -1,6 +1,7 @@
 import io
 import sim
 import system { FakeDisk }
+import tasks
 import ./thinning { Thinner }
 import ./model { Gap, Sample }
 import ./packing { DoesNotFit }
@@ -157,4 +158,24 @@ test "a scan that changes before its lines are fetched is refused" {
     reason: :changed,
     ..,
   }
+}
+
+const row_of_forty = List.filled_by(40, n => "{n} 0 0\n").join("")
+
+// Retains every point, overwrites the scan, and returns how many bytes are then fetched from it.
+fn bytes_fetched_after(rewritten: [u8], sizes: gathering.Sizes) -> Int {
+  io.save("scan", row_of_forty)
+  scan = point_file.open("scan", "scan")
+  packed = packed_scan.read(scan, [], none, ".", packed_scan.Sizes {})
+  levels = sieve_levels(packed, [], [50 * tenth, tenth], Sizes {})
+  _ = tasks.sleep(2s)
+  io.open_to_write("scan").write_at(0, rewritten)
+  before = Disk.write_at.calls.size
+  expect Lines.gather(scan, packed, levels, ".", sizes) fails io.Error { reason: :changed, .. }
+  Disk.write_at.calls[before..].sum(call => call.args.data.size)
+}
+
+test "a scan that's overwritten with zeros isn't fetched again for each of its lines" {
+  zeros = List.filled(row_of_forty.size, u8(0))
+  expect bytes_fetched_after(zeros, gathering.Sizes {}) <= row_of_forty.size + 1
 }
