@@ -179,3 +179,17 @@ test "a scan that's overwritten with zeros isn't fetched again for each of its l
   zeros = List.filled(row_of_forty.size, u8(0))
   expect bytes_fetched_after(zeros, gathering.Sizes {}) <= row_of_forty.size + 1
 }
+
+// Each stroke has a start, a length and a byte. A last line without an ending is given one.
+test "however a scan is overwritten, no more is fetched than it holds" (
+  strokes: List<(u8, u8, u8)>,
+  window_bytes: u8,
+) {
+  var rewritten = copy row_of_forty.bytes
+  for (start, length, byte) in strokes {
+    rewritten[start..min(Int(start) + length, rewritten.size)].fill(byte)
+  }
+
+  sizes = gathering.Sizes { window_bytes: Int(window_bytes) + 1 }
+  expect bytes_fetched_after(rewritten, sizes) <= row_of_forty.size + 1
+}
