@@ -8,6 +8,7 @@ import ./packing { DoesNotFit }
 import ./packed_scan { PackedScan }
 import ./point_file { Piece, PointFile }
 import ./spool { Extent, Spool }
+import ./xyz
 
 const max_shelves = 8
 
@@ -125,6 +126,9 @@ fn lines_in(scan: PointFile, piece: Piece, portions: [Portion], sizes: Sizes) ->
       for line in portion.lines[nexts[n]..] {
         start = Int(line >> portion.index_bits) - offset
         if start >= text.size { break }
+
+        // In a scan that's been overwritten, any number of offsets could be in one long line.
+        if not xyz.starts_line(text, start) { fail scan.changed() }
 
         part.extend(text[start..][..text[start..].find_in_or_end(line_ending)])
         part.push('\n')

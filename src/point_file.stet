@@ -109,10 +109,10 @@ pub fn PointFile.fold<S: Owned, R: Copy + Owned>(
 // Sets that were made from different versions of a file wouldn't keep their promises.
 pub fn PointFile.fail_if_changed(self) {
   now = @file.stat()
-  if (now.size, now.modified) != (@opened_as.size, @opened_as.modified) {
-    fail @file.error(:changed)
-  }
+  if (now.size, now.modified) != (@opened_as.size, @opened_as.modified) { fail @changed() }
 }
+
+pub fn PointFile.changed(self) -> io.Error { @file.error(:changed) }
 
 pub fn PointFile.size(self) -> Size { @opened_as.size }
 
@@ -158,7 +158,7 @@ pub fn PointFile.each_window<E>(
     size = min(wanted, piece.end - at)
     buffer.grow_to(size + 1 + 2 * margin, 0)
     edit text = buffer[margin..]
-    if @file.read_at(at, edit text[..size]) < size { fail @file.error(:changed) }
+    if @file.read_at(at, edit text[..size]) < size { fail @changed() }
 
     text[size] = '\n'
     is_unfinished = at + size == piece.end and text[size - 1] != '\n'
@@ -206,5 +206,5 @@ fn PointFile.next_line_start(self, from: Size) -> Size {
 }
 
 fn PointFile.read(self, piece: Piece) -> List<u8> {
-  @file.read_exact(piece.start, piece.end - piece.start) else fail @file.error(:changed)
+  @file.read_exact(piece.start, piece.end - piece.start) else fail @changed()
 }

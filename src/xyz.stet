@@ -105,6 +105,14 @@ pub inline fn read_line(text: [u8], at: Size) -> (Row?, Size) {
   (Row { point, start, end }, next)
 }
 
+// Says whether `at` is where a line starts, apart from any byte-order mark.
+pub inline fn starts_line(text: [u8], at: Size) -> Bool {
+  require at <= text.size
+
+  before = text[..at].strip_suffix(byte_order_mark) else text[..at]
+  before.last() is some('\n') | none
+}
+
 // The line starts with three usual numbers, which have one separator after each.
 pub spec fn has_usual_point(text: [u8], at: Int) -> Bool {
   x_end = usual_end(text, at)
