@@ -38,7 +38,7 @@ def write_scan(copies, ending):
         scan.write(ending)
 
 
-def measure(spacings, order):
+def measure(spacings, order, exit_code=0):
     """Returns a run's peak memory in bytes, and how many times the scan's size it read."""
     command = [os.environ["PROGRAM"], "scan", *spacings, "-o", "sets", *order]
 
@@ -47,8 +47,9 @@ def measure(spacings, order):
     os.waitid(os.P_PID, run.pid, os.WEXITED | os.WNOWAIT)
     counts = dict(line.split(": ") for line in Path(f"/proc/{run.pid}/io").read_text().splitlines())
     _, status, usage = os.wait4(run.pid, 0)
-    assert status == 0, f"{command} failed"
-    shutil.rmtree("sets")
+    assert os.waitstatus_to_exitcode(status) == exit_code, f"{command} ended with {status}"
+    if exit_code == 0:
+        shutil.rmtree("sets")
     return usage.ru_maxrss * 1024, int(counts["rchar"]) / os.path.getsize("scan")
 
 
@@ -69,12 +70,28 @@ def check_memory(way, ending, orders):
         assert growth < MAX_BYTES_PER_EXTRA_POINT, f"{way} {order}: {growth} bytes a point"
 
 
+def check_refusal(damage):
+    peak, _ = measure(["4"], [], exit_code=1)
+    assert peak < os.path.getsize("scan") / 2, f"a scan with {damage} took {peak} bytes to refuse"
+
+
+def check_damaged_scans():
+    with open("scan", "w") as scan:
+        scan.writelines([text.replace("\n", "\r")] * 40)
+    check_refusal("CR for its line endings")
+
+    write_scan(1, "")
+    os.truncate("scan", 200_000_000)
+    check_refusal("zeros at its end")
+
+
 if not Path("/proc/self/io").exists():
     Path(os.environ["SKIP_FILE"]).write_text("this system doesn't count what a process reads")
     sys.exit()
 
 random.seed(1)
 text = "".join(any_line() for _ in range(POINTS))
+check_damaged_scans()
 for check in check_passes, check_memory:
     check("quick", "", ORDERS)
     check("plain", STRAY, ORDERS[:2])
