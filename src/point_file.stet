@@ -2,7 +2,7 @@
 import cores
 import file_changes
 import io
-import ./xyz { BadLine, Block }
+import ./xyz { BadLine, Block, max_line_bytes }
 
 // A piece and its rows should fit in a core's cache.
 pub const usual_piece_bytes = 256 * 1024
@@ -188,6 +188,10 @@ fn PointFile.prepare_piece<R>(
 
 // Returns the piece that starts at `at`, and moves `at` past it.
 fn PointFile.next_piece(self, edit at: Size, piece_bytes: Size) -> Piece? {
+  claim if succeeds and result is some(piece) {
+    piece.end - piece.start <= piece_bytes + max_line_bytes + 1
+  }
+
   if at >= @opened_as.size { return none }
 
   piece = Piece { start: at, end: @next_line_start(at + piece_bytes) }

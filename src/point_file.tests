@@ -91,3 +91,13 @@ test "a sample is all of a short file, and whole lines from all over a long one"
   expect sample.lines().all(line => lines.has("{line}")) and sample.size < 3 * probe_bytes
   expect ["1 0 0", "1050 0 0", "1999 0 0"].all(line => sample.lines().has(line))
 }
+
+test "only a part of an endless line is held at once, whatever it has and wherever it starts" {
+  before = each("", "# note\n", "1 2 3\n")
+  file = file_of(before + each("\u{0}", "\r", " ", "#", "7").repeat(3 * max_line_bytes))
+
+  // Opening it reads the preamble.
+  furthest = Disk.read_at_yielding.calls.map(call => call.args.at).max()
+  expect furthest is some(at) and at < 2 * max_line_bytes
+  expect file.pieces(100).all(piece => piece.end - piece.start < 2 * max_line_bytes)
+}

@@ -5,6 +5,9 @@ must only panic explicitly
 import ./decimal { Billionths, is_usual, usual_end, usual_value }
 import ./geometry { Point }
 
+// With its ending. Without a limit, a scan that has no line feeds would be held in memory whole.
+pub const max_line_bytes = 1 << 20
+
 // A point, and where its line is in the block's text. `end` comes before the line's ending.
 pub data Row { point: Point, start: Size, end: Size }
 
