@@ -32,6 +32,7 @@
   refused, since with `id,x,y,z` the ids would be taken for coordinates.
 - A line's coordinates have to have the same separator, so `1,5 2,5 3,5` is refused. Columns can't be
   quoted, and a run of blanks or tabs is one separator.
+- A line of 1 MiB or more, not counting its LF, is refused. Otherwise one could fill the memory.
 - Priorities are compared as 64-bit floats, and ties go to the earlier line. Every point of the scan
   needs one, and markers don't.
 - A scan that's a file and is taken in the order of its lines doesn't need `$TMPDIR`. Without room

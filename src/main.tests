@@ -194,6 +194,21 @@ test "bad input is reported, and nothing is saved" with scenarios {
   })
 }
 
+test "a line is kept if it's under the limit, and else refused, either way" with scenarios {
+  (extra, ending) = (each(0, 1), each("", "\n"))
+  (first, option) = each(("9 9 9\n", ""), (stray, "--lowest-first 3"))
+  long = "0 0 0 ".pad_end(xyz.max_line_bytes - 1 + extra, 'x')
+  with_tool(() => {
+    write_file("scan", first + long + ending)
+    result = run_command("scan 1 -o sets {option}")
+    if extra == 0 {
+      expect read_file("sets/spacing-1.xyz") == first + long + "\n"
+    } else {
+      expect result == failure("scan:2: a line has to be under 1 MiB long")
+    }
+  })
+}
+
 test "nothing that's already there is replaced" with scenarios {
   with_tool(() => {
     expect run_command("scan 2 -o sets").exit_code == 0

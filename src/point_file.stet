@@ -23,8 +23,11 @@ BadInput is Shown {
   fn text(self) -> Text { "{@name}:{@line.number}: {@line.problem.message}" }
 }
 
-// The bytes of some whole lines.
+// The bytes of some whole lines. Only a line that's too long is cut, and it's refused even so.
 pub data Piece { start: Size, end: Size }
+
+// A window can't hold one of the lines.
+pub data LongLine {}
 
 // A bad line waits for its turn, since its number depends on all the pieces before it.
 type Outcome<R> = prepared(R, line_count: Size) | refused(BadLine)
@@ -37,12 +40,17 @@ fn PointFile.of(take file: io.File, name: Str) -> PointFile {
 
 fn read_preamble(file: io.File) -> List<u8> {
   var preamble = List<u8>(), reader = file.reader()
-  while reader.read_line() is some(line) and xyz.is_remark(line) {
+  while next_line(edit reader) is some(line) and xyz.is_remark(line) {
     preamble.extend(line)
     preamble.push('\n')
   }
 
   preamble
+}
+
+// Stops at a line that's too long, which is reported when the points are read.
+fn next_line(edit reader: io.Reader) -> List<u8>? {
+  reader.read_line(max_line_bytes) catch io.Error { reason: :too_large, .. } { none }
 }
 
 // Returns this file with its points read from `file`, which has them in another order.
@@ -151,7 +159,7 @@ pub fn PointFile.each_window<E>(
   margin: Size,
   visit: fn([u8], Size) fails E,
 ) {
-  require window_bytes > 0
+  require 0 < window_bytes <= max_line_bytes
 
   var buffer = List<u8>(), at = piece.start, wanted = window_bytes
   while at < piece.end {
@@ -161,12 +169,14 @@ pub fn PointFile.each_window<E>(
     if @file.read_at(at, edit text[..size]) < size { fail @changed() }
 
     text[size] = '\n'
-    is_unfinished = at + size == piece.end and text[size - 1] != '\n'
+    is_unfinished = size < wanted and text[size - 1] != '\n'
     if text[..size + Int(is_unfinished)].find_last('\n') is some(last) {
       visit(buffer[..last + 1 + 2 * margin], at)
       at += last + 1
+    } else if wanted < max_line_bytes {
+      wanted = min(2 * wanted, max_line_bytes)
     } else {
-      wanted *= 2
+      fail LongLine {}
     }
   }
 }
@@ -189,7 +199,7 @@ fn PointFile.prepare_piece<R>(
 // Returns the piece that starts at `at`, and moves `at` past it.
 fn PointFile.next_piece(self, edit at: Size, piece_bytes: Size) -> Piece? {
   claim if succeeds and result is some(piece) {
-    piece.end - piece.start <= piece_bytes + max_line_bytes + 1
+    piece.end - piece.start <= piece_bytes + max_line_bytes
   }
 
   if at >= @opened_as.size { return none }
@@ -199,16 +209,22 @@ fn PointFile.next_piece(self, edit at: Size, piece_bytes: Size) -> Piece? {
   piece
 }
 
-// Returns the offset after the first newline from `from` on, or else the end of the file.
+// Returns the offset after the first newline from `from` on. Without one, it stops at the end of
+// the file, or once the line is too long.
 fn PointFile.next_line_start(self, from: Size) -> Size {
-  for start in from..@opened_as.size by probe_bytes {
-    probe = @read(Piece { start, end: min(start + probe_bytes, @opened_as.size) })
+  claim if succeeds { result <= from + max_line_bytes }
+
+  end = min(from + max_line_bytes, @opened_as.size)
+  for start in from..end by probe_bytes {
+    probe = @read(Piece { start, end: min(start + probe_bytes, end) })
     if probe.find('\n') is some(at) { return start + at + 1 }
   }
 
-  @opened_as.size
+  end
 }
 
 fn PointFile.read(self, piece: Piece) -> List<u8> {
+  claim if succeeds { result.size == piece.end - piece.start }
+
   @file.read_exact(piece.start, piece.end - piece.start) else fail @changed()
 }

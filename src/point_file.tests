@@ -92,6 +92,14 @@ test "a sample is all of a short file, and whole lines from all over a long one"
   expect ["1 0 0", "1050 0 0", "1999 0 0"].all(line => sample.lines().has(line))
 }
 
+test "a line that's too long is refused, wherever the pieces cut it" {
+  file = file_of("1 2 3\n" + "4 5 6 ".repeat(max_line_bytes / 4) + "\n7 8 9\n")
+  expect lines_of(file, each(0, 5, 6, 7, usual_piece_bytes)) fails BadInput {
+    name: "scan",
+    line: BadLine { number: 2, problem: :too_long },
+  }
+}
+
 test "only a part of an endless line is held at once, whatever it has and wherever it starts" {
   before = each("", "# note\n", "1 2 3\n")
   file = file_of(before + each("\u{0}", "\r", " ", "#", "7").repeat(3 * max_line_bytes))

@@ -6,7 +6,7 @@ import system
 import ./decimal
 import ./geometry { Spacing }
 import ./packing { DoesNotFit }
-import ./point_file { PointFile, usual_piece_bytes }
+import ./point_file { LongLine, PointFile, usual_piece_bytes }
 import ./priority { Priority }
 import ./quick_sets { Choice }
 import ./thinning { Thinner }
@@ -75,7 +75,7 @@ fn choose_quickly(
   ) catch failure {
     // Each kind is named, so that a new one isn't hidden without anyone choosing that.
     match failure {
-      DoesNotFit(_) | io.Error(_) => none
+      DoesNotFit(_) | LongLine(_) | io.Error(_) => none
     }
   }
 }

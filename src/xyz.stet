@@ -5,7 +5,7 @@ must only panic explicitly
 import ./decimal { Billionths, is_usual, usual_end, usual_value }
 import ./geometry { Point }
 
-// With its ending. Without a limit, a scan that has no line feeds would be held in memory whole.
+// With its LF, even if that's missing. Without a limit, a scan that has no LFs would be held whole.
 pub const max_line_bytes = 1 << 20
 
 // A point, and where its line is in the block's text. `end` comes before the line's ending.
@@ -24,6 +24,7 @@ pub table Problem  | message: Str {
   too_few_columns  | "expected three columns: x, y and z"
   mixed_separators | "the columns have different separators (write 1.5, and not 1,5)"
   carriage_return  | "lines have to end with LF or CR LF, and not with CR alone"
+  too_long         | "a line has to be under 1 MiB long"
   no_priority      | "expected a number in the priority's column"
 }
 
@@ -51,6 +52,10 @@ pub fn parse(take text: List<u8>) -> Block {
     line_count += 1
     (found, next) = read_line(text, at) catch problem {
       fail BadLine { number: line_count, problem }
+    }
+
+    if next - at + Int(text[..next].last() != '\n') > max_line_bytes {
+      fail BadLine { number: line_count, problem: :too_long }
     }
 
     if found is some(row) { rows.push(row) }
@@ -88,6 +93,7 @@ fn cell(line: [u8], column: Column) -> [u8]? {
 // Returns the line's row if it has one, and where the next line starts.
 pub inline fn read_line(text: [u8], at: Size) -> (Row?, Size) {
   require at <= text.size
+  claim if succeeds { at <= result.1 <= text.size }
   claim if succeeds and result.0 is some(row) {
     at <= row.start <= row.end <= text.size and every k in at..row.end { text[k] != '\n' }
   }
