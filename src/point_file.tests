@@ -109,3 +109,8 @@ test "only a part of an endless line is held at once, whatever it has and wherev
   expect furthest is some(at) and at < 2 * max_line_bytes
   expect file.pieces(100).all(piece => piece.end - piece.start < 2 * max_line_bytes)
 }
+
+test "a byte-order mark doesn't end the preamble" {
+  file = file_of("# EPSG:27700\n\u{feff}x,y,z\n# metres\n1,2,3\n")
+  expect file.preamble.utf8() == "# EPSG:27700\nx,y,z\n# metres\n"
+}
