@@ -114,3 +114,15 @@ test "a byte-order mark doesn't end the preamble" {
   file = file_of("# EPSG:27700\n\u{feff}x,y,z\n# metres\n1,2,3\n")
   expect file.preamble.utf8() == "# EPSG:27700\nx,y,z\n# metres\n"
 }
+
+test "the preamble is all the lines before the first point" (lines: List<(Bool, Line, Bool)>) {
+  file = file_of(
+    lines
+      .map(((has_mark, line, has_return)) => {
+        "\u{feff}".repeat(Int(has_mark)) + line.text + if has_return { "\r\n" } else { "\n" }
+      })
+      .join("")
+  )
+  count = lines.find_where(((_, line, _)) => line.is_point) else lines.size
+  expect file.preamble.utf8() == lines[..count].map(((_, line, _)) => "{line.text}\n").join("")
+}
