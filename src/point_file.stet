@@ -48,9 +48,11 @@ fn read_preamble(file: io.File) -> List<u8> {
   preamble
 }
 
-// Stops at a line that's too long, which is reported when the points are read.
+// Leaves out any byte-order mark. Stops at a line that's too long, which is reported when the
+// points are read.
 fn next_line(edit reader: io.Reader) -> List<u8>? {
-  reader.read_line(max_line_bytes) catch io.Error { reason: :too_large, .. } { none }
+  line = reader.read_line(max_line_bytes) catch io.Error { reason: :too_large, .. } { none }
+  copy xyz.without_mark(try line)
 }
 
 // Returns this file with its points read from `file`, which has them in another order.

@@ -114,6 +114,8 @@ pub inline fn read_line(text: [u8], at: Size) -> (Row?, Size) {
   (Row { point, start, end }, next)
 }
 
+pub fn without_mark(line: [u8]) -> [u8] { line.strip_prefix(byte_order_mark) else line }
+
 // Says whether `at` is where a line starts, apart from any byte-order mark.
 pub inline fn starts_line(text: [u8], at: Size) -> Bool {
   require at <= text.size
