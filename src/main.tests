@@ -70,6 +70,16 @@ test "each set begins with the scan's opening comments and heading" with scenari
   })
 }
 
+const other_axes = "this heading has its axes in another order than the markers' or an earlier one"
+
+test "markers that have northing first don't go into a scan that has it second" with scenarios {
+  with_tool(() => {
+    write_file("scan", "X,Y,Z\n512000,5412000,30\n")
+    write_file("markers", "Northing,Easting,Elevation\n5412000,512000,30\n")
+    expect run_command("scan 1 -m markers -o sets") == failure("scan:1: {other_axes}")
+  })
+}
+
 test "an empty scan gives empty sets" with scenarios {
   with_tool(() => {
     write_file("scan", "")
