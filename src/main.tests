@@ -80,6 +80,44 @@ test "markers that have northing first don't go into a scan that has it second" 
   })
 }
 
+table Title   | text: Str                              | order: Text? {
+  absent      | ""                                     | none
+  note        | "# x is east"                          | none
+  letters     | "x y z"                                | "enu"
+  words       | `"Easting","Northing","Height","Code"` | "enu"
+  commented   | "//X,Y,Z"                              | "enu"
+  north_first | "\u{feff}Northing;Easting;Elevation"   | "neu"
+  y_first     | " # Y X Z"                             | "neu"
+  y_up        | "x\tz\ty\r"                            | "eun"
+}
+
+// Each title is followed by a point.
+fn titled(titles: [Title]) -> Text { titles.map(title => "{title.text}\n1 2 3\n").join("") }
+
+test "points are only put together if all their headings agree, either way" (
+  marked: List<Title>,
+  scanned: List<Title>,
+  has_stray: Bool,
+  is_lowest_first: Bool,
+) with scenarios {
+  (in_markers, in_scan) = (marked.first_items(2), scanned.first_items(3))
+  titles = in_markers + in_scan
+  first = titles.filter_map(title => title.order).first()
+  at_odds = titles.find_where(title => title.order is not none and title.order != first)
+  option = if is_lowest_first { "--lowest-first 3" } else { "" }
+  with_tool(() => {
+    write_file("markers", titled(in_markers))
+    write_file("scan", titled(in_scan) + if has_stray { stray } else { "" })
+    result = run_command("scan 1 -m markers -o sets {option}")
+    match at_odds {
+      none => expect result.exit_code == 0
+      some(at) if at < in_markers.size =>
+        expect result == failure("markers:{2 * at + 1}: {other_axes}")
+      some(at) => expect result == failure("scan:{2 * (at - in_markers.size) + 1}: {other_axes}")
+    }
+  })
+}
+
 test "an empty scan gives empty sets" with scenarios {
   with_tool(() => {
     write_file("scan", "")
