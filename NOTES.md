@@ -30,6 +30,8 @@
   copied to the top of each set.
 - A heading has to begin with three of x, y, z, easting, northing, elevation and height. Any other is
   refused, since with `id,x,y,z` the ids would be taken for coordinates.
+- All the headings in the markers and the scan have to have their axes in one order, with x as easting
+  and y as northing. That includes a comment that begins with three such names, as `//X,Y,Z` does.
 - A line's coordinates have to have the same separator, so `1,5 2,5 3,5` is refused. Columns can't be
   quoted, and a run of blanks or tabs is one separator.
 - A line of 1 MiB or more, not counting its LF, is refused. Otherwise one could fill the memory.

@@ -102,7 +102,7 @@ fn Source.map<R: Copy + Owned>(
 }
 
 fn Source.pack(self, piece: Piece) -> Entries {
-  var reader = Reader.new(@packing, @layout), entries = Entries {}
+  var reader = Reader.new(@packing, @layout, @scan.axes), entries = Entries {}
   expected = (piece.end - piece.start) / @line_bytes
   entries.places.reserve(expected)
   entries.tags.reserve(expected)

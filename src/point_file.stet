@@ -2,7 +2,7 @@
 import cores
 import file_changes
 import io
-import ./xyz { BadLine, Block, max_line_bytes }
+import ./xyz { AxisOrder, BadLine, Block, Heading, max_line_bytes }
 
 // A piece and its rows should fit in a core's cache.
 pub const usual_piece_bytes = 256 * 1024
@@ -13,6 +13,7 @@ const probe_bytes = 1024
 pub type PointFile {
   name: Text,                       // what the user calls it
   pub readonly preamble: List<u8>,  // the comments and heading that come before the first point
+  pub readonly axes: AxisOrder?,    // what its headings have to say, if that's known yet
   file: io.File,
   opened_as: io.Stat,
 }
@@ -30,12 +31,15 @@ pub data Piece { start: Size, end: Size }
 pub data LongLine {}
 
 // A bad line waits for its turn, since its number depends on all the pieces before it.
-type Outcome<R> = prepared(R, line_count: Size) | refused(BadLine)
+type Outcome<R> = prepared(R, line_count: Size, headings: List<Heading>) | refused(BadLine)
 
-type Progress<S> { state: S, line_count: Size }
+type Progress<S> { state: S, line_count: Size, axes: AxisOrder? }
 
 fn PointFile.of(take file: io.File, name: Str) -> PointFile {
-  PointFile { name, opened_as: file.stat(), preamble: read_preamble(file), file }
+  opened_as = file.stat()
+  preamble = read_preamble(file)
+  axes = preamble.split('\n').filter_map(xyz.axes_of_remark).first()
+  PointFile { name, preamble, axes, file, opened_as }
 }
 
 fn read_preamble(file: io.File) -> List<u8> {
@@ -57,7 +61,12 @@ fn next_line(edit reader: io.Reader) -> List<u8>? {
 
 // Returns this file with its points read from `file`, which has them in another order.
 pub fn PointFile.reordered(self, take file: io.File) -> PointFile {
-  PointFile { name: @name, preamble: @preamble, opened_as: file.stat(), file }
+  PointFile { name: @name, preamble: @preamble, axes: @axes, opened_as: file.stat(), file }
+}
+
+// Makes its headings have to agree with the markers', since their points go in the same sets.
+pub fn PointFile.follow(edit self, markers: [Block]) {
+  if markers.flat_map(block => block.headings).first() is some(first) { @axes = first.axes }
 }
 
 pub fn open(path: Path, name: Str) -> PointFile {
@@ -98,22 +107,30 @@ pub fn PointFile.fold<S: Owned, R: Copy + Owned>(
     Size(0),
     (edit at) => @next_piece(edit at, piece_bytes),
     :in_order,
-    Progress { state: initial, line_count: 0 },
+    Progress { state: initial, line_count: 0, axes: @axes },
     piece => @prepare_piece(piece, prepare),
     (edit progress, take outcome) => match take outcome {
-      :prepared(prepared, line_count) => {
+      :prepared(prepared, line_count, headings) => {
+        for Heading { line_number, axes } in headings {
+          if progress.axes is none { progress.axes = axes }
+          if progress.axes != axes {
+            fail @bad_line(progress.line_count + line_number, :other_axes)
+          }
+        }
+
         progress.line_count += line_count
         add(edit progress.state, prepared)
       }
-      :refused(line) => fail BadInput {
-        name: @name,
-        line: BadLine { ..line, number: progress.line_count + line.number },
-      }
+      :refused(line) => fail @bad_line(progress.line_count + line.number, line.problem)
     },
   )
 
   @fail_if_changed()
   take progress.state
+}
+
+fn PointFile.bad_line(self, number: Size, problem: xyz.Problem) -> BadInput {
+  BadInput { name: @name, line: BadLine { number, problem } }
 }
 
 // Sets that were made from different versions of a file wouldn't keep their promises.
@@ -191,8 +208,8 @@ fn PointFile.prepare_piece<R>(
   text = @read(piece)
   {
     block = xyz.parse(text)
-    line_count = block.line_count
-    Outcome.prepared(prepare(block), line_count)
+    (line_count, headings) = (block.line_count, block.headings)
+    Outcome.prepared(prepare(block), line_count, headings)
   } catch line {
     Outcome.refused(line)
   }

@@ -39,7 +39,8 @@ pub fn save<E>(
 
   var counts = List<Size>()
   file_trees.save_tree_with(folder, options, (edit tree) => {
-    scan = open_scan()
+    var scan = open_scan()
+    scan.follow(markers)
     counts = if choose_quickly(scan, markers, spacings, order) is some(choice) {
       add_chosen(edit tree, scan, markers, spacings, choice)
     } else if order is some(column) {

@@ -10,7 +10,7 @@ import ./decimal
 import ./lattice { Axis, Corner, Decimals }
 import ./packing { DoesNotFit, Entries, Packing }
 import ./vectors { either, first_bits }
-import ./xyz { Block, Row }
+import ./xyz { AxisOrder, Block, Row }
 
 // The text has to have this many bytes, of any value, before its first line and after its last.
 pub const margin = 128
@@ -152,6 +152,7 @@ data Group {
 // `starts` is where the lines of a stretch start.
 pub type Reader {
   pub readonly packing: Packing,
+  axes: AxisOrder?,
   separator: Separator,
   formats: [Format; columns],
   group: Group = Group {},
@@ -159,7 +160,8 @@ pub type Reader {
 }
   claim @starts.size == stretch_bytes + 2 * group_lines and are_formats_of(@packing, @formats)
 
-pub fn Reader.new(packing: Packing, layout: Layout) -> Reader {
+// It gives up on a heading that doesn't have these axes.
+pub fn Reader.new(packing: Packing, layout: Layout, axes: AxisOrder?) -> Reader {
   claim result.packing == packing
 
   lattice = packing.lattice
@@ -170,7 +172,7 @@ pub fn Reader.new(packing: Packing, layout: Layout) -> Reader {
     rank_format(packing, layout.decimals[3]),
   ]
   starts = List.filled(stretch_bytes + 2 * group_lines, Size(0))
-  Reader { packing, separator: layout.separator, formats, starts }
+  Reader { packing, axes, separator: layout.separator, formats, starts }
 }
 
 fn axis_format(axis: Axis, written: Written, decimals: Decimals) -> Format {
@@ -416,7 +418,7 @@ fn Reader.pack_group(
       (group.places[kept], group.tags[kept]) = if group.faults[line] == 0 {
         (group.places[line], group.tags[line])
       } else {
-        pack_plainly(@packing, text, starts[line], origin) else continue
+        pack_plainly(@packing, @axes, text, starts[line], origin) else continue
       }
 
       prove window.is_line_entry(starts[line], group.places[kept], group.tags[kept])
@@ -429,7 +431,13 @@ fn Reader.pack_group(
 }
 
 // Returns none for a line that has no point.
-fn pack_plainly(packing: Packing, text: [u8], start: Size, origin: Int) -> (u64, u64)? {
+fn pack_plainly(
+  packing: Packing,
+  axes: AxisOrder?,
+  text: [u8],
+  start: Size,
+  origin: Int,
+) -> (u64, u64)? {
   spec window = Window { text, origin, packing }
   proved require window.fits()
     and margin <= start
@@ -441,8 +449,12 @@ fn pack_plainly(packing: Packing, text: [u8], start: Size, origin: Int) -> (u64,
     }
   }
 
-  (found, _) = xyz.read_line(text, start) catch _ { fail DoesNotFit {} }
-  row = try found
+  (found, next) = xyz.read_line(text, start) catch _ { fail DoesNotFit {} }
+  row = found else {
+    if xyz.axes_of_remark(text[start..next]) is some(named) and axes != named { fail DoesNotFit {} }
+    return none
+  }
+
   packing.pack(text, row, origin + row.start)
 }
 

@@ -18,7 +18,7 @@ fn plain_entries(scan: Str, packing: Packing) -> Entries {
 
 // The margins have what could be taken for part of a line.
 fn quick_entries(scan: Str, packing: Packing, layout: Layout) -> Entries {
-  var entries = Entries {}, reader = Reader.new(packing, layout)
+  var entries = Entries {}, reader = Reader.new(packing, layout, [:east, :north, :up])
   padding = "7\n8 9\r1\r".repeat(margin / 8)
   reader.pack(padding + scan + padding, 100, edit entries)
   entries
@@ -140,7 +140,8 @@ test "usual lines are packed by the vector code itself" {
   scan = (columns.join(each(" ", "\t", ",", ";")) + each("\n", "\r\n")).repeat(group_lines + 3)
   priority = xyz.Column.of(each(0..7)).map(column => Priority { column, direction: :highest_first })
   packing = Packing.guess(block_of(scan), [], priority, 1 << 20)
-  var entries = Entries {}, reader = Reader.new(packing, Layout.guess(block_of(scan), packing))
+  var entries = Entries {}
+  var reader = Reader.new(packing, Layout.guess(block_of(scan), packing), none)
 
   // Only the lines that are left to xyz use this, and none of them would fit it.
   reader.packing.lattice = Packing.guess(block_of("0 0 0"), [], none, 1 << 20).lattice

@@ -15,8 +15,16 @@ pub data Row { point: Point, start: Size, end: Size }
 pub type Block {
   pub readonly text: List<u8>,
   pub readonly rows: List<Row>,
+  pub readonly headings: List<Heading>,
   pub readonly line_count: Size,
 }
+
+pub type Axis = east | north | up
+
+// The axis of each of the first three columns.
+pub type AxisOrder = [Axis; 3]
+
+pub data Heading { line_number: Size, axes: AxisOrder }
 
 pub table Problem  | message: Str {
   not_a_number     | "expected a number for each of x, y and z"
@@ -25,6 +33,7 @@ pub table Problem  | message: Str {
   mixed_separators | "the columns have different separators (write 1.5, and not 1,5)"
   carriage_return  | "lines have to end with LF or CR LF, and not with CR alone"
   too_long         | "a line has to be under 1 MiB long"
+  other_axes       | "this heading has its axes in another order than the markers' or an earlier one"
   no_priority      | "expected a number in the priority's column"
 }
 
@@ -41,13 +50,22 @@ const blank = ascii_set(" \t")
 const in_number = ascii_set("0123456789+-.eE")
 const line_ending = ascii_set("\r\n")
 const between_names = ascii_set(" \t,;\"")
+const comment_start = ascii_set("#/")
 const byte_order_mark: [u8] = [0xef, 0xbb, 0xbf]
 
 // Only these make a heading. One such as "id,x,y,z" has to be refused, or ids would be taken for x.
-const axis_names: List<Text> = ["x", "y", "z", "easting", "northing", "elevation", "height"]
+table AxisName | axis: Axis {
+  x            | :east
+  y            | :north
+  z            | :up
+  easting      | :east
+  northing     | :north
+  elevation    | :up
+  height       | :up
+}
 
 pub fn parse(take text: List<u8>) -> Block {
-  var rows = List<Row>(), line_count: Size = 0, at: Size = 0
+  var rows = List<Row>(), headings = List<Heading>(), line_count: Size = 0, at: Size = 0
   while at < text.size {
     line_count += 1
     (found, next) = read_line(text, at) catch problem {
@@ -58,11 +76,16 @@ pub fn parse(take text: List<u8>) -> Block {
       fail BadLine { number: line_count, problem: :too_long }
     }
 
-    if found is some(row) { rows.push(row) }
+    if found is some(row) {
+      rows.push(row)
+    } else if axes_of_remark(text[at..next]) is some(axes) {
+      headings.push(Heading { line_number: line_count, axes })
+    }
+
     at = next
   }
 
-  Block { text, rows, line_count }
+  Block { text, rows, headings, line_count }
 }
 
 // Returns a row's line just as it was read, without its ending.
@@ -164,11 +187,25 @@ inline fn skip_line_ending(text: [u8], end: Size) -> Size {
 // Says whether a line is blank, a comment, or a heading that names the coordinates' columns.
 pub fn is_remark(line: [u8]) -> Bool {
   content = line.trim()
-  if content.is_empty() or content.starts_with("#") or content.starts_with("//") { return true }
+  content.is_empty()
+    or content.starts_with("#")
+    or content.starts_with("//")
+    or axes_named(content) is not none
+}
 
-  names = content.split_in(between_names).filter(name => not name.is_empty())
-  names.size >= 3
-    and names[..3].all(name => axis_names.any(axis => name.equals_no_case_ascii(axis)))
+// A heading counts even if it's written as a comment, as in "//X,Y,Z".
+pub fn axes_of_remark(line: [u8]) -> AxisOrder? {
+  axes_named(without_mark(line).trim().trim_start_chars(comment_start))
+}
+
+fn axes_named(content: [u8]) -> AxisOrder? {
+  [a, b, c, ..] =
+    content.split_in(between_names).filter(name => not name.is_empty()) else return none
+  [try axis_named(a), try axis_named(b), try axis_named(c)]
+}
+
+fn axis_named(name: [u8]) -> Axis? {
+  AxisName.all.first_where(known => name.equals_no_case_ascii(known.name))?.axis
 }
 
 inline fn read_point(text: [u8], start: Size) -> Point {
