@@ -1,6 +1,7 @@
 // These tests run the real main on a simulated machine.
 import server/scenarios {
-  CommandResult, check_all_or_nothing, check_concurrent, read_file, run_command, write_file,
+  CommandResult, check_all_or_nothing, check_concurrent, main_host, read_file, run_command,
+  write_file,
 }
 import ./model { Entry, Gap, Sample }
 
@@ -280,6 +281,20 @@ test "a wrong command line exits with 2" with scenarios {
     expect run_command("scan 1").exit_code == 2
     expect run_command("scan 1 -m a -m b -o sets").exit_code == 2
   })
+}
+
+// Returns what's saved of a scan that keeps every point, if the disk has this much room beyond
+// that. The output and the temporary files share the disk.
+fn saved_with_room(scan: Str, spare_bytes: Int) -> Text? {
+  write_file("scan", scan)
+  main_host().edit_disk(disk => disk.free_bytes = scan.size + spare_bytes)
+  _ = run_command("scan 1 -o sets")
+  read_file("sets/spacing-1.xyz")
+}
+
+test "temporary files don't take the room that the sets need" with scenarios {
+  scan = List.filled_by(100, n => "{n} 0 0 kerb on the north side\n").join("")
+  with_tool(() => { expect saved_with_room(scan, scan.size / 2) == scan })
 }
 
 test "whatever fails, all the sets are saved or none is" with scenarios {
