@@ -297,6 +297,17 @@ test "temporary files don't take the room that the sets need" with scenarios {
   with_tool(() => { expect saved_with_room(scan, scan.size / 2) == scan })
 }
 
+test "in the order of its lines, a scan needs just the room that its sets take" (
+  line_count: u8,
+  note_bytes: u8,
+  spare_percent: u8,
+) with scenarios {
+  scan = List.filled_by(line_count, n => "{n} 0 0 {"x".repeat(note_bytes)}\n").join("")
+  with_tool(() => {
+    expect saved_with_room(scan, scan.size * spare_percent / 100) == scan
+  })
+}
+
 test "whatever fails, all the sets are saved or none is" with scenarios {
   with_tool(() => check_all_or_nothing("scan 4 1 -o sets"))
 }
