@@ -308,6 +308,14 @@ test "in the order of its lines, a scan needs just the room that its sets take" 
   })
 }
 
+test "a disk that's too small for the sets is reported" with scenarios {
+  with_tool(() => {
+    main_host().edit_disk(disk => disk.free_bytes = row_of_five.size - 1)
+    expect run_command("scan 1 -o sets") == failure("sets: the disk is full")
+    expect read_file("sets/spacing-1.xyz") is none
+  })
+}
+
 test "whatever fails, all the sets are saved or none is" with scenarios {
   with_tool(() => check_all_or_nothing("scan 4 1 -o sets"))
 }

@@ -1,5 +1,6 @@
 // Makes the sets, and saves them in a new folder.
 import cores
+import error
 import file_trees { TreeWriter }
 import io
 import system
@@ -11,6 +12,9 @@ import ./priority { Priority }
 import ./quick_sets { Choice }
 import ./thinning { Thinner }
 import ./xyz { Block }
+
+// The status of an error.Error.
+const disk_is_full = 507
 
 // Coarsest first.
 pub type Spacings = List<Spacing> where it.size > 0 and every n in 1..it.size { it[n - 1] > it[n] }
@@ -31,6 +35,40 @@ pub fn save<E>(
   order: Priority?,
   open_scan: fn() -> PointFile fails E,
 ) -> List<SavedSet> {
+  // The quick way's temporary files may take room that the sets need. Without a priority, the plain
+  // way has none, so the scan is kept for it to have a try.
+  var to_retry: PointFile? = none
+  counts = save_folder(folder, (edit tree) => {
+    var scan = open_scan()
+    scan.follow(markers)
+    if choose_quickly(scan, markers, spacings, order) is some(choice) {
+      preamble = copy scan.preamble
+      if order is none { to_retry = scan }
+      add_chosen(edit tree, preamble, markers, spacings, choice)
+    } else if order is some(column) {
+      sorted = priority.sort(scan, column, io.temp_folder(), priority.usual_run_bytes)
+      thin_and_add(edit tree, sorted, markers, spacings)
+    } else {
+      thin_and_add(edit tree, scan, markers, spacings)
+    }
+  }) catch error.Error(failure) {
+    if failure.status != disk_is_full { fail failure }
+    scan = to_retry else fail failure
+    save_folder(folder, (edit tree) => thin_and_add(edit tree, scan, markers, spacings))
+  }
+
+  List.filled_by(spacings.size, level => SavedSet {
+    spacing: spacings[level],
+    point_count: counts[level],
+    crowded_markers: thinning.count_crowded(markers, spacings[level]),
+  })
+}
+
+// Returns what `fill` does, which is the size of each set.
+fn save_folder<E>(
+  folder: Path,
+  fill: fn(edit TreeWriter) -> List<Size> fails E | error.Error,
+) -> List<Size> {
   options = system.TreeOptions {
     max_total_bytes: Size.largest(),
     mode: 0o666,
@@ -38,24 +76,8 @@ pub fn save<E>(
   }
 
   var counts = List<Size>()
-  file_trees.save_tree_with(folder, options, (edit tree) => {
-    var scan = open_scan()
-    scan.follow(markers)
-    counts = if choose_quickly(scan, markers, spacings, order) is some(choice) {
-      add_chosen(edit tree, scan, markers, spacings, choice)
-    } else if order is some(column) {
-      sorted = priority.sort(scan, column, io.temp_folder(), priority.usual_run_bytes)
-      thin_and_add(edit tree, sorted, markers, spacings)
-    } else {
-      thin_and_add(edit tree, scan, markers, spacings)
-    }
-  })
-
-  List.filled_by(spacings.size, level => SavedSet {
-    spacing: spacings[level],
-    point_count: counts[level],
-    crowded_markers: thinning.count_crowded(markers, spacings[level]),
-  })
+  file_trees.save_tree_with(folder, options, (edit tree) => { counts = fill(edit tree) })
+  counts
 }
 
 // Returns none if the scan can't be packed, or there's no room for that. The plain way then either
@@ -84,12 +106,12 @@ fn choose_quickly(
 // Returns the size of each set.
 fn add_chosen(
   edit tree: TreeWriter,
-  scan: PointFile,
+  preamble: [u8],
   markers: [Block],
   spacings: Spacings,
   choice: Choice,
 ) -> List<Size> {
-  var opening = copy scan.preamble
+  var opening = copy preamble
   var count = markers.sum(block => block.rows.size)
   var counts = List<Size>()
   for block in markers {
