@@ -89,3 +89,22 @@ test "a wall's cells are spread over the slots" {
   )
   expect hash.slots.count(link => link != no_bucket) * 2 > hash.buckets.size
 }
+
+// Fills a road that's three cells wide, and returns how long a bucket's chain is on average. For
+// each cell that the road goes east, it goes `slope` north.
+fn chain_length_along(cells: Size, slope: Int) -> Int {
+  cell = 14
+  site = site_up_to([cells * cell - 1, (cells * slope.abs() + 3) * cell, 0])
+  road = List.filled_by(3 * cells, n => {
+    row = if slope < 0 { (n / 3 - cells) * slope } else { n / 3 * slope }
+    point_at([n / 3 * cell + 1, (row + n % 3) * cell + 1, 0])
+  })
+
+  var hash = PackedHash.new(site.lattice, site.bounds, site.lattice.reach(4))
+  var scratch = Scratch.new(), lengths = Map<Int, Int>()
+  hash.add_all(site.places(road), edit scratch)
+  for bucket in hash.buckets[1..] { lengths.increment(slot_of(hash.slots, bucket[key_lane])) }
+  lengths.values().sum(length => length * length) / road.size
+}
+
+expect chain_length_along(1021, 1) <= 4
