@@ -108,3 +108,9 @@ fn chain_length_along(cells: Size, slope: Int) -> Int {
 }
 
 expect chain_length_along(1021, 1) <= 4
+
+// The number of slots is a power of two, so rows that are about as long can fall on the same ones.
+test "a road's chains are short, whatever its length and bearing" {
+  cells = each(256, 512, 768, 1024) + each(-7..3)
+  expect chain_length_along(cells, each(-3..4)) <= 4
+}
