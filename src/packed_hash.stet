@@ -41,7 +41,7 @@ type Link = u32
 
 const no_bucket: Link = 0
 
-// A cell's number, whose lowest bits choose its slot. If 32 bits aren't enough, some cells share
+// A cell's number, which chooses its slot. If 32 bits aren't enough, some cells share
 // one.
 type Key = u32
 
@@ -60,7 +60,7 @@ type Shift = Int where 0 <= it < 64
 
 // Two Words crowd each other if their squared distance is below `surely`, and can't unless it's
 // below `possibly`. `dropped_bits` is how many of each position's lowest bits they lack. With
-// `full_slots` slots, the cells of bare ground each have their own.
+// `full_slots` slots, most cells of bare ground have their own.
 type Grid {
   lattice: Lattice,
   bounds: Bounds,
@@ -263,7 +263,12 @@ pub fn PackedHash.new(lattice: Lattice, bounds: Bounds, reach: Reach) -> PackedH
   PackedHash { grid: Grid.new(lattice, bounds, reach) }
 }
 
-inline fn slot_of(slots: [Link], key: Key) -> Int { Int(key) & (slots.size - 1) }
+inline fn slot_of(slots: [Link], key: Key) -> Int { Int(folded(key)) & (slots.size - 1) }
+
+// Keys rise evenly along a straight road, so their low bits alone could keep to a few slots. Bits
+// are only folded downward, so keys that are below the number of slots never share one. The lowest
+// is left alone, since it keeps the layers apart.
+inline fn folded(key: Key) -> Key { key ^ (((key >> 6) ^ (key >> 13)) & ~1) }
 
 // Adds places, even if they crowd others.
 pub fn PackedHash.add_all(edit self, places: [Place], edit scratch: Scratch) {
@@ -430,7 +435,7 @@ fn PackedHash.double_slots(edit self) {
       spec before = @chains()
       spec lasts_before = lasts
       spec moved = link
-      half = Int(Int(@buckets[link][key_lane]) & size != 0)
+      half = Int(Int(folded(@buckets[link][key_lane])) & size != 0)
       if lasts[half] == no_bucket {
         @slots[slot + half * size] = link
       } else {

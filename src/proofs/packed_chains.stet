@@ -125,7 +125,7 @@ spec fn PackedHash.chains(self) -> Chains {
 spec fn PackedHash.is_linked(self) -> Bool { @chains().is_linked() }
 
 spec fn slot_among(count: Int, key: Key) -> Int {
-  if 0 < count <= 1 << 56 { Int(key) & (count - 1) } else { 0 }
+  if 0 < count <= 1 << 56 { Int(folded(key)) & (count - 1) } else { 0 }
 }
 
 spec fn first_link(slots: [Link], key: Key) -> Link {
@@ -300,7 +300,7 @@ proof fn key_picks_half(count: Int, key: Key) {
   require is_slot_count(count), count <= 1 << 55
 
   claim slot_among(2 * count, key)
-    == slot_among(count, key) + if Int(key) & count != 0 { count } else { 0 } by bits
+    == slot_among(count, key) + if Int(folded(key)) & count != 0 { count } else { 0 } by bits
   claim 0 <= slot_among(count, key) < count
 }
 
@@ -310,6 +310,8 @@ proof fn slots_are_halved(was: Chains, now: Chains) {
   claim every link in 0..was.buckets.size {
     0 <= was.slot(link) < was.slots.size
       and (now.slot(link) == was.slot(link) or now.slot(link) == was.slot(link) + was.slots.size)
+  } by {
+    key_picks_half(was.slots.size, was.key(link))
   }
 }
 
@@ -346,7 +348,7 @@ proof fn move_bucket(
   spec home = slot + half * was.slots.size
 
   require link != no_bucket, before.is_splitting(was, slot, link, lasts)
-  require half == if Int(before.key(link)) & was.slots.size != 0 { 1 } else { 0 }
+  require half == if Int(folded(before.key(link))) & was.slots.size != 0 { 1 } else { 0 }
   require new_lasts[half] == link, new_lasts[1 - half] == lasts[1 - half]
   require now.ranks == before.ranks,
     now.buckets.size == before.buckets.size,
