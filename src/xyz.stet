@@ -121,6 +121,19 @@ pub inline fn read_line(text: [u8], at: Size) -> (Row?, Size) {
     at <= row.start <= row.end <= text.size and every k in at..row.end { text[k] != '\n' }
   }
 
+  // No line is skipped, and a row leaves out nothing but a byte-order mark and its line's ending.
+  spec line = text[at..result.1]
+  claim if succeeds {
+    (line.last() == '\n' or result.1 == text.size)
+      and every k in at..result.1 - 1 { text[k] != '\n' }
+  }
+
+  claim if succeeds and result.0 is some(row) {
+    (row.start == at or row.start == at + 3 and text[at..].starts_with(byte_order_mark))
+      and row.end <= result.1
+      and every k in row.start..result.1 { (text[k] is '\r' | '\n') == (k >= row.end) }
+  }
+
   claim if has_usual_point(text, at) and ends_well(text, at) {
     succeeds and result.0 is some(row) and row.start == at and is_usual_point(row.point, text, at)
   }
