@@ -6,6 +6,20 @@
 - **Does height count toward distance?** It does here, so a wall or a steep cut keeps its points. Two
   retained points can therefore be closer than the spacing when seen from above.
 - **Which file formats?** Only XYZ text, which survey software commonly exports. LAS and E57 aren't read.
+- **Should a tab always end a column, and may columns be quoted?** Neither is so, since some files line
+  their columns up with runs of tabs, and `"` also means inches. The price is a wrong answer with no
+  warning. Between tabs, an empty cell is skipped, so a line without its y takes z for y. A cell such as
+  `station 99` between tabs, or `"bays 1,99,3"` between commas, moves a later priority column.
+- **What about a file whose columns aren't named by a heading?** Its first three are taken for the scan's
+  x, y and z. So point numbers in the first column are taken for x, even under a comment such as
+  `//Id,X,Y,Z`, and markers with northing first land far from the site. Warning of a marker that's far
+  outside the scan would catch most of these, but a distant benchmark too.
+- **Should a last line without an ending be refused?** It's accepted, since editors write those. So a
+  file that's cut short in a z of `123.456` can give a point at height `1`, which every set then keeps.
+- **May the markers be a dense cloud?** They're assumed to be surveyed points. A million in a 20 m square,
+  at a spacing of 50, slow a scan of 10 million from 2 s to 70 s the plain way, and to 3 s the quick way.
+- **Should links inside `/tmp` or `$TMPDIR` be followed?** The limits in package.stet refuse one that leads
+  out of there, since anyone could have planted it. That includes a scan that the user linked there.
 
 ## Rules that must always hold
 1. No two points in a set are closer than its spacing, unless both are markers.
@@ -38,7 +52,8 @@
 - Priorities are compared as 64-bit floats, and ties go to the earlier line. Every point of the scan
   needs one, and markers don't.
 - A scan that's a file and is taken in the order of its lines doesn't need `$TMPDIR`. Without room
-  there it's only slower, and nothing is said.
+  there it's only slower, and nothing is said, even if that's the output's disk too.
 - A run fails if a file's size or time changes while it's being read.
+- The output folder can't be named by `.` or be a link, since a new folder takes its place.
 - A run that's killed leaves `.partial-tree-of-FOLDER` beside the output, until the next run to that
   folder removes it.

@@ -18,8 +18,9 @@ Build it with `stet build -o tmp/thin`. Then:
     4 0 0
 
 - **Input** is text with a point on each line: x, y and z, and then any other columns, separated by
-  blanks, commas or semicolons. Markers are written the same way. The coordinates and spacings share
-  one unit, so degrees won't do. The scan can be a pipe, or `-` for standard input.
+  blanks, commas or semicolons. Markers are written the same way, with their axes in the same order.
+  The coordinates and spacings share one unit, so degrees won't do. The scan can be a pipe, or `-` for
+  standard input.
 - **Distance** is measured in three dimensions, exactly to nine decimal places. Further digits are
   rounded for measuring, and kept in the output. Coordinates can be up to 4,000,000,000 from zero.
 - **Priority** goes to earlier lines. `--highest-first 4` gives it to the points with the highest
@@ -57,7 +58,8 @@ cores. Times vary by about a fifth from run to run.
 
 ## What's proved, and what's tested
 The proofs cover what happens in memory: reading points, measuring, and choosing which to keep. Moving
-them to and from the disk, and so putting them in priority order, is only tested.
+them to and from the disk, and so putting them in priority order, is only tested. Nothing is proved
+about time or memory, or even that a run ends.
 
 **The rule** (src/rules.stet) is to take each point in turn unless a retained one is too close, coarsest
 spacing first. Sets that are made by it are proved to keep the promises:
@@ -81,8 +83,11 @@ distance is exact, and that its hash finds a point just when it holds one that's
   are proved to hold it, but gathering them over the whole scan is only tested.
 
 **Both ways:**
+- Reading a line stops just after its ending, and what's kept of it is all but that ending and any
+  byte-order mark.
 - A coordinate with one to eight digits before its point, and no plus sign or exponent, is read as the
-  number that it spells, rounded to nine places.
+  number that it spells, rounded to nine places. That x, y and z are the line's first three numbers is
+  proved where they're such numbers, start the line and have just one character between them.
 - Reading a line, packing it, measuring and thinning can't crash. A few things are checked as it runs
   instead, and would stop it: that a set has under 2^32 points, that a point is within the bounds, that
   a row is from its block, and the sizes, offsets and spacings that unproved code passes in.
@@ -93,10 +98,13 @@ distance is exact, and that its hash finds a point just when it holds one that's
   The sets are compared with a slow model's on generated scans, and with separate Python versions' on
   9.6 million points and on 1,000 small scans at the ends of every range, on one to four cores.
 - Reading a priority and sorting by it, though the plain way's keys are proved to be in the order of
-  their values. Reading other ways to write a coordinate, and which lines are skipped or refused.
+  their values. Reading other ways to write a point, which lines are skipped or refused, and that
+  headings agree.
+- That a point's line is what's copied by the quick way, which reads it again, and that a scan which
+  changes meanwhile is refused.
 - That ordinary scans go the quick way, and ordinary lines through the vector code. Code that always
   gave up would pass the proofs.
 - That memory follows the output: a scan of 6.5 million points has to take under 3 bytes more for each
-  extra point than one of 1.5 million with the same sets, either way, on one core. The table above was
-  measured by hand.
+  extra point than one of 1.5 million with the same sets, either way, on one core. A damaged scan has
+  to be refused without being held. The table above was measured by hand.
 - That a kill, a power cut, a failing disk or a second run never leaves a partial or mixed folder.
