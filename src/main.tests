@@ -243,6 +243,27 @@ test "bad input is reported, and nothing is saved" with scenarios {
   })
 }
 
+const not_a_number = "expected a number for each of x, y and z"
+
+test "an empty coordinate between tabs is refused, in the scan or the markers" with scenarios {
+  with_tool(() => {
+    write_file("no-y", "100.0\t200.0\t5.0\t17\n101.0\t\t5.0\t18\n")
+    write_file("no-x", "100.0\t200.0\t5.0\t17\n\t200.0\t5.0\t18\n")
+    expect run_command("no-y 0.5 -o sets") == failure("no-y:2: {not_a_number}")
+    expect run_command("scan 0.5 -m no-x -o sets") == failure("no-x:2: {not_a_number}")
+    expect read_file("sets/spacing-0.5.xyz") is none
+  })
+}
+
+test "between tabs, a space or an empty column doesn't move the priority" with scenarios {
+  with_tool(() => {
+    write_file("scan", "0\t0\t0\tstation 99\t1\t50\n0.8\t0\t0\t\t7\t0\n1.6\t 0 \t0\tkerb\t2\t50\n")
+    expect run_command("scan 1 --highest-first 5 -o sets")
+      == CommandResult { stdout: "spacing-1.xyz: 1 point\n" }
+    expect read_file("sets/spacing-1.xyz") == "0.8\t0\t0\t\t7\t0\n"
+  })
+}
+
 test "a line is kept if it's under the limit, and else refused, either way" with scenarios {
   (extra, ending) = (each(0, 1), each("", "\n"))
   (first, option) = each(("9 9 9\n", ""), (stray, "--lowest-first 3"))
