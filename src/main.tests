@@ -3,6 +3,7 @@ import server/scenarios {
   CommandResult, check_all_or_nothing, check_concurrent, main_host, read_file, run_command,
   write_file,
 }
+import sim
 import ./model { Entry, Gap, Sample }
 
 const row_of_five = "0 0 0 a\n1 0 0 b\n2 0 0 c\n3 0 0 d\n4 0 0 e\n"
@@ -261,6 +262,50 @@ test "between tabs, a space or an empty column doesn't move the priority" with s
     expect run_command("scan 1 --highest-first 5 -o sets")
       == CommandResult { stdout: "spacing-1.xyz: 1 point\n" }
     expect read_file("sets/spacing-1.xyz") == "0.8\t0\t0\t\t7\t0\n"
+  })
+}
+
+// Columns that aren't read. Each is just one column between any of its `separators`.
+table Note   | text: Str    | separators: Str {
+  number     | "99"         | " \t,;"
+  padded     | " 99 "       | " \t,;"
+  empty      | ""           | "\t,;"
+  spaces     | "  "         | "\t,;"
+  words      | "station 99" | "\t,;"
+  tabbed     | "1\t99"      | ",;"
+  punctuated | ";1,99"      | "\t"
+}
+
+fn any_notes(count: Size, separator: Str) -> List<Text> {
+  notes = Note.all.filter(note => note.separators.contains(separator))
+  List.filled_by(count, _ => "{sim.one_of(notes).text}")
+}
+
+// Every point is retained, so the set shows the order that they were considered in.
+test "a priority is what its own column has, whatever the others have, either way" (
+  priorities: List<u8>,
+  has_stray: Bool,
+  lacking: u8,
+) with scenarios {
+  (separator, note_count) = (sim.one_of([" ", "\t", ",", ";"]), Sim.below(4))
+  has_gap = lacking < priorities.size and separator != " "
+  lines = List.filled_by(priorities.size, n => {
+    x = if has_stray and n == 0 { "-4000000.000000001" } else { "{n}" }
+    priority = if has_gap and n == lacking { "" } else { "{priorities[n]}" }
+    columns = [x, "{n}", "{n}"] + any_notes(note_count, separator) + [priority]
+    (columns + any_notes(Sim.below(3), separator)).join(separator) + "\n"
+  })
+
+  with_tool(() => {
+    write_file("scan", lines.join(""))
+    result = run_command("scan 1 --lowest-first {4 + note_count} -o sets")
+    if has_gap {
+      expect result
+        == failure("scan:{Int(lacking) + 1}: expected a number in the priority's column")
+    } else {
+      order = List.filled_by(lines.size, n => n).sorted_by(n => priorities[n])
+      expect read_file("sets/spacing-1.xyz") == order.map(n => lines[n]).join("")
+    }
   })
 }
 

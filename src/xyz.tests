@@ -57,6 +57,27 @@ test "a bad line is refused, with its number" {
   expect false
 }
 
+// What a spreadsheet's cell may have. A % stands for the number of its column.
+table Cell | text: Str | is_number: Bool {
+  number   | "%"       | true
+  padded   | "  % "    | true
+  empty    | ""        | false
+  spaces   | "  "      | false
+  words    | "% m"     | false
+}
+
+test "between tabs, commas or semicolons, the point is the first three cells or is refused" {
+  cells = [each(Cell.all), each(Cell.all), each(Cell.all), each(Cell.all), :number, :number]
+  line = List
+    .filled_by(cells.size, at => cells[at].text.replace("%", "{at + 1}"))
+    .join(each("\t", ",", ";"))
+  if cells[..3].all(cell => cell.is_number) {
+    expect block_of(line).rows.map(row => row.point) == [one_two_three]
+  } else {
+    expect block_of(line) fails BadLine { number: 1, .. }
+  }
+}
+
 test "any point reads back the same" (points: List<Point>) {
   text = points.map(point => "{point.x}e-9 {point.y}e-9 {point.z}e-9\n").join("")
   expect block_of(text).rows.map(row => row.point) == points
