@@ -517,7 +517,7 @@ simd fn Group.cut(
         ends = masks.clear_first_set_bit(ends)
       }
 
-      // Any run of whitespace before the cell would count as one separator.
+      // Between blanks, any run of whitespace before the cell would count as one separator.
       if priority_column > 4 {
         spaces = masks.bitmask_x64(k => around[16 + k] <= ' ')
         if ((spaces & ~separators) | (spaces & (spaces >> 1))).trailing_zeros() < end { ends = 0 }

@@ -43,9 +43,15 @@ pub data BadLine { number: Size, problem: Problem }
 // Columns count from 1.
 pub type Column = Int where it >= 1
 
-// What follows a column.
-type Separator = blanks | comma | semicolon | end_of_line
+// What's between a line's columns.
+table Separator | byte: u8 {
+  blanks        | ' '
+  tab           | '\t'
+  comma         | ','
+  semicolon     | ';'
+}
 
+const space = ascii_set(" ")
 const blank = ascii_set(" \t")
 const in_number = ascii_set("0123456789+-.eE")
 const line_ending = ascii_set("\r\n")
@@ -103,13 +109,20 @@ pub fn Block.number_in(self, row: Row, column: Column) -> F64 {
 
 pub fn number_in(line: [u8], column: Column) -> F64? { cell(line, column)?.to_float() }
 
-// All of a line's columns are separated as its coordinates are, so x tells how.
 fn cell(line: [u8], column: Column) -> [u8]? {
-  after_x = line.skip(line.skip(line.skip(0, blank), in_number), blank)
-  match line.get(after_x) {
-    some(',') => line.split(',').get(column - 1)?.trim()
-    some(';') => line.split(';').get(column - 1)?.trim()
-    else => line.words().get(column - 1)
+  match separator_after(line, line.skip(line.skip(0, blank), in_number)) {
+    :blanks => line.words().get(column - 1)
+    separator => line.split(separator.byte).get(column - 1)?.trim()
+  }
+}
+
+// All of a line's columns are separated as its first two are, so what follows x tells how.
+inline fn separator_after(text: [u8], x_end: Size) -> Separator {
+  after_spaces = text.skip(x_end, space)
+  match text.get(text.skip(after_spaces, blank)) {
+    some(',') => :comma
+    some(';') => :semicolon
+    else => if text.get(after_spaces) == '\t' { :tab } else { :blanks }
   }
 }
 
@@ -231,51 +244,60 @@ inline fn read_point(text: [u8], start: Size) -> Point {
     decimal.usual_is_written(text, usual_end(text, y_start) + 1)
   }
 
-  (x, after_x, y_start) = read_column(text, text.skip(start, blank))
-  if after_x is :end_of_line { fail Problem.too_few_columns }
+  x_start = text.skip(start, blank)
+  (x, x_end) = read_coordinate(text, x_start)
+  separator = separator_after(text, x_end)
 
-  // Without these tests, "1,5 2,5 3,5" would be read as the point (1, 5, 2).
-  (y, after_y, z_start) = read_column(text, y_start)
-  if after_y is :end_of_line { fail Problem.too_few_columns }
-  if after_y != after_x { fail Problem.mixed_separators }
+  // A tab before x ends an empty first column.
+  if separator is :tab and text.skip(start, space) < x_start { fail Problem.not_a_number }
 
-  (z, after_z, _) = read_column(text, z_start)
-  if after_z != after_x and after_z is not :end_of_line { fail Problem.mixed_separators }
-
+  y_start = next_column(text, x_end, separator) else fail Problem.too_few_columns
+  (y, y_end) = read_coordinate(text, y_start)
+  z_start = next_column(text, y_end, separator) else fail Problem.too_few_columns
+  (z, z_end) = read_coordinate(text, z_start)
+  _ = next_column(text, z_end, separator)
   Point { x, y, z }
 }
 
-// Returns a coordinate, the separator that follows it, and where the next column starts.
-inline fn read_column(text: [u8], at: Size) -> (Billionths, Separator, Size) {
-  spec stop = usual_end(text, at)
-  spec is_alone = text.get(stop + 1) is not some(' ' | '\t' | ',' | ';')
-  claim if succeeds { result.2 <= text.size }
-  claim if is_usual(text, at) and text.get(stop) is some('\r' | '\n') {
-    succeeds and result.0 == usual_value(text, at) and result.1 is :end_of_line
-  }
-
-  claim if is_usual(text, at) and text.get(stop) is some(' ' | '\t' | ',' | ';') and is_alone {
-    succeeds and result.0 == usual_value(text, at) and result.2 == stop + 1 and match text[stop] {
-      ',' => result.1 is :comma
-      ';' => result.1 is :semicolon
-      else => result.1
-        == if text.get(stop + 1) is some('\r' | '\n') | none {
-          Separator.end_of_line
-        } else {
-          Separator.blanks
-        }
-    }
-  }
-
-  (coordinate, end) = decimal.read(text, at) catch problem {
+inline fn read_coordinate(text: [u8], at: Size) -> (Billionths, Size) {
+  decimal.read(text, at) catch problem {
     fail if problem is :too_large { Problem.too_large } else { Problem.not_a_number }
   }
+}
 
-  next = text.skip(end, blank)
-  match text.get(next) {
-    some(',') => (coordinate, :comma, text.skip(next + 1, blank))
-    some(';') => (coordinate, :semicolon, text.skip(next + 1, blank))
-    some('\r' | '\n') | none => (coordinate, :end_of_line, next)
-    else => if next > end { (coordinate, :blanks, next) } else { fail Problem.not_a_number }
+// Returns where the column after a coordinate starts, or none at the end of the line.
+inline fn next_column(text: [u8], end: Size, separator: Separator) -> Size? {
+  require end <= text.size
+  claim if succeeds and result is some(next) { next <= text.size }
+  claim if text.get(end) is some('\r' | '\n') { succeeds and result is none }
+  claim if text.get(end) == separator.byte
+      and text.get(end + 1) is not some(' ' | '\t' | ',' | ';') {
+    succeeds and (result == end + 1 or text.get(end + 1) is some('\r' | '\n') | none)
   }
+
+  after = skip_padding(text, end, separator)
+  found: Separator = match text.get(after) {
+    some('\t') => :tab
+    some(',') => :comma
+    some(';') => :semicolon
+    some('\r' | '\n') | none => return none
+    else => if after > end { :blanks } else { fail Problem.not_a_number }
+  }
+
+  // Without this test, "1,5 2,5 3,5" would be read as the point (1, 5, 2).
+  if found != separator { fail Problem.mixed_separators }
+  if separator is :blanks { after } else { skip_padding(text, after + 1, separator) }
+}
+
+// A tab is a blank, unless tabs separate the line's columns.
+inline fn skip_padding(text: [u8], from: Size, separator: Separator) -> Size {
+  require from <= text.size
+  claim result == if separator is :tab { text.skip(from, space) } else { text.skip(from, blank) }
+
+  var at = from
+  while text.get(at) is some(byte) and (byte == ' ' or byte == '\t' and separator is not :tab) {
+    at += 1
+  }
+
+  at
 }

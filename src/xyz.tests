@@ -10,7 +10,9 @@ fn lines_of(text: Str) -> List<Text> {
 test "each way to write a point, whose line is kept as it is" {
   line = each(
     "1 2 3",
-    "\t 1.0 \t2.00  +3e0 ",
+    "\t 1.0  2.00 \t\t+3e0 ",
+    " 1.0 \t2.00\t +3e0 \t\t, kerb",
+    "\t1\t,\t2\t\t,3\t",
     "1,2,3",
     "1 , 2 , 3 ,",
     "1;2;3;1,5",
@@ -38,6 +40,8 @@ test "a bad line is refused, with its number" {
     ("1 2 ", Problem.too_few_columns),
     ("1,2,", Problem.not_a_number),
     ("1,,2,3", Problem.not_a_number),
+    ("1\t\t2\t\t3", Problem.not_a_number),
+    ("\t 1.0 \t2.00  +3e0 ", Problem.not_a_number),
     ("1 2 3m", Problem.not_a_number),
     ("1 2-3", Problem.not_a_number),
     ("nan nan nan", Problem.not_a_number),
@@ -46,6 +50,8 @@ test "a bad line is refused, with its number" {
     ("1,5 2,5 3,5", Problem.mixed_separators),
     ("1,5;2,5;3,5", Problem.mixed_separators),
     ("1 2 3,5", Problem.mixed_separators),
+    ("1\t2 3", Problem.mixed_separators),
+    ("1\t2\t3,5", Problem.mixed_separators),
     ("1 2 3 red\r4 5 6 blue", Problem.carriage_return),
     ("# comment\r4 5 6", Problem.carriage_return),
   )
@@ -94,7 +100,9 @@ test "damaged text is refused, or else has each line accounted for" (position: u
 }
 
 test "a column's number is found, whatever separates the columns" {
-  block = block_of(each(" 1e0  2\t3 a,b -4.5 c", "1 ,2,3,, -4.5 ,c", "1;2;3;a, b;-4.5"))
+  block = block_of(
+    each(" 1e0  2\t3 a,b -4.5 c", "1 ,2,3,, -4.5 ,c", "1;2;3;a, b;-4.5", " 1 \t2\t3\t\t -4.5 \tc")
+  )
   expect block.number_in(block.rows[0], 1) == 1.0
   expect block.number_in(block.rows[0], 5) == -4.5
 }
