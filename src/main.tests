@@ -265,6 +265,29 @@ test "between tabs, a space or an empty column doesn't move the priority" with s
   })
 }
 
+test "a quoted column is one column, and a quote elsewhere is just a character" with scenarios {
+  highest = `0.8,0,0,6" pipe,7,"left open`
+  lines = [`0,0,0,"bays 1,99,3",1`, highest, `1.6,0,0,"8"" pipe,50,east",2`]
+  with_tool(() => {
+    write_file("scan", lines.join("\n") + "\n")
+    expect run_command("scan 1 --highest-first 5 -o sets")
+      == CommandResult { stdout: "spacing-1.xyz: 1 point\n" }
+    expect read_file("sets/spacing-1.xyz") == highest + "\n"
+  })
+}
+
+const no_priority = "expected a number in the priority's column"
+
+test "a quote that's left open only matters before the priority's column" with scenarios {
+  lines = [`0,0,0,"bay 3",1`, `5,0,0,"bay 4,7`, `9,0,0,bay 5",2`]
+  with_tool(() => {
+    write_file("scan", lines.join("\n") + "\n")
+    expect run_command("scan 1 --highest-first 5 -o sets") == failure("scan:2: {no_priority}")
+    expect run_command("scan 1 --highest-first 3 -o sets")
+      == CommandResult { stdout: "spacing-1.xyz: 3 points\n" }
+  })
+}
+
 // Columns that aren't read. Each is just one column between any of its `separators`.
 table Note   | text: Str    | separators: Str {
   number     | "99"         | " \t,;"
