@@ -289,14 +289,22 @@ test "a quote that's left open only matters before the priority's column" with s
 }
 
 // Columns that aren't read. Each is just one column between any of its `separators`.
-table Note   | text: Str    | separators: Str {
-  number     | "99"         | " \t,;"
-  padded     | " 99 "       | " \t,;"
-  empty      | ""           | "\t,;"
-  spaces     | "  "         | "\t,;"
-  words      | "station 99" | "\t,;"
-  tabbed     | "1\t99"      | ",;"
-  punctuated | ";1,99"      | "\t"
+table Note   | text: Str                      | separators: Str {
+  number     | "99"                           | " \t,;"
+  padded     | " 99 "                         | " \t,;"
+  empty      | ""                             | "\t,;"
+  spaces     | "  "                           | "\t,;"
+  words      | "station 99"                   | "\t,;"
+  tabbed     | "1\t99"                        | ",;"
+  punctuated | ";1,99"                        | "\t"
+  quoted     | `"kerb"`                       | " \t,;"
+  no_text    | `""`                           | " \t,;"
+  bays       | " \"1,99;99 99\t99\" "         | " \t,;"
+  doubled    | "\"\"\"8\"\",99;99 99\t\"\"\"" | " \t,;"
+  trailed    | `"1,99;99 99"x"`               | " \t,;"
+  inches     | `6"`                           | " \t,;"
+  late_quote | `bay "99`                      | "\t,;"
+  indented   | "\t\"1,99;99\""                | " ,;"
 }
 
 fn any_notes(count: Size, separator: Str) -> List<Text> {
@@ -323,8 +331,7 @@ test "a priority is what its own column has, whatever the others have, either wa
     write_file("scan", lines.join(""))
     result = run_command("scan 1 --lowest-first {4 + note_count} -o sets")
     if has_gap {
-      expect result
-        == failure("scan:{Int(lacking) + 1}: expected a number in the priority's column")
+      expect result == failure("scan:{Int(lacking) + 1}: {no_priority}")
     } else {
       order = List.filled_by(lines.size, n => n).sorted_by(n => priorities[n])
       expect read_file("sets/spacing-1.xyz") == order.map(n => lines[n]).join("")

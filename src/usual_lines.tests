@@ -78,6 +78,7 @@ const damage: List<Text> = [
   ":",
   "e",
   "#",
+  `"`,
   "\r",
   "\n",
   "é",
@@ -112,6 +113,19 @@ test "extra blanks before the priority's column don't change which one that is" 
   (line, extra) = ("1 2 3 4 5 6 7 8 9\n", each(" ", "\t", "\t0", "0\t", "\u{c}0"))
   for at in 0..line.size - 1 {
     expect_same_entries(line, line + line[..at] + extra + line[at..] + line, priority)
+  }
+}
+
+test "nor do quotes, wherever they are" {
+  separator = each(" ", "\t", ",", ";")
+  priority = Priority { column: each(5..8), direction: :lowest_first }
+  line = "1 2 3 4 5 6 7 8 9\n".replace(" ", separator)
+
+  // This counts through every way to fill six bytes.
+  fillers = [`"`, separator, "0"]
+  for n in 0..3.pow(6) {
+    filled = List.filled_by(6, at => fillers[n / 3.pow(at) % 3]).join("")
+    expect_same_entries(line, line + line[..6] + filled + line[5..], priority)
   }
 }
 

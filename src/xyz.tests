@@ -70,6 +70,7 @@ table Cell | text: Str | is_number: Bool {
   empty    | ""        | false
   spaces   | "  "      | false
   words    | "% m"     | false
+  quoted   | `"%"`     | false
 }
 
 test "between tabs, commas or semicolons, the point is the first three cells or is refused" {
@@ -108,6 +109,16 @@ test "a column's number is found, whatever separates the columns" {
 }
 
 test "a column that has no number is refused" {
-  block = block_of("# note\n1,2,3" + each("", ",", ",high", ",nan", ",inf", ",1e999", ",4 5"))
+  block =
+    block_of("# note\n1,2,3" + each("", ",", ",high", ",nan", ",inf", ",1e999", ",4 5", `,"4"`))
   expect block.number_in(block.rows[0], 4) fails BadLine { number: 2, problem: :no_priority }
+}
+
+test "a quote that isn't closed on its line hides all the later columns, and no earlier one" {
+  opened = each(`"`, ` "bay`, `"8""`, `"""`)
+  line = ["1", "2", "3", "4", opened, "6", "7"].join(each(" ", "\t", ",", ";"))
+  block = block_of(line + "\n" + `1,2,3,bay",5,6` + "\n")
+  expect block.number_in(block.rows[0], 4) == 4.0
+  expect block.number_in(block.rows[0], each(5..8)) fails BadLine { number: 1, .. }
+  expect block.number_in(block.rows[1], 5) == 5.0
 }
