@@ -6,8 +6,6 @@
 - **Does height count toward distance?** It does here, so a wall or a steep cut keeps its points. Two
   retained points can therefore be closer than the spacing when seen from above.
 - **Which file formats?** Only XYZ text, which survey software commonly exports. LAS and E57 aren't read.
-- **May columns be quoted?** They can't, since `"` also means inches. The price is a wrong answer with no
-  warning: a cell such as `"bays 1,99,3"` between commas moves a later priority column.
 - **What about a file whose columns aren't named by a heading?** Its first three are taken for the scan's
   x, y and z. So point numbers in the first column are taken for x, even under a comment such as
   `//Id,X,Y,Z`, and markers with northing first land far from the site. Warning of a marker that's far
@@ -44,12 +42,15 @@
   refused, since with `id,x,y,z` the ids would be taken for coordinates.
 - All the headings in the markers and the scan have to have their axes in one order, with x as easting
   and y as northing. That includes a comment that begins with three such names, as `//X,Y,Z` does.
-- A line's coordinates have to have the same separator, so `1,5 2,5 3,5` is refused. Columns can't be
-  quoted.
+- A line's coordinates have to have the same separator, so `1,5 2,5 3,5` is refused.
 - If a tab, with no comma or semicolon, is between a line's first two numbers, every tab on that line ends
   a column and a space never does. On any other line a tab is a blank, and a run of blanks is one separator.
 - Spaces around a column are ignored. An empty column counts, even the first, and an empty coordinate or
   priority is refused. So are coordinates that are lined up with runs of tabs.
+- A column that begins with `"`, blanks aside, takes in everything up to its closing `"`, and then ends at
+  the next separator. `""` doesn't close it, and a `"` anywhere else is an ordinary character.
+- A quote never runs past its line. One that's left open before the priority's column gets the line
+  refused, and is otherwise ignored. A quoted coordinate or priority is refused.
 - A line of 1 MiB or more, not counting its LF, is refused. Otherwise one could fill the memory.
 - Priorities are compared as 64-bit floats, and ties go to the earlier line. Every point of the scan
   needs one, and markers don't.

@@ -9,7 +9,7 @@ import cpu/simd512
 import ./decimal
 import ./lattice { Axis, Corner, Decimals }
 import ./packing { DoesNotFit, Entries, Packing }
-import ./vectors { either, first_bits }
+import ./vectors { either, first_bits, running_parity }
 import ./xyz { AxisOrder, Block, Row }
 
 // The text has to have this many bytes, of any value, before its first line and after its last.
@@ -521,6 +521,12 @@ simd fn Group.cut(
       if priority_column > 4 {
         spaces = masks.bitmask_x64(k => around[16 + k] <= ' ')
         if ((spaces & ~separators) | (spaces & (spaces >> 1))).trailing_zeros() < end { ends = 0 }
+
+        // A separator that comes after an odd number of quotes may be inside a quoted column.
+        quotes = masks.bitmask_x64(k => around[16 + k] == '"')
+        if quotes != 0 and (separators & running_parity(quotes)).trailing_zeros() <= end {
+          ends = 0
+        }
       }
     }
 

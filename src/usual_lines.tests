@@ -150,9 +150,10 @@ test "the layout is that of most lines" {
 
 // A line that's left to xyz gets the same entry, but takes several times as long.
 test "usual lines are packed by the vector code itself" {
-  columns = ["512039.612", "-7.50", "3", "1811", "97", "-4.5"]
+  columns = ["512039.612", "-7.50", "3", "1811", "97", "-4.5", `"kerb"`, "6"]
   scan = (columns.join(each(" ", "\t", ",", ";")) + each("\n", "\r\n")).repeat(group_lines + 3)
-  priority = xyz.Column.of(each(0..7)).map(column => Priority { column, direction: :highest_first })
+  priority = xyz.Column.of(each(0, 1, 2, 3, 4, 5, 6, 8))
+    .map(column => Priority { column, direction: :highest_first })
   packing = Packing.guess(block_of(scan), [], priority, 1 << 20)
   var entries = Entries {}
   var reader = Reader.new(packing, Layout.guess(block_of(scan), packing), none)

@@ -59,6 +59,17 @@ pub inline fn first_bits(mask: u64, count: Int) -> u64 {
   mask & (u64.max_value() >> max(64 - count, 0))
 }
 
+// Sets each bit if the mask has an odd number of bits set up to there, counting that one.
+pub inline fn running_parity(mask: u64) -> u64 {
+  claim every k in 0..64 {
+    has_bit(result, k) == (has_bit(mask, k) != (k > 0 and has_bit(result, k - 1)))
+  } by bits
+
+  var parity = mask
+  for step in 0..6 { parity ^= parity <<% (1 << step) }
+  parity
+}
+
 // The positions of the bits that are set, lowest first.
 pub data SetBits { mask: u64 }
 

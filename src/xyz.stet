@@ -53,6 +53,7 @@ table Separator | byte: u8 {
 
 const space = ascii_set(" ")
 const blank = ascii_set(" \t")
+const whitespace = ascii_set_where(byte => byte.is_space())
 const in_number = ascii_set("0123456789+-.eE")
 const line_ending = ascii_set("\r\n")
 const between_names = ascii_set(" \t,;\"")
@@ -110,10 +111,31 @@ pub fn Block.number_in(self, row: Row, column: Column) -> F64 {
 pub fn number_in(line: [u8], column: Column) -> F64? { cell(line, column)?.to_float() }
 
 fn cell(line: [u8], column: Column) -> [u8]? {
-  match separator_after(line, line.skip(line.skip(0, blank), in_number)) {
-    :blanks => line.words().get(column - 1)
-    separator => line.split(separator.byte).get(column - 1)?.trim()
+  separator = separator_after(line, line.skip(line.skip(0, blank), in_number))
+  var start: Size = 0
+  for _ in 1..column {
+    end = try column_end(line, start, separator)
+    if end == line.size { return none }
+    start = end + 1
   }
+
+  line[start..try column_end(line, start, separator)].trim()
+}
+
+// Returns none if the column has a quote that's left open.
+inline fn column_end(line: [u8], start: Size, separator: Separator) -> Size? {
+  var at = if separator is :blanks {
+    line.skip(start, whitespace)
+  } else {
+    skip_padding(line, start, separator)
+  }
+
+  // A doubled quote is taken to close the text and open it again.
+  while line.get(at) == '"' { at += (try line[at + 1..].find('"')) + 2 }
+
+  if separator is :blanks { return at + line[at..].find_in_or_end(whitespace) }
+  while at < line.size and line[at] != separator.byte { at += 1 }
+  at
 }
 
 // All of a line's columns are separated as its first two are, so what follows x tells how.
