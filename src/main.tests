@@ -120,6 +120,19 @@ test "points are only put together if all their headings agree, either way" (
   })
 }
 
+const not_first = "the coordinates have to be the first three columns"
+
+test "a heading with point numbers first is refused, in the scan or the markers" with scenarios {
+  heading = each(",X,Y,Z", "\tX\tY\tZ", "#,X,Y,Z", "//Id,X,Y,Z")
+  with_tool(() => {
+    write_file("copies", "{heading}\n1,500.0,700.0,5.0\n2,500.0,700.0,5.0\n3,500.0,700.0,5.0\n")
+    write_file("markers", "# control\n{heading}\n1,500.0,700.0,5.0\n")
+    expect run_command("copies 0.5 -o sets") == failure("copies:1: {not_first}")
+    expect run_command("scan 0.5 -m markers -o sets") == failure("markers:2: {not_first}")
+    expect read_file("sets/spacing-0.5.xyz") is none
+  })
+}
+
 test "an empty scan gives empty sets" with scenarios {
   with_tool(() => {
     write_file("scan", "")
