@@ -133,6 +133,29 @@ test "a heading with point numbers first is refused, in the scan or the markers"
   })
 }
 
+test "so it is on any line, either way" (
+  before: u8,
+  is_in_markers: Bool,
+  has_stray: Bool,
+  is_lowest_first: Bool,
+) with scenarios {
+  heading = sim.one_of([";X;Y;Z", "# Point Easting Northing Height"])
+  joined = "1 2 3\n".repeat(before) + "{heading}\n4 5 6 7\n"
+  (name, markers, scan) = if is_in_markers {
+    ("markers", joined, row_of_five)
+  } else {
+    ("scan", "", joined)
+  }
+
+  option = if is_lowest_first { "--lowest-first 3" } else { "" }
+  with_tool(() => {
+    write_file("markers", markers)
+    write_file("scan", scan + if has_stray { stray } else { "" })
+    expect run_command("scan 1 -m markers -o sets {option}")
+      == failure("{name}:{Int(before) + 1}: {not_first}")
+  })
+}
+
 test "an empty scan gives empty sets" with scenarios {
   with_tool(() => {
     write_file("scan", "")

@@ -85,6 +85,56 @@ test "between tabs, commas or semicolons, the point is the first three cells or 
   }
 }
 
+// Returns what's wrong with a line that's between two points, or none if it's skipped.
+fn problem_with(line: Str) -> Problem? {
+  block = block_of("0 0 0\n" + each("", "\u{feff}") + line + "\r\n7 8 9\n") catch bad {
+    expect bad.number == 2
+    return bad.problem
+  }
+
+  expect block.rows.size == 2
+  none
+}
+
+fn any_axes() -> List<Str> {
+  each(["X", "Y", "Z"], [`"northing"`, `"Easting"`, `"HEIGHT"`, "code"])
+}
+
+test "a heading is refused if its first column is empty, however it's written" {
+  (separator, first) = (each("\t", ",", ";", " , ", " \t"), each("", " ", `""`, ` " " `))
+  names = any_axes().join(separator)
+  expect problem_with(each("", " ") + names) is none
+  expect problem_with(first + separator + names) is not none
+}
+
+test "where a tab is a blank, a heading's first column can only be empty in quotes" {
+  names = any_axes().join(each(" ", ",", "\t;"))
+  expect problem_with("\t" + names) is none
+  expect problem_with(`"" X Y Z`) is not none
+}
+
+test "a comment is refused just if it has the axes straight after a column of point numbers" {
+  (mark, separator) = (each("#", "# ", "//", "\t// "), each(" ", "\t", ",", "; "))
+  (opening, is_numbers) = each(
+    (",", true),
+    (";", true),
+    ("id", true),
+    ("Name", true),
+    ("NUMBER", true),
+    ("pOint", true),
+    (`"Pt"`, true),
+    ("", separator.contains(",") or separator.contains(";")),
+    ("Columns:", false),
+    ("points", false),
+    ("point is", false),
+    ("the point", false),
+    (",id", false),
+  )
+  start = mark + opening + separator
+  expect (problem_with(start + any_axes().join(separator)) is not none) == is_numbers
+  expect problem_with(start + ["x", "y", "zone"].join(separator)) is none
+}
+
 test "any point reads back the same" (points: List<Point>) {
   text = points.map(point => "{point.x}e-9 {point.y}e-9 {point.z}e-9\n").join("")
   expect block_of(text).rows.map(row => row.point) == points
