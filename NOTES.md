@@ -7,8 +7,8 @@
   retained points can therefore be closer than the spacing when seen from above.
 - **Which file formats?** Only XYZ text, which survey software commonly exports. LAS and E57 aren't read.
 - **What about a file whose columns aren't named by a heading?** Its first three are taken for the scan's
-  x, y and z. So point numbers in the first column are taken for x, even under a comment such as
-  `//Id,X,Y,Z`, and markers with northing first land far from the site. Warning of a marker that's far
+  x, y and z. So point numbers in the first column are taken for x, and
+  markers with northing first land far from the site. Warning of a marker that's far
   outside the scan would catch most of these, but a distant benchmark too.
 - **Should a last line without an ending be refused?** It's accepted, since editors write those. So a
   file that's cut short in a z of `123.456` can give a point at height `1`, which every set then keeps.
@@ -39,7 +39,10 @@
 - Blank lines, comments (`#` or `//`) and headings are skipped. Those before the scan's first point are
   copied to the top of each set.
 - A heading has to begin with three of x, y, z, easting, northing, elevation and height. Any other is
-  refused, since with `id,x,y,z` the ids would be taken for coordinates.
+  refused, since with `id,x,y,z` the ids would be taken for coordinates. So is one whose first column is
+  empty, as in `,X,Y,Z` or `"","X","Y","Z"`. A tab before it counts if one is between its first two names.
+- A comment is refused if its text opens with a comma, a semicolon, or one of the words id, name, number,
+  point and pt in any case, and goes straight on to three axes' names. Blanks and quotes make no difference.
 - All the headings in the markers and the scan have to have their axes in one order, with x as easting
   and y as northing. That includes a comment that begins with three such names, as `//X,Y,Z` does.
 - A line's coordinates have to have the same separator, so `1,5 2,5 3,5` is refused.

@@ -34,6 +34,7 @@ pub table Problem  | message: Str {
   carriage_return  | "lines have to end with LF or CR LF, and not with CR alone"
   too_long         | "a line has to be under 1 MiB long"
   other_axes       | "this heading has its axes in another order than the markers' or an earlier one"
+  axes_not_first   | "the coordinates have to be the first three columns"
   no_priority      | "expected a number in the priority's column"
 }
 
@@ -57,6 +58,9 @@ const whitespace = ascii_set_where(byte => byte.is_space())
 const in_number = ascii_set("0123456789+-.eE")
 const line_ending = ascii_set("\r\n")
 const between_names = ascii_set(" \t,;\"")
+const space_or_quote = ascii_set(" \"")
+const letter = ascii_set_where(byte => byte.is_letter())
+const comma_or_semicolon = ascii_set(",;")
 const comment_start = ascii_set("#/")
 const byte_order_mark: [u8] = [0xef, 0xbb, 0xbf]
 
@@ -70,6 +74,9 @@ table AxisName | axis: Axis {
   elevation    | :up
   height       | :up
 }
+
+// What a comment may call a column of point numbers.
+const names_of_ids: List<Text> = ["id", "name", "number", "point", "pt"]
 
 pub fn parse(take text: List<u8>) -> Block {
   var rows = List<Row>(), headings = List<Heading>(), line_count: Size = 0, at: Size = 0
@@ -178,8 +185,9 @@ pub inline fn read_line(text: [u8], at: Size) -> (Row?, Size) {
   end = start + text[start..].find_in_or_end(line_ending)
   next = skip_line_ending(text, end)
   point = read_point(text, start) catch Problem(problem) {
-    if is_remark(text[start..end]) { return (none, next) }
-    fail problem
+    if not is_remark(text[start..end]) { fail problem }
+    if has_column_before_axes(text[start..end]) { fail Problem.axes_not_first }
+    return (none, next)
   }
 
   (Row { point, start, end }, next)
@@ -235,10 +243,38 @@ inline fn skip_line_ending(text: [u8], end: Size) -> Size {
 // Says whether a line is blank, a comment, or a heading that names the coordinates' columns.
 pub fn is_remark(line: [u8]) -> Bool {
   content = line.trim()
-  content.is_empty()
-    or content.starts_with("#")
-    or content.starts_with("//")
-    or axes_named(content) is not none
+  content.is_empty() or comment_in(content) is not none or axes_named(content) is not none
+}
+
+// Returns a comment's text.
+fn comment_in(line: [u8]) -> [u8]? {
+  content = line.trim()
+  if content.starts_with("#") or content.starts_with("//") {
+    content.trim_start_chars(comment_start)
+  } else {
+    none
+  }
+}
+
+// Under a remark such as ",X,Y,Z" or "//Id,X,Y,Z", the points' numbers would be taken for x.
+fn has_column_before_axes(remark: [u8]) -> Bool {
+  comment = comment_in(remark) else return has_empty_first_column(remark)
+  start = comment.skip(0, between_names)
+  if comment[..start].find_in(comma_or_semicolon) is not none {
+    return axes_named(comment) is not none
+  }
+
+  (word, some(rest)) = comment[start..].cut_in(between_names) else return false
+  names_of_ids.any(name => word.equals_no_case_ascii(name)) and axes_named(rest) is not none
+}
+
+// A heading's first two names tell how it's separated, as a point's first two numbers do.
+fn has_empty_first_column(heading: [u8]) -> Bool {
+  name_start = heading.find_in(letter) else return false
+  separator =
+    separator_after(heading, heading.skip(heading.skip(name_start, letter), space_or_quote))
+  heading[..name_start].find_in(comma_or_semicolon) is not none
+    or column_end(heading, 0, separator) is some(end) and end < name_start
 }
 
 // A heading counts even if it's written as a comment, as in "//X,Y,Z".

@@ -46,6 +46,7 @@ test "a bad line is refused, with its number" {
     ("1 2-3", Problem.not_a_number),
     ("nan nan nan", Problem.not_a_number),
     ("id,x,y,z", Problem.not_a_number),
+    (";x y z", Problem.axes_not_first),
     ("1 5e9 3", Problem.too_large),
     ("1,5 2,5 3,5", Problem.mixed_separators),
     ("1,5;2,5;3,5", Problem.mixed_separators),
@@ -104,13 +105,13 @@ test "a heading is refused if its first column is empty, however it's written" {
   (separator, first) = (each("\t", ",", ";", " , ", " \t"), each("", " ", `""`, ` " " `))
   names = any_axes().join(separator)
   expect problem_with(each("", " ") + names) is none
-  expect problem_with(first + separator + names) is not none
+  expect problem_with(first + separator + names) == :axes_not_first
 }
 
 test "where a tab is a blank, a heading's first column can only be empty in quotes" {
   names = any_axes().join(each(" ", ",", "\t;"))
   expect problem_with("\t" + names) is none
-  expect problem_with(`"" X Y Z`) is not none
+  expect problem_with(`"" X Y Z`) == :axes_not_first
 }
 
 test "a comment is refused just if it has the axes straight after a column of point numbers" {
