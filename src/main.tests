@@ -375,6 +375,20 @@ test "a priority is what its own column has, whatever the others have, either wa
   })
 }
 
+fn cut_warning(name: Str) -> Text {
+  "thin: {name}: the last line has no ending, so the scan may be cut short\n"
+}
+
+test "a scan that stops inside its last z is thinned, with a warning" with scenarios {
+  opening = "# Columns: x y z\n  500.000   700.000\t123.456\n"
+  with_tool(() => {
+    write_file("scan", opening + "500.005 700.000 123.457\n500.010 700.000 1")
+    expect run_command("scan 0.5 -o sets")
+      == CommandResult { stdout: "spacing-0.5.xyz: 2 points\n", stderr: cut_warning("scan") }
+    expect read_file("sets/spacing-0.5.xyz") == opening + "500.010 700.000 1\n"
+  })
+}
+
 test "a line is kept if it's under the limit, and else refused, either way" with scenarios {
   (extra, ending) = (each(0, 1), each("", "\n"))
   (first, option) = each(("9 9 9\n", ""), (stray, "--lowest-first 3"))
