@@ -389,6 +389,66 @@ test "a scan that stops inside its last z is thinned, with a warning" with scena
   })
 }
 
+// What a scan can end with.
+table Ending  | text: Str           | is_open_point: Bool {
+  nothing     | ""                  | false
+  whole_point | "7 8 9\n"           | false
+  whole_crlf  | "7 8 9\r\n"         | false
+  blanks      | " \t"               | false
+  comment     | "\u{feff}# 7 8 9"   | false
+  heading     | "x y z"             | false
+  in_z        | "7 8 9."            | true
+  in_note     | "\u{feff}7,8,9,ker" | true
+  before_feed | "7 8 9\r"           | true
+}
+
+test "there's one warning just if the scan's last line has a point and no LF, either way" (
+  scanned: List<Sample>,
+  ending: Ending,
+  has_stray: Bool,
+  is_lowest_first: Bool,
+  is_piped: Bool,
+) with scenarios {
+  scan =
+    (if has_stray { stray } else { "" }) + model.text_of(model.entries(scanned, "s")) + ending.text
+  options = "2 0.5 -m markers {if is_lowest_first { "--lowest-first 3" } else { "" }}"
+  with_tool(() => {
+    write_file("markers", "1 2 3")
+    write_file("scan", scan)
+    write_file("ended", scan + "\n")
+    ended = run_command("ended {options} -o expected")
+    (result, name) = if is_piped {
+      (run_command("- {options} -o sets", input: scan), "standard input")
+    } else {
+      (run_command("scan {options} -o sets"), "scan")
+    }
+
+    warning = if ending.is_open_point { cut_warning(name) } else { "" }
+    expect ended == CommandResult { stdout: ended.stdout }
+    expect result == CommandResult { stdout: ended.stdout, stderr: warning }
+    expect read_file("sets/spacing-0.5.xyz") == read_file("expected/spacing-0.5.xyz")
+  })
+}
+
+test "the last line is told from a comment, however long it is" with scenarios {
+  (start, warning) = each(("1 2 3 ", cut_warning("scan")), ("# ", ""))
+  scan = each("", "4 5 6\n") + start.pad_end(xyz.max_line_bytes - 1, '#')
+  with_tool(() => {
+    write_file("scan", scan)
+    expect run_command("scan 1 -o sets").stderr == warning
+  })
+}
+
+test "a run that fails gives no warning" with scenarios {
+  with_tool(() => {
+    write_file("bad", "1 2\n4 5 6")
+    write_file("cut", "4 5 6")
+    expect run_command("bad 1 -o sets") == failure("bad:1: expected three columns: x, y and z")
+    main_host().edit_disk(disk => disk.free_bytes = 1)
+    expect run_command("cut 1 -o sets") == failure("sets: the disk is full")
+  })
+}
+
 test "a line is kept if it's under the limit, and else refused, either way" with scenarios {
   (extra, ending) = (each(0, 1), each("", "\n"))
   (first, option) = each(("9 9 9\n", ""), (stray, "--lowest-first 3"))
