@@ -10,8 +10,6 @@
   x, y and z. So point numbers in the first column are taken for x, and
   markers with northing first land far from the site. Warning of a marker that's far
   outside the scan would catch most of these, but a distant benchmark too.
-- **Should a last line without an ending be refused?** It's accepted, since editors write those. So a
-  file that's cut short in a z of `123.456` can give a point at height `1`, which every set then keeps.
 - **May the markers be a dense cloud?** They're assumed to be surveyed points. A million in a 20 m square,
   at a spacing of 50, slow a scan of 10 million from 2 s to 70 s the plain way, and to 3 s the quick way.
 - **Should links inside `/tmp` or `$TMPDIR` be followed?** The limits in package.stet refuse one that leads
@@ -54,6 +52,8 @@
   the next separator. `""` doesn't close it, and a `"` anywhere else is an ordinary character.
 - A quote never runs past its line. One that's left open before the priority's column gets the line
   refused, and is otherwise ignored. A quoted coordinate or priority is refused.
+- A last line that has a point and no LF is accepted, even if it ends with CR. If it's the scan's and the run
+  succeeds, there's one warning on standard error. Markers get none.
 - A line of 1 MiB or more, not counting its LF, is refused. Otherwise one could fill the memory.
 - Priorities are compared as 64-bit floats, and ties go to the earlier line. Every point of the scan
   needs one, and markers don't.

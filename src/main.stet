@@ -63,8 +63,18 @@ fn run(options: Options, spacings: Spacings) {
     []
   }
 
-  saved =
-    sets.save(options.out.path(), markers, spacings, options.priority(), () => options.open_scan())
+  // The scan's end is looked at first, so that nothing can fail once the sets are saved.
+  var warning: Text? = none
+  saved = sets.save(options.out.path(), markers, spacings, options.priority(), () => {
+    scan = options.open_scan()
+    if scan.may_be_cut_short() {
+      warning = "{scan.name}: the last line has no ending, so the scan may be cut short"
+    }
+
+    scan
+  })
+
+  if warning is some(message) { Log.line("thin: {system.unquoted_line(message)}") }
   for set in saved { Console.print(summary(set)) }
 }
 

@@ -415,7 +415,7 @@ test "there's one warning just if the scan's last line has a point and no LF, ei
   with_tool(() => {
     write_file("markers", "1 2 3")
     write_file("scan", scan)
-    write_file("ended", scan + "\n")
+    write_file("ended", scan.lines().map(line => "{line}\n").join(""))
     ended = run_command("ended {options} -o expected")
     (result, name) = if is_piped {
       (run_command("- {options} -o sets", input: scan), "standard input")

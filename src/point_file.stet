@@ -11,7 +11,7 @@ pub const usual_piece_bytes = 256 * 1024
 const probe_bytes = 1024
 
 pub type PointFile {
-  name: Text,                       // what the user calls it
+  pub readonly name: Text,          // what the user calls it
   pub readonly preamble: List<u8>,  // the comments and heading that come before the first point
   pub readonly axes: AxisOrder?,    // what its headings have to say, if that's known yet
   file: io.File,
@@ -142,6 +142,19 @@ pub fn PointFile.fail_if_changed(self) {
 pub fn PointFile.changed(self) -> io.Error { @file.error(:changed) }
 
 pub fn PointFile.size(self) -> Size { @opened_as.size }
+
+// Says whether the last line has a point and no LF. A line that's too long or bad is reported when
+// the points are read.
+pub fn PointFile.may_be_cut_short(self) -> Bool {
+  if @read_last(1).last() is some('\n') | none { return false }
+
+  tail = @read_last(max_line_bytes)
+  not xyz.is_remark(xyz.without_mark(tail.cut_last('\n').1 else tail))
+}
+
+fn PointFile.read_last(self, count: Size) -> List<u8> {
+  @read(Piece { start: max(@size() - count, 0), end: @size() })
+}
 
 // Returns the whole lines that are in `count` probes, spread evenly from one end of the file to the
 // other.
