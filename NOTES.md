@@ -1,19 +1,9 @@
 # Notes
 
 ## Open questions about the spec
-- **What gives a point its priority?** The spec doesn't say. Markers come first, and then the scan in
-  the order of its lines, unless the user names a column to order it by.
-- **Does height count toward distance?** It does here, so a wall or a steep cut keeps its points. Two
-  retained points can therefore be closer than the spacing when seen from above.
-- **Which file formats?** Only XYZ text, which survey software commonly exports. LAS and E57 aren't read.
-- **What about a file whose columns aren't named by a heading?** Its first three are taken for the scan's
-  x, y and z. So point numbers in the first column are taken for x, and
-  markers with northing first land far from the site. Warning of a marker that's far
-  outside the scan would catch most of these, but a distant benchmark too.
-- **May the markers be a dense cloud?** They're assumed to be surveyed points. A million in a 20 m square,
-  at a spacing of 50, slow a scan of 10 million from 2 s to 70 s the plain way, and to 3 s the quick way.
-- **Should links inside `/tmp` or `$TMPDIR` be followed?** The limits in package.stet refuse one that leads
-  out of there, since anyone could have planted it. That includes a scan that the user linked there.
+- **Should more headings be refused?** `X,,Y,Z` and `#→X→Y→Z`, where `→` is a tab, are still skipped, so
+  the numbers in their unnamed column are taken for a coordinate. Refusing them would also refuse a right
+  file whose heading is only lined up with tabs, or is a comment that starts with one.
 
 ## Rules that must always hold
 1. No two points in a set are closer than its spacing, unless both are markers.
@@ -25,6 +15,8 @@
    priority.
 7. Memory follows the size of the output, and not the size of the scan.
 8. The quick way and the plain way give the same sets and the same messages, on any number of cores.
+9. Between tabs, commas or semicolons, an empty or quoted column never makes another column's number
+   count as a coordinate or a priority.
 
 ## Other rules
 - Points that are exactly one spacing apart can both stay.
@@ -59,6 +51,8 @@
   needs one, and markers don't.
 - A scan that's a file and is taken in the order of its lines doesn't need `$TMPDIR`. Without room
   there it's only slower, and nothing is said, even if that's the output's disk too.
+- A link in `/tmp` or `$TMPDIR` that leads out of there is refused, since anyone could have planted it.
+  That includes a scan that the user linked there.
 - A run fails if a file's size or time changes while it's being read.
 - The output folder can't be named by `.` or be a link, since a new folder takes its place.
 - A run that's killed leaves `.partial-tree-of-FOLDER` beside the output, until the next run to that

@@ -18,15 +18,37 @@ Build it with `stet build -o tmp/thin`. Then:
     4 0 0
 
 - **Input** is text with a point on each line: x, y and z, and then any other columns, separated by
-  blanks, commas or semicolons. Markers are written the same way, with their axes in the same order.
-  The coordinates and spacings share one unit, so degrees won't do. The scan can be a pipe, or `-` for
-  standard input.
+  blanks, tabs, commas or semicolons. Markers are written the same way, with their axes in the same
+  order. The coordinates and spacings share one unit, so degrees won't do. The scan can be a pipe, or
+  `-` for standard input. LAS and E57 aren't read.
 - **Distance** is measured in three dimensions, exactly to nine decimal places. Further digits are
   rounded for measuring, and kept in the output. Coordinates can be up to 4,000,000,000 from zero.
+  Height counts, so two retained points can be closer than the spacing when seen from above.
 - **Priority** goes to earlier lines. `--highest-first 4` gives it to the points with the highest
   number in column 4, and `--lowest-first 3` to the lowest ground.
 - **The output folder** has to be new or empty, and appears whole or not at all. A bad line stops the
-  run with its number. The exit code is 1 if the run fails, and 2 if the command line is wrong.
+  run with its number.
+- **The exit code** is 1 if the run fails, and 2 if the command line is wrong. If the summary can't be
+  printed, the sets are still saved, and it's 101, or 141 if a pipe's reader has gone.
+
+## What it can't tell
+**Columns.** The coordinates have to be the first three. What's between x and y separates the whole
+line's columns. If that's a tab, each tab ends a column and a space never does, so coordinates can't be
+lined up with runs of tabs. Other columns can be quoted, within one line, but a coordinate or a priority
+can't be quoted or empty. NOTES.md has the exact rules.
+- Between blanks, an empty column can't be seen, and an unquoted `station 99` is two columns. Either
+  moves the later ones, with no warning.
+- Point numbers in the first column are noticed only under a heading such as `id,x,y,z` or `,X,Y,Z`, or a
+  comment such as `#,X,Y,Z` or `//Id,X,Y,Z`. Under any other comment, or none, they're taken for x.
+- Axes in another order are noticed only if two headings disagree.
+
+**A scan that's cut short.** If its last line has a point and no LF, that point is accepted, though its
+last number may have lost digits. A run that succeeds then says on standard error:
+
+    thin: scan.xyz: the last line has no ending, so the scan may be cut short
+
+A cut that leaves a bad line is refused. One that's just after an LF, or in a comment, can't be noticed.
+Markers get no warning.
 
 ## Time and memory
 The scan is never held in memory. There are two ways through it, which give the same sets.
@@ -41,7 +63,8 @@ extent are guessed from a sample, so one stray point that's far away or more pre
 is a priority with very many digits. It reads the scan once for each spacing, and takes 70 to 180 bytes
 a retained point. Ordering by a column then needs about three times the scan's size in `$TMPDIR`.
 
-Either way, a pipe is first copied there too.
+Either way, a pipe is first copied there too. Markers are taken to be few: a million in a 20 m square, at
+a spacing of 50, slow a scan of 10 million from 2 s to 70 s the plain way, and to 3 s the quick way.
 
 These are for 50 million points from twelve tripod stations (2.3 GB, already in the disk cache), on four
 cores. Times vary by about a fifth from run to run.
@@ -98,8 +121,8 @@ distance is exact, and that its hash finds a point just when it holds one that's
   The sets are compared with a slow model's on generated scans, and with separate Python versions' on
   9.6 million points and on 1,000 small scans at the ends of every range, on one to four cores.
 - Reading a priority and sorting by it, though the plain way's keys are proved to be in the order of
-  their values. Reading other ways to write a point, which lines are skipped or refused, and that
-  headings agree.
+  their values. That includes finding its column, past empty or quoted ones. Reading other ways to write
+  a point, which lines are skipped or refused, that headings agree, and the warning of a cut.
 - That a point's line is what's copied by the quick way, which reads it again, and that a scan which
   changes meanwhile is refused.
 - That ordinary scans go the quick way, and ordinary lines through the vector code. Code that always

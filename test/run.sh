@@ -40,3 +40,9 @@ wait
 cat scan | "$PROGRAM" - 2 1 --out piped > /dev/null
 "$PROGRAM" - 2 1 --out redirected < scan > /dev/null
 for folder in named piped redirected; do diff -r sets "$folder"; done
+
+# The sets are saved even if the summary can't be printed.
+code=0
+"$PROGRAM" scan 2 1 --out unreported >&- 2> errors || code=$?
+[ "$code" = 101 ]
+diff -r sets unreported
