@@ -30,22 +30,25 @@
   copied to the top of each set.
 - A heading has to begin with three of x, y, z, easting, northing, elevation and height. Any other is
   refused, since with `id,x,y,z` the ids would be taken for coordinates. So is one whose first column is
-  empty, as in `,X,Y,Z` or `"","X","Y","Z"`. A tab before it counts if one is between its first two names.
-- A comment is refused if its text opens with a comma, a semicolon, or one of the words id, name, number,
-  point and pt in any case, and goes straight on to three axes' names. Blanks and quotes make no difference.
+  empty, as in `,X,Y,Z` or `"","X","Y","Z"`. A tab before it counts if one is between its first two
+  names.
+- A comment is refused if its text opens with a comma, a semicolon, or one of the words id, name,
+  number, point and pt in any case, and goes straight on to three axes' names. Blanks and quotes make no
+  difference.
 - All the headings in the markers and the scan have to have their axes in one order, with x as easting
   and y as northing. That includes a comment that begins with three such names, as `//X,Y,Z` does.
 - A line's coordinates have to have the same separator, so `1,5 2,5 3,5` is refused.
-- If a tab, with no comma or semicolon, is between a line's first two numbers, every tab on that line ends
-  a column and a space never does. On any other line a tab is a blank, and a run of blanks is one separator.
+- If a tab, with no comma or semicolon, is between a line's first two numbers, every tab on that line
+  ends a column and a space never does. On any other line a tab is a blank, and a run of blanks is one
+  separator.
 - Spaces around a column are ignored. An empty column counts, even the first, and an empty coordinate or
   priority is refused. So are coordinates that are lined up with runs of tabs.
-- A column that begins with `"`, blanks aside, takes in everything up to its closing `"`, and then ends at
-  the next separator. `""` doesn't close it, and a `"` anywhere else is an ordinary character.
+- A column that begins with `"`, blanks aside, takes in everything up to its closing `"`, and then ends
+  at the next separator. `""` doesn't close it, and a `"` anywhere else is an ordinary character.
 - A quote never runs past its line. One that's left open before the priority's column gets the line
   refused, and is otherwise ignored. A quoted coordinate or priority is refused.
-- A last line that has a point and no LF is accepted, even if it ends with CR. If it's the scan's and the run
-  succeeds, there's one warning on standard error. Markers get none.
+- A last line that has a point and no LF is accepted, even if it ends with CR. If it's the scan's and
+  the run succeeds, there's one warning on standard error. Markers get none.
 - A line of 1 MiB or more, not counting its LF, is refused. Otherwise one could fill the memory.
 - Priorities are compared as 64-bit floats, and ties go to the earlier line. Every point of the scan
   needs one, and markers don't.

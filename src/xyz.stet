@@ -313,7 +313,7 @@ inline fn read_point(text: [u8], start: Size) -> Point {
   (y, y_end) = read_coordinate(text, y_start)
   z_start = next_column(text, y_end, separator) else fail Problem.too_few_columns
   (z, z_end) = read_coordinate(text, z_start)
-  _ = next_column(text, z_end, separator)
+  _ = next_column(text, z_end, separator)  // This refuses "1 2 3m" and "1 2 3,5".
   Point { x, y, z }
 }
 
