@@ -1,9 +1,9 @@
 # Notes
 
 ## Open questions about the spec
-- **Should more headings be refused?** `X,,Y,Z` and `#→X→Y→Z`, where `→` is a tab, are still skipped, so
-  the numbers in their unnamed column are taken for a coordinate. Refusing them would also refuse a right
-  file whose heading is only lined up with tabs, or is a comment that starts with one.
+- **Can a point's name begin with `#` or `//`?** With chosen columns, `#12,500.0,700.0,5.0` is taken for a
+  comment and skipped without a word, even in the markers. Reading it would also bring back a point that
+  was commented out on purpose.
 
 ## Rules that must always hold
 1. No two points in a set are closer than its spacing, unless both are markers.
@@ -17,6 +17,10 @@
 8. The quick way and the plain way give the same sets and the same messages, on any number of cores.
 9. Between tabs, commas or semicolons, an empty or quoted column never makes another column's number
    count as a coordinate or a priority.
+10. Splitting a scan into files between lines, or moving its columns and naming them, never changes
+    which points are kept or their order.
+11. With `--marker-columns`, a set read by the scans' columns has every marker exactly where it was
+    surveyed.
 
 ## Other rules
 - Points that are exactly one spacing apart can both stay.
@@ -26,29 +30,20 @@
   twice appears twice. The summary counts the markers that crowd an earlier one.
 - A scan that has no points gives sets that have just the markers.
 - Spacings can be in any order, and a repeated one is ignored. They're rounded to nine places too.
-- Blank lines, comments (`#` or `//`) and headings are skipped. Those before the scan's first point are
-  copied to the top of each set.
-- A heading has to begin with three of x, y, z, easting, northing, elevation and height. Any other is
-  refused, since with `id,x,y,z` the ids would be taken for coordinates. So is one whose first column is
-  empty, as in `,X,Y,Z` or `"","X","Y","Z"`. A tab before it counts if one is between its first two
-  names.
-- A comment is refused if its text opens with a comma, a semicolon, or one of the words id, name,
-  number, point and pt in any case, and goes straight on to three axes' names. Blanks and quotes make no
-  difference.
-- All the headings in the markers and the scan have to have their axes in one order, with x as easting
-  and y as northing. That includes a comment that begins with three such names, as `//X,Y,Z` does.
-- A line's coordinates have to have the same separator, so `1,5 2,5 3,5` is refused.
-- If a tab, with no comma or semicolon, is between a line's first two numbers, every tab on that line
-  ends a column and a space never does. On any other line a tab is a blank, and a run of blanks is one
-  separator.
+- Blank lines, comments (`#` or `//`) and headings are skipped. Those before the scans' first point are
+  copied to the top of each set, from however many files.
+- The axes' names are x, y, z, easting, northing, elevation and height, in any case, and may be quoted.
+  X is easting and y is northing.
+- Where tabs separate a line's columns, every tab ends one and a space never does. On any other line a
+  tab is a blank, and a run of blanks is one separator.
 - Spaces around a column are ignored. An empty column counts, even the first, and an empty coordinate or
   priority is refused. So are coordinates that are lined up with runs of tabs.
 - A column that begins with `"`, blanks aside, takes in everything up to its closing `"`, and then ends
   at the next separator. `""` doesn't close it, and a `"` anywhere else is an ordinary character.
-- A quote never runs past its line. One that's left open before the priority's column gets the line
-  refused, and is otherwise ignored. A quoted coordinate or priority is refused.
-- A last line that has a point and no LF is accepted, even if it ends with CR. If it's the scan's and
-  the run succeeds, there's one warning on standard error. Markers get none.
+- A quote never runs past its line. One that's left open before a coordinate's or the priority's column
+  gets the line refused, and is otherwise ignored. A quoted coordinate or priority is refused.
+- A last line that has a point and no LF is accepted, even if it ends with CR. If the run succeeds, each
+  such scan gets a warning on standard error, in order. Markers get none.
 - A line of 1 MiB or more, not counting its LF, is refused. Otherwise one could fill the memory.
 - Priorities are compared as 64-bit floats, and ties go to the earlier line. Every point of the scan
   needs one, and markers don't.
@@ -60,3 +55,43 @@
 - The output folder can't be named by `.` or be a link, since a new folder takes its place.
 - A run that's killed leaves `.partial-tree-of-FOLDER` beside the output, until the next run to that
   folder removes it.
+
+### Several scans, and counts
+- The first word is a scan, and so is each later one until the first that's written as a number, as `2`,
+  `-1` and `5e9` are and `2.pts` isn't. The rest are spacings. A second `-` is a wrong command line.
+- Scans are thinned as though joined in the order given, so ties go to the earlier file. A last line
+  without an LF never runs into the next file. Messages give a line's own file and its number there.
+- A scan's first line may be just digits, apart from blanks and a byte-order mark. That's its count of
+  points, and is never copied. A lone number on any other line, or in the markers, is refused.
+- A file that has more or fewer points than its count is refused at line 1, with both numbers. A bad
+  line in that file is reported first, and one in a later file isn't.
+
+### A file whose columns aren't chosen
+- A heading has to begin with three axes' names. Any other is refused, since with `id,x,y,z` the ids
+  would be taken for coordinates. So is one whose first column is empty, as in `,X,Y,Z` or
+  `"","X","Y","Z"`. A tab before it counts if one is between its first two names.
+- A comment is refused if its text opens with a comma, a semicolon, or one of the words id, name,
+  number, point and pt in any case, and goes straight on to three axes' names. Blanks and quotes make no
+  difference.
+- All the headings in the markers and the scans have to have their axes in one order. That includes a
+  comment that begins with three such names, as `//X,Y,Z` does. If the markers' columns are chosen, the
+  order has to be x, y, z.
+- A line's coordinates have to have the same separator, so `1,5 2,5 3,5` is refused. It's the tab if one,
+  with no comma or semicolon, is between the first two numbers.
+
+### A file whose columns are chosen
+- `--columns` names the columns of easting, northing and height, for the scans and the markers.
+  `--marker-columns` overrides it for the markers, and needs `--markers`. Each takes three different
+  whole numbers from 1 up, with just commas between them. A priority's column counts from the line's start.
+- A line's separator is its first comma, semicolon or tab that isn't in a quoted column, or else blanks.
+  Until that's found, a quote at the line's start or after a space opens a quoted column, if it's closed.
+- Other columns may hold anything. An empty, quoted or missing coordinate is refused.
+- A heading has an axis's name in each chosen column, and is refused if they disagree with the choice. So
+  is a comment that's such a heading after its `#` or `//`. All other comments are skipped.
+
+### Markers in a set
+- With `--marker-columns`, each marker is written with the separator and the number of columns of the
+  scans' first point, and one space for blanks. Its coordinates go in the scans' coordinate columns,
+  spelled as they were, and every other column is `0`. If the scans have no points, it has spaces and
+  just enough columns. Without that option, markers are copied whole.
+- A marker whose line would then be 1 MiB or more is refused, since the set couldn't be read.
