@@ -4,9 +4,9 @@
 import cores
 import sorted/numbers
 import ./chunks { max_chunk_size }
+import ./joined_scan { Piece, Scan }
 import ./packing { DoesNotFit }
 import ./packed_scan { PackedScan }
-import ./point_file { Piece, PointFile }
 import ./spool { Extent, Spool }
 import ./xyz
 
@@ -40,7 +40,7 @@ data Harvest { extent: Extent, ends: List<Size> }
 pub type Lines { portions: List<Portion>, harvests: List<Harvest>, spool: Spool }
 
 pub fn Lines.gather(
-  scan: PointFile,
+  scan: Scan,
   take packed: PackedScan,
   take levels: List<Additions>,
   folder: Path,
@@ -115,10 +115,12 @@ fn divide(
 }
 
 // Returns the lines that a piece has for each portion, each with an LF.
-fn lines_in(scan: PointFile, piece: Piece, portions: [Portion], sizes: Sizes) -> List<List<u8>> {
+fn lines_in(scan: Scan, piece: Piece, portions: [Portion], sizes: Sizes) -> List<List<u8>> {
   var parts = List.filled(portions.size, List<u8>())
   var nexts = portions.map(
-    portion => portion.lines.partition_point(line => line >> portion.index_bits < u64(piece.start))
+    portion => portion.lines.partition_point(
+      line => line >> portion.index_bits < u64(piece.start())
+    )
   )
   scan.each_window(piece, sizes.window_bytes, 0, (text, offset) => {
     for n, portion in portions {
@@ -128,7 +130,7 @@ fn lines_in(scan: PointFile, piece: Piece, portions: [Portion], sizes: Sizes) ->
         if start >= text.size { break }
 
         // In a scan that's been overwritten, any number of offsets could be in one long line.
-        if not xyz.starts_line(text, start) { fail scan.changed() }
+        if not xyz.starts_line(text, start) { fail scan.files[piece.file].changed() }
 
         part.extend(text[start..][..text[start..].find_in_or_end(line_ending)])
         part.push('\n')

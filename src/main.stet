@@ -5,6 +5,7 @@ import io
 import system
 import ./decimal
 import ./geometry { Spacing }
+import ./joined_scan { Scan }
 import ./point_file { BadInput, PointFile }
 import ./priority { Priority }
 import ./sets { SavedSet, Spacings }
@@ -71,7 +72,7 @@ fn run(options: Options, spacings: Spacings) {
       warning = "{scan.name}: the last line has no ending, so the scan may be cut short"
     }
 
-    scan
+    Scan.of([scan])
   })
 
   if warning is some(message) { Log.line("thin: {system.unquoted_line(message)}") }

@@ -2,9 +2,9 @@
 import cores
 import io
 import ./chunks { Chunk, max_chunk_size }
+import ./joined_scan { Piece, Scan }
 import ./lattice { Bounds, Lattice, Place }
 import ./packing { DoesNotFit, Entries, Packing }
-import ./point_file { Piece, PointFile }
 import ./priority { Priority }
 import ./slabs { Run, Split }
 import ./spool { Spool }
@@ -26,19 +26,20 @@ pub data Sizes {
 pub data PackedScan { lattice: Lattice, bounds: Bounds, spool: Spool, chunks: List<Chunk> }
 
 pub fn read(
-  scan: PointFile,
+  scan: Scan,
   markers: [Block],
   priority: Priority?,
   folder: Path,
   sizes: Sizes,
 ) -> PackedScan {
-  sample = xyz.parse(scan.sample(sample_probes)) catch _ { fail DoesNotFit {} }
+  samples = scan.samples(sample_probes)
+  sample = parse_sample(samples.join(['\n']))
   packing = Packing.guess(sample, markers, priority, scan.size())
   source = Source {
     scan,
     pieces: scan.pieces(if priority is none { sizes.run_bytes / 4 } else { sizes.run_bytes }),
     packing,
-    layout: Layout.guess(sample, packing),
+    layouts: samples.map(text => Layout.guess(parse_sample(text), packing)),
     line_bytes: max(sample.text.size * 7 / 8 / max(sample.rows.size, 1), 6),
     sizes,
   }
@@ -64,6 +65,10 @@ pub fn read(
   PackedScan { lattice: packing.lattice, bounds, spool, chunks: stored }
 }
 
+fn parse_sample(take text: List<u8>) -> Block {
+  xyz.parse(text) catch _ { fail DoesNotFit {} }
+}
+
 pub fn places_of(markers: [Block], lattice: Lattice) -> List<Place> {
   markers.flat_map(
     block => block.rows.map(
@@ -73,10 +78,10 @@ pub fn places_of(markers: [Block], lattice: Lattice) -> List<Place> {
 }
 
 data Source {
-  scan: read PointFile,
+  scan: read Scan,
   pieces: List<Piece>,
   packing: Packing,
-  layout: Layout,
+  layouts: List<Layout>,  // one for each file
   line_bytes: Size,
   sizes: Sizes,
 }
@@ -102,8 +107,9 @@ fn Source.map<R: Copy + Owned>(
 }
 
 fn Source.pack(self, piece: Piece) -> Entries {
-  var reader = Reader.new(@packing, @layout, @scan.axes), entries = Entries {}
-  expected = (piece.end - piece.start) / @line_bytes
+  var reader = Reader.new(@packing, @layouts[piece.file], @scan.expected_axes())
+  var entries = Entries {}
+  expected = piece.size() / @line_bytes
   entries.places.reserve(expected)
   entries.tags.reserve(expected)
   @scan.each_window(

@@ -1,6 +1,7 @@
 import io
 import system { FakeDisk }
 import ./lattice { place_bytes }
+import ./point_file
 
 with Fs, Disk, FileInfo, FileControl = FakeDisk.new()
 
@@ -17,7 +18,7 @@ table Line | text: Str {
 fn packed(text: Str, sizes: Sizes) -> PackedScan {
   io.save("scan", text)
   markers = [xyz.parse(copy "9 9 9".bytes)]
-  read(point_file.open("scan", "scan"), markers, none, ".", sizes)
+  read(Scan.of([point_file.open("scan", "scan")]), markers, none, ".", sizes)
 }
 
 // Returns each line's place and offset.

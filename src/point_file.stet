@@ -11,9 +11,7 @@ pub const usual_piece_bytes = 256 * 1024
 const probe_bytes = 1024
 
 pub type PointFile {
-  pub readonly name: Text,          // what the user calls it
-  pub readonly preamble: List<u8>,  // the comments and heading that come before the first point
-  pub readonly axes: AxisOrder?,    // what its headings have to say, if that's known yet
+  pub readonly name: Text,  // what the user calls it
   file: io.File,
   opened_as: io.Stat,
 }
@@ -35,21 +33,20 @@ type Outcome<R> = prepared(R, line_count: Size, headings: List<Heading>) | refus
 
 type Progress<S> { state: S, line_count: Size, axes: AxisOrder? }
 
-fn PointFile.of(take file: io.File, name: Str) -> PointFile {
-  opened_as = file.stat()
-  preamble = read_preamble(file)
-  axes = preamble.split('\n').filter_map(xyz.axes_of_remark).first()
-  PointFile { name, preamble, axes, file, opened_as }
+pub fn PointFile.of(take file: io.File, name: Str) -> PointFile {
+  PointFile { name, opened_as: file.stat(), file }
 }
 
-fn read_preamble(file: io.File) -> List<u8> {
-  var preamble = List<u8>(), reader = file.reader()
-  while next_line(edit reader) is some(line) and xyz.is_remark(line) {
-    preamble.extend(line)
-    preamble.push('\n')
+// Passes `visit` each comment, heading or blank line that the file opens with, and returns the line
+// after those.
+pub fn PointFile.read_opening(self, visit: fn([u8])) -> List<u8>? {
+  var reader = @file.reader()
+  while next_line(edit reader) is some(line) {
+    if not xyz.is_remark(line) { return line }
+    visit(line)
   }
 
-  preamble
+  none
 }
 
 // Leaves out any byte-order mark. Stops at a line that's too long, which is reported when the
@@ -57,16 +54,6 @@ fn read_preamble(file: io.File) -> List<u8> {
 fn next_line(edit reader: io.Reader) -> List<u8>? {
   line = reader.read_line(max_line_bytes) catch io.Error { reason: :too_large, .. } { none }
   copy xyz.without_mark(try line)
-}
-
-// Returns this file with its points read from `file`, which has them in another order.
-pub fn PointFile.reordered(self, take file: io.File) -> PointFile {
-  PointFile { name: @name, preamble: @preamble, axes: @axes, opened_as: file.stat(), file }
-}
-
-// Makes its headings have to agree with the markers', since their points go in the same sets.
-pub fn PointFile.follow(edit self, markers: [Block]) {
-  if markers.flat_map(block => block.headings).first() is some(first) { @axes = first.axes }
 }
 
 pub fn open(path: Path, name: Str) -> PointFile {
@@ -86,8 +73,10 @@ fn copy_of(take pipe: io.Reader) -> io.File {
 }
 
 pub fn PointFile.read_all(self) -> List<Block> {
+  var axes: AxisOrder? = none
   @fold(
     usual_piece_bytes,
+    edit axes,
     List<Block>(),
     (take block) => block,
     (edit blocks, take block) => blocks.push(block),
@@ -95,10 +84,12 @@ pub fn PointFile.read_all(self) -> List<Block> {
 }
 
 // Parses each piece and prepares it, on any core, and adds the results to the state in the file's
-// order. Only a few pieces for each core are in memory at once.
+// order. Only a few pieces for each core are in memory at once. Its headings have to have
+// `known_axes`, which the first one sets if they're none.
 pub fn PointFile.fold<S: Owned, R: Copy + Owned>(
   self,
   piece_bytes: Size,
+  edit known_axes: AxisOrder?,
   take initial: S,
   prepare: concurrent fn(take Block) -> R fails BadLine,
   add: concurrent fn(edit S, take R) fails io.Error,
@@ -107,7 +98,7 @@ pub fn PointFile.fold<S: Owned, R: Copy + Owned>(
     Size(0),
     (edit at) => @next_piece(edit at, piece_bytes),
     :in_order,
-    Progress { state: initial, line_count: 0, axes: @axes },
+    Progress { state: initial, line_count: 0, axes: known_axes },
     piece => @prepare_piece(piece, prepare),
     (edit progress, take outcome) => match take outcome {
       :prepared(prepared, line_count, headings) => {
@@ -126,6 +117,7 @@ pub fn PointFile.fold<S: Owned, R: Copy + Owned>(
   )
 
   @fail_if_changed()
+  known_axes = progress.axes
   take progress.state
 }
 

@@ -1,5 +1,6 @@
 import system { FakeDisk }
 import tasks
+import ./joined_scan { Scan }
 
 with Fs, Disk, FileInfo, FileControl = FakeDisk.new()
 
@@ -18,8 +19,10 @@ fn file_of(text: Str) -> PointFile {
 }
 
 fn lines_of(file: PointFile, piece_bytes: Size) -> List<Text> {
+  var axes: AxisOrder? = none
   file.fold(
     piece_bytes,
+    edit axes,
     List<Text>(),
     block => block.rows.map(row => block.line(row).utf8_lossy()),
     (edit all, take lines) => all.append(lines),
@@ -104,7 +107,7 @@ test "only a part of an endless line is held at once, whatever it has and wherev
   before = each("", "# note\n", "1 2 3\n")
   file = file_of(before + each("\u{0}", "\r", " ", "#", "7").repeat(3 * max_line_bytes))
 
-  // Opening it reads the preamble.
+  _ = file.read_opening(_ => {})
   furthest = Disk.read_at_yielding.calls.map(call => call.args.at).max()
   expect furthest is some(at) and at < 2 * max_line_bytes
   expect file.pieces(100).all(piece => piece.end - piece.start < 2 * max_line_bytes)
@@ -112,7 +115,7 @@ test "only a part of an endless line is held at once, whatever it has and wherev
 
 test "a byte-order mark doesn't end the preamble" {
   file = file_of("# EPSG:27700\n\u{feff}x,y,z\n# metres\n1,2,3\n")
-  expect file.preamble.utf8() == "# EPSG:27700\nx,y,z\n# metres\n"
+  expect Scan.of([file]).preamble.utf8() == "# EPSG:27700\nx,y,z\n# metres\n"
 }
 
 test "the preamble is all the lines before the first point" (lines: List<(Bool, Line, Bool)>) {
@@ -124,5 +127,6 @@ test "the preamble is all the lines before the first point" (lines: List<(Bool, 
       .join("")
   )
   count = lines.find_where(((_, line, _)) => line.is_point) else lines.size
-  expect file.preamble.utf8() == lines[..count].map(((_, line, _)) => "{line.text}\n").join("")
+  expect Scan.of([file]).preamble.utf8()
+    == lines[..count].map(((_, line, _)) => "{line.text}\n").join("")
 }

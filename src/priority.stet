@@ -1,5 +1,5 @@
 // Puts a scan's points in the order of one of its columns.
-import ./point_file { PointFile }
+import ./joined_scan { Scan }
 import ./runs { Runs }
 import ./xyz { Block, Column }
 
@@ -12,7 +12,7 @@ pub const usual_run_bytes = 4 * 1024 * 1024
 data Ranked { key: Int, row: Size }
 
 // Returns a sorted copy of the scan, in a temporary file in `folder`. Ties keep the scan's order.
-pub fn sort(scan: PointFile, priority: Priority, folder: Path, run_bytes: Size) -> PointFile {
+pub fn sort(scan: Scan, priority: Priority, folder: Path, run_bytes: Size) -> Scan {
   unmerged = scan.fold(
     run_bytes,
     Runs.new(folder),

@@ -1,5 +1,6 @@
 import io
 import system { FakeDisk }
+import ./point_file
 
 with Fs, Disk, FileInfo, FileControl = FakeDisk.new()
 
@@ -25,11 +26,11 @@ test "points are ordered by the column's value, and then as they were in the sca
 ) {
   lines = List.filled_by(values.size, n => (values[n].rank, "{n} 0 0 {values[n].text}\n"))
   io.save("scan", lines.map(line => line.1).join(""))
-  scan = point_file.open("scan", "scan")
+  scan = Scan.of([point_file.open("scan", "scan")])
 
   sorted = sort(scan, Priority { column: 4, direction }, ".", run_bytes)
   expected = lines.sorted_by(line => if direction is :lowest_first { line.0 } else { -line.0 })
-  expect sorted.read_all().flat_map(block => block.text).utf8()
+  expect sorted.files[0].read_all().flat_map(block => block.text).utf8()
     == expected.map(line => line.1).join("")
 }
 

@@ -3,9 +3,9 @@
 import cores
 import ./gathering { Additions, Lines }
 import ./geometry { Spacing }
+import ./joined_scan { Scan }
 import ./lattice { Place }
 import ./packed_scan { PackedScan }
-import ./point_file { PointFile }
 import ./priority { Priority }
 import ./sieve { Sieve }
 import ./xyz { Block }
@@ -29,7 +29,7 @@ pub data Choice { counts: List<Size>, lines: Lines }
 
 // The spacings have to be coarsest first. Temporary files go in `folder`.
 pub fn choose(
-  scan: PointFile,
+  scan: Scan,
   markers: [Block],
   spacings: [Spacing],
   priority: Priority?,

@@ -7,6 +7,7 @@ import ./model { Gap, Sample }
 import ./packing { DoesNotFit }
 import ./priority { Direction }
 import ./slabs
+import ./point_file
 
 with Fs, Disk, FileInfo, FileControl = FakeDisk.new()
 
@@ -44,7 +45,7 @@ fn chosen(
   priority: Priority? = none,
 ) -> List<Text> {
   io.save("scan", scan)
-  file = point_file.open("scan", "scan")
+  file = Scan.of([point_file.open("scan", "scan")])
   choice = choose(
     file,
     [xyz.parse(copy markers.bytes)],
@@ -129,7 +130,7 @@ test "the sets are those that the plain way makes" (sizes: [Small; 6]) {
   ])
   quick = chosen(markers, scan, [5, 2, 1], sim.one_of([Sizes {}, small_sizes(sizes)]), order)
 
-  var file = point_file.open("scan", "scan"), thinner = Thinner.new(5 * tenth)
+  var file = Scan.of([point_file.open("scan", "scan")]), thinner = Thinner.new(5 * tenth)
   if order is some(column) {
     file = priority.sort(file, column, ".", priority.usual_run_bytes)
   }
@@ -137,7 +138,7 @@ test "the sets are those that the plain way makes" (sizes: [Small; 6]) {
   thinner.mark(xyz.parse(copy markers.bytes))
   for level, gap in [5, 2, 1] {
     thinner.refine(gap * tenth)
-    for block in file.read_all() { thinner.offer(block) }
+    for block in file.files[0].read_all() { thinner.offer(block) }
     expect thinner.lines.utf8() == quick[level]
   }
 }
@@ -150,7 +151,7 @@ test "lines are copied as they were written, and end with LF" {
 
 test "a scan that changes before its lines are fetched is refused" {
   io.save("scan", "1 2 3\n4 5 6\n")
-  scan = point_file.open("scan", "scan")
+  scan = Scan.of([point_file.open("scan", "scan")])
   packed = packed_scan.read(scan, [], none, ".", packed_scan.Sizes {})
   levels = sieve_levels(packed, [], [tenth], Sizes {})
   io.open_to_write("scan").resize(each(6, 13))
@@ -165,7 +166,7 @@ const row_of_forty = List.filled_by(40, n => "{n} 0 0\n").join("")
 // Retains every point, overwrites the scan, and returns how many bytes are then fetched from it.
 fn bytes_fetched_after(rewritten: [u8], sizes: gathering.Sizes) -> Int {
   io.save("scan", row_of_forty)
-  scan = point_file.open("scan", "scan")
+  scan = Scan.of([point_file.open("scan", "scan")])
   packed = packed_scan.read(scan, [], none, ".", packed_scan.Sizes {})
   levels = sieve_levels(packed, [], [50 * tenth, tenth], Sizes {})
   _ = tasks.sleep(2s)

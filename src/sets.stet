@@ -6,8 +6,9 @@ import io
 import system
 import ./decimal
 import ./geometry { Spacing }
+import ./joined_scan { Scan }
 import ./packing { DoesNotFit }
-import ./point_file { LongLine, PointFile, usual_piece_bytes }
+import ./point_file { LongLine, usual_piece_bytes }
 import ./priority { Priority }
 import ./quick_sets { Choice }
 import ./thinning { Thinner }
@@ -33,11 +34,11 @@ pub fn save<E>(
   markers: [Block],
   spacings: Spacings,
   order: Priority?,
-  open_scan: fn() -> PointFile fails E,
+  open_scan: fn() -> Scan fails E,
 ) -> List<SavedSet> {
   // The quick way's temporary files may take room that the sets need. Without a priority, the plain
   // way has none, so the scan is kept for it to have a try.
-  var to_retry: PointFile? = none
+  var to_retry: Scan? = none
   counts = save_folder(folder, (edit tree) => {
     var scan = open_scan()
     scan.follow(markers)
@@ -82,12 +83,7 @@ fn save_folder<E>(
 
 // Returns none if the scan can't be packed, or there's no room for that. The plain way then either
 // manages, or meets the same trouble and reports it, with the number of a bad line.
-fn choose_quickly(
-  scan: PointFile,
-  markers: [Block],
-  spacings: Spacings,
-  order: Priority?,
-) -> Choice? {
+fn choose_quickly(scan: Scan, markers: [Block], spacings: Spacings, order: Priority?) -> Choice? {
   quick_sets.choose(
     scan,
     markers,
@@ -134,7 +130,7 @@ fn add_chosen(
 // The plain way, for any scan, makes a pass over its text for each set. Returns their sizes.
 fn thin_and_add(
   edit tree: TreeWriter,
-  scan: PointFile,
+  scan: Scan,
   markers: [Block],
   spacings: Spacings,
 ) -> List<Size> {
@@ -154,7 +150,7 @@ fn thin_and_add(
   counts
 }
 
-fn offer_scan(take initial: Thinner, scan: PointFile) -> Thinner {
+fn offer_scan(take initial: Thinner, scan: Scan) -> Thinner {
   scan.fold(
     usual_piece_bytes,
     initial,

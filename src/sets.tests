@@ -25,7 +25,8 @@ fn scan_of(count: Size, separator: Str, ending: Str) -> Text {
 fn goes_quickly(scan: Str, markers: Str, order: Priority?) -> Bool {
   io.save("scan", scan)
   blocks = [xyz.parse(copy markers.bytes)]
-  choose_quickly(point_file.open("scan", "scan"), blocks, [2 * metre, metre / 3], order) is not none
+  choose_quickly(Scan.of([point_file.open("scan", "scan")]), blocks, [2 * metre, metre / 3], order)
+    is not none
 }
 
 const orders: List<Priority?> = [

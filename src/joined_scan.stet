@@ -1,0 +1,103 @@
+// Reads several files of points as one scan, as though they were joined in order.
+import io
+import ./point_file { PointFile }
+import ./xyz { AxisOrder, BadLine, Block }
+
+pub type Scan {
+  pub readonly files: List<PointFile>,
+  pub readonly preamble: List<u8> = [],  // the comments and heading before the first point
+  axes: AxisOrder? = none,               // what its headings have to say, if the markers settle it
+  opening_axes: AxisOrder? = none,       // the first that a file has before its own first point
+}
+
+// Some whole lines of one of the files, which starts at `origin` in the scan.
+pub data Piece { file: Size, origin: Size, lines: point_file.Piece }
+
+pub fn Piece.start(self) -> Size { @origin + @lines.start }
+
+pub fn Piece.size(self) -> Size { @lines.end - @lines.start }
+
+pub fn Scan.of(take files: List<PointFile>) -> Scan {
+  var preamble = List<u8>(), opening_axes: AxisOrder? = none, first_line: List<u8>? = none
+  for file in files {
+    line = file.read_opening(remark => {
+      if first_line is none { preamble.extend(concat([remark, "\n"])) }
+      if opening_axes is none { opening_axes = xyz.axes_of_remark(remark) }
+    })
+
+    if first_line is none { first_line = line }
+  }
+
+  Scan { files, preamble, opening_axes }
+}
+
+// Returns this scan with its points read from `file`, which has them in another order.
+pub fn Scan.reordered(self, take file: io.File) -> Scan {
+  Scan { files: [PointFile.of(file, "the sorted scan")], preamble: @preamble }
+}
+
+// Makes its headings have to agree with the markers', since their points go in the same sets.
+pub fn Scan.follow(edit self, markers: [Block]) {
+  @axes = markers.flat_map(block => block.headings).first()?.axes
+}
+
+// Returns what every heading says if they all agree, so far as that's known before they're read.
+pub fn Scan.expected_axes(self) -> AxisOrder? { @axes else @opening_axes }
+
+// Each file is followed by a spare offset, for the LF that its last line may lack. Otherwise that
+// LF would have the offset of the next file's first line.
+pub fn Scan.size(self) -> Size { @files.sum(file => file.size() + 1) - 1 }
+
+// Folds each file in turn, as PointFile.fold does.
+pub fn Scan.fold<S: Owned, R: Copy + Owned>(
+  self,
+  piece_bytes: Size,
+  take initial: S,
+  prepare: concurrent fn(take Block) -> R fails BadLine,
+  add: concurrent fn(edit S, take R) fails io.Error,
+) -> S {
+  var state = initial, axes = @axes
+  for file in @files {
+    state = file.fold(piece_bytes, edit axes, state, prepare, add)
+  }
+
+  state
+}
+
+pub fn Scan.fail_if_changed(self) {
+  for file in @files { file.fail_if_changed() }
+}
+
+// Returns some whole lines of each file. They share about `count` probes by their sizes, but even
+// the smallest has one at each end.
+pub fn Scan.samples(self, count: Size) -> List<List<u8>> {
+  bytes_per_probe = @size() / count + 1
+  @files.map(file => file.sample(file.size().ceil_div(bytes_per_probe).clamp(2, count)))
+}
+
+// Divides each file into pieces of a little over `piece_bytes`.
+pub fn Scan.pieces(self, piece_bytes: Size) -> List<Piece> {
+  var pieces = List<Piece>(), origin: Size = 0
+  for n, file in @files {
+    for lines in file.pieces(piece_bytes) { pieces.push(Piece { file: n, origin, lines }) }
+    origin += file.size() + 1
+  }
+
+  pieces
+}
+
+// Passes a piece to `visit` as PointFile.each_window does, but with offsets in the whole scan.
+pub fn Scan.each_window<E>(
+  self,
+  piece: Piece,
+  window_bytes: Size,
+  margin: Size,
+  visit: fn([u8], Size) fails E,
+) {
+  @files[piece.file].each_window(
+    piece.lines,
+    window_bytes,
+    margin,
+    (text, offset) => visit(text, piece.origin + offset),
+  )
+}
