@@ -204,6 +204,19 @@ pub fn parse(text: [u8]) -> Billionths {
   number
 }
 
+// Says whether a text is written as one number, however large or small that is.
+pub fn is_number(text: [u8]) -> Bool {
+  whole_start = skip_sign(text, 0)
+  whole_end = text.skip(whole_start, digit)
+  has_point = text.get(whole_end) == '.'
+  end = if has_point { text.skip(whole_end + 1, digit) } else { whole_end }
+  if end - whole_start == Int(has_point) { return false }
+  if text.get(end) is not some('e' | 'E') { return end == text.size }
+
+  exponent_start = skip_sign(text, end + 1)
+  exponent_start < text.size and text.skip(exponent_start, digit) == text.size
+}
+
 // Writes a number in its shortest form, such as 5 or 0.25.
 pub fn format(number: Magnitude) -> Text {
   "{number / one}.{(number % one).zero_pad(places)}".trim_end_chars("0").trim_suffix(".")

@@ -81,3 +81,24 @@ test "the quick reader takes each usual length" {
   number = each("", "-") + digits[..each(1..9)] + ".{digits}"[..each(0..15)]
   expect read_usual(number + padding, 0) == read_any(number, 0)
 }
+
+test "a word is written as a number even if it's out of range, but not if it only starts as one" {
+  expect is_number(each("2", "-1", "+.5", "5.", "5e9", "1E-99999999999999999999"))
+  expect not is_number(each("", "-", ".", "e5", "1e", "1e+", "1,5", " 1", "2.pts", "nan"))
+  expect not is_number("20270109120000.pts")
+}
+
+test "a short word is written as a number just if it can be read as one" {
+  letters = [".", "-", "+", "e", "0", "1", "x"]
+  for n in 0..letters.size.pow(4) {
+    word = List.filled_by(4, at => letters[n / letters.size.pow(at) % letters.size]).join("")
+    is_read = {
+      _ = parse(word)
+      true
+    } catch problem {
+      problem is :too_large
+    }
+
+    expect is_number(word) == is_read
+  }
+}

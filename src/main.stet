@@ -1,4 +1,4 @@
-// thin SCAN SPACING... --out FOLDER
+// thin SCAN... SPACING... --out FOLDER
 import cli
 import error
 import io
@@ -11,11 +11,11 @@ import ./priority { Priority }
 import ./sets { SavedSet, Spacings }
 import ./xyz { Column }
 
-// Thins a scan into nested, evenly spaced sets of points, one for each spacing. Earlier lines
-// have priority, unless an option names a column.
+// Thins a site's scans into nested, evenly spaced sets of points, one for each spacing. Earlier
+// files and lines have priority, unless an option names a column.
 data Options {
   scan: cli.FileOrDash,  // a text file with a point on each line, as x y z, or - for standard input
-  spacings: Words,       // the least distance between a set's points, in the scan's unit
+  words: Words,          // any more scans, and then each set's least distance between points
   out: cli.File,         // the new folder to save the sets in
   markers: cli.File?,    // points that every set has to keep, written like the scan's
   // favor the points with the highest number in this column
@@ -23,26 +23,36 @@ data Options {
   lowest_first: Column?,  // favor those with the lowest number in it
 } where highest_first is none or lowest_first is none, "choose --highest-first or --lowest-first"
 
-type Words = List<Text> where it.size > 0
+type Words = List<cli.Setting> where it.size > 0
 
 Options is cli.Cli {
   scan as "SCAN",
-  spacings as "SPACING",
+  words as "SCAN_OR_SPACING",
   out as "-o --out FOLDER",
   markers as "-m --markers FILE",
   highest_first as "--highest-first COLUMN",
   lowest_first as "--lowest-first COLUMN"
 }
 
-// Returns the spacings coarsest first and without repeats, or none if one of them is invalid.
-fn parse_spacings(words: Words) -> Spacings? {
+// How many of the words are scans. Those stop at the first that's written as a number, or is empty.
+fn Options.later_scan_count(self) -> Size {
+  @words.find_where(word => decimal.is_number(word.text()) or word.text().is_empty())
+    else @words.size
+}
+
+fn Options.reads_stdin_twice(self) -> Bool {
+  @words[..@later_scan_count()].count(word => word.text() == "-") + Int(@scan.path() is none) > 1
+}
+
+// Returns them coarsest first and without repeats, or none if there are none or one is invalid.
+fn Options.spacings(self) -> Spacings? {
   var spacings = Set<Spacing>()
-  for word in words {
-    number = decimal.parse(word) catch _ { return none }
+  for word in @words[@later_scan_count()..] {
+    number = decimal.parse(word.text()) catch _ { return none }
     spacings.add(try Spacing.of(number))
   }
 
-  spacings.keys().sorted().reversed()
+  Spacings.of(spacings.keys().sorted().reversed())
 }
 
 fn Options.priority(self) -> Priority? {
@@ -50,11 +60,18 @@ fn Options.priority(self) -> Priority? {
   Priority { column: try @lowest_first, direction: :lowest_first }
 }
 
-fn Options.open_scan(self) -> PointFile {
-  match @scan.path() {
-    some(path) => point_file.open(path, @scan.text())
-    none => point_file.open_stdin()
+fn Options.open_scan(self) -> Scan {
+  var files: List<PointFile> = [open_scan_file(@scan.path(), @scan.text())]
+  for word in @words[..@later_scan_count()] {
+    path: Path = "{word.setting()}"
+    files.push(open_scan_file(if word.text() == "-" { none } else { path }, word.text()))
   }
+
+  Scan.of(files)
+}
+
+fn open_scan_file(path: Path?, name: Str) -> PointFile {
+  if path is some(named) { point_file.open(named, name) } else { point_file.open_stdin() }
 }
 
 fn run(options: Options, spacings: Spacings) {
@@ -64,18 +81,20 @@ fn run(options: Options, spacings: Spacings) {
     []
   }
 
-  // The scan's end is looked at first, so that nothing can fail once the sets are saved.
-  var warning: Text? = none
+  // The scans' ends are looked at first, so that nothing can fail once the sets are saved.
+  var warnings = List<Text>()
   saved = sets.save(options.out.path(), markers, spacings, options.priority(), () => {
     scan = options.open_scan()
-    if scan.may_be_cut_short() {
-      warning = "{scan.name}: the last line has no ending, so the scan may be cut short"
+    for file in scan.files {
+      if file.may_be_cut_short() {
+        warnings.push("{file.name}: the last line has no ending, so the scan may be cut short")
+      }
     }
 
-    Scan.of([scan])
+    scan
   })
 
-  if warning is some(message) { Log.line("thin: {system.unquoted_line(message)}") }
+  for warning in warnings { Log.line("thin: {system.unquoted_line(warning)}") }
   for set in saved { Console.print(summary(set)) }
 }
 
@@ -89,7 +108,11 @@ fn summary(set: SavedSet) -> Text {
 
 fn main() -> u8 {
   options = cli.read<Options>("thin", reject_repeats: true) catch e { return cli.report(e) }
-  spacings = parse_spacings(options.spacings) else return cli.report(
+  if options.reads_stdin_twice() {
+    return cli.report(cli.invalid("thin", "only one scan can be - for standard input"))
+  }
+
+  spacings = options.spacings() else return cli.report(
     cli.invalid("thin", "a spacing is a number from 0.000000001 to 4000000000")
   )
 

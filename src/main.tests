@@ -61,6 +61,83 @@ test "the scan can come from standard input" with scenarios {
   })
 }
 
+test "several scans are thinned as though joined, and no line runs into the next" with scenarios {
+  with_tool(() => {
+    write_file("west.xyz", "0.8 0 0")
+    write_file("east.xyz", "0 0 0\n1.6 0 0\n5 0 0\n")
+    expect run_command("west.xyz east.xyz 1 0.5 --out sets") == CommandResult {
+      stdout: "spacing-1.xyz: 2 points\nspacing-0.5.xyz: 4 points\n",
+      stderr: cut_warning("west.xyz"),
+    }
+
+    expect read_file("sets/spacing-0.5.xyz") == "0.8 0 0\n5 0 0\n0 0 0\n1.6 0 0\n"
+  })
+}
+
+test "the first word is a scan, and so are the others until a number" with scenarios {
+  with_tool(() => {
+    for n, name in ["7", "2.pts", "20270109120000.pts"] { write_file(name, "{n} 0 0\n") }
+    expect run_command("7 2.pts - 20270109120000.pts 1 -o sets", input: "9 0 0\n").exit_code == 0
+    expect read_file("sets/spacing-1.xyz") == "0 0 0\n1 0 0\n9 0 0\n2 0 0\n"
+    for words in ["scan scan", "scan 1 scan", "scan 5e9 1", "- - 1", "scan - - 1", "- scan - 1"] {
+      expect run_command("{words} -o other").exit_code == 2
+    }
+
+    expect run_command("scan lost 1 -o other") == failure("lost: no such file or folder")
+  })
+}
+
+test "a message has its line's own file and number, either way" with scenarios {
+  (first, option) = (each("1 2 3", stray), each("", "--lowest-first 3"))
+  with_tool(() => {
+    write_file("first", first)
+    write_file("bad", "0 0 0\n1 2\n")
+    expect run_command("first scan bad - 1 -o sets {option}", input: "1\n2\n")
+      == failure("bad:2: expected three columns: x, y and z")
+  })
+}
+
+test "each scan that may be cut short gets a warning, in order" with scenarios {
+  with_tool(() => {
+    write_file("b", "1 2 3")
+    write_file("a", "4 5 6")
+    expect run_command("b scan - a 1 -o sets", input: "7 8 9").stderr
+      == cut_warning("b") + cut_warning("standard input") + cut_warning("a")
+  })
+}
+
+// Cuts the lines into files at random, some empty and some without a last LF. Returns their names.
+fn write_split(lines: [Text]) -> Text {
+  cuts = [0] + List.filled_by(Sim.below(4), _ => Sim.below(lines.size + 1)).sorted() + [lines.size]
+  List
+    .filled_by(cuts.size - 1, n => {
+      text = lines[cuts[n]..cuts[n + 1]].map(line => "{line}\n").join("")
+      write_file("part{n}", if Sim.below(2) == 0 { text } else { text.trim_suffix("\n") })
+      "part{n}"
+    })
+    .join(" ")
+}
+
+test "splitting a scan between lines never changes its sets, either way" (
+  scanned: List<Sample>,
+  has_stray: Bool,
+  is_lowest_first: Bool,
+) with scenarios {
+  whole = "# site\nx y z\n"
+    + model.text_of(model.entries(scanned, "s"))
+    + "# end\n"
+    + if has_stray { stray } else { "" }
+  options = "0.9 0.3 {if is_lowest_first { "--lowest-first 3" } else { "" }}"
+  with_tool(() => {
+    write_file("scan", whole)
+    expected = run_command("scan {options} -o expected")
+    names = write_split(whole.lines().map(line => "{line}"))
+    expect expected.exit_code == 0
+    expect run_command("{names} {options} -o sets").stdout == expected.stdout
+    expect read_file("sets/spacing-0.3.xyz") == read_file("expected/spacing-0.3.xyz")
+  })
+}
+
 test "each set begins with the scan's opening comments and heading" with scenarios {
   with_tool(() => {
     write_file("scan", "\u{feff}# EPSG:27700\r\nx,y,z\r\n0,0,0\r\n# second setup\r\n0,0,5")

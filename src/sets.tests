@@ -46,6 +46,13 @@ test "so does one that's too long to sample whole" {
   expect goes_quickly(scan_of(4000, " ", "\n"), "", each(orders))
 }
 
+test "so do several files, even if only a later one has a heading" {
+  io.save("first", scan_of(20, " ", "\n").trim_end())
+  io.save("second", "x,y,z\n" + scan_of(4000, ",", "\r\n"))
+  scan = Scan.of([point_file.open("first", "first"), point_file.open("second", "second")])
+  expect choose_quickly(scan, [], [metre], each(orders)) is not none
+}
+
 test "one that has a stray point doesn't" {
   expect not goes_quickly(scan_of(20, " ", "\n") + "0.000000001 0 0 0 0\n", "", each(orders))
 }
