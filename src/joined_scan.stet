@@ -19,7 +19,8 @@ pub fn Piece.size(self) -> Size { @lines.end - @lines.start }
 
 pub fn Scan.of(take files: List<PointFile>) -> Scan {
   var preamble = List<u8>(), opening_axes: AxisOrder? = none, first_line: List<u8>? = none
-  for file in files {
+  for edit file in files {
+    file.read_count()
     line = file.read_opening(remark => {
       if first_line is none { preamble.extend(concat([remark, "\n"])) }
       if opening_axes is none { opening_axes = xyz.axes_of_remark(remark) }

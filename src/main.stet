@@ -6,7 +6,7 @@ import system
 import ./decimal
 import ./geometry { Spacing }
 import ./joined_scan { Scan }
-import ./point_file { BadInput, PointFile }
+import ./point_file { BadInput, PointFile, WrongCount }
 import ./priority { Priority }
 import ./sets { SavedSet, Spacings }
 import ./xyz { Column }
@@ -119,6 +119,7 @@ fn main() -> u8 {
   run(options, spacings) catch failure {
     message = match failure {
       BadInput(bad) => "{bad}"
+      WrongCount(wrong) => "{wrong}"
       io.Error(unreadable) => unreadable.unquoted()
       error.Error(unsaved) => "{options.out.text()}: {unsaved}"
     }

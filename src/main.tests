@@ -99,19 +99,77 @@ test "a message has its line's own file and number, either way" with scenarios {
 
 test "each scan that may be cut short gets a warning, in order" with scenarios {
   with_tool(() => {
-    write_file("b", "1 2 3")
+    write_file("b", "1\n1 2 3")
+    write_file("empty", "0")
     write_file("a", "4 5 6")
-    expect run_command("b scan - a 1 -o sets", input: "7 8 9").stderr
+    expect run_command("b scan empty - a 1 -o sets", input: "7 8 9").stderr
       == cut_warning("b") + cut_warning("standard input") + cut_warning("a")
   })
 }
 
-// Cuts the lines into files at random, some empty and some without a last LF. Returns their names.
+test "a first line that's just digits is a count, and isn't copied" with scenarios {
+  piped = "5\n0 0 0 7\n1.6 0 0 7\n# second sweep\n10.8 0 0 9\n11.6 0 0 5\n0.8 0 0 1\n"
+  count = each("2", "\u{feff} \t002 ")
+  with_tool(() => {
+    write_file("a.pts", "{count}\r\n10 0 0 5\r\n0.8 0 0 7\r\n")
+    expect run_command("a.pts - 1 --highest-first 4 --out sets", input: piped)
+      == CommandResult { stdout: "spacing-1.xyz: 2 points\n" }
+    expect read_file("sets/spacing-1.xyz") == "10.8 0 0 9\n0.8 0 0 7\n"
+  })
+}
+
+test "a file with more or fewer points than its count is refused, either way" with scenarios {
+  count = each("0", "1", "3", "18446744073709551618")
+  (last, option) = each(("0 0 0\n", ""), ("0 0 0\n", "--lowest-first 3"), (stray, ""))
+  with_tool(() => {
+    write_file("a.pts", "2\n0 0 0\n5 0 0\n")
+    write_file("b.pts", "{count}\n10 0 0\n# note\n15 0 0\n")
+    write_file("c.pts", last)
+    expect run_command("a.pts b.pts c.pts 1 -o sets {option}")
+      == failure("b.pts:1: this line's count is {count}, but the file has 2 points")
+    expect read_file("sets/spacing-1.xyz") is none
+  })
+}
+
+test "one file's extra point doesn't make up for one that another lacks" with scenarios {
+  with_tool(() => {
+    write_file("a.pts", "0\n0 0 0\n")
+    write_file("b.pts", "1")
+    expect run_command("a.pts b.pts 1 -o sets")
+      == failure("a.pts:1: this line's count is 0, but the file has 1 point")
+    expect run_command("scan b.pts 1 -o sets")
+      == failure("b.pts:1: this line's count is 1, but the file has 0 points")
+  })
+}
+
+const too_few = "expected three columns: x, y and z"
+
+test "no other lone number is a count" with scenarios {
+  (text, message) = each(
+    ("\n1\n0 0 0\n", "2: {too_few}"),
+    ("1\n0 0 0\n1\n5 0 0\n", "3: {too_few}"),
+    ("+1\n0 0 0\n", "1: {too_few}"),
+    ("1.0\n0 0 0\n", "1: {too_few}"),
+    ("1\r0 0 0\r", "1: lines have to end with LF or CR LF, and not with CR alone"),
+    ("0".repeat(xyz.max_line_bytes) + "\n", "1: {too_few}"),
+  )
+  with_tool(() => {
+    write_file("a.pts", text)
+    write_file("markers", "1\n0 0 0\n")
+    expect run_command("a.pts 1 -o sets") == failure("a.pts:{message}")
+    expect run_command("scan 1 -m markers -o sets") == failure("markers:1: {too_few}")
+  })
+}
+
+// Cuts the lines into files at random, and returns their names. Some are empty, some have a count,
+// and some have no last LF.
 fn write_split(lines: [Text]) -> Text {
   cuts = [0] + List.filled_by(Sim.below(4), _ => Sim.below(lines.size + 1)).sorted() + [lines.size]
   List
     .filled_by(cuts.size - 1, n => {
-      text = lines[cuts[n]..cuts[n + 1]].map(line => "{line}\n").join("")
+      own = lines[cuts[n]..cuts[n + 1]]
+      count = sim.one_of(["", "{own.count(line => not xyz.is_remark(line))}\n"])
+      text = count + own.map(line => "{line}\n").join("")
       write_file("part{n}", if Sim.below(2) == 0 { text } else { text.trim_suffix("\n") })
       "part{n}"
     })

@@ -87,20 +87,26 @@ data Source {
 }
 
 // Packs each piece and passes it to `store` with its number, on any core, and widens the bounds.
+// Fails if a file doesn't have as many points as it says.
 fn Source.map<R: Copy + Owned>(
   self,
   edit bounds: Bounds,
   store: concurrent fn(Size, Entries) -> R fails io.Error,
 ) -> List<R> {
-  var results = List<R>()
+  var results = List<R>(), point_counts = List.filled(@scan.files.size, Size(0))
   runs = cores.map(List.filled_by(@pieces.size, n => n), n => {
     entries = @pack(@pieces[n])
-    (@packing.lattice.bounds(entries.places), store(n, entries))
+    (@packing.lattice.bounds(entries.places), entries.places.size, store(n, entries))
   })
 
-  for (run_bounds, result) in take runs {
+  for n, (run_bounds, point_count, result) in take runs {
     bounds.add(run_bounds)
+    point_counts[@pieces[n].file] += point_count
     results.push(result)
+  }
+
+  for n, file in @scan.files {
+    file.check_count(point_counts[n]) catch _ { fail DoesNotFit {} }
   }
 
   results

@@ -14,6 +14,19 @@ pub type PointFile {
   pub readonly name: Text,  // what the user calls it
   file: io.File,
   opened_as: io.Stat,
+  count: Count? = none,
+}
+
+// A first line that says how many points follow. It's kept as text, since it may not fit an Int.
+data Count { digits: Text, line_end: Size }
+
+pub data WrongCount { name: Text, stated: Text, found: Size }
+
+WrongCount is Shown {
+  fn text(self) -> Text {
+    found = if @found == 1 { "1 point" } else { "{@found} points" }
+    "{@name}:1: this line's count is {@stated}, but the file has {found}"
+  }
 }
 
 pub data BadInput { name: Text, line: BadLine }
@@ -29,18 +42,37 @@ pub data Piece { start: Size, end: Size }
 pub data LongLine {}
 
 // A bad line waits for its turn, since its number depends on all the pieces before it.
-type Outcome<R> = prepared(R, line_count: Size, headings: List<Heading>) | refused(BadLine)
+type Outcome<R> =
+  | prepared(R, line_count: Size, point_count: Size, headings: List<Heading>)
+  | refused(BadLine)
 
-type Progress<S> { state: S, line_count: Size, axes: AxisOrder? }
+type Progress<S> { state: S, line_count: Size, point_count: Size = 0, axes: AxisOrder? }
 
 pub fn PointFile.of(take file: io.File, name: Str) -> PointFile {
   PointFile { name, opened_as: file.stat(), file }
 }
 
+// Takes the first line for a count of the points, if it's just digits. A line that's too long is
+// left to be refused.
+pub fn PointFile.read_count(edit self) {
+  line = @read(Piece { start: 0, end: @next_line_start(0) })
+  if line.size + Int(line.last() != '\n') > max_line_bytes { return }
+  if xyz.count_in(line) is some(digits) { @count = Count { digits, line_end: line.size } }
+}
+
+pub fn PointFile.check_count(self, found: Size) {
+  if @count is some(count) and count.digits.parse_digits(10) != found {
+    fail WrongCount { name: @name, stated: count.digits, found }
+  }
+}
+
+// Where the lines after any count start.
+fn PointFile.start(self) -> Size { @count?.line_end else 0 }
+
 // Passes `visit` each comment, heading or blank line that the file opens with, and returns the line
 // after those.
 pub fn PointFile.read_opening(self, visit: fn([u8])) -> List<u8>? {
-  var reader = @file.reader()
+  var reader = @file.reader(at: @start())
   while next_line(edit reader) is some(line) {
     if not xyz.is_remark(line) { return line }
     visit(line)
@@ -95,13 +127,13 @@ pub fn PointFile.fold<S: Owned, R: Copy + Owned>(
   add: concurrent fn(edit S, take R) fails io.Error,
 ) -> S {
   (progress, _) = cores.fold_stream(
-    Size(0),
+    @start(),
     (edit at) => @next_piece(edit at, piece_bytes),
     :in_order,
-    Progress { state: initial, line_count: 0, axes: known_axes },
+    Progress { state: initial, line_count: Int(@count is not none), axes: known_axes },
     piece => @prepare_piece(piece, prepare),
     (edit progress, take outcome) => match take outcome {
-      :prepared(prepared, line_count, headings) => {
+      :prepared(prepared, line_count, point_count, headings) => {
         for Heading { line_number, axes } in headings {
           if progress.axes is none { progress.axes = axes }
           if progress.axes != axes {
@@ -110,6 +142,7 @@ pub fn PointFile.fold<S: Owned, R: Copy + Owned>(
         }
 
         progress.line_count += line_count
+        progress.point_count += point_count
         add(edit progress.state, prepared)
       }
       :refused(line) => fail @bad_line(progress.line_count + line.number, line.problem)
@@ -117,6 +150,7 @@ pub fn PointFile.fold<S: Owned, R: Copy + Owned>(
   )
 
   @fail_if_changed()
+  @check_count(progress.point_count)
   known_axes = progress.axes
   take progress.state
 }
@@ -145,7 +179,7 @@ pub fn PointFile.may_be_cut_short(self) -> Bool {
 }
 
 fn PointFile.read_last(self, count: Size) -> List<u8> {
-  @read(Piece { start: max(@size() - count, 0), end: @size() })
+  @read(Piece { start: max(@size() - count, @start()), end: @size() })
 }
 
 // Returns the whole lines that are in `count` probes, spread evenly from one end of the file to the
@@ -153,7 +187,7 @@ fn PointFile.read_last(self, count: Size) -> List<u8> {
 pub fn PointFile.sample(self, count: Size) -> List<u8> {
   require count >= 2
 
-  if @size() <= count * probe_bytes { return @read(Piece { start: 0, end: @size() }) }
+  if @size() <= count * probe_bytes { return @read(Piece { start: @start(), end: @size() }) }
 
   var lines = List<u8>()
   for n in 0..count {
@@ -169,7 +203,7 @@ pub fn PointFile.sample(self, count: Size) -> List<u8> {
 
 // Divides the file into pieces of a little over `piece_bytes`.
 pub fn PointFile.pieces(self, piece_bytes: Size) -> List<Piece> {
-  var pieces = List<Piece>(), at: Size = 0
+  var pieces = List<Piece>(), at = @start()
   while @next_piece(edit at, piece_bytes) is some(piece) { pieces.push(piece) }
   pieces
 }
@@ -213,8 +247,8 @@ fn PointFile.prepare_piece<R>(
   text = @read(piece)
   {
     block = xyz.parse(text)
-    (line_count, headings) = (block.line_count, block.headings)
-    Outcome.prepared(prepare(block), line_count, headings)
+    (line_count, point_count, headings) = (block.line_count, block.rows.size, block.headings)
+    Outcome.prepared(prepare(block), line_count, point_count, headings)
   } catch line {
     Outcome.refused(line)
   }

@@ -46,9 +46,9 @@ test "so does one that's too long to sample whole" {
   expect goes_quickly(scan_of(4000, " ", "\n"), "", each(orders))
 }
 
-test "so do several files, even if only a later one has a heading" {
-  io.save("first", scan_of(20, " ", "\n").trim_end())
-  io.save("second", "x,y,z\n" + scan_of(4000, ",", "\r\n"))
+test "so do several files, even with a count, or a heading in just a later one" {
+  io.save("first", "20\n" + scan_of(20, " ", "\n").trim_end())
+  io.save("second", "4000\r\nx,y,z\n" + scan_of(4000, ",", "\r\n"))
   scan = Scan.of([point_file.open("first", "first"), point_file.open("second", "second")])
   expect choose_quickly(scan, [], [metre], each(orders)) is not none
 }

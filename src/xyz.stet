@@ -195,6 +195,15 @@ pub inline fn read_line(text: [u8], at: Size) -> (Row?, Size) {
 
 pub fn without_mark(line: [u8]) -> [u8] { line.strip_prefix(byte_order_mark) else line }
 
+// Returns the digits of a line that has nothing else, as the first of a PTS file has. The line may
+// have its ending.
+pub fn count_in(line: [u8]) -> Str? {
+  content = without_mark(line.strip_suffix("\n") else line)
+  digits = (content.strip_suffix("\r") else content).trim_chars(blank)
+  if digits.is_empty() or not digits.all(byte => byte.is_digit()) { return none }
+  digits.utf8()
+}
+
 // Says whether `at` is where a line starts, apart from any byte-order mark.
 pub inline fn starts_line(text: [u8], at: Size) -> Bool {
   require at <= text.size
