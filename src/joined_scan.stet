@@ -1,7 +1,7 @@
 // Reads several files of points as one scan, as though they were joined in order.
 import io
 import ./point_file { PointFile }
-import ./xyz { AxisOrder, BadLine, Block }
+import ./xyz { AxisOrder, BadLine, Block, Columns }
 
 pub type Scan {
   pub readonly files: List<PointFile>,
@@ -17,13 +17,14 @@ pub fn Piece.start(self) -> Size { @origin + @lines.start }
 
 pub fn Piece.size(self) -> Size { @lines.end - @lines.start }
 
+// There has to be a file, and they all have to have the same columns.
 pub fn Scan.of(take files: List<PointFile>) -> Scan {
   var preamble = List<u8>(), opening_axes: AxisOrder? = none, first_line: List<u8>? = none
   for edit file in files {
     file.read_count()
     line = file.read_opening(remark => {
       if first_line is none { preamble.extend(concat([remark, "\n"])) }
-      if opening_axes is none { opening_axes = xyz.axes_of_remark(remark) }
+      if opening_axes is none { opening_axes = xyz.axes_of_remark(remark, file.columns) }
     })
 
     if first_line is none { first_line = line }
@@ -32,9 +33,11 @@ pub fn Scan.of(take files: List<PointFile>) -> Scan {
   Scan { files, preamble, opening_axes }
 }
 
+pub fn Scan.columns(self) -> Columns? { @files[0].columns }
+
 // Returns this scan with its points read from `file`, which has them in another order.
 pub fn Scan.reordered(self, take file: io.File) -> Scan {
-  Scan { files: [PointFile.of(file, "the sorted scan")], preamble: @preamble }
+  Scan { files: [PointFile.of(file, "the sorted scan", @columns())], preamble: @preamble }
 }
 
 // Makes its headings have to agree with the markers', since their points go in the same sets.

@@ -71,7 +71,7 @@ fn Options.open_scan(self) -> Scan {
 }
 
 fn open_scan_file(path: Path?, name: Str) -> PointFile {
-  if path is some(named) { point_file.open(named, name) } else { point_file.open_stdin() }
+  if path is some(named) { point_file.open(named, name) } else { point_file.open_stdin(none) }
 }
 
 fn run(options: Options, spacings: Spacings) {

@@ -168,7 +168,7 @@ fn write_split(lines: [Text]) -> Text {
   List
     .filled_by(cuts.size - 1, n => {
       own = lines[cuts[n]..cuts[n + 1]]
-      count = sim.one_of(["", "{own.count(line => not xyz.is_remark(line))}\n"])
+      count = sim.one_of(["", "{own.count(line => not xyz.is_remark(line, none))}\n"])
       text = count + own.map(line => "{line}\n").join("")
       write_file("part{n}", if Sim.below(2) == 0 { text } else { text.trim_suffix("\n") })
       "part{n}"

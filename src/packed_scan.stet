@@ -33,13 +33,13 @@ pub fn read(
   sizes: Sizes,
 ) -> PackedScan {
   samples = scan.samples(sample_probes)
-  sample = parse_sample(samples.join(['\n']))
+  sample = parse_sample(samples.join(['\n']), scan)
   packing = Packing.guess(sample, markers, priority, scan.size())
   source = Source {
     scan,
     pieces: scan.pieces(if priority is none { sizes.run_bytes / 4 } else { sizes.run_bytes }),
     packing,
-    layouts: samples.map(text => Layout.guess(parse_sample(text), packing)),
+    layouts: samples.map(text => Layout.guess(parse_sample(text, scan), packing)),
     line_bytes: max(sample.text.size * 7 / 8 / max(sample.rows.size, 1), 6),
     sizes,
   }
@@ -65,8 +65,8 @@ pub fn read(
   PackedScan { lattice: packing.lattice, bounds, spool, chunks: stored }
 }
 
-fn parse_sample(take text: List<u8>) -> Block {
-  xyz.parse(text) catch _ { fail DoesNotFit {} }
+fn parse_sample(take text: List<u8>, scan: Scan) -> Block {
+  xyz.parse(text, scan.columns()) catch _ { fail DoesNotFit {} }
 }
 
 pub fn places_of(markers: [Block], lattice: Lattice) -> List<Place> {

@@ -5,12 +5,12 @@ must only panic explicitly
 
 import ./lattice { Decimals, Lattice, Place }
 import ./priority { Priority }
-import ./xyz { Block, Row }
+import ./xyz { Block, Columns, Row }
 
 // Tags are in the order that points are considered in. The rank is above the offset.
 pub type Tag = u64
 
-pub data Packing { lattice: Lattice, ranking: Ranking?, offset_bits: OffsetBits }
+pub data Packing { columns: Columns?, lattice: Lattice, ranking: Ranking?, offset_bits: OffsetBits }
   where (ranking?.last else 0) < 1 << (63 - offset_bits)
 
 pub type OffsetBits = Int where 0 <= it <= 57
@@ -64,6 +64,7 @@ pub fn Packing.guess(
 
   offset_bits = u64(scan_bytes).bit_width()
   Packing {
+    columns: sample.columns,
     lattice: Lattice.around(points) else fail DoesNotFit {},
     ranking: priority.map(order => Ranking.guess(sample, order, 63 - offset_bits)),
     offset_bits,
@@ -74,7 +75,7 @@ pub fn Packing.guess(
 fn Ranking.guess(sample: Block, priority: Priority, bits: RankBits) -> Ranking {
   claim if succeeds { result.last < 1 << bits }
 
-  values = sample.rows.map(row => value_in(sample.line(row), priority))
+  values = sample.rows.map(row => value_in(sample.line(row), priority, sample.columns))
   var decimals: Decimals = 0
   for value in values {
     while whole_number(value, decimals) is none {
@@ -90,8 +91,8 @@ fn Ranking.guess(sample: Block, priority: Priority, bits: RankBits) -> Ranking {
 }
 
 // Returns a line's priority, negated if the highest come first.
-fn value_in(line: [u8], priority: Priority) -> F64 {
-  value = xyz.number_in(line, priority.column) else fail DoesNotFit {}
+fn value_in(line: [u8], priority: Priority, columns: Columns?) -> F64 {
+  value = xyz.number_in(line, priority.column, columns) else fail DoesNotFit {}
   if priority.direction is :highest_first { -value } else { value }
 }
 
@@ -102,10 +103,10 @@ fn whole_number(value: F64, decimals: Decimals) -> Whole? {
   if F64(whole) / scale == value { whole } else { none }
 }
 
-fn Ranking.rank(self, line: [u8]) -> Size {
+fn Ranking.rank(self, line: [u8], columns: Columns?) -> Size {
   claim if succeeds { result <= @last }
 
-  whole = whole_number(value_in(line, @priority), @decimals) else fail DoesNotFit {}
+  whole = whole_number(value_in(line, @priority, columns), @decimals) else fail DoesNotFit {}
   if not (0 <= whole - @first <= @last) { fail DoesNotFit {} }
   whole - @first
 }
@@ -120,7 +121,12 @@ pub fn Packing.pack(self, text: [u8], row: Row, offset: Size) -> (Place, Tag) {
   }
 
   place = @lattice.place_of(row.point) else fail DoesNotFit {}
-  rank = if @ranking is some(ranking) { ranking.rank(text[row.start..row.end]) } else { 0 }
+  rank = if @ranking is some(ranking) {
+    ranking.rank(text[row.start..row.end], @columns)
+  } else {
+    0
+  }
+
   (place, @tag_of(rank, offset))
 }
 

@@ -2,7 +2,7 @@
 import cores
 import file_changes
 import io
-import ./xyz { AxisOrder, BadLine, Block, Heading, max_line_bytes }
+import ./xyz { AxisOrder, BadLine, Block, Columns, Heading, max_line_bytes }
 
 // A piece and its rows should fit in a core's cache.
 pub const usual_piece_bytes = 256 * 1024
@@ -12,6 +12,7 @@ const probe_bytes = 1024
 
 pub type PointFile {
   pub readonly name: Text,  // what the user calls it
+  pub readonly columns: Columns?,
   file: io.File,
   opened_as: io.Stat,
   count: Count? = none,
@@ -48,8 +49,8 @@ type Outcome<R> =
 
 type Progress<S> { state: S, line_count: Size, point_count: Size = 0, axes: AxisOrder? }
 
-pub fn PointFile.of(take file: io.File, name: Str) -> PointFile {
-  PointFile { name, opened_as: file.stat(), file }
+pub fn PointFile.of(take file: io.File, name: Str, columns: Columns? = none) -> PointFile {
+  PointFile { name, columns, opened_as: file.stat(), file }
 }
 
 // Takes the first line for a count of the points, if it's just digits. A line that's too long is
@@ -74,7 +75,7 @@ fn PointFile.start(self) -> Size { @count?.line_end else 0 }
 pub fn PointFile.read_opening(self, visit: fn([u8])) -> List<u8>? {
   var reader = @file.reader(at: @start())
   while next_line(edit reader) is some(line) {
-    if not xyz.is_remark(line) { return line }
+    if not xyz.is_remark(line, @columns) { return line }
     visit(line)
   }
 
@@ -88,13 +89,17 @@ fn next_line(edit reader: io.Reader) -> List<u8>? {
   copy xyz.without_mark(try line)
 }
 
-pub fn open(path: Path, name: Str) -> PointFile {
+pub fn open(path: Path, name: Str, columns: Columns? = none) -> PointFile {
   file = io.open(path)
-  PointFile.of(if file.stat().kind is :file { file } else { copy_of(file.into_reader()) }, name)
+  PointFile.of(
+    if file.stat().kind is :file { file } else { copy_of(file.into_reader()) },
+    name,
+    columns,
+  )
 }
 
-pub fn open_stdin() -> PointFile {
-  PointFile.of(io.open_stdin() else copy_of(io.stdin()), "standard input")
+pub fn open_stdin(columns: Columns?) -> PointFile {
+  PointFile.of(io.open_stdin() else copy_of(io.stdin()), "standard input", columns)
 }
 
 // A pipe can only be read once, so this saves what comes from it in a temporary file.
@@ -175,7 +180,7 @@ pub fn PointFile.may_be_cut_short(self) -> Bool {
   if @read_last(1).last() is some('\n') | none { return false }
 
   tail = @read_last(max_line_bytes)
-  not xyz.is_remark(xyz.without_mark(tail.cut_last('\n').1 else tail))
+  not xyz.is_remark(xyz.without_mark(tail.cut_last('\n').1 else tail), @columns)
 }
 
 fn PointFile.read_last(self, count: Size) -> List<u8> {
@@ -246,7 +251,7 @@ fn PointFile.prepare_piece<R>(
 ) -> Outcome<R> {
   text = @read(piece)
   {
-    block = xyz.parse(text)
+    block = xyz.parse(text, @columns)
     (line_count, point_count, headings) = (block.line_count, block.rows.size, block.headings)
     Outcome.prepared(prepare(block), line_count, point_count, headings)
   } catch line {

@@ -267,12 +267,13 @@ spec fn Window.is_line_start(self, at: Int) -> Bool { at == margin or @text.get(
 
 spec fn Window.is_read(self, at: Int) -> Bool {
   opaque
-  0 <= at <= @text.size <= 1 << 48 and xyz.read_line(@text, at) returns _
+  0 <= at <= @text.size <= 1 << 48 and xyz.read_line(@text, at, @packing.columns) returns _
 }
 
 spec fn Window.row_at(self, at: Int) -> Row? {
   opaque
-  if 0 <= at <= @text.size <= 1 << 48 and xyz.read_line(@text, at) returns (found, _) {
+  if 0 <= at <= @text.size <= 1 << 48
+      and xyz.read_line(@text, at, @packing.columns) returns (found, _) {
     found
   } else {
     none
@@ -385,8 +386,14 @@ fn Reader.pack_group(
 
   priority_column = @packing.ranking?.priority.column else 0
   edit group = @group
-  group.cut(text, starts[..count + 1], @separator, @formats, priority_column)
-  is_usual = group.convert(starts, @formats, priority_column > 0, origin)
+  is_usual = if @packing.columns is none {
+    group.cut(text, starts[..count + 1], @separator, @formats, priority_column)
+    group.convert(starts, @formats, priority_column > 0, origin)
+  } else {
+    group.faults.fill(1)
+    false
+  }
+
   prove every line in 0..count {
     if group.faults[line] == 0 {
       window.is_line_entry(starts[line], group.places[line], group.tags[line])
@@ -449,9 +456,12 @@ fn pack_plainly(
     }
   }
 
-  (found, next) = xyz.read_line(text, start) catch _ { fail DoesNotFit {} }
+  (found, next) = xyz.read_line(text, start, packing.columns) catch _ { fail DoesNotFit {} }
   row = found else {
-    if xyz.axes_of_remark(text[start..next]) is some(named) and axes != named { fail DoesNotFit {} }
+    if xyz.axes_of_remark(text[start..next], packing.columns) is some(named) and axes != named {
+      fail DoesNotFit {}
+    }
+
     return none
   }
 

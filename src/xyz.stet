@@ -1,6 +1,8 @@
 // The XYZ text format, which has a point on each line. Its first three columns are the coordinates,
-// and any others are carried along unread.
+// unless others are chosen, and the rest are carried along unread.
 must only panic explicitly
+
+part chosen_columns
 
 import ./decimal { Billionths, is_usual, usual_end, usual_value }
 import ./geometry { Point }
@@ -17,12 +19,15 @@ pub type Block {
   pub readonly rows: List<Row>,
   pub readonly headings: List<Heading>,
   pub readonly line_count: Size,
+  pub readonly columns: Columns?,
 }
 
 pub type Axis = east | north | up
 
-// The axis of each of the first three columns.
+// The axis of each of the three columns that are read.
 pub type AxisOrder = [Axis; 3]
+
+pub const east_north_up: AxisOrder = [:east, :north, :up]
 
 pub data Heading { line_number: Size, axes: AxisOrder }
 
@@ -35,6 +40,8 @@ pub table Problem  | message: Str {
   too_long         | "a line has to be under 1 MiB long"
   other_axes       | "this heading has its axes in another order than the markers' or an earlier one"
   axes_not_first   | "the coordinates have to be the first three columns"
+  not_in_columns   | "expected a number in each of the chosen columns"
+  other_columns    | "this heading disagrees with the chosen columns of easting, northing and height"
   no_priority      | "expected a number in the priority's column"
 }
 
@@ -78,11 +85,11 @@ table AxisName | axis: Axis {
 // What a comment may call a column of point numbers.
 const names_of_ids: List<Text> = ["id", "name", "number", "point", "pt"]
 
-pub fn parse(take text: List<u8>) -> Block {
+pub fn parse(take text: List<u8>, columns: Columns? = none) -> Block {
   var rows = List<Row>(), headings = List<Heading>(), line_count: Size = 0, at: Size = 0
   while at < text.size {
     line_count += 1
-    (found, next) = read_line(text, at) catch problem {
+    (found, next) = read_line(text, at, columns) catch problem {
       fail BadLine { number: line_count, problem }
     }
 
@@ -92,14 +99,14 @@ pub fn parse(take text: List<u8>) -> Block {
 
     if found is some(row) {
       rows.push(row)
-    } else if axes_of_remark(text[at..next]) is some(axes) {
+    } else if axes_of_remark(text[at..next], columns) is some(axes) {
       headings.push(Heading { line_number: line_count, axes })
     }
 
     at = next
   }
 
-  Block { text, rows, headings, line_count }
+  Block { text, rows, headings, line_count, columns }
 }
 
 // Returns a row's line just as it was read, without its ending.
@@ -109,16 +116,18 @@ pub inline fn Block.line(self, row: Row) -> [u8] {
 
 // Returns the number in one of a row's columns.
 pub fn Block.number_in(self, row: Row, column: Column) -> F64 {
-  number_in(@line(row), column) else fail BadLine {
+  number_in(@line(row), column, @columns) else fail BadLine {
     number: @text.first_items(row.start).count(byte => byte == '\n') + 1,
     problem: :no_priority,
   }
 }
 
-pub fn number_in(line: [u8], column: Column) -> F64? { cell(line, column)?.to_float() }
+pub fn number_in(line: [u8], column: Column, columns: Columns?) -> F64? {
+  cell(line, column, columns)?.to_float()
+}
 
-fn cell(line: [u8], column: Column) -> [u8]? {
-  separator = separator_after(line, line.skip(line.skip(0, blank), in_number))
+fn cell(line: [u8], column: Column, columns: Columns?) -> [u8]? {
+  separator = separator_of(line, columns)
   var start: Size = 0
   for _ in 1..column {
     end = try column_end(line, start, separator)
@@ -137,12 +146,23 @@ inline fn column_end(line: [u8], start: Size, separator: Separator) -> Size? {
     skip_padding(line, start, separator)
   }
 
-  // A doubled quote is taken to close the text and open it again.
-  while line.get(at) == '"' { at += (try line[at + 1..].find('"')) + 2 }
-
+  at = try skip_quoted(line, at)
   if separator is :blanks { return at + line[at..].find_in_or_end(whitespace) }
   while at < line.size and line[at] != separator.byte { at += 1 }
   at
+}
+
+// Returns where any quoted text at `start` ends, or none if it's left open.
+inline fn skip_quoted(line: [u8], start: Size) -> Size? {
+  // A doubled quote is taken to close the text and open it again.
+  var at = start
+  while line.get(at) == '"' { at += (try line[at + 1..].find('"')) + 2 }
+  at
+}
+
+inline fn separator_of(line: [u8], columns: Columns?) -> Separator {
+  if columns is not none { return first_separator(line, 0) }
+  separator_after(line, line.skip(line.skip(0, blank), in_number))
 }
 
 // All of a line's columns are separated as its first two are, so what follows x tells how.
@@ -156,7 +176,7 @@ inline fn separator_after(text: [u8], x_end: Size) -> Separator {
 }
 
 // Returns the line's row if it has one, and where the next line starts.
-pub inline fn read_line(text: [u8], at: Size) -> (Row?, Size) {
+pub inline fn read_line(text: [u8], at: Size, columns: Columns?) -> (Row?, Size) {
   require at <= text.size
   claim if succeeds { at <= result.1 <= text.size }
   claim if succeeds and result.0 is some(row) {
@@ -176,7 +196,7 @@ pub inline fn read_line(text: [u8], at: Size) -> (Row?, Size) {
       and every k in row.start..result.1 { (text[k] is '\r' | '\n') == (k >= row.end) }
   }
 
-  claim if has_usual_point(text, at) and ends_well(text, at) {
+  claim if columns is none and has_usual_point(text, at) and ends_well(text, at) {
     succeeds and result.0 is some(row) and row.start == at and is_usual_point(row.point, text, at)
   }
 
@@ -184,9 +204,14 @@ pub inline fn read_line(text: [u8], at: Size) -> (Row?, Size) {
   start = if text[at..].starts_with(byte_order_mark) { at + byte_order_mark.size } else { at }
   end = start + text[start..].find_in_or_end(line_ending)
   next = skip_line_ending(text, end)
-  point = read_point(text, start) catch Problem(problem) {
-    if not is_remark(text[start..end]) { fail problem }
-    if has_column_before_axes(text[start..end]) { fail Problem.axes_not_first }
+  point = {
+    match columns {
+      none => read_point(text, start)
+      some(chosen) => read_chosen_point(text, start, end, chosen)
+    }
+  } catch Problem(problem) {
+    if not is_remark(text[start..end], columns) { fail problem }
+    check_remark(text[start..end], columns)
     return (none, next)
   }
 
@@ -250,9 +275,20 @@ inline fn skip_line_ending(text: [u8], end: Size) -> Size {
 }
 
 // Says whether a line is blank, a comment, or a heading that names the coordinates' columns.
-pub fn is_remark(line: [u8]) -> Bool {
+pub fn is_remark(line: [u8], columns: Columns?) -> Bool {
   content = line.trim()
-  content.is_empty() or comment_in(content) is not none or axes_named(content) is not none
+  if content.is_empty() or comment_in(content) is not none { return true }
+  if columns is some(chosen) { return axes_in_columns(line, chosen) is not none }
+  axes_named(content) is not none
+}
+
+// Refuses a remark which shows that the wrong columns would be read.
+fn check_remark(remark: [u8], columns: Columns?) {
+  if columns is none {
+    if has_column_before_axes(remark) { fail Problem.axes_not_first }
+  } else if axes_of_remark(remark, columns) is some(axes) and axes != east_north_up {
+    fail Problem.other_columns
+  }
 }
 
 // Returns a comment's text.
@@ -287,8 +323,13 @@ fn has_empty_first_column(heading: [u8]) -> Bool {
 }
 
 // A heading counts even if it's written as a comment, as in "//X,Y,Z".
-pub fn axes_of_remark(line: [u8]) -> AxisOrder? {
-  axes_named(without_mark(line).trim().trim_start_chars(comment_start))
+pub fn axes_of_remark(line: [u8], columns: Columns?) -> AxisOrder? {
+  remark = without_mark(line)
+  if columns is some(chosen) {
+    return axes_in_columns(comment_in(remark) else remark, chosen)
+  }
+
+  axes_named(remark.trim().trim_start_chars(comment_start))
 }
 
 fn axes_named(content: [u8]) -> AxisOrder? {

@@ -148,7 +148,7 @@ test "damaged text is refused, or else has each line accounted for" (position: u
   expect block.rows.map(row => block.line(row))
     == text.lines()
       .map(line => line.strip_suffix("\r") else line)
-      .filter(line => not is_remark(line))
+      .filter(line => not is_remark(line, none))
 }
 
 test "a column's number is found, whatever separates the columns" {
@@ -172,4 +172,91 @@ test "a quote that isn't closed on its line hides all the later columns, and no 
   expect block.number_in(block.rows[0], 4) == 4.0
   expect block.number_in(block.rows[0], each(5..8)) fails BadLine { number: 1, .. }
   expect block.number_in(block.rows[1], 5) == 5.0
+}
+
+// Northing is before easting, and there's a column before them and one between.
+const chosen = Columns { east: 4, north: 2, up: 5 }
+
+fn chosen_block(text: Str) -> Block { parse(copy text.bytes, chosen) }
+
+test "columns are chosen by three different whole numbers from 1 up" {
+  expect Columns.read("4,2,5") == chosen and "{chosen}" == "4,2,5"
+  expect Columns.read(
+    each("", "1,2", "1,2,3,", "1,2,3,4", "0,1,2", "1,1,2", "1,2,2", "1,2,1", "-1,2,3", "1,2,3.0")
+  ) is none
+}
+
+test "each way to write a point in chosen columns, whose line is kept as it is" {
+  line = each(
+    "7 2 8 1 3",
+    "  P7   2.0 a +1e0 3. note ",
+    "CP 1,2,kerb; north,1,3",
+    "CP 1 ; 2\t;1,5;\t1 ;3;",
+    "\t2\t\t 1 \t3\t,",
+    ",2,,1,3",
+    `"CP2, kerb",2,"a,b",1,3,"left open`,
+    `"a;""b"";c"` + "\t2\t\t1\t3",
+    `"BM 1" 2 "a, b" 1 3 "bolt; east"`,
+    `6" pipe,2,6",1,3`,
+    `bay "9,2,,1,3`,
+    "/7,2,#,1,3",
+    "x,2,y,1,3",
+  )
+  block = chosen_block(each("", "\u{feff}") + line + each("", "\n", "\r\n"))
+  expect block.rows.map(row => (row.point, block.line(row).utf8_lossy()))
+    == [(one_two_three, "{line}")]
+  expect block.number_in(block.rows[0], 2) == 2.0 and block.number_in(block.rows[0], 5) == 3.0
+}
+
+test "a chosen column has just a number, or else the line is refused" {
+  cells = [:words, each(Cell.all), each(Cell.all), each(Cell.all), each(Cell.all), Cell.number]
+  line = List
+    .filled_by(cells.size, at => cells[at].text.replace("%", "{[9, 2, 9, 1, 3, 9][at]}"))
+    .join(each("\t", ",", ";"))
+  if [1, 3, 4].all(at => cells[at].is_number) {
+    expect chosen_block(line).rows.map(row => row.point) == [one_two_three]
+  } else {
+    expect chosen_block(line) fails BadLine { number: 1, problem: :not_in_columns }
+  }
+}
+
+test "so is one that ends too soon, or whose first separator isn't the one between its numbers" {
+  line = each(
+    "7",
+    "7 2 8 1",
+    "7 2 8 1 ",
+    "7,2,8,1",
+    "7 2 8 1 3m",
+    "7 2 8 1 3 kerb, north",
+    "7;2;8;1;3,5",
+    "a;b,2,8,1,3",
+    `"7,2,8,1,3`,
+    `7 2 "8 1 3`,
+    "x y z",
+    "id,y,code,x,zone",
+  )
+  expect chosen_block("{line}\n4 5 6 7 8\n") fails BadLine { number: 1, problem: :not_in_columns }
+}
+
+test "a heading or a comment that names the chosen columns has to agree with the choice" {
+  (north, east, up, agrees) = each(
+    ("Northing", "Easting", "Elevation", true),
+    ("y", `"X"`, `"HEIGHT"`, true),
+    ("Easting", "Northing", "Elevation", false),
+    ("y", "z", "x", false),
+    ("x", "x", "z", false),
+  )
+  first = each("Point", "x", `"a, b"`)
+  heading = [first, north, "code", east, up].join(each(" ", "\t", ",", " ; "))
+  text = "\n" + each("", "\u{feff}") + each("", "#", " // ") + heading + each("", "\r\n")
+  if agrees {
+    expect chosen_block(text).rows.is_empty()
+  } else {
+    expect chosen_block(text) fails BadLine { number: 2, problem: :other_columns }
+  }
+}
+
+test "with chosen columns, any other comment is skipped, even one that has a point" {
+  block = chosen_block(each("#7,2,8,1,3", " //7 2 8 1 3", "# y x z", "//Id,X,Y,Z", "\t\t\t\t"))
+  expect block.rows.is_empty() and block.headings.is_empty()
 }

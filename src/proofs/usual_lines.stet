@@ -331,6 +331,7 @@ proof fn usual_line_is_right(
   formats: [Format; columns],
 ) {
   require window.fits(), window.is_line(start, next), are_formats_of(window.packing, formats)
+  require window.packing.columns is none
   require group.is_cut(line, window.text, start, separator, formats),
     group.is_converted(line, start, next, formats, window.origin)
 
@@ -361,6 +362,7 @@ proof fn usual_line_is_right(
 
 proof fn usual_line_is_read(window: Window, start: Size) {
   require window.fits(), xyz.has_usual_point(window.text, start), xyz.ends_well(window.text, start)
+  require window.packing.columns is none
 
   claim window.is_read(start)
     and window.row_at(start) is some(row)
