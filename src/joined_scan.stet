@@ -46,7 +46,9 @@ pub fn Scan.follow(edit self, markers: [Block]) {
 }
 
 // Returns what every heading says if they all agree, so far as that's known before they're read.
-pub fn Scan.expected_axes(self) -> AxisOrder? { @axes else @opening_axes }
+pub fn Scan.expected_axes(self) -> AxisOrder? {
+  if @columns() is none { @axes else @opening_axes } else { xyz.east_north_up }
+}
 
 // Each file is followed by a spare offset, for the LF that its last line may lack. Otherwise that
 // LF would have the offset of the next file's first line.

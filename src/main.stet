@@ -9,7 +9,7 @@ import ./joined_scan { Scan }
 import ./point_file { BadInput, PointFile, WrongCount }
 import ./priority { Priority }
 import ./sets { SavedSet, Spacings }
-import ./xyz { Column }
+import ./xyz { Column, Columns }
 
 // Thins a site's scans into nested, evenly spaced sets of points, one for each spacing. Earlier
 // files and lines have priority, unless an option names a column.
@@ -18,6 +18,8 @@ data Options {
   words: Words,          // any more scans, and then each set's least distance between points
   out: cli.File,         // the new folder to save the sets in
   markers: cli.File?,    // points that every set has to keep, written like the scan's
+  // the columns of easting, northing and height, in the scans and the markers
+  columns: Columns?,
   // favor the points with the highest number in this column
   highest_first: Column?,
   lowest_first: Column?,  // favor those with the lowest number in it
@@ -30,6 +32,7 @@ Options is cli.Cli {
   words as "SCAN_OR_SPACING",
   out as "-o --out FOLDER",
   markers as "-m --markers FILE",
+  columns as "--columns E,N,H",
   highest_first as "--highest-first COLUMN",
   lowest_first as "--lowest-first COLUMN"
 }
@@ -61,22 +64,26 @@ fn Options.priority(self) -> Priority? {
 }
 
 fn Options.open_scan(self) -> Scan {
-  var files: List<PointFile> = [open_scan_file(@scan.path(), @scan.text())]
+  var files: List<PointFile> = [@open_scan_file(@scan.path(), @scan.text())]
   for word in @words[..@later_scan_count()] {
     path: Path = "{word.setting()}"
-    files.push(open_scan_file(if word.text() == "-" { none } else { path }, word.text()))
+    files.push(@open_scan_file(if word.text() == "-" { none } else { path }, word.text()))
   }
 
   Scan.of(files)
 }
 
-fn open_scan_file(path: Path?, name: Str) -> PointFile {
-  if path is some(named) { point_file.open(named, name) } else { point_file.open_stdin(none) }
+fn Options.open_scan_file(self, path: Path?, name: Str) -> PointFile {
+  if path is some(named) {
+    point_file.open(named, name, @columns)
+  } else {
+    point_file.open_stdin(@columns)
+  }
 }
 
 fn run(options: Options, spacings: Spacings) {
   markers = if options.markers is some(file) {
-    point_file.open(file.path(), file.text()).read_all()
+    point_file.open(file.path(), file.text(), options.columns).read_all()
   } else {
     []
   }

@@ -196,6 +196,101 @@ test "splitting a scan between lines never changes its sets, either way" (
   })
 }
 
+const not_in_columns = "expected a number in each of the chosen columns"
+
+test "an empty coordinate in a chosen column is refused" with scenarios {
+  with_tool(() => {
+    write_file("a.csv", "id,x,y,z\n1,0,0,0\n2,5,0,0\n")
+    write_file("b.csv", ",X,Y,Z\n3,10,0,0\n4,15,,0,17\n")
+    expect run_command("a.csv b.csv 1 --columns 2,3,4 --out sets")
+      == failure("b.csv:3: {not_in_columns}")
+  })
+}
+
+test "--columns is for the markers too, which are copied whole" with scenarios {
+  heading = "//Id,X,Y,Z\n"
+  copies = "1,500.0,700.0,5.0\n2,500.0,700.0,5.0\n3,500.0,700.0,5.0\n"
+  markers = `"BM 1" 503.2 700.0 5.0 "bolt, east"` + "\n\t503.4\t700.0\t5.0\n"
+  with_tool(() => {
+    write_file("scan.csv", heading + copies + "4,503.0,700.0,5.0\n")
+    write_file("marks.txt", markers)
+    expect run_command("scan.csv 0.5 --columns 2,3,4 --markers marks.txt --out sets")
+      == CommandResult { stdout: "spacing-0.5.xyz: 3 points (1 marker crowds an earlier one)\n" }
+    expect read_file("sets/spacing-0.5.xyz") == heading + markers + "1,500.0,700.0,5.0\n"
+  })
+}
+
+const other_columns =
+  "this heading disagrees with the chosen columns of easting, northing and height"
+
+test "a heading on any line has to agree with the chosen columns, either way" with scenarios {
+  (last, option) = each(("", ""), ("", "--lowest-first 4"), ("2 {stray}", ""))
+  heading = each("Point,Northing,Easting,Elevation", "# Id Y X Z")
+  with_tool(() => {
+    write_file("scan", "1 0 0 0\n{heading}\n{last}")
+    expect run_command("scan 1 --columns 3,2,4 -o sets {option}").exit_code == 0
+    expect run_command("scan 1 --columns 2,3,4 -o other {option}")
+      == failure("scan:2: {other_columns}")
+  })
+}
+
+test "with chosen columns, a last heading gets no warning, and a last point does" with scenarios {
+  (last, warning) = each(("id,x,y,z", ""), ("x,1,2,3", cut_warning("scan")))
+  with_tool(() => {
+    write_file("scan", last)
+    expect run_command("scan 1 --columns 2,3,4 -o sets").stderr == warning
+  })
+}
+
+// Returns the numbers from 1 to `count`, in any order.
+fn any_columns(count: Size) -> List<Int> {
+  var left = List.filled_by(count, n => n + 1)
+  List.filled_by(count, _ => left.remove(Sim.below(left.size)))
+}
+
+// Moves a line's x, y, z and name to the first four of `columns`, and fills the others with notes.
+fn moved(line: Str, columns: [Int], separator: Str) -> Text {
+  var cells = any_notes(columns.size, separator)
+  cells[0] = sim.one_of(["17", `"1,99;99 99"`, if separator == " " { "P" } else { "CP 1" }])
+  if separator == " " { cells = cells.map(cell => cell.replace("\t", "")) }
+  for at, word in line.words().list() { cells[columns[at] - 1] = word }
+  cells.join(separator)
+}
+
+test "moving a scan's columns and naming them never changes its sets, either way" (
+  marked: List<Sample>,
+  scanned: List<Sample>,
+  has_stray: Bool,
+  is_lowest_first: Bool,
+) with scenarios {
+  markers = model.text_of(model.entries(marked, "m"))
+  scan = model.text_of(model.entries(scanned, "s")) + if has_stray { stray } else { "" }
+  columns = any_columns(4 + Sim.below(4))
+  var moves = Map<Text, Text>()
+  for line in (markers + scan).lines() {
+    moves[line] = moved(line, columns, sim.one_of([" ", "\t", ",", ";"]))
+  }
+
+  (option, moved_option) = if is_lowest_first {
+    ("--lowest-first 3", "--lowest-first {columns[2]}")
+  } else {
+    ("", "")
+  }
+
+  with_tool(() => {
+    write_file("markers", markers)
+    write_file("scan", scan)
+    expected = run_command("scan 0.9 0.3 -m markers -o expected {option}")
+    write_file("markers", markers.lines().map(line => "{moves[line]}\n").join(""))
+    write_file("scan", scan.lines().map(line => "{moves[line]}\n").join(""))
+    choice = "--columns {columns[0]},{columns[1]},{columns[2]}"
+    expect run_command("scan 0.9 0.3 -m markers -o sets {choice} {moved_option}") == expected
+
+    set = read_file("expected/spacing-0.3.xyz") else panic("the run succeeded")
+    expect read_file("sets/spacing-0.3.xyz") == set.lines().map(line => "{moves[line]}\n").join("")
+  })
+}
+
 test "each set begins with the scan's opening comments and heading" with scenarios {
   with_tool(() => {
     write_file("scan", "\u{feff}# EPSG:27700\r\nx,y,z\r\n0,0,0\r\n# second setup\r\n0,0,5")
@@ -620,6 +715,10 @@ test "a wrong command line exits with 2" with scenarios {
     expect run_command("scan 1 -o sets --lowest-first 0").exit_code == 2
     expect run_command("scan 1 -o sets --lowest-first 3 --highest-first 3").exit_code == 2
     expect run_command("scan 1").exit_code == 2
+    for columns in ["1,2", "1,2,3,4", "0,1,2", "1,2,2", "x,y,z", "1,2,3 --columns 1,2,3"] {
+      expect run_command("scan 1 -o sets --columns {columns}").exit_code == 2
+    }
+
     expect run_command("scan 1 -m a -m b -o sets").exit_code == 2
   })
 }

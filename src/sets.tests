@@ -53,6 +53,13 @@ test "so do several files, even with a count, or a heading in just a later one" 
   expect choose_quickly(scan, [], [metre], each(orders)) is not none
 }
 
+test "so does one whose columns are chosen, with a heading on any line" {
+  numbered = List.filled_by(20, n => "{n},{columns_of(n).join(",")}\n").join("")
+  io.save("scan", numbered + "id,y,x,z\n# x y z\n" + numbered)
+  scan = Scan.of([point_file.open("scan", "scan", xyz.Columns { east: 3, north: 2, up: 4 })])
+  expect choose_quickly(scan, [], [metre], each(orders)) is not none
+}
+
 test "one that has a stray point doesn't" {
   expect not goes_quickly(scan_of(20, " ", "\n") + "0.000000001 0 0 0 0\n", "", each(orders))
 }
