@@ -19,6 +19,10 @@ pub Columns is FromText {
   }
 }
 
+pub const first_three = Columns { east: 1, north: 2, up: 3 }
+
+pub fn Columns.list(self) -> [Column; 3] { [@east, @north, @up] }
+
 pub fn Columns.last(self) -> Column { max(@east, max(@north, @up)) }
 
 const separator_or_quote = ascii_set("\t,;\"")
@@ -90,7 +94,7 @@ inline fn read_cell(
 
 // Returns the axes that a heading names in the chosen columns, in the order that those were given.
 fn axes_in_columns(heading: [u8], columns: Columns) -> AxisOrder? {
-  [a, b, c] = [columns.east, columns.north, columns.up].filter_map(
+  [a, b, c] = columns.list().filter_map(
     column => axis_named((try cell(heading, column, columns)).trim_chars(space_or_quote))
   ) else return none
   [a, b, c]

@@ -6,8 +6,9 @@ import ./xyz { AxisOrder, BadLine, Block, Columns }
 pub type Scan {
   pub readonly files: List<PointFile>,
   pub readonly preamble: List<u8> = [],  // the comments and heading before the first point
-  axes: AxisOrder? = none,               // what its headings have to say, if the markers settle it
-  opening_axes: AxisOrder? = none,       // the first that a file has before its own first point
+  pub readonly first_line: List<u8>? = none,  // that point's line, or the bad one that's there
+  axes: AxisOrder? = none,  // what its headings have to say, if the markers settle it
+  opening_axes: AxisOrder? = none,  // the first that a file has before its own first point
 }
 
 // Some whole lines of one of the files, which starts at `origin` in the scan.
@@ -30,7 +31,7 @@ pub fn Scan.of(take files: List<PointFile>) -> Scan {
     if first_line is none { first_line = line }
   }
 
-  Scan { files, preamble, opening_axes }
+  Scan { files, preamble, first_line, opening_axes }
 }
 
 pub fn Scan.columns(self) -> Columns? { @files[0].columns }
@@ -41,9 +42,7 @@ pub fn Scan.reordered(self, take file: io.File) -> Scan {
 }
 
 // Makes its headings have to agree with the markers', since their points go in the same sets.
-pub fn Scan.follow(edit self, markers: [Block]) {
-  @axes = markers.flat_map(block => block.headings).first()?.axes
-}
+pub fn Scan.follow(edit self, axes: AxisOrder?) { @axes = axes }
 
 // Returns what every heading says if they all agree, so far as that's known before they're read.
 pub fn Scan.expected_axes(self) -> AxisOrder? {

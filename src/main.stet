@@ -6,6 +6,7 @@ import system
 import ./decimal
 import ./geometry { Spacing }
 import ./joined_scan { Scan }
+import ./markers { Markers }
 import ./point_file { BadInput, PointFile, WrongCount }
 import ./priority { Priority }
 import ./sets { SavedSet, Spacings }
@@ -20,10 +21,14 @@ data Options {
   markers: cli.File?,    // points that every set has to keep, written like the scan's
   // the columns of easting, northing and height, in the scans and the markers
   columns: Columns?,
+  // those of the markers alone, which are then laid out like the scans' points
+  marker_columns: Columns?,
   // favor the points with the highest number in this column
   highest_first: Column?,
   lowest_first: Column?,  // favor those with the lowest number in it
-} where highest_first is none or lowest_first is none, "choose --highest-first or --lowest-first"
+}
+  where highest_first is none or lowest_first is none, "choose --highest-first or --lowest-first",
+    marker_columns is none or markers is not none, "--marker-columns needs --markers"
 
 type Words = List<cli.Setting> where it.size > 0
 
@@ -33,6 +38,7 @@ Options is cli.Cli {
   out as "-o --out FOLDER",
   markers as "-m --markers FILE",
   columns as "--columns E,N,H",
+  marker_columns as "--marker-columns E,N,H",
   highest_first as "--highest-first COLUMN",
   lowest_first as "--lowest-first COLUMN"
 }
@@ -81,12 +87,14 @@ fn Options.open_scan_file(self, path: Path?, name: Str) -> PointFile {
   }
 }
 
+fn Options.read_markers(self) -> Markers {
+  named = @markers else return Markers.empty()
+  file = point_file.open(named.path(), named.text(), @marker_columns else @columns)
+  Markers.read(file, has_own_columns: @marker_columns is not none)
+}
+
 fn run(options: Options, spacings: Spacings) {
-  markers = if options.markers is some(file) {
-    point_file.open(file.path(), file.text(), options.columns).read_all()
-  } else {
-    []
-  }
+  markers = options.read_markers()
 
   // The scans' ends are looked at first, so that nothing can fail once the sets are saved.
   var warnings = List<Text>()

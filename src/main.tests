@@ -291,6 +291,107 @@ test "moving a scan's columns and naming them never changes its sets, either way
   })
 }
 
+test "with --marker-columns, markers are laid out like the scan's points" with scenarios {
+  scan = [
+    "512000.0 5412000.0 84.0 17\n",
+    "512000.8 5412000.0 84.0 18\n",
+    "512010.0 5412020.0 84.0 19\n",
+    "512030.0 5412000.0 84.0 20\n",
+  ]
+  control = [
+    "Point,Northing,Easting,Elevation,Description",
+    "CP 1,5412000.000,512000.400,84.000,nail",
+    `"CP2, kerb",5412020.000,512010.600,84.000,`,
+  ]
+  with_tool(() => {
+    write_file("scan.xyz", scan.join(""))
+    write_file("control.csv", control.join("\n") + "\n")
+    expect run_command("scan.xyz 1 --markers control.csv --marker-columns 3,2,4 --out sets")
+      == CommandResult { stdout: "spacing-1.xyz: 3 points\n" }
+    expect read_file("sets/spacing-1.xyz")
+      == "512000.400 5412000.000 84.000 0\n512010.600 5412020.000 84.000 0\n" + scan[3]
+    expect run_command("sets/spacing-1.xyz scan.xyz 0.5 --lowest-first 4 --out again")
+      == CommandResult { stdout: "spacing-0.5.xyz: 4 points\n" }
+  })
+}
+
+test "it's the first point of any scan that they follow, or else they have spaces" with scenarios {
+  (first, option, marker) = each(
+    ("  7   8 9 ", "", "+1.50 2e0 -3."),
+    ("7\t8\t9\tstation 99\t", "", "+1.50\t2e0\t-3.\t0\t0"),
+    (`7 , 8 , 9 ,"a,b",`, "", "+1.50,2e0,-3.,0,0"),
+    (`7 8 9 "a b" kerb, north`, "", "+1.50 2e0 -3. 0 0 0"),
+    (`7;8;9;"left;open`, "", "+1.50;2e0;-3.;0;0"),
+    ("CP 1;7;8;;9", "--columns 5,2,3", "0;2e0;-3.;0;+1.50"),
+    ("", "", "+1.50 2e0 -3."),
+    ("", "--columns 5,2,3", "0 2e0 -3. 0 +1.50"),
+  )
+  with_tool(() => {
+    write_file("a", "0\n# no, points\n")
+    write_file("b", if first.is_empty() { "" } else { "1\r\n{first}\r\n" })
+    write_file("control", "\u{feff}101, 2e0 ,\t+1.50,-3.,nail\r\n")
+    expect run_command("a b 1 -m control --marker-columns 3,2,4 -o sets {option}").exit_code == 0
+    expect read_file("sets/spacing-1.xyz")?.lines().get(1) == marker
+  })
+}
+
+test "with the markers' columns chosen, every heading has to agree with the choice" with scenarios {
+  control = each("", "# control\nPoint,Northing,Easting,Elevation\n101,5412000.0,512000.4,84.0\n")
+  options = "1 --markers control.csv --marker-columns"
+  with_tool(() => {
+    write_file("control.csv", control)
+    write_file("turned", "1 2 3\ny x z\n")
+    write_file("headed", "x y z\n1 2 3\n")
+    expect run_command("headed {options} 3,2,4 -o sets").exit_code == 0
+    expect run_command("turned {options} 3,2,4 -o other") == failure("turned:2: {other_axes}")
+    if not control.is_empty() {
+      expect run_command("scan {options} 2,3,4 -o other")
+        == failure("control.csv:2: {other_columns}")
+    }
+  })
+}
+
+test "a marker is refused if its new line would be too long to read back" with scenarios {
+  longest = xyz.max_line_bytes / 2
+  (column, fits) = each((longest, true), (longest + 1, false), (Int.max_value(), false))
+  message = "laid out like the scans' points, this marker's line would be 1 MiB or more"
+  with_tool(() => {
+    write_file("scan", "")
+    write_file("control", "#".repeat(point_file.usual_piece_bytes) + "\n\n1 2 3\n")
+    result = run_command("scan 1 -m control --marker-columns 1,2,3 --columns 1,2,{column} -o sets")
+    expect if fits { result.exit_code == 0 } else { result == failure("control:3: {message}") }
+  })
+}
+
+test "wherever the columns are, a set has each marker where it was surveyed, either way" (
+  marked: List<Sample>,
+  scanned: List<Sample>,
+  has_stray: Bool,
+  is_chosen: Bool,
+) with scenarios {
+  (markers, scan) = (model.entries(marked, "m"), model.entries(scanned, "s"))
+  (own, separator) = (any_columns(4 + Sim.below(3)), sim.one_of([" ", "\t", ",", ";"]))
+  columns = if is_chosen { any_columns(4 + Sim.below(3)) } else { [1, 2, 3, 4] }
+  lines = (model.text_of(scan) + if has_stray { stray } else { "9 9 9 last\n" }).lines()
+    .map(line => moved(line, columns, separator))
+  control = model.text_of(markers).lines().map(line => moved(line, own, ",") + "\n").join("")
+  choice = if is_chosen { "--columns {columns[0]},{columns[1]},{columns[2]}" } else { "" }
+  options = "-m control --marker-columns {own[0]},{own[1]},{own[2]} {choice}"
+  with_tool(() => {
+    write_file("control", control)
+    write_file("scan", lines.join("\n"))
+    expect run_command("scan 0.5 {options} -o sets").exit_code == 0
+
+    set = (read_file("sets/spacing-0.5.xyz") else panic("the run succeeded")).lines()
+    expect set.size == model.sets(markers, scan, [5])[0].size + 1
+    for n, surveyed in model.text_of(markers).lines() {
+      var cells: List<Text> = List.filled(columns.size, "0")
+      for axis, word in surveyed.words().list()[..3] { cells[columns[axis] - 1] = word }
+      expect set[n] == cells.join(separator)
+    }
+  })
+}
+
 test "each set begins with the scan's opening comments and heading" with scenarios {
   with_tool(() => {
     write_file("scan", "\u{feff}# EPSG:27700\r\nx,y,z\r\n0,0,0\r\n# second setup\r\n0,0,5")
@@ -720,6 +821,8 @@ test "a wrong command line exits with 2" with scenarios {
     }
 
     expect run_command("scan 1 -m a -m b -o sets").exit_code == 2
+    expect run_command("scan 1 -o sets --marker-columns 1,2,3").exit_code == 2
+    expect run_command("scan 1 -o sets -m scan --marker-columns 1,2,1").exit_code == 2
   })
 }
 

@@ -7,6 +7,7 @@ import system
 import ./decimal
 import ./geometry { Spacing }
 import ./joined_scan { Scan }
+import ./markers { Markers }
 import ./packing { DoesNotFit }
 import ./point_file { LongLine, usual_piece_bytes }
 import ./priority { Priority }
@@ -31,37 +32,38 @@ pub fn file_name(spacing: Spacing) -> Text { "spacing-{decimal.format(spacing)}.
 // free.
 pub fn save<E>(
   folder: Path,
-  markers: [Block],
+  take given: Markers,
   spacings: Spacings,
   order: Priority?,
   open_scan: fn() -> Scan fails E,
 ) -> List<SavedSet> {
   // The quick way's temporary files may take room that the sets need. Without a priority, the plain
   // way has none, so the scan is kept for it to have a try.
-  var to_retry: Scan? = none
+  var to_retry: Scan? = none, markers = given
   counts = save_folder(folder, (edit tree) => {
     var scan = open_scan()
-    scan.follow(markers)
-    if choose_quickly(scan, markers, spacings, order) is some(choice) {
+    scan.follow(markers.axes)
+    markers.follow(scan)
+    if choose_quickly(scan, markers.blocks, spacings, order) is some(choice) {
       preamble = copy scan.preamble
       if order is none { to_retry = scan }
-      add_chosen(edit tree, preamble, markers, spacings, choice)
+      add_chosen(edit tree, preamble, markers.blocks, spacings, choice)
     } else if order is some(column) {
       sorted = priority.sort(scan, column, io.temp_folder(), priority.usual_run_bytes)
-      thin_and_add(edit tree, sorted, markers, spacings)
+      thin_and_add(edit tree, sorted, markers.blocks, spacings)
     } else {
-      thin_and_add(edit tree, scan, markers, spacings)
+      thin_and_add(edit tree, scan, markers.blocks, spacings)
     }
   }) catch error.Error(failure) {
     if failure.status != disk_is_full { fail failure }
     scan = to_retry else fail failure
-    save_folder(folder, (edit tree) => thin_and_add(edit tree, scan, markers, spacings))
+    save_folder(folder, (edit tree) => thin_and_add(edit tree, scan, markers.blocks, spacings))
   }
 
   List.filled_by(spacings.size, level => SavedSet {
     spacing: spacings[level],
     point_count: counts[level],
-    crowded_markers: thinning.count_crowded(markers, spacings[level]),
+    crowded_markers: thinning.count_crowded(markers.blocks, spacings[level]),
   })
 }
 

@@ -42,6 +42,7 @@ pub table Problem  | message: Str {
   axes_not_first   | "the coordinates have to be the first three columns"
   not_in_columns   | "expected a number in each of the chosen columns"
   other_columns    | "this heading disagrees with the chosen columns of easting, northing and height"
+  too_long_marker  | "laid out like the scans' points, this marker's line would be 1 MiB or more"
   no_priority      | "expected a number in the priority's column"
 }
 
@@ -116,10 +117,36 @@ pub inline fn Block.line(self, row: Row) -> [u8] {
 
 // Returns the number in one of a row's columns.
 pub fn Block.number_in(self, row: Row, column: Column) -> F64 {
-  number_in(@line(row), column, @columns) else fail BadLine {
-    number: @text.first_items(row.start).count(byte => byte == '\n') + 1,
-    problem: :no_priority,
+  number_in(@line(row), column, @columns)
+    else fail BadLine { number: @line_number(row), problem: :no_priority }
+}
+
+pub fn Block.line_number(self, row: Row) -> Int {
+  @text.first_items(row.start).count(byte => byte == '\n') + 1
+}
+
+// Returns a row's three coordinates, spelled as they were read.
+pub fn Block.coordinates_in(self, row: Row) -> List<List<u8>> {
+  (@columns else first_three).list()
+    .map(column => copy (cell(@line(row), column, @columns) else panic("the row has a point")))
+}
+
+// How a point's line is laid out. Blanks are one space.
+pub data Shape { separator: u8, column_count: Size }
+
+pub fn shape_of(line: [u8], columns: Columns?) -> Shape {
+  separator = separator_of(line, columns)
+  content = if separator is :blanks { line.trim() } else { line }
+  var column_count: Size = 0, start: Size = 0
+  while start <= content.size {
+    // A quote that's left open is ignored.
+    end = column_end(content, start, separator)
+      else next_separator(content, content_start(content, start, separator), separator)
+    column_count += 1
+    start = end + 1
   }
+
+  Shape { separator: separator.byte, column_count }
 }
 
 pub fn number_in(line: [u8], column: Column, columns: Columns?) -> F64? {
@@ -140,14 +167,21 @@ fn cell(line: [u8], column: Column, columns: Columns?) -> [u8]? {
 
 // Returns none if the column has a quote that's left open.
 inline fn column_end(line: [u8], start: Size, separator: Separator) -> Size? {
-  var at = if separator is :blanks {
+  next_separator(line, try skip_quoted(line, content_start(line, start, separator)), separator)
+}
+
+inline fn content_start(line: [u8], start: Size, separator: Separator) -> Size {
+  if separator is :blanks {
     line.skip(start, whitespace)
   } else {
     skip_padding(line, start, separator)
   }
+}
 
-  at = try skip_quoted(line, at)
-  if separator is :blanks { return at + line[at..].find_in_or_end(whitespace) }
+inline fn next_separator(line: [u8], from: Size, separator: Separator) -> Size {
+  if separator is :blanks { return from + line[from..].find_in_or_end(whitespace) }
+
+  var at = from
   while at < line.size and line[at] != separator.byte { at += 1 }
   at
 }
