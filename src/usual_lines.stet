@@ -2,7 +2,7 @@
 // between columns, and a fixed number of decimals in each. Any other line is read by xyz.
 must only panic explicitly
 
-part proofs/usual_cells, proofs/usual_lines
+part usual_columns, proofs/usual_cells, proofs/usual_lines
 
 import masks
 import cpu/simd512
@@ -10,7 +10,7 @@ import ./decimal
 import ./lattice { Axis, Corner, Decimals }
 import ./packing { DoesNotFit, Entries, Packing }
 import ./vectors { either, first_bits, running_parity }
-import ./xyz { AxisOrder, Block, Row }
+import ./xyz { AxisOrder, Block, Column, Columns, Row }
 
 // The text has to have this many bytes, of any value, before its first line and after its last.
 pub const margin = 128
@@ -34,13 +34,13 @@ type Separator = u8 where it is ' ' | '\t' | ',' | ';'
 // Returns the layout that most of the sample's lines have. A wrong guess only costs time.
 pub fn Layout.guess(sample: Block, packing: Packing) -> Layout {
   priority_column = packing.ranking?.priority.column else 1
+  Columns { east, north, up } = (sample.columns else xyz.first_three)
   var counts = Map<Layout, Int>()
   for row in sample.rows {
     line = sample.line(row)
-    first = line.first_where(byte => Separator.of(byte) is not none) else continue
-    separator = Separator.of(first) else continue
+    separator = Separator.of(xyz.shape_of(line, sample.columns).separator) else continue
     cells = line.split(separator).list()
-    decimals = [1, 2, 3, priority_column].filter_map(
+    decimals = [east, north, up, priority_column].filter_map(
       column => Written.of((try cells.get(column - 1)).cut('.').1?.size else 0)
     )
     if decimals is [x, y, z, priority] {
@@ -132,18 +132,18 @@ fn overflows_of(written: Written, used: Written) -> u64 {
 }
 
 // One column of a group of lines: the eight bytes before each point, the eight that end each cell,
-// and where in its line each cell ends.
+// and where in its line each cell starts and ends.
 data Cells {
   wholes: [u64; group_lines] = [0; group_lines],
   fractions: [u64; group_lines] = [0; group_lines],
+  starts: [u8; group_lines] = [0; group_lines],
   ends: [u8; group_lines] = [0; group_lines],
 }
 
 // A group of lines on its way to being packed. A line's fault isn't 0 if it's unusual.
 data Group {
   cells: [Cells; columns] = [Cells {}; columns],
-  after_z: [u8; group_lines] = [0; group_lines],          // the byte after z's separator
-  priority_starts: [u8; group_lines] = [0; group_lines],  // where that cell starts in its line
+  misfits: [u8; group_lines] = [0; group_lines],  // not 0 if xyz may find other cells, or none
   places: [u64; group_lines] = [0; group_lines],
   tags: [u64; group_lines] = [0; group_lines],
   faults: [u64; group_lines] = [0; group_lines],
@@ -386,14 +386,13 @@ fn Reader.pack_group(
 
   priority_column = @packing.ranking?.priority.column else 0
   edit group = @group
-  is_usual = if @packing.columns is none {
-    group.cut(text, starts[..count + 1], @separator, @formats, priority_column)
-    group.convert(starts, @formats, priority_column > 0, origin)
+  if @packing.columns is some(chosen) {
+    group.cut_chosen(text, starts[..count + 1], @separator, @formats, chosen, priority_column)
   } else {
-    group.faults.fill(1)
-    false
+    group.cut(text, starts[..count + 1], @separator, @formats, priority_column)
   }
 
+  is_usual = group.convert(starts, @formats, priority_column > 0, origin)
   prove every line in 0..count {
     if group.faults[line] == 0 {
       window.is_line_entry(starts[line], group.places[line], group.tags[line])
@@ -468,7 +467,8 @@ fn pack_plainly(
   packing.pack(text, row, origin + row.start)
 }
 
-// Copies the columns of each line. `priority_column` is 0 if there's none.
+// Copies each line's first three columns, and its priority's. `priority_column` is 0 if there's
+// none.
 simd fn Group.cut(
   edit self,
   text: [u8],
@@ -488,6 +488,7 @@ simd fn Group.cut(
     formats[2].fraction_bytes,
     formats[3].fraction_bytes,
   ]
+  var after_z = [u8(0); group_lines]  // the byte after z's separator
   for line in 0..starts.size - 1 {
     around = text[starts[line] - 16..starts[line] + 80]
     separators = masks.bitmask_x64(k => around[16 + k] == separator)
@@ -517,7 +518,7 @@ simd fn Group.cut(
       fraction_bytes[2],
       proof_only(Line { text, start, separator }),
     )
-    @after_z[line] = around[17 + end]
+    after_z[line] = around[17 + end]
     if priority_column == 0 { continue }
 
     if priority_column != 4 {
@@ -540,9 +541,16 @@ simd fn Group.cut(
       }
     }
 
-    @priority_starts[line] = u8(end + 1)
+    @cells[3].starts[line] = u8(end + 1)
     @cells[3].copy(line, around, ends.trailing_zeros(), fraction_bytes[3])
   }
+
+  @cells[0].starts = [0; group_lines]
+  @cells[1].starts = @cells[0].next_starts()
+  @cells[2].starts = @cells[1].next_starts()
+
+  // After blanks, a comma or a semicolon would be a mistake.
+  for line in 0..group_lines { @misfits[line] = u8(after_z[line] is ' ' | '\t' | ',' | ';') }
 }
 
 // Copies the cell that ends at the first of `ends`, which it takes and returns.
@@ -602,11 +610,12 @@ simd fn Group.convert(
   simd512.enable()
   var faulty = [u8(0); group_lines]
   for line in 0..group_lines {
-    last_end = max(@cells[2].ends[line], @cells[3].ends[line])
+    last_end = max(
+      max(@cells[0].ends[line], @cells[1].ends[line]),
+      max(@cells[2].ends[line], @cells[3].ends[line]),
+    )
     line_size = u8.wrap(min(starts[line + 1] -% starts[line], 64))
-
-    // After blanks, a comma or a semicolon would be a mistake.
-    faulty[line] = u8((last_end >= line_size) | (@after_z[line] is ' ' | '\t' | ',' | ';'))
+    faulty[line] = u8(last_end >= line_size) | @misfits[line]
   }
 
   for line in 0..group_lines {
@@ -621,19 +630,17 @@ simd fn Group.convert(
     @tags[line] = u64.wrap(origin +% starts[line])
   }
 
-  add_numbers(@cells[0], [0; group_lines], formats[0], edit @places, edit @faults)
-  add_numbers(@cells[1], @cells[0].next_starts(), formats[1], edit @places, edit @faults)
-  add_numbers(@cells[2], @cells[1].next_starts(), formats[2], edit @places, edit @faults)
-  if has_priority {
-    add_numbers(@cells[3], @priority_starts, formats[3], edit @tags, edit @faults)
-  }
+  add_numbers(@cells[0], formats[0], edit @places, edit @faults)
+  add_numbers(@cells[1], formats[1], edit @places, edit @faults)
+  add_numbers(@cells[2], formats[2], edit @places, edit @faults)
+  if has_priority { add_numbers(@cells[3], formats[3], edit @tags, edit @faults) }
 
   prove every line in 0..group_lines {
     has_low_bits(@tags[line], u64.wrap(origin +% starts[line]), formats[3].shift)
   } by {
     ranks_leave_offsets(
       u64.wrap(origin +% starts[line]),
-      @cells[3].number(line, @priority_starts[line], formats[3]).position,
+      @cells[3].number(line, formats[3]).position,
       formats[3].shift,
     )
   }
@@ -656,25 +663,24 @@ inline fn Cells.next_starts(self) -> [u8; group_lines] {
 // Adds each cell's number to its word, or else sets its fault.
 simd fn add_numbers(
   cells: Cells,
-  cell_starts: [u8; group_lines],
   format: Format,
   edit words: [u64; group_lines],
   edit faults: [u64; group_lines],
 ) {
   claim every line in 0..group_lines {
-    cells.number(line, cell_starts[line], format)
+    cells.number(line, format)
       .is_added(format, (old words)[line], (old faults)[line], words[line], faults[line])
   }
 
   simd512.enable()
   var whole_sizes = [u8(0); group_lines]
   for line in 0..group_lines {
-    whole_sizes[line] = cells.ends[line] -% cell_starts[line] -% u8(format.fraction_bytes)
+    whole_sizes[line] = cells.ends[line] -% cells.starts[line] -% u8(format.fraction_bytes)
   }
 
   for at in 0..group_lines by 8 {
     invariant at % 8 == 0 and every line in 0..min(at, group_lines) {
-      cells.number(line, cell_starts[line], format)
+      cells.number(line, format)
         .is_added(format, (old words)[line], (old faults)[line], words[line], faults[line])
     }
 
@@ -686,7 +692,7 @@ simd fn add_numbers(
           fraction: fractions[done],
           negative: negatives[done],
           bad: bad[done],
-        } == cells.digits(at + done, cell_starts[at + done], format)
+        } == cells.digits(at + done, format)
       }
 
       digits = format.digits(cells.wholes[at + k], cells.fractions[at + k], whole_sizes[at + k])
@@ -697,7 +703,7 @@ simd fn add_numbers(
     (units, parts) = (values_of(wholes), values_of(fractions))
     for k in 0..8 {
       invariant every line in 0..at + k {
-        cells.number(line, cell_starts[line], format)
+        cells.number(line, format)
           .is_added(format, (old words)[line], (old faults)[line], words[line], faults[line])
       }
 
@@ -706,7 +712,7 @@ simd fn add_numbers(
       }
 
       number = format.number(units[k], parts[k], negatives[k], bad[k])
-      prove number == cells.number(at + k, cell_starts[at + k], format)
+      prove number == cells.number(at + k, format)
       words[at + k] |= number.position <<% format.shift
       faults[at + k] |= number.fault
     }

@@ -1,12 +1,12 @@
 import sim
 import ./priority { Priority }
 
-fn block_of(text: Str) -> Block { xyz.parse(copy text.bytes) }
+fn block_of(text: Str, chosen: Columns? = none) -> Block { xyz.parse(copy text.bytes, chosen) }
 
 // The slow way, a row at a time.
 fn plain_entries(scan: Str, packing: Packing) -> Entries {
   var entries = Entries {}
-  block = block_of(scan) catch _ { fail DoesNotFit {} }
+  block = block_of(scan, packing.columns) catch _ { fail DoesNotFit {} }
   for row in block.rows {
     (place, tag) = packing.pack(scan, row, 100 + row.start)
     entries.places.push(place)
@@ -24,13 +24,11 @@ fn quick_entries(scan: Str, packing: Packing, layout: Layout) -> Entries {
   entries
 }
 
-fn expect_same_entries(sample: Str, scan: Str, priority: Priority?) {
-  packing = Packing.guess(block_of(sample), [], priority, 1 << 20)
+fn expect_same_entries(sample: Str, scan: Str, priority: Priority?, chosen: Columns? = none) {
+  block = block_of(sample, chosen)
+  packing = Packing.guess(block, [], priority, 1 << 20)
   plain: Entries? = plain_entries(scan, packing) catch _ { none }
-  quick: Entries? = quick_entries(scan, packing, Layout.guess(block_of(sample), packing)) catch _ {
-    none
-  }
-
+  quick: Entries? = quick_entries(scan, packing, Layout.guess(block, packing)) catch _ { none }
   expect quick == plain
 }
 
@@ -152,14 +150,78 @@ test "the layout is that of most lines" {
 test "usual lines are packed by the vector code itself" {
   columns = ["512039.612", "-7.50", "3", "1811", "97", "-4.5", `"kerb"`, "6"]
   scan = (columns.join(each(" ", "\t", ",", ";")) + each("\n", "\r\n")).repeat(group_lines + 3)
-  priority = xyz.Column.of(each(0, 1, 2, 3, 4, 5, 6, 8))
-    .map(column => Priority { column, direction: :highest_first })
-  packing = Packing.guess(block_of(scan), [], priority, 1 << 20)
+  expect_vector_code_packs(scan, each(0, 1, 2, 3, 4, 5, 6, 8), none)
+}
+
+fn expect_vector_code_packs(scan: Str, priority_column: Int, chosen: Columns?) {
+  priority =
+    Column.of(priority_column).map(column => Priority { column, direction: :highest_first })
+  packing = Packing.guess(block_of(scan, chosen), [], priority, 1 << 20)
   var entries = Entries {}
-  var reader = Reader.new(packing, Layout.guess(block_of(scan), packing), none)
+  var reader = Reader.new(packing, Layout.guess(block_of(scan, chosen), packing), none)
 
   // Only the lines that are left to xyz use this, and none of them would fit it.
   reader.packing.lattice = Packing.guess(block_of("0 0 0"), [], none, 1 << 20).lattice
   reader.pack(" ".repeat(margin) + scan + " ".repeat(margin), 100, edit entries)
   expect entries == plain_entries(scan, packing)
+}
+
+test "so are those whose columns are chosen" {
+  separator = each(" ", "\t", ",", ";")
+  first = each("1017", `"1017"`, if separator == " " { "P" } else { "CP 1" })
+  cells = [first, "5412039.612", "-7.50", "kerb", "3", "1811", `"a"`, "x".repeat(each(1, 200))]
+  scan = (cells.join(separator) + each("\n", "\r\n")).repeat(3)
+  chosen = each(Columns { east: 2, north: 3, up: 5 }, Columns { east: 6, north: 2, up: 3 })
+  expect_vector_code_packs(scan, each(0, 2, 6), chosen)
+}
+
+test "generated lines are packed as they are plainly from any columns, even if damaged" (
+  _seed: u64,
+) {
+  lines = any_lines(1 + Sim.below(5))
+  var left = List.filled_by(lines[0].split_in(ascii_set(" \t,;")).size, n => Column(n + 1))
+  (sample, priority) = (lines.join(""), any_priority(left.size))
+  picked = List.filled_by(3, _ => left.remove(Sim.below(left.size)))
+  chosen = Columns { east: picked[0], north: picked[1], up: picked[2] }
+  expect_same_entries(sample, sample, priority, chosen)
+
+  for _ in 0..8 {
+    at = Sim.below(sample.size - 1)
+    after = sample[at + Sim.below(2)..]
+    expect_same_entries(sample, sample[..at] + sim.one_of(damage) + after, priority, chosen)
+  }
+}
+
+// Every column is a number that fits, so a reader that miscounts them gets a wrong point or rank.
+test "nothing before or between the chosen columns moves them, or hides a comment" {
+  separator = each(" ", "\t", ",", ";")
+  line = "1 2 3 4 5 6 7 8 9 1 2 3\n".replace(" ", separator)
+  priority = each(none, Priority { column: 7, direction: :lowest_first })
+  at = each(0, 5, 10)
+
+  // This counts through every way to fill four bytes.
+  fillers = [`"`, " ", "\t", ",", "/", "0"]
+  scan = List.filled_by(fillers.size.pow(4), n => {
+    filled = List.filled_by(4, k => fillers[n / fillers.size.pow(k) % fillers.size]).join("")
+    line[..at] + filled + line[at..]
+  })
+
+  for changed in scan + ["#" + line, "\u{feff}#" + line, "\u{feff}" + line, "\u{c}#" + line] {
+    expect_same_entries(line, line + changed, priority, Columns { east: 5, north: 3, up: 6 })
+  }
+}
+
+test "between blanks, another separator counts however late in the line it is" {
+  line = "1 2 3 4 " + "x".repeat(each(0..3) + each(0, 54, 118, 400))
+  scan = line + each(",5,6,7", `"5,6"`, "\t", "") + "\n,5,6,7\n"
+  expect_same_entries("1 2 3 4\n", scan, none, Columns { east: 2, north: 3, up: 4 })
+}
+
+test "a chosen column can end on either side of the last byte that's looked at" {
+  scan = "1 2 {"x".repeat(each(54..64))} 45" + each("\n", " 6\n")
+  expect_same_entries(scan, scan + scan, none, Columns { east: 4, north: 1, up: 2 })
+
+  many = "1,".repeat(each(29..35)) + ",".repeat(each(0, 32)) + "7\n"
+  last = many.count(",") + 1
+  expect_same_entries(many, many + many, none, Columns { east: 1, north: 2, up: last })
 }

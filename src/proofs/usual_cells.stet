@@ -20,7 +20,7 @@ spec fn Format.has_scales(self) -> Bool {
   @whole_scale == powers_of_ten[@decimals] and @fraction_scale == powers_of_ten[@decimals - @used()]
 }
 
-spec fn Cells.digits(self, line: Int, cell_start: u8, format: Format) -> Digits {
+spec fn Cells.digits(self, line: Int, format: Format) -> Digits {
   opaque
 
   require 0 <= line < group_lines
@@ -28,7 +28,7 @@ spec fn Cells.digits(self, line: Int, cell_start: u8, format: Format) -> Digits 
   format.digits(
     @wholes[line],
     @fractions[line],
-    @ends[line] -% cell_start -% u8(format.fraction_bytes),
+    @ends[line] -% @starts[line] -% u8(format.fraction_bytes),
   )
 }
 
@@ -41,12 +41,12 @@ spec fn Format.number_of(self, digits: Digits) -> Number {
   )
 }
 
-spec fn Cells.number(self, line: Int, cell_start: u8, format: Format) -> Number {
+spec fn Cells.number(self, line: Int, format: Format) -> Number {
   opaque
 
   require 0 <= line < group_lines
 
-  format.number_of(@digits(line, cell_start, format))
+  format.number_of(@digits(line, format))
 }
 
 spec fn Number.is_added(

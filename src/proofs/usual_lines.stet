@@ -208,13 +208,17 @@ spec fn Group.is_cut(
   @cells[0].is_cut(line, text, start, separator, formats[0].fraction_bytes)
     and @cells[1].is_cut(line, text, start, separator, formats[1].fraction_bytes)
     and @cells[2].is_cut(line, text, start, separator, formats[2].fraction_bytes)
-    and text.get(start + @cells[2].ends[line] + 1) == @after_z[line]
+    and @cells[0].starts[line] == 0
+    and @cells[1].starts[line] == @cells[0].ends[line] +% 1
+    and @cells[2].starts[line] == @cells[1].ends[line] +% 1
+    and (@misfits[line] != 0
+      or text.get(start + @cells[2].ends[line] + 1) is not some(' ' | '\t' | ',' | ';'))
 }
 
 spec fn Group.ends_well(self, line: Int, start: Size, next: Size) -> Bool {
   0 <= line < group_lines
-    and (next < start or @cells[2].ends[line] < min(next - start, 64))
-    and @after_z[line] is not ' ' | '\t' | ',' | ';'
+    and (next < start or every axis in 0..3 { @cells[axis].ends[line] < min(next - start, 64) })
+    and @misfits[line] == 0
 }
 
 spec fn has_low_bits(tag: u64, offset: u64, bits: Shift) -> Bool {
@@ -242,9 +246,9 @@ spec fn Group.is_converted(
 ) -> Bool {
   require 0 <= line < group_lines
 
-  x = @cells[0].number(line, 0, formats[0])
-  y = @cells[1].number(line, @cells[0].ends[line] +% 1, formats[1])
-  z = @cells[2].number(line, @cells[1].ends[line] +% 1, formats[2])
+  x = @cells[0].number(line, formats[0])
+  y = @cells[1].number(line, formats[1])
+  z = @cells[2].number(line, formats[2])
   @ends_well(line, start, next)
     and x.fault == 0
     and y.fault == 0
@@ -280,16 +284,16 @@ proof fn column_is_usual(
   line: Int,
   text: [u8],
   start: Int,
-  cell_start: u8,
   separator: Separator,
   format: Format,
 ) {
   require cells.is_cut(line, text, start, separator, format.fraction_bytes),
-    cell_start <= 65,
+    cells.starts[line] <= 65,
     format.negation == 0,
     text.size <= 1 << 48
 
-  spec number = cells.number(line, cell_start, format)
+  spec number = cells.number(line, format)
+  spec cell_start = cells.starts[line]
   spec end = cells.ends[line]
 
   require number.fault == 0
@@ -313,7 +317,7 @@ proof fn column_is_usual(
     separator,
     format.fraction_bytes,
   )
-  unfold cells.number(line, cell_start, format)
+  unfold cells.number(line, format)
   size = end -% cell_start -% u8(format.fraction_bytes)
   whole_is_checked(format, cells.wholes[line], cells.fractions[line], size)
   if end < 64 {
@@ -339,9 +343,9 @@ proof fn usual_line_is_right(
 
   (text, lattice) = (window.text, window.packing.lattice)
   (x_end, y_end) = (group.cells[0].ends[line], group.cells[1].ends[line])
-  column_is_usual(group.cells[0], line, text, start, 0, separator, formats[0])
-  column_is_usual(group.cells[1], line, text, start, x_end +% 1, separator, formats[1])
-  column_is_usual(group.cells[2], line, text, start, y_end +% 1, separator, formats[2])
+  column_is_usual(group.cells[0], line, text, start, separator, formats[0])
+  column_is_usual(group.cells[1], line, text, start, separator, formats[1])
+  column_is_usual(group.cells[2], line, text, start, separator, formats[2])
   prove text[start + x_end] == separator and text[start + y_end] == separator
   prove xyz.has_usual_point(text, start)
   prove xyz.ends_well(text, start) by {
@@ -349,9 +353,9 @@ proof fn usual_line_is_right(
   }
 
   usual_line_is_read(window, start)
-  x = group.cells[0].number(line, 0, formats[0]).position
-  y = group.cells[1].number(line, x_end +% 1, formats[1]).position
-  z = group.cells[2].number(line, y_end +% 1, formats[2]).position
+  x = group.cells[0].number(line, formats[0]).position
+  y = group.cells[1].number(line, formats[1]).position
+  z = group.cells[2].number(line, formats[2]).position
   prove group.places[line] == lattice.place_at(Int(x), Int(y), Int(z))
   low_bits_are_offset(group.tags[line], u64.wrap(window.origin +% start), formats[3].shift)
   if window.row_at(start) is some(row) {
