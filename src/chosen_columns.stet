@@ -30,9 +30,20 @@ const separator_or_quote = ascii_set("\t,;\"")
 // Returns the first comma, semicolon or tab from `start` on that isn't in a quoted column.
 inline fn first_separator(line: [u8], start: Size) -> Separator {
   require start <= line.size
+  claim result is :blanks or any k in start..line.size { line[k] == result.byte }
+  claim every first in start..line.size {
+    if is_first_separator(line, start, first) { result.byte == line[first] }
+  }
 
   var at = start
   loop {
+    invariant start <= at <= line.size
+    invariant every first in start..line.size {
+      if is_first_separator(line, start, first) { at == start or at == first }
+    }
+
+    decreases line.size - at
+
     at += line[at..].find_in_or_end(separator_or_quote)
     match line.get(at) {
       none => return :blanks
@@ -49,14 +60,35 @@ inline fn first_separator(line: [u8], start: Size) -> Separator {
 
 // The line is from `start` to `end`. Numbers are read from the whole text, which is quicker.
 fn read_chosen_point(text: [u8], start: Size, end: Size, columns: Columns) -> Point {
-  require start <= end <= text.size
+  proved require is_line_end(text, start, end)
+  spec is_usual_line = has_chosen_point(text, start, columns)
+  claim if is_usual_line { succeeds and is_chosen_point(result, text, start, columns) }
+
+  proof if is_usual_line {
+    plain_line_has_its_separator(text, start, end, columns.last())
+  }
 
   line = text[..end]
   if comment_in(line[start..]) is not none { fail Problem.not_in_columns }
 
   separator = first_separator(line, start)
+  prove if is_usual_line { separator.byte == usual_separator(text, start) }
   var point = Point { x: 0, y: 0, z: 0 }, at = start
   for column in 1..=columns.last() {
+    invariant if is_usual_line {
+      at == column_start(text, start, separator.byte, column)
+        and (column <= columns.east or point.x == value_in(text, start, columns.east))
+        and (column <= columns.north or point.y == value_in(text, start, columns.north))
+        and (column <= columns.up or point.z == value_in(text, start, columns.up))
+    }
+
+    proof if is_usual_line {
+      column_is_plain(text, start, end, separator.byte, column, columns.last())
+      if column < columns.last() {
+        plain_cell_ends(line, at, next_end(text, at, separator.byte), separator)
+      }
+    }
+
     if at > end { fail Problem.not_in_columns }
 
     if column != columns.east and column != columns.north and column != columns.up {
@@ -82,7 +114,15 @@ inline fn read_cell(
   separator: Separator,
 ) -> (Billionths, Size) {
   require start <= text.size, line_end <= text.size
+  spec usual = usual_end(text, start)
+  claim if is_usual(text, start)
+      and usual <= line_end
+      and (text.get(usual) == separator.byte or usual == line_end)
+      and text.get(line_end) is some('\r' | '\n') | none {
+    succeeds and result.0 == usual_value(text, start) and result.1 == usual
+  }
 
+  proof if is_usual(text, start) { decimal.usual_is_written(text, start) }
   (value, number_end) = decimal.read(text, skip_padding(text, start, separator)) catch problem {
     fail if problem is :too_large { Problem.too_large } else { Problem.not_in_columns }
   }

@@ -13,24 +13,42 @@ simd fn Group.cut_chosen(
   priority_column: Int,
 ) {
   require 1 <= starts.size <= group_lines + 1
+  proved require every line in 0..starts.size - 1 {
+    margin <= starts[line] < starts[line + 1] <= text.size - margin
+  }
+
+  claim every line in 0..starts.size - 1 {
+    @is_cut_chosen(line, text, starts[line], starts[line + 1], separator, formats, chosen)
+  }
 
   simd512.enable()
   for line in 0..starts.size - 1 {
-    around = text[starts[line] - 16..starts[line] + 80]
+    invariant every done in 0..line {
+      @is_cut_chosen(done, text, starts[done], starts[done + 1], separator, formats, chosen)
+    }
+
+    start = starts[line]
+    around = text[start - 16..start + 80]
     separators = masks.bitmask_x64(k => around[16 + k] == separator)
     ends = either(separators, masks.bitmask_x64(k => around[16 + k] is '\r' | '\n'))
-    x_end = @cells[0].copy_column(line, around, ends, chosen.east, formats[0].fraction_bytes)
-    y_end = @cells[1].copy_column(line, around, ends, chosen.north, formats[1].fraction_bytes)
-    z_end = @cells[2].copy_column(line, around, ends, chosen.up, formats[2].fraction_bytes)
+    of: ProofOnly<Line> = proof_only(Line { text, start, separator })
+    x_end = @cells[0].copy_column(line, around, ends, chosen.east, formats[0].fraction_bytes, of)
+    y_end = @cells[1].copy_column(line, around, ends, chosen.north, formats[1].fraction_bytes, of)
+    z_end = @cells[2].copy_column(line, around, ends, chosen.up, formats[2].fraction_bytes, of)
     var last_end = max(x_end, max(y_end, z_end))
     if priority_column > 0 {
-      end = @cells[3].copy_column(line, around, ends, priority_column, formats[3].fraction_bytes)
+      end = @cells[3].copy_column(
+        line,
+        around,
+        ends,
+        priority_column,
+        formats[3].fraction_bytes,
+        of,
+      )
       last_end = max(last_end, end)
     }
 
-    is_misfit = (plain_size(around, separator, separators) < last_end)
-      | (separator == ' ' and has_other_separator(text, starts[line], starts[line + 1]))
-    @misfits[line] = u8(is_misfit)
+    @misfits[line] = u8(last_end > plain_size(text, start, starts[line + 1], separator, ends))
   }
 }
 
@@ -42,53 +60,103 @@ inline fn Cells.copy_column(
   ends: u64,
   column: Column,
   fraction_bytes: Bytes,
+  of: ProofOnly<Line>,
 ) -> Int {
+  proved require line < group_lines
+    and 16 <= of.start <= of.text.size - 80
+    and around == of.text[of.start - 16..of.start + 80]
+  proved require of.text.size <= 1 << 48 and are_ends_from(ends, 0, of.text, of.start, of.separator)
+  claim result == @ends[line]
+    and @has_column(line, of.text, of.start, of.separator, column, fraction_bytes)
+  claim every other in 0..group_lines {
+    other == line
+      or @starts[other] == (old @starts)[other]
+        and @ends[other] == (old @ends)[other]
+        and @wholes[other] == (old @wholes)[other]
+        and @fractions[other] == (old @fractions)[other]
+  }
+
   var later = ends, start = 0
-  for _ in 1..min(column, 65) {
+  for n in 1..min(column, 65) {
+    invariant n - 1 <= start <= 65 and are_ends_from(later, start, of.text, of.start, of.separator)
+    invariant start == 65 or of.start + start == column_start(of.text, of.start, of.separator, n)
+
+    proof first_end_is_next(later, start, of.text, of.start, of.separator)
     start = masks.first_set_bit(later) + 1
     later = masks.clear_first_set_bit(later)
   }
 
+  proof first_end_is_next(later, start, of.text, of.start, of.separator)
   end = masks.first_set_bit(later)
   @starts[line] = u8(start)
   @copy(line, around, end, fraction_bytes)
   end
 }
 
-// Returns how far into a line xyz is sure to end a column at just each of `separators`.
-inline fn plain_size(around: [u8], separator: u8, separators: u64) -> Int {
+// Returns how far into a line xyz is sure to end a column at just each of `ends`.
+inline fn plain_size(text: [u8], start: Size, next: Size, separator: u8, ends: u64) -> Int {
+  proved require max(start, next) + margin <= text.size
+    and are_ends_from(ends, 0, text, start, separator)
+  claim every size in 0..result + 1 { is_plain_line(text, start, next, separator, size) }
+
   // The line may be a comment, perhaps after blanks or a byte-order mark.
-  first = around[16]
-  if first <= ' ' or first is '#' | '/' | 0xef { return 0 }
+  bytes = text[start..start + 64]
+  if ends == 0 or bytes[0] <= ' ' or bytes[0] is '#' | '/' | 0xef { return 0 }
 
-  // Only the first column can be quoted, as points' names often are.
-  first_end = masks.first_set_bit(separators)
-  var doubts = masks.bitmask_x64(k => around[16 + k] == '"')
-  if first == '"' and first_end >= 2 and around[15 + first_end] == '"' {
-    doubts = masks.clear_first_set_bit(doubts)
-    if masks.first_set_bit(doubts) != first_end - 1 { return 0 }
-    doubts = masks.clear_first_set_bit(doubts)
-  }
-
-  if separator == ' ' {
-    // Any run of whitespace would count as one separator.
-    spaces = masks.bitmask_x64(k => around[16 + k] <= ' ')
-    doubts |= (spaces & ~separators) | (spaces & (spaces >> 1))
-  } else if masks.first_set_bit(other_separators(around[16..])) < first_end {
+  // Blanks only separate a line that has no other separator, and the rest have to come first.
+  proof first_end_is_next(ends, 0, text, start, separator)
+  first_end = masks.first_set_bit(ends)
+  if has_other_separator(text, start, if separator == ' ' { next } else { start + first_end }) {
     return 0
   }
 
-  masks.first_set_bit(doubts)
+  unquoted = unquoted_size(bytes, first_end)
+  if separator == ' ' { min(unquoted, singly_spaced_size(bytes)) } else { unquoted }
 }
 
-// Blanks only separate a line that has no comma, semicolon or tab.
-inline fn has_other_separator(text: [u8], start: Size, end: Size) -> Bool {
-  var found: u64 = 0
-  for at in start..end by 64 { found |= first_bits(other_separators(text[at..]), end - at) }
-  found != 0
+inline fn has_other_separator(text: [u8], from: Size, to: Size) -> Bool {
+  proved require to + 64 <= text.size
+  claim result or has_no_other(text, from, to)
+
+  for at in from..to by 64 {
+    invariant has_no_other(text, from, min(at, to))
+
+    bytes = text[at..at + 64]
+    first = masks.first_set_bit(masks.bitmask_x64(k => bytes[k] is '\t' | ',' | ';'))
+    if first < min(to - at, 64) { return true }
+  }
+
+  false
 }
 
-inline fn other_separators(text: [u8]) -> u64 {
-  bytes = text[..64]
-  masks.bitmask_x64(k => bytes[k] is '\t' | ',' | ';')
+// Returns where the first quote is, apart from a pair around the first column, as a name may have.
+inline fn unquoted_size(bytes: [u8], first_end: Int) -> Int {
+  proved require bytes.size == 64 and 0 <= first_end < 64
+  spec is_quoted = first_end >= 2 and bytes[0] == '"' and bytes[first_end - 1] == '"'
+  claim 0 <= result <= 64 and every k in 0..result {
+    bytes[k] != '"' or is_quoted and (k == 0 or k == first_end - 1)
+  }
+
+  quotes = masks.bitmask_x64(k => bytes[k] == '"')
+  later = masks.clear_first_set_bit(quotes)
+  if bytes[0] == '"' and masks.first_set_bit(later) == first_end - 1 {
+    masks.first_set_bit(masks.clear_first_set_bit(later))
+  } else {
+    masks.first_set_bit(quotes)
+  }
+}
+
+// Returns where there's first any whitespace but a lone space. Xyz takes a run for one separator.
+inline fn singly_spaced_size(bytes: [u8]) -> Int {
+  proved require bytes.size == 64
+  claim 0 <= result <= 64
+    and every k in 0..min(result, 63) { bytes[k] > ' ' or bytes[k] == ' ' and bytes[k + 1] > ' ' }
+
+  spaces = masks.bitmask_x64(k => bytes[k] <= ' ')
+  doubled = spaces & (spaces >> 1)
+  prove every k in 0..63 {
+    has_bit(doubled, k) == (has_bit(spaces, k) and has_bit(spaces, k + 1))
+  } by bits
+
+  masks.first_set_bit(either(doubled, masks.bitmask_x64(k => bytes[k] < ' ')))
 }

@@ -2,7 +2,7 @@
 // between columns, and a fixed number of decimals in each. Any other line is read by xyz.
 must only panic explicitly
 
-part usual_columns, proofs/usual_cells, proofs/usual_lines
+part usual_columns, proofs/usual_cells, proofs/usual_columns, proofs/usual_lines
 
 import masks
 import cpu/simd512
@@ -398,7 +398,14 @@ fn Reader.pack_group(
       window.is_line_entry(starts[line], group.places[line], group.tags[line])
     }
   } by {
-    usual_line_is_right(window, group, line, starts[line], starts[line + 1], @separator, @formats)
+    (start, next) = (starts[line], starts[line + 1])
+    match @packing.columns {
+      none => first_columns_are_read(window, group, line, start, next, @separator, @formats)
+      some(chosen) =>
+        chosen_columns_are_read(window, group, line, start, next, @separator, @formats, chosen)
+    }
+
+    usual_line_is_right(window, group, line, start, next, @separator, @formats)
   }
 
   var kept = count
@@ -490,6 +497,11 @@ simd fn Group.cut(
   ]
   var after_z = [u8(0); group_lines]  // the byte after z's separator
   for line in 0..starts.size - 1 {
+    invariant every done in 0..line {
+      @has_cells(done, text, starts[done], separator, formats)
+        and text.get(starts[done] + @cells[2].ends[done] + 1) == after_z[done]
+    }
+
     around = text[starts[line] - 16..starts[line] + 80]
     separators = masks.bitmask_x64(k => around[16 + k] == separator)
 
@@ -550,7 +562,9 @@ simd fn Group.cut(
   @cells[2].starts = @cells[1].next_starts()
 
   // After blanks, a comma or a semicolon would be a mistake.
-  for line in 0..group_lines { @misfits[line] = u8(after_z[line] is ' ' | '\t' | ',' | ';') }
+  var misfits = [u8(0); group_lines]
+  for line in 0..group_lines { misfits[line] = u8(after_z[line] is ' ' | '\t' | ',' | ';') }
+  @misfits = misfits
 }
 
 // Copies the cell that ends at the first of `ends`, which it takes and returns.

@@ -2,7 +2,7 @@
 // unless others are chosen, and the rest are carried along unread.
 must only panic explicitly
 
-part chosen_columns
+part chosen_columns, proofs/chosen_columns
 
 import ./decimal { Billionths, is_usual, usual_end, usual_value }
 import ./geometry { Point }
@@ -188,6 +188,17 @@ inline fn next_separator(line: [u8], from: Size, separator: Separator) -> Size {
 
 // Returns where any quoted text at `start` ends, or none if it's left open.
 inline fn skip_quoted(line: [u8], start: Size) -> Size? {
+  claim if result is some(end) {
+    if line.get(start) == '"' { start < end <= line.size } else { end == start }
+  }
+
+  claim if line.get(start) != '"' { result == start }
+  claim if line.get(start) == '"'
+      and line[start + 1..].find('"') is some(size)
+      and line.get(start + size + 2) != '"' {
+    result == start + size + 2
+  }
+
   // A doubled quote is taken to close the text and open it again.
   var at = start
   while line.get(at) == '"' { at += (try line[at + 1..].find('"')) + 2 }
@@ -232,6 +243,13 @@ pub inline fn read_line(text: [u8], at: Size, columns: Columns?) -> (Row?, Size)
 
   claim if columns is none and has_usual_point(text, at) and ends_well(text, at) {
     succeeds and result.0 is some(row) and row.start == at and is_usual_point(row.point, text, at)
+  }
+
+  claim if columns is some(chosen) and has_chosen_point(text, at, chosen) and ends_well(text, at) {
+    succeeds
+      and result.0 is some(row)
+      and row.start == at
+      and is_chosen_point(row.point, text, at, chosen)
   }
 
   // Files that were joined together can have a mark or a heading on any line.

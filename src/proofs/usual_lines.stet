@@ -2,6 +2,7 @@
 part of usual_lines
 
 import ../lattice as lattices
+import ../xyz { is_end }
 
 // Finding the lines.
 
@@ -150,10 +151,6 @@ proof fn lines_are_found(
 
 spec data Line { text: List<u8>, start: Int, separator: u8 }
 
-spec fn is_end(text: [u8], at: Int, separator: u8) -> Bool {
-  text.get(at) == separator or text.get(at) is some('\r' | '\n')
-}
-
 spec fn are_ends(ends: u64, text: [u8], start: Int, separator: u8) -> Bool {
   every k in 0..64 {
     if has_bit(ends, k) { is_end(text, start + k, separator) }
@@ -197,7 +194,7 @@ spec fn is_cell(
     and before_end == text.load_le64(start + end - 8)
 }
 
-spec fn Group.is_cut(
+spec fn Group.has_cells(
   self,
   line: Int,
   text: [u8],
@@ -208,6 +205,17 @@ spec fn Group.is_cut(
   @cells[0].is_cut(line, text, start, separator, formats[0].fraction_bytes)
     and @cells[1].is_cut(line, text, start, separator, formats[1].fraction_bytes)
     and @cells[2].is_cut(line, text, start, separator, formats[2].fraction_bytes)
+}
+
+spec fn Group.is_cut(
+  self,
+  line: Int,
+  text: [u8],
+  start: Int,
+  separator: u8,
+  formats: [Format; columns],
+) -> Bool {
+  @has_cells(line, text, start, separator, formats)
     and @cells[0].starts[line] == 0
     and @cells[1].starts[line] == @cells[0].ends[line] +% 1
     and @cells[2].starts[line] == @cells[1].ends[line] +% 1
@@ -325,6 +333,67 @@ proof fn column_is_usual(
   }
 }
 
+// Xyz reads the line's point from the cells that were cut.
+spec fn Window.is_read_from(self, group: Group, line: Int, start: Int) -> Bool {
+  0 <= line < group_lines
+    and (every axis in 0..3 { group.cells[axis].starts[line] < 64 })
+    and @is_read(start)
+    and @row_at(start) is some(row)
+    and row.start == start
+    and row.point.x == decimal.usual_value(@text, start + group.cells[0].starts[line])
+    and row.point.y == decimal.usual_value(@text, start + group.cells[1].starts[line])
+    and row.point.z == decimal.usual_value(@text, start + group.cells[2].starts[line])
+}
+
+proof fn line_ends_well(window: Window, start: Size, next: Size) {
+  require window.is_line(start, next)
+
+  claim xyz.ends_well(window.text, start)
+
+  prove window.text[next - 1] == '\n' and every k in start..next - 2 { window.text[k] != '\r' }
+}
+
+proof fn first_columns_are_read(
+  window: Window,
+  group: Group,
+  line: Int,
+  start: Size,
+  next: Size,
+  separator: Separator,
+  formats: [Format; columns],
+) {
+  require window.fits(), window.is_line(start, next), are_formats_of(window.packing, formats)
+  require window.packing.columns is none,
+    group.is_cut(line, window.text, start, separator, formats),
+    group.is_converted(line, start, next, formats, window.origin)
+
+  claim window.is_read_from(group, line, start)
+
+  text = window.text
+  (x_end, y_end) = (group.cells[0].ends[line], group.cells[1].ends[line])
+  column_is_usual(group.cells[0], line, text, start, separator, formats[0])
+  column_is_usual(group.cells[1], line, text, start, separator, formats[1])
+  column_is_usual(group.cells[2], line, text, start, separator, formats[2])
+  prove text[start + x_end] == separator and text[start + y_end] == separator
+  prove xyz.has_usual_point(text, start)
+  line_ends_well(window, start, next)
+  usual_line_is_read(window, start)
+}
+
+proof fn positions_make_place(
+  lattice: lattices.Lattice,
+  formats: [Format; columns],
+  x: u64,
+  y: u64,
+  z: u64,
+) {
+  require every axis in 0..3 { formats[axis].is_for(lattice.axes[axis], lattice.decimals) }
+  require x <= formats[0].last, y <= formats[1].last, z <= formats[2].last
+
+  claim (x <<% formats[0].shift) | (y <<% formats[1].shift) | (z <<% formats[2].shift)
+    == lattice.place_at(Int(x), Int(y), Int(z))
+}
+
 proof fn usual_line_is_right(
   window: Window,
   group: Group,
@@ -335,27 +404,20 @@ proof fn usual_line_is_right(
   formats: [Format; columns],
 ) {
   require window.fits(), window.is_line(start, next), are_formats_of(window.packing, formats)
-  require window.packing.columns is none
-  require group.is_cut(line, window.text, start, separator, formats),
-    group.is_converted(line, start, next, formats, window.origin)
+  require group.has_cells(line, window.text, start, separator, formats),
+    group.is_converted(line, start, next, formats, window.origin),
+    window.is_read_from(group, line, start)
 
   claim window.is_line_entry(start, group.places[line], group.tags[line])
 
   (text, lattice) = (window.text, window.packing.lattice)
-  (x_end, y_end) = (group.cells[0].ends[line], group.cells[1].ends[line])
   column_is_usual(group.cells[0], line, text, start, separator, formats[0])
   column_is_usual(group.cells[1], line, text, start, separator, formats[1])
   column_is_usual(group.cells[2], line, text, start, separator, formats[2])
-  prove text[start + x_end] == separator and text[start + y_end] == separator
-  prove xyz.has_usual_point(text, start)
-  prove xyz.ends_well(text, start) by {
-    prove text[next - 1] == '\n' and every k in start..next - 2 { text[k] != '\r' }
-  }
-
-  usual_line_is_read(window, start)
   x = group.cells[0].number(line, formats[0]).position
   y = group.cells[1].number(line, formats[1]).position
   z = group.cells[2].number(line, formats[2]).position
+  positions_make_place(lattice, formats, x, y, z)
   prove group.places[line] == lattice.place_at(Int(x), Int(y), Int(z))
   low_bits_are_offset(group.tags[line], u64.wrap(window.origin +% start), formats[3].shift)
   if window.row_at(start) is some(row) {
