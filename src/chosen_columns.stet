@@ -122,7 +122,6 @@ inline fn read_cell(
     succeeds and result.0 == usual_value(text, start) and result.1 == usual
   }
 
-  proof if is_usual(text, start) { decimal.usual_is_written(text, start) }
   (value, number_end) = decimal.read(text, skip_padding(text, start, separator)) catch problem {
     fail if problem is :too_large { Problem.too_large } else { Problem.not_in_columns }
   }

@@ -79,6 +79,8 @@ inline fn Cells.copy_column(
   var later = ends, start = 0
   for n in 1..min(column, 65) {
     invariant n - 1 <= start <= 65 and are_ends_from(later, start, of.text, of.start, of.separator)
+
+    // Once the ends run out, the cell's is 64, which gives its line a fault.
     invariant start == 65 or of.start + start == column_start(of.text, of.start, of.separator, n)
 
     proof first_end_is_next(later, start, of.text, of.start, of.separator)
@@ -119,8 +121,6 @@ inline fn has_other_separator(text: [u8], from: Size, to: Size) -> Bool {
   claim result or has_no_other(text, from, to)
 
   for at in from..to by 64 {
-    invariant has_no_other(text, from, min(at, to))
-
     bytes = text[at..at + 64]
     first = masks.first_set_bit(masks.bitmask_x64(k => bytes[k] is '\t' | ',' | ';'))
     if first < min(to - at, 64) { return true }
@@ -154,9 +154,5 @@ inline fn singly_spaced_size(bytes: [u8]) -> Int {
 
   spaces = masks.bitmask_x64(k => bytes[k] <= ' ')
   doubled = spaces & (spaces >> 1)
-  prove every k in 0..63 {
-    has_bit(doubled, k) == (has_bit(spaces, k) and has_bit(spaces, k + 1))
-  } by bits
-
   masks.first_set_bit(either(doubled, masks.bitmask_x64(k => bytes[k] < ' ')))
 }

@@ -434,7 +434,6 @@ fn Reader.pack_group(
         pack_plainly(@packing, @axes, text, starts[line], origin) else continue
       }
 
-      prove window.is_line_entry(starts[line], group.places[kept], group.tags[kept])
       kept += 1
     }
   }

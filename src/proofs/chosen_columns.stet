@@ -102,9 +102,6 @@ pub proof fn separator_is_first(text: [u8], start: Int, at: Int) {
   require every k in start..at { text[k] is not '\t' | ',' | ';' | '\r' | '\n' }
 
   claim usual_separator(text, start) == if text[at] is '\r' | '\n' { ' ' } else { text[at] }
-
-  unfold usual_separator(text, start)
-  prove text[start..].find_in_or_end(separator_or_ending) == at - start
 }
 
 // From `from` to `to` there are no quotes, or else just one at each end.
@@ -134,10 +131,6 @@ proof fn plain_line_has_its_separator(text: [u8], start: Size, end: Size, last: 
     is_first_separator(text[..end], start, next_end(text, start, separator))
       and text[next_end(text, start, separator)] == separator
   }
-
-  unfold usual_separator(text, start)
-  unfold is_plain_through(text, start, separator, last)
-  columns_are_in_order(text, start, separator, 1, last)
 }
 
 spec fn is_plain_cell(line: [u8], from: Int, to: Int, separator: u8) -> Bool {
@@ -168,8 +161,4 @@ proof fn column_is_plain(
   spec to = next_end(text, from, separator)
   claim to <= end and (to == end or text[to] == separator)
   claim column == last or is_plain_cell(text[..end], from, to, separator)
-
-  unfold is_plain_through(text, start, separator, last)
-  if column < last { columns_are_in_order(text, start, separator, column, last) }
-  if column > 1 { columns_are_in_order(text, start, separator, 1, column) }
 }

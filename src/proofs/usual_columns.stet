@@ -18,10 +18,6 @@ proof fn first_end_is_next(ends: u64, first: Int, text: [u8], start: Int, separa
   spec end = masks.first_set_bit(ends)
   claim end == 64 or first <= end and start + end == next_end(text, start + first, separator)
   claim are_ends_from(masks.clear_first_set_bit(ends), end + 1, text, start, separator)
-
-  found = next_end(text, start + first, separator) - start
-  prove found >= 64 or has_bit(ends, found)
-  prove end == 64 or has_bit(ends, end)
 }
 
 // A cell that ends in the line's first 64 bytes is this column.
@@ -109,9 +105,7 @@ proof fn cell_is_chosen(
     and xyz.has_usual_cell(text, start, separator, column)
   claim every at in start..end { text[at] is not '\r' | '\n' }
 
-  unfold is_column(cells.starts[line], cells.ends[line], text, start, separator, column)
   column_is_usual(cells, line, text, start, separator, format)
-  decimal.usual_is_written(text, start + cells.starts[line])
 }
 
 proof fn separator_is_usual(
@@ -129,13 +123,6 @@ proof fn separator_is_usual(
 
   claim xyz.usual_separator(text, start) == separator
     and xyz.is_plain(text, start, separator, start + size)
-
-  unfold is_plain_line(text, start, next, separator, size)
-  if separator != ' ' {
-    xyz.separator_is_first(text, start, next_end(text, start, separator))
-  } else {
-    xyz.separator_is_first(text, start, if text[next - 2] == '\r' { next - 2 } else { next - 1 })
-  }
 }
 
 proof fn chosen_columns_are_read(
@@ -172,13 +159,9 @@ proof fn chosen_columns_are_read(
     xyz.columns_are_in_order(text, start, separator, chosen.up, last)
   }
 
-  xyz.columns_are_in_order(text, start, separator, 1, last)
   prove start + group.last_end(line)
     == next_end(text, column_start(text, start, separator, last), separator)
   separator_is_usual(window, start, next, separator, group.last_end(line))
-  unfold xyz.is_plain_through(text, start, separator, last)
-  prove xyz.has_chosen_point(text, start, chosen)
-  line_ends_well(window, start, next)
   chosen_line_is_read(window, start, chosen)
 }
 

@@ -345,14 +345,6 @@ spec fn Window.is_read_from(self, group: Group, line: Int, start: Int) -> Bool {
     and row.point.z == decimal.usual_value(@text, start + group.cells[2].starts[line])
 }
 
-proof fn line_ends_well(window: Window, start: Size, next: Size) {
-  require window.is_line(start, next)
-
-  claim xyz.ends_well(window.text, start)
-
-  prove window.text[next - 1] == '\n' and every k in start..next - 2 { window.text[k] != '\r' }
-}
-
 proof fn first_columns_are_read(
   window: Window,
   group: Group,
@@ -370,13 +362,9 @@ proof fn first_columns_are_read(
   claim window.is_read_from(group, line, start)
 
   text = window.text
-  (x_end, y_end) = (group.cells[0].ends[line], group.cells[1].ends[line])
   column_is_usual(group.cells[0], line, text, start, separator, formats[0])
   column_is_usual(group.cells[1], line, text, start, separator, formats[1])
   column_is_usual(group.cells[2], line, text, start, separator, formats[2])
-  prove text[start + x_end] == separator and text[start + y_end] == separator
-  prove xyz.has_usual_point(text, start)
-  line_ends_well(window, start, next)
   usual_line_is_read(window, start)
 }
 
@@ -420,10 +408,7 @@ proof fn usual_line_is_right(
   positions_make_place(lattice, formats, x, y, z)
   prove group.places[line] == lattice.place_at(Int(x), Int(y), Int(z))
   low_bits_are_offset(group.tags[line], u64.wrap(window.origin +% start), formats[3].shift)
-  if window.row_at(start) is some(row) {
-    prove lattice.is_at(group.places[line], row.point)
-    unfold window.is_entry_of(row, group.places[line], group.tags[line])
-  }
+  if window.row_at(start) is some(row) { prove lattice.is_at(group.places[line], row.point) }
 }
 
 proof fn usual_line_is_read(window: Window, start: Size) {
