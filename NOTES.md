@@ -2,8 +2,8 @@
 
 ## Open questions about the spec
 - **Can a point's name begin with `#` or `//`?** With chosen columns, `#12,500.0,700.0,5.0` is taken for a
-  comment and skipped without a word, even in the markers. Reading it would also bring back a point that
-  was commented out on purpose.
+  comment and skipped without a word, even in the markers. So is a line that has only tabs before the
+  `#`. Reading them would also bring back a point that was commented out on purpose.
 
 ## Rules that must always hold
 1. No two points in a set are closer than its spacing, unless both are markers.

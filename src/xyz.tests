@@ -257,6 +257,8 @@ test "a heading or a comment that names the chosen columns has to agree with the
 }
 
 test "with chosen columns, any other comment is skipped, even one that has a point" {
-  block = chosen_block(each("#7,2,8,1,3", " //7 2 8 1 3", "# y x z", "//Id,X,Y,Z", "\t\t\t\t"))
+  block = chosen_block(
+    each("#7,2,8,1,3", " //7 2 8 1 3", "\t#\t2\t8\t1\t3", "# y x z", "//Id,X,Y,Z", "\t\t\t\t")
+  )
   expect block.rows.is_empty() and block.headings.is_empty()
 }

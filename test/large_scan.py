@@ -43,9 +43,10 @@ def text_of(points):
     return "".join(line for _, _, line in points)
 
 
-def check(scan, options, expected, cores=None):
+def check(scan, options, expected, cores=None, later_scans=()):
     folder = Path(f"{scan}-sets{len(options)}-{cores}")
-    command = [os.environ["PROGRAM"], scan, *SPACINGS, "-m", "markers", "-o", folder, *options]
+    command = [os.environ["PROGRAM"], scan, *later_scans, *SPACINGS]
+    command += ["-m", "markers", "-o", folder, *options]
     limit = {"STET_CORES": str(cores)} if cores else {}
     subprocess.run(command, check=True, stdout=subprocess.DEVNULL, env=os.environ | limit)
     for name, text in zip(SPACINGS, expected, strict=True):
@@ -80,3 +81,27 @@ for name in "once", "repeated", "unpackable":
 for cores in 1, 3:
     check("once", [], in_file_order, cores)
     check("once", ["--highest-first", "4"], brightest_first, cores)
+
+
+def numbered(lines):
+    """Puts a point number first, and northing before easting."""
+    return "".join(f"7,{y},{x},{z},{rest}\n" for x, y, z, rest in map(str.split, lines))
+
+
+def with_numbers(text):
+    """The markers are laid out like the numbered points, with 0 in their other columns."""
+    lines = text.splitlines()
+    laid_out = (f"0,{y},{x},{z},0\n" for x, y, z, _ in map(str.split, lines[: len(markers)]))
+    return "".join(laid_out) + numbered(lines[len(markers) :])
+
+
+# As twelve stations' files, each with a count and no last LF. The later ones take several pieces.
+lines = text_of(scan).splitlines()
+stations = [numbered(lines[:1000]), numbered(lines[1000:])] + [numbered(lines) * 2] * 10
+first, *others = (f"station{n}.pts" for n in range(len(stations)))
+for name, text in zip([first, *others], stations):
+    Path(name).write_text(str(text.count("\n")) + "\n" + text.rstrip())
+
+columns = ["--columns", "3,2,4", "--marker-columns", "1,2,3"]
+for order, expected in ([], in_file_order), (["--highest-first", "5"], brightest_first):
+    check(first, columns + order, map(with_numbers, expected), later_scans=others)

@@ -38,9 +38,9 @@ def write_scan(copies, ending):
         scan.write(ending)
 
 
-def measure(spacings, order, exit_code=0):
-    """Returns a run's peak memory in bytes, and how many times the scan's size it read."""
-    command = [os.environ["PROGRAM"], "scan", *spacings, "-o", "sets", *order]
+def measure(spacings, order, exit_code=0, file_count=1):
+    """Returns a run's peak memory in bytes, and how many times the scans' size it read."""
+    command = [os.environ["PROGRAM"], *["scan"] * file_count, *spacings, "-o", "sets", *order]
 
     # On more cores, the peak varies by 20 MB with how many pieces happen to wait for their turn.
     run = subprocess.Popen(command, stdout=subprocess.DEVNULL, env=os.environ | {"STET_CORES": "1"})
@@ -50,7 +50,7 @@ def measure(spacings, order, exit_code=0):
     assert os.waitstatus_to_exitcode(status) == exit_code, f"{command} ended with {status}"
     if exit_code == 0:
         shutil.rmtree("sets")
-    return usage.ru_maxrss * 1024, int(counts["rchar"]) / os.path.getsize("scan")
+    return usage.ru_maxrss * 1024, int(counts["rchar"]) / os.path.getsize("scan") / file_count
 
 
 def check_passes(way, ending, orders):
@@ -68,6 +68,21 @@ def check_memory(way, ending, orders):
         peak, _ = measure(["4"], order)
         growth = (peak - small_peak) / (POINTS * (MANY_COPIES - FEW_COPIES))
         assert growth < MAX_BYTES_PER_EXTRA_POINT, f"{way} {order}: {growth} bytes a point"
+
+
+def check_many_files():
+    """The one file is given many times, with a count and with point numbers first."""
+    numbered = "".join(f"{n} {line}\n" for n, line in enumerate(text.splitlines()))
+    with open("scan", "w") as scan:
+        scan.writelines([f"{10 * POINTS}\n", *[numbered] * 10])
+    columns = ["--columns", "2,3,4"]
+    few, many = FEW_COPIES // 10, MANY_COPIES // 10
+    for options in columns, [*columns, "--highest-first", "5"]:
+        _, passes = measure(SPACINGS, options, file_count=few)
+        assert passes < MAX_QUICK_PASSES, f"{options}: {passes} passes"
+        small_peak, peak = (measure(["4"], options, file_count=count)[0] for count in (few, many))
+        growth = (peak - small_peak) / (POINTS * (MANY_COPIES - FEW_COPIES))
+        assert growth < MAX_BYTES_PER_EXTRA_POINT, f"{options}: {growth} bytes a point"
 
 
 def check_refusal(damage):
@@ -95,3 +110,4 @@ check_damaged_scans()
 for check in check_passes, check_memory:
     check("quick", "", ORDERS)
     check("plain", STRAY, ORDERS[:2])
+check_many_files()

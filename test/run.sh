@@ -41,6 +41,13 @@ cat scan | "$PROGRAM" - 2 1 --out piped > /dev/null
 "$PROGRAM" - 2 1 --out redirected < scan > /dev/null
 for folder in named piped redirected; do diff -r sets "$folder"; done
 
+# So can each of several scans.
+timeout 60 sh -c 'printf "1\n1 0 0\n" > fifo' &
+echo '2 0 0' > last
+printf '1\n0 0 0\n' | "$PROGRAM" - fifo "$PWD/last" 2 1 --out several > /dev/null
+wait
+diff -r sets several
+
 # The sets are saved even if the summary can't be printed.
 code=0
 "$PROGRAM" scan 2 1 --out unreported >&- 2> errors || code=$?
