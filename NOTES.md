@@ -85,7 +85,8 @@
   whole numbers from 1 up, with just commas between them. A priority's column counts from the line's start.
 - A line's separator is its first comma, semicolon or tab that isn't in a quoted column, or else blanks.
   Until that's found, a quote at the line's start or after a space opens a quoted column, if it's closed.
-- Other columns may hold anything. An empty, quoted or missing coordinate is refused.
+- Other columns may hold anything. An empty, quoted or missing coordinate is refused, and so is a point
+  after two byte-order marks, as in any file.
 - A heading has an axis's name in each chosen column, and is refused if they disagree with the choice. So
   is a comment that's such a heading after its `#` or `//`. All other comments are skipped.
 

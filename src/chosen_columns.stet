@@ -71,6 +71,9 @@ fn read_chosen_point(text: [u8], start: Size, end: Size, columns: Columns) -> Po
   line = text[..end]
   if comment_in(line[start..]) is not none { fail Problem.not_in_columns }
 
+  // A line that kept a second mark would lose it when it was next read.
+  if line[start..].starts_with(byte_order_mark) { fail Problem.not_in_columns }
+
   separator = first_separator(line, start)
   prove if is_usual_line { separator.byte == usual_separator(text, start) }
   var point = Point { x: 0, y: 0, z: 0 }, at = start

@@ -242,6 +242,16 @@ test "with chosen columns, a last heading gets no warning, and a last point does
   })
 }
 
+// The plain way reads sorted lines again, so it would drop a mark that the quick way kept.
+test "a second byte-order mark isn't taken into a point's first column, either way" with scenarios {
+  last = each("", "2 {stray}")
+  with_tool(() => {
+    write_file("scan", "\u{feff}\u{feff}1 0 0 0\n{last}")
+    expect run_command("scan 1 --columns 2,3,4 --lowest-first 4 -o sets")
+      == failure("scan:1: {not_in_columns}")
+  })
+}
+
 // Returns the numbers from 1 to `count`, in any order.
 fn any_columns(count: Size) -> List<Int> {
   var left = List.filled_by(count, n => n + 1)
