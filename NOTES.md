@@ -82,7 +82,8 @@
 ### A file whose columns are chosen
 - `--columns` names the columns of easting, northing and height, for the scans and the markers.
   `--marker-columns` overrides it for the markers, and needs `--markers`. Each takes three different
-  whole numbers from 1 up, with just commas between them. A priority's column counts from the line's start.
+  whole numbers from 1 up, with just commas between them. A priority's column still counts from the
+  line's start.
 - A line's separator is its first comma, semicolon or tab that isn't in a quoted column, or else blanks.
   Until that's found, a quote at the line's start or after a space opens a quoted column, if it's closed.
 - Other columns may hold anything. An empty, quoted or missing coordinate is refused, and so is a point

@@ -1,9 +1,9 @@
 # Survey Point Thinner
 
-`thin` turns a huge site scan into nested, evenly spaced sets of points, one for each spacing. In each
+`thin` turns a site's huge scans into nested, evenly spaced sets of points, one for each spacing. In each
 set, no two points are closer than the spacing unless both are markers, and every dropped point is
-closer than that to a retained one. Each finer set begins with the coarser one, and each point's line
-is copied as it was written.
+closer than that to a retained one. Each finer set begins with the coarser one, and each scanned
+point's line is copied as it was written.
 
 ## Running it
 Build it with `stet build -o tmp/thin`. Then:
@@ -19,36 +19,69 @@ Build it with `stet build -o tmp/thin`. Then:
 
 - **Input** is text with a point on each line: x, y and z, and then any other columns, separated by
   blanks, tabs, commas or semicolons. Markers are written the same way, with their axes in the same
-  order. The coordinates and spacings share one unit, so degrees won't do. The scan can be a pipe, or
-  `-` for standard input. LAS and E57 aren't read.
+  order, unless columns are chosen. The coordinates and spacings share one unit, so degrees won't do. A
+  scan can be a pipe, and one can be `-` for standard input. LAS and E57 aren't read.
 - **Distance** is measured in three dimensions, exactly to nine decimal places. Further digits are
   rounded for measuring, and kept in the output. Coordinates can be up to 4,000,000,000 from zero.
   Height counts, so two retained points can be closer than the spacing when seen from above.
-- **Priority** goes to earlier lines. `--highest-first 4` gives it to the points with the highest
-  number in column 4, and `--lowest-first 3` to the lowest ground.
+- **Priority** goes to earlier files and lines. `--highest-first 4` gives it to the points with the
+  highest number in column 4, and `--lowest-first 3` to the lowest ground.
 - **The output folder** has to be new or empty, and appears whole or not at all. A bad line stops the
-  run with its number.
+  run with its file and number.
 - **The exit code** is 1 if the run fails, and 2 if the command line is wrong. If the summary can't be
   printed, the sets are still saved, and it's 101, or 141 if a pipe's reader has gone.
 
+## A whole site
+Here each station has a PTS file, and the control has a number, a northing, an easting and a height:
+
+    $ printf '2\n512286.0 5412189.0 84.0 17\n512290.0 5412189.0 84.1 18\n' > tmp/station1.pts
+    $ printf '2\n512290.2 5412189.0 84.1 19\n512291.0 5412189.0 84.2 20\n' > tmp/station2.pts
+    $ printf 'Point,Northing,Easting,Elevation,Description\n' > tmp/control.csv
+    $ printf '101,5412189.565,512286.810,84.057,nail\n' >> tmp/control.csv
+    $ tmp/thin tmp/station*.pts 2 0.5 --markers tmp/control.csv --marker-columns 3,2,4 --out tmp/site
+    spacing-2.xyz: 2 points
+    spacing-0.5.xyz: 4 points
+    $ cat tmp/site/spacing-2.xyz
+    512286.810 5412189.565 84.057 0
+    512290.0 5412189.0 84.1 18
+
+- **Several scans** are thinned as though joined in the order given. The first word is a scan, and so is
+  each later one until the first that's written as a number, so write a file named `2` as `./2`. They're
+  all open at once, so `ulimit -n` has to allow that.
+- **A count** is a scan's first line if that's just digits. It isn't copied, and the file is refused if it
+  has more or fewer points.
+- **`--columns 3,2,4`** names the columns of easting, northing and height, in the scans and the markers.
+  The others may hold anything. Each line's separator is then its first comma, semicolon or tab outside
+  quotes, or else blanks. A heading that has axes' names in those columns has to agree with the choice.
+- **`--marker-columns`** does so for the markers alone. They're then written with the separator and the
+  number of columns of the scans' first point, and with `0` in every column but the coordinates'. Without
+  it they're copied whole. Scans' lines always are, so scans whose layouts differ give a mixed set.
+
 ## What it can't tell
-**Columns.** The coordinates have to be the first three. What's between x and y separates the whole
-line's columns. If that's a tab, each tab ends a column and a space never does, so coordinates can't be
-lined up with runs of tabs. Other columns can be quoted, within one line, but a coordinate or a priority
-can't be quoted or empty. NOTES.md has the exact rules.
+**Chosen columns.** Only a heading can show that the choice is wrong. A line that begins with `#` or
+`//`, blanks aside, is a comment even if that's a point's name. Between blanks, an unquoted `CP 1` is two
+columns, and an unquoted comma or semicolon becomes the line's separator.
+
+**Columns that aren't chosen.** The coordinates have to be the first three. What's between x and y
+separates the whole line's columns. If that's a tab, each tab ends a column and a space never does, so
+coordinates can't be lined up with runs of tabs. Other columns can be quoted, within one line, but a
+coordinate or a priority can't be quoted or empty. NOTES.md has the exact rules.
 - Between blanks, an empty column can't be seen, and an unquoted `station 99` is two columns. Either
   moves the later ones, with no warning.
 - Point numbers in the first column are noticed only under a heading such as `id,x,y,z` or `,X,Y,Z`, or a
   comment such as `#,X,Y,Z` or `//Id,X,Y,Z`. Under any other comment, or none, they're taken for x.
-- Axes in another order are noticed only if two headings disagree.
+- `X,,Y,Z` and `#→X→Y→Z`, where `→` is a tab, are skipped. The numbers in their unnamed column are taken
+  for a coordinate, with no warning.
+- Axes in another order are noticed only if two headings disagree, or if one isn't x, y, z when the
+  markers' columns are chosen.
 
 **A scan that's cut short.** If its last line has a point and no LF, that point is accepted, though its
 last number may have lost digits. A run that succeeds then says on standard error:
 
     thin: scan.xyz: the last line has no ending, so the scan may be cut short
 
-A cut that leaves a bad line is refused. One that's just after an LF, or in a comment, can't be noticed.
-Markers get no warning.
+A cut that leaves a bad line is refused. One that's just after an LF, or in a comment, is noticed only
+if the file has a count. Each scan gets its own warning, and markers get none.
 
 ## Time and memory
 The scan is never held in memory. There are two ways through it, which give the same sets.
@@ -79,6 +112,10 @@ cores. Times vary by about a fifth from run to run.
 | As a scanner sweeps, the plain way | 2, 0.5, 0.25, 0.1 | 5.0 million | 9 s | 440 MB |
 | `--lowest-first 3`, the plain way | 2, 0.5, 0.25, 0.1 | 5.0 million | 26 s | 440 MB |
 
+As twelve PTS files, such a scan takes about as long. With point numbers first it takes up to a third
+longer. A line with chosen columns is read about three times as slowly if its numbers are padded or end
+past its 64th byte, or if there are quotes before them other than a pair around a plain first column.
+
 ## What's proved, and what's tested
 The proofs cover what happens in memory: reading points, measuring, and choosing which to keep. Moving
 them to and from the disk, and so putting them in priority order, is only tested. Nothing is proved
@@ -97,7 +134,7 @@ distance is exact, and that its hash finds a point just when it holds one that's
 
 **The quick way:**
 - The vector reader gives the same points and line offsets as the plain reader, in order, for any
-  whole lines. Or else it gives up, as it does on a line whose point the plain reader refuses.
+  whole lines and columns. Or else it gives up, as it does on a line whose point the plain reader refuses.
 - A packed point is exactly the point, and the distance between two is exact, even for a spacing that
   has more decimals than the scan.
 - The sieve picks exactly the points that the rule does, for any size of batch and number of cores, and
@@ -111,15 +148,25 @@ distance is exact, and that its hash finds a point just when it holds one that's
 - A coordinate with one to eight digits before its point, and no plus sign or exponent, is read as the
   number that it spells, rounded to nine places. That x, y and z are the line's first three numbers is
   proved where they're such numbers, start the line and have just one character between them.
+- With chosen columns, they're proved to be those columns' numbers where each has just such a number,
+  and the line is plain. It has to start with a visible ASCII character other than `#` or `/`, and up to
+  the last of them have no quotes but a pair around a first column that has no separator. If blanks
+  separate its columns, they have to be single spaces, with no comma, semicolon or control character.
 - Reading a line, packing it, measuring and thinning can't crash. A few things are checked as it runs
   instead, and would stop it: that a set has under 2^32 points, that a point is within the bounds, that
   a row is from its block, and the sizes, offsets and spacings that unproved code passes in.
+
+**Checked on every run:** a marker that's laid out anew is read back by the scans' columns, and the run
+stops if its coordinates can't be found or have moved. The rest of its layout is only tested.
 
 **Only tested:**
 - That the files are cut into whole lines, that each way is given every line once for each spacing, in
   priority order, and that the chosen lines are fetched, counted and saved. That code could also crash.
   The sets are compared with a slow model's on generated scans, and with separate Python versions' on
   9.6 million points and on 1,000 small scans at the ends of every range, on one to four cores.
+- That splitting a scan into files, or moving its columns and naming them, changes neither which points
+  are kept nor their order, and that counts are checked. The sets of 1,000 small sites, and of twelve
+  large files, are compared with separate Python versions' too.
 - Reading a priority and sorting by it, though the plain way's keys are proved to be in the order of
   their values. That includes finding its column, past empty or quoted ones. Reading other ways to write
   a point, which lines are skipped or refused, that headings agree, and the warning of a cut.
@@ -128,6 +175,7 @@ distance is exact, and that its hash finds a point just when it holds one that's
 - That ordinary scans go the quick way, and ordinary lines through the vector code. Code that always
   gave up would pass the proofs.
 - That memory follows the output: a scan of 6.5 million points has to take under 3 bytes more for each
-  extra point than one of 1.5 million with the same sets, either way, on one core. A damaged scan has
-  to be refused without being held. The table above was measured by hand.
+  extra point than one of 1.5 million with the same sets, either way, on one core. So do 13 files
+  with chosen columns beside 3, the quick way. A damaged scan has to be refused without being held. The
+  times above were measured by hand.
 - That a kill, a power cut, a failing disk or a second run never leaves a partial or mixed folder.
