@@ -1,13 +1,13 @@
 # Notes
 
 ## Open questions about the spec
-- **Can a point's name begin with `#` or `//`?** With chosen columns, `#12,500.0,700.0,5.0` is taken for a
-  comment and skipped without a word, even in the markers. So is a line that has only tabs before the
-  `#`. Reading them would also bring back a point that was commented out on purpose.
+- **Should a marker outside `--area` stay?** The sets were to hold only what's inside, but rule 3 keeps
+  every marker, so it stays. By rule 1, it then displaces a scanned point that's inside and too close.
 
 ## Rules that must always hold
 1. No two points in a set are closer than its spacing, unless both are markers.
-2. There are no holes: every point that a set drops is closer than its spacing to one that it retains.
+2. There are no holes: every point that a set drops is closer than its spacing to one that it retains,
+   unless it's outside `--area`.
 3. Every marker is in every set, however crowded the markers are.
 4. Each finer set contains every coarser set.
 5. No coordinate is altered, and no point is invented: each is written just as it was read.
@@ -21,6 +21,8 @@
     which points are kept or their order.
 11. With `--marker-columns`, a set read by the scans' columns has every marker exactly where it was
     surveyed.
+12. A scanned point outside `--area` is in no set, and takes no point's place.
+13. An area that takes in everything gives the same sets as no area.
 
 ## Other rules
 - Points that are exactly one spacing apart can both stay.
@@ -66,6 +68,17 @@
 - A file that has more or fewer points than its count is refused at line 1, with both numbers. A bad
   line in that file is reported first, and one in a later file isn't.
 
+### An area
+- `--area WEST,SOUTH,EAST,NORTH` takes four numbers with just commas between them, which have a
+  coordinate's range and rounding. Anything else is a wrong command line, and so is a west that's greater
+  than the east, or a south greater than the north, once they're rounded.
+- A point is inside if its easting and northing are, edges included, at any height. An area that has no
+  points gives sets that have just the markers.
+- A line outside is still checked, and so is its priority. It counts toward its file's count, can be the
+  scans' first point, and can get the warning of a cut.
+- Unless columns are chosen, the easting and northing are the first two, so a heading has to be in the
+  order x, y, z. That includes one in the markers, and a comment such as `//Y,X,Z`.
+
 ### A file whose columns aren't chosen
 - A heading has to begin with three axes' names. Any other is refused, since with `id,x,y,z` the ids
   would be taken for coordinates. So is one whose first column is empty, as in `,X,Y,Z` or
@@ -88,6 +101,8 @@
   Until that's found, a quote at the line's start or after a space opens a quoted column, if it's closed.
 - Other columns may hold anything. An empty, quoted or missing coordinate is refused, and so is a point
   after two byte-order marks, as in any file.
+- A line that begins with `#` or `//`, blanks and tabs aside, is a comment even if that's a point's name.
+  Such a name can be quoted, as `"#12"`.
 - A heading has an axis's name in each chosen column, and is refused if they disagree with the choice. So
   is a comment that's such a heading after its `#` or `//`. All other comments are skipped.
 
