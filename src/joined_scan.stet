@@ -1,10 +1,12 @@
 // Reads several files of points as one scan, as though they were joined in order.
 import io
+import ./area { Area }
 import ./point_file { PointFile }
 import ./xyz { AxisOrder, BadLine, Block, Columns }
 
 pub type Scan {
   pub readonly files: List<PointFile>,
+  pub readonly area: Area? = none,  // what's to be thinned, though every line is read and checked
   pub readonly preamble: List<u8> = [],  // the comments and heading before the first point
   pub readonly first_line: List<u8>? = none,  // that point's line, or the bad one that's there
   axes: AxisOrder? = none,  // what its headings have to say, if the markers settle it
@@ -19,7 +21,7 @@ pub fn Piece.start(self) -> Size { @origin + @lines.start }
 pub fn Piece.size(self) -> Size { @lines.end - @lines.start }
 
 // There has to be a file, and they all have to have the same columns.
-pub fn Scan.of(take files: List<PointFile>) -> Scan {
+pub fn Scan.of(take files: List<PointFile>, area: Area? = none) -> Scan {
   var preamble = List<u8>(), opening_axes: AxisOrder? = none, first_line: List<u8>? = none
   for edit file in files {
     file.read_count()
@@ -31,12 +33,13 @@ pub fn Scan.of(take files: List<PointFile>) -> Scan {
     if first_line is none { first_line = line }
   }
 
-  Scan { files, preamble, first_line, opening_axes }
+  Scan { files, area, preamble, first_line, opening_axes }
 }
 
 pub fn Scan.columns(self) -> Columns? { @files[0].columns }
 
-// Returns this scan with its points read from `file`, which has them in another order.
+// Returns this scan with its points read from `file`, which has just those in the area, in another
+// order.
 pub fn Scan.reordered(self, take file: io.File) -> Scan {
   Scan { files: [PointFile.of(file, "the sorted scan", @columns())], preamble: @preamble }
 }

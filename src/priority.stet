@@ -1,4 +1,5 @@
 // Puts a scan's points in the order of one of its columns.
+import ./area { Area }
 import ./joined_scan { Scan }
 import ./runs { Runs }
 import ./xyz { Block, Column }
@@ -11,22 +12,25 @@ pub const usual_run_bytes = 4 * 1024 * 1024
 
 data Ranked { key: Int, row: Size }
 
-// Returns a sorted copy of the scan, in a temporary file in `folder`. Ties keep the scan's order.
+// Returns a sorted copy of the scan's area, in a temporary file in `folder`. Ties keep the scan's
+// order.
 pub fn sort(scan: Scan, priority: Priority, folder: Path, run_bytes: Size) -> Scan {
   unmerged = scan.fold(
     run_bytes,
     Runs.new(folder),
-    block => sorted_run(block, priority),
+    block => sorted_run(block, priority, scan.area),
     (edit all, take run) => all.add(run),
   )
 
   scan.reordered(unmerged.into_sorted_lines(runs.Limits {}))
 }
 
-fn sorted_run(block: Block, priority: Priority) -> List<u8> {
+fn sorted_run(block: Block, priority: Priority, area: Area?) -> List<u8> {
   var ranked = List<Ranked>()
   for at, row in block.rows {
+    // Even a point that's outside the area has to have a priority.
     key = key_of(block.number_in(row, priority.column), priority.direction)
+    if area is some(wanted) and not wanted.has(row.point) { continue }
     ranked.push(Ranked { key, row: at })
   }
 

@@ -1,6 +1,7 @@
 import io
 import system { FakeDisk }
-import ./point_file
+import ./point_file { BadInput }
+import ./xyz { BadLine }
 
 with Fs, Disk, FileInfo, FileControl = FakeDisk.new()
 
@@ -32,6 +33,20 @@ test "points are ordered by the column's value, and then as they were in the sca
   expected = lines.sorted_by(line => if direction is :lowest_first { line.0 } else { -line.0 })
   expect sorted.files[0].read_all().flat_map(block => block.text).utf8()
     == expected.map(line => line.1).join("")
+}
+
+test "points outside the area are left out, but each needs a priority" {
+  area = Area { west: 0, south: 0, east: 5_000_000_000, north: 0 }
+  lowest = Priority { column: 4, direction: :lowest_first }
+  io.save("scan", "1 0 0 7\n6 0 0 5\n5 0 0 6\n")
+  sorted = sort(Scan.of([point_file.open("scan", "scan")], area), lowest, ".", 10)
+  expect sorted.files[0].read_all().flat_map(block => block.text).utf8() == "5 0 0 6\n1 0 0 7\n"
+
+  io.save("bad", "1 0 0 7\n6 0 0\n")
+  expect sort(Scan.of([point_file.open("bad", "bad")], area), lowest, ".", 10) fails BadInput {
+    name: "bad",
+    line: BadLine { number: 2, problem: :no_priority },
+  }
 }
 
 test "keys are in the order of their values" (a: F64, b: F64) {

@@ -156,7 +156,7 @@ fn offer_scan(take initial: Thinner, scan: Scan) -> Thinner {
   scan.fold(
     usual_piece_bytes,
     initial,
-    (take block) => block,
+    (take block) => block.within(scan.area),
     (edit thinner, take block) => thinner.offer(block),
   )
 }

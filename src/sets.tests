@@ -1,5 +1,6 @@
 // The plain way gives the same sets as the quick one, so only these tests notice which is taken.
 import system { FakeDisk }
+import ./area { Area }
 
 fn disk_with_temp_folder() -> FakeDisk {
   var disk = FakeDisk.new()
@@ -62,4 +63,11 @@ test "so does one whose columns are chosen, with a heading on any line" {
 
 test "one that has a stray point doesn't" {
   expect not goes_quickly(scan_of(20, " ", "\n") + "0.000000001 0 0 0 0\n", "", each(orders))
+}
+
+test "the plain way is offered just the area's points, though the count is of them all" {
+  io.save("scan", "4\n-0.4 0 0\n0.2 0 0\n2 0 0\n2 1 0\n")
+  area = Area { west: 0, south: 0, east: 2 * metre, north: 0 }
+  thinner = offer_scan(Thinner.new(metre), Scan.of([point_file.open("scan", "scan")], area))
+  expect thinner.lines.utf8() == "0.2 0 0\n2 0 0\n"
 }

@@ -4,6 +4,7 @@ must only panic explicitly
 
 part chosen_columns, proofs/chosen_columns
 
+import ./area { Area }
 import ./decimal { Billionths, is_usual, usual_end, usual_value }
 import ./geometry { Point }
 
@@ -108,6 +109,13 @@ pub fn parse(take text: List<u8>, columns: Columns? = none) -> Block {
   }
 
   Block { text, rows, headings, line_count, columns }
+}
+
+// Leaves out the rows that are outside the area, if there is one.
+pub fn Block.within(take self, area: Area?) -> Block {
+  var block = self
+  if area is some(wanted) { block.rows.retain(row => wanted.has(row.point)) }
+  block
 }
 
 // Returns a row's line just as it was read, without its ending.
