@@ -29,6 +29,25 @@ pub fn is_within(a: Entry, b: Entry, gap: Gap) -> Bool {
   (p.x - q.x).pow(2) + (p.y - q.y).pow(2) + (p.z - q.z).pow(2) < gap * gap
 }
 
+// An area, by two opposite corners, whose heights don't matter.
+pub data Corners { a: Sample, b: Sample }
+
+// As it's written on the command line.
+pub fn Corners.text(self) -> Text {
+  (west, east) = (5_000_000 + min(@a.x, @b.x), 5_000_000 + max(@a.x, @b.x))
+  (south, north) = (54_000_000 + min(@a.y, @b.y), 54_000_000 + max(@a.y, @b.y))
+  "{west}e-1,{south}e-1,{east}e-1,{north}e-1"
+}
+
+// A point is inside unless both corners are on the same side of it.
+pub fn inside(scan: [Entry], corners: Corners) -> List<Entry> {
+  Corners { a, b } = corners
+  scan.filter(entry => {
+    Sample { x, y, .. } = entry.sample
+    (a.x - x) * (b.x - x) <= 0 and (a.y - y) * (b.y - y) <= 0
+  })
+}
+
 pub fn coarsest_first(gaps: [Gap]) -> List<Gap> { Set.of(gaps).keys().sorted().reversed() }
 
 // Returns the set for each gap. They have to be coarsest first.

@@ -1,7 +1,8 @@
-// Reads a scan's text once, on all cores, and keeps it packed in a spool, in priority order.
+// Reads a scan's text once, on all cores, and keeps its area packed in a spool, in priority order.
 import cores
 import io
 import ./chunks { Chunk, max_chunk_size }
+import ./cropping
 import ./joined_scan { Piece, Scan }
 import ./lattice { Bounds, Lattice, Place }
 import ./packing { DoesNotFit, Entries, Packing }
@@ -86,8 +87,8 @@ data Source {
   sizes: Sizes,
 }
 
-// Packs each piece and passes it to `store` with its number, on any core, and widens the bounds.
-// Fails if a file doesn't have as many points as it says.
+// Packs each piece, passes what's in the area to `store` with the piece's number, on any core, and
+// widens the bounds. Fails if a file doesn't have as many points as it says, inside or not.
 fn Source.map<R: Copy + Owned>(
   self,
   edit bounds: Bounds,
@@ -95,8 +96,10 @@ fn Source.map<R: Copy + Owned>(
 ) -> List<R> {
   var results = List<R>(), point_counts = List.filled(@scan.files.size, Size(0))
   runs = cores.map(List.filled_by(@pieces.size, n => n), n => {
-    entries = @pack(@pieces[n])
-    (@packing.lattice.bounds(entries.places), entries.places.size, store(n, entries))
+    var entries = @pack(@pieces[n])
+    point_count = entries.places.size
+    if @scan.area is some(area) { cropping.crop(edit entries, @packing.lattice, area) }
+    (@packing.lattice.bounds(entries.places), point_count, store(n, entries))
   })
 
   for n, (run_bounds, point_count, result) in take runs {

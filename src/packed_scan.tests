@@ -1,5 +1,6 @@
 import io
 import system { FakeDisk }
+import ./area { Area }
 import ./lattice { place_bytes }
 import ./point_file
 
@@ -47,4 +48,13 @@ test "each point is kept once and in order, whatever the sizes" (
 
 test "a scan that has a mistake doesn't fit" {
   expect packed("1 2 3\n" + each("1 2\n", "1 2 3\r4 5 6\n"), Sizes {}) fails DoesNotFit {}
+}
+
+test "with an area, just its points are kept and bounded, though the count is of them all" {
+  io.save("scan", "3\n-1 0 0\n2 1 5\n2 3 0\n")
+  area = Area { west: 0, south: 0, east: 2_000_000_000, north: 2_000_000_000 }
+  scan = read(Scan.of([point_file.open("scan", "scan")], area), [], none, ".", Sizes {})
+  places = places_of([xyz.parse(copy "2 1 5".bytes)], scan.lattice)
+  expect scan.entries() == [(places[0], 9)]
+  expect scan.bounds == scan.lattice.bounds(places)
 }

@@ -3,7 +3,8 @@ import sim
 import system { FakeDisk }
 import tasks
 import ./thinning { Thinner }
-import ./model { Gap, Sample }
+import ./area { Area }
+import ./model { Corners, Gap, Sample }
 import ./packing { DoesNotFit }
 import ./priority { Direction }
 import ./slabs
@@ -43,9 +44,10 @@ fn chosen(
   gaps: [Gap],
   sizes: Sizes,
   priority: Priority? = none,
+  area: Area? = none,
 ) -> List<Text> {
   io.save("scan", scan)
-  file = Scan.of([point_file.open("scan", "scan")])
+  file = Scan.of([point_file.open("scan", "scan")], area)
   choice = choose(
     file,
     [xyz.parse(copy markers.bytes)],
@@ -69,6 +71,7 @@ fn expect_models_sets(
   direction: Direction?,
   any_gaps: [Gap],
   sizes: Sizes,
+  corners: Corners? = none,
 ) {
   (markers, scan) = (model.entries(marked, "m"), model.entries(scanned, "s"))
   gaps = model.coarsest_first(any_gaps)
@@ -84,8 +87,10 @@ fn expect_models_sets(
     some(:highest_first) => -1
   }
 
-  ordered = scan.sorted_by(entry => sign * entry.sample.z)
-  expect chosen(model.text_of(markers), model.text_of(scan), gaps, sizes, priority)
+  area = Area.read(corners?.text() else "")
+  wanted = if corners is some(given) { model.inside(scan, given) } else { copy scan }
+  ordered = wanted.sorted_by(entry => sign * entry.sample.z)
+  expect chosen(model.text_of(markers), model.text_of(scan), gaps, sizes, priority, area)
     == model.sets(markers, ordered, gaps).map(set => model.text_of(set))
 }
 
@@ -106,6 +111,17 @@ test "so they are in the order of a column" (
   sizes: [Small; 6],
 ) {
   expect_models_sets(marked, scanned, direction, any_gaps, small_sizes(sizes))
+}
+
+test "so they are in an area, even one that has no points" (
+  marked: List<Sample>,
+  scanned: List<Sample>,
+  direction: Direction?,
+  any_gaps: List<Gap>,
+  sizes: [Small; 6],
+  corners: Corners,
+) {
+  expect_models_sets(marked, scanned, direction, any_gaps, small_sizes(sizes), corners)
 }
 
 // Sloping ground with some plants, written as a scanner writes it.
