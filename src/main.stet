@@ -3,6 +3,7 @@ import cli
 import error
 import io
 import system
+import ./area { Area }
 import ./decimal
 import ./geometry { Spacing }
 import ./joined_scan { Scan }
@@ -23,6 +24,7 @@ data Options {
   columns: Columns?,
   // those of the markers alone, which are then laid out like the scans' points
   marker_columns: Columns?,
+  area: Area?,  // thin just the scanned points that are inside these edges
   // favor the points with the highest number in this column
   highest_first: Column?,
   lowest_first: Column?,  // favor those with the lowest number in it
@@ -39,6 +41,7 @@ Options is cli.Cli {
   markers as "-m --markers FILE",
   columns as "--columns E,N,H",
   marker_columns as "--marker-columns E,N,H",
+  area as "--area WEST,SOUTH,EAST,NORTH",
   highest_first as "--highest-first COLUMN",
   lowest_first as "--lowest-first COLUMN"
 }
@@ -76,7 +79,7 @@ fn Options.open_scan(self) -> Scan {
     files.push(@open_scan_file(if word.text() == "-" { none } else { path }, word.text()))
   }
 
-  Scan.of(files)
+  Scan.of(files, @area)
 }
 
 fn Options.open_scan_file(self, path: Path?, name: Str) -> PointFile {
