@@ -24,6 +24,7 @@ pub fn Piece.size(self) -> Size { @lines.end - @lines.start }
 pub fn Scan.of(take files: List<PointFile>, area: Area? = none) -> Scan {
   var preamble = List<u8>(), opening_axes: AxisOrder? = none, first_line: List<u8>? = none
   for edit file in files {
+    if area is not none { file.use_for_area() }
     file.read_count()
     line = file.read_opening(remark => {
       if first_line is none { preamble.extend(concat([remark, "\n"])) }
@@ -49,7 +50,7 @@ pub fn Scan.follow(edit self, axes: AxisOrder?) { @axes = axes }
 
 // Returns what every heading says if they all agree, so far as that's known before they're read.
 pub fn Scan.expected_axes(self) -> AxisOrder? {
-  if @columns() is none { @axes else @opening_axes } else { xyz.east_north_up }
+  if @columns() is none and @area is none { @axes else @opening_axes } else { xyz.east_north_up }
 }
 
 // Each file is followed by a spare offset, for the LF that its last line may lack. Otherwise that

@@ -92,7 +92,10 @@ fn Options.open_scan_file(self, path: Path?, name: Str) -> PointFile {
 
 fn Options.read_markers(self) -> Markers {
   named = @markers else return Markers.empty()
-  file = point_file.open(named.path(), named.text(), @marker_columns else @columns)
+  var file = point_file.open(named.path(), named.text(), @marker_columns else @columns)
+
+  // Their heading may be all that shows the order of the scans' axes.
+  if @area is not none { file.use_for_area() }
   Markers.read(file, has_own_columns: @marker_columns is not none)
 }
 

@@ -676,6 +676,32 @@ test "the opening, the markers' layout and a cut go by points outside the area t
   })
 }
 
+const area_axes = "with --area, a heading has to be in the order x, y, z, unless columns are chosen"
+
+test "with an area, a heading that isn't x, y, z is refused, either way" with scenarios {
+  heading = each("northing easting height", "//Y,X,Z", "x z y")
+  (last, option) = each(("", ""), ("", "--lowest-first 3"), (stray, ""))
+  with_tool(() => {
+    write_file("scan.xyz", "{heading}\n1 1 0\n{last}")
+    write_file("later", "1\n50 50 0\n{heading}\n")
+    expect run_command("scan.xyz 1 --area 0,0,10,10 --out sets {option}")
+      == failure("scan.xyz:1: {area_axes}")
+    expect run_command("scan later 1 --area 0,0,10,10 --out sets {option}")
+      == failure("later:3: {area_axes}")
+    expect run_command("scan.xyz later 1 --out sets {option}").exit_code == 0
+  })
+}
+
+test "so is one in the markers, unless their columns are chosen" with scenarios {
+  command = "scan 1 --area 0,0,2,0 -m markers -o sets"
+  with_tool(() => {
+    write_file("markers", "y x z\n0 1 0\n")
+    expect run_command(command) == failure("markers:1: {area_axes}")
+    expect run_command("{command} --marker-columns 2,1,3").exit_code == 0
+    expect read_file("sets/spacing-1.xyz") == "1 0 0 0\n0 0 0 a\n2 0 0 c\n"
+  })
+}
+
 test "a marker outside the area stays, and crowds the points inside, either way" with scenarios {
   (markers, last) = ("0.5 0 0 near\n900 900 0 far\n", each("", stray))
   with_tool(() => {

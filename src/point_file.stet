@@ -16,6 +16,7 @@ pub type PointFile {
   file: io.File,
   opened_as: io.Stat,
   count: Count? = none,
+  is_for_area: Bool = false,
 }
 
 // A first line that says how many points follow. It's kept as text, since it may not fit an Int.
@@ -60,6 +61,10 @@ pub fn PointFile.read_count(edit self) {
   if line.size + Int(line.last() != '\n') > max_line_bytes { return }
   if xyz.count_in(line) is some(digits) { @count = Count { digits, line_end: line.size } }
 }
+
+// Makes its headings have to say x, y, z. Under any other, an area would be cut from the wrong
+// columns.
+pub fn PointFile.use_for_area(edit self) { @is_for_area = true }
 
 pub fn PointFile.check_count(self, found: Size) {
   if @count is some(count) and count.digits.parse_digits(10) != found {
@@ -140,6 +145,10 @@ pub fn PointFile.fold<S: Owned, R: Copy + Owned>(
     (edit progress, take outcome) => match take outcome {
       :prepared(prepared, line_count, point_count, headings) => {
         for Heading { line_number, axes } in headings {
+          if @is_for_area and axes != xyz.east_north_up {
+            fail @bad_line(progress.line_count + line_number, :area_axes)
+          }
+
           if progress.axes is none { progress.axes = axes }
           if progress.axes != axes {
             fail @bad_line(progress.line_count + line_number, :other_axes)

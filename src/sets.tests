@@ -73,7 +73,7 @@ test "the plain way is offered just the area's points, though the count is of th
 }
 
 test "a scan goes the quick way whatever its area has, even nothing" {
-  io.save("scan", "20\n" + scan_of(20, " ", "\n"))
+  io.save("scan", "20\n" + scan_of(20, " ", "\n") + "x y z\n")
   area = Area.read(each("512000,5412000,512000.3,5412001", "0,0,1,1", "-4e9,-4e9,4e9,4e9"))
   scan = Scan.of([point_file.open("scan", "scan")], area)
   expect area is not none and choose_quickly(scan, [], [metre], each(orders)) is not none
