@@ -2,7 +2,7 @@
 must only panic explicitly
 
 import ./area { Area }
-import ./lattice { Lattice, Place, step_of }
+import ./lattice { Bounds, Lattice, Place, step_of }
 import ./packing { Entries }
 
 // The first and last positions that are inside an area. They may be beyond the lattice's own, and
@@ -24,10 +24,21 @@ inline fn Frame.has(self, place: Place, lattice: Lattice) -> Bool {
   (@west <= x) & (x <= @east) & (@south <= y) & (y <= @north)
 }
 
-pub fn crop(edit entries: Entries, lattice: Lattice, area: Area) {
+fn Frame.covers(self, bounds: Bounds) -> Bool {
+  @west <= bounds.low[0]
+    and bounds.high[0] <= @east
+    and @south <= bounds.low[1]
+    and bounds.high[1] <= @north
+}
+
+// Returns the bounds of what's left.
+pub fn crop(edit entries: Entries, lattice: Lattice, area: Area) -> Bounds {
   require entries.places.size == entries.tags.size
 
-  frame = Frame.of(area, lattice)
+  // Without this, an area that has the whole site would be slower than none.
+  (frame, bounds) = (Frame.of(area, lattice), lattice.bounds(entries.places))
+  if frame.covers(bounds) { return bounds }
+
   var kept = 0
   for at in 0..entries.places.size {
     place = entries.places[at]
@@ -37,4 +48,5 @@ pub fn crop(edit entries: Entries, lattice: Lattice, area: Area) {
 
   entries.places.truncate(kept)
   entries.tags.truncate(kept)
+  lattice.bounds(entries.places)
 }

@@ -14,10 +14,11 @@ fn expect_cropped(points: [Point], area: Area) {
   lattice = Lattice.around(points) else return
   places = points.filter_map(point => lattice.place_of(point))
   var entries = Entries { places, tags: List.filled_by(points.size, n => u64(n)) }
-  crop(edit entries, lattice, area)
+  bounds = crop(edit entries, lattice, area)
 
   tags = List.filled_by(points.size, n => u64(n)).filter(n => area.has(points[Int(n)]))
   expect entries == Entries { places: tags.map(n => places[Int(n)]), tags }
+  expect bounds == lattice.bounds(entries.places)
 }
 
 test "just the entries inside are kept, with their tags, even if an edge is between steps" (

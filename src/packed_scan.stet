@@ -98,8 +98,12 @@ fn Source.map<R: Copy + Owned>(
   runs = cores.map(List.filled_by(@pieces.size, n => n), n => {
     var entries = @pack(@pieces[n])
     point_count = entries.places.size
-    if @scan.area is some(area) { cropping.crop(edit entries, @packing.lattice, area) }
-    (@packing.lattice.bounds(entries.places), point_count, store(n, entries))
+    run_bounds = match @scan.area {
+      some(area) => cropping.crop(edit entries, @packing.lattice, area)
+      none => @packing.lattice.bounds(entries.places)
+    }
+
+    (run_bounds, point_count, store(n, entries))
   })
 
   for n, (run_bounds, point_count, result) in take runs {
