@@ -33,6 +33,12 @@ fn edge_in(word: Str) -> Billionths? {
 }
 
 // The edges are inside, and height doesn't matter.
+pub spec fn is_inside(easting: Int, northing: Int, area: Area) -> Bool {
+  not (easting < area.west or easting > area.east or northing < area.south or northing > area.north)
+}
+
 pub inline fn Area.has(self, point: Point) -> Bool {
+  claim result == is_inside(point.x, point.y, self)
+
   @west <= point.x <= @east and @south <= point.y <= @north
 }

@@ -1,7 +1,8 @@
 // Leaves out the packed lines that are outside an area, without unpacking them.
 must only panic explicitly
 
-import ./area { Area }
+import ./area { Area, is_inside }
+import ./geometry { Point }
 import ./lattice { Bounds, Lattice, Place, step_of }
 import ./packing { Entries }
 
@@ -9,7 +10,39 @@ import ./packing { Entries }
 // if the area is between two steps, the first is after the last.
 data Frame { west: Int, south: Int, east: Int, north: Int }
 
+spec fn coordinate_of(place: Place, lattice: Lattice, axis: Int) -> Int {
+  require 0 <= axis < 3
+
+  (lattice.axes[axis].corner + lattice.axes[axis].position(place)) * step_of(lattice.decimals)
+}
+
+pub spec fn is_place_inside(place: Place, lattice: Lattice, area: Area) -> Bool {
+  opaque
+  is_inside(coordinate_of(place, lattice, 0), coordinate_of(place, lattice, 1), area)
+}
+
+// A place is inside just when its point is.
+pub proof fn places_are_inside_as_points_are(
+  lattice: Lattice,
+  area: Area,
+  place: Place,
+  point: Point,
+) {
+  require lattice.is_at(place, point)
+
+  claim is_place_inside(place, lattice, area) == area.has(point)
+}
+
+// Where the places that are inside are in the list.
+pub spec fn indexes_inside(places: [Place], lattice: Lattice, area: Area) -> [Int] {
+  range_list(0, places.size).filter(at => is_place_inside(places[at], lattice, area))
+}
+
 fn Frame.of(area: Area, lattice: Lattice) -> Frame {
+  claim every place: Place {
+    result.has(place, lattice) == is_place_inside(place, lattice, area)
+  }
+
   step = step_of(lattice.decimals)
   Frame {
     west: area.west.ceil_div(step) - lattice.axes[0].corner,
@@ -34,6 +67,10 @@ fn Frame.covers(self, bounds: Bounds) -> Bool {
 // Returns the bounds of what's left.
 pub fn crop(edit entries: Entries, lattice: Lattice, area: Area) -> Bounds {
   require entries.places.size == entries.tags.size
+  spec inside = indexes_inside(old entries.places, lattice, area)
+  claim entries.places == inside.map(at => (old entries.places)[at])
+  claim entries.tags == inside.map(at => (old entries.tags)[at])
+  claim result.has_all(entries.places, lattice)
 
   // Without this, an area that has the whole site would be slower than none.
   (frame, bounds) = (Frame.of(area, lattice), lattice.bounds(entries.places))

@@ -2,6 +2,7 @@
 // built. Each way through a scan is proved to accept what `accepted` does.
 part proofs/rules
 
+import ./area { Area, is_inside }
 import ./geometry { Point, Spacing, any_is_close, is_close }
 import ./lattice { Lattice, Place }
 import ./xyz { Row }
@@ -91,6 +92,61 @@ pub proof fn sets_invent_nothing(markers: [Row], scan: [Row], spacings: [Spacing
       finest,
     )
   }
+}
+
+// With an area, these rows are thinned in place of the scan's. Markers are never left out.
+pub spec fn rows_in(scan: [Row], area: Area) -> [Row] {
+  scan.filter(row => is_inside(row.point.x, row.point.y, area))
+}
+
+// Every scanned point inside the area is retained, or is too close to a point that is.
+pub proof fn areas_have_no_holes(
+  markers: [Row],
+  scan: [Row],
+  area: Area,
+  coarser: [Spacing],
+  spacing: Spacing,
+  scanned: Row,
+) {
+  require scan.has(scanned), area.has(scanned.point)
+
+  claim any row in set_of(markers, rows_in(scan, area), coarser + [spacing]) {
+    is_close(row.point, scanned.point, spacing)
+  }
+
+  if rows_in(scan, area).find(scanned) is some(at) {
+    sets_have_no_holes(markers, rows_in(scan, area), coarser, spacing, at)
+  }
+}
+
+// A scanned point outside the area is in no set, and the sets are the same without it.
+pub proof fn outside_points_take_no_place(
+  markers: [Row],
+  before: [Row],
+  outside: Row,
+  after: [Row],
+  area: Area,
+  spacings: [Spacing],
+) {
+  require not area.has(outside.point)
+
+  spec set = set_of(markers, rows_in(before + [outside] + after, area), spacings)
+  claim markers.has(outside) or not set.has(outside)
+  claim set == set_of(markers, rows_in(before + after, area), spacings)
+
+  sets_invent_nothing(markers, rows_in(before + after, area), spacings)
+}
+
+// An area that takes in everything gives the same sets as no area.
+pub proof fn whole_area_changes_nothing(
+  markers: [Row],
+  scan: [Row],
+  area: Area,
+  spacings: [Spacing],
+) {
+  require every row in scan { area.has(row.point) }
+
+  claim set_of(markers, rows_in(scan, area), spacings) == set_of(markers, scan, spacings)
 }
 
 // It makes no difference where a scan is cut into blocks or chunks.

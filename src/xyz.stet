@@ -7,6 +7,7 @@ part chosen_columns, proofs/chosen_columns
 import ./area { Area }
 import ./decimal { Billionths, is_usual, usual_end, usual_value }
 import ./geometry { Point }
+import ./rules
 
 // With its LF, even if that's missing. Without a limit, a scan that has no LFs would be held whole.
 pub const max_line_bytes = 1 << 20
@@ -114,6 +115,9 @@ pub fn parse(take text: List<u8>, columns: Columns? = none) -> Block {
 
 // Leaves out the rows that are outside the area, if there is one.
 pub fn Block.within(take self, area: Area?) -> Block {
+  claim result.text == @text
+  claim result.rows == if area is some(wanted) { rules.rows_in(@rows, wanted) } else { @rows }
+
   var block = self
   if area is some(wanted) { block.rows.retain(row => wanted.has(row.point)) }
   block
