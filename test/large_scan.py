@@ -44,7 +44,7 @@ def text_of(points):
 
 
 def check(scan, options, expected, cores=None, later_scans=()):
-    folder = Path(f"{scan}-sets{len(options)}-{cores}")
+    folder = Path(f"{scan}-sets{''.join(options)}-{cores}")
     command = [os.environ["PROGRAM"], scan, *later_scans, *SPACINGS]
     command += ["-m", "markers", "-o", folder, *options]
     limit = {"STET_CORES": str(cores)} if cores else {}
@@ -77,6 +77,15 @@ brightest_first = list(expected_sets(markers, sorted(scan, key=lambda point: -po
 for name in "once", "repeated", "unpackable":
     check(name, [], in_file_order)
     check(name, ["--highest-first", "4"], brightest_first)
+
+# One of this area's edges is between two millimetres, and only some of the markers are inside it.
+area = ["--area", "512002.5,5412003.0005,512014,5412030"]
+inside = [p for p in scan if 512_002_500 <= p[0][0] <= 512_014_000 and p[0][1] > 5_412_003_000]
+brightest_inside = sorted(inside, key=lambda point: -point[1])
+for order, points in ([], inside), (["--highest-first", "4"], brightest_inside):
+    expected = list(expected_sets(markers, points))
+    for name in "repeated", "unpackable":
+        check(name, area + order, expected)
 
 for cores in 1, 3:
     check("once", [], in_file_order, cores)

@@ -62,11 +62,22 @@ def any_case():
     return spacings, points
 
 
+def any_area(points):
+    """Returns its edges in billionths. Most are on a point, or a billionth to one side of it."""
+    def any_edges(axis):
+        edges = [point[0][axis] + random.choice([0, 0, 1, -1]) for point in points]
+        chosen = random.choices([-LIMIT, 0, LIMIT, *edges], k=2)
+        return sorted(min(max(edge, -LIMIT), LIMIT) for edge in chosen)
+
+    (west, east), (south, north) = any_edges(0), any_edges(1)
+    return west, south, east, north
+
+
 def is_close(a, b, spacing):
     return sum((p - q) ** 2 for p, q in zip(a[0], b[0])) < spacing**2
 
 
-def check(case):
+def check(case, has_area):
     random.seed(case)
     spacings, points = any_case()
     split = random.choice([0, 0, 1, 3, len(points)])
@@ -79,21 +90,28 @@ def check(case):
     Path("markers").write_bytes(text_of(kept, ending))
     Path("scan").write_bytes(text_of(scan, ending))
     names = [written(spacing, 9).rstrip("0").rstrip(".") for spacing in spacings]
-    command = [os.environ["PROGRAM"], "scan", *names, "-m", "markers", "-o", f"sets{case}"]
+    folder = f"sets{case}-{has_area}"
+    command = [os.environ["PROGRAM"], "scan", *names, "-m", "markers", "-o", folder]
     if random.random() < 0.6:
         column, sign = random.randint(1, 5), random.choice([1, -1])
         command += ["--lowest-first" if sign == 1 else "--highest-first", str(column)]
         scan.sort(key=lambda point: sign * float(point[1][column - 1]))
 
     cores = {"STET_CORES": str(random.randint(1, 4))}
+    if has_area:
+        west, south, east, north = area = any_area(points)
+        command += ["--area", ",".join(written(edge, 9) for edge in area)]
+        scan = [row for row in scan if west <= row[0][0] <= east and south <= row[0][1] <= north]
+
     subprocess.run(command, check=True, stdout=subprocess.DEVNULL, env=os.environ | cores)
     for name, spacing in zip(names, spacings):
         for point in scan:
             if not any(is_close(point, other, spacing) for other in kept):
                 kept.append(point)
-        saved = Path(f"sets{case}/spacing-{name}.xyz").read_bytes()
-        assert saved == text_of(kept, "\n"), f"case {case} differs at {name}"
+        saved = Path(f"{folder}/spacing-{name}.xyz").read_bytes()
+        assert saved == text_of(kept, "\n"), f"{folder} differs at {name}"
 
 
 for case in range(CASES):
-    check(case)
+    check(case, has_area=False)
+    check(case, has_area=True)

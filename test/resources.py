@@ -10,6 +10,7 @@ from pathlib import Path
 
 SPACINGS = ["8", "6", "4", "3", "2", "1.5", "1", "0.5"]
 ORDERS = [[], ["--highest-first", "4"], ["--lowest-first", "5"]]
+AREA = ["--area", "512005,5412005,512025,5412030"]
 POINTS = 50_000
 FEW_COPIES, MANY_COPIES = 30, 130
 
@@ -110,4 +111,6 @@ check_damaged_scans()
 for check in check_passes, check_memory:
     check("quick", "", ORDERS)
     check("plain", STRAY, ORDERS[:2])
+    check("quick", "", [AREA + order for order in ORDERS[:2]])
+check_memory("plain", STRAY, [AREA + order for order in ORDERS[:2]])
 check_many_files()
