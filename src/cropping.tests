@@ -1,4 +1,3 @@
-import arrays
 import ./decimal
 import ./geometry { Point }
 
@@ -25,7 +24,8 @@ test "just the entries inside are kept, with their tags, even if an edge is betw
   given: List<(Small, Small)>,
   edges: [(Small, Nudge); 4],
 ) {
-  [a, b, c, d] = arrays.map(edges, ((steps, nudge)) => steps * millimetre + nudge)
+  [a, b, c, d] =
+    edges.map(((steps, nudge)) => steps * millimetre + nudge) else panic("there are four")
   expect_cropped(
     given.map(((x, y)) => Point { x: x * millimetre, y: y * millimetre, z: millimetre }),
     Area { west: min(a, b), south: min(c, d), east: max(a, b), north: max(c, d) },
