@@ -57,10 +57,28 @@ Here each station has a PTS file, and the control has a number, a northing, an e
   number of columns of the scans' first point, and with `0` in every column but the coordinates'. Without
   it they're copied whole. Scans' lines always are, so scans whose layouts differ give a mixed set.
 
+## Just an area
+`--area WEST,SOUTH,EAST,NORTH` thins only the scanned points inside those edges, or on them, at any height:
+
+    $ tmp/thin tmp/station*.pts 0.5 --area 512290.1,5412180,512300,5412190 --out tmp/footing
+    spacing-0.5.xyz: 2 points
+    $ cat tmp/footing/spacing-0.5.xyz
+    512290.2 5412189.0 84.1 19
+    512291.0 5412189.0 84.2 20
+
+- **Points outside** are left out before thinning, so they take no point's place. Their lines are still
+  checked and counted. An area that has no points is no error.
+- **Markers all stay,** even those outside, and one that's just outside still displaces the scanned
+  points that are too close to it. To leave one out, take it out of the markers' file or comment it out.
+- **The easting and northing** are the chosen columns, or else the first two. So a heading that isn't in
+  the order x, y, z is refused, in a scan or the markers. Choose such files' columns, as in
+  `--columns 2,1,3`.
+
 ## What it can't tell
 **Chosen columns.** Only a heading can show that the choice is wrong. A line that begins with `#` or
-`//`, blanks aside, is a comment even if that's a point's name. Between blanks, an unquoted `CP 1` is two
-columns, and an unquoted comma or semicolon becomes the line's separator.
+`//`, blanks aside, is a comment even if that's a point's name, so quote such a name, as `"#12"`.
+Between blanks, an unquoted `CP 1` is two columns, and an unquoted comma or semicolon becomes the line's
+separator.
 
 **Columns that aren't chosen.** The coordinates have to be the first three. What's between x and y
 separates the whole line's columns. If that's a tab, each tab ends a column and a space never does, so
@@ -72,8 +90,8 @@ coordinate or a priority can't be quoted or empty. NOTES.md has the exact rules.
   comment such as `#,X,Y,Z` or `//Id,X,Y,Z`. Under any other comment, or none, they're taken for x.
 - `X,,Y,Z` and `#→X→Y→Z`, where `→` is a tab, are skipped. The numbers in their unnamed column are taken
   for a coordinate, with no warning.
-- Axes in another order are noticed only if two headings disagree, or if one isn't x, y, z when the
-  markers' columns are chosen.
+- Axes in another order are noticed only if two headings disagree, or if one isn't x, y, z when there's
+  an area or the markers' columns are chosen. With no heading, an area is cut from the first two columns.
 
 **A scan that's cut short.** If its last line has a point and no LF, that point is accepted, though its
 last number may have lost digits. A run that succeeds then says on standard error:
@@ -116,6 +134,11 @@ As twelve PTS files, such a scan takes about as long. With point numbers first i
 longer. A line with chosen columns is read about three times as slowly if its numbers are padded or end
 past its 64th byte, or if there are quotes before them other than a pair around a plain first column.
 
+With `--area`, every line is still read, and memory follows the area's sets. On a site of 50 million
+points at a spacing of 0.02, a 50 m by 40 m area took 0.7 s and 50 MB, and the whole site 9 s and 3 GB.
+An area that has nearly every point takes about as long as none. A stray point means the plain way even if
+it's outside.
+
 ## What's proved, and what's tested
 The proofs cover what happens in memory: reading points, measuring, and choosing which to keep. Moving
 them to and from the disk, and so putting them in priority order, is only tested. Nothing is proved
@@ -127,16 +150,22 @@ spacing first. Sets that are made by it are proved to keep the promises:
 - Every point of the scan is retained, or is closer than the spacing to a retained one that's a marker,
   is in a coarser set, or is ahead of it.
 - Each set begins with all the markers and with every coarser set, and has no point that's invented.
+- With an area, the rule is given just the scanned points inside. Each of those is then retained, or is
+  closer than the spacing to a point in the set. One outside is in no set and changes none, and an area
+  that takes in everything gives the same sets as no area.
 
 **The plain way** is proved to follow that rule for each block of rows that it's offered. It adds just
 the accepted rows' lines, unaltered, and never changes an earlier one. That includes that its test of
 distance is exact, and that its hash finds a point just when it holds one that's too close.
+Cropping a block is proved to leave just its rows that are inside the area, in order.
 
 **The quick way:**
 - The vector reader gives the same points and line offsets as the plain reader, in order, for any
   whole lines and columns. Or else it gives up, as it does on a line whose point the plain reader refuses.
 - A packed point is exactly the point, and the distance between two is exact, even for a spacing that
   has more decimals than the scan.
+- Cropping a list of packed points leaves just those inside the area, in order and each with its own
+  line's offset and rank, even if an edge has more decimals than the scan.
 - The sieve picks exactly the points that the rule does, for any size of batch and number of cores, and
   never takes one back. That includes the cells that are searched, the rounding margins and the wrapped
   distances. It's proved for points within the bounds that the sieve is given. The bounds of one list
@@ -167,6 +196,9 @@ stops if its coordinates can't be found or have moved. The rest of its layout is
 - That splitting a scan into files, or moving its columns and naming them, changes neither which points
   are kept nor their order, and that counts are checked. The sets of 1,000 small sites, and of twelve
   large files, are compared with separate Python versions' too.
+- That an area's four numbers are read in order, that every piece of the scan is cropped to it, and that
+  lines outside it are checked and counted. So is leaving points out as the plain way sorts them. The
+  model, the 9.6 million points and the 1,000 small scans are each tried with an area too.
 - Reading a priority and sorting by it, though the plain way's keys are proved to be in the order of
   their values. That includes finding its column, past empty or quoted ones. Reading other ways to write
   a point, which lines are skipped or refused, that headings agree, and the warning of a cut.
@@ -176,6 +208,6 @@ stops if its coordinates can't be found or have moved. The rest of its layout is
   gave up would pass the proofs.
 - That memory follows the output: a scan of 6.5 million points has to take under 3 bytes more for each
   extra point than one of 1.5 million with the same sets, either way, on one core. So do 13 files
-  with chosen columns beside 3, the quick way. A damaged scan has to be refused without being held. The
-  times above were measured by hand.
+  with chosen columns beside 3, the quick way, and scans with an area, either way. A damaged scan has to
+  be refused without being held. The times above were measured by hand.
 - That a kill, a power cut, a failing disk or a second run never leaves a partial or mixed folder.
