@@ -140,59 +140,53 @@ An area that has nearly every point takes about as long as none. A stray point m
 it's outside.
 
 ## What's proved, and what's tested
-The proofs cover what happens in memory: reading points, measuring, and choosing which to keep. Moving
-them to and from the disk, and so putting them in priority order, is only tested. Nothing is proved
-about time or memory, or even that a run ends.
+The rule for choosing points is proved, and so are the steps that apply it. The code that joins those
+steps into a run is only tested: it reads the files, puts the points in priority order, hands each step
+its points, and saves the sets. Nothing is proved about time or memory, or even that a run ends.
 
-**The rule** (src/rules.stet) is to take each point in turn unless a retained one is too close, coarsest
-spacing first. Sets that are made by it are proved to keep the promises:
+**The rule** (src/rules.stet) is to start with the markers, and then take each scanned point in turn
+unless a retained one is too close, coarsest spacing first. Sets that are made by it are proved to keep
+the promises:
 - No two points are closer than the spacing, unless both are markers.
-- Every point of the scan is retained, or is closer than the spacing to a retained one that's a marker,
-  is in a coarser set, or is ahead of it.
+- Every scanned point is retained, or is closer than the spacing to a retained one that's a marker, is
+  in a coarser set, or is ahead of it in priority.
 - Each set begins with all the markers and with every coarser set, and has no point that's invented.
-- With an area, the rule is given just the scanned points inside. Each of those is then retained, or is
-  closer than the spacing to a point in the set. One outside is in no set and changes none, and an area
-  that takes in everything gives the same sets as no area.
+- With an area, those hold for the scanned points inside. A scanned point outside is in no set and
+  changes none, but markers outside stay. An area that takes in everything gives the same sets as no area.
 
-**The plain way** is proved to follow that rule for each block of rows that it's offered. It adds just
-the accepted rows' lines, unaltered, and never changes an earlier one. That includes that its test of
-distance is exact, and that its hash finds a point just when it holds one that's too close.
-Cropping a block is proved to leave just its rows that are inside the area, in order.
+**Choosing points** is proved for each piece of the scan, the quick way and the plain way:
+- Given the points that are retained so far, each picks exactly those that the rule does, on any number of
+  cores, and never takes one back. The quick way also has to be given a box that holds all the points.
+- Distances are exact to nine places, and the quick way's packing of a point into 64 bits loses nothing.
+- Cropping a piece to an area leaves just its points that are inside, in order.
+- The last two hold even if a spacing or an edge has more decimals than the scan.
+- The plain way copies just the chosen points' lines, unaltered.
 
-**The quick way:**
-- The vector reader gives the same points and line offsets as the plain reader, in order, for any
-  whole lines and columns. Or else it gives up, as it does on a line whose point the plain reader refuses.
-- A packed point is exactly the point, and the distance between two is exact, even for a spacing that
-  has more decimals than the scan.
-- Cropping a list of packed points leaves just those inside the area, in order and each with its own
-  line's offset and rank, even if an edge has more decimals than the scan.
-- The sieve picks exactly the points that the rule does, for any size of batch and number of cores, and
-  never takes one back. That includes the cells that are searched, the rounding margins and the wrapped
-  distances. It's proved for points within the bounds that the sieve is given. The bounds of one list
-  are proved to hold it, but gathering them over the whole scan is only tested.
+**Reading a line** is proved in part:
+- It stops just after the line's ending, and keeps all but that ending and any byte-order mark.
+- An ordinary number, which has one to eight digits before its point and no plus sign or exponent, is
+  read as it's spelled, rounded to nine places.
+- X, y and z are the right columns' numbers, if they're ordinary and the line is simple and has an ending.
+  - Without chosen columns, a simple line starts with x, and has no padding or empty column from there to
+    the start of its fourth.
+  - With them, it starts with a visible ASCII character other than `#` or `/`. Its coordinates aren't
+    padded, and the only quotes before them are a pair around a first column that has no separator. If
+    blanks separate its columns, they're single spaces, with no comma, semicolon or control character.
+- The quick way's reader finds the same points on the same lines as the plain way's, however they're
+  written, or else gives up. It never accepts a point that the plain way can't read.
 
-**Both ways:**
-- Reading a line stops just after its ending, and what's kept of it is all but that ending and any
-  byte-order mark.
-- A coordinate with one to eight digits before its point, and no plus sign or exponent, is read as the
-  number that it spells, rounded to nine places. That x, y and z are the line's first three numbers is
-  proved where they're such numbers, start the line and have just one character between them.
-- With chosen columns, they're proved to be those columns' numbers where each has just such a number,
-  and the line is plain. It has to start with a visible ASCII character other than `#` or `/`, and up to
-  the last of them have no quotes but a pair around a first column that has no separator. If blanks
-  separate its columns, they have to be single spaces, with no comma, semicolon or control character.
-- Reading a line, packing it, measuring and thinning can't crash. A few things are checked as it runs
-  instead, and would stop it: that a set has under 2^32 points, that a point is within the bounds, that
-  a row is from its block, and the sizes, offsets and spacings that unproved code passes in.
+**Reading a line, packing it, measuring and thinning can't crash,** except that they stop the run if a set
+reaches 2^32 points, or if the code that joins them passes in a wrong point, size, offset or spacing.
 
 **Checked on every run:** a marker that's laid out anew is read back by the scans' columns, and the run
 stops if its coordinates can't be found or have moved. The rest of its layout is only tested.
 
 **Only tested:**
-- That the files are cut into whole lines, that each way is given every line once for each spacing, in
-  priority order, and that the chosen lines are fetched, counted and saved. That code could also crash.
-  The sets are compared with a slow model's on generated scans, and with separate Python versions' on
-  9.6 million points and on 1,000 small scans at the ends of every range, on one to four cores.
+- That a whole run follows the rule. Each spacing has to start from the markers and the coarser set, and
+  be given every line once, in priority order. The quick way has to find its box, and the chosen lines
+  have to be fetched, counted and saved. That code could also crash. The sets are compared with a slow
+  model's on generated scans, and with separate Python versions' on 9.6 million points and on 1,000 small
+  scans at the ends of every range, on one to four cores.
 - That splitting a scan into files, or moving its columns and naming them, changes neither which points
   are kept nor their order, and that counts are checked. The sets of 1,000 small sites, and of twelve
   large files, are compared with separate Python versions' too.
@@ -204,8 +198,8 @@ stops if its coordinates can't be found or have moved. The rest of its layout is
   a point, which lines are skipped or refused, that headings agree, and the warning of a cut.
 - That a point's line is what's copied by the quick way, which reads it again, and that a scan which
   changes meanwhile is refused.
-- That ordinary scans go the quick way, and ordinary lines through the vector code. Code that always
-  gave up would pass the proofs.
+- That ordinary scans go the quick way, and that it reads ordinary lines at full speed. A quick way that
+  always gave up would pass the proofs.
 - That memory follows the output: a scan of 6.5 million points has to take under 3 bytes more for each
   extra point than one of 1.5 million with the same sets, either way, on one core. So do 13 files
   with chosen columns beside 3, the quick way, and scans with an area, either way. A damaged scan has to
