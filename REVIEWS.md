@@ -65,3 +65,71 @@ README.md or NOTES.md allows each of these. Each was tried, and exits with 0 and
 - Pipes, links, odd file names, the same scan twice, and sets fed back in as a scan and as markers.
 - A scan that's extended, cut, overwritten or replaced during a run, an output folder that appears during
   one, two runs at once, and a kill. A full disk and a power cut weren't tried.
+
+## 2027-01-09, a second look
+This one looked where the review above didn't. It found no wrong set or lost data beyond the documented
+gaps. One kind of run takes minutes, and one message misleads. The two bugs above weren't tried again.
+
+### Bugs
+**1. With many markers under a tall scan, the quick way takes minutes, and 14 times as long as the plain way.**
+
+    floors() { awk -v n=$1 -v f=$2 -v seed=$3 'BEGIN { srand(seed); while (n--)
+      printf "%.3f %.3f %.3f\n", 512000+rand()*20, 5412000+rand()*20, 84+int(rand()*f)*3+rand()*.02 }'; }
+    floors 1000000 1 1 > slab; floors 10000000 10 2 > building
+    thin building 5 1 -m slab -o quick
+    echo '0.000000001 0 0' > stray; thin building stray 5 1 -m slab -o plain
+
+That's a building of ten floors, whose ground slab is kept in full, as when an area's fine set is given
+as the markers. The stray point only makes the second run go the plain way.
+- Right: seconds. README.md takes markers to be few, but its measure of that is these same numbers, a
+  million in a 20 m square and a scan of 10 million, and it gives 3 s the quick way and 70 s the plain way.
+  It does say that's at a spacing of 50, which took 0.2 s here.
+- Seen: 444 s the quick way, on four cores, and 31 s the plain way. The sets agree, apart from the stray
+  point. The quick way took 0.2 s with no markers, 4.6 s with the slab's first 10,000, and 40 s with its
+  first 100,000. Each is one run. Flat ground 100 m across took under 2 s with a million.
+
+**2. After a full disk, a run that succeeds can say that writes may be lost.**
+
+    echo '0 0 0' > scan
+    strace -f -o /dev/null -e inject=fsync:error=ENOSPC:when=2 thin scan 1 -o sets
+
+That's a disk that says it's full only when a set is synced, as a network disk may, and then has room.
+- Right: the sets, and nothing on standard error. NOTES.md says that without room such a run is only
+  slower, "and nothing is said, even if that's the output's disk too".
+- Seen: the right sets and exit code 0, but also `A file failed to close as it was dropped, so its last
+  writes may be lost. To handle that, call Disk.close. (said once an hour)`.
+
+### For the owner to decide
+README.md or NOTES.md allows each of these, and none is in the list above. The first five exit with 0 and
+no warning.
+1. **Markers can be put in with their axes swapped.** A PTS scan has no heading, so control under
+   `Northing,Easting,Elevation` is taken as it stands, unless there's an area or columns are chosen. The
+   marker `5412189.0,512286.1,84.0` lands 6,900 km from the site, and the scanned `512286.0 5412189.0 84.0`
+   stays beside its true place. That set also mixes commas and spaces.
+2. **An empty scan or markers' file goes unnoticed.** A station whose copy failed and left 0 bytes is a
+   hole in the sets, and an empty markers' file gives sets with no markers. A pipe that gave nothing is the same.
+3. **Headings that disagree after z aren't noticed.** With `X,Y,Z,Intensity` in one scan and
+   `X,Y,Z,Time,Intensity` in the next, `--highest-first 4` ranks times against intensities, and the set
+   has the second file's lines under the first heading.
+4. **A wrong choice of columns passes under a comment that shows it.** With `--columns 1,2,3` under
+   `#Point,Easting,Northing,Elevation`, the points' numbers are the eastings.
+5. **A scan whose names all begin with `#` is copied unthinned.** With `--columns 2,3,4`, the lines
+   `#1,0,0,0` and `#2,0.1,0,0` are opening comments, so each set has them all. The summary says 0 points.
+6. **Ctrl-C counts as a kill,** and leaves the hidden `.partial-tree-of-FOLDER`. Only another run to the
+   same folder removes it.
+
+### What was tried
+- A full disk, a quota and a failing disk, by having strace fail one system call at a time, or every write
+  from some point on. That was for both ways, with a priority, and from a pipe. The folder was always whole
+  or missing. If the last sync fails, the sets are there, with exit code 1 and "it may or may not have been
+  done". A real full disk and a power cut still weren't tried.
+- A set of 5 GB, both ways, from a pipe, and with a priority. The ways agreed byte for byte.
+- Eight columns of priorities on 8 million points, in both directions, against `sort -s` and a run in the
+  order of the lines. They included one value on nearly every line, rising times, a long tail and `-0.0`.
+- About 2,500 runs on regular grids of a million points: flat, sloping, upright and solid. These were only
+  timed, and none took over 0.5 s. Also 491 spacings at once, 256 cores, and valgrind's processor, which
+  has no AVX-512.
+- Odd values of `$TMPDIR`, including the output folder, odd names for that folder, umasks, a limit on file
+  size, closed standard streams, and a pipe that pauses for two minutes.
+- UTF-16, decimal commas, a PLY heading, a count under a heading, and a scan that ends in zeros or Ctrl-Z.
+  Each was refused with its line.
