@@ -1,8 +1,7 @@
 # Notes
 
 ## Open questions about the spec
-- **Should a marker outside `--area` stay?** The sets were to hold only what's inside, but rule 3 keeps
-  every marker, so it stays. By rule 1, it then displaces a scanned point that's inside and too close.
+None.
 
 ## Rules that must always hold
 1. No two points in a set are closer than its spacing, unless both are markers.
@@ -74,6 +73,7 @@
   than the east, or a south greater than the north, once they're rounded.
 - A point is inside if its easting and northing are, edges included, at any height. An area that has no
   points gives sets that have just the markers.
+- A marker outside stays in every set, and still displaces a scanned point that's too close.
 - A line outside is still checked, and so is its priority. It counts toward its file's count, can be the
   scans' first point, and can get the warning of a cut.
 - Unless columns are chosen, the easting and northing are the first two, so a heading has to be in the
