@@ -423,6 +423,45 @@ test "markers that have northing first don't go into a scan that has it second" 
   })
 }
 
+const unmatched_axes = "this heading isn't in the order x, y, z, and the markers and the scans "
+  + "don't each start with one: columns can be chosen with --columns or --marker-columns"
+
+const station = "2\n512286.0 5412189.0 84.0\n512290.0 5412189.0 84.1\n"
+const north_first_control = "# control\nNorthing,Easting,Elevation\n5412189.0,512286.1,84.0\n"
+
+test "nor into one that has no heading, until their columns are chosen" with scenarios {
+  command = "station.pts 1 --markers control.csv --out sets"
+  with_tool(() => {
+    write_file("station.pts", station)
+    write_file("control.csv", north_first_control)
+    expect run_command(command) == failure("control.csv:2: {unmatched_axes}")
+    expect run_command("{command} --marker-columns 2,1,3")
+      == CommandResult { stdout: "spacing-1.xyz: 2 points\n" }
+  })
+}
+
+test "markers that have no heading don't go into a scan that has northing first" with scenarios {
+  with_tool(() => {
+    write_file("scan.csv", "# site\n\n//Y,X,Z\n5412189.0,512286.0,84.0\n")
+    write_file("control.csv", "512286.1,5412189.0,84.0\n")
+    expect run_command("scan.csv 1 --markers control.csv --out sets")
+      == failure("scan.csv:3: {unmatched_axes}")
+  })
+}
+
+test "northing can be first if the scans, as joined, start with that heading too" with scenarios {
+  with_tool(() => {
+    write_file("top.csv", "y,x,z\n")
+    write_file("a.csv", "5412189.0,512286.0,84.0\n")
+    write_file("b.csv", "5412189.0,512290.0,84.1\n5412189.0,512295.0,84.1\n")
+    write_file("control.csv", north_first_control)
+    expect run_command("top.csv a.csv b.csv 1 --markers control.csv --out sets")
+      == CommandResult { stdout: "spacing-1.xyz: 3 points\n" }
+    expect run_command("a.csv top.csv b.csv 1 --markers control.csv --out other")
+      == failure("control.csv:2: {unmatched_axes}")
+  })
+}
+
 table Title   | text: Str                              | order: Text? {
   absent      | ""                                     | none
   note        | "# x is east"                          | none
