@@ -473,8 +473,30 @@ table Title   | text: Str                              | order: Text? {
   y_up        | "x\tz\ty\r"                            | "eun"
 }
 
-// Each title is followed by a point.
-fn titled(titles: [Title]) -> Text { titles.map(title => "{title.text}\n1 2 3\n").join("") }
+// Each title is followed by the same place, written as the latest heading says, or else as x, y, z.
+fn titled(titles: [Title]) -> Text {
+  var text = "", order = "enu"
+  for title in titles {
+    order = title.order else order
+    place = order.bytes.map(axis => "{"enu".find(axis) else panic("it's an axis")}")
+    text.add("{title.text}\n{place.join(" ")}\n")
+  }
+
+  text
+}
+
+test "no set has the same place written in two orders, however the scans are split" (
+  marked: List<Title>,
+  scanned: List<Title>,
+) with scenarios {
+  with_tool(() => {
+    write_file("markers", titled(marked.first_items(2)))
+    names = write_split(titled(scanned.first_items(2)).lines().map(line => "{line}"))
+    _ = run_command("{names} 1 -m markers -o sets")
+    lines = (read_file("sets/spacing-1.xyz") else "").lines().map(line => "{line}")
+    expect Set.of(lines.filter(line => line.get(0) is some('0'..='2'))).size <= 1
+  })
+}
 
 test "points are only put together if all their headings agree, either way" (
   marked: List<Title>,
@@ -484,8 +506,12 @@ test "points are only put together if all their headings agree, either way" (
 ) with scenarios {
   (in_markers, in_scan) = (marked.first_items(2), scanned.first_items(3))
   titles = in_markers + in_scan
-  first = titles.filter_map(title => title.order).first()
-  at_odds = titles.find_where(title => title.order is not none and title.order != first)
+  (order, message) = match (in_markers.first()?.order, in_scan.first()?.order) {
+    (some(first), some(_)) => (first, other_axes)
+    else => ("enu", unmatched_axes)
+  }
+
+  at_odds = titles.find_where(title => title.order is some(own) and own != order)
   option = if is_lowest_first { "--lowest-first 3" } else { "" }
   with_tool(() => {
     write_file("markers", titled(in_markers))
@@ -494,8 +520,8 @@ test "points are only put together if all their headings agree, either way" (
     match at_odds {
       none => expect result.exit_code == 0
       some(at) if at < in_markers.size =>
-        expect result == failure("markers:{2 * at + 1}: {other_axes}")
-      some(at) => expect result == failure("scan:{2 * (at - in_markers.size) + 1}: {other_axes}")
+        expect result == failure("markers:{2 * at + 1}: {message}")
+      some(at) => expect result == failure("scan:{2 * (at - in_markers.size) + 1}: {message}")
     }
   })
 }
