@@ -22,6 +22,7 @@ None.
     surveyed.
 12. A scanned point outside `--area` is in no set, and takes no point's place.
 13. An area that takes in everything gives the same sets as no area.
+14. Markers and scanned points never share a set if a heading shows that their axes may be in two orders.
 
 ## Other rules
 - Points that are exactly one spacing apart can both stay.
@@ -89,6 +90,9 @@ None.
 - All the headings in the markers and the scans have to have their axes in one order. That includes a
   comment that begins with three such names, as `//X,Y,Z` does. If the markers' columns are chosen, the
   order has to be x, y, z.
+- With `--markers` and no chosen columns, it has to be x, y, z too, unless the markers and the scans, as
+  joined, each have a heading before their first point. The first that isn't is refused, markers before
+  scans. A file with no points has such a heading if it has any, so an empty markers' file has none.
 - A line's coordinates have to have the same separator, so `1,5 2,5 3,5` is refused. It's the tab if one,
   with no comma or semicolon, is between the first two numbers.
 

@@ -90,8 +90,12 @@ coordinate or a priority can't be quoted or empty. NOTES.md has the exact rules.
   comment such as `#,X,Y,Z` or `//Id,X,Y,Z`. Under any other comment, or none, they're taken for x.
 - `X,,Y,Z` and `#→X→Y→Z`, where `→` is a tab, are skipped. The numbers in their unnamed column are taken
   for a coordinate, with no warning.
-- Axes in another order are noticed only if two headings disagree, or if one isn't x, y, z when there's
-  an area or the markers' columns are chosen. With no heading, an area is cut from the first two columns.
+- Axes in another order are noticed only by a heading, or a comment such as `//Y,X,Z`. Two that disagree
+  are refused. So is one that isn't x, y, z if there's an area, if the markers' columns are chosen, or if
+  there are markers, unless they and the scans, as joined, each have a heading before their first point.
+- So swapped axes still can't be noticed in markers or a scan that has no heading, or just a comment with
+  other names, such as `# N,E,Z`. Such markers go into the sets as they stand, with no warning, and an
+  area is cut from such a scan's first two columns. Nor can a heading that's wrong be noticed.
 
 **A scan that's cut short.** If its last line has a point and no LF, that point is accepted, though its
 last number may have lost digits. A run that succeeds then says on standard error:

@@ -1,6 +1,7 @@
 // Reads several files of points as one scan, as though they were joined in order.
 import io
 import ./area { Area }
+import ./headings { Rule }
 import ./point_file { PointFile }
 import ./xyz { AxisOrder, BadLine, Block, Columns }
 
@@ -9,7 +10,8 @@ pub type Scan {
   pub readonly area: Area? = none,  // what's to be thinned, though every line is read and checked
   pub readonly preamble: List<u8> = [],  // the comments and heading before the first point
   pub readonly first_line: List<u8>? = none,  // that point's line, or the bad one that's there
-  axes: AxisOrder? = none,  // what its headings have to say, if the markers settle it
+  pub readonly starts_with_heading: Bool = false,  // whether the preamble has one
+  rule: Rule = :agree(none),
   opening_axes: AxisOrder? = none,  // the first that a file has before its own first point
 }
 
@@ -23,18 +25,20 @@ pub fn Piece.size(self) -> Size { @lines.end - @lines.start }
 // There has to be a file, and they all have to have the same columns.
 pub fn Scan.of(take files: List<PointFile>, area: Area? = none) -> Scan {
   var preamble = List<u8>(), opening_axes: AxisOrder? = none, first_line: List<u8>? = none
+  var starts_with_heading = false
   for edit file in files {
-    if area is not none { file.use_for_area() }
     file.read_count()
     line = file.read_opening(remark => {
       if first_line is none { preamble.extend(concat([remark, "\n"])) }
       if opening_axes is none { opening_axes = xyz.axes_of_remark(remark, file.columns) }
+      if first_line is none { starts_with_heading = opening_axes is not none }
     })
 
     if first_line is none { first_line = line }
   }
 
-  Scan { files, area, preamble, first_line, opening_axes }
+  rule = if area is none { Rule.agree(none) } else { headings.for_area }
+  Scan { files, area, preamble, first_line, starts_with_heading, rule, opening_axes }
 }
 
 pub fn Scan.columns(self) -> Columns? { @files[0].columns }
@@ -45,12 +49,15 @@ pub fn Scan.reordered(self, take file: io.File) -> Scan {
   Scan { files: [PointFile.of(file, "the sorted scan", @columns())], preamble: @preamble }
 }
 
-// Makes its headings have to agree with the markers', since their points go in the same sets.
-pub fn Scan.follow(edit self, axes: AxisOrder?) { @axes = axes }
+// Makes its headings follow the markers' rule, since their points go in the same sets. An area's
+// rule is stricter, so it stays.
+pub fn Scan.follow(edit self, rule: Rule) {
+  if @area is none { @rule = rule }
+}
 
 // Returns what every heading says if they all agree, so far as that's known before they're read.
 pub fn Scan.expected_axes(self) -> AxisOrder? {
-  if @columns() is none and @area is none { @axes else @opening_axes } else { xyz.east_north_up }
+  if @columns() is none { @rule.expected() else @opening_axes } else { xyz.east_north_up }
 }
 
 // Each file is followed by a spare offset, for the LF that its last line may lack. Otherwise that
@@ -65,9 +72,9 @@ pub fn Scan.fold<S: Owned, R: Copy + Owned>(
   prepare: concurrent fn(take Block) -> R fails BadLine,
   add: concurrent fn(edit S, take R) fails io.Error,
 ) -> S {
-  var state = initial, axes = @axes
+  var state = initial, rule = @rule
   for file in @files {
-    state = file.fold(piece_bytes, edit axes, state, prepare, add)
+    state = file.fold(piece_bytes, edit rule, state, prepare, add)
   }
 
   state

@@ -92,11 +92,8 @@ fn Options.open_scan_file(self, path: Path?, name: Str) -> PointFile {
 
 fn Options.read_markers(self) -> Markers {
   named = @markers else return Markers.empty()
-  var file = point_file.open(named.path(), named.text(), @marker_columns else @columns)
-
-  // Their heading may be all that shows the order of the scans' axes.
-  if @area is not none { file.use_for_area() }
-  Markers.read(file, has_own_columns: @marker_columns is not none)
+  file = point_file.open(named.path(), named.text(), @marker_columns else @columns)
+  Markers.read(file, has_own_columns: @marker_columns is not none, has_area: @area is not none)
 }
 
 fn run(options: Options, spacings: Spacings) {

@@ -462,6 +462,17 @@ test "northing can be first if the scans, as joined, start with that heading too
   })
 }
 
+test "the markers' heading is found, and named, even in a later piece" with scenarios {
+  note = "#".repeat(point_file.usual_piece_bytes) + "\n"
+  with_tool(() => {
+    write_file("turned", "y x z\n4 5 6\n")
+    write_file("early", note + "y x z\n1 2 3\n")
+    write_file("late", "1 2 3\n" + note + "y x z\n")
+    expect run_command("turned 1 -m early -o sets").exit_code == 0
+    expect run_command("turned 1 -m late -o other") == failure("late:3: {unmatched_axes}")
+  })
+}
+
 table Title   | text: Str                              | order: Text? {
   absent      | ""                                     | none
   note        | "# x is east"                          | none

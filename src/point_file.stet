@@ -2,7 +2,8 @@
 import cores
 import file_changes
 import io
-import ./xyz { AxisOrder, BadLine, Block, Columns, Heading, max_line_bytes }
+import ./headings { Rule }
+import ./xyz { BadLine, Block, Columns, Heading, max_line_bytes }
 
 // A piece and its rows should fit in a core's cache.
 pub const usual_piece_bytes = 256 * 1024
@@ -16,7 +17,6 @@ pub type PointFile {
   file: io.File,
   opened_as: io.Stat,
   count: Count? = none,
-  is_for_area: Bool = false,
 }
 
 // A first line that says how many points follow. It's kept as text, since it may not fit an Int.
@@ -48,7 +48,7 @@ type Outcome<R> =
   | prepared(R, line_count: Size, point_count: Size, headings: List<Heading>)
   | refused(BadLine)
 
-type Progress<S> { state: S, line_count: Size, point_count: Size = 0, axes: AxisOrder? }
+type Progress<S> { state: S, line_count: Size, point_count: Size = 0, rule: Rule }
 
 pub fn PointFile.of(take file: io.File, name: Str, columns: Columns? = none) -> PointFile {
   PointFile { name, columns, opened_as: file.stat(), file }
@@ -61,10 +61,6 @@ pub fn PointFile.read_count(edit self) {
   if line.size + Int(line.last() != '\n') > max_line_bytes { return }
   if xyz.count_in(line) is some(digits) { @count = Count { digits, line_end: line.size } }
 }
-
-// Makes its headings have to say x, y, z. Under any other, an area would be cut from the wrong
-// columns.
-pub fn PointFile.use_for_area(edit self) { @is_for_area = true }
 
 pub fn PointFile.check_count(self, found: Size) {
   if @count is some(count) and count.digits.parse_digits(10) != found {
@@ -114,11 +110,11 @@ fn copy_of(take pipe: io.Reader) -> io.File {
   file
 }
 
-pub fn PointFile.read_all(self) -> List<Block> {
-  var axes: AxisOrder? = none
+pub fn PointFile.read_all(self, rule: Rule = :unsettled) -> List<Block> {
+  var followed = copy rule
   @fold(
     usual_piece_bytes,
-    edit axes,
+    edit followed,
     List<Block>(),
     (take block) => block,
     (edit blocks, take block) => blocks.push(block),
@@ -126,12 +122,12 @@ pub fn PointFile.read_all(self) -> List<Block> {
 }
 
 // Parses each piece and prepares it, on any core, and adds the results to the state in the file's
-// order. Only a few pieces for each core are in memory at once. Its headings have to have
-// `known_axes`, which the first one sets if they're none.
+// order. Only a few pieces for each core are in memory at once. Its headings have to follow the
+// rule.
 pub fn PointFile.fold<S: Owned, R: Copy + Owned>(
   self,
   piece_bytes: Size,
-  edit known_axes: AxisOrder?,
+  edit rule: Rule,
   take initial: S,
   prepare: concurrent fn(take Block) -> R fails BadLine,
   add: concurrent fn(edit S, take R) fails io.Error,
@@ -140,18 +136,13 @@ pub fn PointFile.fold<S: Owned, R: Copy + Owned>(
     @start(),
     (edit at) => @next_piece(edit at, piece_bytes),
     :in_order,
-    Progress { state: initial, line_count: Int(@count is not none), axes: known_axes },
+    Progress { state: initial, line_count: Int(@count is not none), rule },
     piece => @prepare_piece(piece, prepare),
     (edit progress, take outcome) => match take outcome {
       :prepared(prepared, line_count, point_count, headings) => {
         for Heading { line_number, axes } in headings {
-          if @is_for_area and axes != xyz.east_north_up {
-            fail @bad_line(progress.line_count + line_number, :area_axes)
-          }
-
-          if progress.axes is none { progress.axes = axes }
-          if progress.axes != axes {
-            fail @bad_line(progress.line_count + line_number, :other_axes)
+          if progress.rule.check(axes) is some(problem) {
+            fail @bad_line(progress.line_count + line_number, problem)
           }
         }
 
@@ -165,7 +156,7 @@ pub fn PointFile.fold<S: Owned, R: Copy + Owned>(
 
   @fail_if_changed()
   @check_count(progress.point_count)
-  known_axes = progress.axes
+  rule = progress.rule
   take progress.state
 }
 

@@ -19,10 +19,10 @@ fn file_of(text: Str) -> PointFile {
 }
 
 fn lines_of(file: PointFile, piece_bytes: Size) -> List<Text> {
-  var axes: AxisOrder? = none
+  var rule = Rule.agree(none)
   file.fold(
     piece_bytes,
-    edit axes,
+    edit rule,
     List<Text>(),
     block => block.rows.map(row => block.line(row).utf8_lossy()),
     (edit all, take lines) => all.append(lines),

@@ -42,7 +42,7 @@ pub fn save<E>(
   var to_retry: Scan? = none, markers = given
   counts = save_folder(folder, (edit tree) => {
     var scan = open_scan()
-    scan.follow(markers.axes)
+    scan.follow(markers.check_headings(scan))
     markers.follow(scan)
     if choose_quickly(scan, markers.blocks, spacings, order) is some(choice) {
       preamble = copy scan.preamble

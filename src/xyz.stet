@@ -42,6 +42,7 @@ pub table Problem  | message: Str {
   too_long         | "a line has to be under 1 MiB long"
   other_axes       | "this heading has its axes in another order than the markers' or an earlier one"
   area_axes        | "with --area, a heading has to be in the order x, y, z, unless columns are chosen"
+  unmatched_axes   | "this heading isn't in the order x, y, z, and the markers and the scans don't each start with one: columns can be chosen with --columns or --marker-columns"
   axes_not_first   | "the coordinates have to be the first three columns"
   not_in_columns   | "expected a number in each of the chosen columns"
   other_columns    | "this heading disagrees with the chosen columns of easting, northing and height"
