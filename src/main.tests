@@ -592,6 +592,41 @@ test "a scan with no points gives sets that have just the markers" with scenario
   })
 }
 
+fn empty_warning(name: Str) -> Text { "thin: {name}: no points were found in it\n" }
+
+test "a station whose copy left 0 bytes is named" with scenarios {
+  with_tool(() => {
+    write_file("station1.pts", station)
+    write_file("station2.pts", "")
+    write_file("station3.pts", "1\n512300.0 5412189.0 84.2\n")
+    expect run_command("station1.pts station2.pts station3.pts 1 --out sets") == CommandResult {
+      stdout: "spacing-1.xyz: 3 points\n",
+      stderr: empty_warning("station2.pts"),
+    }
+  })
+}
+
+test "so are markers whose names all begin with #" with scenarios {
+  with_tool(() => {
+    write_file("scan.csv", "1,0,0,0\n2,0.5,0,0\n3,5,0,0\n")
+    write_file("control.csv", "#11,9,9,9\n#12,20,5,5\n")
+    expect run_command("scan.csv 1 --columns 2,3,4 --markers control.csv --out sets")
+      == CommandResult { stdout: "spacing-1.xyz: 2 points\n", stderr: empty_warning("control.csv") }
+  })
+}
+
+test "so is a pipe whose count is 0, but not a file whose points are outside" with scenarios {
+  with_tool(() => {
+    write_file("scan.xyz", "0.2 0 0\n5 5 0\n50 5 0\n")
+    write_file("marks.xyz", "900 900 0\n-0.3 0 0\n")
+    expect run_command("scan.xyz - 1 --area 0,0,10,10 --markers marks.xyz --out sets", input: "0\n")
+      == CommandResult {
+        stdout: "spacing-1.xyz: 3 points\n",
+        stderr: empty_warning("standard input"),
+      }
+  })
+}
+
 test "the files are the model's" (
   marked: List<Sample>,
   scanned: List<Sample>,
