@@ -627,6 +627,45 @@ test "so is a pipe whose count is 0, but not a file whose points are outside" wi
   })
 }
 
+// What a file can have, with its coordinates in columns 2, 3 and 4.
+table Contents | text: Str                   | count: Int {
+  nothing      | ""                          | 0
+  blank        | " \r\n\n"                   | 0
+  just_a_mark  | "\u{feff}"                  | 0
+  heading      | "id x y z\n"                | 0
+  hashed_names | "#1 0 0 0\n\t#2 5 0 0"      | 0
+  inside       | "1 5 5 0\n"                 | 1
+  outside      | "# far\n\n1 50 50 0\n# end" | 1
+  cut          | "1 0 0 0\n2 2 2 0"          | 2
+  unpackable   | "1 {stray}"                 | 1
+}
+
+test "a run names just the files that have no points or are cut, markers first, either way" (
+  marked: Contents,
+  first: Contents,
+  others: List<Contents>,
+) with scenarios {
+  scanned = [first] + others.first_items(3)
+  piped = Sim.below(scanned.size + 1)
+  options = sim.one_of(["", "--lowest-first 4"]) + sim.one_of(["", " --area 0,0,9,9"])
+  with_tool(() => {
+    write_file("markers", marked.text)
+    var names = "", input = ""
+    var expected = if marked.count == 0 { empty_warning("markers") } else { "" }
+    for n, contents in scanned {
+      text = sim.one_of(["", "{contents.count}\n"]) + contents.text
+      name = if n == piped { "standard input" } else { "part{n}" }
+      if n == piped { input = text } else { write_file(name, text) }
+      names += if n == piped { "- " } else { "{name} " }
+      if contents.count == 0 { expected += empty_warning(name) }
+      if contents is :cut { expected += cut_warning(name) }
+    }
+
+    result = run_command("{names} 1 --columns 2,3,4 -m markers -o sets {options}", input)
+    expect result.exit_code == 0 and result.stderr == expected
+  })
+}
+
 test "the files are the model's" (
   marked: List<Sample>,
   scanned: List<Sample>,
