@@ -23,6 +23,7 @@ None.
 12. A scanned point outside `--area` is in no set, and takes no point's place.
 13. An area that takes in everything gives the same sets as no area.
 14. Markers and scanned points never share a set if a heading shows that their axes may be in two orders.
+15. A run that succeeds names each scan or markers' file that has no points.
 
 ## Other rules
 - Points that are exactly one spacing apart can both stay.
@@ -31,6 +32,8 @@ None.
 - A marker that's also in the scan appears once, as the markers' file wrote it. One that's in that file
   twice appears twice. The summary counts the markers that crowd an earlier one.
 - A scan that has no points gives sets that have just the markers.
+- The warning for a file that has no points is given even if its count is 0, and a point outside `--area`
+  is still a point. The markers' warning comes first, and then the scans' of either kind, in their order.
 - Spacings can be in any order, and a repeated one is ignored. They're rounded to nine places too.
 - Blank lines, comments (`#` or `//`) and headings are skipped. Those before the scans' first point are
   copied to the top of each set, from however many files.

@@ -28,6 +28,8 @@ Build it with `stet build -o tmp/thin`. Then:
   highest number in column 4, and `--lowest-first 3` to the lowest ground.
 - **The output folder** has to be new or empty, and appears whole or not at all. A bad line stops the
   run with its file and number.
+- **A file that has no points,** whether a scan or the markers, is no error. A run that succeeds names it
+  on standard error, as in `thin: station2.pts: no points were found in it`.
 - **The exit code** is 1 if the run fails, and 2 if the command line is wrong. If the summary can't be
   printed, the sets are still saved, and it's 101, or 141 if a pipe's reader has gone.
 
@@ -76,7 +78,8 @@ Here each station has a PTS file, and the control has a number, a northing, an e
 
 ## What it can't tell
 **Chosen columns.** Only a heading can show that the choice is wrong. A line that begins with `#` or
-`//`, blanks aside, is a comment even if that's a point's name, so quote such a name, as `"#12"`.
+`//`, blanks aside, is a comment even if that's a point's name, so quote such a name, as `"#12"`. There's
+a warning only if that leaves its file with no points.
 Between blanks, an unquoted `CP 1` is two columns, and an unquoted comma or semicolon becomes the line's
 separator.
 
@@ -199,7 +202,8 @@ stops if its coordinates can't be found or have moved. The rest of its layout is
   model, the 9.6 million points and the 1,000 small scans are each tried with an area too.
 - Reading a priority and sorting by it, though the plain way's keys are proved to be in the order of
   their values. That includes finding its column, past empty or quoted ones. Reading other ways to write
-  a point, which lines are skipped or refused, that headings agree, and the warning of a cut.
+  a point, which lines are skipped or refused, that headings agree, and the warnings of a cut or of a
+  file with no points.
 - That a point's line is what's copied by the quick way, which reads it again, and that a scan which
   changes meanwhile is refused.
 - That ordinary scans go the quick way, and that it reads ordinary lines at full speed. A quick way that

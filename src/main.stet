@@ -96,15 +96,20 @@ fn Options.read_markers(self) -> Markers {
   Markers.read(file, has_own_columns: @marker_columns is not none, has_area: @area is not none)
 }
 
+const no_points = "no points were found in it"
+
 fn run(options: Options, spacings: Spacings) {
   markers = options.read_markers()
+  var warnings = List<Text>()
+  if markers.name is some(name) and markers.count() == 0 { warnings.push("{name}: {no_points}") }
 
   // The scans' ends are looked at first, so that nothing can fail once the sets are saved.
-  var warnings = List<Text>()
   saved = sets.save(options.out.path(), markers, spacings, options.priority(), () => {
     scan = options.open_scan()
     for file in scan.files {
-      if file.may_be_cut_short() {
+      if not file.has_points() {
+        warnings.push("{file.name}: {no_points}")
+      } else if file.may_be_cut_short() {
         warnings.push("{file.name}: the last line has no ending, so the scan may be cut short")
       }
     }

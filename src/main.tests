@@ -103,7 +103,10 @@ test "each scan that may be cut short gets a warning, in order" with scenarios {
     write_file("empty", "0")
     write_file("a", "4 5 6")
     expect run_command("b scan empty - a 1 -o sets", input: "7 8 9").stderr
-      == cut_warning("b") + cut_warning("standard input") + cut_warning("a")
+      == cut_warning("b")
+        + empty_warning("empty")
+        + cut_warning("standard input")
+        + cut_warning("a")
   })
 }
 
@@ -234,8 +237,9 @@ test "a heading on any line has to agree with the chosen columns, either way" wi
   })
 }
 
-test "with chosen columns, a last heading gets no warning, and a last point does" with scenarios {
-  (last, warning) = each(("id,x,y,z", ""), ("x,1,2,3", cut_warning("scan")))
+test "with chosen columns, a last heading isn't taken for a cut, and a last point is"
+    with scenarios {
+  (last, warning) = each(("id,x,y,z", empty_warning("scan")), ("x,1,2,3", cut_warning("scan")))
   with_tool(() => {
     write_file("scan", last)
     expect run_command("scan 1 --columns 2,3,4 -o sets").stderr == warning
@@ -456,7 +460,7 @@ test "northing can be first if the scans, as joined, start with that heading too
     write_file("b.csv", "5412189.0,512290.0,84.1\n5412189.0,512295.0,84.1\n")
     write_file("control.csv", north_first_control)
     expect run_command("top.csv a.csv b.csv 1 --markers control.csv --out sets")
-      == CommandResult { stdout: "spacing-1.xyz: 3 points\n" }
+      == CommandResult { stdout: "spacing-1.xyz: 3 points\n", stderr: empty_warning("top.csv") }
     expect run_command("a.csv top.csv b.csv 1 --markers control.csv --out other")
       == failure("control.csv:2: {unmatched_axes}")
   })
@@ -576,7 +580,8 @@ test "so it is on any line, either way" (
 test "an empty scan gives empty sets" with scenarios {
   with_tool(() => {
     write_file("scan", "")
-    expect run_command("scan 1 -o sets") == CommandResult { stdout: "spacing-1.xyz: 0 points\n" }
+    expect run_command("scan 1 -o sets")
+      == CommandResult { stdout: "spacing-1.xyz: 0 points\n", stderr: empty_warning("scan") }
     expect read_file("sets/spacing-1.xyz") == ""
   })
 }
@@ -587,7 +592,7 @@ test "a scan with no points gives sets that have just the markers" with scenario
     write_file("scan", scan)
     write_file("markers", "1 2 3\n")
     expect run_command("scan 1 -m markers -o sets {option}")
-      == CommandResult { stdout: "spacing-1.xyz: 1 point\n" }
+      == CommandResult { stdout: "spacing-1.xyz: 1 point\n", stderr: empty_warning("scan") }
     expect read_file("sets/spacing-1.xyz") == scan + "1 2 3\n"
   })
 }
@@ -742,7 +747,9 @@ test "either way, each set has the heading and the markers, and the summary is t
         == heading + model.text_of(markers) + first + model.text_of(set[markers.size..])
     }
 
-    expect result == CommandResult { stdout: summary }
+    warnings = empty_warning("markers").repeat(Int(markers.is_empty()))
+      + empty_warning("scan").repeat(Int(scan.is_empty() and not has_stray))
+    expect result == CommandResult { stdout: summary, stderr: warnings }
   })
 }
 
@@ -1035,19 +1042,19 @@ test "a scan that stops inside its last z is thinned, with a warning" with scena
 }
 
 // What a scan can end with.
-table Ending  | text: Str           | is_open_point: Bool {
-  nothing     | ""                  | false
-  whole_point | "7 8 9\n"           | false
-  whole_crlf  | "7 8 9\r\n"         | false
-  blanks      | " \t"               | false
-  comment     | "\u{feff}# 7 8 9"   | false
-  heading     | "x y z"             | false
-  in_z        | "7 8 9."            | true
-  in_note     | "\u{feff}7,8,9,ker" | true
-  before_feed | "7 8 9\r"           | true
+table Ending  | text: Str           | is_open_point: Bool | has_point: Bool {
+  nothing     | ""                  | false               | false
+  whole_point | "7 8 9\n"           | false               | true
+  whole_crlf  | "7 8 9\r\n"         | false               | true
+  blanks      | " \t"               | false               | false
+  comment     | "\u{feff}# 7 8 9"   | false               | false
+  heading     | "x y z"             | false               | false
+  in_z        | "7 8 9."            | true                | true
+  in_note     | "\u{feff}7,8,9,ker" | true                | true
+  before_feed | "7 8 9\r"           | true                | true
 }
 
-test "there's one warning just if the scan's last line has a point and no LF, either way" (
+test "there's one warning of a cut just if the scan's last line has a point and no LF, either way" (
   scanned: List<Sample>,
   ending: Ending,
   has_stray: Bool,
@@ -1068,16 +1075,27 @@ test "there's one warning just if the scan's last line has a point and no LF, ei
       (run_command("scan {options} -o sets"), "scan")
     }
 
-    warning = if ending.is_open_point { cut_warning(name) } else { "" }
-    expect ended == CommandResult { stdout: ended.stdout }
+    is_empty = scanned.is_empty() and not has_stray and not ending.has_point
+    warning = cut_warning(name).repeat(Int(ending.is_open_point))
+      + empty_warning(name).repeat(Int(is_empty))
+    expect ended == CommandResult {
+      stdout: ended.stdout,
+      stderr: empty_warning("ended").repeat(Int(is_empty)),
+    }
+
     expect result == CommandResult { stdout: ended.stdout, stderr: warning }
     expect read_file("sets/spacing-0.5.xyz") == read_file("expected/spacing-0.5.xyz")
   })
 }
 
 test "the last line is told from a comment, however long it is" with scenarios {
-  (start, warning) = each(("1 2 3 ", cut_warning("scan")), ("# ", ""))
-  scan = each("", "4 5 6\n") + start.pad_end(xyz.max_line_bytes - 1, '#')
+  (before, start, warning) = each(
+    ("", "1 2 3 ", cut_warning("scan")),
+    ("4 5 6\n", "1 2 3 ", cut_warning("scan")),
+    ("", "# ", empty_warning("scan")),
+    ("4 5 6\n", "# ", ""),
+  )
+  scan = before + start.pad_end(xyz.max_line_bytes - 1, '#')
   with_tool(() => {
     write_file("scan", scan)
     expect run_command("scan 1 -o sets").stderr == warning
@@ -1088,7 +1106,9 @@ test "a run that fails gives no warning" with scenarios {
   with_tool(() => {
     write_file("bad", "1 2\n4 5 6")
     write_file("cut", "4 5 6")
+    write_file("empty", "")
     expect run_command("bad 1 -o sets") == failure("bad:1: expected three columns: x, y and z")
+    expect run_command("empty bad 1 -m empty -o sets") == failure("bad:1: {too_few}")
     main_host().edit_disk(disk => disk.free_bytes = 1)
     expect run_command("cut 1 -o sets") == failure("sets: the disk is full")
   })

@@ -6,7 +6,7 @@ import ./xyz { BadLine, Block, Columns, Heading, Shape, max_line_bytes }
 
 pub type Markers {
   pub readonly blocks: List<Block>,
-  name: Text?,  // of their file, if there is one
+  pub readonly name: Text?,  // of their file, if there is one
   has_own_columns: Bool,
 }
 
@@ -19,6 +19,8 @@ pub fn Markers.read(file: PointFile, has_own_columns: Bool, has_area: Bool) -> M
   blocks = file.read_all(if has_area { headings.for_area } else { :unsettled })
   Markers { blocks, name: file.name, has_own_columns }
 }
+
+pub fn Markers.count(self) -> Size { @blocks.sum(block => block.rows.size) }
 
 // Checks their headings, and returns the rule that the scan's then have to follow.
 pub fn Markers.check_headings(self, scan: Scan) -> Rule {

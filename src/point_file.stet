@@ -174,6 +174,11 @@ pub fn PointFile.changed(self) -> io.Error { @file.error(:changed) }
 
 pub fn PointFile.size(self) -> Size { @opened_as.size }
 
+// A line that's too long or bad is reported when the points are read.
+pub fn PointFile.has_points(self) -> Bool {
+  @read_opening(_ => {}) is not none
+}
+
 // Says whether the last line has a point and no LF. A line that's too long or bad is reported when
 // the points are read.
 pub fn PointFile.may_be_cut_short(self) -> Bool {

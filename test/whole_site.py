@@ -10,6 +10,8 @@ CASES = 1000
 SPACINGS = {"0.9": 900, "0.3": 300}  # in metres, and in millimetres
 CORNER = (512_000_000, 5_412_000_000, -500)
 NAMES = [("x", "y", "z"), ("Easting", "Northing", '"Elevation"')]
+CUT = "the last line has no ending, so the scan may be cut short"
+EMPTY = "no points were found in it"
 
 
 def any_cell(separator, is_first, is_tidy):
@@ -90,7 +92,7 @@ def check(case):
     for name in names:
         points, is_cut = write_scan(name, layout, [] if scan else opening)
         scan += points
-        warned += [name] * is_cut
+        warned += [f"{name}: {CUT}"] * is_cut + [f"{name}: {EMPTY}"] * (not points)
 
     own = Layout(True) if has_own_columns else layout
     kept, control = [], []
@@ -99,6 +101,7 @@ def check(case):
         line = laid_out(words, layout, scan) if has_own_columns else control[-1]
         kept += [] if is_comment(control[-1]) else [(position, line)]
     Path("control").write_text("".join(line + "\n" for line in control))
+    warned = [f"control: {EMPTY}"] * (not kept) + warned
 
     command = [os.environ["PROGRAM"], *names, *SPACINGS, "-m", "control", "-o", f"sets{case}"]
     command += ["--columns", layout.option] * is_chosen
@@ -110,7 +113,7 @@ def check(case):
     cores = {"STET_CORES": str(random.randint(1, 4))}
     run = subprocess.run(command, capture_output=True, text=True, env=os.environ | cores)
     assert run.returncode == 0, f"case {case}: {run.stderr}"
-    assert [line.split(": ")[1] for line in run.stderr.splitlines()] == warned, f"case {case}"
+    assert run.stderr.splitlines() == [f"thin: {warning}" for warning in warned], f"case {case}"
     for name, spacing in SPACINGS.items():
         for position, _, line, _ in scan:
             if all(sum((p - q) ** 2 for p, q in zip(position, at)) >= spacing**2 for at, _ in kept):
