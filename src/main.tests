@@ -907,6 +907,17 @@ test "an area that takes in everything gives the same sets as none, either way" 
   })
 }
 
+test "markers on a slab crowd the floors above it only as far as the spacing" with scenarios {
+  with_tool(() => {
+    write_file("building.xyz", "0.1 0.1 0\n0 0 3\n0.2 0 4.999\n0 0 5\n0 0 6\n0 0 9\n0 0 12\n")
+    write_file("slab.xyz", "0 0 0\n0.2 0 0\n0 0.2 0\n0.2 0.2 0\n")
+    expect run_command("building.xyz 5 1 --markers slab.xyz --out sets").stdout.lines() == [
+      "spacing-5.xyz: 6 points (3 markers crowd an earlier one)",
+      "spacing-1.xyz: 9 points (3 markers crowd an earlier one)",
+    ]
+  })
+}
+
 test "markers that take several pieces are all kept, and all crowd the scan" with scenarios {
   note = "x".repeat(point_file.usual_piece_bytes)
   (markers, last) = ("0 0 0 {note}\n0.5 0 0 {note}\n4 0 0\n", each("", stray))
