@@ -57,3 +57,38 @@ Path("stray").write_text(STRAY)
 whole = ["building"] * 20
 check([floors(1) for _ in range(100_000)], [(whole, ["2", "0.5"]), (whole, ["5", "1"])])
 check([floors(1) for _ in range(1_000_000)], [(whole, ["5", "1"])])
+
+
+def wall():
+    return 10 + 0.02 * random.random(), 20 * random.random(), 27 * random.random()
+
+
+def ramp():
+    x, y, z = floors(1)
+    return x, y, z + 0.7 * x + 0.4 * y
+
+
+def tank():
+    turn = math.tau * random.random()
+    return 10 + 5.1 * math.cos(turn), 10 + 5.1 * math.sin(turn), 27 * random.random()
+
+
+def block():
+    return tuple(8 + 3 * random.random() for _ in range(3))
+
+
+def one_spot():
+    return 10, 10, 4.5
+
+
+def slab_and_one_far_off():
+    return floors(1) if random.random() < 0.9999 else (9000, 9000, 0)
+
+
+# Whatever their shape, at random or as a scanner sweeps, the quick way and the plain way.
+for shape in wall, ramp, tank, block, one_spot, slab_and_one_far_off, lambda: floors(10):
+    points = [shape() for _ in range(150_000)]
+    if random.random() < 0.5:
+        points.sort()
+    spacings = [f"{random.uniform(low, high):.2f}" for low, high in ((3, 8), (0.5, 3))]
+    check(points, [(["building"] * 3 + way, spacings) for way in ([], ["stray"])])
