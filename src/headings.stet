@@ -1,5 +1,5 @@
 // What a run's headings have to say, so that its points are all read with their axes in one order.
-must not panic
+must only panic explicitly
 
 import ./xyz { AxisOrder, Problem }
 
