@@ -121,8 +121,10 @@ extent are guessed from a sample, so one stray point that's far away or more pre
 is a priority with very many digits. It reads the scan once for each spacing, and takes 70 to 180 bytes
 a retained point. Ordering by a column then needs about three times the scan's size in `$TMPDIR`.
 
-Either way, a pipe is first copied there too. Markers are taken to be few: a million in a 20 m square, at
-a spacing of 50, slow a scan of 10 million from 2 s to 70 s the plain way, and to 3 s the quick way.
+Either way, a pipe is first copied there too. Markers are held in memory, at about 200 bytes each. A
+million in a 20 m square slow a scan of 10 million from under 0.5 s to at most 1.5 s the quick way, and
+from up to 1.3 s to at most 2.2 s the plain way. That's for open ground or a building of ten floors, with
+the markers on one floor or on all, at spacings of 5 and 1, of 2 and 0.5, or of 50.
 
 These are for 50 million points from twelve tripod stations (2.3 GB, already in the disk cache), on four
 cores. Times vary by about a fifth from run to run.
@@ -212,4 +214,6 @@ stops if its coordinates can't be found or have moved. The rest of its layout is
   extra point than one of 1.5 million with the same sets, either way, on one core. So do 13 files
   with chosen columns beside 3, the quick way, and scans with an area, either way. A damaged scan has to
   be refused without being held. The times above were measured by hand.
+- That many markers take little time. On a slab, a wall, a ramp and other shapes in a building, they have
+  to take under ten times as long as they do beside it, either way.
 - That a kill, a power cut, a failing disk or a second run never leaves a partial or mixed folder.

@@ -26,8 +26,16 @@ pub inline fn crowds(a: Point, b: Point, spacing: Spacing) -> Bool {
   claim result == (squared_distance(a, b) < spacing * spacing)
   claim result == is_close(a, b, spacing)
 
+  is_within(a, b, square(spacing))
+}
+
+pub type SquaredLength = i128 where it >= 0
+
+pub inline fn is_within(a: Point, b: Point, limit: SquaredLength) -> Bool {
+  claim result == (squared_distance(a, b) < limit)
+
   // Three squares together could overflow, so one is on the other side.
-  square(a.x - b.x) + square(a.y - b.y) < square(spacing) - square(a.z - b.z)
+  square(a.x - b.x) + square(a.y - b.y) < limit - square(a.z - b.z)
 }
 
 // A difference of two coordinates, or a coordinate that's been moved by a spacing.

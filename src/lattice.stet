@@ -210,6 +210,11 @@ pub inline fn Axis.narrow_position(self, place: Place) -> u32 {
   u32.wrap(place >> @shift) & u32(@last)
 }
 
+// Returns a place's positions, as a point that's measured in steps.
+pub inline fn Lattice.in_steps(self, place: Place) -> Point {
+  Point { x: @axes[0].position(place), y: @axes[1].position(place), z: @axes[2].position(place) }
+}
+
 pub inline fn Lattice.squared_distance(self, a: Place, b: Place) -> Int {
   claim result == squared_length(@gap(a, b, 0), @gap(a, b, 1), @gap(a, b, 2))
 

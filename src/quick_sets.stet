@@ -50,19 +50,21 @@ fn sieve_levels(
   spacings: [Spacing],
   sizes: Sizes,
 ) -> List<Additions> {
-  var held = packed_scan.places_of(markers, packed.lattice), levels = List<Additions>()
+  marked = packed_scan.places_of(markers, packed.lattice)
+  var coarser = List<Place>(), levels = List<Additions>()
   for level, spacing in spacings {
     var sieve =
-      Sieve.new(packed.lattice, packed.bounds, packed.lattice.reach(spacing), held, sizes.sieving)
+      Sieve.new(packed.lattice, packed.bounds, packed.lattice.reach(spacing), marked, sizes.sieving)
+    sieve.add_all(coarser)
     is_finest = level + 1 == spacings.size
-    if is_finest { held = [] }
+    if is_finest { coarser = [] }
 
     var positions = List<List<u16>>()
     for group in packed.chunks.chunks(2 * cores.count()) {
       for places in cores.map(group, chunk => packed.spool.read(chunk.places)) {
         picks = sieve.offer(places)
         positions.push(picks.positions.map(at => u16(at)))
-        if not is_finest { held.extend(picks.places) }
+        if not is_finest { coarser.extend(picks.places) }
       }
     }
 

@@ -33,7 +33,7 @@ fn small_sizes(given: [Small; 6]) -> Sizes {
       window_bytes: 20 * given[1],
       portion_lines: given[4],
     },
-    sieving: sieve.Sizes { batch_size: given[5], part_count: given[0] },
+    sieving: sieve.Sizes { batch_size: given[5], part_count: given[0], cell_room: given[1] },
   }
 }
 

@@ -5,14 +5,19 @@ must only panic explicitly
 
 part proofs/sieve
 
+import ./box_tree { BoxTree }
+import ./geometry
 import ./lattice { Bounds, Lattice, Place, Reach, place_bytes, places_in }
 import ./packed_hash { PackedHash, Scratch, max_places }
 import ./recent { Recent }
 import ./witnesses { Squares, Witnesses }
 
 // A larger batch leaves more to the one core, and a smaller one has the cores meet more often.
-pub data Sizes { batch_size: Size = 8192, part_count: Size = 4 }
-  where batch_size > 0, part_count > 0
+pub data Sizes {
+  batch_size: Size = 8192,
+  part_count: Size = 4,
+  cell_room: Size = box_tree.usual_cell_room,
+} where batch_size > 0, part_count > 0
 
 // There are only witnesses once the set is large enough for their table, so memory follows its
 // size.
@@ -34,6 +39,7 @@ pub type Sieve {
   sizes: Sizes,
   size: Size = 0,
   hash: PackedHash,
+  dense: BoxTree,  // the markers that aren't in the hash
   squares: Squares?,
   witnesses: Witnesses? = none,
   recent: Recent,
@@ -41,7 +47,7 @@ pub type Sieve {
 }
   claim @parts.size == @sizes.part_count and @recent.lattice == @lattice and @recent.reach == @reach
   claim if @squares is some(squares) { squares.is_for(@lattice, @bounds, @reach) }
-  claim @contents().are_in(@hash)
+  claim @contents().are_in(@hash, @dense)
   claim if @witnesses is some(witnesses) { @contents().include(witnesses) }
 
 // Starts a set that has the `held` places, however crowded they are. They and those that are
@@ -58,18 +64,28 @@ pub fn Sieve.new(
     and result.bounds == bounds
     and result.reach == reach
 
+  (sparse, dense) =
+    box_tree.split(held, reach.steps + 1, sizes.cell_room, place => lattice.in_steps(place))
+  tree = BoxTree.of(dense.map(place => lattice.in_steps(place)))
+  proof tree_has_its_places(Contents { lattice, bounds, reach, held: dense }, tree)
   var sieve = Sieve {
     lattice,
     bounds,
     reach,
+    held: proof_only(dense),
     sizes,
+    size: dense.size,
+    dense: tree,
     hash: PackedHash.new(lattice, bounds, reach),
     squares: Squares.covering(lattice, bounds, reach),
     recent: Recent.new(lattice, reach),
     parts: List.filled(sizes.part_count, Part {}),
   }
 
-  sieve.add_all(held)
+  sieve.add_all(sparse)
+  if edit sieve.witnesses is some(witnesses) { witnesses.add_all(dense) }
+  proof order_is_ignored(sieve.contents(), held)
+  sieve.held = proof_only(held)
   sieve
 }
 
@@ -131,7 +147,8 @@ fn Sieve.uncrowded(edit self, places: [u8], batch: Size) -> Picks {
   claim @contents().leave(offered, result, batch, min(batch + @sizes.batch_size, offered.size))
 
   contents: ProofOnly<Contents> = proof_only(@contents())
-  (sizes, hash, witnesses) = (@sizes, @hash, @witnesses)
+  (sizes, hash, dense, witnesses) = (@sizes, @hash, @dense, @witnesses)
+  (lattice, reach) = (@lattice, @reach)
   count = places.size / place_bytes
   @parts.parallel_each((n, edit part) => {
     invariant @parts.size == sizes.part_count
@@ -146,7 +163,7 @@ fn Sieve.uncrowded(edit self, places: [u8], batch: Size) -> Picks {
 
     (first, end) = (share_start(sizes, batch, count, n), share_start(sizes, batch, count, n + 1))
     part.sift(places, first, end, sizes, witnesses, contents)
-    part.search(hash, share_of(contents, places, first, end))
+    part.search(hash, dense, lattice, reach, share_of(contents, places, first, end))
   })
 
   var left = Picks {}
@@ -172,15 +189,17 @@ inline fn share_start(sizes: Sizes, batch: Size, count: Size, n: Size) -> Size {
   min(batch + Int(min(i128(n) * share, sizes.batch_size)), count)
 }
 
-fn Sieve.add_all(edit self, places: [Place]) {
+// Adds places that are at least a spacing apart, such as a coarser set's. Denser ones are slow.
+pub fn Sieve.add_all(edit self, places: [Place]) {
   claim @held == old @held + places
+  claim @lattice == old @lattice and @bounds == old @bounds and @reach == old @reach
 
   spec was = @contents()
   spec hash_before = @hash
   @hash.add_all(places, edit @parts[0].scratch)
   @held = proof_only(@held + places)
   proof contents_grow(was, places)
-  prove @contents().are_in(@hash)
+  prove @contents().are_in(@hash, @dense)
   @size = Size.of(@size + places.size) else panic("a set has under 2^56 points")
   if @witnesses is none and @squares is some(squares) {
     if squares.count <= free_squares + squares_per_place * @size {
@@ -236,9 +255,18 @@ fn Part.sift(
   proof positions_move(contents, offered, kept, @left, first, end)
 }
 
-// Drops the places that the hash crowds.
-fn Part.search(edit self, hash: PackedHash, share: ProofOnly<Share>) {
-  proved require share.contents.are_in(hash)
+// Drops the places that the hash or the tree crowds.
+fn Part.search(
+  edit self,
+  hash: PackedHash,
+  dense: BoxTree,
+  lattice: Lattice,
+  reach: Reach,
+  share: ProofOnly<Share>,
+) {
+  proved require share.contents.are_in(hash, dense)
+    and share.contents.lattice == lattice
+    and share.contents.reach == reach
     and share.contents.spare(share.offered, @left, share.first, share.end)
   claim share.contents.leave(share.offered, @left, share.first, share.end)
 
@@ -253,8 +281,13 @@ fn Part.search(edit self, hash: PackedHash, share: ProofOnly<Share>) {
     for at in start..end {
       invariant share.is_searched(spared, places, positions, kept, at)
 
+      var is_crowded = @scratch.is_crowded[at - start]
+      if dense.size > 0 and not is_crowded {
+        is_crowded = dense.find_within(lattice.in_steps(places[at]), reach.squared) is not none
+      }
+
       (places[kept], positions[kept]) = (places[at], positions[at])
-      kept += Int(not @scratch.is_crowded[at - start])
+      kept += Int(not is_crowded)
     }
   }
 

@@ -33,6 +33,18 @@ test "a plain list accepts the same places, wherever the batches end" (_seed: u6
   )
 }
 
+test "so it does with many markers, however few of them the hash has room for" (_seed: u64) {
+  spacing = sim.one_of([3, 100, 2000])
+  patch = per_axis([6, 6, 3], most => 1 + Sim.below(most * spacing))
+  _ = sieved(
+    any_points(Sim.below(100), [patch[0] / 2, patch[1] / 2, patch[2] / 8]),
+    any_points(40, patch),
+    spacing,
+    sim.one_of([patch, [2_000_000; 3]]),
+    Sizes { batch_size: 1 + Sim.below(40), cell_room: Sim.below(4) },
+  )
+}
+
 test "a part can have more places than the hash searches for at once" {
   points = List.filled_by(2500, n => point_at([n * 37 % 101 + n / 5, n * 91 % 211, n % 7]))
   _ = sieved(

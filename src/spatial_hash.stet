@@ -15,7 +15,7 @@ const lookahead = 16
 
 // The hash of a cell. Cells with the same tag share their buckets, which is harmless, since each
 // answer comes from comparing the points themselves.
-type Tag = u32
+pub type Tag = u32
 
 // The position of a bucket, counting from 1.
 type Link = u32
@@ -365,7 +365,7 @@ fn doubled(slots: [Slot]) -> List<Slot> {
   larger
 }
 
-inline fn tag_of(cell: Cell) -> Tag {
+pub inline fn tag_of(cell: Cell) -> Tag {
   sum = u64.wrap(cell.x) *% 0x9e37_79b9_7f4a_7c15
     +% u64.wrap(cell.y) *% 0xc2b2_ae3d_27d4_eb4f
     +% u64.wrap(cell.z) *% 0x1656_67b1_9e37_79f9

@@ -1,11 +1,12 @@
-// Chooses the points of each set. Give it the markers, offer it the whole scan in priority order,
-// and the coarsest set is complete. For each finer one, refine and then offer the whole scan again.
+// Chooses the points of each set. Give it the markers. Then for each spacing, coarsest first,
+// refine and offer it the whole scan in priority order, and that set is complete.
 //
 // One pass can't make all the sets: a point that's accepted for a fine set could then crowd a later
 // one that a coarse set needs.
 must only panic explicitly
 
-import ./geometry { Grid, Point, Spacing, any_is_close, crowds }
+import ./box_tree { BoxTree }
+import ./geometry { Grid, Point, Spacing, any_is_close, crowds, is_close }
 import ./rules { points_of }
 import ./spatial_hash { SpatialHash }
 import ./xyz { Block, Row }
@@ -19,8 +20,9 @@ pub type Thinner {
   pub readonly lines: List<u8> = [],
   pub readonly points: ProofOnly<List<Point>> = proof_only([]),
   accepted: SpatialHash,
+  dense: BoxTree = BoxTree.of([]),  // the markers that aren't in the hash
 }
-  claim is_permutation(@accepted.points(), @points)
+  claim is_permutation(@accepted.points() + @dense.points, @points)
 
 pub fn Thinner.new(spacing: Spacing) -> Thinner {
   claim result.lines.is_empty() and result.points.is_empty() and result.spacing() == spacing
@@ -31,7 +33,7 @@ pub fn Thinner.new(spacing: Spacing) -> Thinner {
 pub fn Thinner.point_count(self) -> Size {
   claim result == @points.size
 
-  @accepted.size
+  Size.of(@accepted.size + @dense.size) else panic("a set has under 2^56 points")
 }
 
 pub spec fn Thinner.spacing(self) -> Spacing { @accepted.grid.spacing }
@@ -52,7 +54,9 @@ pub fn Thinner.mark(edit self, markers: Block) {
   for at, row in markers.rows {
     invariant @has_added(old self, markers, markers.rows[..at])
 
-    @accept(markers, row)
+    @dense.add(row.point)
+    @points = proof_only(@points + [row.point])
+    add_line(edit @lines, markers, row)
   }
 }
 
@@ -82,7 +86,7 @@ fn Thinner.offer_rows(edit self, block: Block, rows: [Row]) {
 
     prove rows[..at + 1][..at] == rows[..at]
     if nearby is some(point) and crowds(point, row.point, spacing) { continue }
-    nearby = @accepted.find_crowding(row.point)
+    nearby = @accepted.find_crowding(row.point) else @find_dense(row.point)
     prove (nearby is not none) == any_is_close(@points, row.point, spacing)
     if nearby is none {
       @accept(block, row)
@@ -98,11 +102,20 @@ fn Thinner.uncrowded(self, rows: [Row]) -> List<Row> {
 
   var left = List<Row>()
   for at, is_crowded in @accepted.are_crowded(rows.map(row => row.point)) {
-    prove is_crowded == any_is_close(@points, rows[at].point, @spacing())
-    if not is_crowded { left.push(rows[at]) }
+    if not is_crowded and @find_dense(rows[at].point) is none { left.push(rows[at]) }
   }
 
   left
+}
+
+inline fn Thinner.find_dense(self, point: Point) -> Point? {
+  claim match result {
+    some(found) => @dense.points.has(found) and is_close(found, point, @spacing())
+    none => not any_is_close(@dense.points, point, @spacing())
+  }
+
+  spacing = @accepted.grid.spacing
+  if @dense.size == 0 { none } else { @dense.find_within(point, i128(spacing) * spacing) }
 }
 
 // Guesses whether the rows jump about the site, as they do once they're sorted by priority. If they
@@ -118,12 +131,23 @@ fn is_scattered(rows: [Row], grid: Grid) -> Bool {
   jumps * 2 > samples
 }
 
-// Starts a finer set, which has all the points of the last one.
+// Starts a set, which has the markers and all the points of any coarser one.
 pub fn Thinner.refine(edit self, spacing: Spacing) {
   require spacing <= @accepted.grid.spacing
   claim @lines == old @lines and @points == old @points and @spacing() == spacing
 
   @accepted = @accepted.with_spacing(spacing)
+  var markers = List<Point>()
+  replace(edit @dense, BoxTree.of([])).add_to(edit markers)
+  (sparse, dense) = box_tree.split(markers, spacing, box_tree.usual_cell_room, point => point)
+  spec scanned = @accepted.points()
+  for at, point in sparse {
+    invariant is_permutation(@accepted.points(), scanned + sparse[..at]) and @spacing() == spacing
+
+    @accepted.add(point)
+  }
+
+  @dense = BoxTree.of(dense)
 }
 
 fn Thinner.accept(edit self, block: Block, row: Row) {
@@ -132,8 +156,12 @@ fn Thinner.accept(edit self, block: Block, row: Row) {
 
   @accepted.add(row.point)
   @points = proof_only(@points + [row.point])
-  @lines.extend(block.line(row))
-  @lines.push('\n')
+  add_line(edit @lines, block, row)
+}
+
+inline fn add_line(edit lines: List<u8>, block: Block, row: Row) {
+  lines.extend(block.line(row))
+  lines.push('\n')
 }
 
 // Counts the markers that are closer than the spacing to an earlier marker.

@@ -44,14 +44,28 @@ test "the sets are the model's" (marked: List<Sample>, scanned: List<Sample>, an
     == model.sets(markers, scan, gaps).map(set => model.text_of(set))
 }
 
+test "so they are with more markers than a cell has room for" (
+  corner: Sample,
+  scanned: List<Sample>,
+  any_gaps: List<Gap>,
+) {
+  slab = List.filled_by(150, n => Sample { ..corner, x: n % 10, y: n / 10 % 3 })
+  (markers, scan) = (model.entries(slab, "m"), model.entries(scanned, "s"))
+  gaps = model.coarsest_first(any_gaps).first_items(3)
+  expect thin(model.text_of(markers), model.text_of(scan), gaps)
+    == model.sets(markers, scan, gaps).map(set => model.text_of(set))
+}
+
 test "leaving out the crowded rows first changes nothing" (
   marked: List<Sample>,
   scanned: List<Sample>,
   gap: Gap,
+  is_refined: Bool,
 ) {
   (markers, scan) = (model.entries(marked, "m"), model.entries(scanned, "s"))
   var thinner = Thinner.new(gap * tenth)
   thinner.mark(block_of(model.text_of(markers)))
+  if is_refined { thinner.refine(gap * tenth) }
   block = block_of(model.text_of(scan))
   thinner.offer_rows(block, thinner.uncrowded(block.rows))
   expect thinner.lines.utf8() == model.text_of(model.sets(markers, scan, [gap])[0])

@@ -21,11 +21,19 @@ spec fn Contents.can_take(self, offered: [Place]) -> Bool {
   @are_within_bounds() and @bounds.has_all(offered, @lattice)
 }
 
-spec fn Contents.are_in(self, hash: PackedHash) -> Bool {
+spec fn Contents.are_in(self, hash: PackedHash, dense: BoxTree) -> Bool {
   hash.is_sound()
     and hash.is_for(@lattice, @bounds, @reach)
     and (if @are_within_bounds() { hash.is_within_bounds() })
-    and every place: Place { hash.crowds(place) == @crowd(place) }
+    and every place: Place {
+      (hash.crowds(place) or @crowd_from(dense, place)) == @crowd(place)
+    }
+}
+
+spec fn Contents.crowd_from(self, dense: BoxTree, place: Place) -> Bool {
+  any point in dense.points {
+    geometry.squared_distance(point, @lattice.in_steps(place)) < @reach.squared
+  }
 }
 
 spec fn Contents.include(self, witnesses: Witnesses) -> Bool {
@@ -35,6 +43,28 @@ spec fn Contents.include(self, witnesses: Witnesses) -> Bool {
     and every place: Place {
       if witnesses.crowds(place) { @crowd(place) }
     }
+}
+
+proof fn tree_has_its_places(contents: Contents, dense: BoxTree) {
+  require dense.points == contents.held.map(place => contents.lattice.in_steps(place))
+
+  claim every place: Place { contents.crowd_from(dense, place) == contents.crowd(place) }
+
+  Contents { lattice, reach, held, .. } = contents
+  prove every place: Place {
+    every at in 0..held.size {
+      (geometry.squared_distance(dense.points[at], lattice.in_steps(place)) < reach.squared)
+        == lattice.crowds(held[at], place, reach)
+    }
+  }
+}
+
+proof fn order_is_ignored(contents: Contents, held: [Place]) {
+  require is_permutation(contents.held, held)
+
+  spec other = Contents { ..contents, held }
+  claim every place: Place { other.crowd(place) == contents.crowd(place) }
+  claim other.are_within_bounds() == contents.are_within_bounds()
 }
 
 proof fn contents_grow(contents: Contents, places: [Place]) {
