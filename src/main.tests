@@ -1,4 +1,5 @@
 // These tests run the real main on a simulated machine.
+import file_details
 import server/scenarios {
   CommandResult, check_all_or_nothing, check_concurrent, main_host, read_file, run_command,
   write_file,
@@ -1147,6 +1148,36 @@ test "nothing that's already there is replaced" with scenarios {
     expect run_command("scan 1 -o scan") == failure("scan: it already exists")
     expect read_file("sets/spacing-1.xyz") is none
     expect read_file("scan") == row_of_five
+  })
+}
+
+const team = 50
+
+fn make_folder(name: Str, group: Int, mode: Int) {
+  main_host()
+    .run_function(
+      () => {
+        file_details.make_folder("./{name}", 0o700)
+        file_details.chown("./{name}", none, group)
+        file_details.chmod("./{name}", mode)
+      } catch e {
+        panic("{e}")
+      }
+    )
+}
+
+fn group_and_mode(name: Str) -> (Int, Int)? {
+  found = try main_host()
+    .run_function(() => file_details.metadata("./{name}", follow: false) catch e { panic("{e}") })
+  (found.group, found.mode)
+}
+
+test "a team's folder is still the team's, and so are the sets" with scenarios {
+  with_tool(() => {
+    make_folder("sets", team, 0o2770)
+    expect run_command("scan 4 -o sets") == CommandResult { stdout: "spacing-4.xyz: 2 points\n" }
+    expect group_and_mode("sets") == (team, 0o2770)
+    expect group_and_mode("sets/spacing-4.xyz") == (team, 0o644)
   })
 }
 
