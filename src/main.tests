@@ -1,5 +1,6 @@
 // These tests run the real main on a simulated machine.
 import file_details
+import io
 import server/scenarios {
   CommandResult, check_all_or_nothing, check_concurrent, main_host, read_file, run_command,
   write_file,
@@ -1153,12 +1154,12 @@ test "nothing that's already there is replaced" with scenarios {
 
 const team = 50
 
-fn make_folder(name: Str, group: Int, mode: Int) {
+fn make_folder(name: Str, group: Int, mode: Int, user: Int? = none) {
   main_host()
     .run_function(
       () => {
-        file_details.make_folder("./{name}", 0o700)
-        file_details.chown("./{name}", none, group)
+        io.make_folders("./{name}")
+        file_details.chown("./{name}", user, group)
         file_details.chmod("./{name}", mode)
       } catch e {
         panic("{e}")
@@ -1178,6 +1179,60 @@ test "a team's folder is still the team's, and so are the sets" with scenarios {
     expect run_command("scan 4 -o sets") == CommandResult { stdout: "spacing-4.xyz: 2 points\n" }
     expect group_and_mode("sets") == (team, 0o2770)
     expect group_and_mode("sets/spacing-4.xyz") == (team, 0o644)
+  })
+}
+
+const not_kept = "the sets can't take this folder's place with its group and permissions, "
+  + "so name a new folder"
+
+fn names_in(folder: Path) -> List<Text> {
+  main_host().run_function(() => io.list_names(folder) catch e { panic("{e}") })
+}
+
+// Why a folder's group and permissions may not be kept.
+type Obstacle = nothing | not_in_group | not_the_owner | no_writing
+
+test "a folder keeps its group and mode, and has the sets unless a new one is asked for" (
+  obstacle: Obstacle,
+  has_stray: Bool,
+) with scenarios {
+  group = if obstacle is :not_in_group { team } else { sim.one_of([0, team]) }
+  mode = Sim.below(4) << 9 | (if obstacle is :no_writing { 0o500 } else { 0o700 }) | Sim.below(64)
+  with_tool(() => {
+    write_file("scan", if has_stray { row_of_five + stray } else { row_of_five })
+    make_folder("sets", group, mode, user: if obstacle is :not_the_owner { 1000 } else { none })
+    if obstacle is :not_in_group { FileControl.chown_in.answer_next(:failed(:denied)) }
+
+    result = run_command("scan 4 -o sets")
+    expect group_and_mode("sets") == (group, mode) and names_in(".") == ["scan", "sets"]
+    if obstacle is :nothing {
+      expect result.exit_code == 0
+      expect group_and_mode("sets/spacing-4.xyz")
+        == (if mode & 0o2000 == 0 { 0 } else { group }, 0o644)
+    } else {
+      expect result == failure("sets: {not_kept}") and names_in("sets") == []
+    }
+  })
+}
+
+test "whatever fails, a team's folder stays the team's, with all the sets or none" with scenarios {
+  with_tool(() => {
+    make_folder("sets", team, 0o2770)
+    check_all_or_nothing("scan 4 1 -o sets")
+    expect group_and_mode("sets") == (team, 0o2770)
+  })
+}
+
+test "a folder that's shared while the run goes on isn't replaced" with scenarios {
+  is_there_first = each(false, true)
+  with_tool(() => {
+    if is_there_first { make_folder("sets", 0, 0o755) }
+    run = scenarios.start_command("- 4 -o sets", piped_input: "")
+    scenarios.wait(1s)
+    make_folder("sets", team, 0o2770)
+    run.close_input()
+    expect run.wait_for_exit(1m) == 1 and run.stderr() == "thin: sets: {not_kept}\n"
+    expect group_and_mode("sets") == (team, 0o2770)
   })
 }
 
