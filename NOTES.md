@@ -24,6 +24,7 @@ None.
 13. An area that takes in everything gives the same sets as no area.
 14. Markers and scanned points never share a set if a heading shows that their axes may be in two orders.
 15. A run that succeeds names each scan or markers' file that has no points.
+16. An output folder that already exists keeps its group and permissions, or else is left as it was.
 
 ## Other rules
 - Points that are exactly one spacing apart can both stay.
@@ -58,6 +59,9 @@ None.
   That includes a scan that the user linked there.
 - A run fails if a file's size or time changes while it's being read.
 - The output folder can't be named by `.` or be a link, since a new folder takes its place.
+- An output folder's permissions are its whole mode and its ACLs, including the default one. The run asks
+  for a new folder if it belongs to another user, if this user can't give its group, or can't write it or
+  its parent, if its name is over 238 bytes, or if its group or permissions change during the run.
 - A run that's killed leaves `.partial-tree-of-FOLDER` beside the output, until the next run to that
   folder removes it.
 

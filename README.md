@@ -27,7 +27,9 @@ Build it with `stet build -o tmp/thin`. Then:
 - **Priority** goes to earlier files and lines. `--highest-first 4` gives it to the points with the
   highest number in column 4, and `--lowest-first 3` to the lowest ground.
 - **The output folder** has to be new or empty, and appears whole or not at all. A bad line stops the
-  run with its file and number.
+  run with its file and number. A folder that's already there keeps its group and permissions, and the
+  sets get the group that a new file in it would. If that can't be done, as with another user's folder or
+  a group that you aren't in, the run fails, leaves it as it was, and says to name a new folder.
 - **A file that has no points,** whether a scan or the markers, is no error. A run that succeeds names it
   on standard error, as in `thin: station2.pts: no points were found in it`.
 - **The exit code** is 1 if the run fails, and 2 if the command line is wrong. If the summary can't be
@@ -216,4 +218,6 @@ stops if its coordinates can't be found or have moved. The rest of its layout is
   be refused without being held. The times above were measured by hand.
 - That many markers take little time. On a slab, a wall, a ramp and other shapes in a building, they have
   to take under ten times as long as they do beside it, either way.
+- That an output folder keeps its group, mode and ACLs, though each run also compares them before the sets
+  take its place. A user who isn't in the group is only simulated.
 - That a kill, a power cut, a failing disk or a second run never leaves a partial or mixed folder.

@@ -8,6 +8,7 @@ import ./decimal
 import ./geometry { Spacing }
 import ./joined_scan { Scan }
 import ./markers { Markers }
+import ./output_folder { CannotReplace }
 import ./point_file { BadInput, PointFile, WrongCount }
 import ./priority { Priority }
 import ./sets { SavedSet, Spacings }
@@ -144,6 +145,7 @@ fn main() -> u8 {
       BadInput(bad) => "{bad}"
       WrongCount(wrong) => "{wrong}"
       io.Error(unreadable) => unreadable.unquoted()
+      CannotReplace(kept) => "{options.out.text()}: {kept}"
       error.Error(unsaved) => "{options.out.text()}: {unsaved}"
     }
 

@@ -1154,22 +1154,22 @@ test "nothing that's already there is replaced" with scenarios {
 
 const team = 50
 
-fn make_folder(name: Str, group: Int, mode: Int, user: Int? = none) {
+fn make_folder(path: Path, group: Int, mode: Int, user: Int? = none) {
   main_host()
     .run_function(
       () => {
-        io.make_folders("./{name}")
-        file_details.chown("./{name}", user, group)
-        file_details.chmod("./{name}", mode)
+        io.make_folders(path)
+        file_details.chown(path, user, group)
+        file_details.chmod(path, mode)
       } catch e {
         panic("{e}")
       }
     )
 }
 
-fn group_and_mode(name: Str) -> (Int, Int)? {
+fn group_and_mode(path: Path) -> (Int, Int)? {
   found = try main_host()
-    .run_function(() => file_details.metadata("./{name}", follow: false) catch e { panic("{e}") })
+    .run_function(() => file_details.metadata(path, follow: false) catch e { panic("{e}") })
   (found.group, found.mode)
 }
 
@@ -1190,7 +1190,7 @@ fn names_in(folder: Path) -> List<Text> {
 }
 
 // Why a folder's group and permissions may not be kept.
-type Obstacle = nothing | not_in_group | not_the_owner | no_writing
+type Obstacle = nothing | not_in_group | not_the_owner | no_writing | a_mount
 
 test "a folder keeps its group and mode, and has the sets unless a new one is asked for" (
   obstacle: Obstacle,
@@ -1201,10 +1201,12 @@ test "a folder keeps its group and mode, and has the sets unless a new one is as
   with_tool(() => {
     write_file("scan", if has_stray { row_of_five + stray } else { row_of_five })
     make_folder("sets", group, mode, user: if obstacle is :not_the_owner { 1000 } else { none })
+    if obstacle is :a_mount { main_host().edit_disk(disk => disk.mount("sets")) }
     if obstacle is :not_in_group { FileControl.chown_in.answer_next(:failed(:denied)) }
 
+    names = names_in(".")
     result = run_command("scan 4 -o sets")
-    expect group_and_mode("sets") == (group, mode) and names_in(".") == ["scan", "sets"]
+    expect group_and_mode("sets") == (group, mode) and names_in(".") == names
     if obstacle is :nothing {
       expect result.exit_code == 0
       expect group_and_mode("sets/spacing-4.xyz")
@@ -1227,7 +1229,7 @@ test "a folder that's shared while the run goes on isn't replaced" with scenario
   is_there_first = each(false, true)
   with_tool(() => {
     if is_there_first { make_folder("sets", 0, 0o755) }
-    run = scenarios.start_command("- 4 -o sets", piped_input: "")
+    run = scenarios.start_command("- 4 -o sets")
     scenarios.wait(1s)
     make_folder("sets", team, 0o2770)
     run.close_input()

@@ -3,11 +3,11 @@ import cores
 import error
 import file_trees { TreeWriter }
 import io
-import system
 import ./decimal
 import ./geometry { Spacing }
 import ./joined_scan { Scan }
 import ./markers { Markers }
+import ./output_folder
 import ./packing { DoesNotFit }
 import ./point_file { LongLine, usual_piece_bytes }
 import ./priority { Priority }
@@ -25,9 +25,6 @@ pub data SavedSet { spacing: Spacing, point_count: Size, crowded_markers: Size }
 
 pub fn file_name(spacing: Spacing) -> Text { "spacing-{decimal.format(spacing)}.xyz" }
 
-// The folder appears whole or not at all, and never replaces anything. Otherwise it could end up
-// with sets from two runs, which wouldn't be nested.
-//
 // `open_scan` can take minutes on a pipe, so it isn't called until the folder's name is known to be
 // free.
 pub fn save<E>(
@@ -40,7 +37,7 @@ pub fn save<E>(
   // The quick way's temporary files may take room that the sets need. Without a priority, the plain
   // way has none, so the scan is kept for it to have a try.
   var to_retry: Scan? = none, markers = given
-  counts = save_folder(folder, (edit tree) => {
+  counts = output_folder.save(folder, (edit tree) => {
     var scan = open_scan()
     scan.follow(markers.check_headings(scan))
     markers.follow(scan)
@@ -57,7 +54,10 @@ pub fn save<E>(
   }) catch error.Error(failure) {
     if failure.status != disk_is_full { fail failure }
     scan = to_retry else fail failure
-    save_folder(folder, (edit tree) => thin_and_add(edit tree, scan, markers.blocks, spacings))
+    output_folder.save(
+      folder,
+      (edit tree) => thin_and_add(edit tree, scan, markers.blocks, spacings),
+    )
   }
 
   List.filled_by(spacings.size, level => SavedSet {
@@ -65,22 +65,6 @@ pub fn save<E>(
     point_count: counts[level],
     crowded_markers: thinning.count_crowded(markers.blocks, spacings[level]),
   })
-}
-
-// Returns what `fill` does, which is the size of each set.
-fn save_folder<E>(
-  folder: Path,
-  fill: fn(edit TreeWriter) -> List<Size> fails E | error.Error,
-) -> List<Size> {
-  options = system.TreeOptions {
-    max_total_bytes: Size.largest(),
-    mode: 0o666,
-    allow_empty_target: true,
-  }
-
-  var counts = List<Size>()
-  file_trees.save_tree_with(folder, options, (edit tree) => { counts = fill(edit tree) })
-  counts
 }
 
 // Returns none if the scan can't be packed, or there's no room for that. The plain way then either
