@@ -25,6 +25,8 @@ None.
 14. Markers and scanned points never share a set if a heading shows that their axes may be in two orders.
 15. A run that succeeds names each scan or markers' file that has no points.
 16. An output folder that already exists keeps its group and permissions, or else is left as it was.
+17. Any number of scans gives the sets, or else exit code 1 and `too many files are open`, with nothing
+    left behind.
 
 ## Other rules
 - Points that are exactly one spacing apart can both stay.
@@ -70,6 +72,8 @@ None.
   `-1` and `5e9` are and `2.pts` isn't. The rest are spacings. A second `-` is a wrong command line.
 - Scans are thinned as though joined in the order given, so ties go to the earlier file. A last line
   without an LF never runs into the next file. Messages give a line's own file and its number there.
+- A run needs room for ten open files beside its scans. With under 45 it uses one core, and each further
+  core takes two more. Near the limit, even a run that succeeds may say to raise `ulimit -n`.
 - A scan's first line may be just digits, apart from blanks and a byte-order mark. That's its count of
   points, and is never copied. A lone number on any other line, or in the markers, is refused.
 - A file that has more or fewer points than its count is refused at line 1, with both numbers. A bad

@@ -51,7 +51,8 @@ Here each station has a PTS file, and the control has a number, a northing, an e
 
 - **Several scans** are thinned as though joined in the order given. The first word is a scan, and so is
   each later one until the first that's written as a number, so write a file named `2` as `./2`. They're
-  all open at once, so `ulimit -n` has to allow that.
+  all open at once, so `ulimit -n` has to allow that, with about 15 to spare. Otherwise the run says
+  `too many files are open`, and leaves nothing behind. With under 60 to spare it may use fewer cores.
 - **A count** is a scan's first line if that's just digits. It isn't copied, and the file is refused if it
   has more or fewer points.
 - **`--columns 3,2,4`** names the columns of easting, northing and height, in the scans and the markers.
@@ -220,4 +221,5 @@ stops if its coordinates can't be found or have moved. The rest of its layout is
   to take under ten times as long as they do beside it, either way.
 - That an output folder keeps its group, mode and ACLs, though each run also compares them before the sets
   take its place. A user who isn't in the group is only simulated.
+- That a run near the limit on open files gives the sets or fails cleanly, on 1 to 64 cores.
 - That a kill, a power cut, a failing disk or a second run never leaves a partial or mixed folder.

@@ -8,7 +8,9 @@ import ./decimal
 import ./geometry { Spacing }
 import ./joined_scan { Scan }
 import ./markers { Markers }
+import ./open_files
 import ./output_folder { CannotReplace }
+import ./packed_scan
 import ./point_file { BadInput, PointFile, WrongCount }
 import ./priority { Priority }
 import ./sets { SavedSet, Spacings }
@@ -100,6 +102,11 @@ fn Options.read_markers(self) -> Markers {
 const no_points = "no points were found in it"
 
 fn run(options: Options, spacings: Spacings) {
+  open_files.make_room(
+    1 + options.later_scan_count(),
+    packed_scan.most_temp_files,
+    options.out.path(),
+  )
   markers = options.read_markers()
   var warnings = List<Text>()
   if markers.name is some(name) and markers.count() == 0 { warnings.push("{name}: {no_points}") }

@@ -15,6 +15,9 @@ import ./xyz { Block }
 const sample_probes = 128
 const max_shelves = 16
 
+// Sorting takes two spools. Gathering takes this one and a smaller.
+pub const most_temp_files = 2 * max_shelves
+
 // A core takes `run_bytes` of text at a time, and reads it in windows that fit its cache.
 pub data Sizes {
   run_bytes: Size = 8 << 20,

@@ -1,8 +1,8 @@
 // Reads a file of points a piece at a time, on all cores, as often as it's needed.
 import cores
-import file_changes
 import io
 import ./headings { Rule }
+import ./open_files
 import ./xyz { BadLine, Block, Columns, Heading, max_line_bytes }
 
 // A piece and its rows should fit in a core's cache.
@@ -105,7 +105,7 @@ pub fn open_stdin(columns: Columns?) -> PointFile {
 
 // A pipe can only be read once, so this saves what comes from it in a temporary file.
 fn copy_of(take pipe: io.Reader) -> io.File {
-  file = file_changes.create_unnamed(io.temp_folder())
+  file = open_files.create_unnamed(io.temp_folder())
   for chunk in take pipe { file.add(chunk) }
   file
 }

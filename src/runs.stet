@@ -1,6 +1,7 @@
 // Sorts more lines than fit in memory, by merging sorted runs of them on disk.
 import file_changes
 import io
+import ./open_files
 
 // A run is a series of records, which each have a key and then a line that ends with a newline.
 const key_bytes = 8
@@ -28,7 +29,7 @@ pub fn add_record(edit run: List<u8>, key: Int, line: [u8]) {
   run.push('\n')
 }
 
-pub fn Runs.new(folder: Path) -> Runs { Runs { folder, file: file_changes.create_unnamed(folder) } }
+pub fn Runs.new(folder: Path) -> Runs { Runs { folder, file: open_files.create_unnamed(folder) } }
 
 // The run's records have to be in the order of their keys.
 pub fn Runs.add(edit self, run: [u8]) {
@@ -43,7 +44,7 @@ pub fn Runs.into_sorted_lines(take self, limits: Limits) -> io.File {
   var runs = self
   while runs.extents.size > limits.fan_in { runs = runs.merge_groups(limits) }
 
-  lines = file_changes.create_unnamed(runs.folder)
+  lines = open_files.create_unnamed(runs.folder)
   file_changes.write_from(lines, 0, (edit writer) => {
     merge(runs.file, runs.extents, limits, record => writer.add(record[key_bytes..]))
   })
@@ -53,7 +54,7 @@ pub fn Runs.into_sorted_lines(take self, limits: Limits) -> io.File {
 
 // Makes one run from each `fan_in` of them.
 fn Runs.merge_groups(self, limits: Limits) -> Runs {
-  file = file_changes.create_unnamed(@folder)
+  file = open_files.create_unnamed(@folder)
   var extents = List<Extent>()
   file_changes.write_from(file, 0, (edit writer) => {
     for group in @extents.chunks(limits.fan_in) {

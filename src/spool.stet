@@ -1,8 +1,8 @@
 // Temporary storage that all cores can add to at once. It has several files, since only one core at
 // a time can write to each. They have no names, so they can't be left behind.
 import cores
-import file_changes
 import io
+import ./open_files
 
 // Where each file of each spool ends.
 locked port Ends = FileEnds { open, reserve }
@@ -29,7 +29,7 @@ pub data Extent { shelf: Size, start: Size, size: Size }
 
 pub fn Spool.new(folder: Path, shelves: Size) -> Spool {
   Spool {
-    files: List.filled_by(shelves, _ => file_changes.create_unnamed(folder)),
+    files: List.filled_by(shelves, _ => open_files.create_unnamed(folder)),
     numbers: List.filled_by(shelves, _ => Ends.open()),
   }
 }
