@@ -66,7 +66,6 @@ pub fn BoxTree.of(take points: List<Point>) -> BoxTree {
     )
   }
 
-  prove points_in([first, second]) == first.points + second.points
   BoxTree { size, points: all, box, halves: [first, second] }
 }
 

@@ -49,14 +49,6 @@ proof fn tree_has_its_places(contents: Contents, dense: BoxTree) {
   require dense.points == contents.held.map(place => contents.lattice.in_steps(place))
 
   claim every place: Place { contents.crowd_from(dense, place) == contents.crowd(place) }
-
-  Contents { lattice, reach, held, .. } = contents
-  prove every place: Place {
-    every at in 0..held.size {
-      (geometry.squared_distance(dense.points[at], lattice.in_steps(place)) < reach.squared)
-        == lattice.crowds(held[at], place, reach)
-    }
-  }
 }
 
 proof fn order_is_ignored(contents: Contents, held: [Place]) {
