@@ -72,8 +72,8 @@ None.
   `-1` and `5e9` are and `2.pts` isn't. The rest are spacings. A second `-` is a wrong command line.
 - Scans are thinned as though joined in the order given, so ties go to the earlier file. A last line
   without an LF never runs into the next file. Messages give a line's own file and its number there.
-- A run needs room for ten open files beside its scans. With under 45 it uses one core, and each further
-  core takes two more. Near the limit, even a run that succeeds may say to raise `ulimit -n`.
+- A run needs room for ten open files beside its scans. It uses a second core only with room for 47, and
+  each further one takes two more. Near the limit, even a run that succeeds may say to raise `ulimit -n`.
 - A scan's first line may be just digits, apart from blanks and a byte-order mark. That's its count of
   points, and is never copied. A lone number on any other line, or in the markers, is refused.
 - A file that has more or fewer points than its count is refused at line 1, with both numbers. A bad

@@ -52,7 +52,7 @@ Here each station has a PTS file, and the control has a number, a northing, an e
 - **Several scans** are thinned as though joined in the order given. The first word is a scan, and so is
   each later one until the first that's written as a number, so write a file named `2` as `./2`. They're
   all open at once, so `ulimit -n` has to allow that, with about 15 to spare. Otherwise the run says
-  `too many files are open`, and leaves nothing behind. With under 60 to spare it may use fewer cores.
+  `too many files are open`, and leaves nothing behind. Near that limit it uses fewer cores.
 - **A count** is a scan's first line if that's just digits. It isn't copied, and the file is refused if it
   has more or fewer points.
 - **`--columns 3,2,4`** names the columns of easting, northing and height, in the scans and the markers.
@@ -169,6 +169,7 @@ the promises:
 **Choosing points** is proved for each piece of the scan, the quick way and the plain way:
 - Given the points that are retained so far, each picks exactly those that the rule does, on any number of
   cores, and never takes one back. The quick way also has to be given a box that holds all the points.
+  That holds however dense the markers are.
 - Distances are exact to nine places, and the quick way's packing of a point into 64 bits loses nothing.
 - Cropping a piece to an area leaves just its points that are inside, in order.
 - The last two hold even if a spacing or an edge has more decimals than the scan.
@@ -189,6 +190,7 @@ the promises:
 
 **Reading a line, packing it, measuring and thinning can't crash,** except that they stop the run if a set
 reaches 2^32 points, or if the code that joins them passes in a wrong point, size, offset or spacing.
+That the tree which holds dense markers is shallow enough for the stack is only tested.
 
 **Checked on every run:** a marker that's laid out anew is read back by the scans' columns, and the run
 stops if its coordinates can't be found or have moved. The rest of its layout is only tested.
