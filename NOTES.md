@@ -56,7 +56,8 @@ None.
 - Priorities are compared as 64-bit floats, and ties go to the earlier line. Every point of the scan
   needs one, and markers don't.
 - A scan that's a file and is taken in the order of its lines doesn't need `$TMPDIR`. Without room
-  there it's only slower, and nothing is said, even if that's the output's disk too.
+  there it's only slower, even if that's the output's disk too. But if a sync finds the disk full and the
+  run then succeeds, it prints that a file's "last writes may be lost". The sets are right.
 - A link in `/tmp` or `$TMPDIR` that leads out of there is refused, since anyone could have planted it.
   That includes a scan that the user linked there.
 - A run fails if a file's size or time changes while it's being read.

@@ -148,8 +148,8 @@ past its 64th byte, or if there are quotes before them other than a pair around 
 
 With `--area`, every line is still read, and memory follows the area's sets. On a site of 50 million
 points at a spacing of 0.02, a 50 m by 40 m area took 0.7 s and 50 MB, and the whole site 9 s and 3 GB.
-An area that has nearly every point takes about as long as none. A stray point means the plain way even if
-it's outside.
+An area that has nearly every point can take longer than the whole site: with markers at the site's
+corners, about 0.7 s against 0.6 s. A stray point means the plain way even if it's outside.
 
 ## What's proved, and what's tested
 The rule for choosing points is proved, and so are the steps that apply it. The code that joins those
