@@ -7,15 +7,10 @@ import server/scenarios {
 }
 import sim
 import ./model { Corners, Entry, Gap, Sample }
-
-const row_of_five = "0 0 0 a\n1 0 0 b\n2 0 0 c\n3 0 0 d\n4 0 0 e\n"
-
-fn with_tool(scene: fn()) {
-  scenarios.run(main, autostart: false, files: [("scan", row_of_five)], scene)
-}
-
-fn failure(message: Str) -> CommandResult {
-  CommandResult { exit_code: 1, stderr: "thin: {message}\n" }
+import ./scenes/helpers { row_of_five, stray, with_tool }
+import ./scenes/messages {
+  area_axes, cut_warning, empty_warning, failure, no_priority, not_a_number, not_first,
+  not_in_columns, not_kept, other_axes, other_columns, too_few, unmatched_axes,
 }
 
 test "there's a set for each spacing, however they're ordered or written" with scenarios {
@@ -58,8 +53,7 @@ test "the scan can come from standard input" with scenarios {
   with_tool(() => {
     expect run_command("- 4 2 -o sets", input: row_of_five).exit_code == 0
     expect read_file("sets/spacing-2.xyz") == "0 0 0 a\n4 0 0 e\n2 0 0 c\n"
-    expect run_command("- 1 -o other", input: "1 2")
-      == failure("standard input:1: expected three columns: x, y and z")
+    expect run_command("- 1 -o other", input: "1 2") == failure("standard input:1: {too_few}")
   })
 }
 
@@ -95,7 +89,7 @@ test "a message has its line's own file and number, either way" with scenarios {
     write_file("first", first)
     write_file("bad", "0 0 0\n1 2\n")
     expect run_command("first scan bad - 1 -o sets {option}", input: "1\n2\n")
-      == failure("bad:2: expected three columns: x, y and z")
+      == failure("bad:2: {too_few}")
   })
 }
 
@@ -146,8 +140,6 @@ test "one file's extra point doesn't make up for one that another lacks" with sc
       == failure("b.pts:1: this line's count is 1, but the file has 0 points")
   })
 }
-
-const too_few = "expected three columns: x, y and z"
 
 test "no other lone number is a count" with scenarios {
   (text, message) = each(
@@ -201,8 +193,6 @@ test "splitting a scan between lines never changes its sets, either way" (
   })
 }
 
-const not_in_columns = "expected a number in each of the chosen columns"
-
 test "an empty coordinate in a chosen column is refused" with scenarios {
   with_tool(() => {
     write_file("a.csv", "id,x,y,z\n1,0,0,0\n2,5,0,0\n")
@@ -224,9 +214,6 @@ test "--columns is for the markers too, which are copied whole" with scenarios {
     expect read_file("sets/spacing-0.5.xyz") == heading + markers + "1,500.0,700.0,5.0\n"
   })
 }
-
-const other_columns =
-  "this heading disagrees with the chosen columns of easting, northing and height"
 
 test "a heading on any line has to agree with the chosen columns, either way" with scenarios {
   (last, option) = each(("", ""), ("", "--lowest-first 4"), ("2 {stray}", ""))
@@ -419,8 +406,6 @@ test "each set begins with the scan's opening comments and heading" with scenari
   })
 }
 
-const other_axes = "this heading has its axes in another order than the markers' or an earlier one"
-
 test "markers that have northing first don't go into a scan that has it second" with scenarios {
   with_tool(() => {
     write_file("scan", "X,Y,Z\n512000,5412000,30\n")
@@ -428,9 +413,6 @@ test "markers that have northing first don't go into a scan that has it second" 
     expect run_command("scan 1 -m markers -o sets") == failure("scan:1: {other_axes}")
   })
 }
-
-const unmatched_axes = "this heading isn't in the order x, y, z, and the markers and the scans "
-  + "don't each start with one: columns can be chosen with --columns or --marker-columns"
 
 const station = "2\n512286.0 5412189.0 84.0\n512290.0 5412189.0 84.1\n"
 const north_first_control = "# control\nNorthing,Easting,Elevation\n5412189.0,512286.1,84.0\n"
@@ -543,8 +525,6 @@ test "points are only put together if all their headings agree, either way" (
   })
 }
 
-const not_first = "the coordinates have to be the first three columns"
-
 test "a heading with point numbers first is refused, in the scan or the markers" with scenarios {
   heading = each(",X,Y,Z", "\tX\tY\tZ", "#,X,Y,Z", "//Id,X,Y,Z")
   with_tool(() => {
@@ -598,8 +578,6 @@ test "a scan with no points gives sets that have just the markers" with scenario
     expect read_file("sets/spacing-1.xyz") == scan + "1 2 3\n"
   })
 }
-
-fn empty_warning(name: Str) -> Text { "thin: {name}: no points were found in it\n" }
 
 test "a station whose copy left 0 bytes is named" with scenarios {
   with_tool(() => {
@@ -690,9 +668,6 @@ test "the files are the model's" (
     }
   })
 }
-
-// A point this far away, and this precise, leaves no lattice that has the whole scan.
-const stray = "0.000000001 0 -9 stray\n"
 
 test "so they are for a scan that can't be packed" (
   scanned: List<Sample>,
@@ -835,8 +810,6 @@ test "the opening, the markers' layout and a cut go by points outside the area t
   })
 }
 
-const area_axes = "with --area, a heading has to be in the order x, y, z, unless columns are chosen"
-
 test "with an area, a heading that isn't x, y, z is refused, either way" with scenarios {
   heading = each("northing easting height", "//Y,X,Z", "x z y")
   (last, option) = each(("", ""), ("", "--lowest-first 3"), (stray, ""))
@@ -935,17 +908,13 @@ test "markers that take several pieces are all kept, and all crowd the scan" wit
 test "bad input is reported, and nothing is saved" with scenarios {
   with_tool(() => {
     write_file("bad", "0 0 0\n1 2\n")
-    expect run_command("bad 1 -o sets") == failure("bad:2: expected three columns: x, y and z")
-    expect run_command("scan 1 -m bad -o sets")
-      == failure("bad:2: expected three columns: x, y and z")
-    expect run_command("scan 1 --highest-first 4 -o sets")
-      == failure("scan:1: expected a number in the priority's column")
+    expect run_command("bad 1 -o sets") == failure("bad:2: {too_few}")
+    expect run_command("scan 1 -m bad -o sets") == failure("bad:2: {too_few}")
+    expect run_command("scan 1 --highest-first 4 -o sets") == failure("scan:1: {no_priority}")
     expect run_command("missing 1 -o sets") == failure("missing: no such file or folder")
     expect read_file("sets/spacing-1.xyz") is none
   })
 }
-
-const not_a_number = "expected a number for each of x, y and z"
 
 test "an empty coordinate between tabs is refused, in the scan or the markers" with scenarios {
   with_tool(() => {
@@ -976,8 +945,6 @@ test "a quoted column is one column, and a quote elsewhere is just a character" 
     expect read_file("sets/spacing-1.xyz") == highest + "\n"
   })
 }
-
-const no_priority = "expected a number in the priority's column"
 
 test "a quote that's left open only matters before the priority's column" with scenarios {
   lines = [`0,0,0,"bay 3",1`, `5,0,0,"bay 4,7`, `9,0,0,bay 5",2`]
@@ -1038,10 +1005,6 @@ test "a priority is what its own column has, whatever the others have, either wa
       expect read_file("sets/spacing-1.xyz") == order.map(n => lines[n]).join("")
     }
   })
-}
-
-fn cut_warning(name: Str) -> Text {
-  "thin: {name}: the last line has no ending, so the scan may be cut short\n"
 }
 
 test "a scan that stops inside its last z is thinned, with a warning" with scenarios {
@@ -1120,7 +1083,7 @@ test "a run that fails gives no warning" with scenarios {
     write_file("bad", "1 2\n4 5 6")
     write_file("cut", "4 5 6")
     write_file("empty", "")
-    expect run_command("bad 1 -o sets") == failure("bad:1: expected three columns: x, y and z")
+    expect run_command("bad 1 -o sets") == failure("bad:1: {too_few}")
     expect run_command("empty bad 1 -m empty -o sets") == failure("bad:1: {too_few}")
     main_host().edit_disk(disk => disk.free_bytes = 1)
     expect run_command("cut 1 -o sets") == failure("sets: the disk is full")
@@ -1181,9 +1144,6 @@ test "a team's folder is still the team's, and so are the sets" with scenarios {
     expect group_and_mode("sets/spacing-4.xyz") == (team, 0o644)
   })
 }
-
-const not_kept = "the sets can't take this folder's place with its group and permissions, "
-  + "so name a new folder"
 
 fn names_in(folder: Path) -> List<Text> {
   main_host().run_function(() => io.list_names(folder) catch e { panic("{e}") })
