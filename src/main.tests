@@ -7,7 +7,7 @@ import server/scenarios {
 }
 import sim
 import ./model { Corners, Entry, Gap, Sample }
-import ./scenes/helpers { row_of_five, stray, with_tool }
+import ./scenes/helpers { Way, row_of_five, stray, with_tool }
 import ./scenes/messages {
   area_axes, cut_warning, empty_warning, failure, no_priority, not_a_number, not_first,
   not_in_columns, not_kept, other_axes, other_columns, too_few, unmatched_axes,
@@ -84,11 +84,11 @@ test "the first word is a scan, and so are the others until a number" with scena
 }
 
 test "a message has its line's own file and number, either way" with scenarios {
-  (first, option) = (each("1 2 3", stray), each("", "--lowest-first 3"))
+  way = each(Way.all)
   with_tool(() => {
-    write_file("first", first)
+    write_file("first", way.stray() + "1 2 3")
     write_file("bad", "0 0 0\n1 2\n")
-    expect run_command("first scan bad - 1 -o sets {option}", input: "1\n2\n")
+    expect run_command("first scan bad - 1 -o sets {way.option()}", input: "1\n2\n")
       == failure("bad:2: {too_few}")
   })
 }
@@ -119,12 +119,12 @@ test "a first line that's just digits is a count, and isn't copied" with scenari
 
 test "a file with more or fewer points than its count is refused, either way" with scenarios {
   count = each("0", "1", "3", "18446744073709551618")
-  (last, option) = each(("0 0 0\n", ""), ("0 0 0\n", "--lowest-first 3"), (stray, ""))
+  way = each(Way.all)
   with_tool(() => {
     write_file("a.pts", "2\n0 0 0\n5 0 0\n")
     write_file("b.pts", "{count}\n10 0 0\n# note\n15 0 0\n")
-    write_file("c.pts", last)
-    expect run_command("a.pts b.pts c.pts 1 -o sets {option}")
+    write_file("c.pts", "0 0 0\n" + way.stray())
+    expect run_command("a.pts b.pts c.pts 1 -o sets {way.option()}")
       == failure("b.pts:1: this line's count is {count}, but the file has 2 points")
     expect read_file("sets/spacing-1.xyz") is none
   })
@@ -175,14 +175,10 @@ fn write_split(lines: [Text]) -> Text {
 
 test "splitting a scan between lines never changes its sets, either way" (
   scanned: List<Sample>,
-  has_stray: Bool,
-  is_lowest_first: Bool,
+  way: Way,
 ) with scenarios {
-  whole = "# site\nx y z\n"
-    + model.text_of(model.entries(scanned, "s"))
-    + "# end\n"
-    + if has_stray { stray } else { "" }
-  options = "0.9 0.3 {if is_lowest_first { "--lowest-first 3" } else { "" }}"
+  whole = "# site\nx y z\n" + model.text_of(model.entries(scanned, "s")) + "# end\n" + way.stray()
+  options = "0.9 0.3 {way.option()}"
   with_tool(() => {
     write_file("scan", whole)
     expected = run_command("scan {options} -o expected")
@@ -216,12 +212,12 @@ test "--columns is for the markers too, which are copied whole" with scenarios {
 }
 
 test "a heading on any line has to agree with the chosen columns, either way" with scenarios {
-  (last, option) = each(("", ""), ("", "--lowest-first 4"), ("2 {stray}", ""))
+  way = each(Way.all)
   heading = each("Point,Northing,Easting,Elevation", "# Id Y X Z")
   with_tool(() => {
-    write_file("scan", "1 0 0 0\n{heading}\n{last}")
-    expect run_command("scan 1 --columns 3,2,4 -o sets {option}").exit_code == 0
-    expect run_command("scan 1 --columns 2,3,4 -o other {option}")
+    write_file("scan", "1 0 0 0\n{heading}\n{way.numbered_stray()}")
+    expect run_command("scan 1 --columns 3,2,4 -o sets {way.option(4)}").exit_code == 0
+    expect run_command("scan 1 --columns 2,3,4 -o other {way.option(4)}")
       == failure("scan:2: {other_columns}")
   })
 }
@@ -237,10 +233,10 @@ test "with chosen columns, a last heading isn't taken for a cut, and a last poin
 
 // The plain way reads sorted lines again, so it would drop a mark that the quick way kept.
 test "a second byte-order mark isn't taken into a point's first column, either way" with scenarios {
-  last = each("", "2 {stray}")
+  way = each(Way.all)
   with_tool(() => {
-    write_file("scan", "\u{feff}\u{feff}1 0 0 0\n{last}")
-    expect run_command("scan 1 --columns 2,3,4 --lowest-first 4 -o sets")
+    write_file("scan", "\u{feff}\u{feff}1 0 0 0\n{way.numbered_stray()}")
+    expect run_command("scan 1 --columns 2,3,4 {way.option(4)} -o sets")
       == failure("scan:1: {not_in_columns}")
   })
 }
@@ -263,31 +259,25 @@ fn moved(line: Str, columns: [Int], separator: Str) -> Text {
 test "moving a scan's columns and naming them never changes its sets, either way" (
   marked: List<Sample>,
   scanned: List<Sample>,
-  has_stray: Bool,
-  is_lowest_first: Bool,
+  way: Way,
 ) with scenarios {
   markers = model.text_of(model.entries(marked, "m"))
-  scan = model.text_of(model.entries(scanned, "s")) + if has_stray { stray } else { "" }
+  scan = model.text_of(model.entries(scanned, "s")) + way.stray()
   columns = any_columns(4 + Sim.below(4))
   var moves = Map<Text, Text>()
   for line in (markers + scan).lines() {
     moves[line] = moved(line, columns, sim.one_of([" ", "\t", ",", ";"]))
   }
 
-  (option, moved_option) = if is_lowest_first {
-    ("--lowest-first 3", "--lowest-first {columns[2]}")
-  } else {
-    ("", "")
-  }
-
   with_tool(() => {
     write_file("markers", markers)
     write_file("scan", scan)
-    expected = run_command("scan 0.9 0.3 -m markers -o expected {option}")
+    expected = run_command("scan 0.9 0.3 -m markers -o expected {way.option()}")
     write_file("markers", markers.lines().map(line => "{moves[line]}\n").join(""))
     write_file("scan", scan.lines().map(line => "{moves[line]}\n").join(""))
     choice = "--columns {columns[0]},{columns[1]},{columns[2]}"
-    expect run_command("scan 0.9 0.3 -m markers -o sets {choice} {moved_option}") == expected
+    expect run_command("scan 0.9 0.3 -m markers -o sets {choice} {way.option(columns[2])}")
+      == expected
 
     set = read_file("expected/spacing-0.3.xyz") else panic("the run succeeded")
     expect read_file("sets/spacing-0.3.xyz") == set.lines().map(line => "{moves[line]}\n").join("")
@@ -500,8 +490,7 @@ test "no set has the same place written in two orders, however the scans are spl
 test "points are only put together if all their headings agree, either way" (
   marked: List<Title>,
   scanned: List<Title>,
-  has_stray: Bool,
-  is_lowest_first: Bool,
+  way: Way,
 ) with scenarios {
   (in_markers, in_scan) = (marked.first_items(2), scanned.first_items(3))
   titles = in_markers + in_scan
@@ -511,11 +500,10 @@ test "points are only put together if all their headings agree, either way" (
   }
 
   at_odds = titles.find_where(title => title.order is some(own) and own != order)
-  option = if is_lowest_first { "--lowest-first 3" } else { "" }
   with_tool(() => {
     write_file("markers", titled(in_markers))
-    write_file("scan", titled(in_scan) + if has_stray { stray } else { "" })
-    result = run_command("scan 1 -m markers -o sets {option}")
+    write_file("scan", titled(in_scan) + way.stray())
+    result = run_command("scan 1 -m markers -o sets {way.option()}")
     match at_odds {
       none => expect result.exit_code == 0
       some(at) if at < in_markers.size =>
@@ -536,12 +524,7 @@ test "a heading with point numbers first is refused, in the scan or the markers"
   })
 }
 
-test "so it is on any line, either way" (
-  before: u8,
-  is_in_markers: Bool,
-  has_stray: Bool,
-  is_lowest_first: Bool,
-) with scenarios {
+test "so it is on any line, either way" (before: u8, is_in_markers: Bool, way: Way) with scenarios {
   heading = sim.one_of([";X;Y;Z", "# Point Easting Northing Height"])
   joined = "1 2 3\n".repeat(before) + "{heading}\n4 5 6 7\n"
   (name, markers, scan) = if is_in_markers {
@@ -550,11 +533,10 @@ test "so it is on any line, either way" (
     ("scan", "", joined)
   }
 
-  option = if is_lowest_first { "--lowest-first 3" } else { "" }
   with_tool(() => {
     write_file("markers", markers)
-    write_file("scan", scan + if has_stray { stray } else { "" })
-    expect run_command("scan 1 -m markers -o sets {option}")
+    write_file("scan", scan + way.stray())
+    expect run_command("scan 1 -m markers -o sets {way.option()}")
       == failure("{name}:{Int(before) + 1}: {not_first}")
   })
 }
@@ -669,23 +651,16 @@ test "the files are the model's" (
   })
 }
 
-test "so they are for a scan that can't be packed" (
-  scanned: List<Sample>,
-  gap: Gap,
-  is_lowest_first: Bool,
-) with scenarios {
-  scan = model.entries(scanned, "s")
-  (option, ordered) = if is_lowest_first {
-    ("--lowest-first 3", scan.sorted_by(entry => entry.sample.z))
-  } else {
-    ("", scan)
-  }
+type PlainWay = Way where it.has_stray
 
+test "so they are for a scan that can't be packed" (scanned: List<Sample>, gap: Gap, way: PlainWay)
+    with scenarios {
+  scan = model.entries(scanned, "s")
   with_tool(() => {
     write_file("scan", stray + model.text_of(scan))
-    expect run_command("scan {gap}e-1 -o sets {option}").exit_code == 0
+    expect run_command("scan {gap}e-1 -o sets {way.option()}").exit_code == 0
     expect read_file("sets/spacing-{F64(gap) / 10.0}.xyz")
-      == stray + model.text_of(model.sets([], ordered, [gap])[0])
+      == stray + model.text_of(model.sets([], way.ordered(scan), [gap])[0])
   })
 }
 
@@ -705,27 +680,24 @@ fn summary_of(gap: Gap, point_count: Size, markers: [Entry]) -> Text {
 test "either way, each set has the heading and the markers, and the summary is the model's" (
   marked: List<Sample>,
   scanned: List<Sample>,
-  is_lowest_first: Bool,
-  has_stray: Bool,
+  way: Way,
 ) with scenarios {
   (markers, scan) = (model.entries(marked, "m"), model.entries(scanned, "s"))
-  option = if is_lowest_first { "--lowest-first 3" } else { "" }
-  ordered = scan.sorted_by(entry => if is_lowest_first { entry.sample.z } else { 0 })
-  (heading, first) = ("# site\nx y z\n", if has_stray { stray } else { "" })
+  heading = "# site\nx y z\n"
   gaps: List<Gap> = [12, 9, 6, 3, 1]
   with_tool(() => {
     write_file("markers", model.text_of(markers))
-    write_file("scan", heading + first + model.text_of(scan))
-    result = run_command("scan 1.2 0.9 0.6 0.3 0.1 -m markers -o sets {option}")
+    write_file("scan", heading + way.stray() + model.text_of(scan))
+    result = run_command("scan 1.2 0.9 0.6 0.3 0.1 -m markers -o sets {way.option()}")
     var summary = ""
-    for level, set in model.sets(markers, ordered, gaps) {
-      summary += summary_of(gaps[level], set.size + Int(has_stray), markers)
+    for level, set in model.sets(markers, way.ordered(scan), gaps) {
+      summary += summary_of(gaps[level], set.size + Int(way.has_stray), markers)
       expect read_file("sets/spacing-{F64(gaps[level]) / 10.0}.xyz")
-        == heading + model.text_of(markers) + first + model.text_of(set[markers.size..])
+        == heading + model.text_of(markers) + way.stray() + model.text_of(set[markers.size..])
     }
 
     warnings = empty_warning("markers").repeat(Int(markers.is_empty()))
-      + empty_warning("scan").repeat(Int(scan.is_empty() and not has_stray))
+      + empty_warning("scan").repeat(Int(scan.is_empty() and not way.has_stray))
     expect result == CommandResult { stdout: summary, stderr: warnings }
   })
 }
@@ -777,10 +749,10 @@ test "chosen columns say which are the area's easting and northing" with scenari
 }
 
 test "an area that has no points is no error, either way" with scenarios {
-  (last, option) = (each("", stray), each("", "--lowest-first 3"))
+  way = each(Way.all)
   with_tool(() => {
-    write_file("scan.xyz", "0 0 0\n5 150 0\n" + last)
-    expect run_command("scan.xyz 2 1 --area 100,100,100,200 --out sets {option}")
+    write_file("scan.xyz", "0 0 0\n5 150 0\n" + way.stray())
+    expect run_command("scan.xyz 2 1 --area 100,100,100,200 --out sets {way.option()}")
       == CommandResult { stdout: "spacing-2.xyz: 0 points\nspacing-1.xyz: 0 points\n" }
     expect read_file("sets/spacing-1.xyz") == ""
   })
@@ -812,15 +784,15 @@ test "the opening, the markers' layout and a cut go by points outside the area t
 
 test "with an area, a heading that isn't x, y, z is refused, either way" with scenarios {
   heading = each("northing easting height", "//Y,X,Z", "x z y")
-  (last, option) = each(("", ""), ("", "--lowest-first 3"), (stray, ""))
+  way = each(Way.all)
   with_tool(() => {
-    write_file("scan.xyz", "{heading}\n1 1 0\n{last}")
+    write_file("scan.xyz", "{heading}\n1 1 0\n{way.stray()}")
     write_file("later", "1\n50 50 0\n{heading}\n")
-    expect run_command("scan.xyz 1 --area 0,0,10,10 --out sets {option}")
+    expect run_command("scan.xyz 1 --area 0,0,10,10 --out sets {way.option()}")
       == failure("scan.xyz:1: {area_axes}")
-    expect run_command("scan later 1 --area 0,0,10,10 --out sets {option}")
+    expect run_command("scan later 1 --area 0,0,10,10 --out sets {way.option()}")
       == failure("later:3: {area_axes}")
-    expect run_command("scan.xyz later 1 --out sets {option}").exit_code == 0
+    expect run_command("scan.xyz later 1 --out sets {way.option()}").exit_code == 0
   })
 }
 
@@ -835,11 +807,11 @@ test "so is one in the markers, unless their columns are chosen" with scenarios 
 }
 
 test "a marker outside the area stays, and crowds the points inside, either way" with scenarios {
-  (markers, last) = ("0.5 0 0 near\n900 900 0 far\n", each("", stray))
+  (markers, way) = ("0.5 0 0 near\n900 900 0 far\n", each(Way.all))
   with_tool(() => {
     write_file("markers", markers)
-    write_file("scan", row_of_five + last)
-    expect run_command("scan 1 --area 1,0,3,0 -m markers -o sets").exit_code == 0
+    write_file("scan", row_of_five + way.stray())
+    expect run_command("scan 1 --area 1,0,3,0 -m markers -o sets {way.option()}").exit_code == 0
     expect read_file("sets/spacing-1.xyz") == markers + "2 0 0 c\n3 0 0 d\n"
   })
 }
@@ -848,17 +820,14 @@ test "an area's sets are the model's for the points inside it, either way" (
   marked: List<Sample>,
   scanned: List<Sample>,
   corners: Corners,
-  is_lowest_first: Bool,
-  has_stray: Bool,
+  way: Way,
 ) with scenarios {
   (markers, scan) = (model.entries(marked, "m"), model.entries(scanned, "s"))
-  option = if is_lowest_first { "--lowest-first 3" } else { "" }
-  ordered =
-    model.inside(scan, corners).sorted_by(entry => if is_lowest_first { entry.sample.z } else { 0 })
+  ordered = way.ordered(model.inside(scan, corners))
   with_tool(() => {
     write_file("markers", model.text_of(markers))
-    write_file("scan", model.text_of(scan) + if has_stray { stray } else { "" })
-    result = run_command("scan 0.9 0.3 --area {corners.text()} -m markers -o sets {option}")
+    write_file("scan", model.text_of(scan) + way.stray())
+    result = run_command("scan 0.9 0.3 --area {corners.text()} -m markers -o sets {way.option()}")
     [coarse, fine] = model.sets(markers, ordered, [9, 3]) else panic("there are two gaps")
     expect result.stdout == summary_of(9, coarse.size, markers) + summary_of(3, fine.size, markers)
     expect read_file("sets/spacing-0.9.xyz") == model.text_of(coarse)
@@ -868,11 +837,10 @@ test "an area's sets are the model's for the points inside it, either way" (
 
 test "an area that takes in everything gives the same sets as none, either way" (
   scanned: List<Sample>,
-  is_lowest_first: Bool,
-  has_stray: Bool,
+  way: Way,
 ) with scenarios {
-  scan = "x y z\n" + model.text_of(model.entries(scanned, "s")) + if has_stray { stray } else { "" }
-  command = "scan 0.9 0.3 {if is_lowest_first { "--lowest-first 3" } else { "" }}"
+  scan = "x y z\n" + model.text_of(model.entries(scanned, "s")) + way.stray()
+  command = "scan 0.9 0.3 {way.option()}"
   with_tool(() => {
     write_file("scan", scan)
     expected = run_command("{command} -o expected")
@@ -1033,13 +1001,11 @@ table Ending  | text: Str           | is_open_point: Bool | has_point: Bool {
 test "there's one warning of a cut just if the scan's last line has a point and no LF, either way" (
   scanned: List<Sample>,
   ending: Ending,
-  has_stray: Bool,
-  is_lowest_first: Bool,
+  way: Way,
   is_piped: Bool,
 ) with scenarios {
-  scan =
-    (if has_stray { stray } else { "" }) + model.text_of(model.entries(scanned, "s")) + ending.text
-  options = "2 0.5 -m markers {if is_lowest_first { "--lowest-first 3" } else { "" }}"
+  scan = way.stray() + model.text_of(model.entries(scanned, "s")) + ending.text
+  options = "2 0.5 -m markers {way.option()}"
   with_tool(() => {
     write_file("markers", "1 2 3")
     write_file("scan", scan)
@@ -1051,7 +1017,7 @@ test "there's one warning of a cut just if the scan's last line has a point and 
       (run_command("scan {options} -o sets"), "scan")
     }
 
-    is_empty = scanned.is_empty() and not has_stray and not ending.has_point
+    is_empty = scanned.is_empty() and not way.has_stray and not ending.has_point
     warning = cut_warning(name).repeat(Int(ending.is_open_point))
       + empty_warning(name).repeat(Int(is_empty))
     expect ended == CommandResult {
@@ -1092,11 +1058,11 @@ test "a run that fails gives no warning" with scenarios {
 
 test "a line is kept if it's under the limit, and else refused, either way" with scenarios {
   (extra, ending) = (each(0, 1), each("", "\n"))
-  (first, option) = each(("9 9 9\n", ""), (stray, "--lowest-first 3"))
+  (first, way) = each(("9 9 9\n", Way.quick), (stray, Way.plain_lowest_first))
   long = "0 0 0 ".pad_end(xyz.max_line_bytes - 1 + extra, 'x')
   with_tool(() => {
     write_file("scan", first + long + ending)
-    result = run_command("scan 1 -o sets {option}")
+    result = run_command("scan 1 -o sets {way.option()}")
     if extra == 0 {
       expect read_file("sets/spacing-1.xyz") == first + long + "\n"
     } else {
@@ -1154,18 +1120,18 @@ type Obstacle = nothing | not_in_group | not_the_owner | no_writing | a_mount
 
 test "a folder keeps its group and mode, and has the sets unless a new one is asked for" (
   obstacle: Obstacle,
-  has_stray: Bool,
+  way: Way,
 ) with scenarios {
   group = if obstacle is :not_in_group { team } else { sim.one_of([0, team]) }
   mode = Sim.below(4) << 9 | (if obstacle is :no_writing { 0o500 } else { 0o700 }) | Sim.below(64)
   with_tool(() => {
-    write_file("scan", if has_stray { row_of_five + stray } else { row_of_five })
+    write_file("scan", row_of_five + way.stray())
     make_folder("sets", group, mode, user: if obstacle is :not_the_owner { 1000 } else { none })
     if obstacle is :a_mount { main_host().edit_disk(disk => disk.mount("sets")) }
     if obstacle is :not_in_group { FileControl.chown_in.answer_next(:failed(:denied)) }
 
     names = names_in(".")
-    result = run_command("scan 4 -o sets")
+    result = run_command("scan 4 -o sets {way.option()}")
     expect group_and_mode("sets") == (group, mode) and names_in(".") == names
     if obstacle is :nothing {
       expect result.exit_code == 0
