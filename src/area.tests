@@ -7,12 +7,12 @@ test "an area is four numbers, which are rounded as coordinates are" {
   expect Area.read("-4e9,-4e9,4e9,4e9") is not none
 }
 
-test "nothing else is an area" {
+test "nothing but four numbers with commas between them is an area" {
   expect Area.read(each("", "0,0,1", "0,0,1,1,1", "0,0,1,1,", "0,,1,1", "0;0;1;1")) is none
   expect Area.read("0,0,1,{each(" 1", "1 ", "1m", "nan", "inf", "4000000000.000000001")}") is none
 }
 
-test "its edges can't be the wrong way round" {
+test "an area's edges can't be the wrong way round" {
   expect Area.read(each("0.000000001,0,0,1", "0,-1,1,-2")) is none
 }
 

@@ -47,7 +47,7 @@ test "markers that a cell has room for all go in the hash" {
   expect split(points, 100, usual_cell_room, point => point) == (points, [])
 }
 
-test "of a fuller cell, it gets a few from all over, even if they come in a sweep" {
+test "the hash gets a few markers from all over a full cell, even if they come in a sweep" {
   points = List.filled_by(2500, n => point_at([n % 50 * 8, n / 50 * 8, 0]))
   (sparse, _) = split(points, 100, usual_cell_room, point => point)
   expect sparse.size < 2 * usual_cell_room

@@ -32,9 +32,11 @@ test "just the entries inside are kept, with their tags, even if an edge is betw
   )
 }
 
-test "so they are at any size" (point: Point, area: Area) { expect_cropped([point], area) }
+test "a point of any size is kept just if it's inside" (point: Point, area: Area) {
+  expect_cropped([point], area)
+}
 
-test "and at the ends of the range" {
+test "a point at the end of the range is kept just if it's inside" {
   ends = [1 - decimal.limit, decimal.limit]
   (edge, point) = (each(ends), Point { x: each(ends), y: each(ends), z: 1 })
   expect_cropped([point], Area { west: edge, south: ends[0], east: edge, north: ends[1] })

@@ -62,11 +62,15 @@ test "places crowd each other just when their points do" (
   )
 }
 
-test "so do those of any size" (a: Point, b: Point, spacing: Spacing) {
+test "places of any size crowd each other just when their points do" (
+  a: Point,
+  b: Point,
+  spacing: Spacing,
+) {
   expect_same_crowding(a, b, spacing)
 }
 
-test "and those that are just about one spacing apart" {
+test "places about one spacing apart crowd each other just when their points do" {
   spacing = 7 * millimetre + each(-1, 0, 1)
   expect_same_crowding(in_millimetres(0, 0, 0), in_millimetres(2, -3, 6), spacing)
   expect_same_crowding(in_millimetres(0, 0, 0), in_millimetres(0, 7, 0), spacing)

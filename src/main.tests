@@ -141,7 +141,7 @@ test "one file's extra point doesn't make up for one that another lacks" with sc
   })
 }
 
-test "no other lone number is a count" with scenarios {
+test "a lone number is refused unless it's just digits on a scan's first line" with scenarios {
   (text, message) = each(
     ("\n1\n0 0 0\n", "2: {too_few}"),
     ("1\n0 0 0\n1\n5 0 0\n", "3: {too_few}"),
@@ -308,7 +308,7 @@ test "with --marker-columns, markers are laid out like the scan's points" with s
   })
 }
 
-test "it's the first point of any scan that they follow, or else they have spaces" with scenarios {
+test "markers are laid out like the first point of any scan, or else with spaces" with scenarios {
   (first, option, marker) = each(
     ("  7   8 9 ", "", "+1.50 2e0 -3."),
     ("7\t8\t9\tstation 99\t", "", "+1.50\t2e0\t-3.\t0\t0"),
@@ -407,7 +407,7 @@ test "markers that have northing first don't go into a scan that has it second" 
 const station = "2\n512286.0 5412189.0 84.0\n512290.0 5412189.0 84.1\n"
 const north_first_control = "# control\nNorthing,Easting,Elevation\n5412189.0,512286.1,84.0\n"
 
-test "nor into one that has no heading, until their columns are chosen" with scenarios {
+test "markers with northing first need chosen columns if the scan has no heading" with scenarios {
   command = "station.pts 1 --markers control.csv --out sets"
   with_tool(() => {
     write_file("station.pts", station)
@@ -524,7 +524,11 @@ test "a heading with point numbers first is refused, in the scan or the markers"
   })
 }
 
-test "so it is on any line, either way" (before: u8, is_in_markers: Bool, way: Way) with scenarios {
+test "a heading with point numbers first is refused on any line, either way" (
+  before: u8,
+  is_in_markers: Bool,
+  way: Way,
+) with scenarios {
   heading = sim.one_of([";X;Y;Z", "# Point Easting Northing Height"])
   joined = "1 2 3\n".repeat(before) + "{heading}\n4 5 6 7\n"
   (name, markers, scan) = if is_in_markers {
@@ -573,7 +577,7 @@ test "a station whose copy left 0 bytes is named" with scenarios {
   })
 }
 
-test "so are markers whose names all begin with #" with scenarios {
+test "a markers' file whose names all begin with # is named as empty" with scenarios {
   with_tool(() => {
     write_file("scan.csv", "1,0,0,0\n2,0.5,0,0\n3,5,0,0\n")
     write_file("control.csv", "#11,9,9,9\n#12,20,5,5\n")
@@ -582,7 +586,7 @@ test "so are markers whose names all begin with #" with scenarios {
   })
 }
 
-test "so is a pipe whose count is 0, but not a file whose points are outside" with scenarios {
+test "a pipe whose count is 0 is named as empty, but a file outside the area isn't" with scenarios {
   with_tool(() => {
     write_file("scan.xyz", "0.2 0 0\n5 5 0\n50 5 0\n")
     write_file("marks.xyz", "900 900 0\n-0.3 0 0\n")
@@ -633,7 +637,7 @@ test "a run names just the files that have no points or are cut, markers first, 
   })
 }
 
-test "the files are the model's" (
+test "the saved sets are the model's" (
   marked: List<Sample>,
   scanned: List<Sample>,
   given: (Gap, Gap, Gap),
@@ -653,8 +657,11 @@ test "the files are the model's" (
 
 type PlainWay = Way where it.has_stray
 
-test "so they are for a scan that can't be packed" (scanned: List<Sample>, gap: Gap, way: PlainWay)
-    with scenarios {
+test "a scan that can't be packed gets the model's sets" (
+  scanned: List<Sample>,
+  gap: Gap,
+  way: PlainWay,
+) with scenarios {
   scan = model.entries(scanned, "s")
   with_tool(() => {
     write_file("scan", stray + model.text_of(scan))
@@ -796,7 +803,8 @@ test "with an area, a heading that isn't x, y, z is refused, either way" with sc
   })
 }
 
-test "so is one in the markers, unless their columns are chosen" with scenarios {
+test "with an area, the markers' heading has to be x, y, z, unless their columns are chosen"
+    with scenarios {
   command = "scan 1 --area 0,0,2,0 -m markers -o sets"
   with_tool(() => {
     write_file("markers", "y x z\n0 1 0\n")
@@ -1227,7 +1235,8 @@ test "whatever fails, all the sets are saved or none is" with scenarios {
   with_tool(() => check_all_or_nothing("scan 4 1 -o sets"))
 }
 
-test "so it is with a priority, and for a scan that can't be packed" with scenarios {
+test "whatever fails with a priority or the plain way, all the sets are saved or none is"
+    with scenarios {
   (scan, option) = each((row_of_five, "--highest-first 1"), (row_of_five + stray, ""))
   with_tool(() => {
     write_file("scan", scan)

@@ -46,7 +46,7 @@ test "a priority that can't be ranked exactly doesn't fit" {
   expect tags_of(each("1 2 3 0.5", scan), scan, lowest) fails DoesNotFit {}
 }
 
-test "nor does a line that's unlike the sample" {
+test "a line that's unlike the sample doesn't fit" {
   expect tags_of("1 2 3 4", each("1.5 2 3 4", "1 2 3 4.5", "1 2 3e9 4"), lowest) fails DoesNotFit {}
 }
 

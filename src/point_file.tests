@@ -61,7 +61,7 @@ test "a file that grows or shrinks between passes is refused" {
   expect lines_of(file, 4) fails io.Error { reason: :changed, .. }
 }
 
-test "so is one that's rewritten at the same size" {
+test "a file that's rewritten at the same size is refused" {
   file = file_of("1 2 3\n4 5 6\n")
   _ = tasks.sleep(2s)
   io.open_to_write("scan").write_at(0, "7")

@@ -103,7 +103,7 @@ test "the sets are the model's, whatever the sizes" (
   expect_models_sets(marked, scanned, none, any_gaps, small_sizes(sizes))
 }
 
-test "so they are in the order of a column" (
+test "the sets are the model's in the order of a column" (
   marked: List<Sample>,
   scanned: List<Sample>,
   direction: Direction,
@@ -113,7 +113,7 @@ test "so they are in the order of a column" (
   expect_models_sets(marked, scanned, direction, any_gaps, small_sizes(sizes))
 }
 
-test "so they are in an area, even one that has no points" (
+test "the sets are the model's in an area, even one that has no points" (
   marked: List<Sample>,
   scanned: List<Sample>,
   direction: Direction?,

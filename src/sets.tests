@@ -43,25 +43,25 @@ test "an ordinary scan goes the quick way, however it's written and ordered" {
   expect goes_quickly(scan, each("", "512000.0005 5412000 0 pin\n"), each(orders))
 }
 
-test "so does one that's too long to sample whole" {
+test "a scan that's too long to sample whole goes the quick way" {
   expect goes_quickly(scan_of(4000, " ", "\n"), "", each(orders))
 }
 
-test "so do several files, even with a count, or a heading in just a later one" {
+test "several files go the quick way, even with a count, or a heading in just a later one" {
   io.save("first", "20\n" + scan_of(20, " ", "\n").trim_end())
   io.save("second", "4000\r\nx,y,z\n" + scan_of(4000, ",", "\r\n"))
   scan = Scan.of([point_file.open("first", "first"), point_file.open("second", "second")])
   expect choose_quickly(scan, [], [metre], each(orders)) is not none
 }
 
-test "so does one whose columns are chosen, with a heading on any line" {
+test "a scan whose columns are chosen goes the quick way, with a heading on any line" {
   numbered = List.filled_by(20, n => "{n},{columns_of(n).join(",")}\n").join("")
   io.save("scan", numbered + "id,y,x,z\n# x y z\n" + numbered)
   scan = Scan.of([point_file.open("scan", "scan", xyz.Columns { east: 3, north: 2, up: 4 })])
   expect choose_quickly(scan, [], [metre], each(orders)) is not none
 }
 
-test "one that has a stray point doesn't" {
+test "a scan that has a stray point doesn't go the quick way" {
   expect not goes_quickly(scan_of(20, " ", "\n") + "0.000000001 0 0 0 0\n", "", each(orders))
 }
 

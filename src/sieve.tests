@@ -33,7 +33,9 @@ test "a plain list accepts the same places, wherever the batches end" (_seed: u6
   )
 }
 
-test "so it does with many markers, however few of them the hash has room for" (_seed: u64) {
+test "a plain list accepts the same places, however few markers the hash has room for" (
+  _seed: u64,
+) {
   spacing = sim.one_of([3, 100, 2000])
   patch = per_axis([6, 6, 3], most => 1 + Sim.below(most * spacing))
   _ = sieved(

@@ -56,7 +56,10 @@ test "entries come out as a stable sort leaves them, whatever the sample and the
   )
 }
 
-test "so they do with any ranks" (ranks_of_runs: List<List<u32>>, shelves: Small) {
+test "entries of any ranks come out as a stable sort leaves them" (
+  ranks_of_runs: List<List<u32>>,
+  shelves: Small,
+) {
   runs = ranks_of_runs.map(ranks => ranks.map(rank => u64(rank)))
   expect_stable_sort(runs, runs.first() else [], shelves, Sizes { slab_bits: 3 })
 }

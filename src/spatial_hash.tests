@@ -38,7 +38,10 @@ test "close points are found as a plain list finds them" (
   expect_same_as_a_list(points, spacing)
 }
 
-test "so are points of any size" (points: List<Point>, spacing: Spacing) {
+test "close points of any size are found as a plain list finds them" (
+  points: List<Point>,
+  spacing: Spacing,
+) {
   expect_same_as_a_list(points, spacing)
 }
 
@@ -87,7 +90,7 @@ test "two cells with the same tag don't mix up their points" {
   expect hash.find_crowding(a) == a and hash.find_crowding(b) == b
 }
 
-test "its size follows the points, and not the distance between them" {
+test "the hash's size follows the points, and not the distance between them" {
   var hash = SpatialHash.new(1)
   for point in row_of_points(50, decimal.limit / 50) { hash.add(point) }
   expect hash.buckets.size == 50 and hash.slots.size == 128

@@ -12,7 +12,7 @@ test "what cores add at the same time reads back the same" (records: List<List<u
   expect io.list_names(".") == []
 }
 
-test "in any order of the cores, only a failing disk keeps it from that" {
+test "what cores add in any order reads back the same, unless the disk fails" {
   simulate(() => {
     read_back = {
       spool = Spool.new(".", 1)

@@ -44,7 +44,7 @@ test "the sets are the model's" (marked: List<Sample>, scanned: List<Sample>, an
     == model.sets(markers, scan, gaps).map(set => model.text_of(set))
 }
 
-test "so they are with more markers than a cell has room for" (
+test "the sets are the model's with more markers than a cell has room for" (
   corner: Sample,
   scanned: List<Sample>,
   any_gaps: List<Gap>,

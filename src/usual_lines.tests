@@ -114,7 +114,7 @@ test "extra blanks before the priority's column don't change which one that is" 
   }
 }
 
-test "nor do quotes, wherever they are" {
+test "quotes don't change which column is the priority's, wherever they are" {
   separator = each(" ", "\t", ",", ";")
   priority = Priority { column: each(5..8), direction: :lowest_first }
   line = "1 2 3 4 5 6 7 8 9\n".replace(" ", separator)
@@ -166,7 +166,7 @@ fn expect_vector_code_packs(scan: Str, priority_column: Int, chosen: Columns?) {
   expect entries == plain_entries(scan, packing)
 }
 
-test "so are those whose columns are chosen" {
+test "usual lines whose columns are chosen are packed by the vector code itself" {
   separator = each(" ", "\t", ",", ";")
   first = each("1017", `"1017"`, if separator == " " { "P" } else { "CP 1" })
   cells = [first, "5412039.612", "-7.50", "kerb", "3", "1811", `"a"`, "x".repeat(each(1, 200))]

@@ -220,7 +220,7 @@ test "a chosen column has just a number, or else the line is refused" {
   }
 }
 
-test "so is one that ends too soon, or whose first separator isn't the one between its numbers" {
+test "with chosen columns, a line is refused if it ends too soon or has another separator first" {
   line = each(
     "7",
     "7 2 8 1",
