@@ -1,16 +1,17 @@
 // These tests run the real main on a simulated machine.
 import file_details
 import io
+import sim
 import server/scenarios {
   CommandResult, check_all_or_nothing, check_concurrent, main_host, read_file, run_command,
   write_file,
 }
-import sim
 import ./model { Corners, Entry, Gap, Sample }
-import ./scenes/helpers { Way, row_of_five, stray, with_tool }
+import ./scenes/generators { write_split }
+import ./scenes/helpers { Way, row_of_five, station, stray, with_tool }
 import ./scenes/messages {
-  area_axes, cut_warning, empty_warning, failure, no_priority, not_a_number, not_first,
-  not_in_columns, not_kept, other_axes, other_columns, too_few, unmatched_axes,
+  area_axes, cut_warning, empty_warning, failure, no_priority, not_first, not_kept, other_axes,
+  other_columns, too_few, unmatched_axes,
 }
 
 test "there's a set for each spacing, however they're ordered or written" with scenarios {
@@ -25,48 +26,11 @@ test "there's a set for each spacing, however they're ordered or written" with s
   })
 }
 
-test "markers that crowd each other are kept, and counted in the summary" with scenarios {
-  with_tool(() => {
-    markers = "0.5 0 0 m1\n1.5 0 0 m2\n3.5 0 0 m3\n"
-    write_file("markers", markers)
-    expect run_command("scan 3 2 1 -m markers -o sets").stdout.lines() == [
-      "spacing-3.xyz: 3 points (2 markers crowd an earlier one)",
-      "spacing-2.xyz: 3 points (1 marker crowds an earlier one)",
-      "spacing-1.xyz: 3 points",
-    ]
-    expect read_file("sets/spacing-3.xyz") == markers
-  })
-}
-
-test "a column can set the priority" with scenarios {
-  with_tool(() => {
-    write_file("scan", "0 0 0 5\n1 0 0 20\n2 0 0 20\n3 0 0 -1\n")
-    expect run_command("scan 2 1 --highest-first 4 -o high").exit_code == 0
-    expect read_file("high/spacing-2.xyz") == "1 0 0 20\n3 0 0 -1\n"
-    expect read_file("high/spacing-1.xyz") == "1 0 0 20\n3 0 0 -1\n2 0 0 20\n0 0 0 5\n"
-    expect run_command("scan 2 --lowest-first 4 -o low").exit_code == 0
-    expect read_file("low/spacing-2.xyz") == "3 0 0 -1\n0 0 0 5\n"
-  })
-}
-
 test "the scan can come from standard input" with scenarios {
   with_tool(() => {
     expect run_command("- 4 2 -o sets", input: row_of_five).exit_code == 0
     expect read_file("sets/spacing-2.xyz") == "0 0 0 a\n4 0 0 e\n2 0 0 c\n"
     expect run_command("- 1 -o other", input: "1 2") == failure("standard input:1: {too_few}")
-  })
-}
-
-test "several scans are thinned as though joined, and no line runs into the next" with scenarios {
-  with_tool(() => {
-    write_file("west.xyz", "0.8 0 0")
-    write_file("east.xyz", "0 0 0\n1.6 0 0\n5 0 0\n")
-    expect run_command("west.xyz east.xyz 1 0.5 --out sets") == CommandResult {
-      stdout: "spacing-1.xyz: 2 points\nspacing-0.5.xyz: 4 points\n",
-      stderr: cut_warning("west.xyz"),
-    }
-
-    expect read_file("sets/spacing-0.5.xyz") == "0.8 0 0\n5 0 0\n0 0 0\n1.6 0 0\n"
   })
 }
 
@@ -83,16 +47,6 @@ test "the first word is a scan, and so are the others until a number" with scena
   })
 }
 
-test "a message has its line's own file and number, either way" with scenarios {
-  way = each(Way.all)
-  with_tool(() => {
-    write_file("first", way.stray() + "1 2 3")
-    write_file("bad", "0 0 0\n1 2\n")
-    expect run_command("first scan bad - 1 -o sets {way.option()}", input: "1\n2\n")
-      == failure("bad:2: {too_few}")
-  })
-}
-
 test "each scan that may be cut short gets a warning, in order" with scenarios {
   with_tool(() => {
     write_file("b", "1\n1 2 3")
@@ -103,111 +57,6 @@ test "each scan that may be cut short gets a warning, in order" with scenarios {
         + empty_warning("empty")
         + cut_warning("standard input")
         + cut_warning("a")
-  })
-}
-
-test "a first line that's just digits is a count, and isn't copied" with scenarios {
-  piped = "5\n0 0 0 7\n1.6 0 0 7\n# second sweep\n10.8 0 0 9\n11.6 0 0 5\n0.8 0 0 1\n"
-  count = each("2", "\u{feff} \t002 ")
-  with_tool(() => {
-    write_file("a.pts", "{count}\r\n10 0 0 5\r\n0.8 0 0 7\r\n")
-    expect run_command("a.pts - 1 --highest-first 4 --out sets", input: piped)
-      == CommandResult { stdout: "spacing-1.xyz: 2 points\n" }
-    expect read_file("sets/spacing-1.xyz") == "10.8 0 0 9\n0.8 0 0 7\n"
-  })
-}
-
-test "a file with more or fewer points than its count is refused, either way" with scenarios {
-  count = each("0", "1", "3", "18446744073709551618")
-  way = each(Way.all)
-  with_tool(() => {
-    write_file("a.pts", "2\n0 0 0\n5 0 0\n")
-    write_file("b.pts", "{count}\n10 0 0\n# note\n15 0 0\n")
-    write_file("c.pts", "0 0 0\n" + way.stray())
-    expect run_command("a.pts b.pts c.pts 1 -o sets {way.option()}")
-      == failure("b.pts:1: this line's count is {count}, but the file has 2 points")
-    expect read_file("sets/spacing-1.xyz") is none
-  })
-}
-
-test "one file's extra point doesn't make up for one that another lacks" with scenarios {
-  with_tool(() => {
-    write_file("a.pts", "0\n0 0 0\n")
-    write_file("b.pts", "1")
-    expect run_command("a.pts b.pts 1 -o sets")
-      == failure("a.pts:1: this line's count is 0, but the file has 1 point")
-    expect run_command("scan b.pts 1 -o sets")
-      == failure("b.pts:1: this line's count is 1, but the file has 0 points")
-  })
-}
-
-test "a lone number is refused unless it's just digits on a scan's first line" with scenarios {
-  (text, message) = each(
-    ("\n1\n0 0 0\n", "2: {too_few}"),
-    ("1\n0 0 0\n1\n5 0 0\n", "3: {too_few}"),
-    ("+1\n0 0 0\n", "1: {too_few}"),
-    ("1.0\n0 0 0\n", "1: {too_few}"),
-    ("1\r0 0 0\r", "1: lines have to end with LF or CR LF, and not with CR alone"),
-    ("0".repeat(xyz.max_line_bytes) + "\n", "1: {too_few}"),
-  )
-  with_tool(() => {
-    write_file("a.pts", text)
-    write_file("markers", "1\n0 0 0\n")
-    expect run_command("a.pts 1 -o sets") == failure("a.pts:{message}")
-    expect run_command("scan 1 -m markers -o sets") == failure("markers:1: {too_few}")
-  })
-}
-
-// Cuts the lines into files at random, and returns their names. Some are empty, some have a count,
-// and some have no last LF.
-fn write_split(lines: [Text]) -> Text {
-  cuts = [0] + List.filled_by(Sim.below(4), _ => Sim.below(lines.size + 1)).sorted() + [lines.size]
-  List
-    .filled_by(cuts.size - 1, n => {
-      own = lines[cuts[n]..cuts[n + 1]]
-      count = sim.one_of(["", "{own.count(line => not xyz.is_remark(line, none))}\n"])
-      text = count + own.map(line => "{line}\n").join("")
-      write_file("part{n}", if Sim.below(2) == 0 { text } else { text.trim_suffix("\n") })
-      "part{n}"
-    })
-    .join(" ")
-}
-
-test "splitting a scan between lines never changes its sets, either way" (
-  scanned: List<Sample>,
-  way: Way,
-) with scenarios {
-  whole = "# site\nx y z\n" + model.text_of(model.entries(scanned, "s")) + "# end\n" + way.stray()
-  options = "0.9 0.3 {way.option()}"
-  with_tool(() => {
-    write_file("scan", whole)
-    expected = run_command("scan {options} -o expected")
-    names = write_split(whole.lines().map(line => "{line}"))
-    expect expected.exit_code == 0
-    expect run_command("{names} {options} -o sets").stdout == expected.stdout
-    expect read_file("sets/spacing-0.3.xyz") == read_file("expected/spacing-0.3.xyz")
-  })
-}
-
-test "an empty coordinate in a chosen column is refused" with scenarios {
-  with_tool(() => {
-    write_file("a.csv", "id,x,y,z\n1,0,0,0\n2,5,0,0\n")
-    write_file("b.csv", ",X,Y,Z\n3,10,0,0\n4,15,,0,17\n")
-    expect run_command("a.csv b.csv 1 --columns 2,3,4 --out sets")
-      == failure("b.csv:3: {not_in_columns}")
-  })
-}
-
-test "--columns is for the markers too, which are copied whole" with scenarios {
-  heading = "//Id,X,Y,Z\n"
-  copies = "1,500.0,700.0,5.0\n2,500.0,700.0,5.0\n3,500.0,700.0,5.0\n"
-  markers = `"BM 1" 503.2 700.0 5.0 "bolt, east"` + "\n\t503.4\t700.0\t5.0\n"
-  with_tool(() => {
-    write_file("scan.csv", heading + copies + "4,503.0,700.0,5.0\n")
-    write_file("marks.txt", markers)
-    expect run_command("scan.csv 0.5 --columns 2,3,4 --markers marks.txt --out sets")
-      == CommandResult { stdout: "spacing-0.5.xyz: 3 points (1 marker crowds an earlier one)\n" }
-    expect read_file("sets/spacing-0.5.xyz") == heading + markers + "1,500.0,700.0,5.0\n"
   })
 }
 
@@ -231,103 +80,6 @@ test "with chosen columns, a last heading isn't taken for a cut, and a last poin
   })
 }
 
-// The plain way reads sorted lines again, so it would drop a mark that the quick way kept.
-test "a second byte-order mark isn't taken into a point's first column, either way" with scenarios {
-  way = each(Way.all)
-  with_tool(() => {
-    write_file("scan", "\u{feff}\u{feff}1 0 0 0\n{way.numbered_stray()}")
-    expect run_command("scan 1 --columns 2,3,4 {way.option(4)} -o sets")
-      == failure("scan:1: {not_in_columns}")
-  })
-}
-
-// Returns the numbers from 1 to `count`, in any order.
-fn any_columns(count: Size) -> List<Int> {
-  var left = List.filled_by(count, n => n + 1)
-  List.filled_by(count, _ => left.remove(Sim.below(left.size)))
-}
-
-// Moves a line's x, y, z and name to the first four of `columns`, and fills the others with notes.
-fn moved(line: Str, columns: [Int], separator: Str) -> Text {
-  var cells = any_notes(columns.size, separator)
-  cells[0] = sim.one_of(["17", `"1,99;99 99"`, if separator == " " { "P" } else { "CP 1" }])
-  if separator == " " { cells = cells.map(cell => cell.replace("\t", "")) }
-  for at, word in line.words().list() { cells[columns[at] - 1] = word }
-  cells.join(separator)
-}
-
-test "moving a scan's columns and naming them never changes its sets, either way" (
-  marked: List<Sample>,
-  scanned: List<Sample>,
-  way: Way,
-) with scenarios {
-  markers = model.text_of(model.entries(marked, "m"))
-  scan = model.text_of(model.entries(scanned, "s")) + way.stray()
-  columns = any_columns(4 + Sim.below(4))
-  var moves = Map<Text, Text>()
-  for line in (markers + scan).lines() {
-    moves[line] = moved(line, columns, sim.one_of([" ", "\t", ",", ";"]))
-  }
-
-  with_tool(() => {
-    write_file("markers", markers)
-    write_file("scan", scan)
-    expected = run_command("scan 0.9 0.3 -m markers -o expected {way.option()}")
-    write_file("markers", markers.lines().map(line => "{moves[line]}\n").join(""))
-    write_file("scan", scan.lines().map(line => "{moves[line]}\n").join(""))
-    choice = "--columns {columns[0]},{columns[1]},{columns[2]}"
-    expect run_command("scan 0.9 0.3 -m markers -o sets {choice} {way.option(columns[2])}")
-      == expected
-
-    set = read_file("expected/spacing-0.3.xyz") else panic("the run succeeded")
-    expect read_file("sets/spacing-0.3.xyz") == set.lines().map(line => "{moves[line]}\n").join("")
-  })
-}
-
-test "with --marker-columns, markers are laid out like the scan's points" with scenarios {
-  scan = [
-    "512000.0 5412000.0 84.0 17\n",
-    "512000.8 5412000.0 84.0 18\n",
-    "512010.0 5412020.0 84.0 19\n",
-    "512030.0 5412000.0 84.0 20\n",
-  ]
-  control = [
-    "Point,Northing,Easting,Elevation,Description",
-    "CP 1,5412000.000,512000.400,84.000,nail",
-    `"CP2, kerb",5412020.000,512010.600,84.000,`,
-  ]
-  with_tool(() => {
-    write_file("scan.xyz", scan.join(""))
-    write_file("control.csv", control.join("\n") + "\n")
-    expect run_command("scan.xyz 1 --markers control.csv --marker-columns 3,2,4 --out sets")
-      == CommandResult { stdout: "spacing-1.xyz: 3 points\n" }
-    expect read_file("sets/spacing-1.xyz")
-      == "512000.400 5412000.000 84.000 0\n512010.600 5412020.000 84.000 0\n" + scan[3]
-    expect run_command("sets/spacing-1.xyz scan.xyz 0.5 --lowest-first 4 --out again")
-      == CommandResult { stdout: "spacing-0.5.xyz: 4 points\n" }
-  })
-}
-
-test "markers are laid out like the first point of any scan, or else with spaces" with scenarios {
-  (first, option, marker) = each(
-    ("  7   8 9 ", "", "+1.50 2e0 -3."),
-    ("7\t8\t9\tstation 99\t", "", "+1.50\t2e0\t-3.\t0\t0"),
-    (`7 , 8 , 9 ,"a,b",`, "", "+1.50,2e0,-3.,0,0"),
-    (`7 8 9 "a b" kerb, north`, "", "+1.50 2e0 -3. 0 0 0"),
-    (`7;8;9;"left;open`, "", "+1.50;2e0;-3.;0;0"),
-    ("CP 1;7;8;;9", "--columns 5,2,3", "0;2e0;-3.;0;+1.50"),
-    ("", "", "+1.50 2e0 -3."),
-    ("", "--columns 5,2,3", "0 2e0 -3. 0 +1.50"),
-  )
-  with_tool(() => {
-    write_file("a", "0\n# no, points\n")
-    write_file("b", if first.is_empty() { "" } else { "1\r\n{first}\r\n" })
-    write_file("control", "\u{feff}101, 2e0 ,\t+1.50,-3.,nail\r\n")
-    expect run_command("a b 1 -m control --marker-columns 3,2,4 -o sets {option}").exit_code == 0
-    expect read_file("sets/spacing-1.xyz")?.lines().get(1) == marker
-  })
-}
-
 test "with the markers' columns chosen, every heading has to agree with the choice" with scenarios {
   control = each("", "# control\nPoint,Northing,Easting,Elevation\n101,5412000.0,512000.4,84.0\n")
   options = "1 --markers control.csv --marker-columns"
@@ -340,47 +92,6 @@ test "with the markers' columns chosen, every heading has to agree with the choi
     if not control.is_empty() {
       expect run_command("scan {options} 2,3,4 -o other")
         == failure("control.csv:2: {other_columns}")
-    }
-  })
-}
-
-test "a marker is refused if its new line would be too long to read back" with scenarios {
-  longest = xyz.max_line_bytes / 2
-  (column, fits) = each((longest, true), (longest + 1, false), (Int.max_value(), false))
-  message = "laid out like the scans' points, this marker's line would be 1 MiB or more"
-  with_tool(() => {
-    write_file("scan", "")
-    write_file("control", "#".repeat(point_file.usual_piece_bytes) + "\n\n1 2 3\n")
-    result = run_command("scan 1 -m control --marker-columns 1,2,3 --columns 1,2,{column} -o sets")
-    expect if fits { result.exit_code == 0 } else { result == failure("control:3: {message}") }
-  })
-}
-
-test "wherever the columns are, a set has each marker where it was surveyed, either way" (
-  marked: List<Sample>,
-  scanned: List<Sample>,
-  has_stray: Bool,
-  is_chosen: Bool,
-) with scenarios {
-  (markers, scan) = (model.entries(marked, "m"), model.entries(scanned, "s"))
-  (own, separator) = (any_columns(4 + Sim.below(3)), sim.one_of([" ", "\t", ",", ";"]))
-  columns = if is_chosen { any_columns(4 + Sim.below(3)) } else { [1, 2, 3, 4] }
-  lines = (model.text_of(scan) + if has_stray { stray } else { "9 9 9 last\n" }).lines()
-    .map(line => moved(line, columns, separator))
-  control = model.text_of(markers).lines().map(line => moved(line, own, ",") + "\n").join("")
-  choice = if is_chosen { "--columns {columns[0]},{columns[1]},{columns[2]}" } else { "" }
-  options = "-m control --marker-columns {own[0]},{own[1]},{own[2]} {choice}"
-  with_tool(() => {
-    write_file("control", control)
-    write_file("scan", lines.join("\n"))
-    expect run_command("scan 0.5 {options} -o sets").exit_code == 0
-
-    set = (read_file("sets/spacing-0.5.xyz") else panic("the run succeeded")).lines()
-    expect set.size == model.sets(markers, scan, [5])[0].size + 1
-    for n, surveyed in model.text_of(markers).lines() {
-      var cells: List<Text> = List.filled(columns.size, "0")
-      for axis, word in surveyed.words().list()[..3] { cells[columns[axis] - 1] = word }
-      expect set[n] == cells.join(separator)
     }
   })
 }
@@ -404,7 +115,6 @@ test "markers that have northing first don't go into a scan that has it second" 
   })
 }
 
-const station = "2\n512286.0 5412189.0 84.0\n512290.0 5412189.0 84.1\n"
 const north_first_control = "# control\nNorthing,Easting,Elevation\n5412189.0,512286.1,84.0\n"
 
 test "markers with northing first need chosen columns if the scan has no heading" with scenarios {
@@ -858,29 +568,6 @@ test "an area that takes in everything gives the same sets as none, either way" 
   })
 }
 
-test "markers on a slab crowd the floors above it only as far as the spacing" with scenarios {
-  with_tool(() => {
-    write_file("building.xyz", "0.1 0.1 0\n0 0 3\n0.2 0 4.999\n0 0 5\n0 0 6\n0 0 9\n0 0 12\n")
-    write_file("slab.xyz", "0 0 0\n0.2 0 0\n0 0.2 0\n0.2 0.2 0\n")
-    expect run_command("building.xyz 5 1 --markers slab.xyz --out sets").stdout.lines() == [
-      "spacing-5.xyz: 6 points (3 markers crowd an earlier one)",
-      "spacing-1.xyz: 9 points (3 markers crowd an earlier one)",
-    ]
-  })
-}
-
-test "markers that take several pieces are all kept, and all crowd the scan" with scenarios {
-  note = "x".repeat(point_file.usual_piece_bytes)
-  (markers, last) = ("0 0 0 {note}\n0.5 0 0 {note}\n4 0 0\n", each("", stray))
-  with_tool(() => {
-    write_file("markers", markers)
-    write_file("scan", row_of_five + last)
-    expect run_command("scan 1 -m markers -o sets").stdout
-      == "spacing-1.xyz: {5 + last.lines().size} points (1 marker crowds an earlier one)\n"
-    expect read_file("sets/spacing-1.xyz") == markers + "2 0 0 c\n3 0 0 d\n" + last
-  })
-}
-
 test "bad input is reported, and nothing is saved" with scenarios {
   with_tool(() => {
     write_file("bad", "0 0 0\n1 2\n")
@@ -889,97 +576,6 @@ test "bad input is reported, and nothing is saved" with scenarios {
     expect run_command("scan 1 --highest-first 4 -o sets") == failure("scan:1: {no_priority}")
     expect run_command("missing 1 -o sets") == failure("missing: no such file or folder")
     expect read_file("sets/spacing-1.xyz") is none
-  })
-}
-
-test "an empty coordinate between tabs is refused, in the scan or the markers" with scenarios {
-  with_tool(() => {
-    write_file("no-y", "100.0\t200.0\t5.0\t17\n101.0\t\t5.0\t18\n")
-    write_file("no-x", "100.0\t200.0\t5.0\t17\n\t200.0\t5.0\t18\n")
-    expect run_command("no-y 0.5 -o sets") == failure("no-y:2: {not_a_number}")
-    expect run_command("scan 0.5 -m no-x -o sets") == failure("no-x:2: {not_a_number}")
-    expect read_file("sets/spacing-0.5.xyz") is none
-  })
-}
-
-test "between tabs, a space or an empty column doesn't move the priority" with scenarios {
-  with_tool(() => {
-    write_file("scan", "0\t0\t0\tstation 99\t1\t50\n0.8\t0\t0\t\t7\t0\n1.6\t 0 \t0\tkerb\t2\t50\n")
-    expect run_command("scan 1 --highest-first 5 -o sets")
-      == CommandResult { stdout: "spacing-1.xyz: 1 point\n" }
-    expect read_file("sets/spacing-1.xyz") == "0.8\t0\t0\t\t7\t0\n"
-  })
-}
-
-test "a quoted column is one column, and a quote elsewhere is just a character" with scenarios {
-  highest = `0.8,0,0,6" pipe,7,"left open`
-  lines = [`0,0,0,"bays 1,99,3",1`, highest, `1.6,0,0,"8"" pipe,50,east",2`]
-  with_tool(() => {
-    write_file("scan", lines.join("\n") + "\n")
-    expect run_command("scan 1 --highest-first 5 -o sets")
-      == CommandResult { stdout: "spacing-1.xyz: 1 point\n" }
-    expect read_file("sets/spacing-1.xyz") == highest + "\n"
-  })
-}
-
-test "a quote that's left open only matters before the priority's column" with scenarios {
-  lines = [`0,0,0,"bay 3",1`, `5,0,0,"bay 4,7`, `9,0,0,bay 5",2`]
-  with_tool(() => {
-    write_file("scan", lines.join("\n") + "\n")
-    expect run_command("scan 1 --highest-first 5 -o sets") == failure("scan:2: {no_priority}")
-    expect run_command("scan 1 --highest-first 3 -o sets")
-      == CommandResult { stdout: "spacing-1.xyz: 3 points\n" }
-  })
-}
-
-// Columns that aren't read. Each is just one column between any of its `separators`.
-table Note   | text: Str                      | separators: Str {
-  number     | "99"                           | " \t,;"
-  padded     | " 99 "                         | " \t,;"
-  empty      | ""                             | "\t,;"
-  spaces     | "  "                           | "\t,;"
-  words      | "station 99"                   | "\t,;"
-  tabbed     | "1\t99"                        | ",;"
-  punctuated | ";1,99"                        | "\t"
-  quoted     | `"kerb"`                       | " \t,;"
-  no_text    | `""`                           | " \t,;"
-  bays       | " \"1,99;99 99\t99\" "         | " \t,;"
-  doubled    | "\"\"\"8\"\",99;99 99\t\"\"\"" | " \t,;"
-  trailed    | `"1,99;99 99"x"`               | " \t,;"
-  inches     | `6"`                           | " \t,;"
-  late_quote | `bay "99`                      | "\t,;"
-  indented   | "\t\"1,99;99\""                | " ,;"
-}
-
-fn any_notes(count: Size, separator: Str) -> List<Text> {
-  notes = Note.all.filter(note => note.separators.contains(separator))
-  List.filled_by(count, _ => "{sim.one_of(notes).text}")
-}
-
-// Every point is retained, so the set shows the order that they were considered in.
-test "a priority is what its own column has, whatever the others have, either way" (
-  priorities: List<u8>,
-  has_stray: Bool,
-  lacking: u8,
-) with scenarios {
-  (separator, note_count) = (sim.one_of([" ", "\t", ",", ";"]), Sim.below(4))
-  has_gap = lacking < priorities.size and separator != " "
-  lines = List.filled_by(priorities.size, n => {
-    x = if has_stray and n == 0 { "-4000000.000000001" } else { "{n}" }
-    priority = if has_gap and n == lacking { "" } else { "{priorities[n]}" }
-    columns = [x, "{n}", "{n}"] + any_notes(note_count, separator) + [priority]
-    (columns + any_notes(Sim.below(3), separator)).join(separator) + "\n"
-  })
-
-  with_tool(() => {
-    write_file("scan", lines.join(""))
-    result = run_command("scan 1 --lowest-first {4 + note_count} -o sets")
-    if has_gap {
-      expect result == failure("scan:{Int(lacking) + 1}: {no_priority}")
-    } else {
-      order = List.filled_by(lines.size, n => n).sorted_by(n => priorities[n])
-      expect read_file("sets/spacing-1.xyz") == order.map(n => lines[n]).join("")
-    }
   })
 }
 

@@ -4,6 +4,7 @@ import ../main
 import ../model { Entry }
 
 pub const row_of_five = "0 0 0 a\n1 0 0 b\n2 0 0 c\n3 0 0 d\n4 0 0 e\n"
+pub const station = "2\n512286.0 5412189.0 84.0\n512290.0 5412189.0 84.1\n"
 
 // The machine starts with `row_of_five` in a file named "scan".
 pub fn with_tool(scene: fn()) {
