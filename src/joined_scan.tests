@@ -1,23 +1,7 @@
 import system { FakeDisk }
+import ./fixtures { Line, PieceBytes, scan_of_files }
 
 with Fs, Disk, FileInfo, FileControl = FakeDisk.new()
-
-type PieceBytes = Int where 0 <= it <= 40
-
-table Line | text: Str   | is_point: Bool {
-  short    | "1 2 3"     | true
-  long     | "4,5,6,red" | true
-  blank    | ""          | false
-  comment  | "# 7 8 9"   | false
-}
-
-// The files are named by their positions.
-fn scan_of(texts: [Text]) -> Scan {
-  Scan.of(List.filled_by(texts.size, n => {
-    io.save("./{n}", texts[n])
-    point_file.open("./{n}", "{n}")
-  }))
-}
 
 // No file's last line has an LF, unless a blank line follows it.
 fn texts_of(files: [List<Line>]) -> List<Text> {
@@ -38,7 +22,7 @@ test "each file's points are read in turn, and no line runs into the next file" 
   piece_bytes: PieceBytes,
 ) {
   expected: List<Text> = files.flatten().filter(line => line.is_point).map(line => "{line.text}")
-  expect lines_of(scan_of(texts_of(files)), piece_bytes) == expected
+  expect lines_of(scan_of_files(texts_of(files)), piece_bytes) == expected
 }
 
 test "windows have each line once, and no two have the same offset" (
@@ -47,7 +31,7 @@ test "windows have each line once, and no two have the same offset" (
   piece_bytes: PieceBytes,
 ) {
   texts = texts_of([first] + others)
-  (scan, joined) = (scan_of(texts), texts.map(text => text + "\n").join(""))
+  (scan, joined) = (scan_of_files(texts), texts.map(text => text + "\n").join(""))
   var end: Size = 0, point_count: Size = 0
   for piece in scan.pieces(piece_bytes) {
     scan.each_window(piece, 10, 0, (window, offset) => {
@@ -62,13 +46,13 @@ test "windows have each line once, and no two have the same offset" (
 }
 
 test "the preamble is all that's before the first point, in however many files" {
-  scan = scan_of(["# one", "", "# two\n1 2 3\n# three\n", "y x z\n4 5 6\n"])
+  scan = scan_of_files(["# one", "", "# two\n1 2 3\n# three\n", "y x z\n4 5 6\n"])
   expect scan.preamble.utf8() == "# one\n# two\n"
   expect scan.expected_axes() == [:north, :east, :up]
 }
 
 test "a heading that disagrees with an earlier file's is reported in its own file" {
-  scan = scan_of(["1 2 3\ny x z\n", "4 5 6\n", "\nx y z\n"])
+  scan = scan_of_files(["1 2 3\ny x z\n", "4 5 6\n", "\nx y z\n"])
   expect lines_of(scan, 4) fails point_file.BadInput {
     name: "2",
     line: BadLine { number: 2, problem: :other_axes },
@@ -76,12 +60,12 @@ test "a heading that disagrees with an earlier file's is reported in its own fil
 }
 
 test "even a small file beside a large one is sampled" {
-  samples = scan_of(["1 2 3\n".repeat(5000), "4 5 6\n".repeat(400)]).samples(8)
+  samples = scan_of_files(["1 2 3\n".repeat(5000), "4 5 6\n".repeat(400)]).samples(8)
   expect samples[0].size > 6000 and samples[1].starts_with("4 5 6\n")
 }
 
 test "a change to any of the files is noticed" {
-  scan = scan_of(["1 2 3\n", "4 5 6\n"])
+  scan = scan_of_files(["1 2 3\n", "4 5 6\n"])
   io.open_to_write("./{each(0, 1)}").resize(7)
   expect scan.fail_if_changed() fails io.Error { reason: :changed, .. }
   expect lines_of(scan, 4) fails io.Error { reason: :changed, .. }

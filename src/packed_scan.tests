@@ -1,8 +1,7 @@
-import io
 import system { FakeDisk }
 import ./area { Area }
+import ./fixtures { block_of, scan_of }
 import ./lattice { place_bytes }
-import ./point_file
 
 with Fs, Disk, FileInfo, FileControl = FakeDisk.new()
 
@@ -17,9 +16,7 @@ table Line | text: Str {
 }
 
 fn packed(text: Str, sizes: Sizes) -> PackedScan {
-  io.save("scan", text)
-  markers = [xyz.parse(copy "9 9 9".bytes)]
-  read(Scan.of([point_file.open("scan", "scan")]), markers, none, ".", sizes)
+  read(scan_of(text), [block_of("9 9 9")], none, ".", sizes)
 }
 
 // Returns each line's place and offset.
@@ -37,13 +34,12 @@ test "each point is kept once and in order, whatever the sizes" (
 ) {
   text = lines.map(line => line.text).join("\n")
   scan = packed(text, Sizes { run_bytes: 4 * given.0, window_bytes: given.1, chunk_size: given.2 })
-  block = xyz.parse(copy text.bytes)
+  block = block_of(text)
   places = places_of([block], scan.lattice)
   expect scan.entries()
     == List.filled_by(places.size, at => (places[at], u64(block.rows[at].start)))
   expect scan.chunks.all(chunk => chunk.places.size <= given.2 * place_bytes)
-  expect scan.bounds
-    == scan.lattice.bounds(places + places_of([xyz.parse(copy "9 9 9".bytes)], scan.lattice))
+  expect scan.bounds == scan.lattice.bounds(places + places_of([block_of("9 9 9")], scan.lattice))
 }
 
 test "a scan that has a mistake doesn't fit" {
@@ -51,10 +47,9 @@ test "a scan that has a mistake doesn't fit" {
 }
 
 test "with an area, just its points are kept and bounded, though the count is of them all" {
-  io.save("scan", "3\n-1 0 0\n2 1 5\n2 3 0\n")
   area = Area { west: 0, south: 0, east: 2_000_000_000, north: 2_000_000_000 }
-  scan = read(Scan.of([point_file.open("scan", "scan")], area), [], none, ".", Sizes {})
-  places = places_of([xyz.parse(copy "2 1 5".bytes)], scan.lattice)
+  scan = read(scan_of("3\n-1 0 0\n2 1 5\n2 3 0\n", area), [], none, ".", Sizes {})
+  places = places_of([block_of("2 1 5")], scan.lattice)
   expect scan.entries() == [(places[0], 9)]
   expect scan.bounds == scan.lattice.bounds(places)
 }

@@ -1,6 +1,5 @@
+import ./fixtures { block_of }
 import ./priority { Direction }
-
-fn block_of(text: Str) -> Block { xyz.parse(copy text.bytes) }
 
 // Packs the scan's lines in the way that the sample suggests, and returns their tags.
 fn tags_of(sample: Str, scan: Str, priority: Priority?) -> List<Tag> {

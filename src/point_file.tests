@@ -1,22 +1,8 @@
 import system { FakeDisk }
 import tasks
-import ./joined_scan { Scan }
+import ./fixtures { Line, PieceBytes, file_of, scan_of }
 
 with Fs, Disk, FileInfo, FileControl = FakeDisk.new()
-
-type PieceBytes = Int where 0 <= it <= 40
-
-table Line | text: Str   | is_point: Bool {
-  short    | "1 2 3"     | true
-  long     | "4,5,6,red" | true
-  blank    | ""          | false
-  comment  | "# 7 8 9"   | false
-}
-
-fn file_of(text: Str) -> PointFile {
-  io.save("scan", text)
-  PointFile.of(io.open("scan"), "scan")
-}
 
 fn lines_of(file: PointFile, piece_bytes: Size) -> List<Text> {
   var rule = Rule.agree(none)
@@ -114,12 +100,12 @@ test "only a part of an endless line is held at once, whatever it has and wherev
 }
 
 test "a byte-order mark doesn't end the preamble" {
-  file = file_of("# EPSG:27700\n\u{feff}x,y,z\n# metres\n1,2,3\n")
-  expect Scan.of([file]).preamble.utf8() == "# EPSG:27700\nx,y,z\n# metres\n"
+  scan = scan_of("# EPSG:27700\n\u{feff}x,y,z\n# metres\n1,2,3\n")
+  expect scan.preamble.utf8() == "# EPSG:27700\nx,y,z\n# metres\n"
 }
 
 test "the preamble is all the lines before the first point" (lines: List<(Bool, Line, Bool)>) {
-  file = file_of(
+  scan = scan_of(
     lines
       .map(((has_mark, line, has_return)) => {
         "\u{feff}".repeat(Int(has_mark)) + line.text + if has_return { "\r\n" } else { "\n" }
@@ -127,6 +113,5 @@ test "the preamble is all the lines before the first point" (lines: List<(Bool, 
       .join("")
   )
   count = lines.find_where(((_, line, _)) => line.is_point) else lines.size
-  expect Scan.of([file]).preamble.utf8()
-    == lines[..count].map(((_, line, _)) => "{line.text}\n").join("")
+  expect scan.preamble.utf8() == lines[..count].map(((_, line, _)) => "{line.text}\n").join("")
 }

@@ -1,5 +1,5 @@
-import io
 import system { FakeDisk }
+import ./fixtures { scan_of }
 import ./point_file { BadInput }
 import ./xyz { BadLine }
 
@@ -26,8 +26,7 @@ test "points are ordered by the column's value, and then as they were in the sca
   run_bytes: RunBytes,
 ) {
   lines = List.filled_by(values.size, n => (values[n].rank, "{n} 0 0 {values[n].text}\n"))
-  io.save("scan", lines.map(line => line.1).join(""))
-  scan = Scan.of([point_file.open("scan", "scan")])
+  scan = scan_of(lines.map(line => line.1).join(""))
 
   sorted = sort(scan, Priority { column: 4, direction }, ".", run_bytes)
   expected = lines.sorted_by(line => if direction is :lowest_first { line.0 } else { -line.0 })
@@ -38,13 +37,11 @@ test "points are ordered by the column's value, and then as they were in the sca
 test "points outside the area are left out, but each needs a priority" {
   area = Area { west: 0, south: 0, east: 5_000_000_000, north: 0 }
   lowest = Priority { column: 4, direction: :lowest_first }
-  io.save("scan", "1 0 0 7\n6 0 0 5\n5 0 0 6\n")
-  sorted = sort(Scan.of([point_file.open("scan", "scan")], area), lowest, ".", 10)
+  sorted = sort(scan_of("1 0 0 7\n6 0 0 5\n5 0 0 6\n", area), lowest, ".", 10)
   expect sorted.files[0].read_all().flat_map(block => block.text).utf8() == "5 0 0 6\n1 0 0 7\n"
 
-  io.save("bad", "1 0 0 7\n6 0 0\n")
-  expect sort(Scan.of([point_file.open("bad", "bad")], area), lowest, ".", 10) fails BadInput {
-    name: "bad",
+  expect sort(scan_of("1 0 0 7\n6 0 0\n", area), lowest, ".", 10) fails BadInput {
+    name: "scan",
     line: BadLine { number: 2, problem: :no_priority },
   }
 }

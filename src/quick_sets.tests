@@ -2,13 +2,13 @@ import io
 import sim
 import system { FakeDisk }
 import tasks
-import ./thinning { Thinner }
 import ./area { Area }
+import ./fixtures { block_of, scan_of }
 import ./model { Corners, Gap, Sample }
 import ./packing { DoesNotFit }
 import ./priority { Direction }
 import ./slabs
-import ./point_file
+import ./thinning { Thinner }
 
 with Fs, Disk, FileInfo, FileControl = FakeDisk.new()
 
@@ -46,11 +46,9 @@ fn chosen(
   priority: Priority? = none,
   area: Area? = none,
 ) -> List<Text> {
-  io.save("scan", scan)
-  file = Scan.of([point_file.open("scan", "scan")], area)
   choice = choose(
-    file,
-    [xyz.parse(copy markers.bytes)],
+    scan_of(scan, area),
+    [block_of(markers)],
     gaps.map(gap => gap * tenth),
     priority,
     ".",
@@ -146,12 +144,12 @@ test "the sets are those that the plain way makes" (sizes: [Small; 6]) {
   ])
   quick = chosen(markers, scan, [5, 2, 1], sim.one_of([Sizes {}, small_sizes(sizes)]), order)
 
-  var file = Scan.of([point_file.open("scan", "scan")]), thinner = Thinner.new(5 * tenth)
+  var file = scan_of(scan), thinner = Thinner.new(5 * tenth)
   if order is some(column) {
     file = priority.sort(file, column, ".", priority.usual_run_bytes)
   }
 
-  thinner.mark(xyz.parse(copy markers.bytes))
+  thinner.mark(block_of(markers))
   for level, gap in [5, 2, 1] {
     thinner.refine(gap * tenth)
     for block in file.files[0].read_all() { thinner.offer(block) }
@@ -166,8 +164,7 @@ test "lines are copied as they were written, and end with LF" {
 }
 
 test "a scan that changes before its lines are fetched is refused" {
-  io.save("scan", "1 2 3\n4 5 6\n")
-  scan = Scan.of([point_file.open("scan", "scan")])
+  scan = scan_of("1 2 3\n4 5 6\n")
   packed = packed_scan.read(scan, [], none, ".", packed_scan.Sizes {})
   levels = sieve_levels(packed, [], [tenth], Sizes {})
   io.open_to_write("scan").resize(each(6, 13))
@@ -181,8 +178,7 @@ const row_of_forty = List.filled_by(40, n => "{n} 0 0\n").join("")
 
 // Retains every point, overwrites the scan, and returns how many bytes are then fetched from it.
 fn bytes_fetched_after(rewritten: [u8], sizes: gathering.Sizes) -> Int {
-  io.save("scan", row_of_forty)
-  scan = Scan.of([point_file.open("scan", "scan")])
+  scan = scan_of(row_of_forty)
   packed = packed_scan.read(scan, [], none, ".", packed_scan.Sizes {})
   levels = sieve_levels(packed, [], [50 * tenth, tenth], Sizes {})
   _ = tasks.sleep(2s)

@@ -1,10 +1,4 @@
-import system { FakeDisk }
-
-fn disk_with_temp_folder() -> FakeDisk {
-  var disk = FakeDisk.new()
-  disk.files["/tmp/other"] = []
-  disk
-}
+import ./fixtures { disk_with_temp_folder }
 
 with Fs, Disk, FileInfo, FileControl = disk_with_temp_folder()
 

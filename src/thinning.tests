@@ -1,8 +1,7 @@
+import ./fixtures { block_of }
 import ./model { Entry, Gap, Sample }
 
 const tenth = 100_000_000
-
-fn block_of(text: Str) -> Block { xyz.parse(copy text.bytes) }
 
 // Returns the text of each set. The spacings are in tenths.
 fn thin(markers: Str, scan: Str, gaps: [Gap]) -> List<Text> {

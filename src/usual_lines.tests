@@ -1,7 +1,6 @@
 import sim
+import ./fixtures { block_of }
 import ./priority { Priority }
-
-fn block_of(text: Str, chosen: Columns? = none) -> Block { xyz.parse(copy text.bytes, chosen) }
 
 // The slow way, a row at a time.
 fn plain_entries(scan: Str, packing: Packing) -> Entries {

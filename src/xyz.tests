@@ -1,6 +1,6 @@
-const one_two_three = Point { x: 1_000_000_000, y: 2_000_000_000, z: 3_000_000_000 }
+import ./fixtures { block_of }
 
-fn block_of(text: Str) -> Block { parse(copy text.bytes) }
+const one_two_three = Point { x: 1_000_000_000, y: 2_000_000_000, z: 3_000_000_000 }
 
 fn lines_of(text: Str) -> List<Text> {
   block = block_of(text)
@@ -177,7 +177,7 @@ test "a quote that isn't closed on its line hides all the later columns, and no 
 // Northing is before easting, and there's a column before them and one between.
 const chosen = Columns { east: 4, north: 2, up: 5 }
 
-fn chosen_block(text: Str) -> Block { parse(copy text.bytes, chosen) }
+fn chosen_block(text: Str) -> Block { block_of(text, chosen) }
 
 test "columns are chosen by three different whole numbers from 1 up" {
   expect Columns.read("4,2,5") == chosen and "{chosen}" == "4,2,5"
