@@ -15,6 +15,21 @@ test "there's a set for each spacing, however they're ordered or written" with s
   })
 }
 
+test "a CSV's sets have its opening and its lines, and a second run leaves them" with scenarios {
+  xs = ["0.1", "0.2", "0.3", "0.3999999996", "0.4999999994"]
+  finer = "# EPSG:27700\nx;y;z\n0.1;0;0\n0.3;0;0\n0.2;0;0\n0.3999999996;0;0\n"
+  with_tool(() => {
+    write_file(
+      "scan.csv",
+      "\u{feff}# EPSG:27700\r\nx;y;z\r\n" + xs.map(x => "{x};0;0\r\n").join(""),
+    )
+    expect run_command("scan.csv 0.10 0.2 1e-1 --out sets")
+      == CommandResult { stdout: "spacing-0.2.xyz: 2 points\nspacing-0.1.xyz: 4 points\n" }
+    expect run_command("scan.csv 1 --out sets") == failure("sets: it already exists")
+    expect read_file("sets/spacing-0.1.xyz") == finer
+  })
+}
+
 test "the scan can come from standard input" with scenarios {
   with_tool(() => {
     expect run_command("- 4 2 -o sets", input: row_of_five).exit_code == 0
@@ -33,6 +48,25 @@ test "the first word is a scan, and so are the others until a number" with scena
     }
 
     expect run_command("scan lost 1 -o other") == failure("lost: no such file or folder")
+  })
+}
+
+test "a later scan that's named by a number is written as a path" with scenarios {
+  with_tool(() => {
+    write_file("7", "0 0 0\n")
+    write_file("2", "1 0 0\n5 0 0\n")
+    expect run_command("7 ./2 2 --out sets")
+      == CommandResult { stdout: "spacing-2.xyz: 2 points\n" }
+    expect read_file("sets/spacing-2.xyz") == "0 0 0\n5 0 0\n"
+  })
+}
+
+test "only one scan can be standard input" with scenarios {
+  with_tool(() => {
+    result = run_command("- scan - 1 --out sets", input: "5 0 0\n")
+    expect result.exit_code == 2
+      and result.stdout == ""
+      and result.stderr.contains("standard input")
   })
 }
 

@@ -21,6 +21,14 @@ test "each set begins with the scan's opening comments and heading" with scenari
   })
 }
 
+test "a later scan's heading has to agree with an earlier one's, even as a comment" with scenarios {
+  with_tool(() => {
+    write_file("a.csv", "x,y,z\n0,0,0\n")
+    write_file("b.csv", "# second setup\n//Y,X,Z\n5,0,0\n")
+    expect run_command("a.csv b.csv 1 --out sets") == failure("b.csv:2: {other_axes}")
+  })
+}
+
 test "markers that have northing first don't go into a scan that has it second" with scenarios {
   with_tool(() => {
     write_file("scan", "X,Y,Z\n512000,5412000,30\n")
@@ -59,6 +67,15 @@ test "northing can be first if the scans, as joined, start with that heading too
       == CommandResult { stdout: "spacing-1.xyz: 3 points\n", stderr: empty_warning("top.csv") }
     expect run_command("a.csv top.csv b.csv 1 --markers control.csv --out other")
       == failure("control.csv:2: {unmatched_axes}")
+  })
+}
+
+test "markers don't start with a heading that comes after their first point" with scenarios {
+  with_tool(() => {
+    write_file("scan.xyz", "y x z\n1 2 0\n")
+    write_file("marks.xyz", "5 6 0\n\ny x z\n8 9 0\n")
+    expect run_command("scan.xyz 1 --markers marks.xyz --out sets")
+      == failure("marks.xyz:3: {unmatched_axes}")
   })
 }
 
@@ -216,5 +233,23 @@ test "with an area, the markers' heading has to be x, y, z, unless their columns
     expect run_command(command) == failure("markers:1: {area_axes}")
     expect run_command("{command} --marker-columns 2,1,3").exit_code == 0
     expect read_file("sets/spacing-1.xyz") == "1 0 0 0\n0 0 0 a\n2 0 0 c\n"
+  })
+}
+
+test "with an area, northing can't be first even if the markers and the scan agree" with scenarios {
+  with_tool(() => {
+    write_file("scan.xyz", "y x z\n1 2 0\n")
+    write_file("marks.xyz", "# control\ny x z\n5 6 0\n")
+    expect run_command("scan.xyz 1 --area 0,0,10,10 --markers marks.xyz --out sets")
+      == failure("marks.xyz:2: {area_axes}")
+  })
+}
+
+test "only with an area is the markers' heading refused before a scan is opened" with scenarios {
+  with_tool(() => {
+    write_file("markers", "y x z\n5 6 0\n")
+    expect run_command("lost 1 -m markers --area 0,0,9,9 -o sets")
+      == failure("markers:1: {area_axes}")
+    expect run_command("lost 1 -m markers -o sets") == failure("lost: no such file or folder")
   })
 }

@@ -21,6 +21,29 @@ test "markers that crowd each other are kept, and counted in the summary" with s
   })
 }
 
+test "markers come first, and then each set's new points, lowest first" with scenarios {
+  scan = [
+    "512000.0 5412000.0 84.3\n",
+    "512000.6 5412000.0 84.0\n",
+    "512003.0 5412000.0 84.1\n",
+    "512003.6 5412000.0 84.1\n",
+    "0.000000001 0 0\n",
+    "512010.2 5412000.0 84.0\n",
+  ]
+  markers = "512010.0 5412000.0 84.0\n512010.0 5412000.7 84.0\n"
+  with_tool(() => {
+    write_file("scan.xyz", scan.join(""))
+    write_file("marks.xyz", markers)
+    expect run_command("scan.xyz 1 0.5 --lowest-first 3 --markers marks.xyz --out sets")
+      == CommandResult {
+        stdout: "spacing-1.xyz: 5 points (1 marker crowds an earlier one)\nspacing-0.5.xyz: 7 points\n",
+      }
+
+    expect read_file("sets/spacing-0.5.xyz")
+      == markers + [5, 2, 3, 4, 1].map(line => scan[line - 1]).join("")
+  })
+}
+
 test "markers on a slab crowd the floors above it only as far as the spacing" with scenarios {
   with_tool(() => {
     write_file("building.xyz", "0.1 0.1 0\n0 0 3\n0.2 0 4.999\n0 0 5\n0 0 6\n0 0 9\n0 0 12\n")

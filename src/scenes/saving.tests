@@ -7,7 +7,7 @@ import server/scenarios {
   write_file,
 }
 import ./helpers { Way, row_of_five, stray, with_tool }
-import ./messages { failure, not_kept }
+import ./messages { cut_warning, failure, not_kept }
 
 test "nothing that's already there is replaced" with scenarios {
   with_tool(() => {
@@ -16,6 +16,13 @@ test "nothing that's already there is replaced" with scenarios {
     expect run_command("scan 1 -o scan") == failure("scan: it already exists")
     expect read_file("sets/spacing-1.xyz") is none
     expect read_file("scan") == row_of_five
+  })
+}
+
+test "the folder's name is checked after the markers are read, and before a scan" with scenarios {
+  with_tool(() => {
+    expect run_command("scan 1 -m lost -o scan") == failure("lost: no such file or folder")
+    expect run_command("lost 1 -o scan") == failure("scan: it already exists")
   })
 }
 
@@ -124,6 +131,22 @@ test "in the order of its lines, a scan needs just the room that its sets take" 
   scan = List.filled_by(line_count, n => "{n} 0 0 {"x".repeat(note_bytes)}\n").join("")
   with_tool(() => {
     expect saved_with_room(scan, scan.size * spare_percent / 100) == scan
+  })
+}
+
+test "a second try after a full disk has the piped scan, its warning and the markers"
+    with scenarios {
+  scan = List.filled_by(100, n => "{n} 0 0 kerb on the north side").join("\n")
+  with_tool(() => {
+    write_file("markers", "7,-5,0,0\n")
+    main_host().edit_disk(disk => disk.free_bytes = 2 * scan.size + scan.size / 2)
+    expect run_command("- 1 -m markers --marker-columns 2,3,4 -o sets", input: scan)
+      == CommandResult {
+        stdout: "spacing-1.xyz: 101 points\n",
+        stderr: cut_warning("standard input"),
+      }
+
+    expect read_file("sets/spacing-1.xyz") == "-5 0 0 0 0 0 0 0\n{scan}\n"
   })
 }
 
