@@ -31,6 +31,15 @@ pub fn scan_of_files(texts: [Text]) -> Scan {
   Scan.of(List.filled_by(texts.size, n => file_of(texts[n], "{n}")))
 }
 
+pub fn blocks_of(scan: Scan) -> List<Block> {
+  scan.fold(
+    point_file.usual_piece_bytes,
+    List<Block>(),
+    (take block) => block,
+    (edit blocks, take block) => blocks.push(block),
+  )
+}
+
 // With pieces this small, one can end anywhere among a few of the lines below.
 pub type PieceBytes = Int where 0 <= it <= 40
 

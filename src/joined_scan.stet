@@ -1,8 +1,8 @@
 // Reads several files of points as one scan, as though they were joined in order.
 import io
 import ./area { Area }
-import ./headings { Rule }
-import ./point_file { PointFile }
+import ./headings { MarkerFile, Rule }
+import ./point_file { Opening, PointFile }
 import ./xyz { AxisOrder, BadLine, Block, Columns }
 
 pub type Scan {
@@ -10,9 +10,8 @@ pub type Scan {
   pub readonly area: Area? = none,  // what's to be thinned, though every line is read and checked
   pub readonly preamble: List<u8> = [],  // the comments and heading before the first point
   pub readonly first_line: List<u8>? = none,  // that point's line, or the bad one that's there
-  pub readonly starts_with_heading: Bool = false,  // whether the preamble has one
   rule: Rule = :agree(none),
-  opening_axes: AxisOrder? = none,  // the first that a file has before its own first point
+  first_axes: AxisOrder? = none,  // the first that a file has before its own first point
 }
 
 // Some whole lines of one of the files, which starts at `origin` in the scan.
@@ -22,23 +21,26 @@ pub fn Piece.start(self) -> Size { @origin + @lines.start }
 
 pub fn Piece.size(self) -> Size { @lines.end - @lines.start }
 
-// There has to be a file, and they all have to have the same columns.
-pub fn Scan.of(take files: List<PointFile>, area: Area? = none) -> Scan {
-  var preamble = List<u8>(), opening_axes: AxisOrder? = none, first_line: List<u8>? = none
-  var starts_with_heading = false
+// There has to be a file, and they all have to have the same columns. Fails if the markers'
+// headings don't suit these files.
+pub fn Scan.of(
+  take files: List<PointFile>,
+  area: Area? = none,
+  markers: MarkerFile? = none,
+) -> Scan {
+  var preamble = List<u8>(), joined = Opening {}, first_axes: AxisOrder? = none
   for edit file in files {
     file.read_count()
-    line = file.read_opening(remark => {
-      if first_line is none { preamble.extend(concat([remark, "\n"])) }
-      if opening_axes is none { opening_axes = xyz.axes_of_remark(remark, file.columns) }
-      if first_line is none { starts_with_heading = opening_axes is not none }
-    })
-
-    if first_line is none { first_line = line }
+    is_opening = joined.first_line is none
+    own = file.read_opening(remark => if is_opening { preamble.extend(concat([remark, "\n"])) })
+    first_axes = first_axes else own.axes
+    if is_opening {
+      joined = Opening { axes: first_axes, first_line: own.first_line }
+    }
   }
 
-  rule = if area is none { Rule.agree(none) } else { headings.for_area }
-  Scan { files, area, preamble, first_line, starts_with_heading, rule, opening_axes }
+  rule = headings.rule_for_scans(area, markers, joined)
+  Scan { files, area, preamble, first_line: joined.first_line, rule, first_axes }
 }
 
 pub fn Scan.columns(self) -> Columns? { @files[0].columns }
@@ -49,22 +51,16 @@ pub fn Scan.reordered(self, take file: io.File) -> Scan {
   Scan { files: [PointFile.of(file, "the sorted scan", @columns())], preamble: @preamble }
 }
 
-// Makes its headings follow the markers' rule, since their points go in the same sets. An area's
-// rule is stricter, so it stays.
-pub fn Scan.follow(edit self, rule: Rule) {
-  if @area is none { @rule = rule }
-}
-
-// Returns what every heading says if they all agree, so far as that's known before they're read.
-pub fn Scan.expected_axes(self) -> AxisOrder? {
-  if @columns() is none { @rule.expected() else @opening_axes } else { xyz.east_north_up }
-}
+pub fn Scan.expected_axes(self) -> AxisOrder? { @rule.expected_axes(@columns(), @first_axes) }
 
 // Each file is followed by a spare offset, for the LF that its last line may lack. Otherwise that
 // LF would have the offset of the next file's first line.
 pub fn Scan.size(self) -> Size { @files.sum(file => file.size() + 1) - 1 }
 
-// Folds each file in turn, as PointFile.fold does.
+// A fold's state, and the rule for the headings that are still to come.
+type Checked<S> { state: S, rule: Rule }
+
+// Folds each file in turn, as PointFile.fold does, and checks their headings.
 pub fn Scan.fold<S: Owned, R: Copy + Owned>(
   self,
   piece_bytes: Size,
@@ -72,12 +68,15 @@ pub fn Scan.fold<S: Owned, R: Copy + Owned>(
   prepare: concurrent fn(take Block) -> R fails BadLine,
   add: concurrent fn(edit S, take R) fails io.Error,
 ) -> S {
-  var state = initial, rule = @rule
+  var progress = Checked { state: initial, rule: @rule }
   for file in @files {
-    state = file.fold(piece_bytes, edit rule, state, prepare, add)
+    progress = file.fold(piece_bytes, progress, prepare, (edit so_far, take prepared, found) => {
+      so_far.rule = so_far.rule.check(file.name, found)
+      add(edit so_far.state, prepared)
+    })
   }
 
-  state
+  take progress.state
 }
 
 pub fn Scan.fail_if_changed(self) {

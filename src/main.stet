@@ -75,14 +75,14 @@ fn Options.priority(self) -> Priority? {
   Priority { column: try @lowest_first, direction: :lowest_first }
 }
 
-fn Options.open_scan(self) -> Scan {
+fn Options.open_scan(self, markers: Markers) -> Scan {
   var files: List<PointFile> = [@open_scan_file(@scan.path(), @scan.text())]
   for word in @words[..@later_scan_count()] {
     path: Path = "{word.setting()}"
     files.push(@open_scan_file(if word.text() == "-" { none } else { path }, word.text()))
   }
 
-  Scan.of(files, @area)
+  Scan.of(files, @area, markers.file)
 }
 
 fn Options.open_scan_file(self, path: Path?, name: Str) -> PointFile {
@@ -96,7 +96,7 @@ fn Options.open_scan_file(self, path: Path?, name: Str) -> PointFile {
 fn Options.read_markers(self) -> Markers {
   named = @markers else return Markers.empty()
   file = point_file.open(named.path(), named.text(), @marker_columns else @columns)
-  Markers.read(file, has_own_columns: @marker_columns is not none, has_area: @area is not none)
+  Markers.read(file, has_own_columns: @marker_columns is not none, area: @area)
 }
 
 const no_points = "no points were found in it"
@@ -109,11 +109,13 @@ fn run(options: Options, spacings: Spacings) {
   )
   markers = options.read_markers()
   var warnings = List<Text>()
-  if markers.name is some(name) and markers.count() == 0 { warnings.push("{name}: {no_points}") }
+  if markers.file?.name is some(name) and markers.count() == 0 {
+    warnings.push("{name}: {no_points}")
+  }
 
   // The scans' ends are looked at first, so that nothing can fail once the sets are saved.
-  saved = sets.save(options.out.path(), markers, spacings, options.priority(), () => {
-    scan = options.open_scan()
+  saved = sets.save(options.out.path(), markers, spacings, options.priority(), marked => {
+    scan = options.open_scan(marked)
     for file in scan.files {
       if not file.has_points() {
         warnings.push("{file.name}: {no_points}")

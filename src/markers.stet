@@ -1,81 +1,47 @@
 // The points that every set has to keep, and the lines that they have there.
-import ./headings { Rule }
+import ./area { Area }
+import ./headings { MarkerFile }
 import ./joined_scan { Scan }
-import ./point_file { BadInput, PointFile }
-import ./xyz { BadLine, Block, Columns, Heading, Shape, max_line_bytes }
+import ./point_file { BadInput, PointFile, usual_piece_bytes }
+import ./xyz { BadLine, Block, Columns, Shape, max_line_bytes }
 
-pub type Markers {
-  pub readonly blocks: List<Block>,
-  pub readonly name: Text?,  // of their file, if there is one
-  has_own_columns: Bool,
-}
+pub type Markers { pub readonly blocks: List<Block>, pub readonly file: MarkerFile? }
 
-pub fn Markers.empty() -> Markers { Markers { blocks: [], name: none, has_own_columns: false } }
+pub fn Markers.empty() -> Markers { Markers { blocks: [], file: none } }
 
 // `has_own_columns` says whether the file's columns were chosen apart from the scan's.
-pub fn Markers.read(file: PointFile, has_own_columns: Bool, has_area: Bool) -> Markers {
-  // Their heading may be all that shows the order of the scans' axes. Without an area, what it has
-  // to say depends on the scans.
-  blocks = file.read_all(if has_area { headings.for_area } else { :unsettled })
-  Markers { blocks, name: file.name, has_own_columns }
+pub fn Markers.read(source: PointFile, has_own_columns: Bool, area: Area?) -> Markers {
+  opened = MarkerFile { name: source.name, has_own_columns, opening: source.read_opening(_ => {}) }
+  (blocks, file) = source.fold(
+    usual_piece_bytes,
+    (List<Block>(), opened),
+    (take block) => block,
+    (edit so_far, take block, found) => {
+      so_far.0.push(block)
+      so_far.1.add_headings(found, area)
+    },
+  )
+
+  Markers { blocks, file }
 }
 
 pub fn Markers.count(self) -> Size { @blocks.sum(block => block.rows.size) }
 
-// Checks their headings, and returns the rule that the scan's then have to follow.
-pub fn Markers.check_headings(self, scan: Scan) -> Rule {
-  if @name is none { return :agree(none) }
-  if @has_own_columns { return :in_order(:other_axes) }
-
-  // Points that have no heading above them are taken for x, y, z.
-  are_both_headed = @start_with_heading() and scan.starts_with_heading
-  var rule = if are_both_headed { Rule.agree(none) } else { Rule.in_order(:unmatched_axes) }
-  var line_count: Size = 0
-  for block in @blocks {
-    for Heading { line_number, axes } in block.headings {
-      if rule.check(axes) is some(problem) { fail @bad_line(line_count + line_number, problem) }
-    }
-
-    line_count += block.line_count
-  }
-
-  rule
-}
-
-fn Markers.start_with_heading(self) -> Bool {
-  for block in @blocks {
-    heading = block.headings.first()
-    if block.rows.first() is some(row) {
-      return heading is some(first) and first.line_number < block.line_number(row)
-    }
-
-    if heading is not none { return true }
-  }
-
-  false
-}
-
-fn Markers.bad_line(self, number: Size, problem: xyz.Problem) -> BadInput {
-  BadInput { name: @name else panic("they're from a file"), line: BadLine { number, problem } }
-}
-
 // If they have their own columns, lays their lines out like the scan's first point, since a viewer
 // can't load a set that has two layouts.
-pub fn Markers.follow(edit self, scan: Scan) {
-  if not @has_own_columns { return }
+pub fn Markers.lay_out_like(edit self, scan: Scan) {
+  some(MarkerFile { name, has_own_columns: true, .. }) = @file else return
 
   shape = xyz.shape_of(scan.first_line else [], scan.columns())
   var line_count: Size = 0
-  for n in 0..@blocks.size {
-    rewritten = lay_out(@blocks[n], shape, scan.columns()) catch BadLine { number, problem } {
-      fail @bad_line(line_count + number, problem)
+  for edit block in @blocks {
+    rewritten = lay_out(block, shape, scan.columns()) catch line {
+      fail BadInput.in_block(name, line_count, line)
     }
 
-    line_count += @blocks[n].line_count
-    @blocks[n] = rewritten
+    line_count += block.line_count
+    block = rewritten
   }
-
-  @has_own_columns = false
 }
 
 // The new lines are read back as the scan's would be, to check that no marker has moved.

@@ -1,9 +1,8 @@
 // Reads a file of points a piece at a time, on all cores, as often as it's needed.
 import cores
 import io
-import ./headings { Rule }
 import ./open_files
-import ./xyz { BadLine, Block, Columns, Heading, max_line_bytes }
+import ./xyz { AxisOrder, BadLine, Block, Columns, Heading, max_line_bytes }
 
 // A piece and its rows should fit in a core's cache.
 pub const usual_piece_bytes = 256 * 1024
@@ -37,6 +36,17 @@ BadInput is Shown {
   fn text(self) -> Text { "{@name}:{@line.number}: {@line.problem.message}" }
 }
 
+// For a line that's numbered within a block, which has `earlier_lines` before it in the file.
+pub fn BadInput.in_block(name: Str, earlier_lines: Size, line: BadLine) -> BadInput {
+  BadInput { name, line: BadLine { ..line, number: earlier_lines + line.number } }
+}
+
+// How a file starts.
+pub data Opening {
+  axes: AxisOrder? = none,       // those of the first heading, if it's before the first point
+  first_line: List<u8>? = none,  // that point's line, or the bad one that's there
+}
+
 // The bytes of some whole lines. Only a line that's too long is cut, and it's refused even so.
 pub data Piece { start: Size, end: Size }
 
@@ -48,7 +58,7 @@ type Outcome<R> =
   | prepared(R, line_count: Size, point_count: Size, headings: List<Heading>)
   | refused(BadLine)
 
-type Progress<S> { state: S, line_count: Size, point_count: Size = 0, rule: Rule }
+type Progress<S> { state: S, line_count: Size, point_count: Size = 0 }
 
 pub fn PointFile.of(take file: io.File, name: Str, columns: Columns? = none) -> PointFile {
   PointFile { name, columns, opened_as: file.stat(), file }
@@ -71,9 +81,19 @@ pub fn PointFile.check_count(self, found: Size) {
 // Where the lines after any count start.
 fn PointFile.start(self) -> Size { @count?.line_end else 0 }
 
-// Passes `visit` each comment, heading or blank line that the file opens with, and returns the line
-// after those.
-pub fn PointFile.read_opening(self, visit: fn([u8])) -> List<u8>? {
+// Passes `visit` each comment, heading or blank line that the file opens with.
+pub fn PointFile.read_opening(self, visit: fn([u8])) -> Opening {
+  var axes: AxisOrder? = none
+  first_line = @skip_remarks(remark => {
+    if axes is none { axes = xyz.axes_of_remark(remark, @columns) }
+    visit(remark)
+  })
+
+  Opening { axes, first_line }
+}
+
+// Returns the first line that isn't a remark.
+fn PointFile.skip_remarks(self, visit: fn([u8])) -> List<u8>? {
   var reader = @file.reader(at: @start())
   while next_line(edit reader) is some(line) {
     if not xyz.is_remark(line, @columns) { return line }
@@ -110,58 +130,40 @@ fn copy_of(take pipe: io.Reader) -> io.File {
   file
 }
 
-pub fn PointFile.read_all(self, rule: Rule = :unsettled) -> List<Block> {
-  var followed = copy rule
-  @fold(
-    usual_piece_bytes,
-    edit followed,
-    List<Block>(),
-    (take block) => block,
-    (edit blocks, take block) => blocks.push(block),
-  )
-}
-
 // Parses each piece and prepares it, on any core, and adds the results to the state in the file's
-// order. Only a few pieces for each core are in memory at once. Its headings have to follow the
-// rule.
+// order. Only a few pieces for each core are in memory at once. `add` also gets the piece's
+// headings, with their numbers in the file.
 pub fn PointFile.fold<S: Owned, R: Copy + Owned>(
   self,
   piece_bytes: Size,
-  edit rule: Rule,
   take initial: S,
   prepare: concurrent fn(take Block) -> R fails BadLine,
-  add: concurrent fn(edit S, take R) fails io.Error,
+  add: concurrent fn(edit S, take R, [Heading]) fails BadInput | io.Error,
 ) -> S {
   (progress, _) = cores.fold_stream(
     @start(),
     (edit at) => @next_piece(edit at, piece_bytes),
     :in_order,
-    Progress { state: initial, line_count: Int(@count is not none), rule },
+    Progress { state: initial, line_count: Int(@count is not none) },
     piece => @prepare_piece(piece, prepare),
     (edit progress, take outcome) => match take outcome {
       :prepared(prepared, line_count, point_count, headings) => {
-        for Heading { line_number, axes } in headings {
-          if progress.rule.check(axes) is some(problem) {
-            fail @bad_line(progress.line_count + line_number, problem)
-          }
-        }
+        numbered = headings.map(heading => Heading {
+          ..heading,
+          line_number: progress.line_count + heading.line_number,
+        })
 
         progress.line_count += line_count
         progress.point_count += point_count
-        add(edit progress.state, prepared)
+        add(edit progress.state, prepared, numbered)
       }
-      :refused(line) => fail @bad_line(progress.line_count + line.number, line.problem)
+      :refused(line) => fail BadInput.in_block(@name, progress.line_count, line)
     },
   )
 
   @fail_if_changed()
   @check_count(progress.point_count)
-  rule = progress.rule
   take progress.state
-}
-
-fn PointFile.bad_line(self, number: Size, problem: xyz.Problem) -> BadInput {
-  BadInput { name: @name, line: BadLine { number, problem } }
 }
 
 // Sets that were made from different versions of a file wouldn't keep their promises.
@@ -176,7 +178,7 @@ pub fn PointFile.size(self) -> Size { @opened_as.size }
 
 // A line that's too long or bad is reported when the points are read.
 pub fn PointFile.has_points(self) -> Bool {
-  @read_opening(_ => {}) is not none
+  @skip_remarks(_ => {}) is not none
 }
 
 // Says whether the last line has a point and no LF. A line that's too long or bad is reported when

@@ -5,13 +5,11 @@ import ./fixtures { Line, PieceBytes, file_of, scan_of }
 with Fs, Disk, FileInfo, FileControl = FakeDisk.new()
 
 fn lines_of(file: PointFile, piece_bytes: Size) -> List<Text> {
-  var rule = Rule.agree(none)
   file.fold(
     piece_bytes,
-    edit rule,
     List<Text>(),
     block => block.rows.map(row => block.line(row).utf8_lossy()),
-    (edit all, take lines) => all.append(lines),
+    (edit all, take lines, _) => all.append(lines),
   )
 }
 

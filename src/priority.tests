@@ -1,5 +1,5 @@
 import system { FakeDisk }
-import ./fixtures { scan_of }
+import ./fixtures { blocks_of, scan_of }
 import ./point_file { BadInput }
 import ./xyz { BadLine }
 
@@ -30,7 +30,7 @@ test "points are ordered by the column's value, and then as they were in the sca
 
   sorted = sort(scan, Priority { column: 4, direction }, ".", run_bytes)
   expected = lines.sorted_by(line => if direction is :lowest_first { line.0 } else { -line.0 })
-  expect sorted.files[0].read_all().flat_map(block => block.text).utf8()
+  expect blocks_of(sorted).flat_map(block => block.text).utf8()
     == expected.map(line => line.1).join("")
 }
 
@@ -38,7 +38,7 @@ test "points outside the area are left out, but each needs a priority" {
   area = Area { west: 0, south: 0, east: 5_000_000_000, north: 0 }
   lowest = Priority { column: 4, direction: :lowest_first }
   sorted = sort(scan_of("1 0 0 7\n6 0 0 5\n5 0 0 6\n", area), lowest, ".", 10)
-  expect sorted.files[0].read_all().flat_map(block => block.text).utf8() == "5 0 0 6\n1 0 0 7\n"
+  expect blocks_of(sorted).flat_map(block => block.text).utf8() == "5 0 0 6\n1 0 0 7\n"
 
   expect sort(scan_of("1 0 0 7\n6 0 0\n", area), lowest, ".", 10) fails BadInput {
     name: "scan",

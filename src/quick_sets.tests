@@ -3,7 +3,7 @@ import sim
 import system { FakeDisk }
 import tasks
 import ./area { Area }
-import ./fixtures { block_of, scan_of }
+import ./fixtures { block_of, blocks_of, scan_of }
 import ./model { Corners, Gap, Sample }
 import ./packing { DoesNotFit }
 import ./priority { Direction }
@@ -152,7 +152,7 @@ test "the sets are those that the plain way makes" (sizes: [Small; 6]) {
   thinner.mark(block_of(markers))
   for level, gap in [5, 2, 1] {
     thinner.refine(gap * tenth)
-    for block in file.files[0].read_all() { thinner.offer(block) }
+    for block in blocks_of(file) { thinner.offer(block) }
     expect thinner.lines.utf8() == quick[level]
   }
 }

@@ -32,15 +32,14 @@ pub fn save<E>(
   take given: Markers,
   spacings: Spacings,
   order: Priority?,
-  open_scan: fn() -> Scan fails E,
+  open_scan: fn(Markers) -> Scan fails E,
 ) -> List<SavedSet> {
   // The quick way's temporary files may take room that the sets need. Without a priority, the plain
   // way has none, so the scan is kept for it to have a try.
   var to_retry: Scan? = none, markers = given
   counts = output_folder.save(folder, (edit tree) => {
-    var scan = open_scan()
-    scan.follow(markers.check_headings(scan))
-    markers.follow(scan)
+    scan = open_scan(markers)
+    markers.lay_out_like(scan)
     if choose_quickly(scan, markers.blocks, spacings, order) is some(choice) {
       preamble = copy scan.preamble
       if order is none { to_retry = scan }
