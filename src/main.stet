@@ -11,7 +11,7 @@ import ./markers { Markers }
 import ./open_files
 import ./output_folder { CannotReplace }
 import ./packed_scan
-import ./point_file { BadInput, PointFile, WrongCount }
+import ./point_file { BadInput, WrongCount }
 import ./priority { Priority }
 import ./sets { SavedSet, Spacings }
 import ./xyz { Column, Columns }
@@ -49,15 +49,25 @@ Options is cli.Cli {
   lowest_first as "--lowest-first COLUMN"
 }
 
+// A scan as the command line names it. Standard input has no path.
+data ScanName { text: Text, path: Path? }
+
 // How many of the words are scans. Those stop at the first that's written as a number, or is empty.
 fn Options.later_scan_count(self) -> Size {
   @words.find_where(word => decimal.is_number(word.text()) or word.text().is_empty())
     else @words.size
 }
 
-fn Options.reads_stdin_twice(self) -> Bool {
-  @words[..@later_scan_count()].count(word => word.text() == "-") + Int(@scan.path() is none) > 1
+fn Options.scans(self) -> List<ScanName> {
+  later = @words[..@later_scan_count()].map(word => {
+    path: Path = "{word.setting()}"
+    ScanName { text: word.text(), path: if word.text() == "-" { none } else { path } }
+  })
+
+  [ScanName { text: @scan.text(), path: @scan.path() }] + later
 }
+
+fn Options.reads_stdin_twice(self) -> Bool { @scans().count(scan => scan.path is none) > 1 }
 
 // Returns them coarsest first and without repeats, or none if there are none or one is invalid.
 fn Options.spacings(self) -> Spacings? {
@@ -76,21 +86,12 @@ fn Options.priority(self) -> Priority? {
 }
 
 fn Options.open_scan(self, markers: Markers) -> Scan {
-  var files: List<PointFile> = [@open_scan_file(@scan.path(), @scan.text())]
-  for word in @words[..@later_scan_count()] {
-    path: Path = "{word.setting()}"
-    files.push(@open_scan_file(if word.text() == "-" { none } else { path }, word.text()))
-  }
+  files = @scans().map(scan => match scan.path {
+    some(path) => point_file.open(path, scan.text, @columns)
+    none => point_file.open_stdin(@columns)
+  })
 
   Scan.of(files, @area, markers.file)
-}
-
-fn Options.open_scan_file(self, path: Path?, name: Str) -> PointFile {
-  if path is some(named) {
-    point_file.open(named, name, @columns)
-  } else {
-    point_file.open_stdin(@columns)
-  }
 }
 
 fn Options.read_markers(self) -> Markers {
@@ -102,11 +103,7 @@ fn Options.read_markers(self) -> Markers {
 const no_points = "no points were found in it"
 
 fn run(options: Options, spacings: Spacings) {
-  open_files.make_room(
-    1 + options.later_scan_count(),
-    packed_scan.most_temp_files,
-    options.out.path(),
-  )
+  open_files.make_room(options.scans().size, packed_scan.most_temp_files, options.out.path())
   markers = options.read_markers()
   var warnings = List<Text>()
   if markers.file?.name is some(name) and markers.count() == 0 {
