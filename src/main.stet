@@ -6,6 +6,7 @@ import system
 import ./area { Area }
 import ./decimal
 import ./geometry { Spacing }
+import ./job { Job, SavedSet }
 import ./joined_scan { Scan }
 import ./markers { Markers }
 import ./open_files
@@ -13,7 +14,7 @@ import ./output_folder { CannotReplace }
 import ./packed_scan
 import ./point_file { BadInput, WrongCount }
 import ./priority { Priority }
-import ./sets { SavedSet, Spacings }
+import ./sets { Spacings }
 import ./xyz { Column, Columns }
 
 // Thins a site's scans into nested, evenly spaced sets of points, one for each spacing. Earlier
@@ -100,32 +101,22 @@ fn Options.read_markers(self) -> Markers {
   Markers.read(file, has_own_columns: @marker_columns is not none, area: @area)
 }
 
-const no_points = "no points were found in it"
-
 fn run(options: Options, spacings: Spacings) {
-  open_files.make_room(options.scans().size, packed_scan.most_temp_files, options.out.path())
-  markers = options.read_markers()
-  var warnings = List<Text>()
-  if markers.file?.name is some(name) and markers.count() == 0 {
-    warnings.push("{name}: {no_points}")
+  out = options.out.path()
+  open_files.make_room(options.scans().size, packed_scan.most_temp_files, out)
+  var job = Job.new(options.read_markers(), spacings, options.priority())
+
+  // Opening a pipe can take minutes, so that waits until the folder's name is known to be free.
+  output_folder.save(out, (edit tree) => {
+    job.make_plan(options.open_scan(job.markers))
+    job.add_sets(edit tree)
+  }) catch error.Error(failure) {
+    if not (output_folder.is_disk_full(failure) and job.has_plan()) { fail failure }
+    output_folder.save(out, (edit tree) => job.add_sets(edit tree))
   }
 
-  // The scans' ends are looked at first, so that nothing can fail once the sets are saved.
-  saved = sets.save(options.out.path(), markers, spacings, options.priority(), marked => {
-    scan = options.open_scan(marked)
-    for file in scan.files {
-      if not file.has_points() {
-        warnings.push("{file.name}: {no_points}")
-      } else if file.may_be_cut_short() {
-        warnings.push("{file.name}: the last line has no ending, so the scan may be cut short")
-      }
-    }
-
-    scan
-  })
-
-  for warning in warnings { Log.line("thin: {system.unquoted_line(warning)}") }
-  for set in saved { Console.print(summary(set)) }
+  for warning in job.warnings { Log.line("thin: {system.unquoted_line(warning)}") }
+  for set in job.saved_sets() { Console.print(summary(set)) }
 }
 
 fn summary(set: SavedSet) -> Text {

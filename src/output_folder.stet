@@ -15,6 +15,9 @@ CannotReplace is Shown {
   }
 }
 
+// The status of an error.Error, as in HTTP.
+const insufficient_storage = 507
+
 // These attributes say who else may use a folder, and the files that are made in it.
 const acl_names: List<Text> = [
   "system.posix_acl_access", "system.posix_acl_default", "system.nfs4_acl",
@@ -25,24 +28,18 @@ data Rights { group: Int, mode: Int, acls: List<List<u8>> }
 
 // The folder appears whole or not at all, and never replaces anything but an empty one. Otherwise
 // it could end up with sets from two runs, which wouldn't be nested.
-//
-// Returns what `fill` does, which is the size of each set.
-pub fn save<E>(
-  folder: Path,
-  fill: fn(edit TreeWriter) -> List<Size> fails E | error.Error,
-) -> List<Size> {
+pub fn save<E>(folder: Path, fill: fn(edit TreeWriter) fails E | error.Error) {
   options = system.TreeOptions {
     max_total_bytes: Size.largest(),
     mode: 0o666,
     allow_empty_target: true,
   }
 
-  var counts = List<Size>()
   file_trees.save_tree_with(folder, options, (edit tree) => {
     // The sets then get the group and the ACL that any new file in the folder would.
     at_first = rights_at(folder)
     if at_first is some(rights) { give(rights, open_draft(edit tree, folder)) }
-    counts = fill(edit tree)
+    fill(edit tree)
 
     // The folder may have been made, or shared, meanwhile.
     if rights_at(folder) is some(rights)
@@ -56,9 +53,9 @@ pub fn save<E>(
     if is_refused and may_be_empty_folder(folder) { fail CannotReplace {} }
     fail failure
   }
-
-  counts
 }
+
+pub fn is_disk_full(failure: error.Error) -> Bool { failure.status == insufficient_storage }
 
 fn may_be_empty_folder(path: Path) -> Bool {
   {
