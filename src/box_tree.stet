@@ -4,19 +4,12 @@
 must only panic explicitly
 
 import parallel
-import ./geometry { Grid, Point, Spacing, SquaredLength, is_within, squared_distance }
-import ./spatial_hash
+import ./geometry { Point, SquaredLength, is_within, squared_distance }
 
 const leaf_size = 32
 
 // A smaller tree isn't worth sharing among the cores.
 const least_shared = 1 << 14
-
-// About as many points as a cell can have if they're a spacing apart.
-pub const usual_cell_room = 64
-
-// Its multiples are spread evenly over the u32s.
-const golden_step: u32 = 0x9e37_79b9
 
 data Box { low: Point, high: Point }
 
@@ -160,29 +153,4 @@ fn Box.lower_half(self) -> Box {
   }
 
   Box { low: @low, high }
-}
-
-// Returns about `cell_room` of each cell's markers, for a hash, and then the rest. The first are
-// spread over the cell whatever their order, so that the hash finds most of the points that are
-// crowded. Which they are only affects speed.
-pub fn split<T: Plain>(
-  markers: [T],
-  spacing: Spacing,
-  cell_room: Size,
-  point_of: fn(T) -> Point,
-) -> (List<T>, List<T>) {
-  claim is_permutation(result.0 + result.1, markers)
-
-  grid = Grid.new(spacing)
-  slots = markers.map(marker => spatial_hash.tag_of(grid.cell_of(point_of(marker))) % markers.size)
-  var counts = List.filled(markers.size, u32(0))
-  for slot in slots { counts[slot] +%= 1 }
-
-  var sparse = List<T>(), dense = List<T>()
-  for at, marker in markers {
-    lot = (u64(u32.wrap(at) *% golden_step) * counts[slots[at]]) >> 32
-    if lot < u64(cell_room) { sparse.push(marker) } else { dense.push(marker) }
-  }
-
-  (sparse, dense)
 }

@@ -1,5 +1,6 @@
 import sim
 import ./decimal
+import ./geometry { Spacing }
 import ./sites { any_point_at_the_edge, any_points, point_at }
 
 fn expect_found_plainly(tree: BoxTree, points: [Point], point: Point, spacing: Spacing) {
@@ -40,16 +41,4 @@ test "a tree that's large enough to share among the cores has every point" {
   var listed = List<Point>()
   BoxTree.of(points).add_to(edit listed)
   expect listed.sorted_by(point => point.x) == points
-}
-
-test "markers that a cell has room for all go in the hash" {
-  points = List.filled_by(usual_cell_room, n => point_at([n, 0, 0]))
-  expect split(points, 100, usual_cell_room, point => point) == (points, [])
-}
-
-test "the hash gets a few markers from all over a full cell, even if they come in a sweep" {
-  points = List.filled_by(2500, n => point_at([n % 50 * 8, n / 50 * 8, 0]))
-  (sparse, _) = split(points, 100, usual_cell_room, point => point)
-  expect sparse.size < 2 * usual_cell_room
-  expect points.all(point => sparse.any(other => geometry.crowds(other, point, 100)))
 }

@@ -6,6 +6,7 @@ must only panic explicitly
 part proofs/sieve
 
 import ./box_tree { BoxTree }
+import ./dense_markers
 import ./geometry
 import ./lattice { Bounds, Lattice, Place, Reach, place_bytes, places_in }
 import ./packed_hash { PackedHash, Scratch, max_places }
@@ -16,7 +17,7 @@ import ./witnesses { Squares, Witnesses }
 pub data Sizes {
   batch_size: Size = 8192,
   part_count: Size = 4,
-  cell_room: Size = box_tree.usual_cell_room,
+  cell_room: Size = dense_markers.usual_cell_room,
 } where batch_size > 0, part_count > 0
 
 // There are only witnesses once the set is large enough for their table, so memory follows its
@@ -39,7 +40,7 @@ pub type Sieve {
   sizes: Sizes,
   size: Size = 0,
   hash: PackedHash,
-  dense: BoxTree,  // the markers that aren't in the hash
+  tree: BoxTree,  // the markers that aren't in the hash
   squares: Squares?,
   witnesses: Witnesses? = none,
   recent: Recent,
@@ -47,45 +48,45 @@ pub type Sieve {
 }
   claim @parts.size == @sizes.part_count and @recent.lattice == @lattice and @recent.reach == @reach
   claim if @squares is some(squares) { squares.is_for(@lattice, @bounds, @reach) }
-  claim @contents().are_in(@hash, @dense)
+  claim @contents().are_in(@hash, @tree)
   claim if @witnesses is some(witnesses) { @contents().include(witnesses) }
 
-// Starts a set that has the `held` places, however crowded they are. They and those that are
+// Starts a set that has the markers, however crowded they are. They and the places that are
 // offered have to be within the bounds.
 pub fn Sieve.new(
   lattice: Lattice,
   bounds: Bounds,
   reach: Reach,
-  held: [Place],
+  markers: [Place],
   sizes: Sizes,
 ) -> Sieve {
-  claim result.held == held
+  claim result.held == markers
     and result.lattice == lattice
     and result.bounds == bounds
     and result.reach == reach
 
-  (sparse, dense) =
-    box_tree.split(held, reach.steps + 1, sizes.cell_room, place => lattice.in_steps(place))
-  tree = BoxTree.of(dense.map(place => lattice.in_steps(place)))
-  proof tree_has_its_places(Contents { lattice, bounds, reach, held: dense }, tree)
+  (for_hash, for_tree) =
+    dense_markers.split(markers, reach.steps + 1, sizes.cell_room, place => lattice.in_steps(place))
+  tree = BoxTree.of(for_tree.map(place => lattice.in_steps(place)))
+  proof tree_has_its_places(Contents { lattice, bounds, reach, held: for_tree }, tree)
   var sieve = Sieve {
     lattice,
     bounds,
     reach,
-    held: proof_only(dense),
+    held: proof_only(for_tree),
     sizes,
-    size: dense.size,
-    dense: tree,
+    size: for_tree.size,
+    tree,
     hash: PackedHash.new(lattice, bounds, reach),
     squares: Squares.covering(lattice, bounds, reach),
     recent: Recent.new(lattice, reach),
     parts: List.filled(sizes.part_count, Part {}),
   }
 
-  sieve.add_all(sparse)
-  if edit sieve.witnesses is some(witnesses) { witnesses.add_all(dense) }
-  proof order_is_ignored(sieve.contents(), held)
-  sieve.held = proof_only(held)
+  sieve.add_all(for_hash)
+  if edit sieve.witnesses is some(witnesses) { witnesses.add_all(for_tree) }
+  proof order_is_ignored(sieve.contents(), markers)
+  sieve.held = proof_only(markers)
   sieve
 }
 
@@ -147,7 +148,7 @@ fn Sieve.uncrowded(edit self, places: [u8], batch: Size) -> Picks {
   claim @contents().leave(offered, result, batch, min(batch + @sizes.batch_size, offered.size))
 
   contents: ProofOnly<Contents> = proof_only(@contents())
-  (sizes, hash, dense, witnesses) = (@sizes, @hash, @dense, @witnesses)
+  (sizes, hash, tree, witnesses) = (@sizes, @hash, @tree, @witnesses)
   (lattice, reach) = (@lattice, @reach)
   count = places.size / place_bytes
   @parts.parallel_each((n, edit part) => {
@@ -163,7 +164,7 @@ fn Sieve.uncrowded(edit self, places: [u8], batch: Size) -> Picks {
 
     (first, end) = (share_start(sizes, batch, count, n), share_start(sizes, batch, count, n + 1))
     part.sift(places, first, end, sizes, witnesses, contents)
-    part.search(hash, dense, lattice, reach, share_of(contents, places, first, end))
+    part.search(hash, tree, lattice, reach, share_of(contents, places, first, end))
   })
 
   var left = Picks {}
@@ -199,7 +200,7 @@ pub fn Sieve.add_all(edit self, places: [Place]) {
   @hash.add_all(places, edit @parts[0].scratch)
   @held = proof_only(@held + places)
   proof contents_grow(was, places)
-  prove @contents().are_in(@hash, @dense)
+  prove @contents().are_in(@hash, @tree)
   @size = Size.of(@size + places.size) else panic("a set has under 2^56 points")
   if @witnesses is none and @squares is some(squares) {
     if squares.count <= free_squares + squares_per_place * @size {
@@ -259,12 +260,12 @@ fn Part.sift(
 fn Part.search(
   edit self,
   hash: PackedHash,
-  dense: BoxTree,
+  tree: BoxTree,
   lattice: Lattice,
   reach: Reach,
   share: ProofOnly<Share>,
 ) {
-  proved require share.contents.are_in(hash, dense)
+  proved require share.contents.are_in(hash, tree)
     and share.contents.lattice == lattice
     and share.contents.reach == reach
     and share.contents.spare(share.offered, @left, share.first, share.end)
@@ -282,8 +283,8 @@ fn Part.search(
       invariant share.is_searched(spared, places, positions, kept, at)
 
       var is_crowded = @scratch.is_crowded[at - start]
-      if dense.size > 0 and not is_crowded {
-        is_crowded = dense.find_within(lattice.in_steps(places[at]), reach.squared) is not none
+      if tree.size > 0 and not is_crowded {
+        is_crowded = tree.find_within(lattice.in_steps(places[at]), reach.squared) is not none
       }
 
       (places[kept], positions[kept]) = (places[at], positions[at])

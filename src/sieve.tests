@@ -4,10 +4,10 @@ import ./lattice { per_axis }
 import ./sites { any_points, bytes_of, plainly_accepted, point_at, site_up_to }
 
 // Returns the sieve, having checked what it accepts. The points are offered in two halves.
-fn sieved(held: [Point], points: [Point], spacing: Int, last: [Int; 3], sizes: Sizes) -> Sieve {
+fn sieved(markers: [Point], points: [Point], spacing: Int, last: [Int; 3], sizes: Sizes) -> Sieve {
   site = site_up_to(last)
   var sieve =
-    Sieve.new(site.lattice, site.bounds, site.lattice.reach(spacing), site.places(held), sizes)
+    Sieve.new(site.lattice, site.bounds, site.lattice.reach(spacing), site.places(markers), sizes)
   var accepted = List<u32>()
   for (first, end) in [(0, points.size / 2), (points.size / 2, points.size)] {
     places = site.places(points[first..end])
@@ -16,7 +16,7 @@ fn sieved(held: [Point], points: [Point], spacing: Int, last: [Int; 3], sizes: S
     accepted.append(picks.positions.map(at => u32(first + at)))
   }
 
-  expect accepted == plainly_accepted(held, points, spacing)
+  expect accepted == plainly_accepted(markers, points, spacing)
   sieve
 }
 

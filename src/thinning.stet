@@ -6,6 +6,7 @@
 must only panic explicitly
 
 import ./box_tree { BoxTree }
+import ./dense_markers
 import ./geometry { Grid, Point, Spacing, any_is_close, crowds, is_close }
 import ./rules { points_of }
 import ./spatial_hash { SpatialHash }
@@ -139,7 +140,8 @@ pub fn Thinner.refine(edit self, spacing: Spacing) {
   @accepted = @accepted.with_spacing(spacing)
   var markers = List<Point>()
   replace(edit @dense, BoxTree.of([])).add_to(edit markers)
-  (sparse, dense) = box_tree.split(markers, spacing, box_tree.usual_cell_room, point => point)
+  (sparse, dense) =
+    dense_markers.split(markers, spacing, dense_markers.usual_cell_room, point => point)
   spec scanned = @accepted.points()
   for at, point in sparse {
     invariant is_permutation(@accepted.points(), scanned + sparse[..at]) and @spacing() == spacing

@@ -21,17 +21,17 @@ spec fn Contents.can_take(self, offered: [Place]) -> Bool {
   @are_within_bounds() and @bounds.has_all(offered, @lattice)
 }
 
-spec fn Contents.are_in(self, hash: PackedHash, dense: BoxTree) -> Bool {
+spec fn Contents.are_in(self, hash: PackedHash, tree: BoxTree) -> Bool {
   hash.is_sound()
     and hash.is_for(@lattice, @bounds, @reach)
     and (if @are_within_bounds() { hash.is_within_bounds() })
     and every place: Place {
-      (hash.crowds(place) or @crowd_from(dense, place)) == @crowd(place)
+      (hash.crowds(place) or @crowd_from(tree, place)) == @crowd(place)
     }
 }
 
-spec fn Contents.crowd_from(self, dense: BoxTree, place: Place) -> Bool {
-  any point in dense.points {
+spec fn Contents.crowd_from(self, tree: BoxTree, place: Place) -> Bool {
+  any point in tree.points {
     geometry.squared_distance(point, @lattice.in_steps(place)) < @reach.squared
   }
 }
@@ -45,10 +45,10 @@ spec fn Contents.include(self, witnesses: Witnesses) -> Bool {
     }
 }
 
-proof fn tree_has_its_places(contents: Contents, dense: BoxTree) {
-  require dense.points == contents.held.map(place => contents.lattice.in_steps(place))
+proof fn tree_has_its_places(contents: Contents, tree: BoxTree) {
+  require tree.points == contents.held.map(place => contents.lattice.in_steps(place))
 
-  claim every place: Place { contents.crowd_from(dense, place) == contents.crowd(place) }
+  claim every place: Place { contents.crowd_from(tree, place) == contents.crowd(place) }
 }
 
 proof fn order_is_ignored(contents: Contents, held: [Place]) {
