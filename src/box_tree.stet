@@ -13,8 +13,8 @@ const least_shared = 1 << 14
 
 data Box { low: Point, high: Point }
 
-// Its points are its own and those of its halves, which each have a smaller box. For the proofs,
-// `points` has them all.
+// A leaf has its own points, and any other tree has two halves, which each have a smaller box. For
+// the proofs, `points` has them all.
 pub type BoxTree {
   pub readonly size: Size,
   pub readonly points: ProofOnly<List<Point>>,
@@ -60,16 +60,6 @@ pub fn BoxTree.of(take points: List<Point>) -> BoxTree {
   }
 
   BoxTree { size, points: all, box, halves: [first, second] }
-}
-
-// The point is in no half, so it's measured by every search until the tree is made anew.
-pub fn BoxTree.add(edit self, point: Point) {
-  claim @points == old @points + [point]
-
-  @size = Size.of(@size + 1) else panic("there are under 2^56 markers")
-  @points = proof_only(@points + [point])
-  @box = @box.with_point(point)
-  @own.push(point)
 }
 
 pub fn BoxTree.add_to(self, edit points: List<Point>) {

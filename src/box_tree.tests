@@ -13,14 +13,13 @@ fn expect_found_plainly(tree: BoxTree, points: [Point], point: Point, spacing: S
 
 test "a close point is found just when a plain list has one" (_seed: u64) {
   points = any_points(Sim.below(200), sim.one_of([[0; 3], [1, 0, 2], [300, 300, 2], [9, 90, 900]]))
-  added = any_points(Sim.below(3), [1000; 3])
-  var tree = BoxTree.of(points)
-  for point in added { tree.add(point) }
+  far = any_points(Sim.below(3), [1000; 3])
+  tree = BoxTree.of(points + far)
 
   spacing = 1 + Sim.below(100)
-  for center in points.first_items(10) + added {
+  for center in points.first_items(10) + far {
     point = any_point_at_the_edge([center.x, center.y, center.z], spacing)
-    expect_found_plainly(tree, points + added, point, spacing)
+    expect_found_plainly(tree, points + far, point, spacing)
   }
 }
 

@@ -144,12 +144,11 @@ test "the sets are those that the plain way makes" (sizes: [Small; 6]) {
   ])
   quick = chosen(markers, scan, [5, 2, 1], sim.one_of([Sizes {}, small_sizes(sizes)]), order)
 
-  var file = scan_of(scan), thinner = Thinner.new(5 * tenth)
+  var file = scan_of(scan), thinner = Thinner.new(5 * tenth, [block_of(markers)])
   if order is some(column) {
     file = priority.sort(file, column, ".", priority.usual_run_bytes)
   }
 
-  thinner.mark(block_of(markers))
   for level, gap in [5, 2, 1] {
     thinner.refine(gap * tenth)
     for block in blocks_of(file) { thinner.offer(block) }

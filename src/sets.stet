@@ -88,8 +88,7 @@ fn thin_and_add(
   markers: [Block],
   spacings: Spacings,
 ) -> List<Size> {
-  var thinner = Thinner.new(spacings[0]), counts = List<Size>()
-  for block in markers { thinner.mark(block) }
+  var thinner = Thinner.new(spacings[0], markers), counts = List<Size>()
   for spacing in spacings {
     thinner.refine(spacing)
     thinner = offer_scan(thinner, scan)

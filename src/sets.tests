@@ -59,7 +59,7 @@ test "a scan that has a stray point doesn't go the quick way" {
 test "the plain way is offered just the area's points, though the count is of them all" {
   text = "4\n-0.4 0 0\n0.2 0 0\n2 0 0\n2 1 0\n"
   area = Area { west: 0, south: 0, east: 2 * metre, north: 0 }
-  thinner = offer_scan(Thinner.new(metre), scan_of(text, area))
+  thinner = offer_scan(Thinner.new(metre, []), scan_of(text, area))
   expect thinner.lines.utf8() == "0.2 0 0\n2 0 0\n"
 }
 

@@ -5,8 +5,7 @@ const tenth = 100_000_000
 
 // Returns the text of each set. The spacings are in tenths.
 fn thin(markers: Str, scan: Str, gaps: [Gap]) -> List<Text> {
-  var thinner = Thinner.new(12 * tenth), sets = List<Text>()
-  thinner.mark(block_of(markers))
+  var thinner = Thinner.new(12 * tenth, [block_of(markers)]), sets = List<Text>()
   for gap in gaps {
     thinner.refine(gap * tenth)
     thinner.offer(block_of(scan))
@@ -59,12 +58,16 @@ test "leaving out the crowded rows first changes nothing" (
   marked: List<Sample>,
   scanned: List<Sample>,
   gap: Gap,
-  is_refined: Bool,
+  are_in_tree: Bool,
 ) {
   (markers, scan) = (model.entries(marked, "m"), model.entries(scanned, "s"))
-  var thinner = Thinner.new(gap * tenth)
-  thinner.mark(block_of(model.text_of(markers)))
-  if is_refined { thinner.refine(gap * tenth) }
+  marker_block = block_of(model.text_of(markers))
+  var thinner = Thinner.new(gap * tenth, [marker_block])
+  if are_in_tree {
+    thinner.hash = SpatialHash.new(gap * tenth)
+    thinner.tree = BoxTree.of(marker_block.rows.map(row => row.point))
+  }
+
   block = block_of(model.text_of(scan))
   thinner.offer_rows(block, thinner.uncrowded(block.rows))
   expect thinner.lines.utf8() == model.text_of(model.sets(markers, scan, [gap])[0])
