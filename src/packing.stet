@@ -5,7 +5,7 @@ must only panic explicitly
 
 import ./lattice { Decimals, Lattice, Place }
 import ./priority { Priority }
-import ./xyz { Block, Columns, Row }
+import ./xyz { Block, Column, Columns, Row }
 
 // Tags are in the order that points are considered in. The rank is above the offset.
 pub type Tag = u64
@@ -110,6 +110,8 @@ fn Ranking.rank(self, line: [u8], columns: Columns?) -> Size {
   if not (0 <= whole - @first <= @last) { fail DoesNotFit {} }
   whole - @first
 }
+
+pub fn Packing.priority_column(self) -> Column? { @ranking?.priority.column }
 
 pub spec fn Packing.offset_in(self, tag: Tag) -> u64 { tag & ((u64(1) << @offset_bits) - 1) }
 

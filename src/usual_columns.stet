@@ -2,15 +2,15 @@
 // line where one may not is left to xyz.
 part of usual_lines
 
-// Copies each line's chosen columns, and its priority's. `priority_column` is 0 if there's none.
+// Copies each line's chosen columns, and its priority's.
 simd fn Group.cut_chosen(
   edit self,
   text: [u8],
   starts: [Size],
   separator: u8,
-  formats: [Format; columns],
+  formats: [Format; cells_per_line],
   chosen: Columns,
-  priority_column: Int,
+  priority_column: Column?,
 ) {
   require 1 <= starts.size <= group_lines + 1
   proved require every line in 0..starts.size - 1 {
@@ -28,23 +28,16 @@ simd fn Group.cut_chosen(
     }
 
     start = starts[line]
-    around = text[start - 16..start + 80]
-    separators = masks.bitmask_x64(k => around[16 + k] == separator)
-    ends = either(separators, masks.bitmask_x64(k => around[16 + k] is '\r' | '\n'))
+    around = text[start - bytes_before..start + bytes_after]
+    separators = masks.bitmask_x64(k => around[bytes_before + k] == separator)
+    ends = either(separators, masks.bitmask_x64(k => around[bytes_before + k] is '\r' | '\n'))
     of: ProofOnly<Line> = proof_only(Line { text, start, separator })
     x_end = @cells[0].copy_column(line, around, ends, chosen.east, formats[0].fraction_bytes, of)
     y_end = @cells[1].copy_column(line, around, ends, chosen.north, formats[1].fraction_bytes, of)
     z_end = @cells[2].copy_column(line, around, ends, chosen.up, formats[2].fraction_bytes, of)
     var last_end = max(x_end, max(y_end, z_end))
-    if priority_column > 0 {
-      end = @cells[3].copy_column(
-        line,
-        around,
-        ends,
-        priority_column,
-        formats[3].fraction_bytes,
-        of,
-      )
+    if priority_column is some(column) {
+      end = @cells[3].copy_column(line, around, ends, column, formats[3].fraction_bytes, of)
       last_end = max(last_end, end)
     }
 
@@ -63,8 +56,8 @@ inline fn Cells.copy_column(
   of: ProofOnly<Line>,
 ) -> Int {
   proved require line < group_lines
-    and 16 <= of.start <= of.text.size - 80
-    and around == of.text[of.start - 16..of.start + 80]
+    and bytes_before <= of.start <= of.text.size - bytes_after
+    and around == of.text[of.start - bytes_before..of.start + bytes_after]
   proved require of.text.size <= 1 << 48 and are_ends_from(ends, 0, of.text, of.start, of.separator)
   claim result == @ends[line]
     and @has_column(line, of.text, of.start, of.separator, column, fraction_bytes)

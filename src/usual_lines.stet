@@ -19,36 +19,52 @@ pub const margin = 128
 const stretch_bytes = 8192
 const group_lines = 64
 
-// The columns that are read are x, y, z and the priority's. They have to end in a line's first 64
+// The cells that are read are x, y, z and the priority's. They have to end in a line's first 64
 // bytes.
-const columns = 4
+const cells_per_line = 4
+
+// How much text is looked at on either side of a line's start. A cell is copied as the two words
+// that end with it, which may begin before the line. After the start come the 64 bytes, and room to
+// look past a cell that ends there.
+const bytes_before = 16
+const bytes_after = 80
 
 // With its point, a fraction has to fit in a word.
 type Written = Int where 0 <= it <= 7
 
 // How a scan's lines are written. `decimals` is for each of the columns that are read.
-pub data Layout { separator: Separator = ' ', decimals: [Written; columns] = [0; columns] }
+pub data Layout {
+  separator: Separator = ' ',
+  decimals: [Written; cells_per_line] = [0; cells_per_line],
+}
 
 type Separator = u8 where it is ' ' | '\t' | ',' | ';'
 
 // Returns the layout that most of the sample's lines have. A wrong guess only costs time.
 pub fn Layout.guess(sample: Block, packing: Packing) -> Layout {
-  priority_column = packing.ranking?.priority.column else 1
   Columns { east, north, up } = (sample.columns else xyz.first_three)
   var counts = Map<Layout, Int>()
   for row in sample.rows {
     line = sample.line(row)
     separator = Separator.of(xyz.shape_of(line, sample.columns).separator) else continue
     cells = line.split(separator).list()
-    decimals = [east, north, up, priority_column].filter_map(
-      column => Written.of((try cells.get(column - 1)).cut('.').1?.size else 0)
-    )
-    if decimals is [x, y, z, priority] {
-      counts.increment(Layout { separator, decimals: [x, y, z, priority] })
+    decimals = [east, north, up].filter_map(column => decimals_in(cells, column))
+    priority = if packing.priority_column() is some(column) {
+      decimals_in(cells, column)
+    } else {
+      0
+    }
+
+    if decimals is [x, y, z] and priority is some(written) {
+      counts.increment(Layout { separator, decimals: [x, y, z, written] })
     }
   }
 
   counts.entry_list().max_by(entry => entry.value)?.key else Layout {}
+}
+
+fn decimals_in(cells: [[u8]], column: Column) -> Written? {
+  Written.of((try cells.get(column - 1)).cut('.').1?.size else 0)
 }
 
 // How to turn a column's text into its part of a place or a tag.
@@ -142,7 +158,7 @@ data Cells {
 
 // A group of lines on its way to being packed. A line's fault isn't 0 if it's unusual.
 data Group {
-  cells: [Cells; columns] = [Cells {}; columns],
+  cells: [Cells; cells_per_line] = [Cells {}; cells_per_line],
   misfits: [u8; group_lines] = [0; group_lines],  // not 0 if xyz may find other cells, or none
   places: [u64; group_lines] = [0; group_lines],
   tags: [u64; group_lines] = [0; group_lines],
@@ -154,7 +170,7 @@ pub type Reader {
   pub readonly packing: Packing,
   axes: AxisOrder?,
   separator: Separator,
-  formats: [Format; columns],
+  formats: [Format; cells_per_line],
   group: Group = Group {},
   starts: List<Size>,
 }
@@ -384,7 +400,7 @@ fn Reader.pack_group(
 
   starts = @starts[first..first + group_lines + 1]
 
-  priority_column = @packing.ranking?.priority.column else 0
+  priority_column = @packing.priority_column()
   edit group = @group
   if @packing.columns is some(chosen) {
     group.cut_chosen(text, starts[..count + 1], @separator, @formats, chosen, priority_column)
@@ -392,7 +408,7 @@ fn Reader.pack_group(
     group.cut(text, starts[..count + 1], @separator, @formats, priority_column)
   }
 
-  is_usual = group.convert(starts, @formats, priority_column > 0, origin)
+  is_usual = group.convert(starts, @formats, priority_column is not none, origin)
   prove every line in 0..count {
     if group.faults[line] == 0 {
       window.is_line_entry(starts[line], group.places[line], group.tags[line])
@@ -473,22 +489,21 @@ fn pack_plainly(
   packing.pack(text, row, origin + row.start)
 }
 
-// Copies each line's first three columns, and its priority's. `priority_column` is 0 if there's
-// none.
+// Copies each line's first three columns, and its priority's.
 simd fn Group.cut(
   edit self,
   text: [u8],
   starts: [Size],
   separator: u8,
-  formats: [Format; columns],
-  priority_column: Int,
+  formats: [Format; cells_per_line],
+  priority_column: Column?,
 ) {
   require 1 <= starts.size <= group_lines + 1
   proved require every line in 0..starts.size - 1 { margin <= starts[line] <= text.size - margin }
   claim every line in 0..starts.size - 1 { @is_cut(line, text, starts[line], separator, formats) }
 
   simd512.enable()
-  fraction_bytes: [Bytes; columns] = [
+  fraction_bytes: [Bytes; cells_per_line] = [
     formats[0].fraction_bytes,
     formats[1].fraction_bytes,
     formats[2].fraction_bytes,
@@ -501,11 +516,11 @@ simd fn Group.cut(
         and text.get(starts[done] + @cells[2].ends[done] + 1) == after_z[done]
     }
 
-    around = text[starts[line] - 16..starts[line] + 80]
-    separators = masks.bitmask_x64(k => around[16 + k] == separator)
+    around = text[starts[line] - bytes_before..starts[line] + bytes_after]
+    separators = masks.bitmask_x64(k => around[bytes_before + k] == separator)
 
     // Each bit is the end of a cell, though perhaps of one in a later line.
-    all_ends = either(separators, masks.bitmask_x64(k => around[16 + k] is '\r' | '\n'))
+    all_ends = either(separators, masks.bitmask_x64(k => around[bytes_before + k] is '\r' | '\n'))
     var ends = all_ends
     spec start = starts[line]
     _ = @cells[0].copy_next(
@@ -529,23 +544,23 @@ simd fn Group.cut(
       fraction_bytes[2],
       proof_only(Line { text, start, separator }),
     )
-    after_z[line] = around[17 + end]
-    if priority_column == 0 { continue }
+    after_z[line] = around[bytes_before + end + 1]
+    column = priority_column else continue
 
-    if priority_column != 4 {
+    if column != 4 {
       (ends, end) = (all_ends, -1)
-      for _ in 1..min(priority_column, 64) {
+      for _ in 1..min(column, 64) {
         end = ends.trailing_zeros()
         ends = masks.clear_first_set_bit(ends)
       }
 
       // Between blanks, any run of whitespace before the cell would count as one separator.
-      if priority_column > 4 {
-        spaces = masks.bitmask_x64(k => around[16 + k] <= ' ')
+      if column > 4 {
+        spaces = masks.bitmask_x64(k => around[bytes_before + k] <= ' ')
         if ((spaces & ~separators) | (spaces & (spaces >> 1))).trailing_zeros() < end { ends = 0 }
 
         // A separator that comes after an odd number of quotes may be inside a quoted column.
-        quotes = masks.bitmask_x64(k => around[16 + k] == '"')
+        quotes = masks.bitmask_x64(k => around[bytes_before + k] == '"')
         if quotes != 0 and (separators & running_parity(quotes)).trailing_zeros() <= end {
           ends = 0
         }
@@ -576,8 +591,8 @@ inline fn Cells.copy_next(
   of: ProofOnly<Line>,
 ) -> Int {
   proved require line < group_lines
-    and 16 <= of.start <= of.text.size - 80
-    and around == of.text[of.start - 16..of.start + 80]
+    and bytes_before <= of.start <= of.text.size - bytes_after
+    and around == of.text[of.start - bytes_before..of.start + bytes_after]
   proved require of.text.size <= 1 << 48 and are_ends(ends, of.text, of.start, of.separator)
   claim are_ends(ends, of.text, of.start, of.separator) and result == @ends[line]
   claim @is_cut(line, of.text, of.start, of.separator, fraction_bytes)
@@ -594,10 +609,9 @@ inline fn Cells.copy_next(
   end
 }
 
-// `around` has 16 bytes before the line.
 inline fn Cells.copy(edit self, line: Size, around: [u8], end: Int, fraction_bytes: Bytes) {
-  @wholes[line] = around.load_le64(8 + end - fraction_bytes)
-  @fractions[line] = around.load_le64(8 + end)
+  @wholes[line] = around.load_le64(bytes_before + end - fraction_bytes - 8)
+  @fractions[line] = around.load_le64(bytes_before + end - 8)
   @ends[line] = u8(end)
 }
 
@@ -605,7 +619,7 @@ inline fn Cells.copy(edit self, line: Size, around: [u8], end: Int, fraction_byt
 simd fn Group.convert(
   edit self,
   starts: [Size],
-  formats: [Format; columns],
+  formats: [Format; cells_per_line],
   has_priority: Bool,
   origin: Int,
 ) -> Bool {

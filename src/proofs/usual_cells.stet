@@ -159,8 +159,8 @@ proof fn scales_make_billionths(decimals: Decimals, used: Written, units: Int, p
 proof fn cell_is_usual(format: Format, text: [u8], from: Int, to: Int, size: u8) {
   spec point = to - format.fraction_bytes
 
-  require 16 <= from,
-    16 <= to < text.size <= 1 << 48,
+  require bytes_before <= from,
+    bytes_before <= to < text.size <= 1 << 48,
     format.negation == 0,
     size > 8 or size == point - from or size == 0
   require text[to] is ' ' | '\t' | ',' | ';' | '\r' | '\n'

@@ -72,7 +72,7 @@ spec fn Group.is_cut_chosen(
   start: Int,
   next: Int,
   separator: u8,
-  formats: [Format; columns],
+  formats: [Format; cells_per_line],
   chosen: Columns,
 ) -> Bool {
   @cells[0].has_column(line, text, start, separator, chosen.east, formats[0].fraction_bytes)
@@ -132,7 +132,7 @@ proof fn chosen_columns_are_read(
   start: Size,
   next: Size,
   separator: Separator,
-  formats: [Format; columns],
+  formats: [Format; cells_per_line],
   chosen: Columns,
 ) {
   require window.fits(), window.is_line(start, next), are_formats_of(window.packing, formats)

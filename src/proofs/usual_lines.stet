@@ -187,7 +187,7 @@ spec fn is_cell(
   fraction_bytes: Bytes,
 ) -> Bool {
   opaque
-  16 <= start <= text.size - 80
+  bytes_before <= start <= text.size - bytes_after
     and text.size <= 1 << 56
     and (end == 64 or end < 64 and is_end(text, start + end, separator))
     and before_point == text.load_le64(start + end - fraction_bytes - 8)
@@ -200,7 +200,7 @@ spec fn Group.has_cells(
   text: [u8],
   start: Int,
   separator: u8,
-  formats: [Format; columns],
+  formats: [Format; cells_per_line],
 ) -> Bool {
   @cells[0].is_cut(line, text, start, separator, formats[0].fraction_bytes)
     and @cells[1].is_cut(line, text, start, separator, formats[1].fraction_bytes)
@@ -213,7 +213,7 @@ spec fn Group.is_cut(
   text: [u8],
   start: Int,
   separator: u8,
-  formats: [Format; columns],
+  formats: [Format; cells_per_line],
 ) -> Bool {
   @has_cells(line, text, start, separator, formats)
     and @cells[0].starts[line] == 0
@@ -249,7 +249,7 @@ spec fn Group.is_converted(
   line: Int,
   start: Size,
   next: Size,
-  formats: [Format; columns],
+  formats: [Format; cells_per_line],
   origin: Int,
 ) -> Bool {
   require 0 <= line < group_lines
@@ -276,7 +276,7 @@ spec fn Format.is_for(self, axis: Axis, decimals: Decimals) -> Bool {
     and @negation == 0
 }
 
-spec fn are_formats_of(packing: Packing, formats: [Format; columns]) -> Bool {
+spec fn are_formats_of(packing: Packing, formats: [Format; cells_per_line]) -> Bool {
   formats[0].is_for(packing.lattice.axes[0], packing.lattice.decimals)
     and formats[1].is_for(packing.lattice.axes[1], packing.lattice.decimals)
     and formats[2].is_for(packing.lattice.axes[2], packing.lattice.decimals)
@@ -352,7 +352,7 @@ proof fn first_columns_are_read(
   start: Size,
   next: Size,
   separator: Separator,
-  formats: [Format; columns],
+  formats: [Format; cells_per_line],
 ) {
   require window.fits(), window.is_line(start, next), are_formats_of(window.packing, formats)
   require window.packing.columns is none,
@@ -370,7 +370,7 @@ proof fn first_columns_are_read(
 
 proof fn positions_make_place(
   lattice: lattices.Lattice,
-  formats: [Format; columns],
+  formats: [Format; cells_per_line],
   x: u64,
   y: u64,
   z: u64,
@@ -389,7 +389,7 @@ proof fn usual_line_is_right(
   start: Size,
   next: Size,
   separator: Separator,
-  formats: [Format; columns],
+  formats: [Format; cells_per_line],
 ) {
   require window.fits(), window.is_line(start, next), are_formats_of(window.packing, formats)
   require group.has_cells(line, window.text, start, separator, formats),
