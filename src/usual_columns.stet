@@ -45,49 +45,6 @@ simd fn Group.cut_chosen(
   }
 }
 
-// Copies a column's cell, and returns where it ends. Each bit of `ends` ends one.
-inline fn Cells.copy_column(
-  edit self,
-  line: Size,
-  around: [u8],
-  ends: u64,
-  column: Column,
-  fraction_bytes: Bytes,
-  of: ProofOnly<Line>,
-) -> Int {
-  proved require line < group_lines
-    and bytes_before <= of.start <= of.text.size - bytes_after
-    and around == of.text[of.start - bytes_before..of.start + bytes_after]
-  proved require of.text.size <= 1 << 48 and are_ends_from(ends, 0, of.text, of.start, of.separator)
-  claim result == @ends[line]
-    and @has_column(line, of.text, of.start, of.separator, column, fraction_bytes)
-  claim every other in 0..group_lines {
-    other == line
-      or @starts[other] == (old @starts)[other]
-        and @ends[other] == (old @ends)[other]
-        and @wholes[other] == (old @wholes)[other]
-        and @fractions[other] == (old @fractions)[other]
-  }
-
-  var later = ends, start = 0
-  for n in 1..min(column, 65) {
-    invariant n - 1 <= start <= 65 and are_ends_from(later, start, of.text, of.start, of.separator)
-
-    // Once the ends run out, the cell's is 64, which gives its line a fault.
-    invariant start == 65 or of.start + start == column_start(of.text, of.start, of.separator, n)
-
-    proof first_end_is_next(later, start, of.text, of.start, of.separator)
-    start = masks.first_set_bit(later) + 1
-    later = masks.clear_first_set_bit(later)
-  }
-
-  proof first_end_is_next(later, start, of.text, of.start, of.separator)
-  end = masks.first_set_bit(later)
-  @starts[line] = u8(start)
-  @copy(line, around, end, fraction_bytes)
-  end
-}
-
 // Returns how far into a line xyz is sure to end a column at just each of `ends`.
 inline fn plain_size(text: [u8], start: Size, next: Size, separator: u8, ends: u64) -> Int {
   proved require max(start, next) + margin <= text.size

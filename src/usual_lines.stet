@@ -489,7 +489,8 @@ fn pack_plainly(
   packing.pack(text, row, origin + row.start)
 }
 
-// Copies each line's first three columns, and its priority's.
+// Copies each line's first three columns, and its priority's. It's apart from `cut_chosen` for
+// speed: these columns follow each other, and no other text comes before them that needs checking.
 simd fn Group.cut(
   edit self,
   text: [u8],
@@ -522,53 +523,28 @@ simd fn Group.cut(
     // Each bit is the end of a cell, though perhaps of one in a later line.
     all_ends = either(separators, masks.bitmask_x64(k => around[bytes_before + k] is '\r' | '\n'))
     var ends = all_ends
-    spec start = starts[line]
-    _ = @cells[0].copy_next(
-      line,
-      around,
-      edit ends,
-      fraction_bytes[0],
-      proof_only(Line { text, start, separator }),
-    )
-    _ = @cells[1].copy_next(
-      line,
-      around,
-      edit ends,
-      fraction_bytes[1],
-      proof_only(Line { text, start, separator }),
-    )
-    var end = @cells[2].copy_next(
-      line,
-      around,
-      edit ends,
-      fraction_bytes[2],
-      proof_only(Line { text, start, separator }),
-    )
-    after_z[line] = around[bytes_before + end + 1]
+    of: ProofOnly<Line> = proof_only(Line { text, start: starts[line], separator })
+    _ = @cells[0].copy_next(line, around, edit ends, fraction_bytes[0], of)
+    _ = @cells[1].copy_next(line, around, edit ends, fraction_bytes[1], of)
+    z_end = @cells[2].copy_next(line, around, edit ends, fraction_bytes[2], of)
+    after_z[line] = around[bytes_before + z_end + 1]
+
     column = priority_column else continue
-
-    if column != 4 {
-      (ends, end) = (all_ends, -1)
-      for _ in 1..min(column, 64) {
-        end = ends.trailing_zeros()
-        ends = masks.clear_first_set_bit(ends)
-      }
-
-      // Between blanks, any run of whitespace before the cell would count as one separator.
-      if column > 4 {
-        spaces = masks.bitmask_x64(k => around[bytes_before + k] <= ' ')
-        if ((spaces & ~separators) | (spaces & (spaces >> 1))).trailing_zeros() < end { ends = 0 }
-
-        // A separator that comes after an odd number of quotes may be inside a quoted column.
-        quotes = masks.bitmask_x64(k => around[bytes_before + k] == '"')
-        if quotes != 0 and (separators & running_parity(quotes)).trailing_zeros() <= end {
-          ends = 0
-        }
-      }
+    edit priority = @cells[3]
+    if column == 4 {
+      // This is only for speed. Intensity is usually here, and counting from the line's start again
+      // would make reading it about 7% slower.
+      priority.starts[line] = u8(z_end + 1)
+      _ = priority.copy_next(line, around, edit ends, fraction_bytes[3], of)
+      continue
     }
 
-    @cells[3].starts[line] = u8(end + 1)
-    @cells[3].copy(line, around, ends.trailing_zeros(), fraction_bytes[3])
+    _ = priority.copy_column(line, around, all_ends, column, fraction_bytes[3], of)
+
+    // A cell that ends at 64 gives its line a fault.
+    if column > 4 and may_miscount(around, separators, Int(priority.starts[line])) {
+      priority.ends[line] = 64
+    }
   }
 
   @cells[0].starts = [0; group_lines]
@@ -579,6 +555,20 @@ simd fn Group.cut(
   var misfits = [u8(0); group_lines]
   for line in 0..group_lines { misfits[line] = u8(after_z[line] is ' ' | '\t' | ',' | ';') }
   @misfits = misfits
+}
+
+// Says whether xyz may count fewer or more columns than there are separators, before `cell_start`.
+inline fn may_miscount(around: [u8], separators: u64, cell_start: Int) -> Bool {
+  proved require around.size == bytes_before + bytes_after
+
+  // Between blanks, any run of whitespace would count as one separator.
+  spaces = masks.bitmask_x64(k => around[bytes_before + k] <= ' ')
+  odd_spaces = (spaces & ~separators) | (spaces & (spaces >> 1))
+  if odd_spaces.trailing_zeros() < cell_start - 1 { return true }
+
+  // A separator that comes after an odd number of quotes may be inside a quoted column.
+  quotes = masks.bitmask_x64(k => around[bytes_before + k] == '"')
+  quotes != 0 and (separators & running_parity(quotes)).trailing_zeros() < cell_start
 }
 
 // Copies the cell that ends at the first of `ends`, which it takes and returns.
@@ -595,6 +585,7 @@ inline fn Cells.copy_next(
     and around == of.text[of.start - bytes_before..of.start + bytes_after]
   proved require of.text.size <= 1 << 48 and are_ends(ends, of.text, of.start, of.separator)
   claim are_ends(ends, of.text, of.start, of.separator) and result == @ends[line]
+  claim result == masks.first_set_bit(old ends) and @starts == old @starts
   claim @is_cut(line, of.text, of.start, of.separator, fraction_bytes)
   claim every other in 0..group_lines {
     other == line
@@ -605,14 +596,51 @@ inline fn Cells.copy_next(
 
   end = masks.first_set_bit(ends)
   ends = masks.clear_first_set_bit(ends)
-  @copy(line, around, end, fraction_bytes)
-  end
-}
-
-inline fn Cells.copy(edit self, line: Size, around: [u8], end: Int, fraction_bytes: Bytes) {
   @wholes[line] = around.load_le64(bytes_before + end - fraction_bytes - 8)
   @fractions[line] = around.load_le64(bytes_before + end - 8)
   @ends[line] = u8(end)
+  end
+}
+
+// Skips to a column's cell, copies it, and returns where it ends. Each bit of `ends` ends one.
+inline fn Cells.copy_column(
+  edit self,
+  line: Size,
+  around: [u8],
+  ends: u64,
+  column: Column,
+  fraction_bytes: Bytes,
+  of: ProofOnly<Line>,
+) -> Int {
+  proved require line < group_lines
+    and bytes_before <= of.start <= of.text.size - bytes_after
+    and around == of.text[of.start - bytes_before..of.start + bytes_after]
+  proved require of.text.size <= 1 << 48 and are_ends_from(ends, 0, of.text, of.start, of.separator)
+  claim result == @ends[line]
+    and @has_column(line, of.text, of.start, of.separator, column, fraction_bytes)
+  claim every other in 0..group_lines {
+    other == line
+      or @starts[other] == (old @starts)[other]
+        and @ends[other] == (old @ends)[other]
+        and @wholes[other] == (old @wholes)[other]
+        and @fractions[other] == (old @fractions)[other]
+  }
+
+  var later = ends, start = 0
+  for n in 1..min(column, 65) {
+    invariant n - 1 <= start <= 65 and are_ends_from(later, start, of.text, of.start, of.separator)
+
+    // Once the ends run out, the cell's is 64, which gives its line a fault.
+    invariant start == 65 or of.start + start == column_start(of.text, of.start, of.separator, n)
+
+    proof first_end_is_next(later, start, of.text, of.start, of.separator)
+    start = masks.first_set_bit(later) + 1
+    later = masks.clear_first_set_bit(later)
+  }
+
+  proof first_end_is_next(later, start, of.text, of.start, of.separator)
+  @starts[line] = u8(start)
+  @copy_next(line, around, edit later, fraction_bytes, of)
 }
 
 // Makes the places and tags from the cells, and says whether no line has a fault.
