@@ -4,7 +4,7 @@
 import cores
 import sorted/numbers
 import ./chunks { max_chunk_size }
-import ./joined_scan { Piece, Scan }
+import ./joined_scan { ScanPiece, Scan }
 import ./packing { DoesNotFit }
 import ./packed_scan { PackedScan }
 import ./spool { Extent, Spool }
@@ -115,7 +115,7 @@ fn divide(
 }
 
 // Returns the lines that a piece has for each portion, each with an LF.
-fn lines_in(scan: Scan, piece: Piece, portions: [Portion], sizes: Sizes) -> List<List<u8>> {
+fn lines_in(scan: Scan, piece: ScanPiece, portions: [Portion], sizes: Sizes) -> List<List<u8>> {
   var parts = List.filled(portions.size, List<u8>())
   var nexts = portions.map(
     portion => portion.lines.partition_point(

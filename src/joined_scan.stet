@@ -15,11 +15,11 @@ pub type Scan {
 }
 
 // Some whole lines of one of the files, which starts at `origin` in the scan.
-pub data Piece { file: Size, origin: Size, lines: point_file.Piece }
+pub data ScanPiece { file: Size, origin: Size, lines: point_file.Piece }
 
-pub fn Piece.start(self) -> Size { @origin + @lines.start }
+pub fn ScanPiece.start(self) -> Size { @origin + @lines.start }
 
-pub fn Piece.size(self) -> Size { @lines.end - @lines.start }
+pub fn ScanPiece.size(self) -> Size { @lines.end - @lines.start }
 
 // There has to be a file, and they all have to have the same columns. Fails if the markers'
 // headings don't suit these files.
@@ -91,10 +91,10 @@ pub fn Scan.samples(self, count: Size) -> List<List<u8>> {
 }
 
 // Divides each file into pieces of a little over `piece_bytes`.
-pub fn Scan.pieces(self, piece_bytes: Size) -> List<Piece> {
-  var pieces = List<Piece>(), origin: Size = 0
+pub fn Scan.pieces(self, piece_bytes: Size) -> List<ScanPiece> {
+  var pieces = List<ScanPiece>(), origin: Size = 0
   for n, file in @files {
-    for lines in file.pieces(piece_bytes) { pieces.push(Piece { file: n, origin, lines }) }
+    for lines in file.pieces(piece_bytes) { pieces.push(ScanPiece { file: n, origin, lines }) }
     origin += file.size() + 1
   }
 
@@ -104,7 +104,7 @@ pub fn Scan.pieces(self, piece_bytes: Size) -> List<Piece> {
 // Passes a piece to `visit` as PointFile.each_window does, but with offsets in the whole scan.
 pub fn Scan.each_window<E>(
   self,
-  piece: Piece,
+  piece: ScanPiece,
   window_bytes: Size,
   margin: Size,
   visit: fn([u8], Size) fails E,

@@ -3,7 +3,7 @@ import cores
 import io
 import ./chunks { Chunk, max_chunk_size }
 import ./cropping
-import ./joined_scan { Piece, Scan }
+import ./joined_scan { ScanPiece, Scan }
 import ./lattice { Bounds, Lattice, Place }
 import ./packing { DoesNotFit, Entries, Packing }
 import ./priority { Priority }
@@ -83,7 +83,7 @@ pub fn places_of(markers: [Block], lattice: Lattice) -> List<Place> {
 
 data Source {
   scan: read Scan,
-  pieces: List<Piece>,
+  pieces: List<ScanPiece>,
   packing: Packing,
   layouts: List<Layout>,  // one for each file
   line_bytes: Size,
@@ -122,7 +122,7 @@ fn Source.map<R: Copy + Owned>(
   results
 }
 
-fn Source.pack(self, piece: Piece) -> Entries {
+fn Source.pack(self, piece: ScanPiece) -> Entries {
   var reader = Reader.new(@packing, @layouts[piece.file], @scan.expected_axes())
   var entries = Entries {}
   expected = piece.size() / @line_bytes

@@ -11,13 +11,13 @@ pub data Limits { fan_in: Int = 1024, buffer_bytes: Size = 32 * 1024 }
   where fan_in >= 2, buffer_bytes > 0
 
 // Where a run is in its file, or the part of it that's still to be read.
-data Extent { start: Size, end: Size }
+data FileRange { start: Size, end: Size }
 
 // The files that it makes in `folder` have no names, so they can't be left behind.
-pub type Runs { folder: Path, file: io.File, extents: List<Extent> = [] }
+pub type Runs { folder: Path, file: io.File, ranges: List<FileRange> = [] }
 
 // Reads one run. `buffer[start..end]` is its current record.
-type Cursor { unread: Extent, buffer: List<u8> = [], start: Size = 0, end: Size = 0 }
+type Cursor { unread: FileRange, buffer: List<u8> = [], start: Size = 0, end: Size = 0 }
 
 // The key of a cursor's current record.
 data Head { key: Int, cursor: Size }
@@ -35,18 +35,18 @@ pub fn Runs.new(folder: Path) -> Runs { Runs { folder, file: open_files.create_u
 pub fn Runs.add(edit self, run: [u8]) {
   start = @file.size()
   @file.add(run)
-  @extents.push(Extent { start, end: start + run.size })
+  @ranges.push(FileRange { start, end: start + run.size })
 }
 
 // Returns a temporary file with all the lines, lowest key first. Lines with the same key stay in
 // the order that they were added.
 pub fn Runs.into_sorted_lines(take self, limits: Limits) -> io.File {
   var runs = self
-  while runs.extents.size > limits.fan_in { runs = runs.merge_groups(limits) }
+  while runs.ranges.size > limits.fan_in { runs = runs.merge_groups(limits) }
 
   lines = open_files.create_unnamed(runs.folder)
   file_changes.write_from(lines, 0, (edit writer) => {
-    merge(runs.file, runs.extents, limits, record => writer.add(record[key_bytes..]))
+    merge(runs.file, runs.ranges, limits, record => writer.add(record[key_bytes..]))
   })
 
   lines
@@ -55,20 +55,20 @@ pub fn Runs.into_sorted_lines(take self, limits: Limits) -> io.File {
 // Makes one run from each `fan_in` of them.
 fn Runs.merge_groups(self, limits: Limits) -> Runs {
   file = open_files.create_unnamed(@folder)
-  var extents = List<Extent>()
+  var ranges = List<FileRange>()
   file_changes.write_from(file, 0, (edit writer) => {
-    for group in @extents.chunks(limits.fan_in) {
+    for group in @ranges.chunks(limits.fan_in) {
       start = writer.position()
       merge(@file, group, limits, record => writer.add(record))
-      extents.push(Extent { start, end: writer.position() })
+      ranges.push(FileRange { start, end: writer.position() })
     }
   })
 
-  Runs { folder: @folder, file, extents }
+  Runs { folder: @folder, file, ranges }
 }
 
-fn merge(file: io.File, extents: [Extent], limits: Limits, add: fn([u8]) fails io.Error) {
-  var cursors = extents.map(unread => Cursor { unread }), heads = Heap<Head>()
+fn merge(file: io.File, ranges: [FileRange], limits: Limits, add: fn([u8]) fails io.Error) {
+  var cursors = ranges.map(unread => Cursor { unread }), heads = Heap<Head>()
   for cursor in 0..cursors.size {
     if cursors[cursor].advance(file, limits) is some(key) {
       heads.push(Head { key, cursor }, comes_first)

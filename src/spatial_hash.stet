@@ -15,7 +15,7 @@ const lookahead = 16
 
 // The hash of a cell. Cells with the same tag share their buckets, which is harmless, since each
 // answer comes from comparing the points themselves.
-pub type Tag = u32
+pub type CellTag = u32
 
 // The position of a bucket, counting from 1.
 type Link = u32
@@ -23,7 +23,7 @@ type Link = u32
 const no_bucket: Link = 0
 
 // An entry of the table, which leads to a cell's newest bucket.
-data Slot { tag: Tag = 0, newest: Link = no_bucket }
+data Slot { tag: CellTag = 0, newest: Link = no_bucket }
 
 // The places from `count` on repeat the first point, so that a search can test all of them without
 // a branch. Only a cell's newest bucket has such places.
@@ -32,7 +32,7 @@ data Bucket { points: [Point; bucket_capacity], count: BucketCount, older: Link 
 type BucketCount = u32 where 1 <= it <= bucket_capacity
 
 // A cell that has to be searched for one of many points, and the bucket that such a search is at.
-data Visit { point: Size, tag: Tag }
+data Visit { point: Size, tag: CellTag }
 data Search { point: Size, link: Link }
 
 // `slots` is a table with linear probing, which is never more than half full.
@@ -207,7 +207,7 @@ Walk is Iterator {
   }
 }
 
-inline fn SpatialHash.find_in_cell(self, tag: Tag, point: Point) -> Point? {
+inline fn SpatialHash.find_in_cell(self, tag: CellTag, point: Point) -> Point? {
   claim match result {
     some(found) => @points().has(found) and is_close(found, point, @grid.spacing)
     none => not @cell_crowds(tag, point)
@@ -316,10 +316,10 @@ inline fn bits_of(flags: [Bool; bucket_capacity]) -> u32 {
   bits
 }
 
-inline fn home_slot(slots: [Slot], tag: Tag) -> Int { Int(tag) & (slots.size - 1) }
+inline fn home_slot(slots: [Slot], tag: CellTag) -> Int { Int(tag) & (slots.size - 1) }
 
 // Returns the position of the slot that has this tag, or else of the free one where it belongs.
-inline fn slot_for(slots: [Slot], tag: Tag) -> Int {
+inline fn slot_for(slots: [Slot], tag: CellTag) -> Int {
   proved require is_probed(slots)
   claim is_slot_for(slots, tag, result) and slots[result].newest == newest_of(slots, tag)
 
@@ -336,7 +336,7 @@ inline fn slot_for(slots: [Slot], tag: Tag) -> Int {
 fn empty_slots(count: Size) -> List<Slot> {
   proved require is_slot_count(count)
   claim result.size == count and is_probed(result) and used_count(result) == 0
-  claim every tag: Tag { newest_of(result, tag) == no_bucket }
+  claim every tag: CellTag { newest_of(result, tag) == no_bucket }
 
   List.filled(count, Slot {})
 }
@@ -346,14 +346,14 @@ fn doubled(slots: [Slot]) -> List<Slot> {
   claim result.size == 2 * slots.size
     and is_probed(result)
     and used_count(result) == used_count(slots)
-  claim every tag: Tag { newest_of(result, tag) == newest_of(slots, tag) }
+  claim every tag: CellTag { newest_of(result, tag) == newest_of(slots, tag) }
 
   var larger = empty_slots(slots.size * 2)
   for done, slot in slots {
     invariant larger.size == 2 * slots.size
       and is_probed(larger)
       and used_count(larger) == used_count(slots[..done])
-    invariant every tag: Tag { newest_of(larger, tag) == newest_of(slots[..done], tag) }
+    invariant every tag: CellTag { newest_of(larger, tag) == newest_of(slots[..done], tag) }
 
     proof tag_is_new(slots, done)
     if slot.newest != no_bucket {
@@ -365,9 +365,9 @@ fn doubled(slots: [Slot]) -> List<Slot> {
   larger
 }
 
-pub inline fn tag_of(cell: Cell) -> Tag {
+pub inline fn tag_of(cell: Cell) -> CellTag {
   sum = u64.wrap(cell.x) *% 0x9e37_79b9_7f4a_7c15
     +% u64.wrap(cell.y) *% 0xc2b2_ae3d_27d4_eb4f
     +% u64.wrap(cell.z) *% 0x1656_67b1_9e37_79f9
-  Tag(((sum ^ (sum >> 32)) *% 0xd6e8_feb8_6659_fd93) >> 32)
+  CellTag(((sum ^ (sum >> 32)) *% 0xd6e8_feb8_6659_fd93) >> 32)
 }

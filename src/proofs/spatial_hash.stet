@@ -7,9 +7,9 @@ spec fn is_slot_count(count: Int) -> Bool { 0 < count <= 1 << 56 and count & (co
 
 spec fn used_count(slots: [Slot]) -> Int { slots.count(slot => slot.newest != no_bucket) }
 
-spec fn Slot.is_taken_by_other(self, tag: Tag) -> Bool { @newest != no_bucket and @tag != tag }
+spec fn Slot.is_taken_by_other(self, tag: CellTag) -> Bool { @newest != no_bucket and @tag != tag }
 
-spec fn home_among(count: Int, tag: Tag) -> Int {
+spec fn home_among(count: Int, tag: CellTag) -> Int {
   opaque
 
   claim result == 0 or 0 <= result < count
@@ -19,14 +19,14 @@ spec fn home_among(count: Int, tag: Tag) -> Int {
 }
 
 // A search for this tag gets as far as `end`.
-spec fn is_clear_path(slots: [Slot], tag: Tag, end: Int) -> Bool {
+spec fn is_clear_path(slots: [Slot], tag: CellTag, end: Int) -> Bool {
   home = home_among(slots.size, tag)
   every at in 0..slots.size {
     if home <= at < end or end < home <= at or at < end < home { slots[at].is_taken_by_other(tag) }
   }
 }
 
-spec fn is_slot_for(slots: [Slot], tag: Tag, at: Int) -> Bool {
+spec fn is_slot_for(slots: [Slot], tag: CellTag, at: Int) -> Bool {
   0 <= at < slots.size and is_clear_path(slots, tag, at) and not slots[at].is_taken_by_other(tag)
 }
 
@@ -36,7 +36,7 @@ spec fn is_probed(slots: [Slot]) -> Bool {
   }
 }
 
-spec fn newest_of(slots: [Slot], tag: Tag) -> Link {
+spec fn newest_of(slots: [Slot], tag: CellTag) -> Link {
   opaque
 
   claim if result == no_bucket {
@@ -59,7 +59,7 @@ proof fn slot_is_set(slots: [Slot], at: Int, slot: Slot) {
   spec changed = slots.with_item_at(at, slot)
   claim is_probed(changed)
     and used_count(changed) == used_count(slots) + Int(slots[at].newest == no_bucket)
-  claim every tag: Tag {
+  claim every tag: CellTag {
     newest_of(changed, tag) == if tag == slot.tag { slot.newest } else { newest_of(slots, tag) }
   }
 
@@ -75,7 +75,7 @@ proof fn tag_is_new(slots: [Slot], at: Int) {
 
   spec slot = slots[at]
   claim slot.newest == no_bucket or newest_of(slots[..at], slot.tag) == no_bucket
-  claim every tag: Tag {
+  claim every tag: CellTag {
     newest_of(slots[..at + 1], tag)
       == if slot.newest != no_bucket and slot.tag == tag {
         slot.newest
@@ -91,12 +91,12 @@ spec fn points_in(buckets: [Bucket]) -> [Point] {
   buckets.flat_map(bucket => bucket.points[..bucket.count])
 }
 
-spec fn tag_at(grid: Grid, point: Point) -> Tag {
+spec fn tag_at(grid: Grid, point: Point) -> CellTag {
   opaque
   tag_of(grid.cell_of(point))
 }
 
-spec fn Bucket.tag(self, grid: Grid) -> Tag { tag_at(grid, @points[0]) }
+spec fn Bucket.tag(self, grid: Grid) -> CellTag { tag_at(grid, @points[0]) }
 
 spec fn Bucket.is_filled(self, grid: Grid) -> Bool {
   every place in 0..bucket_capacity {
@@ -105,14 +105,14 @@ spec fn Bucket.is_filled(self, grid: Grid) -> Bool {
 }
 
 // `link` leads to the latest of the first `count` buckets that has this tag.
-spec fn is_latest(grid: Grid, buckets: [Bucket], count: Int, tag: Tag, link: Link) -> Bool {
+spec fn is_latest(grid: Grid, buckets: [Bucket], count: Int, tag: CellTag, link: Link) -> Bool {
   link <= count <= buckets.size
     and (link == no_bucket or buckets[link - 1].tag(grid) == tag)
     and every at in Int(link)..count { buckets[at].tag(grid) != tag }
 }
 
 spec fn are_chained(grid: Grid, slots: [Slot], buckets: [Bucket]) -> Bool {
-  (every tag: Tag {
+  (every tag: CellTag {
     is_latest(grid, buckets, buckets.size, tag, newest_of(slots, tag))
   })
     and every at in 0..buckets.size {
@@ -181,7 +181,7 @@ proof fn bucket_is_added(
   require are_chained(grid, slots, was)
   require now
     == was + [Bucket { points: [point; bucket_capacity], count: 1, older: newest_of(slots, own) }]
-  require every tag: Tag {
+  require every tag: CellTag {
     newest_of(new_slots, tag) == if tag == own { now.size } else { Int(newest_of(slots, tag)) }
   }
 
@@ -206,7 +206,7 @@ spec fn SpatialHash.chain_crowds(self, link: Link, point: Point) -> Bool {
   }
 }
 
-spec fn SpatialHash.cell_crowds(self, tag: Tag, point: Point) -> Bool {
+spec fn SpatialHash.cell_crowds(self, tag: CellTag, point: Point) -> Bool {
   @chain_crowds(newest_of(@slots, tag), point)
 }
 
