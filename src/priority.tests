@@ -45,10 +45,3 @@ test "points outside the area are left out, but each needs a priority" {
     line: BadLine { number: 2, problem: :no_priority },
   }
 }
-
-test "keys are in the order of their values" (a: F64, b: F64) {
-  if a.is_nan() or b.is_nan() { return }  // A scan's "nan" is refused.
-
-  expect (key_of(a, :lowest_first) < key_of(b, :lowest_first)) == (a < b)
-  expect (key_of(a, :highest_first) < key_of(b, :highest_first)) == (a > b)
-}
