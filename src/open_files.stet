@@ -18,10 +18,17 @@ const taken_later = 3
 // Beside the scans, four hold the draft, and three sync or remove it.
 const least_spare = 7 + taken_later
 
+// A temporary file takes one descriptor, and removing its name another. The runtime's are left free
+// as well, since there's no telling whether it has taken them yet.
+const needed_to_create = 2 + taken_later
+
 // Fails if there's no room for the scans. More than one core is used only if the run then can't
 // reach the limit, so this has to be called before anything uses them.
 pub fn make_room(scan_count: Size, most_temp_files: Size, out: Path) {
   least = scan_count + least_spare
+
+  // `least` has the runtime's descriptors. Once it has taken them, `create_unnamed` still wants as
+  // many free, so they're counted again.
   ample = least + most_temp_files + taken_later
   var wanted = ample + per_core * (cores.count() - 1)
 
@@ -33,10 +40,9 @@ pub fn make_room(scan_count: Size, most_temp_files: Size, out: Path) {
   cores.at_most(1 + max(room - ample, 0) / per_core)
 }
 
-// Makes a temporary file that has no name. It takes one descriptor, and removing its name another.
+// Makes a temporary file that has no name.
 pub fn create_unnamed(folder: Path) -> io.File {
-  wanted = 2 + taken_later
-  if count_free(wanted, "{folder}/any") is some(room) and room < wanted {
+  if count_free(needed_to_create, "{folder}/any") is some(room) and room < needed_to_create {
     fail io.error(folder, :too_many)
   }
 

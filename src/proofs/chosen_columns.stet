@@ -96,7 +96,9 @@ pub proof fn columns_are_in_order(text: [u8], start: Int, separator: u8, column:
   }
 }
 
-// A line's separator is the first that it has, if that's at `at`, and a space if it ends there.
+// No proof calls this. It checks the definition of `usual_separator`, which the claims about chosen
+// columns all rest on: that's the first separator that a line has, or a space if the line ends
+// first.
 pub proof fn separator_is_first(text: [u8], start: Int, at: Int) {
   require 0 <= start <= at < text.size, text[at] is '\t' | ',' | ';' | '\r' | '\n'
   require every k in start..at { text[k] is not '\t' | ',' | ';' | '\r' | '\n' }
