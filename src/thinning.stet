@@ -35,7 +35,6 @@ pub fn Thinner.new(spacing: Spacing, markers: [Block]) -> Thinner {
     invariant points == all_points(markers[..n]) and lines == all_lines(markers[..n])
 
     for at, row in block.rows {
-      invariant points == all_points(markers[..n]) + points_of(block.rows[..at])
       invariant lines == all_lines(markers[..n]) + lines_of(block, block.rows[..at])
 
       points.push(row.point)

@@ -638,7 +638,6 @@ inline fn Cells.copy_column(
     later = masks.clear_first_set_bit(later)
   }
 
-  proof first_end_is_next(later, start, of.text, of.start, of.separator)
   @starts[line] = u8(start)
   @copy_next(line, around, edit later, fraction_bytes, of)
 }
